@@ -1,0 +1,3 @@
+# Release calendar
+
+An HTTP service that publishes a tiny statistics office's release calendar and bulletins.
