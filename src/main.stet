@@ -7,11 +7,14 @@ import server/config
 import server/http
 import server/saved_state
 import ./access
+import ./office
+import ./sources
 import ./state { database }
 import ./team
 
 fn add_routes(edit router: http.Router<Text>) {
   team.add_routes(edit router)
+  sources.add_routes(edit router)
   router.health("/healthz", () => true)
 }
 
@@ -20,21 +23,24 @@ fn main() {
   host = settings.host("HOST") else "127.0.0.1"
   port = settings.port("PORT") else 8080
   tokens = access.tokens_from_settings()
+  here = office.from_settings()
   http_config = http.Config { max_body: 65_536, staff_role: access.chief_role }
 
   // Check the settings first, since opening the data may upgrade it, and that can't be undone.
   http_config.validate(host)
   with saved_state.Store = database.open() {
     cores.each(config.core_count(port), _ => {
-      http.serve(
-        host,
-        port,
-        http_config,
-        request => tokens.sign_in(request),
-        http.coded_errors,
-        add_routes,
-        store: database.upkeep(),
-      )
+      with settings.Given = settings.give(here) {
+        http.serve(
+          host,
+          port,
+          http_config,
+          request => tokens.sign_in(request),
+          http.coded_errors,
+          add_routes,
+          store: database.upkeep(),
+        )
+      }
     })
   }
 }

@@ -4,12 +4,12 @@ import server/scenarios { TestClient, as_user }
 import ./main
 
 // Ann is the chief, and Bo and Cy are the other statisticians.
-pub fn with_server(scene: fn()) {
-  settings = [
+pub fn with_server(settings: List<Text> = [], scene: fn()) {
+  tokens: List<Text> = [
     "CHIEF_TOKENS=ann:ann-0123456789abcdef",
     "STAFF_TOKENS=bo:bo-0123456789abcdef,cy:cy-0123456789abcdef",
   ]
-  scenarios.run(main.main, settings: settings, scene)
+  scenarios.run(main.main, settings: tokens + settings, scene)
 }
 
 pub fn signed_in(name: Str) -> TestClient {

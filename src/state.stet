@@ -1,11 +1,15 @@
 // The stored data, and the rules that every change to it has to keep.
 import server/saved_state { Tx }
 import server/store
+import ./period { Period }
+import ./sources { Delivery, Source }
 import ./team { Absence, Person }
 
 pub type State {
   pub people: store.Table<Text, Person> = store.Table(),
   pub absences: store.Table<Text, Absence> = store.Table(),
+  pub sources: store.Table<Text, Source> = store.Table(),
+  pub deliveries: store.Table<(Text, Period), Delivery> = store.Table(),  // by source and period
 }
 
 pub State is store.Tables

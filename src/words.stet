@@ -1,4 +1,5 @@
 // The kinds of text that people enter.
+import unicode
 
 // Identifies a person, a skill, a source, a series or a task, and is safe to put in a path.
 pub type Name = Text
@@ -6,4 +7,10 @@ pub type Name = Text
 
 pub fn is_name(text: Str) -> Bool {
   1 <= text.size <= 64 and text.bytes.all(byte => byte is 'a'..='z' | '0'..='9' | '-' | '_')
+}
+
+pub type Title = Text where is_wording(it, 200), "must be 1 to 200 characters, and not blank"
+
+pub fn is_wording(text: Str, max_chars: Int) -> Bool {
+  not unicode.trim(text).is_empty() and text.char_count() <= max_chars
 }

@@ -1,0 +1,102 @@
+// The surveys and other data that the office waits for, and when each period's delivery comes.
+import error
+import json { Json }
+import time { Date }
+import server/http { Request, Response, SignedIn }
+import server/verbs { Verbs }
+import ./office
+import ./period { Frequency, Period }
+import ./state { database, State }
+import ./words { Name, Title }
+
+const max_sources = 500
+
+pub type UsualDelay = Int where 0 <= it <= 730
+
+// A delivery usually comes `usual_delay_days` after the last day of its period.
+pub data Source is Json { title: Title, frequency: Frequency, usual_delay_days: UsualDelay }
+
+pub data On { date: Date }
+
+// With `unknown`, nobody can say when it will come.
+pub type Delivery = expected(On) | arrived(On) | unknown
+pub Delivery is Json { tag = :member("status") }
+
+// What the office was last told about a delivery, or else its usual date.
+pub fn delivery(state: State, name: Str, period: Period) -> Delivery {
+  state.deliveries.get((name, period)) else {
+    source = state.sources.get(name) else panic("a source that's in use can't be deleted")
+    date = period.day_after().plus_days(source.usual_delay_days - 1)
+      else panic("a period is far from the year 9999")
+    :expected(On { date })
+  }
+}
+
+pub fn add_routes(edit router: http.Router<Text>) {
+  router.read("GET /sources", list_sources)
+
+  // allow(mass-assignment): the office sets every field.
+  router.write("PUT /sources/:name", put_source)
+  router.write("DELETE /sources/:name", delete_source)
+  router.read("GET /sources/:name/:period", show_delivery)
+
+  // allow(mass-assignment): the office sets every field.
+  router.write("PUT /sources/:name/:period", put_delivery)
+}
+
+data Sources is Json { sources: Map<Text, Source> }
+
+fn list_sources(_: SignedIn<Text>, request: Request) -> Sources {
+  database.read(request, state => Sources { sources: state.sources.all().to_map() })
+}
+
+fn put_source(caller: SignedIn<Text>, request: Request, name: Name, source: Source) -> Response {
+  database.write(request, caller, (state, _) => {
+    state.sources.put(name, source)
+    if state.sources.size() > max_sources {
+      fail error.conflict("there can be at most {max_sources} sources", code: "too_many")
+    }
+
+    http.json_of(200, source)
+  })
+}
+
+fn delete_source(caller: SignedIn<Text>, request: Request, name: Name) -> Response {
+  database.write(request, caller, (state, _) => {
+    if not state.sources.has(name) { fail error.not_found() }
+    state.sources.remove(name)
+    _ = state.deliveries.remove_range(:under(name))
+    http.empty(204)
+  })
+}
+
+fn require_delivery(state: State, name: Str, period: Period) {
+  source = error.found(state.sources.get(name))
+  if source.frequency.months != period.months { fail error.not_found() }
+}
+
+fn show_delivery(_: SignedIn<Text>, request: Request, name: Name, period: Period) -> Delivery {
+  database.read(request, state => {
+    require_delivery(state, name, period)
+    delivery(state, name, period)
+  })
+}
+
+fn put_delivery(
+  caller: SignedIn<Text>,
+  request: Request,
+  name: Name,
+  period: Period,
+  news: Delivery,
+) -> Response {
+  here = office.current()
+  database.write(request, caller, (state, tx) => {
+    require_delivery(state, name, period)
+    if news is :arrived(on) and on.date > here.date_at(tx.now) {
+      fail error.with_field(error.bad_request("can't be in the future"), "date")
+    }
+
+    state.deliveries.put((name, period), news)
+    http.json_of(200, news)
+  })
+}
