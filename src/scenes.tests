@@ -2,6 +2,8 @@
 // UTC.
 import server/scenarios { TestClient, as_user }
 import ./main
+import ./period { Period }
+import ./series { ReleaseId }
 
 // Ann is the chief, and Bo and Cy are the other statisticians.
 pub fn with_server(settings: List<Text> = [], scene: fn()) {
@@ -14,4 +16,35 @@ pub fn with_server(settings: List<Text> = [], scene: fn()) {
 
 pub fn signed_in(name: Str) -> TestClient {
   as_user(name).with_header("authorization", "Bearer {name}-0123456789abcdef")
+}
+
+// Reads a release as it's written in a path, as in cpi/2027-02.
+pub fn release(text: Str) -> ReleaseId {
+  (series, period) = text.cut('/')
+  ReleaseId { series, period: Period.read(period else "") else panic("that's a release") }
+}
+
+pub const cpi = `
+  {"title":"Consumer prices","first_period":"2027-02","tasks":[
+  {"name":"compile","skill":"prices","hours":16,"inputs":[{"source":"prices"}]},
+  {"name":"write","skill":"writing","hours":8}]}
+  `
+
+pub const gdp = `
+  {"title":"National accounts","first_period":"2027-Q1",
+  "depends_on":[{"series":"cpi"}],"tasks":[{"name":"balance","skill":"accounts","hours":40}]}
+  `
+
+// A monthly price survey feeds the consumer price index, which feeds the quarterly accounts.
+pub fn set_up_office() {
+  for (path, body) in [
+    ("/people/ann", `{"skills":["writing"]}`),
+    ("/people/bo", `{"skills":["prices"]}`),
+    ("/people/cy", `{"skills":["accounts"]}`),
+    ("/sources/prices", `{"title":"Price survey","frequency":"monthly","usual_delay_days":5}`),
+    ("/series/cpi", cpi),
+    ("/series/gdp", gdp),
+  ] {
+    expect signed_in("bo").put(path, body).status() == 200
+  }
 }

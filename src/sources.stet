@@ -64,6 +64,12 @@ fn put_source(caller: SignedIn<Text>, request: Request, name: Name, source: Sour
 fn delete_source(caller: SignedIn<Text>, request: Request, name: Name) -> Response {
   database.write(request, caller, (state, _) => {
     if not state.sources.has(name) { fail error.not_found() }
+    for series in state.series.all().values() {
+      if series.tasks.any(task => task.inputs.any(input => input.source == name)) {
+        fail error.conflict("a task waits for it", code: "in_use")
+      }
+    }
+
     state.sources.remove(name)
     _ = state.deliveries.remove_range(:under(name))
     http.empty(204)

@@ -2,6 +2,7 @@
 import server/saved_state { Tx }
 import server/store
 import ./period { Period }
+import ./series { Series }
 import ./sources { Delivery, Source }
 import ./team { Absence, Person }
 
@@ -10,6 +11,7 @@ pub type State {
   pub absences: store.Table<Text, Absence> = store.Table(),
   pub sources: store.Table<Text, Source> = store.Table(),
   pub deliveries: store.Table<(Text, Period), Delivery> = store.Table(),  // by source and period
+  pub series: store.Table<Text, Series> = store.Table(),
 }
 
 pub State is store.Tables

@@ -1,0 +1,83 @@
+// A series is a recurring bulletin. It has one release for each period, which repeats its tasks.
+import json { Json }
+import ./period { Lag, Period }
+import ./state { State }
+import ./words { Name, Title }
+
+pub type TaskHours = Int where 1 <= it <= 2000
+
+pub data Input is Json { source: Name, lag_months: Lag = 0 }
+pub data Dependency is Json { series: Name, lag_months: Lag = 0 }
+
+pub type Inputs = List<Input> where it.size <= 10
+pub type Dependencies = List<Dependency> where it.size <= 20
+
+pub data Task is Json { name: Name, skill: Name, hours: TaskHours, inputs: Inputs = [] }
+
+pub type Tasks = List<Task>
+  where 1 <= it.size <= 20 and Set.of(it.map(task => task.name)).size == it.size,
+    "must be 1 to 20 tasks with different names"
+
+// The first period also says whether the series is monthly, quarterly or yearly. Tasks are done in
+// the order listed.
+pub data Series is Json {
+  title: Title,
+  first_period: Period,
+  last_period: Period? = none,
+  depends_on: Dependencies = [],
+  tasks: Tasks,
+}
+  where if last_period is some(last) {
+    last.months == first_period.months and last.end >= first_period.end
+  }, "last_period must be of the same kind as first_period, and not before it"
+
+pub fn Series.has_period(self, period: Period) -> Bool {
+  period.months == @first_period.months
+    and period.end >= @first_period.end
+    and (@last_period is none or @last_period is some(last) and period.end <= last.end)
+}
+
+pub data ReleaseId is Json, Ordered { series: Text, period: Period }
+
+// Returns none if there's no such release.
+pub fn series_of(state: State, id: ReleaseId) -> Series? {
+  series = try state.series.get(id.series)
+  if series.has_period(id.period) { series } else { none }
+}
+
+// The releases that this one depends on: the one before it in its own series, and those that it's
+// made from. A period that a series doesn't cover has no release to wait for.
+pub fn prerequisites(state: State, id: ReleaseId) -> List<ReleaseId> {
+  series = series_of(state, id) else return []
+  var found = List<ReleaseId>()
+  if series.has_period(id.period.previous()) {
+    found.push(ReleaseId { series: id.series, period: id.period.previous() })
+  }
+
+  for dependency in series.depends_on {
+    feeder =
+      state.series.get(dependency.series) else panic("a series that's depended on can't be deleted")
+    for period in id.period.made_from(feeder.first_period.months, dependency.lag_months) {
+      if feeder.has_period(period) {
+        found.push_unique(ReleaseId { series: dependency.series, period })
+      }
+    }
+  }
+
+  found
+}
+
+// Lists the series so that each comes after those that it depends on with no lag, or returns none
+// if those form a circle. A lag always leads to an earlier period, so it can't close one.
+pub fn feeders_first(state: State) -> List<Text>? {
+  var listed = Set<Text>(), waiting = state.series.all().to_list()
+  while not waiting.is_empty() {
+    at = try waiting.find_where(((_, series)) => {
+      series.depends_on.all(feeder => feeder.lag_months > 0 or listed.has(feeder.series))
+    })
+
+    listed.add(waiting.remove(at).0)
+  }
+
+  listed.keys()
+}

@@ -1,0 +1,87 @@
+// Entering and changing the series.
+import error
+import json { Json }
+import time { Date }
+import server/http { Request, Response, SignedIn }
+import server/verbs { Verbs }
+import ./office
+import ./period { month_of }
+import ./series { Series, feeders_first }
+import ./state { database, State }
+import ./words { Name }
+
+const max_series = 100
+
+// Every release from a series' first period on is planned, so a mistyped year mustn't add hundreds.
+const max_months_back = 36
+
+pub fn add_routes(edit router: http.Router<Text>) {
+  router.read("GET /series", list_series)
+
+  // allow(mass-assignment): the office sets every field.
+  router.write("PUT /series/:name", put_series)
+  router.write("DELETE /series/:name", delete_series)
+}
+
+data AllSeries is Json { series: Map<Text, Series> }
+
+fn list_series(_: SignedIn<Text>, request: Request) -> AllSeries {
+  database.read(request, state => AllSeries { series: state.series.all().to_map() })
+}
+
+fn put_series(caller: SignedIn<Text>, request: Request, name: Name, series: Series) -> Response {
+  here = office.current()
+  database.write(request, caller, (state, tx) => {
+    if state.series.get(name)?.first_period != series.first_period {
+      check_first_period(series, here.date_at(tx.now))
+    }
+
+    state.series.put(name, series)
+    if state.series.size() > max_series {
+      fail error.conflict("there can be at most {max_series} series", code: "too_many")
+    }
+
+    check_references(state, series)
+    if feeders_first(state) is none {
+      fail error.conflict("a release would depend on itself", code: "circular")
+    }
+
+    http.json_of(200, series)
+  })
+}
+
+fn check_first_period(series: Series, today: Date) {
+  if series.first_period.end < month_of(today) - max_months_back {
+    refusal = error.bad_request("must end within the last {max_months_back} months, or later")
+    fail error.with_field(refusal, "first_period")
+  }
+}
+
+fn check_references(state: State, series: Series) {
+  for at, dependency in series.depends_on {
+    if not state.series.has(dependency.series) {
+      fail error.with_field(error.bad_request("isn't a series"), "depends_on[{at}].series")
+    }
+  }
+
+  for task_at, task in series.tasks {
+    for at, input in task.inputs {
+      if not state.sources.has(input.source) {
+        field = "tasks[{task_at}].inputs[{at}].source"
+        fail error.with_field(error.bad_request("isn't a source"), field)
+      }
+    }
+  }
+}
+
+fn delete_series(caller: SignedIn<Text>, request: Request, name: Name) -> Response {
+  database.write(request, caller, (state, _) => {
+    if not state.series.has(name) { fail error.not_found() }
+    state.series.remove(name)
+    if state.series.all().values().any(other => other.depends_on.any(it => it.series == name)) {
+      fail error.conflict("another series depends on it", code: "in_use")
+    }
+
+    http.empty(204)
+  })
+}
