@@ -4,14 +4,13 @@ import json { Json }
 import time { Date }
 import server/http { Created, Reply, Request, Response, SignedIn }
 import server/verbs { Verbs }
+import ./planning/rota { DayHours }
 import ./state { database }
 import ./words { Name }
 
-pub const longest_day = 8
 const max_people = 20
 const max_absences = 10_000
 
-pub type DayHours = Int where 0 <= it <= longest_day
 pub type Skills = List<Name> where it.size <= 50
 
 // `hours` is a day's work for this person, from Monday to Sunday.

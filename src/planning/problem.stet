@@ -1,0 +1,28 @@
+// What the planner is asked, in plain numbers. Day 0 is today, and earlier days are negative.
+import ./rota { DayHours }
+
+// One person does all of a step. It can begin on `ready`, or never if that's none, and no sooner
+// than the day after the step before it ends.
+pub data Step { hours: Size, workers: List<Size>, ready: Int? = 0 }
+
+// The work that's left on one release. `after` lists the earlier jobs that it depends on: their
+// work comes before its work, and they're released no later than it is. Nothing happens before
+// `earliest`.
+pub data Job { steps: List<Step>, after: List<Size> = [], earliest: Int = 0 }
+
+// `capacity` is by worker and then by day, for as many days as `is_office_day` has.
+pub data Problem { capacity: List<List<DayHours>>, is_office_day: List<Bool>, jobs: List<Job> }
+
+pub fn Problem.days(self) -> Size { @is_office_day.size }
+
+// Why a job has no release day. Each number is a step of that job, or for `held_by` another job.
+pub type Obstacle = not_ready(Size) | nobody_skilled(Size) | held_by(Size) | no_room
+
+pub type Outcome = release_on(Size) | blocked(Obstacle)
+
+pub fn Outcome.day(self) -> Size? {
+  match self {
+    :release_on(day) => day
+    :blocked(_) => none
+  }
+}

@@ -1,0 +1,49 @@
+// Who works on what each day. It's impossible to make a rota that overworks someone.
+
+pub const longest_day = 8
+
+pub type DayHours = Int where 0 <= it <= longest_day
+
+// The part of a day that goes to one step of a job.
+pub data Share { job: Size, step: Size, hours: DayHours }
+
+// Both lists are by worker, and then by day.
+pub type Rota {
+  pub readonly capacity: List<List<DayHours>>,
+  pub readonly shares: List<List<List<Share>>>,
+}
+  claim @shares.size == @capacity.size
+  claim every worker, days in @shares { days.size == @capacity[worker].size }
+  // Nobody has more than a day's work on any day.
+  claim every worker, days in @shares {
+    every day, shares in days { shares.sum(share => share.hours) <= @capacity[worker][day] }
+  }
+
+pub fn Rota.new(take capacity: List<List<DayHours>>) -> Rota {
+  claim result.capacity == old capacity
+
+  shares = capacity.map(days => List.filled(days.size, List<Share>()))
+  Rota { capacity, shares }
+}
+
+pub fn Rota.free_hours(self, worker: Size, day: Size) -> DayHours {
+  @capacity[worker][day] - @shares[worker][day].sum(share => share.hours)
+}
+
+// Books as much of `wanted` as fits in the day, and returns how much that was.
+pub fn Rota.book(
+  edit self,
+  worker: Size,
+  day: Size,
+  job: Size,
+  step: Size,
+  wanted: Size,
+) -> DayHours {
+  hours = min(wanted, @free_hours(worker, day))
+  if hours > 0 { @shares[worker][day].push(Share { job, step, hours }) }
+  hours
+}
+
+pub fn Rota.cancel(edit self, worker: Size, day: Size, job: Size, step: Size) {
+  @shares[worker][day].retain(share => share.job != job or share.step != step)
+}
