@@ -7,8 +7,8 @@ pub data Step { hours: Size, workers: List<Size>, ready: Int? = 0 }
 
 // The work that's left on one release. `after` lists the earlier jobs that it depends on: their
 // work comes before its work, and they're released no later than it is. Nothing happens before
-// `earliest`.
-pub data Job { steps: List<Step>, after: List<Size> = [], earliest: Int = 0 }
+// `earliest`. Jobs with a lower `wanted_by` get their pick of the hours first.
+pub data Job { steps: List<Step>, after: List<Size> = [], earliest: Int = 0, wanted_by: Int = 0 }
 
 // `capacity` is by worker and then by day, for as many days as `is_office_day` has.
 pub data Problem { capacity: List<List<DayHours>>, is_office_day: List<Bool>, jobs: List<Job> }

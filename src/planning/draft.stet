@@ -1,0 +1,96 @@
+// A plan in the making, and the moves that the scheduler can make in it.
+import ./plan { Booking, Plan }
+import ./problem { Obstacle, Outcome, Problem }
+import ./rota { Rota }
+
+// `work` repeats the rota by job and then by step, in order of day. An outcome is none until its
+// job has been placed.
+pub type Draft { rota: Rota, work: List<List<List<Booking>>>, outcomes: List<Outcome?> }
+
+pub fn Draft.new(problem: Problem) -> Draft {
+  Draft {
+    rota: Rota(problem.capacity),
+    work: problem.jobs.map(job => List.filled(job.steps.size, List<Booking>())),
+    outcomes: List<Outcome?>.filled(problem.jobs.size, none),
+  }
+}
+
+pub fn Draft.finish(take self, problem: Problem) -> Plan {
+  outcomes = @outcomes.map(outcome => outcome else panic("every job has been placed"))
+  Plan.checked(problem, take @rota, outcomes) else panic("the scheduler's plans pass the check")
+}
+
+// Books the job as early as the free hours allow. The jobs that it depends on must be placed first.
+pub fn Draft.place_early(edit self, problem: Problem, job: Size) {
+  day = @book_job(problem, job) catch obstacle {
+    for step in 0..@work[job].size { @cancel(job, step) }
+    @outcomes[job] = some(:blocked(obstacle))
+    return
+  }
+
+  @outcomes[job] = some(:release_on(day))
+}
+
+// Returns the release day.
+fn Draft.book_job(edit self, problem: Problem, at: Size) -> Size {
+  job = problem.jobs[at]
+  var first_free = max(job.earliest, 0), feeders_released = 0
+  for feeder in job.after {
+    released = @outcomes[feeder]?.day() else fail Obstacle.held_by(feeder)
+    feeders_released = max(feeders_released, released)
+    if @last_day(feeder) is some(day) { first_free = max(first_free, day + 1) }
+  }
+
+  for step_at, step in job.steps {
+    ready = step.ready else fail Obstacle.not_ready(step_at)
+    if step.workers.is_empty() { fail Obstacle.nobody_skilled(step_at) }
+    from = max(first_free, ready)
+    (worker, end) = @quickest(problem, step.workers, step.hours, from) else fail Obstacle.no_room
+    var left = step.hours
+    for day in from..=end { left -= @book(at, step_at, worker, day, left) }
+    first_free = end + 1
+  }
+
+  // A new date is tomorrow at the soonest, so that the public has notice of it.
+  for day in max(max(first_free, feeders_released), 1)..problem.days() {
+    if problem.is_office_day[day] { return day }
+  }
+
+  fail Obstacle.no_room
+}
+
+// Who could finish `hours` of work soonest, and on which day. A tie goes to whoever is listed
+// first.
+fn Draft.quickest(
+  self,
+  problem: Problem,
+  workers: [Size],
+  hours: Size,
+  from: Int,
+) -> (Size, Size)? {
+  var found = List.filled(workers.size, 0)
+  for day in from..problem.days() {
+    for at, worker in workers {
+      found[at] += @rota.free_hours(worker, day)
+      if found[at] >= hours { return (worker, day) }
+    }
+  }
+
+  none
+}
+
+// The last day of the job's work, or none if it has none left.
+fn Draft.last_day(self, job: Size) -> Size? { @work[job].last()?.last()?.day }
+
+// Returns how many of the hours were booked.
+fn Draft.book(edit self, job: Size, step: Size, worker: Size, day: Size, wanted: Size) -> Size {
+  hours = @rota.book(worker, day, job, step, wanted)
+  if hours > 0 { @work[job][step].push(Booking { worker, day, hours }) }
+  hours
+}
+
+fn Draft.cancel(edit self, job: Size, step: Size) {
+  for booking in replace(edit @work[job][step], []) {
+    @rota.cancel(booking.worker, booking.day, job, step)
+  }
+}

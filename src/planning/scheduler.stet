@@ -1,0 +1,27 @@
+// Decides in which order the jobs get their pick of the free hours.
+import ./draft { Draft }
+import ./plan { Plan }
+import ./problem { Problem }
+
+pub fn schedule(problem: Problem) -> Plan {
+  var draft = Draft(problem)
+  for job in feeders_first(problem, problem.jobs.map(job => some(job.wanted_by))) {
+    draft.place_early(problem, job)
+  }
+
+  draft.finish(problem)
+}
+
+// Lists the jobs that have a rank, lowest first, with each one's feeders ahead of it.
+fn feeders_first<Rank: Ordered + Copy>(problem: Problem, take ranks: List<Rank?>) -> List<Size> {
+  var listed = List<(Rank, Size)>()
+  for job in reverse 0..ranks.size {
+    rank = ranks[job] else continue
+    listed.push((rank, job))
+    for feeder in problem.jobs[job].after {
+      if not (ranks[feeder] is some(own) and own <= rank) { ranks[feeder] = some(rank) }
+    }
+  }
+
+  listed.sorted().map(((_, job)) => job)
+}
