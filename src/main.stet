@@ -8,6 +8,7 @@ import server/http
 import server/saved_state
 import ./access
 import ./office
+import ./plan_routes
 import ./series_routes
 import ./sources
 import ./state { database }
@@ -17,6 +18,7 @@ fn add_routes(edit router: http.Router<Text>) {
   team.add_routes(edit router)
   sources.add_routes(edit router)
   series_routes.add_routes(edit router)
+  plan_routes.add_routes(edit router)
   router.health("/healthz", () => true)
 }
 

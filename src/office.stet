@@ -2,7 +2,7 @@
 import settings
 import time { Date }
 import tzdata
-import zone { Zone }
+import zone { LocalTime, Zone }
 
 pub data Office { zone: Zone }
 
@@ -14,4 +14,6 @@ pub fn from_settings() -> Office {
 // The office that `main` has set up.
 pub fn current() -> Frozen<Office> { settings.Given<Office>.get() }
 
-pub fn Office.date_at(self, moment: Moment) -> Date { @zone.to_local(moment).date }
+pub fn Office.local(self, moment: Moment) -> LocalTime { @zone.to_local(moment) }
+
+pub fn Office.date_at(self, moment: Moment) -> Date { @local(moment).date }

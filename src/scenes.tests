@@ -1,5 +1,6 @@
 // Helpers for the tests that run the whole server. A scene starts on Monday 2027-03-01 at 09:00
 // UTC.
+import json
 import server/scenarios { TestClient, as_user }
 import ./main
 import ./period { Period }
@@ -47,4 +48,16 @@ pub fn set_up_office() {
   ] {
     expect signed_in("bo").put(path, body).status() == 200
   }
+}
+
+// The date that the plan has for a release such as cpi/2027-02, or else what's in its way.
+pub fn planned(name: Str) -> Text {
+  plan = json.parse(signed_in("bo").get("/plan").body)
+  for entry in plan.at("releases").items() {
+    if "{entry.at("series").text()}/{entry.at("period").text()}" == name {
+      return entry.at("date").opt_text() else entry.at("obstacle").text()
+    }
+  }
+
+  "not in the plan"
 }

@@ -39,6 +39,10 @@ pub fn Series.has_period(self, period: Period) -> Bool {
 
 pub data ReleaseId is Json, Ordered { series: Text, period: Period }
 
+pub ReleaseId is Shown {
+  fn text(self) -> Text { "{@series}/{@period}" }
+}
+
 // Returns none if there's no such release.
 pub fn series_of(state: State, id: ReleaseId) -> Series? {
   series = try state.series.get(id.series)

@@ -1,0 +1,159 @@
+// Turns what the office has entered into the planner's problem.
+import time { Date }
+import zone { LocalTime }
+import ./period { month_of, Period }
+import ./planning/problem { Job, Problem, Step }
+import ./planning/rota { DayHours }
+import ./series { ReleaseId, Task, feeders_first, prerequisites }
+import ./sources { Delivery, delivery }
+import ./state { State }
+import ./team { Person }
+
+const months_planned = 12  // The plan has each release whose period ends within this many months.
+const days_planned = 1096  // It looks for working time this far ahead, which is three years.
+
+pub data Awaited { source: Text, period: Period, delivery: Delivery }
+
+// `last_input` is the delivery that the task has to wait longest for.
+pub data PendingTask { name: Text, last_input: Awaited? }
+
+pub data Pending { id: ReleaseId, tasks: List<PendingTask> }
+
+// `people` names the problem's workers, and `releases` its jobs and their steps.
+pub data Backlog { today: Date, people: List<Text>, releases: List<Pending>, problem: Problem }
+
+pub fn Backlog.new(state: State, now: LocalTime) -> Backlog {
+  today = now.date
+
+  // A tie for a task goes to the first worker, which keeps those with more skills free.
+  team = state.people.all().to_list().sorted_by(((_, person)) => person.skills.size)
+  closed = days_away(state, today, none)
+  var backlog = Backlog {
+    today,
+    people: team.map(((name, _)) => name),
+    releases: [],
+    problem: Problem {
+      capacity: team.map(((name, person)) => capacity(state, now, name, person, closed)),
+      is_office_day: List.filled_by(days_planned, day => {
+        not closed[day] and date_after(today, day).weekday() <= 5
+      }),
+      jobs: [],
+    },
+  }
+
+  var skilled = Map<Text, List<Size>>(), job_of = Map<ReleaseId, Size>()
+  for worker, (_, person) in team {
+    for skill in person.skills { skilled.get_or_insert(skill, []).push_unique(worker) }
+  }
+
+  for id in pending_releases(state, today) {
+    backlog.add(state, id, skilled, prerequisites(state, id).filter_map(it => job_of.get(it)))
+    job_of[id] = job_of.size
+  }
+
+  backlog
+}
+
+pub fn Backlog.date_of(self, day: Int) -> Date { date_after(@today, day) }
+
+pub fn Backlog.day_of(self, date: Date) -> Int { time.days_between(@today, date) }
+
+fn date_after(today: Date, days: Int) -> Date {
+  today.plus_days(days) else panic("a plan's days are far from the year 9999")
+}
+
+// For each planned day, whether the person is away, or with none whether the office is closed.
+fn days_away(state: State, today: Date, person: Text?) -> List<Bool> {
+  var is_away = List.filled(days_planned, false)
+  for row in state.absences.all() {
+    absence = row.value()
+    if absence.person != person { continue }
+    first = max(time.days_between(today, absence.from), 0)
+    last = min(time.days_between(today, absence.through), days_planned - 1)
+    for day in first..=last { is_away[day] = true }
+  }
+
+  is_away
+}
+
+fn capacity(
+  state: State,
+  now: LocalTime,
+  name: Str,
+  person: Person,
+  closed: [Bool],
+) -> List<DayHours> {
+  away = days_away(state, now.date, name)
+  var hours = List<DayHours>.filled_by(days_planned, day => {
+    if closed[day] or away[day] { 0 } else { person.hours[(now.date.weekday() - 1 + day) % 7] }
+  })
+
+  hours[0] = min(hours[0], 24 - now.time.hour)
+  hours
+}
+
+// Each release comes after those that it depends on, since they end earlier, or at the same time in
+// a series that feeds its own.
+fn pending_releases(state: State, today: Date) -> List<ReleaseId> {
+  var pending = List<ReleaseId>()
+  for name in feeders_first(state) else panic("a circle of series is never saved") {
+    series = state.series.get(name) else panic("it was just listed")
+    var period = series.first_period
+    while series.has_period(period) and period.end <= month_of(today) + months_planned {
+      pending.push(ReleaseId { series: name, period })
+      period = period.next()
+    }
+  }
+
+  pending.sorted_by(id => id.period.end)
+}
+
+fn Backlog.add(
+  edit self,
+  state: State,
+  id: ReleaseId,
+  skilled: Map<Text, List<Size>>,
+  after: List<Size>,
+) {
+  series = state.series.get(id.series) else panic("a pending release has a series")
+  var tasks = List<PendingTask>(), steps = List<Step>()
+  for task in series.tasks {
+    last_input = @last_input(state, id.period, task)
+    ready = if last_input is some(input) { @ready_day(input.delivery) } else { some(0) }
+    steps.push(Step { hours: task.hours, workers: skilled.get(task.skill) else [], ready })
+    tasks.push(PendingTask { name: task.name, last_input })
+  }
+
+  @releases.push(Pending { id, tasks })
+  @problem.jobs.push(Job {
+    steps,
+    after,
+    earliest: @day_of(id.period.day_after()),
+    // Figures are wanted before the next period's are, so a yearly report gives way to monthly
+    // ones.
+    wanted_by: id.period.next().end,
+  })
+}
+
+fn Backlog.last_input(self, state: State, period: Period, task: Task) -> Awaited? {
+  var inputs = List<Awaited>()
+  for input in task.inputs {
+    source = state.sources.get(input.source) else panic("a source that's in use can't be deleted")
+    for needed in period.made_from(source.frequency.months, input.lag_months) {
+      news = delivery(state, input.source, needed)
+      inputs.push(Awaited { source: input.source, period: needed, delivery: news })
+    }
+  }
+
+  inputs.max_by(input => @ready_day(input.delivery) else Int.max_value())
+}
+
+// Data that's expected on some day may come at the end of it. If it's overdue, the plan assumes
+// that it comes today.
+fn Backlog.ready_day(self, news: Delivery) -> Int? {
+  match news {
+    :arrived(on) => @day_of(on.date)
+    :expected(on) => max(@day_of(on.date), 0) + 1
+    :unknown => none
+  }
+}

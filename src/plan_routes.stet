@@ -1,0 +1,125 @@
+// The private work plan. It's worked out afresh for each request, so it's never out of date.
+import json { Json }
+import time { Date }
+import server/http { Request, SignedIn }
+import server/verbs { Verbs }
+import ./backlog { Awaited, Backlog }
+import ./office
+import ./period { Period }
+import ./planning/plan { Plan }
+import ./planning/problem { Obstacle }
+import ./planning/scheduler { schedule }
+import ./state { database }
+
+pub fn add_routes(edit router: http.Router<Text>) {
+  router.read("GET /plan", show_plan)
+  router.read("GET /plan/rota", show_rota)
+}
+
+data PlanView is Json { today: Date, releases: List<ReleaseView> }
+
+// A release has either a `date` or an `obstacle`.
+data ReleaseView is Json {
+  series: Text,
+  period: Period,
+  date: Date?,
+  obstacle: Text?,
+  tasks: List<TaskView>,
+}
+
+data TaskView is Json {
+  name: Text,
+  hours_left: Int,
+  person: Text?,
+  from: Date?,
+  through: Date?,
+  waits_for: InputView?,
+}
+
+data InputView is Json { source: Text, period: Period, expected: Date?, is_overdue: Bool }
+
+fn show_plan(_: SignedIn<Text>, request: Request) -> PlanView {
+  now = office.current().local(Clock.now())
+  database.read(request, state => {
+    backlog = Backlog(state, now)
+    plan = schedule(backlog.problem)
+    jobs = List.filled_by(backlog.releases.size, job => job)
+    by_date = jobs.sorted_by(job => plan.outcomes[job].day() else Int.max_value())
+    PlanView { today: now.date, releases: by_date.map(job => release_view(backlog, plan, job)) }
+  })
+}
+
+fn release_view(backlog: Backlog, plan: Plan, job: Size) -> ReleaseView {
+  release = backlog.releases[job]
+  outcome = plan.outcomes[job]
+  ReleaseView {
+    series: release.id.series,
+    period: release.id.period,
+    date: outcome.day().map(day => backlog.date_of(day)),
+    obstacle: if outcome is :blocked(obstacle) { describe(backlog, job, obstacle) } else { none },
+    tasks: List.filled_by(release.tasks.size, step => {
+      (task, bookings) = (release.tasks[step], plan.work[job][step])
+      TaskView {
+        name: task.name,
+        hours_left: backlog.problem.jobs[job].steps[step].hours,
+        person: bookings.first().map(booking => backlog.people[booking.worker]),
+        from: bookings.first().map(booking => backlog.date_of(booking.day)),
+        through: bookings.last().map(booking => backlog.date_of(booking.day)),
+        waits_for: input_view(task.last_input, backlog.today),
+      }
+    }),
+  }
+}
+
+// Returns none unless there's something to wait for.
+fn input_view(input: Awaited?, today: Date) -> InputView? {
+  Awaited { source, period, delivery } = try input
+  match delivery {
+    :arrived(_) => none
+    :expected(on) => InputView { source, period, expected: on.date, is_overdue: on.date < today }
+    :unknown => InputView { source, period, expected: none, is_overdue: false }
+  }
+}
+
+fn describe(backlog: Backlog, job: Size, obstacle: Obstacle) -> Text {
+  tasks = backlog.releases[job].tasks
+  match obstacle {
+    :not_ready(step) => "The task {tasks[step].name} needs data that has no expected date."
+    :nobody_skilled(step) => "Nobody has the skill for the task {tasks[step].name}."
+    :held_by(feeder) => "It depends on {backlog.releases[feeder].id}, which has no date."
+    :no_room => "Its work doesn't fit in the next three years."
+  }
+}
+
+data RotaView is Json { days: List<WorkdayView> }
+data WorkdayView is Json { date: Date, person: Text, hours_available: Int, work: List<ShareView> }
+data ShareView is Json { series: Text, period: Period, task: Text, hours: Int }
+
+fn show_rota(_: SignedIn<Text>, request: Request) -> RotaView {
+  now = office.current().local(Clock.now())
+  database.read(request, state => {
+    backlog = Backlog(state, now)
+    rota = schedule(backlog.problem).rota
+    var days = List<WorkdayView>()
+    for day in 0..backlog.problem.days() {
+      for worker, person in backlog.people {
+        work = rota.shares[worker][day].map(share => {
+          release = backlog.releases[share.job]
+          task = release.tasks[share.step].name
+          ShareView {
+            series: release.id.series,
+            period: release.id.period,
+            task,
+            hours: share.hours,
+          }
+        })
+
+        if work.is_empty() { continue }
+        hours_available = rota.capacity[worker][day]
+        days.push(WorkdayView { date: backlog.date_of(day), person, hours_available, work })
+      }
+    }
+
+    RotaView { days }
+  })
+}
