@@ -4,6 +4,7 @@ import zone { LocalTime }
 import ./period { month_of, Period }
 import ./planning/problem { Job, Problem, Step }
 import ./planning/rota { DayHours }
+import ./progress { hours_left, hours_worked }
 import ./series { ReleaseId, Task, feeders_first, prerequisites }
 import ./sources { Delivery, delivery }
 import ./state { State }
@@ -88,7 +89,8 @@ fn capacity(
     if closed[day] or away[day] { 0 } else { person.hours[(now.date.weekday() - 1 + day) % 7] }
   })
 
-  hours[0] = min(hours[0], 24 - now.time.hour)
+  unspent = max(hours[0] - hours_worked(state, name, now.date), 0)
+  hours[0] = min(unspent, 24 - now.time.hour)
   hours
 }
 
@@ -118,9 +120,11 @@ fn Backlog.add(
   series = state.series.get(id.series) else panic("a pending release has a series")
   var tasks = List<PendingTask>(), steps = List<Step>()
   for task in series.tasks {
+    hours = hours_left(state, id, task)
+    if hours == 0 { continue }
     last_input = @last_input(state, id.period, task)
     ready = if last_input is some(input) { @ready_day(input.delivery) } else { some(0) }
-    steps.push(Step { hours: task.hours, workers: skilled.get(task.skill) else [], ready })
+    steps.push(Step { hours, workers: skilled.get(task.skill) else [], ready })
     tasks.push(PendingTask { name: task.name, last_input })
   }
 

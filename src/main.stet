@@ -9,6 +9,7 @@ import server/saved_state
 import ./access
 import ./office
 import ./plan_routes
+import ./progress
 import ./series_routes
 import ./sources
 import ./state { database }
@@ -18,6 +19,7 @@ fn add_routes(edit router: http.Router<Text>) {
   team.add_routes(edit router)
   sources.add_routes(edit router)
   series_routes.add_routes(edit router)
+  progress.add_routes(edit router)
   plan_routes.add_routes(edit router)
   router.health("/healthz", () => true)
 }

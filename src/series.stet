@@ -1,4 +1,5 @@
 // A series is a recurring bulletin. It has one release for each period, which repeats its tasks.
+import bytes { Bytes }
 import json { Json }
 import ./period { Lag, Period }
 import ./state { State }
@@ -37,7 +38,7 @@ pub fn Series.has_period(self, period: Period) -> Bool {
     and (@last_period is none or @last_period is some(last) and period.end <= last.end)
 }
 
-pub data ReleaseId is Json, Ordered { series: Text, period: Period }
+pub data ReleaseId is Bytes, Ordered { series: Text, period: Period }
 
 pub ReleaseId is Shown {
   fn text(self) -> Text { "{@series}/{@period}" }

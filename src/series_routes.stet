@@ -82,6 +82,10 @@ fn delete_series(caller: SignedIn<Text>, request: Request, name: Name) -> Respon
       fail error.conflict("another series depends on it", code: "in_use")
     }
 
+    for key in state.hours_left.all().keys() {
+      if key.0.series == name { state.hours_left.remove(key) }
+    }
+
     http.empty(204)
   })
 }

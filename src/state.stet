@@ -2,7 +2,8 @@
 import server/saved_state { Tx }
 import server/store
 import ./period { Period }
-import ./series { Series }
+import ./progress { HoursLeft, Timesheet }
+import ./series { ReleaseId, Series }
 import ./sources { Delivery, Source }
 import ./team { Absence, Person }
 
@@ -12,6 +13,8 @@ pub type State {
   pub sources: store.Table<Text, Source> = store.Table(),
   pub deliveries: store.Table<(Text, Period), Delivery> = store.Table(),  // by source and period
   pub series: store.Table<Text, Series> = store.Table(),
+  pub hours_left: store.Table<(ReleaseId, Text), HoursLeft> = store.Table(),  // by release and task
+  pub timesheets: store.Table<Text, Timesheet> = store.Table(),               // by person
 }
 
 pub State is store.Tables
