@@ -1,6 +1,6 @@
 // A plan in the making, and the moves that the scheduler can make in it.
-import ./plan { Booking, Plan }
-import ./problem { Obstacle, Outcome, Problem }
+import ./plan { Plan }
+import ./problem { Booking, Obstacle, Outcome, Problem }
 import ./rota { Rota }
 
 // `work` repeats the rota by job and then by step, in order of day. An outcome is none until its
@@ -20,7 +20,20 @@ pub fn Draft.finish(take self, problem: Problem) -> Plan {
   Plan.checked(problem, take @rota, outcomes) else panic("the scheduler's plans pass the check")
 }
 
+pub fn Draft.is_placed(self, job: Size) -> Bool { @outcomes[job] is not none }
+
+// Holds the job's agreed hours for it, as far as they still exist, until it's placed.
+pub fn Draft.reserve(edit self, problem: Problem, job: Size) {
+  for at, step in problem.jobs[job].steps {
+    for booking in step.agreed {
+      _ = @book(job, at, booking.worker, booking.day, booking.hours)
+    }
+  }
+}
+
 // Books the job as early as the free hours allow. The jobs that it depends on must be placed first.
+// Each step gives up the hours that it holds only as it's booked again, so if those would have
+// done, it ends no later than they do.
 pub fn Draft.place_early(edit self, problem: Problem, job: Size) {
   day = @book_job(problem, job) catch obstacle {
     for step in 0..@work[job].size { @cancel(job, step) }
@@ -45,14 +58,20 @@ fn Draft.book_job(edit self, problem: Problem, at: Size) -> Size {
     ready = step.ready else fail Obstacle.not_ready(step_at)
     if step.workers.is_empty() { fail Obstacle.nobody_skilled(step_at) }
     from = max(first_free, ready)
-    (worker, end) = @quickest(problem, step.workers, step.hours, from) else fail Obstacle.no_room
+    holder = @work[at][step_at].first()?.worker
+    workers = step.workers.sorted_by(worker => holder != worker)
+    @cancel(at, step_at)
+    (worker, end) = @quickest(problem, workers, step.hours, from) else fail Obstacle.no_room
     var left = step.hours
     for day in from..=end { left -= @book(at, step_at, worker, day, left) }
     first_free = end + 1
   }
 
+  soonest = max(first_free, feeders_released)
+  if job.promise is some(promised) and soonest <= promised { return promised }
+
   // A new date is tomorrow at the soonest, so that the public has notice of it.
-  for day in max(max(first_free, feeders_released), 1)..problem.days() {
+  for day in max(soonest, 1)..problem.days() {
     if problem.is_office_day[day] { return day }
   }
 

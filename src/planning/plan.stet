@@ -1,9 +1,7 @@
 // A plan is a rota and the release days that it supports. The scheduler only proposes one, and the
 // check here decides, so a slip in the scheduler can't lead to a date that no work backs.
-import ./problem { Outcome, Problem }
-import ./rota { DayHours, Rota }
-
-pub data Booking { worker: Size, day: Size, hours: DayHours }
+import ./problem { Booking, Outcome, Problem }
+import ./rota { Rota }
 
 // `work` is the rota by job and then by step, and `outcomes` is by job.
 pub type Plan {

@@ -1,4 +1,5 @@
 import ./problem { Job, Step }
+import ./rota { DayHours }
 
 // Two workers have a week. Job 0 has two steps, and job 1 depends on it.
 fn two_jobs() -> Problem {

@@ -1,14 +1,24 @@
 // What the planner is asked, in plain numbers. Day 0 is today, and earlier days are negative.
 import ./rota { DayHours }
 
+pub data Booking { worker: Size, day: Size, hours: DayHours }
+
 // One person does all of a step. It can begin on `ready`, or never if that's none, and no sooner
-// than the day after the step before it ends.
-pub data Step { hours: Size, workers: List<Size>, ready: Int? = 0 }
+// than the day after the step before it ends. `agreed` is the time that was set aside for it when
+// dates were last announced, which may no longer suit it.
+pub data Step { hours: Size, workers: List<Size>, ready: Int? = 0, agreed: List<Booking> = [] }
 
 // The work that's left on one release. `after` lists the earlier jobs that it depends on: their
 // work comes before its work, and they're released no later than it is. Nothing happens before
-// `earliest`. Jobs with a lower `wanted_by` get their pick of the hours first.
-pub data Job { steps: List<Step>, after: List<Size> = [], earliest: Int = 0, wanted_by: Int = 0 }
+// `earliest`. `promise` is its announced day. Of the jobs that have none, those with a lower
+// `wanted_by` get their pick of the hours first.
+pub data Job {
+  steps: List<Step>,
+  after: List<Size> = [],
+  earliest: Int = 0,
+  promise: Int? = none,
+  wanted_by: Int = 0,
+}
 
 // `capacity` is by worker and then by day, for as many days as `is_office_day` has.
 pub data Problem { capacity: List<List<DayHours>>, is_office_day: List<Bool>, jobs: List<Job> }
@@ -25,4 +35,8 @@ pub fn Outcome.day(self) -> Size? {
     :release_on(day) => day
     :blocked(_) => none
   }
+}
+
+pub fn Job.is_kept_by(self, outcome: Outcome) -> Bool {
+  @promise is some(promised) and outcome is :release_on(day) and day == promised
 }

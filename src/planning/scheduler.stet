@@ -3,10 +3,16 @@ import ./draft { Draft }
 import ./plan { Plan }
 import ./problem { Problem }
 
+// Promised jobs start from the hours that were agreed for them, so trouble with one can't take
+// hours from another. The jobs that have no promise get what's left.
 pub fn schedule(problem: Problem) -> Plan {
   var draft = Draft(problem)
+  promised = feeders_first(problem, problem.jobs.map(job => job.promise))
+  for job in promised { draft.reserve(problem, job) }
+  for job in promised { draft.place_early(problem, job) }
+
   for job in feeders_first(problem, problem.jobs.map(job => some(job.wanted_by))) {
-    draft.place_early(problem, job)
+    if not draft.is_placed(job) { draft.place_early(problem, job) }
   }
 
   draft.finish(problem)

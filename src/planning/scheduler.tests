@@ -1,5 +1,4 @@
-import ./plan { Booking }
-import ./problem { Job, Outcome, Step }
+import ./problem { Booking, Job, Outcome, Step }
 import ./rota { DayHours }
 
 // Today is a Monday, and everyone works eight hours on weekdays.
@@ -51,4 +50,138 @@ test "a job that can't be planned says why, and takes no time from the others" {
     :release_on(1),
   ]
   expect schedule(office(1, jobs)).outcomes == expected
+}
+
+fn promised(day: Int, take job: Job) -> Job { Job { ..job, promise: day } }
+
+// Sets the plan's hours aside for the promised jobs, as announcing a date does.
+fn agree(edit problem: Problem, plan: Plan) {
+  for at in 0..problem.jobs.size {
+    if problem.jobs[at].promise is none { continue }
+    for step, bookings in plan.work[at] { problem.jobs[at].steps[step].agreed = bookings }
+  }
+}
+
+test "a promise comes before other work, and keeps its day even if it's ready sooner" {
+  expect days(office(1, [job(8), promised(4, job(8))])) == [2, 4]
+  expect days(office(1, [job(8), job(8), promised(2, job(8, after: [1]))])) == [3, 1, 2]
+}
+
+test "a promise for today stands only if its work is done, and one for yesterday is broken" {
+  done = Job { steps: [] }
+  expect days(office(1, [promised(0, done), promised(0, job(1)), promised(-1, done)])) == [0, 1, 1]
+}
+
+test "late data moves the jobs that need it, and takes no hours from other promises" {
+  var problem =
+    office(1, [promised(1, job(8)), promised(2, job(8)), promised(3, job(8, after: [0]))])
+  agree(edit problem, schedule(problem))
+  expect days(problem) == [1, 2, 3]
+  problem.jobs[0].steps[0].ready = 1
+  expect days(problem)[1] == 2
+}
+
+// A small, busy office, made from generated values.
+type Small = Int where 0 <= it <= 7
+data SomeStep { hours: Small, workers: [Bool; 3], ready: Small }
+
+data SomeJob {
+  first: SomeStep,
+  second: SomeStep?,
+  after: Small?,
+  promise: Small?,
+  wanted_by: Small,
+}
+
+type SomeJobs = List<SomeJob> where it.size <= 10
+data SomeOffice { jobs: SomeJobs, days_off: List<(Small, Small)> }
+
+fn SomeStep.step(self) -> Step {
+  workers = List<Size>.filled_by(3, worker => worker).filter(it => @workers[it] or it == @ready % 3)
+  Step { hours: 1 + @hours * 3, workers, ready: @ready }
+}
+
+fn SomeOffice.problem(self) -> Problem {
+  var problem = office(3, [])
+  for (worker, day) in @days_off { problem.capacity[worker % 3][day] = 0 }
+  for at, some_job in @jobs {
+    var made = Job { steps: [some_job.first.step()], wanted_by: some_job.wanted_by }
+    if some_job.second is some(second) { made.steps.push(second.step()) }
+    if some_job.after is some(feeder) and at > 0 { made.after.push(feeder % at) }
+
+    // The calendar never has a date for a release without one for each that it depends on.
+    if made.after.all(feeder => problem.jobs[feeder].promise is not none) {
+      made.promise = some_job.promise.map(day => day * 3)
+    }
+
+    problem.jobs.push(made)
+  }
+
+  problem
+}
+
+fn keeps_all_that(problem: Problem, plan: Plan, earlier: Plan) -> Bool {
+  List<Size>.filled_by(problem.jobs.size, at => at).all(at => {
+    problem.jobs[at].is_kept_by(plan.outcomes[at])
+      or not problem.jobs[at].is_kept_by(earlier.outcomes[at])
+  })
+}
+
+test "any dates that a plan offers can be promised, and are then kept" (given: SomeOffice) {
+  var problem = given.problem()
+  offered = schedule(problem)
+  for at, outcome in offered.outcomes {
+    problem.jobs[at].promise = outcome.day().map(day => Int(day))
+  }
+
+  agree(edit problem, offered)
+  expect keeps_all_that(problem, schedule(problem), offered)
+}
+
+test "good news never breaks a promise" (given: SomeOffice, lucky: List<Small>) {
+  var problem = given.problem()
+  before = schedule(problem)
+  agree(edit problem, before)
+  for at in lucky.filter(it => it < problem.jobs.size) {
+    edit step = problem.jobs[at].steps[0]
+    if at % 2 == 0 { step.ready = 0 } else { step.hours = step.hours.ceil_div(2) }
+    problem.capacity[at % 3][at] = 8
+  }
+
+  expect keeps_all_that(problem, schedule(problem), before)
+}
+
+test "late data breaks no promise that doesn't depend on it" (
+  given: SomeOffice,
+  late: Small,
+  by: Small,
+) {
+  var problem = given.problem()
+  if late >= problem.jobs.size { return }
+  before = schedule(problem)
+  agree(edit problem, before)
+  problem.jobs[late].steps[0].ready = 8 + by
+
+  after = schedule(problem)
+  var affected = Set<Size>()
+  for at, each_job in problem.jobs {
+    if at == late or each_job.after.any(feeder => affected.has(feeder)) {
+      affected.add(at)
+    } else if each_job.is_kept_by(before.outcomes[at]) {
+      expect each_job.is_kept_by(after.outcomes[at])
+    }
+  }
+}
+
+test "work that wasn't promised makes no difference to work that was" (given: SomeOffice) {
+  problem = given.problem()
+  var alone = copy problem
+  for edit each_job in alone.jobs {
+    if each_job.promise is none { each_job.steps = [] }
+  }
+
+  (busy_days, quiet_days) = (days(problem), days(alone))
+  for at, each_job in problem.jobs {
+    if each_job.promise is not none { expect busy_days[at] == quiet_days[at] }
+  }
 }
