@@ -22,6 +22,11 @@ pub fn Draft.finish(take self, problem: Problem) -> Plan {
 
 pub fn Draft.is_placed(self, job: Size) -> Bool { @outcomes[job] is not none }
 
+// Whether the job has a promise, which this draft keeps.
+pub fn Draft.keeps(self, problem: Problem, job: Size) -> Bool {
+  @outcomes[job] is some(outcome) and problem.jobs[job].is_kept_by(outcome)
+}
+
 // Holds the job's agreed hours for it, as far as they still exist, until it's placed.
 pub fn Draft.reserve(edit self, problem: Problem, job: Size) {
   for at, step in problem.jobs[job].steps {
@@ -112,4 +117,38 @@ fn Draft.cancel(edit self, job: Size, step: Size) {
   for booking in replace(edit @work[job][step], []) {
     @rota.cancel(booking.worker, booking.day, job, step)
   }
+}
+
+// Moves the work of the placed jobs as late as it can go without changing a release day, to leave
+// the nearer days free. Only promises that are kept have time to spare.
+pub fn Draft.push_late(edit self, problem: Problem) {
+  var last_allowed = List<Int>.filled(problem.jobs.size, problem.days() - 1)
+  for at in reverse 0..problem.jobs.size {
+    last_day = @last_day(at) else continue
+    job = problem.jobs[at]
+    own_limit = if job.promise is some(promised) and @keeps(problem, at) {
+      promised - 1
+    } else {
+      last_day
+    }
+
+    var end = min(last_allowed[at], own_limit)
+    for step in reverse 0..job.steps.size { end = @book_back_from(end, at, step) - 1 }
+    for feeder in job.after { last_allowed[feeder] = min(last_allowed[feeder], end) }
+  }
+}
+
+// Books a step again for the same worker, as late as it fits by `end`, and returns its first day.
+// The hours that it had are among the free ones, so it can't begin any earlier than it did.
+fn Draft.book_back_from(edit self, end: Int, job: Size, step: Size) -> Size {
+  worker = @work[job][step][0].worker
+  var left = @work[job][step].sum(booking => booking.hours), day = end + 1
+  @cancel(job, step)
+  while left > 0 {
+    day -= 1
+    left -= @book(job, step, worker, day, left)
+  }
+
+  @work[job][step].reverse()
+  day
 }

@@ -78,7 +78,34 @@ test "late data moves the jobs that need it, and takes no hours from other promi
   agree(edit problem, schedule(problem))
   expect days(problem) == [1, 2, 3]
   problem.jobs[0].steps[0].ready = 1
-  expect days(problem)[1] == 2
+  expect days(problem) == [2, 2, 3]
+}
+
+test "a promise with time to spare makes room for one that's in trouble" {
+  var problem = office(1, [promised(3, job(8)), promised(30, job(120))])
+  agree(edit problem, schedule(problem))
+  problem.jobs[0].steps[0].ready = 2
+  expect days(problem) == [3, 30]
+
+  // If it can't be kept, it's put off by no more than it has to be.
+  problem.jobs[0].steps[0].ready = 3
+  expect days(problem) == [4, 30]
+}
+
+test "a promise with no time to spare doesn't" {
+  var problem = office(1, [promised(1, job(8)), promised(7, job(32))])
+  agree(edit problem, schedule(problem))
+  problem.jobs[0].steps[0].hours = 16
+  expect days(problem) == [8, 7]
+}
+
+test "work changes hands if that saves a promise" {
+  either = Job { steps: [Step { hours: 16, workers: [0, 1] }] }
+  var problem = office(2, [promised(2, either)])
+  agree(edit problem, schedule(problem))
+  problem.jobs.push(promised(2, job(16)))
+  problem.jobs[0].steps[0].workers = [1, 0]
+  expect days(problem) == [2, 2]
 }
 
 // A small, busy office, made from generated values.
