@@ -1,8 +1,10 @@
 // Turns what the office has entered into the planner's problem.
 import time { Date }
 import zone { LocalTime }
+import ./agreed { AgreedDay, AgreedWork }
+import ./calendar { announced_date }
 import ./period { month_of, Period }
-import ./planning/problem { Job, Problem, Step }
+import ./planning/problem { Booking, Job, Problem, Step }
 import ./planning/rota { DayHours }
 import ./progress { hours_left, hours_worked }
 import ./series { ReleaseId, Task, feeders_first, prerequisites }
@@ -21,7 +23,13 @@ pub data PendingTask { name: Text, last_input: Awaited? }
 pub data Pending { id: ReleaseId, tasks: List<PendingTask> }
 
 // `people` names the problem's workers, and `releases` its jobs and their steps.
-pub data Backlog { today: Date, people: List<Text>, releases: List<Pending>, problem: Problem }
+pub data Backlog {
+  today: Date,
+  people: List<Text>,
+  releases: List<Pending>,
+  job_of: Map<ReleaseId, Size> = Map(),
+  problem: Problem,
+}
 
 pub fn Backlog.new(state: State, now: LocalTime) -> Backlog {
   today = now.date
@@ -42,15 +50,12 @@ pub fn Backlog.new(state: State, now: LocalTime) -> Backlog {
     },
   }
 
-  var skilled = Map<Text, List<Size>>(), job_of = Map<ReleaseId, Size>()
+  var skilled = Map<Text, List<Size>>()
   for worker, (_, person) in team {
     for skill in person.skills { skilled.get_or_insert(skill, []).push_unique(worker) }
   }
 
-  for id in pending_releases(state, today) {
-    backlog.add(state, id, skilled, prerequisites(state, id).filter_map(it => job_of.get(it)))
-    job_of[id] = job_of.size
-  }
+  for id in pending_releases(state, today) { backlog.add(state, id, skilled) }
 
   backlog
 }
@@ -110,33 +115,38 @@ fn pending_releases(state: State, today: Date) -> List<ReleaseId> {
   pending.sorted_by(id => id.period.end)
 }
 
-fn Backlog.add(
-  edit self,
-  state: State,
-  id: ReleaseId,
-  skilled: Map<Text, List<Size>>,
-  after: List<Size>,
-) {
+fn Backlog.add(edit self, state: State, id: ReleaseId, skilled: Map<Text, List<Size>>) {
   series = state.series.get(id.series) else panic("a pending release has a series")
+  agreed_work = state.agreed.get(id) else AgreedWork {}
   var tasks = List<PendingTask>(), steps = List<Step>()
   for task in series.tasks {
     hours = hours_left(state, id, task)
     if hours == 0 { continue }
     last_input = @last_input(state, id.period, task)
     ready = if last_input is some(input) { @ready_day(input.delivery) } else { some(0) }
-    steps.push(Step { hours, workers: skilled.get(task.skill) else [], ready })
+    agreed = (agreed_work.days.get(task.name) else []).filter_map(day => @booking(day))
+    steps.push(Step { hours, workers: skilled.get(task.skill) else [], ready, agreed })
     tasks.push(PendingTask { name: task.name, last_input })
   }
 
+  @job_of[id] = @releases.size
   @releases.push(Pending { id, tasks })
   @problem.jobs.push(Job {
     steps,
-    after,
+    after: prerequisites(state, id).filter_map(feeder => @job_of.get(feeder)),
+    promise: announced_date(state, id).map(date => @day_of(date)),
     earliest: @day_of(id.period.day_after()),
     // Figures are wanted before the next period's are, so a yearly report gives way to monthly
     // ones.
     wanted_by: id.period.next().end,
   })
+}
+
+// Returns none if the day has passed, or the person has left.
+fn Backlog.booking(self, agreed: AgreedDay) -> Booking? {
+  day = @day_of(agreed.date)
+  if not (0 <= day < days_planned) { return none }
+  Booking { worker: try @people.find(agreed.person), day, hours: agreed.hours }
 }
 
 fn Backlog.last_input(self, state: State, period: Period, task: Task) -> Awaited? {

@@ -7,6 +7,7 @@ import server/config
 import server/http
 import server/saved_state
 import ./access
+import ./announcing
 import ./office
 import ./plan_routes
 import ./progress
@@ -21,6 +22,7 @@ fn add_routes(edit router: http.Router<Text>) {
   series_routes.add_routes(edit router)
   progress.add_routes(edit router)
   plan_routes.add_routes(edit router)
+  announcing.add_routes(edit router)
   router.health("/healthz", () => true)
 }
 

@@ -1,14 +1,17 @@
 // The office's own clock. Every date in the service is a date in its time zone.
 import settings
-import time { Date }
+import time { Date, TimeOfDay }
 import tzdata
 import zone { LocalTime, Zone }
+import ./calendar { Slot }
 
-pub data Office { zone: Zone }
+pub data Office { zone: Zone, release_time: TimeOfDay }
 
 pub fn from_settings() -> Office {
   local = settings.parsed("TIME_ZONE", tzdata.load, "a time zone such as Pacific/Apia")
-  Office { zone: local else Zone.new_utc() }
+  release_time = settings.parsed("RELEASE_TIME", TimeOfDay.read, "a time such as 09:00")
+    else TimeOfDay { hour: 9, minute: 0, second: 0, ms: 0 }
+  Office { zone: local else Zone.new_utc(), release_time }
 }
 
 // The office that `main` has set up.
@@ -17,3 +20,13 @@ pub fn current() -> Frozen<Office> { settings.Given<Office>.get() }
 pub fn Office.local(self, moment: Moment) -> LocalTime { @zone.to_local(moment) }
 
 pub fn Office.date_at(self, moment: Moment) -> Date { @local(moment).date }
+
+// If the clocks skip or repeat the release time that day, it's the later of the two readings.
+pub fn Office.slot(self, date: Date) -> Slot {
+  opens_at = match @zone.to_moment(LocalTime { date, time: @release_time }) {
+    :unique(moment) | :ambiguous(_, moment) | :skipped(_, moment) => moment
+  }
+
+  next_day = date.plus_days(1) else panic("an announced date is within three years")
+  Slot { date, opens_at, day_ends: @zone.start_of_day(next_day) }
+}

@@ -1,7 +1,7 @@
 // Helpers for the tests that run the whole server. A scene starts on Monday 2027-03-01 at 09:00
 // UTC.
 import json
-import server/scenarios { TestClient, as_user }
+import server/scenarios { Reply, TestClient, as_user }
 import ./main
 import ./period { Period }
 import ./series { ReleaseId }
@@ -60,4 +60,18 @@ pub fn planned(name: Str) -> Text {
   }
 
   "not in the plan"
+}
+
+// One item for `announce`. With no date, it withdraws the one that stands.
+pub fn notice(name: Str, date: Str?, reason: Str? = none) -> Text {
+  id = release(name)
+  quoted_date = date.map(text => json.quote(text)) else "null"
+  quoted_reason = reason.map(text => json.quote(text)) else "null"
+  """
+    \{"series":"{id.series}","period":"{id.period}","date":{quoted_date},"reason":{quoted_reason}}
+    """
+}
+
+pub fn announce(notices: List<Text>) -> Reply {
+  signed_in("ann").post("/announcements", "\{\"notices\":[{notices.join(",")}]}")
 }

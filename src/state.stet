@@ -1,6 +1,8 @@
 // The stored data, and the rules that every change to it has to keep.
 import server/saved_state { Tx }
 import server/store
+import ./agreed { AgreedWork }
+import ./calendar { Entry }
 import ./period { Period }
 import ./progress { HoursLeft, Timesheet }
 import ./series { ReleaseId, Series }
@@ -15,6 +17,8 @@ pub type State {
   pub series: store.Table<Text, Series> = store.Table(),
   pub hours_left: store.Table<(ReleaseId, Text), HoursLeft> = store.Table(),  // by release and task
   pub timesheets: store.Table<Text, Timesheet> = store.Table(),               // by person
+  pub agreed: store.Table<ReleaseId, AgreedWork> = store.Table(),
+  pub calendar: store.Table<ReleaseId, Entry> = store.Table(),
 }
 
 pub State is store.Tables

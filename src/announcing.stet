@@ -1,0 +1,120 @@
+// The chief announces, moves and withdraws dates. Several go in one request, since moving a release
+// may mean moving those that depend on it. Either all of them are published, or none is.
+import error
+import json { Json }
+import time { Date }
+import server/http { Request, Response, Staff }
+import server/verbs { Verbs }
+import ./agreed
+import ./backlog { Backlog }
+import ./calendar { Announcement, Entry, announced_date, find_disorder }
+import ./office { Office }
+import ./period { Period }
+import ./planning/plan { Plan }
+import ./planning/scheduler { schedule }
+import ./refusals
+import ./series { ReleaseId }
+import ./state { database, State }
+import ./words { Name, Reason }
+
+pub fn add_routes(edit router: http.Router<Text>) {
+  router.with(http.Options { max_body: 4 << 20, cpu: 10s }, group => {
+    group.write("POST /announcements", publish_notices)
+  })
+}
+
+// `date` has to be sent, and null withdraws the date. If `was` is sent, it has to be the date that
+// stands, so that a notice which was drafted earlier can't undo a later one.
+data Notice is Json { series: Name, period: Period, was: Date?, date: Date??, reason: Reason? }
+data Notices is Json { notices: List<Notice> }
+data Announced is Json { announced: Int }
+
+fn publish_notices(caller: Staff<Text>, request: Request, sent: Notices) -> Response {
+  here = office.current()
+  database.write(request, caller, (state, tx) => {
+    var backlog = Backlog(state, here.local(tx.now)), jobs = List<Size>()
+    offered = schedule(backlog.problem)
+    for at, notice in sent.notices {
+      job = add_to_history(edit state, backlog, here, tx.now, notice) catch e {
+        fail error.with_field(e, "notices[{at}]")
+      }
+
+      if jobs.has(job) {
+        fail error.with_field(error.bad_request("repeats a release"), "notices[{at}]")
+      }
+
+      jobs.push(job)
+    }
+
+    if find_disorder(state) is some(message) { return refusals.conflict("out_of_order", message) }
+
+    plan = replan(state, edit backlog, offered)
+    for job in jobs {
+      if unmet(backlog, plan, job) is some(message) { return refusals.conflict("no_plan", message) }
+    }
+
+    agreed.save(edit state, backlog, plan)
+    http.json_of(201, Announced { announced: jobs.size })
+  })
+}
+
+// Returns the release's job.
+fn add_to_history(
+  edit state: State,
+  backlog: Backlog,
+  here: Office,
+  now: Moment,
+  notice: Notice,
+) -> Size {
+  id = ReleaseId { series: notice.series, period: notice.period }
+  job = backlog.job_of.get(id) else fail error.conflict("isn't in the plan", code: "not_planned")
+  date = notice.date else fail error.bad_request("needs a date, or null to withdraw one")
+  if date is some(day) and not (1 <= backlog.day_of(day) < backlog.problem.days()) {
+    fail error.bad_request("needs a date after today, and within three years")
+  }
+
+  standing = announced_date(state, id)
+  if notice.was is not none and notice.was != standing {
+    fail error.conflict("is about a date that has since changed", code: "stale")
+  }
+
+  if date == standing { fail error.conflict("changes nothing", code: "unchanged") }
+  var history = state.calendar.get(id)?.history else []
+  if not history.is_empty() and notice.reason is none {
+    fail error.bad_request("needs a reason for the change")
+  }
+
+  history.push(Announcement {
+    slot: date.map(day => here.slot(day)),
+    reason: notice.reason,
+    at: now,
+  })
+
+  title = state.series.get(id.series)?.title else panic("a planned release has a series")
+  state.calendar.put(id, Entry { title, history })
+  job
+}
+
+// Plans for the calendar as it now is. Starting from the plan that was on offer means that its
+// dates are sure to be met, and that the promises which it kept are still kept.
+fn replan(state: State, edit backlog: Backlog, offered: Plan) -> Plan {
+  for job, release in backlog.releases {
+    promise = announced_date(state, release.id).map(date => time.days_between(backlog.today, date))
+    backlog.problem.jobs[job].promise = promise
+    for step, bookings in offered.work[job] {
+      backlog.problem.jobs[job].steps[step].agreed = bookings
+    }
+  }
+
+  schedule(backlog.problem)
+}
+
+// Describes a promise that the plan doesn't keep.
+fn unmet(backlog: Backlog, plan: Plan, at: Size) -> Text? {
+  (job, id) = (backlog.problem.jobs[at], backlog.releases[at].id)
+  if job.promise is none or job.is_kept_by(plan.outcomes[at]) { return none }
+  match plan.outcomes[at].day() {
+    some(day) => "the soonest date that was found for {id} is {backlog.date_of(day)}"
+    none => "the plan has no date for {id}"
+  }
+}

@@ -1,0 +1,65 @@
+import server/scenarios
+import ./scenes { announce, notice, planned, set_up_office, signed_in, with_server }
+
+test "a date is announced only if a plan meets it" with scenarios {
+  with_server(() => {
+    set_up_office()
+    too_soon = announce([notice("cpi/2027-02", "2027-03-10")])
+    expect too_soon.text_at("message")
+      == "the soonest date that was found for cpi/2027-02 is 2027-03-11"
+    expect announce([notice("cpi/2027-02", "2027-03-15")]).status() == 201
+    expect planned("cpi/2027-02") == "2027-03-15"
+
+    _ = signed_in("bo").put("/sources/prices/2027-03", `{"status":"unknown"}`)
+    expect announce([notice("cpi/2027-03", "2027-12-01")]).text_at("error") == "no_plan"
+  })
+}
+
+test "only the chief announces" with scenarios {
+  with_server(() => {
+    set_up_office()
+    body = "\{\"notices\":[{notice("cpi/2027-02", "2027-03-11")}]}"
+    expect signed_in("bo").post("/announcements", body).status() == 403
+    expect signed_in("ann").post("/announcements", body).status() == 201
+  })
+}
+
+test "a notice that makes no sense is refused" with scenarios {
+  with_server(() => {
+    set_up_office()
+    expect announce([notice("cpi/2027-02", "2027-03-11")]).status() == 201
+    for (wrong, status) in [
+      (notice("cpi/2027-02", "2027-03-12"), 400),  // There's no reason.
+      (notice("cpi/2027-02", "2027-03-12", " "), 400),
+      (notice("cpi/2027-02", "2027-03-11", "The same."), 409),
+      (notice("cpi/2027-02", "2027-03-01", "Today."), 400),
+      (notice("cpi/2027-02", "9999-12-31", "Never."), 400),
+      (notice("cpi/2027-03", none, "It had no date."), 409),
+      (notice("cpi/2027-01", "2027-03-11"), 409),
+      (`{"series":"cpi","period":"2027-02","reason":"No date."}`, 400),
+      (`{"series":"cpi","period":"2027-02","was":"2027-03-10","date":null,"reason":"Stale."}`, 409),
+    ] {
+      expect announce([wrong]).status() == status
+    }
+
+    twice = [notice("cpi/2027-02", "2027-03-12", "Once."), notice("cpi/2027-02", none, "Twice.")]
+    expect announce(twice).text_at("field") == "notices[1]"
+    expect planned("cpi/2027-02") == "2027-03-11"
+  })
+}
+
+test "the calendar never has a release before one that it depends on" with scenarios {
+  with_server(() => {
+    set_up_office()
+    (gdp, march) = (notice("gdp/2027-Q1", "2027-04-16"), notice("cpi/2027-03", "2027-04-09"))
+    expect announce([gdp, march]).text_at("error") == "out_of_order"
+    expect announce([gdp, march, notice("cpi/2027-02", "2027-03-11")]).status() == 201
+
+    later = notice("cpi/2027-03", "2027-04-19", "The basket is being reviewed.")
+    expect announce([later]).text_at("message")
+      == "gdp/2027-Q1 depends on cpi/2027-03, which would need a date no later than 2027-04-16"
+    expect announce([notice("cpi/2027-03", none, "Unsure.")]).text_at("error") == "out_of_order"
+    expect announce([later, notice("gdp/2027-Q1", "2027-04-19", "It follows prices.")]).status()
+      == 201
+  })
+}

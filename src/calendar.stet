@@ -1,0 +1,36 @@
+// The public record of announced dates.
+import time { Date }
+import ./series { ReleaseId, prerequisites }
+import ./state { State }
+import ./words { Reason, Title }
+
+// The moments are fixed when the date is announced, so a change of settings can't move a release.
+pub data Slot { date: Date, opens_at: Moment, day_ends: Moment }
+
+// With no slot, the date was withdrawn.
+pub data Announcement { slot: Slot?, reason: Reason?, at: Moment }
+
+// The history is oldest first. It begins with a date, and each change has its reason.
+pub data Entry { title: Title, history: List<Announcement> }
+  where history.size >= 1
+    and history[0].slot is not none
+    and every at in 1..history.size { history[at].reason is not none }
+
+pub fn Entry.slot(self) -> Slot? { @history[@history.size - 1].slot }
+
+pub fn announced_date(state: State, id: ReleaseId) -> Date? { state.calendar.get(id)?.slot()?.date }
+
+// Describes a release that has a date while one that it depends on has a later date, or none.
+pub fn find_disorder(state: State) -> Text? {
+  for row in state.calendar.all() {
+    id = row.key()
+    date = row.value().slot()?.date else continue
+    for feeder in prerequisites(state, id) {
+      if not (announced_date(state, feeder) is some(earlier) and earlier <= date) {
+        return "{id} depends on {feeder}, which would need a date no later than {date}"
+      }
+    }
+  }
+
+  none
+}
