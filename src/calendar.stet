@@ -1,5 +1,6 @@
 // The public record of announced dates.
 import time { Date }
+import server/store
 import ./series { ReleaseId, prerequisites }
 import ./state { State }
 import ./words { Reason, Title }
@@ -17,6 +18,18 @@ pub data Entry { title: Title, history: List<Announcement> }
     and every at in 1..history.size { history[at].reason is not none }
 
 pub fn Entry.slot(self) -> Slot? { @history[@history.size - 1].slot }
+
+pub data EntryIndexes { date: store.Index<Date>, changed: store.Index<Moment> }
+
+pub EntryIndexes is store.Indexes<ReleaseId, Entry> {
+  fn add_keys(edit self, _id: ReleaseId, entry: Entry) {
+    if entry.history.last_where(it => it.slot is not none)?.slot is some(slot) {
+      @date.add(slot.date)
+    }
+
+    if entry.history.size > 1 { @changed.add(entry.history[entry.history.size - 1].at) }
+  }
+}
 
 pub fn announced_date(state: State, id: ReleaseId) -> Date? { state.calendar.get(id)?.slot()?.date }
 

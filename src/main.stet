@@ -11,6 +11,7 @@ import ./announcing
 import ./office
 import ./plan_routes
 import ./progress
+import ./public
 import ./series_routes
 import ./sources
 import ./state { database }
@@ -23,6 +24,7 @@ fn add_routes(edit router: http.Router<Text>) {
   progress.add_routes(edit router)
   plan_routes.add_routes(edit router)
   announcing.add_routes(edit router)
+  public.add_routes(edit router)
   router.health("/healthz", () => true)
 }
 

@@ -2,7 +2,7 @@
 import server/saved_state { Tx }
 import server/store
 import ./agreed { AgreedWork }
-import ./calendar { Entry }
+import ./calendar { Entry, EntryIndexes }
 import ./period { Period }
 import ./progress { HoursLeft, Timesheet }
 import ./series { ReleaseId, Series }
@@ -18,7 +18,7 @@ pub type State {
   pub hours_left: store.Table<(ReleaseId, Text), HoursLeft> = store.Table(),  // by release and task
   pub timesheets: store.Table<Text, Timesheet> = store.Table(),               // by person
   pub agreed: store.Table<ReleaseId, AgreedWork> = store.Table(),
-  pub calendar: store.Table<ReleaseId, Entry> = store.Table(),
+  pub calendar: store.Table<ReleaseId, Entry, store.InMemory, EntryIndexes> = store.Table(),
 }
 
 pub State is store.Tables

@@ -1,0 +1,86 @@
+// All that anyone may read. Nothing here looks at the plan, the team or a draft.
+import error
+import json { Json }
+import time { Date }
+import server/http { Anyone, Request }
+import server/verbs { Verbs }
+import ./calendar { Entry }
+import ./period { Period }
+import ./series { ReleaseId }
+import ./state { database }
+import ./words { Name }
+
+pub fn add_routes(edit router: http.Router<Text>) {
+  router.read("GET /calendar", list_calendar)
+  router.read("GET /calendar/:series/:period", show_entry)
+  router.read("GET /notices", list_notices)
+}
+
+type Status = scheduled | overdue | withdrawn
+
+data EntryView {
+  series: Text,
+  period: Period,
+  title: Text,
+  status: Status,
+  date: Date?,
+  opens_at: Moment?,
+  history: List<AnnouncementView>,
+}
+
+data AnnouncementView { date: Date?, reason: Text?, announced_at: Moment }
+
+EntryView is Json { writes_null = true }
+AnnouncementView is Json { writes_null = true }
+
+fn entry_view(id: ReleaseId, entry: Entry, now: Moment) -> EntryView {
+  EntryView {
+    series: id.series,
+    period: id.period,
+    title: entry.title,
+    status: match entry.slot() {
+      some(slot) => if now <= slot.opens_at { :scheduled } else { :overdue }
+      none => :withdrawn
+    },
+    date: entry.slot()?.date,
+    opens_at: entry.slot()?.opens_at,
+    history: entry.history.map(announcement => AnnouncementView {
+      date: announcement.slot?.date,
+      reason: announcement.reason,
+      announced_at: announcement.at,
+    }),
+  }
+}
+
+type PageSize = Int where 1 <= it <= 500
+data Paging is http.Query { cursor: Text = "", limit: PageSize = 100 }
+data CalendarQuery is http.Query { from: Date? = none, cursor: Text = "", limit: PageSize = 100 }
+
+data EntryPage { releases: List<EntryView>, next: Text? }
+EntryPage is Json { writes_null = true }
+
+// A release whose date is withdrawn keeps the place of the last date that it had.
+fn list_calendar(_: Anyone, request: Request, query: CalendarQuery) -> EntryPage {
+  now = Clock.now()
+  database.read(request, state => {
+    var rows = state.calendar.all_by(it => it.date)
+    if query.from is some(date) { rows = rows.from(date) }
+    page = rows.page(query.cursor, query.limit, (id, entry) => entry_view(id, entry, now))
+    EntryPage { releases: page.items, next: page.next }
+  })
+}
+
+fn show_entry(_: Anyone, request: Request, series: Name, period: Period) -> EntryView {
+  (id, now) = (ReleaseId { series, period }, Clock.now())
+  database.read(request, state => entry_view(id, error.found(state.calendar.get(id)), now))
+}
+
+// The releases whose dates have changed, with the latest change first.
+fn list_notices(_: Anyone, request: Request, paging: Paging) -> EntryPage {
+  now = Clock.now()
+  database.read(request, state => {
+    rows = state.calendar.all_by(it => it.changed).reversed()
+    page = rows.page(paging.cursor, paging.limit, (id, entry) => entry_view(id, entry, now))
+    EntryPage { releases: page.items, next: page.next }
+  })
+}
