@@ -19,6 +19,10 @@ pub data Entry { title: Title, history: List<Announcement> }
 
 pub fn Entry.slot(self) -> Slot? { @history[@history.size - 1].slot }
 
+pub fn Entry.extends(self, earlier: Entry) -> Bool {
+  @history.size >= earlier.history.size and @history[..earlier.history.size] == earlier.history[..]
+}
+
 pub data EntryIndexes { date: store.Index<Date>, changed: store.Index<Moment> }
 
 pub EntryIndexes is store.Indexes<ReleaseId, Entry> {

@@ -4,8 +4,10 @@ import json { Json }
 import time { Date }
 import server/http { Request, Response, SignedIn }
 import server/verbs { Verbs }
+import ./calendar { find_disorder }
 import ./office
 import ./period { month_of }
+import ./refusals
 import ./series { Series, feeders_first }
 import ./state { database, State }
 import ./words { Name }
@@ -33,6 +35,10 @@ fn put_series(caller: SignedIn<Text>, request: Request, name: Name, series: Seri
   here = office.current()
   database.write(request, caller, (state, tx) => {
     if state.series.get(name)?.first_period != series.first_period {
+      if is_announced(state, name) {
+        fail error.conflict("first_period is fixed once a date is announced", code: "announced")
+      }
+
       check_first_period(series, here.date_at(tx.now))
     }
 
@@ -46,8 +52,19 @@ fn put_series(caller: SignedIn<Text>, request: Request, name: Name, series: Seri
       fail error.conflict("a release would depend on itself", code: "circular")
     }
 
+    for (id, entry) in state.calendar.all().to_list() {
+      if id.series == name and entry.slot() is not none and not series.has_period(id.period) {
+        return refusals.conflict("announced", "{id} has a date, and would be left out")
+      }
+    }
+
+    if find_disorder(state) is some(message) { return refusals.conflict("out_of_order", message) }
     http.json_of(200, series)
   })
+}
+
+fn is_announced(state: State, name: Str) -> Bool {
+  state.calendar.all().keys().any(id => id.series == name)
 }
 
 fn check_first_period(series: Series, today: Date) {
@@ -77,6 +94,10 @@ fn check_references(state: State, series: Series) {
 fn delete_series(caller: SignedIn<Text>, request: Request, name: Name) -> Response {
   database.write(request, caller, (state, _) => {
     if not state.series.has(name) { fail error.not_found() }
+    if is_announced(state, name) {
+      fail error.conflict("it's in the calendar, so end it with last_period", code: "announced")
+    }
+
     state.series.remove(name)
     if state.series.all().values().any(other => other.depends_on.any(it => it.series == name)) {
       fail error.conflict("another series depends on it", code: "in_use")

@@ -1,5 +1,5 @@
 import server/scenarios
-import ./scenes { cpi, gdp, set_up_office, signed_in, with_server }
+import ./scenes { announce, cpi, gdp, notice, set_up_office, signed_in, with_server }
 
 test "a series can only name sources and series that exist" with scenarios {
   with_server(() => {
@@ -38,5 +38,27 @@ test "what a series uses can't be deleted" with scenarios {
     for path in ["/series/gdp", "/series/cpi", "/sources/prices"] {
       expect bo.delete(path).status() == 204
     }
+  })
+}
+
+test "a change to a series can't undercut its announced dates" with scenarios {
+  with_server(() => {
+    set_up_office()
+    bo = signed_in("bo")
+    dates = [notice("cpi/2027-02", "2027-03-11"), notice("cpi/2027-03", "2027-04-09")]
+    expect announce(dates).status() == 201
+
+    ended = cpi.replace(`"tasks"`, `"last_period":"2027-02","tasks"`)
+    expect bo.put("/series/cpi", ended).text_at("error") == "announced"
+    expect bo.put("/series/cpi", cpi.replace("2027-02", "2027-01")).text_at("error") == "announced"
+    expect bo.delete("/series/gdp").status() == 204
+    expect bo.delete("/series/cpi").text_at("error") == "announced"
+
+    expect bo.put("/series/wages", cpi).status() == 200
+    fed = cpi.replace(`"tasks"`, `"depends_on":[{"series":"wages"}],"tasks"`)
+    expect bo.put("/series/cpi", fed).text_at("error") == "out_of_order"
+
+    expect announce([notice("cpi/2027-03", none, "The series has ended.")]).status() == 201
+    expect bo.put("/series/cpi", ended).status() == 200
   })
 }

@@ -1,6 +1,7 @@
 // The stored data, and the rules that every change to it has to keep.
 import server/saved_state { Tx }
 import server/store
+import ./access { chief_role }
 import ./agreed { AgreedWork }
 import ./calendar { Entry, EntryIndexes }
 import ./period { Period }
@@ -26,5 +27,18 @@ pub State is store.Tables
 pub const database = saved_state.Database<State>.new()
 
 pub State is saved_state.Stored {
-  fn rules(_before: State, _after: State, edit _tx: Tx) {}
+  // This runs after every change, whichever route or job made it. If a rule is broken, nothing is
+  // saved.
+  fn rules(before: State, after: State, edit tx: Tx) {
+    history_grows = after.calendar.all_changes(before.calendar, (_, was, is_now) => {
+      is_now is some(entry) and (was is none or was is some(earlier) and entry.extends(earlier))
+    })
+
+    kept_history = tx.keeps_rule("every announced date stays in the history", history_grows)
+    proved require kept_history
+
+    chief_announces =
+      after.calendar.all_changes(before.calendar, (_, _, _) => tx.role >= chief_role)
+    tx.guard_rule("only the chief announces a date", chief_announces)
+  }
 }

@@ -1,0 +1,49 @@
+// These tests break each rule in `State.rules` on purpose. The routes never do, so nothing else
+// would notice if a rule were weakened or removed.
+import time { Date }
+import ./calendar { Announcement, Slot }
+import ./scenes { release }
+
+fn slot_on(day: Int) -> Slot {
+  date = Date.of(2027, 3, day) else panic("that's in March")
+  Slot { date, opens_at: date.start_of_day() + 9h, day_ends: date.start_of_day() + 24h }
+}
+
+// Gives a release a history with these days of March.
+fn put_dates(edit state: State, name: Str, days: [Int]) {
+  history = days.map(day => Announcement { slot: slot_on(day), reason: "Why.", at: Moment.epoch() })
+  state.calendar.put(release(name), Entry { title: "Title", history })
+}
+
+fn is_allowed(before: State, role: Int, now: Moment, make_edit: fn(edit State)) -> Bool {
+  var after = copy before, tx = saved_state.fake_tx("ann", now, role)
+  make_edit(edit after)
+  saved_state.run_rules(before, after, edit tx)
+  tx.broken_rule is none
+}
+
+test "a history can only grow, and only by the chief's hand" {
+  var before = State {}
+  put_dates(edit before, "cpi/2027-02", [11, 12])
+  now = Moment.epoch()
+  expect is_allowed(before, chief_role, now, state => put_dates(edit state, "cpi/2027-02", [
+    11, 12, 15,
+  ]))
+  expect not is_allowed(before, 0, now, state => put_dates(edit state, "cpi/2027-02", [11, 12, 15]))
+  expect not is_allowed(
+    before,
+    chief_role,
+    now,
+    state => state.calendar.remove(release("cpi/2027-02")),
+  )
+
+  rewrites: List<List<Int>> = [[11], [12], [11, 15], [10, 12, 15]]
+  for days in rewrites {
+    expect not is_allowed(
+      before,
+      chief_role,
+      now,
+      state => put_dates(edit state, "cpi/2027-02", days),
+    )
+  }
+}
