@@ -9,20 +9,27 @@ import ./state { State }
 
 pub data AgreedDay { person: Text, date: Date, hours: DayHours }
 
-// The days are by task.
-pub data AgreedWork { days: Map<Text, List<AgreedDay>> = Map() }
+// `due_to_begin` is from the last plan that kept the release's promise, so it shows what has
+// slipped.
+pub data AgreedTask { days: List<AgreedDay>, due_to_begin: Date? }
+
+pub data AgreedWork { tasks: Map<Text, AgreedTask> = Map() }
 
 pub fn save(edit state: State, backlog: Backlog, plan: Plan) {
   state.agreed.clear()
   for job, release in backlog.releases {
     if backlog.problem.jobs[job].promise is none { continue }
+    is_kept = backlog.problem.jobs[job].is_kept_by(plan.outcomes[job])
     var work = AgreedWork {}
     for step, task in release.tasks {
-      work.days[task.name] = plan.work[job][step].map(booking => AgreedDay {
+      days = plan.work[job][step].map(booking => AgreedDay {
         person: backlog.people[booking.worker],
         date: backlog.date_of(booking.day),
         hours: booking.hours,
       })
+
+      due_to_begin = if is_kept { days.first()?.date } else { task.due_to_begin }
+      work.tasks[task.name] = AgreedTask { days, due_to_begin }
     }
 
     state.agreed.put(release.id, work)

@@ -18,7 +18,7 @@ const days_planned = 1096  // It looks for working time this far ahead, which is
 pub data Awaited { source: Text, period: Period, delivery: Delivery }
 
 // `last_input` is the delivery that the task has to wait longest for.
-pub data PendingTask { name: Text, last_input: Awaited? }
+pub data PendingTask { name: Text, last_input: Awaited?, due_to_begin: Date? }
 
 pub data Pending { id: ReleaseId, tasks: List<PendingTask> }
 
@@ -124,9 +124,10 @@ fn Backlog.add(edit self, state: State, id: ReleaseId, skilled: Map<Text, List<S
     if hours == 0 { continue }
     last_input = @last_input(state, id.period, task)
     ready = if last_input is some(input) { @ready_day(input.delivery) } else { some(0) }
-    agreed = (agreed_work.days.get(task.name) else []).filter_map(day => @booking(day))
+    agreed_task = agreed_work.tasks.get(task.name)
+    agreed = (agreed_task?.days else []).filter_map(day => @booking(day))
     steps.push(Step { hours, workers: skilled.get(task.skill) else [], ready, agreed })
-    tasks.push(PendingTask { name: task.name, last_input })
+    tasks.push(PendingTask { name: task.name, last_input, due_to_begin: agreed_task?.due_to_begin })
   }
 
   @job_of[id] = @releases.size

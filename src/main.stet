@@ -10,6 +10,7 @@ import ./access
 import ./announcing
 import ./office
 import ./plan_routes
+import ./postponements
 import ./progress
 import ./public
 import ./series_routes
@@ -23,6 +24,7 @@ fn add_routes(edit router: http.Router<Text>) {
   series_routes.add_routes(edit router)
   progress.add_routes(edit router)
   plan_routes.add_routes(edit router)
+  postponements.add_routes(edit router)
   announcing.add_routes(edit router)
   public.add_routes(edit router)
   router.health("/healthz", () => true)

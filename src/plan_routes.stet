@@ -4,10 +4,11 @@ import time { Date }
 import server/http { Request, SignedIn }
 import server/verbs { Verbs }
 import ./backlog { Awaited, Backlog }
+import ./causes { Cause, find_causes }
 import ./office
 import ./period { Period }
 import ./planning/plan { Plan }
-import ./planning/problem { Obstacle }
+import ./planning/problem { Job, Obstacle, Outcome }
 import ./planning/scheduler { schedule }
 import ./state { database }
 
@@ -18,12 +19,17 @@ pub fn add_routes(edit router: http.Router<Text>) {
 
 data PlanView is Json { today: Date, releases: List<ReleaseView> }
 
-// A release has either a `date` or an `obstacle`.
+type Status = proposed | promised | at_risk | blocked
+
+// A release has either a `date` or an `obstacle`. Only one that's at risk has a `late_input`.
 data ReleaseView is Json {
   series: Text,
   period: Period,
+  status: Status,
+  announced: Date?,
   date: Date?,
   obstacle: Text?,
+  late_input: LateInput?,
   tasks: List<TaskView>,
 }
 
@@ -36,6 +42,8 @@ data TaskView is Json {
   waits_for: InputView?,
 }
 
+data LateInput is Json { source: Text, period: Period }
+
 data InputView is Json { source: Text, period: Period, expected: Date?, is_overdue: Bool }
 
 fn show_plan(_: SignedIn<Text>, request: Request) -> PlanView {
@@ -45,18 +53,25 @@ fn show_plan(_: SignedIn<Text>, request: Request) -> PlanView {
     plan = schedule(backlog.problem)
     jobs = List.filled_by(backlog.releases.size, job => job)
     by_date = jobs.sorted_by(job => plan.outcomes[job].day() else Int.max_value())
-    PlanView { today: now.date, releases: by_date.map(job => release_view(backlog, plan, job)) }
+    causes = find_causes(backlog, plan)
+    releases = by_date.map(job => release_view(backlog, plan, job, causes[job]))
+    PlanView { today: now.date, releases }
   })
 }
 
-fn release_view(backlog: Backlog, plan: Plan, job: Size) -> ReleaseView {
+fn release_view(backlog: Backlog, plan: Plan, job: Size, cause: Cause) -> ReleaseView {
   release = backlog.releases[job]
   outcome = plan.outcomes[job]
+  status = status_of(backlog.problem.jobs[job], outcome)
+  late_input = if status is :at_risk { cause.late_input } else { none }
   ReleaseView {
     series: release.id.series,
     period: release.id.period,
+    status,
+    announced: backlog.problem.jobs[job].promise.map(day => backlog.date_of(day)),
     date: outcome.day().map(day => backlog.date_of(day)),
     obstacle: if outcome is :blocked(obstacle) { describe(backlog, job, obstacle) } else { none },
+    late_input: late_input.map(input => LateInput { source: input.source, period: input.period }),
     tasks: List.filled_by(release.tasks.size, step => {
       (task, bookings) = (release.tasks[step], plan.work[job][step])
       TaskView {
@@ -69,6 +84,12 @@ fn release_view(backlog: Backlog, plan: Plan, job: Size) -> ReleaseView {
       }
     }),
   }
+}
+
+fn status_of(job: Job, outcome: Outcome) -> Status {
+  if job.is_kept_by(outcome) { return :promised }
+  if job.promise is not none { return :at_risk }
+  if outcome is :blocked(_) { :blocked } else { :proposed }
 }
 
 // Returns none unless there's something to wait for.

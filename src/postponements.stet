@@ -1,0 +1,69 @@
+// Drafts a public notice for each announced date that the plan can't keep. The chief reviews them,
+// and sends those that should go out to POST /announcements, which takes the same JSON.
+import json { Json }
+import time { Date }
+import server/http { Request, SignedIn }
+import server/verbs { Verbs }
+import ./backlog { Backlog }
+import ./causes { Cause, find_causes }
+import ./office
+import ./period { Period }
+import ./planning/scheduler { schedule }
+import ./state { database, State }
+
+pub fn add_routes(edit router: http.Router<Text>) {
+  router.read("GET /plan/notices", draft_notices)
+}
+
+// `date` is null if the plan has none to offer, and the notice then withdraws the old one.
+data DraftNotice { series: Text, period: Period, was: Date, date: Date?, reason: Text }
+DraftNotice is Json { writes_null = true }
+
+data DraftNotices is Json { notices: List<DraftNotice> }
+
+fn draft_notices(_: SignedIn<Text>, request: Request) -> DraftNotices {
+  now = office.current().local(Clock.now())
+  database.read(request, state => {
+    backlog = Backlog(state, now)
+    plan = schedule(backlog.problem)
+    causes = find_causes(backlog, plan)
+    var notices = List<DraftNotice>()
+    for at, job in backlog.problem.jobs {
+      promised = job.promise else continue
+      if job.is_kept_by(plan.outcomes[at]) { continue }
+      notices.push(DraftNotice {
+        series: backlog.releases[at].id.series,
+        period: backlog.releases[at].id.period,
+        was: backlog.date_of(promised),
+        date: plan.outcomes[at].day().map(day => backlog.date_of(day)),
+        reason: public_reason(state, backlog, causes[at], was_missed: promised < 0),
+      })
+    }
+
+    DraftNotices { notices: notices.sorted_by(notice => notice.was) }
+  })
+}
+
+// It never says who is away, or what anyone is working on.
+fn public_reason(state: State, backlog: Backlog, cause: Cause, was_missed: Bool) -> Text {
+  var sentences = List<Text>()
+  if cause.late_input is some(input) {
+    source = state.sources.get(input.source) else panic("a source that's in use can't be deleted")
+    sentences.push("The data from {source.title} for {input.period} is late.")
+  }
+
+  if cause.held_by is some(feeder) {
+    id = backlog.releases[feeder].id
+    series = state.series.get(id.series) else panic("a planned release has a series")
+    sentences.push(
+      "This release depends on {series.title} for {id.period}, which is behind schedule."
+    )
+  }
+
+  if not sentences.is_empty() { return sentences.join(" ") }
+  if was_missed {
+    "It wasn't ready on the announced date."
+  } else {
+    "More time is needed to prepare it."
+  }
+}

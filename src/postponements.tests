@@ -1,0 +1,89 @@
+import server/scenarios { Reply, anonymous, day, move_clock }
+import ./scenes { announce, notice, planned, set_up_office, signed_in, with_server }
+
+// Announces the soonest dates for the first quarter's releases, and for April's prices.
+fn set_up_promises() {
+  set_up_office()
+  names = ["cpi/2027-02", "cpi/2027-03", "gdp/2027-Q1", "cpi/2027-04"]
+  expect announce(names.map(name => notice(name, planned(name)))).status() == 201
+  expect drafts().int_at("notices.size") == 0
+}
+
+fn drafts() -> Reply { signed_in("bo").get("/plan/notices") }
+
+fn report_march(news: Str) {
+  expect signed_in("bo").put("/sources/prices/2027-03", news).status() == 200
+}
+
+test "a late survey puts the dates that depend on it at risk, and no others" with scenarios {
+  with_server(() => {
+    set_up_promises()
+    report_march(`{"status":"expected","date":"2027-04-12"}`)
+
+    late = "The data from Price survey for 2027-03 is late."
+    follows = "This release depends on Consumer prices for 2027-03, which is behind schedule."
+    expect drafts().json_at("notices")
+      == """
+        [\{"series":"cpi","period":"2027-03","was":"2027-04-09","date":"2027-04-16","reason":"{late}"},
+        \{"series":"gdp","period":"2027-Q1","was":"2027-04-16","date":"2027-04-23","reason":"{late} {follows}"}]
+        """.replace("\n", "")
+
+    plan = signed_in("bo").get("/plan")
+    for at, status in ["promised", "at_risk", "at_risk", "promised", "proposed"] {
+      expect plan.text_at("releases.{at}.status") == status
+    }
+
+    expect plan.text_at("releases.2.announced") == "2027-04-16"
+    expect plan.text_at("releases.2.late_input.source") == "prices"
+
+    // Nothing is public until the chief sends it.
+    expect anonymous().get("/calendar/cpi/2027-03").text_at("date") == "2027-04-09"
+    expect signed_in("ann").post("/announcements", drafts().body).status() == 201
+    expect anonymous().get("/calendar/cpi/2027-03").text_at("history.1.reason") == late
+    expect drafts().int_at("notices.size") == 0
+  })
+}
+
+test "a draft goes away if the survey comes in time after all" with scenarios {
+  with_server(() => {
+    set_up_promises()
+    report_march(`{"status":"expected","date":"2027-04-12"}`)
+    report_march(`{"status":"expected","date":"2027-04-02"}`)
+    expect drafts().int_at("notices.size") == 0
+  })
+}
+
+test "data with no date withdraws every date that depends on it" with scenarios {
+  with_server(() => {
+    set_up_promises()
+    report_march(`{"status":"unknown"}`)
+    expect drafts().int_at("notices.size") == 3
+    for at in 0..3 { expect drafts().json_at("notices.{at}.date") == "null" }
+    expect signed_in("ann").post("/announcements", drafts().body).status() == 201
+    expect anonymous().get("/calendar/gdp/2027-Q1").text_at("status") == "withdrawn"
+  })
+}
+
+test "a draft keeps its reason while other dates are announced" with scenarios {
+  with_server(() => {
+    set_up_promises()
+    report_march(`{"status":"expected","date":"2027-04-12"}`)
+    before = drafts().body
+    expect announce([notice("cpi/2027-05", planned("cpi/2027-05"))]).status() == 201
+    expect drafts().body == before
+  })
+}
+
+test "a draft doesn't blame data that's on time, or say who is away" with scenarios {
+  with_server(() => {
+    set_up_promises()
+    bo = signed_in("bo")
+    _ = bo.post("/absences", `{"person":"bo","from":"2027-03-08","through":"2027-03-12"}`)
+    expect drafts().int_at("notices.size") == 1
+    expect drafts().text_at("notices.0.reason") == "More time is needed to prepare it."
+
+    _ = bo.put("/sources/prices/2027-02", `{"status":"arrived","date":"2027-03-01"}`)
+    move_clock(day * 11)
+    expect drafts().text_at("notices.0.reason") == "It wasn't ready on the announced date."
+  })
+}
