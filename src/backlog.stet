@@ -3,6 +3,7 @@ import time { Date }
 import zone { LocalTime }
 import ./agreed { AgreedDay, AgreedWork }
 import ./calendar { announced_date }
+import ./drafts { is_approved }
 import ./period { month_of, Period }
 import ./planning/problem { Booking, Job, Problem, Step }
 import ./planning/rota { DayHours }
@@ -20,7 +21,7 @@ pub data Awaited { source: Text, period: Period, delivery: Delivery }
 // `last_input` is the delivery that the task has to wait longest for.
 pub data PendingTask { name: Text, last_input: Awaited?, due_to_begin: Date? }
 
-pub data Pending { id: ReleaseId, tasks: List<PendingTask> }
+pub data Pending { id: ReleaseId, is_approved: Bool, tasks: List<PendingTask> }
 
 // `people` names the problem's workers, and `releases` its jobs and their steps.
 pub data Backlog {
@@ -117,11 +118,14 @@ fn pending_releases(state: State, today: Date) -> List<ReleaseId> {
 
 fn Backlog.add(edit self, state: State, id: ReleaseId, skilled: Map<Text, List<Size>>) {
   series = state.series.get(id.series) else panic("a pending release has a series")
+
+  // Then it's finished, even if its series has since gained a task.
+  approved = is_approved(state, id)
   agreed_work = state.agreed.get(id) else AgreedWork {}
   var tasks = List<PendingTask>(), steps = List<Step>()
   for task in series.tasks {
     hours = hours_left(state, id, task)
-    if hours == 0 { continue }
+    if hours == 0 or approved { continue }
     last_input = @last_input(state, id.period, task)
     ready = if last_input is some(input) { @ready_day(input.delivery) } else { some(0) }
     agreed_task = agreed_work.tasks.get(task.name)
@@ -131,7 +135,7 @@ fn Backlog.add(edit self, state: State, id: ReleaseId, skilled: Map<Text, List<S
   }
 
   @job_of[id] = @releases.size
-  @releases.push(Pending { id, tasks })
+  @releases.push(Pending { id, is_approved: approved, tasks })
   @problem.jobs.push(Job {
     steps,
     after: prerequisites(state, id).filter_map(feeder => @job_of.get(feeder)),

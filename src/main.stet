@@ -8,6 +8,7 @@ import server/http
 import server/saved_state
 import ./access
 import ./announcing
+import ./drafts
 import ./office
 import ./plan_routes
 import ./postponements
@@ -26,6 +27,7 @@ fn add_routes(edit router: http.Router<Text>) {
   plan_routes.add_routes(edit router)
   postponements.add_routes(edit router)
   announcing.add_routes(edit router)
+  drafts.add_routes(edit router)
   public.add_routes(edit router)
   router.health("/healthz", () => true)
 }

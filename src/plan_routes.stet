@@ -26,6 +26,7 @@ data ReleaseView is Json {
   series: Text,
   period: Period,
   status: Status,
+  is_approved: Bool,
   announced: Date?,
   date: Date?,
   obstacle: Text?,
@@ -68,6 +69,7 @@ fn release_view(backlog: Backlog, plan: Plan, job: Size, cause: Cause) -> Releas
     series: release.id.series,
     period: release.id.period,
     status,
+    is_approved: release.is_approved,
     announced: backlog.problem.jobs[job].promise.map(day => backlog.date_of(day)),
     date: outcome.day().map(day => backlog.date_of(day)),
     obstacle: if outcome is :blocked(obstacle) { describe(backlog, job, obstacle) } else { none },

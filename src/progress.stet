@@ -4,6 +4,7 @@ import json { Json }
 import time { Date }
 import server/http { Request, Response, SignedIn }
 import server/verbs { Verbs }
+import ./drafts { refuse_if_approved }
 import ./office
 import ./period { Period }
 import ./series { ReleaseId, Task, series_of }
@@ -48,6 +49,7 @@ fn report(
       fail error.not_found()
     }
 
+    if sent.hours_left > 0 { refuse_if_approved(state, id) }
     if sent.hours_today > 0 and not state.people.has(tx.user_id) {
       fail error.conflict("the name that you sign in with isn't on the team", code: "not_on_team")
     }

@@ -75,3 +75,22 @@ pub fn notice(name: Str, date: Str?, reason: Str? = none) -> Text {
 pub fn announce(notices: List<Text>) -> Reply {
   signed_in("ann").post("/announcements", "\{\"notices\":[{notices.join(",")}]}")
 }
+
+pub fn finish_tasks(name: Str) {
+  for task in if name.starts_with("cpi/") { ["compile", "write"][..] } else { ["balance"][..] } {
+    done = signed_in("bo").put("/releases/{name}/tasks/{task}", `{"hours_left":0,"hours_today":0}`)
+    expect done.status() == 200
+  }
+}
+
+// Returns the draft's revision.
+pub fn write_draft(name: Str, headline: Str) -> Text {
+  figures = `[{"label":"Change on the year","value":"2.40","unit":"%"}]`
+  body = "\{\"headline\":{json.quote(headline)},\"text\":\"In detail.\",\"figures\":{figures}}"
+  signed_in("bo").put("/releases/{name}/draft", body).text_at("revision")
+}
+
+pub fn send_approval(name: Str, revision: Str) -> Reply {
+  body = json.object().put("revision", revision).finish()
+  signed_in("ann").post("/releases/{name}/approval", body)
+}

@@ -107,6 +107,10 @@ fn delete_series(caller: SignedIn<Text>, request: Request, name: Name) -> Respon
       if key.0.series == name { state.hours_left.remove(key) }
     }
 
+    for id in state.drafts.all().keys() {
+      if id.series == name { state.drafts.remove(id) }
+    }
+
     http.empty(204)
   })
 }

@@ -4,6 +4,7 @@ import server/store
 import ./access { chief_role }
 import ./agreed { AgreedWork }
 import ./calendar { Entry, EntryIndexes }
+import ./drafts { Draft }
 import ./period { Period }
 import ./progress { HoursLeft, Timesheet }
 import ./series { ReleaseId, Series }
@@ -20,6 +21,7 @@ pub type State {
   pub timesheets: store.Table<Text, Timesheet> = store.Table(),               // by person
   pub agreed: store.Table<ReleaseId, AgreedWork> = store.Table(),
   pub calendar: store.Table<ReleaseId, Entry, store.InMemory, EntryIndexes> = store.Table(),
+  pub drafts: store.Table<ReleaseId, Draft> = store.Table(),
 }
 
 pub State is store.Tables
@@ -40,5 +42,11 @@ pub State is saved_state.Stored {
     chief_announces =
       after.calendar.all_changes(before.calendar, (_, _, _) => tx.role >= chief_role)
     tx.guard_rule("only the chief announces a date", chief_announces)
+
+    chief_approves = after.drafts.all_changes(before.drafts, (_, was, is_now) => {
+      is_now?.approved_at is none or (tx.role >= chief_role and was?.bulletin == is_now?.bulletin)
+    })
+
+    tx.guard_rule("only the chief approves a bulletin, and it then stays as it is", chief_approves)
   }
 }

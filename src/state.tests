@@ -2,7 +2,9 @@
 // would notice if a rule were weakened or removed.
 import time { Date }
 import ./calendar { Announcement, Slot }
+import ./drafts { Bulletin }
 import ./scenes { release }
+import ./words { Title }
 
 fn slot_on(day: Int) -> Slot {
   date = Date.of(2027, 3, day) else panic("that's in March")
@@ -46,4 +48,31 @@ test "a history can only grow, and only by the chief's hand" {
       state => put_dates(edit state, "cpi/2027-02", days),
     )
   }
+}
+
+fn put_draft(edit state: State, name: Str, headline: Title, approved_at: Moment?) {
+  bulletin = Bulletin { headline, text: "Text" }
+  state.drafts.put(release(name), Draft { bulletin, revision: "1", approved_at })
+}
+
+test "an approval is the chief's, and is of the words that were there" {
+  var before = State {}
+  put_draft(edit before, "cpi/2027-02", "Rose", none)
+  now = Moment.epoch()
+  expect is_allowed(
+    before,
+    chief_role,
+    now,
+    state => put_draft(edit state, "cpi/2027-02", "Rose", now),
+  )
+  expect not is_allowed(before, 0, now, state => put_draft(edit state, "cpi/2027-02", "Rose", now))
+
+  put_draft(edit before, "cpi/2027-02", "Rose", now)
+  role = each(0, chief_role)
+  expect not is_allowed(
+    before,
+    role,
+    now,
+    state => put_draft(edit state, "cpi/2027-02", "Fell", now),
+  )
 }

@@ -1,0 +1,57 @@
+import server/scenarios { anonymous }
+import ./scenes {
+  cpi, finish_tasks, planned, send_approval, set_up_office, signed_in, with_server, write_draft,
+}
+
+const draft_path = "/releases/cpi/2027-02/draft"
+const approval_path = "/releases/cpi/2027-02/approval"
+
+test "the chief approves only finished work, and only the words that they saw" with scenarios {
+  with_server(() => {
+    set_up_office()
+    expect send_approval("cpi/2027-02", "none").status() == 404
+    first = write_draft("cpi/2027-02", "Prices rose")
+    expect send_approval("cpi/2027-02", first).text_at("error") == "unfinished"
+
+    finish_tasks("cpi/2027-02")
+    second = write_draft("cpi/2027-02", "Prices fell")
+    expect send_approval("cpi/2027-02", first).text_at("error") == "stale"
+    expect signed_in("bo").post(approval_path, "\{\"revision\":\"{second}\"}").status() == 403
+    expect send_approval("cpi/2027-02", second).status() == 204
+
+    expect signed_in("cy").get(draft_path).text_at("bulletin.headline") == "Prices fell"
+    expect signed_in("cy").get("/plan").json_at("releases.0.is_approved") == "true"
+    expect anonymous().get(draft_path).status() == 401
+  })
+}
+
+test "an approved bulletin is closed to changes until the chief reopens it" with scenarios {
+  with_server(() => {
+    set_up_office()
+    bo = signed_in("bo")
+    finish_tasks("cpi/2027-02")
+    expect send_approval("cpi/2027-02", write_draft("cpi/2027-02", "Prices rose")).status() == 204
+
+    (rewrite, more_work) = (`{"headline":"H","text":"T"}`, `{"hours_left":8,"hours_today":0}`)
+    expect bo.put(draft_path, rewrite).text_at("error") == "approved"
+    expect bo.put("/releases/cpi/2027-02/tasks/write", more_work).text_at("error") == "approved"
+    expect bo.put("/series/cpi", cpi.replace(`"compile"`, `"weigh"`)).status() == 200
+    expect planned("cpi/2027-02") == "2027-03-02"
+
+    expect bo.delete(approval_path).status() == 403
+    expect signed_in("ann").delete(approval_path).status() == 204
+    expect bo.put(draft_path, rewrite).status() == 200
+    expect planned("cpi/2027-02") == "2027-03-10"
+  })
+}
+
+test "a draft belongs to a release, and is deleted with its series" with scenarios {
+  with_server(() => {
+    set_up_office()
+    bo = signed_in("bo")
+    expect bo.put("/releases/cpi/2027-Q1/draft", `{"headline":"H","text":"T"}`).status() == 404
+    _ = write_draft("gdp/2027-Q1", "Output grew")
+    expect bo.delete("/series/gdp").status() == 204
+    expect bo.get("/releases/gdp/2027-Q1/draft").status() == 404
+  })
+}
