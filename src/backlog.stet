@@ -108,7 +108,8 @@ fn pending_releases(state: State, today: Date) -> List<ReleaseId> {
     series = state.series.get(name) else panic("it was just listed")
     var period = series.first_period
     while series.has_period(period) and period.end <= month_of(today) + months_planned {
-      pending.push(ReleaseId { series: name, period })
+      id = ReleaseId { series: name, period }
+      if not state.published.has(id) { pending.push(id) }
       period = period.next()
     }
   }

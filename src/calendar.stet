@@ -37,10 +37,12 @@ pub EntryIndexes is store.Indexes<ReleaseId, Entry> {
 
 pub fn announced_date(state: State, id: ReleaseId) -> Date? { state.calendar.get(id)?.slot()?.date }
 
-// Describes a release that has a date while one that it depends on has a later date, or none.
+// Describes an unopened release that has a date while one that it depends on has a later date, or
+// none.
 pub fn find_disorder(state: State) -> Text? {
   for row in state.calendar.all() {
     id = row.key()
+    if state.published.has(id) { continue }
     date = row.value().slot()?.date else continue
     for feeder in prerequisites(state, id) {
       if not (announced_date(state, feeder) is some(earlier) and earlier <= date) {

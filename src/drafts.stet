@@ -64,6 +64,7 @@ fn put_draft(
 }
 
 pub fn refuse_if_approved(state: State, id: ReleaseId) {
+  if state.published.has(id) { fail error.conflict("it has opened", code: "published") }
   if is_approved(state, id) {
     fail error.conflict("the chief has to withdraw its approval first", code: "approved")
   }

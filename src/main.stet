@@ -10,6 +10,7 @@ import ./access
 import ./announcing
 import ./drafts
 import ./office
+import ./opening
 import ./plan_routes
 import ./postponements
 import ./progress
@@ -29,6 +30,7 @@ fn add_routes(edit router: http.Router<Text>) {
   announcing.add_routes(edit router)
   drafts.add_routes(edit router)
   public.add_routes(edit router)
+  opening.add_job(edit router)
   router.health("/healthz", () => true)
 }
 

@@ -5,18 +5,21 @@ import time { Date }
 import server/http { Anyone, Request }
 import server/verbs { Verbs }
 import ./calendar { Entry }
+import ./drafts { Bulletin }
 import ./period { Period }
 import ./series { ReleaseId }
-import ./state { database }
+import ./state { database, State }
 import ./words { Name }
 
 pub fn add_routes(edit router: http.Router<Text>) {
   router.read("GET /calendar", list_calendar)
   router.read("GET /calendar/:series/:period", show_entry)
   router.read("GET /notices", list_notices)
+  router.read("GET /bulletins", list_bulletins)
+  router.read("GET /bulletins/:series/:period", show_bulletin)
 }
 
-type Status = scheduled | overdue | withdrawn
+type Status = scheduled | published | overdue | withdrawn
 
 data EntryView {
   series: Text,
@@ -33,12 +36,13 @@ data AnnouncementView { date: Date?, reason: Text?, announced_at: Moment }
 EntryView is Json { writes_null = true }
 AnnouncementView is Json { writes_null = true }
 
-fn entry_view(id: ReleaseId, entry: Entry, now: Moment) -> EntryView {
+fn entry_view(state: State, id: ReleaseId, entry: Entry, now: Moment) -> EntryView {
   EntryView {
     series: id.series,
     period: id.period,
     title: entry.title,
     status: match entry.slot() {
+      some(_) if state.published.has(id) => :published
       some(slot) => if now <= slot.opens_at { :scheduled } else { :overdue }
       none => :withdrawn
     },
@@ -65,14 +69,14 @@ fn list_calendar(_: Anyone, request: Request, query: CalendarQuery) -> EntryPage
   database.read(request, state => {
     var rows = state.calendar.all_by(it => it.date)
     if query.from is some(date) { rows = rows.from(date) }
-    page = rows.page(query.cursor, query.limit, (id, entry) => entry_view(id, entry, now))
+    page = rows.page(query.cursor, query.limit, (id, entry) => entry_view(state, id, entry, now))
     EntryPage { releases: page.items, next: page.next }
   })
 }
 
 fn show_entry(_: Anyone, request: Request, series: Name, period: Period) -> EntryView {
   (id, now) = (ReleaseId { series, period }, Clock.now())
-  database.read(request, state => entry_view(id, error.found(state.calendar.get(id)), now))
+  database.read(request, state => entry_view(state, id, error.found(state.calendar.get(id)), now))
 }
 
 // The releases whose dates have changed, with the latest change first.
@@ -80,7 +84,36 @@ fn list_notices(_: Anyone, request: Request, paging: Paging) -> EntryPage {
   now = Clock.now()
   database.read(request, state => {
     rows = state.calendar.all_by(it => it.changed).reversed()
-    page = rows.page(paging.cursor, paging.limit, (id, entry) => entry_view(id, entry, now))
+    page = rows.page(paging.cursor, paging.limit, (id, entry) => entry_view(state, id, entry, now))
     EntryPage { releases: page.items, next: page.next }
+  })
+}
+
+data Summary is Json { series: Text, period: Period, headline: Text, opened_at: Moment }
+
+data SummaryPage { bulletins: List<Summary>, next: Text? }
+SummaryPage is Json { writes_null = true }
+
+// The newest comes first.
+fn list_bulletins(_: Anyone, request: Request, paging: Paging) -> SummaryPage {
+  database.read(request, state => {
+    rows = state.published.all_by(it => it.opened).reversed()
+    page = rows.page(paging.cursor, paging.limit, (id, publication) => Summary {
+      series: id.series,
+      period: id.period,
+      headline: publication.bulletin.headline,
+      opened_at: publication.opened_at,
+    })
+
+    SummaryPage { bulletins: page.items, next: page.next }
+  })
+}
+
+data BulletinView is Json { series: Text, period: Period, opened_at: Moment, bulletin: Bulletin }
+
+fn show_bulletin(_: Anyone, request: Request, series: Name, period: Period) -> BulletinView {
+  database.read(request, state => {
+    found = error.found(state.published.get(ReleaseId { series, period }))
+    BulletinView { series, period, opened_at: found.opened_at, bulletin: found.bulletin }
   })
 }

@@ -94,3 +94,9 @@ pub fn send_approval(name: Str, revision: Str) -> Reply {
   body = json.object().put("revision", revision).finish()
   signed_in("ann").post("/releases/{name}/approval", body)
 }
+
+// Finishes a release's work, writes its bulletin and has the chief approve it.
+pub fn get_ready(name: Str) {
+  finish_tasks(name)
+  expect send_approval(name, write_draft(name, "News of {name}")).status() == 204
+}

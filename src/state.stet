@@ -5,9 +5,10 @@ import ./access { chief_role }
 import ./agreed { AgreedWork }
 import ./calendar { Entry, EntryIndexes }
 import ./drafts { Draft }
+import ./opening { AlarmIndexes, Publication, PublicationIndexes }
 import ./period { Period }
 import ./progress { HoursLeft, Timesheet }
-import ./series { ReleaseId, Series }
+import ./series { ReleaseId, Series, prerequisites }
 import ./sources { Delivery, Source }
 import ./team { Absence, Person }
 
@@ -22,6 +23,9 @@ pub type State {
   pub agreed: store.Table<ReleaseId, AgreedWork> = store.Table(),
   pub calendar: store.Table<ReleaseId, Entry, store.InMemory, EntryIndexes> = store.Table(),
   pub drafts: store.Table<ReleaseId, Draft> = store.Table(),
+  pub alarms: store.Table<ReleaseId, Moment, store.InMemory, AlarmIndexes> = store.Table(),
+  pub published: store.Table<ReleaseId, Publication, store.InMemory, PublicationIndexes> =
+    store.Table(),
 }
 
 pub State is store.Tables
@@ -29,6 +33,10 @@ pub State is store.Tables
 pub const database = saved_state.Database<State>.new()
 
 pub State is saved_state.Stored {
+  fn add_to_change(before: State, edit after: State, edit tx: Tx) {
+    opening.set_alarms(before, edit after, tx.now)
+  }
+
   // This runs after every change, whichever route or job made it. If a rule is broken, nothing is
   // saved.
   fn rules(before: State, after: State, edit tx: Tx) {
@@ -48,5 +56,26 @@ pub State is saved_state.Stored {
     })
 
     tx.guard_rule("only the chief approves a bulletin, and it then stays as it is", chief_approves)
+
+    opens_in_order = after.published.all_changes(before.published, (id, _, _) => {
+      prerequisites(before, id).all(feeder => before.published.has(feeder))
+    })
+
+    kept_order = tx.keeps_rule("no bulletin opens before those that it depends on", opens_in_order)
+    proved require kept_order
+
+    opens_as_agreed = after.published.all_changes(before.published, (id, was, is_now) => {
+      was is none
+        and is_now is some(opened)
+        and before.drafts.get(id) is some(draft)
+        and draft.approved_at is not none
+        and draft.bulletin == opened.bulletin
+        and before.calendar.get(id)?.slot() is some(slot)
+        and slot.opens_at <= tx.now
+    })
+
+    kept_embargo =
+      tx.keeps_rule("a bulletin opens once, as approved, and not early", opens_as_agreed)
+    proved require kept_embargo
   }
 }

@@ -1,9 +1,10 @@
 // These tests break each rule in `State.rules` on purpose. The routes never do, so nothing else
 // would notice if a rule were weakened or removed.
+import json
 import time { Date }
 import ./calendar { Announcement, Slot }
 import ./drafts { Bulletin }
-import ./scenes { release }
+import ./scenes { cpi, release }
 import ./words { Title }
 
 fn slot_on(day: Int) -> Slot {
@@ -75,4 +76,45 @@ test "an approval is the chief's, and is of the words that were there" {
     now,
     state => put_draft(edit state, "cpi/2027-02", "Fell", now),
   )
+}
+
+// February's and March's prices are both approved, and announced for the 11th.
+fn ready_to_open() -> State {
+  var state = State {}
+  state.series.put("cpi", json.decode<Series>(cpi))
+  for name in ["cpi/2027-02", "cpi/2027-03"] {
+    put_dates(edit state, name, [11])
+    put_draft(edit state, name, "Rose", Moment.epoch())
+  }
+
+  state
+}
+
+fn publish(edit state: State, name: Str, headline: Title) {
+  bulletin = Bulletin { headline, text: "Text" }
+  state.published.put(release(name), Publication { bulletin, opened_at: Moment.epoch() })
+}
+
+test "a bulletin can't open before one that it depends on" {
+  var before = ready_to_open()
+  now = slot_on(11).opens_at
+  expect not is_allowed(before, 0, now, state => publish(edit state, "cpi/2027-03", "Rose"))
+  publish(edit before, "cpi/2027-02", "Rose")
+  expect is_allowed(before, 0, now, state => publish(edit state, "cpi/2027-03", "Rose"))
+}
+
+test "a bulletin opens once, as it was approved, and not early" {
+  var before = ready_to_open()
+  (name, now) = ("cpi/2027-02", slot_on(11).opens_at)
+  expect is_allowed(before, 0, now, state => publish(edit state, name, "Rose"))
+  expect not is_allowed(before, 0, now - 1ms, state => publish(edit state, name, "Rose"))
+  expect not is_allowed(before, 0, now, state => publish(edit state, name, "Fell"))
+
+  put_draft(edit before, name, "Rose", none)
+  expect not is_allowed(before, 0, now, state => publish(edit state, name, "Rose"))
+
+  put_draft(edit before, name, "Fell", Moment.epoch())
+  publish(edit before, name, "Rose")
+  expect not is_allowed(before, 0, now, state => publish(edit state, name, "Fell"))
+  expect not is_allowed(before, 0, now, state => state.published.remove(release(name)))
 }

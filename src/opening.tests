@@ -1,0 +1,116 @@
+import time
+import server/scenarios { anonymous, becomes_true, consistently, day, kill, move_clock, start }
+import ./scenes { announce, get_ready, notice, planned, set_up_office, signed_in, with_server }
+
+fn is_public(name: Str) -> Bool { anonymous().get("/bulletins/{name}").status() == 200 }
+
+fn opens(name: Str) -> Bool { becomes_true(5s, () => is_public(name)) }
+
+fn stays_closed(name: Str) -> Bool { consistently(5s, () => not is_public(name)) }
+
+fn go_to(moment: Str) {
+  move_clock(
+    (time.parse(moment) else panic("that's a moment")) - Moment.from_ms(scenarios.checkpoint().at)
+  )
+}
+
+// February's and March's prices, and the accounts that depend on both, are all due on one morning.
+fn set_up_one_morning() {
+  set_up_office()
+  names = ["cpi/2027-02", "cpi/2027-03", "gdp/2027-Q1"]
+  expect announce(names.map(name => notice(name, "2027-04-20"))).status() == 201
+}
+
+test "an approved bulletin opens at its announced time, and is then final" with scenarios {
+  with_server(() => {
+    set_up_office()
+    expect announce([notice("cpi/2027-02", "2027-03-11")]).status() == 201
+    get_ready("cpi/2027-02")
+    go_to("2027-03-11T08:59:50Z")
+    expect stays_closed("cpi/2027-02")
+    expect anonymous().get("/bulletins").int_at("bulletins.size") == 0
+    expect becomes_true(7s, () => is_public("cpi/2027-02"))
+
+    bulletin = anonymous().get("/bulletins/cpi/2027-02")
+    expect bulletin.text_at("bulletin.figures.0.value") == "2.40"
+    expect bulletin.text_at("opened_at").starts_with("2027-03-11T09:00:00")
+    expect anonymous().get("/bulletins").text_at("bulletins.0.headline") == "News of cpi/2027-02"
+    expect anonymous().get("/calendar/cpi/2027-02").text_at("status") == "published"
+    expect planned("cpi/2027-02") == "not in the plan"
+
+    ann = signed_in("ann")
+    expect ann.put("/releases/cpi/2027-02/draft", `{"headline":"H","text":"T"}`).status() == 409
+    expect ann.delete("/releases/cpi/2027-02/approval").status() == 404
+    expect announce([notice("cpi/2027-02", "2027-03-18", "Too late.")]).status() == 409
+    move_clock(-day)
+    expect is_public("cpi/2027-02")
+  })
+}
+
+test "a bulletin waits for those that it depends on, and follows them that day" with scenarios {
+  with_server(() => {
+    set_up_one_morning()
+    for name in ["gdp/2027-Q1", "cpi/2027-03"] { get_ready(name) }
+    go_to("2027-04-20T15:00:00Z")
+    expect stays_closed("gdp/2027-Q1") and stays_closed("cpi/2027-03")
+
+    get_ready("cpi/2027-02")
+    expect opens("gdp/2027-Q1") and is_public("cpi/2027-03") and is_public("cpi/2027-02")
+  })
+}
+
+test "a bulletin that misses its day stays closed until it has a new date" with scenarios {
+  with_server(() => {
+    set_up_one_morning()
+    for name in ["gdp/2027-Q1", "cpi/2027-03"] { get_ready(name) }
+    go_to("2027-04-21T10:00:00Z")
+    get_ready("cpi/2027-02")
+    expect stays_closed("cpi/2027-02")
+
+    // Nor does it slip out if it stops depending on what held it up.
+    alone = scenes.gdp.replace(`{"series":"cpi"}`, "")
+    expect signed_in("bo").put("/series/gdp", alone).status() == 200
+    expect stays_closed("gdp/2027-Q1")
+
+    drafts = signed_in("ann").get("/plan/notices")
+    expect signed_in("ann").post("/announcements", drafts.body).status() == 201
+    go_to("2027-04-22T09:00:00Z")
+    expect opens("gdp/2027-Q1") and opens("cpi/2027-03")
+  })
+}
+
+test "bulletins that were ready open after an outage, however long" with scenarios {
+  with_server(() => {
+    set_up_one_morning()
+    for name in ["gdp/2027-Q1", "cpi/2027-03", "cpi/2027-02"] { get_ready(name) }
+    kill()
+    move_clock(day * 60)
+    start([])
+    expect opens("gdp/2027-Q1")
+  })
+}
+
+test "a bulletin follows its date when that moves, and stays closed if it's held back"
+    with scenarios {
+  with_server(() => {
+    set_up_office()
+    expect announce([notice("cpi/2027-02", "2027-03-11")]).status() == 201
+    get_ready("cpi/2027-02")
+    change = each("sooner", "later", "no date", "no approval")
+    reply = match change {
+      "sooner" => announce([notice("cpi/2027-02", "2027-03-04", "It's ready.")])
+      "later" => announce([notice("cpi/2027-02", "2027-03-12", "More checks.")])
+      "no date" => announce([notice("cpi/2027-02", none, "More checks.")])
+      else => signed_in("ann").delete("/releases/cpi/2027-02/approval")
+    }
+
+    expect reply.status() < 300
+
+    go_to("2027-03-04T09:00:00Z")
+    expect opens("cpi/2027-02") == (change == "sooner")
+    go_to("2027-03-11T09:00:00Z")
+    expect opens("cpi/2027-02") == (change == "sooner")
+    go_to("2027-03-12T09:00:00Z")
+    expect opens("cpi/2027-02") == (change is "sooner" | "later")
+  })
+}
