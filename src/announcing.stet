@@ -7,7 +7,7 @@ import server/http { Request, Response, Staff }
 import server/verbs { Verbs }
 import ./agreed
 import ./backlog { Backlog }
-import ./calendar { Announcement, Entry, announced_date, find_disorder }
+import ./calendar { Announcement, announced_date, find_disorder }
 import ./office { Office }
 import ./period { Period }
 import ./planning/plan { Plan }
@@ -32,20 +32,9 @@ data Announced is Json { announced: Int }
 fn publish_notices(caller: Staff<Text>, request: Request, sent: Notices) -> Response {
   here = office.current()
   database.write(request, caller, (state, tx) => {
-    var backlog = Backlog(state, here.local(tx.now)), jobs = List<Size>()
+    var backlog = Backlog(state, here.local(tx.now))
     offered = schedule(backlog.problem)
-    for at, notice in sent.notices {
-      job = add_to_history(edit state, backlog, here, tx.now, notice) catch e {
-        fail error.with_field(e, "notices[{at}]")
-      }
-
-      if jobs.has(job) {
-        fail error.with_field(error.bad_request("repeats a release"), "notices[{at}]")
-      }
-
-      jobs.push(job)
-    }
-
+    jobs = add_notices(edit state, backlog, here, tx.now, sent.notices)
     if find_disorder(state) is some(message) { return refusals.conflict("out_of_order", message) }
 
     plan = replan(state, edit backlog, offered)
@@ -58,16 +47,46 @@ fn publish_notices(caller: Staff<Text>, request: Request, sent: Notices) -> Resp
   })
 }
 
-// Returns the release's job.
-fn add_to_history(
+// Returns the job of each notice's release.
+fn add_notices(
   edit state: State,
   backlog: Backlog,
   here: Office,
   now: Moment,
+  notices: [Notice],
+) -> List<Size> {
+  claim calendar.has_only_grown(old state, state)
+
+  var jobs = List<Size>()
+  for at, notice in notices {
+    invariant calendar.has_only_grown(old state, state)
+
+    id = ReleaseId { series: notice.series, period: notice.period }
+    {
+      job = backlog.job_of.get(id)
+        else fail error.conflict("isn't in the plan", code: "not_planned")
+      if jobs.has(job) { fail error.bad_request("repeats a release") }
+      jobs.push(job)
+
+      announcement = read_notice(state, backlog, here, now, id, notice)
+      title = state.series.get(id.series)?.title else panic("a planned release has a series")
+      calendar.append(edit state, id, title, announcement)
+    } catch e {
+      fail error.with_field(e, "notices[{at}]")
+    }
+  }
+
+  jobs
+}
+
+fn read_notice(
+  state: State,
+  backlog: Backlog,
+  here: Office,
+  now: Moment,
+  id: ReleaseId,
   notice: Notice,
-) -> Size {
-  id = ReleaseId { series: notice.series, period: notice.period }
-  job = backlog.job_of.get(id) else fail error.conflict("isn't in the plan", code: "not_planned")
+) -> Announcement {
   date = notice.date else fail error.bad_request("needs a date, or null to withdraw one")
   if date is some(day) and not (1 <= backlog.day_of(day) < backlog.problem.days()) {
     fail error.bad_request("needs a date after today, and within three years")
@@ -79,20 +98,11 @@ fn add_to_history(
   }
 
   if date == standing { fail error.conflict("changes nothing", code: "unchanged") }
-  var history = state.calendar.get(id)?.history else []
-  if not history.is_empty() and notice.reason is none {
+  if state.calendar.has(id) and notice.reason is none {
     fail error.bad_request("needs a reason for the change")
   }
 
-  history.push(Announcement {
-    slot: date.map(day => here.slot(day)),
-    reason: notice.reason,
-    at: now,
-  })
-
-  title = state.series.get(id.series)?.title else panic("a planned release has a series")
-  state.calendar.put(id, Entry { title, history })
-  job
+  Announcement { slot: date.map(day => here.slot(day)), reason: notice.reason, at: now }
 }
 
 // Plans for the calendar as it now is. Starting from the plan that was on offer means that its

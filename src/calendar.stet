@@ -37,6 +37,20 @@ pub EntryIndexes is store.Indexes<ReleaseId, Entry> {
 
 pub fn announced_date(state: State, id: ReleaseId) -> Date? { state.calendar.get(id)?.slot()?.date }
 
+pub spec fn has_only_grown(before: State, after: State) -> Bool {
+  every id: ReleaseId {
+    if before.calendar.row(id) is some(earlier) {
+      after.calendar.row(id) is some(entry) and entry.extends(earlier)
+    }
+  }
+}
+
+pub fn append(edit state: State, id: ReleaseId, title: Title, announcement: Announcement) {
+  var history = state.calendar.get(id)?.history else []
+  history.push(announcement)
+  state.calendar.put(id, Entry { title, history })
+}
+
 // Describes an unopened release that has a date while one that it depends on has a later date, or
 // none.
 pub fn find_disorder(state: State) -> Text? {
