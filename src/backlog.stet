@@ -90,6 +90,15 @@ fn capacity(
   person: Person,
   closed: [Bool],
 ) -> List<DayHours> {
+  // A day's work is what the person said that it is, less what they've already done today.
+  claim result.size == days_planned
+  claim every day, hours in result {
+    hours <= person.hours[(now.date.weekday() - 1 + day) % 7] and (hours == 0 or not closed[day])
+  }
+
+  claim result[0] == 0
+    or result[0] + hours_worked(state, name, now.date) <= person.hours[now.date.weekday() - 1]
+
   away = days_away(state, now.date, name)
   var hours = List<DayHours>.filled_by(days_planned, day => {
     if closed[day] or away[day] { 0 } else { person.hours[(now.date.weekday() - 1 + day) % 7] }

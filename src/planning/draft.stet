@@ -5,7 +5,11 @@ import ./rota { Rota }
 
 // `work` repeats the rota by job and then by step, in order of day. An outcome is none until its
 // job has been placed.
-pub type Draft { rota: Rota, work: List<List<List<Booking>>>, outcomes: List<Outcome?> }
+pub type Draft {
+  pub readonly rota: Rota,
+  work: List<List<List<Booking>>>,
+  outcomes: List<Outcome?>,
+}
 
 pub fn Draft.new(problem: Problem) -> Draft {
   Draft {

@@ -8,6 +8,14 @@ const rounds = 2
 
 // The jobs that have no promise get the hours that are left once the promised ones are placed.
 pub fn schedule(problem: Problem) -> Plan {
+  // Nobody is given more on any day than the hours that they have.
+  claim result.rota.capacity == problem.capacity
+  claim every worker, days in result.rota.shares {
+    every day, shares in days {
+      shares.sum(share => share.hours) <= problem.capacity[worker][day]
+    }
+  }
+
   var draft = plan_promises(problem)
   for job in feeders_first(problem, problem.jobs.map(job => some(job.wanted_by))) {
     if not draft.is_placed(job) { draft.place_early(problem, job) }
