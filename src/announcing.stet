@@ -18,7 +18,7 @@ import ./state { database, State }
 import ./words { Name, Reason }
 
 pub fn add_routes(edit router: http.Router<Text>) {
-  router.with(http.Options { max_body: 4 << 20, cpu: 10s }, group => {
+  router.with(http.Options { max_body: 16 << 20, cpu: 10s }, group => {
     group.write("POST /announcements", publish_notices)
   })
 }

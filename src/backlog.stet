@@ -129,7 +129,7 @@ fn pending_releases(state: State, today: Date) -> List<ReleaseId> {
 fn Backlog.add(edit self, state: State, id: ReleaseId, skilled: Map<Text, List<Size>>) {
   series = state.series.get(id.series) else panic("a pending release has a series")
 
-  // Then it's finished, even if its series has since gained a task.
+  // An approved release is finished, even if its series has since gained a task.
   approved = is_approved(state, id)
   agreed_work = state.agreed.get(id) else AgreedWork {}
   var tasks = List<PendingTask>(), steps = List<Step>()

@@ -27,7 +27,7 @@ pub fn is_approved(state: State, id: ReleaseId) -> Bool {
 
 pub fn add_routes(edit router: http.Router<Text>) {
   router.read("GET /releases/:series/:period/draft", show_draft)
-  router.with(http.Options { max_body: 2 << 20 }, group => {
+  router.with(http.Options { max_body: 16 << 20, cpu: 2s }, group => {
     // allow(mass-assignment): the office writes all of a bulletin.
     group.write("PUT /releases/:series/:period/draft", put_draft)
   })
