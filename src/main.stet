@@ -7,6 +7,7 @@ import server/config
 import server/http
 import server/saved_state
 import ./access
+import ./agreed
 import ./announcing
 import ./drafts
 import ./office
@@ -30,6 +31,7 @@ fn add_routes(edit router: http.Router<Text>) {
   announcing.add_routes(edit router)
   drafts.add_routes(edit router)
   public.add_routes(edit router)
+  agreed.add_job(edit router)
   opening.add_job(edit router)
   router.health("/healthz", () => true)
 }

@@ -33,6 +33,8 @@ pub State is store.Tables
 pub const database = saved_state.Database<State>.new()
 
 pub State is saved_state.Stored {
+  keeps_jobs = true
+
   fn add_to_change(before: State, edit after: State, edit tx: Tx) {
     opening.set_alarms(before, edit after, tx.now)
   }

@@ -4,8 +4,8 @@ import ./rota { DayHours }
 pub data Booking { worker: Size, day: Size, hours: DayHours }
 
 // One person does all of a step. It can begin on `ready`, or never if that's none, and no sooner
-// than the day after the step before it ends. `agreed` is the time that was set aside for it when
-// dates were last announced, which may no longer suit it.
+// than the day after the step before it ends. `agreed` is the time that was set aside for it by an
+// earlier plan, which may no longer suit it.
 pub data Step { hours: Size, workers: List<Size>, ready: Int? = 0, agreed: List<Booking> = [] }
 
 // The work that's left on one release. `after` lists the earlier jobs that it depends on: their

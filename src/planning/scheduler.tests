@@ -212,3 +212,56 @@ test "work that wasn't promised makes no difference to work that was" (given: So
     if each_job.promise is not none { expect busy_days[at] == quiet_days[at] }
   }
 }
+
+// Moves on to tomorrow, with today's work done just as the plan had it.
+fn after_a_day(problem: Problem, plan: Plan) -> Problem {
+  var next = copy problem
+  _ = next.is_office_day.remove(0)
+  for edit hours in next.capacity { _ = hours.remove(0) }
+  for at in 0..next.jobs.size {
+    edit each_job = next.jobs[at]
+    each_job.promise = each_job.promise.map(day => day - 1)
+    for step_at, bookings in plan.work[at] {
+      edit step = each_job.steps[step_at]
+      step.hours -= bookings.filter(it => it.day == 0).sum(it => it.hours)
+      step.ready = step.ready.map(day => day - 1)
+      step.agreed =
+        step.agreed.filter(it => it.day > 0).map(it => Booking { ..it, day: it.day - 1 })
+    }
+
+    each_job.steps.retain(step => step.hours > 0)
+
+    // A release that has opened is in nobody's way.
+    if each_job.promise == -1 and each_job.steps.is_empty() { each_job.promise = 0 }
+  }
+
+  next
+}
+
+// Without `agree` this fails now and then, which is why the server saves its plan every hour.
+test "doing what the plan says never breaks a promise" (given: SomeOffice) {
+  var problem = given.problem()
+  var plan = schedule(problem)
+
+  // The chief postpones what can't be met. With no new date, it would hold up its dependents
+  // forever.
+  for at, outcome in plan.outcomes {
+    if problem.jobs[at].promise is not none {
+      problem.jobs[at].promise = outcome.day().map(day => Int(day))
+    }
+  }
+
+  for _ in 0..15 {
+    agree(edit problem, plan)
+    next = after_a_day(problem, plan)
+    next_plan = schedule(next)
+    for at, each_job in problem.jobs {
+      if each_job.is_kept_by(plan.outcomes[at]) {
+        expect next.jobs[at].is_kept_by(next_plan.outcomes[at])
+      }
+    }
+
+    problem = next
+    plan = next_plan
+  }
+}
