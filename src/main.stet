@@ -26,8 +26,13 @@ fn add_routes(edit router: http.Router<Text>) {
   sources.add_routes(edit router)
   series_routes.add_routes(edit router)
   progress.add_routes(edit router)
-  plan_routes.add_routes(edit router)
-  postponements.add_routes(edit router)
+
+  // Planning takes about a second for the largest office.
+  router.with(http.Options { slow: :finish }, group => {
+    plan_routes.add_routes(edit group)
+    postponements.add_routes(edit group)
+  })
+
   announcing.add_routes(edit router)
   drafts.add_routes(edit router)
   public.add_routes(edit router)
