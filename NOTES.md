@@ -7,6 +7,10 @@
   figures gets a bulletin that says so.
 - **What happens to a bulletin that isn't ready on its day?** It stays closed until the chief
   announces another date. Opening it late would change the date with no reason on record.
+- **Which promise gives way when not all can be kept?** The one that met the trouble, and those that
+  depend on it. No series ranks above another, but the chief can postpone one to free its hours.
+- **Should changing a series need the chief?** For now anyone in the office may change anything but
+  dates and approvals, and that includes what a series depends on.
 
 ## Rules that must always hold
 
@@ -17,3 +21,47 @@
    It never sees the work plan.
 5. Only the chief announces a date or approves a bulletin.
 6. A promise is never broken to make room for work that nobody was promised.
+
+## Other rules
+
+Dependencies:
+- A release depends on the one before it in its own series.
+- It needs the periods of a source or a series that end within its own, moved back by `lag_months`,
+  or else the last that ended before. So a quarter needs three months, and February needs Q4.
+- It doesn't wait for a period that the other series doesn't cover.
+- Series may depend on each other in a circle only if it has a lag.
+
+Planning:
+- The plan has each unopened release whose period ends within 12 months, and looks three years ahead
+  for working time.
+- A day's work is at most eight hours. Today also has no more hours than are left before midnight.
+- Work on a release begins once its period is over, and the work on those it depends on has ended.
+- One person does all that's left of a task, and the next task begins on a later day. So enter small
+  steps as one task. The chief's review takes no time unless it's entered as a task.
+- Work counts as done only when it's reported.
+- Data can be used the day after it's expected, or on the day that it's marked as arrived. Overdue
+  data is assumed to come today, so its dates slip a day at a time until someone enters a new one.
+- A proposed date is the first open weekday after the work, and is tomorrow at the soonest. Of the
+  releases with no promise, the one whose next period ends first gets the first pick of the hours.
+- Plans start from the one that was saved at the last announcement. Each hour, the current plan
+  takes its place if it keeps every promise.
+
+Announcing:
+- The chief may announce any day after today that a plan can meet, even a weekend.
+- A release can have a date only while all that it depends on have dates that are no later. An
+  announcement or a change to a series that would break that is refused.
+- A drafted reason names late data or a delayed release, and never a person.
+- The calendar shows a series' title as it was at that release's latest announcement.
+- Once a series has been in the calendar, it can't be deleted and its first period is fixed.
+  `last_period` ends it, but can't leave out a release that has a date.
+
+Opening:
+- Approval needs every task finished. An approved draft can't change until the chief withdraws that.
+- A bulletin that becomes ready later on its announced day opens at once.
+- Bulletins that were ready while the server was down open when it's back.
+
+Limits:
+- There can be 20 people with 50 skills each, 10,000 absences, 500 sources and 100 series.
+- A series has up to 20 dependencies, and 20 tasks of up to 2,000 hours and 10 inputs each. Its first
+  period ended at most 36 months ago. A lag is at most 60 months, and a usual delay 730 days.
+- A title has up to 200 characters, a reason 1,000, and a bulletin 200,000 and 5,000 figures.

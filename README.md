@@ -1,3 +1,98 @@
 # Release calendar
 
-An HTTP service that publishes a tiny statistics office's release calendar and bulletins.
+An HTTP service that publishes a tiny statistics office's release calendar and bulletins. The office
+enters its recurring tasks, skills, absences and expected data, and the service builds a private
+work plan with proposed dates. The chief announces dates and approves bulletins, which open on
+schedule. When data is late, the plan is revised to keep what promises it can, and a public notice
+is drafted for each of the rest.
+
+## Running it
+
+    stet build
+    CHIEF_TOKENS=ann:[REDACTED] STAFF_TOKENS=bo:bo-0123456789abcdef tmp/main
+
+| Setting | What it is | Default |
+|-|-|-|
+| `CHIEF_TOKENS`, `STAFF_TOKENS` | `name:token` pairs, separated by commas. Use long random tokens, and the names that are in `/people` | Required |
+| `TIME_ZONE` | The office's zone, such as `Pacific/Apia` | UTC |
+| `RELEASE_TIME` | When bulletins open on their day | 09:00 |
+| `HOST`, `PORT`, `DATA` | Where it listens, and the folder for its data | 127.0.0.1, 8080, data |
+
+## A tour
+
+This uses curl and GNU date. It sets up one monthly bulletin, and looks at the plan.
+
+    ann() { path=$1; shift; curl -s -H 'Authorization: Bearer [REDACTED]' "127.0.0.1:8080$path" "$@"; echo; }
+    month=$(date +%Y-%m)
+    ann /people/bo -X PUT --json '{"skills": ["prices"]}'
+    ann /sources/prices -X PUT --json '{"title": "Price survey", "frequency": "monthly", "usual_delay_days": 5}'
+    ann /series/cpi -X PUT --json '{"title": "Consumer prices", "first_period": "'$month'", "tasks":
+      [{"name": "compile", "skill": "prices", "hours": 16, "inputs": [{"source": "prices"}]}]}'
+    ann /plan
+
+The chief announces a date. Then the survey is late, so she reviews the drafted notice and sends it.
+
+    ann /announcements --json '{"notices": [{"series": "cpi", "period": "'$month'", "date": "'$(date -d '+50 days' +%F)'"}]}'
+    ann /sources/prices/$month -X PUT --json '{"status": "expected", "date": "'$(date -d '+55 days' +%F)'"}'
+    ann /plan/notices | tee notices.json
+    ann /announcements --json @notices.json
+    curl -s 127.0.0.1:8080/calendar
+
+## Routes
+
+A *series* is a recurring bulletin, with one *release* for each period: `2027-03`, `2027-Q1` or
+`2027`. Bodies are JSON, and `?` marks a field that may be left out. An error has a code in `error`
+and a `message`.
+
+| Anyone | |
+|-|-|
+| `GET /calendar?from=DATE`, `GET /calendar/:series/:period` | Announced releases, each with its history of dates and reasons. The status is `scheduled`, `published`, `overdue` or `withdrawn` |
+| `GET /notices` | The releases whose dates have changed, latest change first |
+| `GET /bulletins`, `GET /bulletins/:series/:period` | The bulletins that have opened |
+
+Those lists take `limit`, and `cursor` from the last page's `next`.
+
+| The office | |
+|-|-|
+| `PUT`, `DELETE /people/:name` | `skills`, and `hours?` for Monday to Sunday, by default `[8,8,8,8,8,0,0]` |
+| `POST /absences`, `DELETE /absences/:id` | `person?`, `from`, `through`. With no person, the office is closed |
+| `PUT`, `DELETE /sources/:name` | `title`, `frequency` (`monthly`, `quarterly` or `yearly`), and `usual_delay_days` after a period's last day |
+| `GET`, `PUT /sources/:name/:period` | `status`: `expected` or `arrived` with a `date`, or `unknown` |
+| `PUT`, `DELETE /series/:name` | `title`, `first_period`, `last_period?`, `depends_on?` (`series`, `lag_months?`), and `tasks` in order (`name`, `skill`, `hours`, and `inputs?` of `source`, `lag_months?`) |
+| `GET /people`, `/absences`, `/sources`, `/series` | What has been entered |
+| `GET /plan` | Each unopened release, its date and its tasks. The status is `proposed`, `promised`, `at_risk` (with any `late_input`) or `blocked` (with an `obstacle`) |
+| `GET /plan/rota` | Who works on what each day |
+| `GET /plan/notices` | A drafted notice for each date at risk, as `POST /announcements` takes them |
+| `PUT /releases/:series/:period/tasks/:task` | `hours_left`, which is 0 when it's done, and the caller's `hours_today` on it |
+| `GET`, `PUT /releases/:series/:period/draft` | `headline`, `text`, `figures?` (`label`, `value` as text, `unit?`). Returns a `revision` |
+
+| The chief | |
+|-|-|
+| `POST /announcements` | `notices`, each with `series`, `period`, `date` (null withdraws it), `reason` (optional the first time) and `was?`, the date that it replaces. All are published, or none |
+| `POST`, `DELETE /releases/:series/:period/approval` | The draft's `revision` |
+
+NOTES.md has the rules for planning and opening, and the limits.
+
+## What's proved, and what isn't
+
+**Proved:**
+- No plan books anyone for more hours on a day than they have. Those hours are at most the person's
+  own day, less what they've reported today, and none when the office is closed. Finding the days
+  of an absence or a closure, adding up today's reports and handing each person's hours to the
+  planner are only tested.
+- No route or job can remove or alter a date or a reason in the history.
+- No bulletin opens before the releases that are found for it to depend on. Finding them from the
+  series is only tested.
+- A bulletin opens only with the words of an approved draft, no sooner than its announced moment,
+  and never changes afterward. Working out that moment from the latest announcement is only tested.
+
+**Checked at run time:**
+- On every plan: each release that has a date has all its remaining hours booked before it, for
+  someone with the skill, after its data and the work that it depends on. A date is announced only
+  if such a plan meets it.
+- On every change: each change of date has a reason, and only the chief announces or approves.
+
+**Only tested:** that bulletins do open on time, even after a crash; that the public sees nothing
+private; that an offered date can be announced; that late data or unpromised work breaks no
+unrelated promise; and the reasons in drafted notices. The planner is a heuristic, so it may report
+a risk, or refuse an early date, that a cleverer plan would have met.
