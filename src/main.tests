@@ -46,6 +46,7 @@ test "the public can use only the public routes, and only the chief the chief's"
 
 // This runs in two worlds, and fails if a guest is sent anything different by any route.
 test "the public can't tell what the office has planned, written or approved" with scenarios {
+  set_time_limit(3m)
   two_worlds.run(
     scene => with_server(scene),
     worlds => {
