@@ -2,15 +2,7 @@
 
 ## Open questions
 
-- **Can an open bulletin be corrected, or an announced one canceled?** The spec has neither. An open
-  bulletin never changes. The chief can withdraw a date, with a reason, and a period that has no
-  figures gets a bulletin that says so.
-- **What happens to a bulletin that isn't ready on its day?** It stays closed until the chief
-  announces another date. Opening it late would change the date with no reason on record.
-- **Which promise gives way when not all can be kept?** The one that met the trouble, and those that
-  depend on it. No series ranks above another, but the chief can postpone one to free its hours.
-- **Should changing a series need the chief?** For now anyone in the office may change anything but
-  dates and approvals, and that includes what a series depends on.
+None.
 
 ## Rules that must always hold
 
@@ -52,12 +44,15 @@ Announcing:
   announcement or a change to a series that would break that is refused.
 - A drafted reason names late data or a delayed release, and never a person.
 - The calendar shows a series' title as it was at that release's latest announcement.
+- An announced release can't be canceled. The chief can withdraw its date, with a reason.
+- Anyone in the office may change a series, including what it depends on.
 - Once a series has been in the calendar, it can't be deleted and its first period is fixed.
   `last_period` ends it, but can't leave out a release that has a date.
 
 Opening:
 - Approval needs every task finished. An approved draft can't change until the chief withdraws that.
 - A bulletin that becomes ready later on its announced day opens at once.
+- One that misses its day stays closed until the chief announces another date.
 - Bulletins that were ready while the server was down open when it's back.
 
 Limits:
