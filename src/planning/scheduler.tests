@@ -1,3 +1,4 @@
+import random
 import ./problem { Booking, Job, Outcome, Step }
 import ./rota { DayHours }
 
@@ -263,5 +264,90 @@ test "doing what the plan says never breaks a promise" (given: SomeOffice) {
 
     problem = next
     plan = next_plan
+  }
+}
+
+// An office that has promised the dates that it was offered, or a day later, and whose data then
+// slips. Its days are few and full, so that the jobs compete for them.
+fn office_after_a_slip(edit rng: random.Rng) -> Problem {
+  workers = 1 + rng.below(2)
+  var problem = office(workers, [])
+  for at in 0..3 + rng.below(4) {
+    steps = List.filled_by(1 + rng.below(4) / 3, _ => Step {
+      hours: 4 * (1 + rng.below(3)),
+      workers: List<Size>.filled_by(workers, worker => worker),
+    })
+
+    after = List<Size>.filled_by(at, feeder => feeder).filter(_ => rng.below(3) == 0)
+    problem.jobs.push(Job { steps, after })
+  }
+
+  offered = schedule(problem)
+  for at, outcome in offered.outcomes {
+    var day = (outcome.day() else panic("it all fits")) + rng.below(3) / 2
+    for feeder in problem.jobs[at].after { day = max(day, problem.jobs[feeder].promise else 0) }
+    problem.jobs[at].promise = day
+  }
+
+  agree(edit problem, offered)
+  for at, edit each_job in problem.jobs {
+    if at == 0 or rng.below(5) == 0 { each_job.steps[0].ready = 1 + rng.below(3) }
+  }
+
+  problem
+}
+
+// The jobs, and all that they depend on.
+fn and_all_feeders(problem: Problem, take jobs: Set<Size>) -> Set<Size> {
+  for at in reverse 0..problem.jobs.size {
+    if jobs.has(at) { jobs.extend(problem.jobs[at].after) }
+  }
+
+  jobs
+}
+
+// Whether a job would meet its promise if it had the hours of the dates that are lost. The work
+// that the kept dates need stays where the plan has it, and each other step stays with its worker.
+fn would_be_kept(problem: Problem, plan: Plan, hopeful: Size) -> Bool {
+  jobs = List<Size>.filled_by(problem.jobs.size, at => at)
+  kept = jobs.filter(at => problem.jobs[at].is_kept_by(plan.outcomes[at]))
+  (fixed, needed) =
+    (and_all_feeders(problem, Set.of(kept)), and_all_feeders(problem, Set.of([hopeful])))
+  var free = copy problem.capacity, done_before = List<Int>.filled(jobs.size, 0)
+  for at in fixed {
+    for booking in plan.work[at].flat_map(bookings => bookings) {
+      free[booking.worker][booking.day] -= booking.hours
+      done_before[at] = max(done_before[at], booking.day + 1)
+    }
+  }
+
+  for at in jobs.filter(it => needed.has(it) and not fixed.has(it)) {
+    var day = problem.jobs[at].after.map(feeder => done_before[feeder]).max() else 0
+    for step_at, step in problem.jobs[at].steps {
+      day = max(day, step.ready else return false)
+      worker = plan.work[at][step_at][0].worker
+      var left = step.hours
+      while left > 0 {
+        hours = min(left, free[worker][day])
+        free[worker][day] -= hours
+        left -= hours
+        day += 1
+      }
+    }
+
+    done_before[at] = day
+  }
+
+  problem.jobs[hopeful].promise is some(promised) and done_before[hopeful] <= promised
+}
+
+test "no date that's lost takes the hours that would keep another" (seed: Int) {
+  var rng = random.new(seed)
+  for _ in 0..20 {
+    problem = office_after_a_slip(edit rng)
+    plan = schedule(problem)
+    for at, each_job in problem.jobs {
+      expect each_job.is_kept_by(plan.outcomes[at]) or not would_be_kept(problem, plan, at)
+    }
   }
 }
