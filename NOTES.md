@@ -13,6 +13,8 @@ None.
    It never sees the work plan.
 5. Only the chief announces a date or approves a bulletin.
 6. A promise is never broken to make room for work that nobody was promised.
+7. A date that's lost anyway never takes the hours that would still keep another, unless the other
+   depends on it.
 
 ## Other rules
 
@@ -35,6 +37,8 @@ Planning:
   data is assumed to come today, so its dates slip a day at a time until someone enters a new one.
 - A proposed date is the first open weekday after the work, and is tomorrow at the soonest. Of the
   releases with no promise, the one whose next period ends first gets the first pick of the hours.
+- No series ranks above another. Of two dates that need the same hours, the one that they were set
+  aside for keeps them if it can use them, and the chief can postpone it to free them.
 - Plans start from the one that was saved at the last announcement. Each hour, the current plan
   takes its place if it keeps every promise.
 

@@ -19,6 +19,20 @@ pub fn Draft.new(problem: Problem) -> Draft {
   }
 }
 
+// Places each of `jobs` as if it had the office to itself. The rota is left empty, so this shows
+// only which promises stand a chance.
+pub fn Draft.unhindered(problem: Problem, jobs: [Size]) -> Draft {
+  var draft = Draft(problem)
+  for job in jobs {
+    draft.place_early(problem, job)
+    for step, bookings in draft.work[job] {
+      for booking in bookings { draft.rota.cancel(booking.worker, booking.day, job, step) }
+    }
+  }
+
+  draft
+}
+
 pub fn Draft.finish(take self, problem: Problem) -> Plan {
   outcomes = @outcomes.map(outcome => outcome else panic("every job has been placed"))
   Plan.checked(problem, take @rota, outcomes) else panic("the scheduler's plans pass the check")
@@ -45,12 +59,17 @@ pub fn Draft.reserve(edit self, problem: Problem, job: Size) {
 // done, it ends no later than they do.
 pub fn Draft.place_early(edit self, problem: Problem, job: Size) {
   day = @book_job(problem, job) catch obstacle {
-    for step in 0..@work[job].size { @cancel(job, step) }
+    @remove(job)
     @outcomes[job] = some(:blocked(obstacle))
     return
   }
 
   @outcomes[job] = some(:release_on(day))
+}
+
+pub fn Draft.remove(edit self, job: Size) {
+  for step in 0..@work[job].size { @cancel(job, step) }
+  @outcomes[job] = none
 }
 
 // Returns the release day.
@@ -123,17 +142,23 @@ fn Draft.cancel(edit self, job: Size, step: Size) {
   }
 }
 
-// Moves the work of the placed jobs as late as it can go without changing a release day, to leave
-// the nearer days free. Only promises that are kept have time to spare.
+// Moves the work of the placed jobs as late as it can go without changing a promised job's day, to
+// leave the nearer days free. One whose promise is broken has no time to spare.
 pub fn Draft.push_late(edit self, problem: Problem) {
   var last_allowed = List<Int>.filled(problem.jobs.size, problem.days() - 1)
   for at in reverse 0..problem.jobs.size {
-    last_day = @last_day(at) else continue
-    job = problem.jobs[at]
-    own_limit = if job.promise is some(promised) and @keeps(problem, at) {
-      promised - 1
-    } else {
-      last_day
+    (job, released) = (problem.jobs[at], @outcomes[at]?.day() else continue)
+    last_day = @last_day(at) else {
+      for feeder in job.after {
+        last_allowed[feeder] = min(last_allowed[feeder], released - 1)
+      }
+
+      continue
+    }
+
+    own_limit = match job.promise {
+      some(promised) => if @keeps(problem, at) { promised - 1 } else { last_day }
+      none => last_allowed[at]
     }
 
     var end = min(last_allowed[at], own_limit)

@@ -6,6 +6,10 @@ import ./problem { Problem }
 // How many times to rearrange the work around broken promises. More rounds seldom gain anything.
 const rounds = 2
 
+// How many of people's days may be searched in trying to save broken promises one at a time. Each
+// try plans all of them again, so a very large office gets few tries or none.
+const rescue_budget = 20_000_000
+
 // The jobs that have no promise get the hours that are left once the promised ones are placed.
 pub fn schedule(problem: Problem) -> Plan {
   // Nobody is given more on any day than the hours that they have.
@@ -17,6 +21,7 @@ pub fn schedule(problem: Problem) -> Plan {
   }
 
   var draft = plan_promises(problem)
+  rescue(edit draft, problem)
   for job in feeders_first(problem, problem.jobs.map(job => some(job.wanted_by))) {
     if not draft.is_placed(job) { draft.place_early(problem, job) }
   }
@@ -28,7 +33,7 @@ pub fn schedule(problem: Problem) -> Plan {
 // another. A fresh start may share out the work better, but it's used only if it keeps the same
 // promises and more.
 fn plan_promises(problem: Problem) -> Draft {
-  promised = feeders_first(problem, problem.jobs.map(job => job.promise))
+  promised = in_order_of_promise(problem)
   var agreed = Draft(problem)
   for job in promised { agreed.reserve(problem, job) }
   place_promised(edit agreed, problem, promised)
@@ -37,8 +42,77 @@ fn plan_promises(problem: Problem) -> Draft {
 
   var fresh = Draft(problem)
   place_promised(edit fresh, problem, promised)
-  still_broken = broken_in(fresh, problem)
-  if still_broken.size < broken.size and broken.has_all(still_broken) { fresh } else { agreed }
+  if breaks_fewer(fresh, problem, broken) { fresh } else { agreed }
+}
+
+// Broken promises compete for the same hours, and the earliest gets them even if it's lost anyway.
+// So this tries giving up all but some of them: first those that stand a chance, and then each one.
+fn rescue(edit draft: Draft, problem: Problem) {
+  claim if old draft.rota.capacity == problem.capacity { draft.rota.capacity == problem.capacity }
+
+  broken = broken_in(draft, problem)
+  if broken.size < 2 { return }
+  promised = in_order_of_promise(problem)
+  unhindered = Draft.unhindered(problem, promised)
+  hopeful = promised.filter(job => broken.has(job) and unhindered.keeps(problem, job))
+  if hopeful.is_empty() { return }
+  _ = try_to_keep(edit draft, problem, hopeful)
+
+  // A promise that's saved moves the work around, which may give another a second chance.
+  var untried = hopeful.reversed()
+  for _ in 0..rescue_budget / search_size(problem) {
+    untried.retain(job => not draft.keeps(problem, job))
+    job = untried.pop() else return
+    if try_to_keep(edit draft, problem, [job]) { untried = hopeful.reversed() }
+  }
+}
+
+// Roughly how many of people's days it takes to place each job once. Booking a step costs about as
+// much as searching a hundred.
+fn search_size(problem: Problem) -> Int {
+  setting_up = (1 + problem.capacity.size) * problem.days()
+  setting_up + problem.jobs.sum(job => {
+    days = job.promise.map(day => max(day - max(job.earliest, 0), 0)) else 0
+    job.steps.sum(step => 100 + step.workers.size * days)
+  })
+}
+
+// Plans as if the only broken promises were those in `wanted`, and fits the others in afterward.
+// Returns whether that saved one, at no cost to those that the draft keeps.
+fn try_to_keep(edit draft: Draft, problem: Problem, wanted: [Size]) -> Bool {
+  claim if old draft.rota.capacity == problem.capacity { draft.rota.capacity == problem.capacity }
+
+  broken = broken_in(draft, problem)
+  var fewer = copy problem
+  for job in broken.difference(Set.of(wanted)) { fewer.jobs[job].promise = none }
+
+  // The hours that the others give up may be enough. If not, the kept promises have to move too.
+  var trial = without_broken(draft, problem)
+  place_broken_first(edit trial, fewer)
+  if not breaks_fewer(trial, problem, broken) { trial = plan_promises(fewer) }
+  if not breaks_fewer(trial, problem, broken) { return false }
+
+  place_promised(edit trial, problem, in_order_of_promise(problem))
+  draft = trial
+  true
+}
+
+// Leaves just the work that the kept promises need.
+fn without_broken(take draft: Draft, problem: Problem) -> Draft {
+  kept =
+    List.filled_by(problem.jobs.size, job => if draft.keeps(problem, job) { some(0) } else { none })
+  needed = Set.of(feeders_first(problem, kept))
+  for job in 0..problem.jobs.size {
+    if not needed.has(job) { draft.remove(job) }
+  }
+
+  draft
+}
+
+// Whether the draft keeps some of the promises in `broken`, and all the others.
+fn breaks_fewer(draft: Draft, problem: Problem, broken: Set<Size>) -> Bool {
+  still_broken = broken_in(draft, problem)
+  still_broken.size < broken.size and broken.has_all(still_broken)
 }
 
 // After the first pass every job holds hours that would do, so the later ones never break a promise
@@ -70,6 +144,10 @@ fn broken_in(draft: Draft, problem: Problem) -> Set<Size> {
   }
 
   broken
+}
+
+fn in_order_of_promise(problem: Problem) -> List<Size> {
+  feeders_first(problem, problem.jobs.map(job => job.promise))
 }
 
 // Lists the jobs that have a rank, lowest first, with each one's feeders ahead of it.

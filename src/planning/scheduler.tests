@@ -100,6 +100,14 @@ test "a promise with no time to spare doesn't" {
   expect days(problem) == [8, 7]
 }
 
+test "a lost date gives way even if a later promise depends on it" {
+  (wages, rents) = (promised(2, job(8, after: [0])), promised(3, job(8, after: [0])))
+  var problem = office(1, [promised(1, job(8)), wages, rents, promised(7, job(8, after: [1]))])
+  agree(edit problem, schedule(problem))
+  problem.jobs[0].steps[0].ready = 1
+  expect days(problem) == [2, 4, 3, 7]
+}
+
 test "work changes hands if that saves a promise" {
   either = Job { steps: [Step { hours: 16, workers: [0, 1] }] }
   var problem = office(2, [promised(2, either)])
