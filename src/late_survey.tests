@@ -1,12 +1,12 @@
 // A survey comes late to two tiny offices, whose series each cover just February.
 import json
-import server/scenarios { Reply, wait }
+import server/scenarios { Reply, kill, move_clock, start, wait }
 import ./scenes { announce, notice, signed_in, with_server }
 
 const survey_is_late = "The data from Price survey for 2027-02 is late."
 
 // The scene begins on Monday the 1st at 08:00.
-fn with_office(people: [Str], scene: fn()) {
+pub fn with_office(people: [Str], scene: fn()) {
   with_server(["TIME_ZONE=Etc/GMT+1"], () => {
     for person in people { enter("/people/{person}", `{"skills":["figures"]}`) }
     enter("/sources/survey", `{"title":"Price survey","frequency":"monthly","usual_delay_days":1}`)
@@ -14,12 +14,12 @@ fn with_office(people: [Str], scene: fn()) {
   })
 }
 
-fn enter(path: Str, body: Str) { expect signed_in("bo").put(path, body).status() == 200 }
+pub fn enter(path: Str, body: Str) { expect signed_in("bo").put(path, body).status() == 200 }
 
-fn march(day: Int) -> Text { "2027-03-{day.zero_pad(2)}" }
+pub fn march(day: Int) -> Text { "2027-03-{day.zero_pad(2)}" }
 
 // The first task waits for `source`.
-fn add_series(name: Str, hours: [Int], source: Str? = none, depends_on: Str? = none) {
+pub fn add_series(name: Str, hours: [Int], source: Str? = none, depends_on: Str? = none) {
   inputs = source.map(it => "\{\"source\":\"{it}\"}") else ""
   tasks = List.filled_by(hours.size, at => {
     """
@@ -36,7 +36,7 @@ fn add_series(name: Str, hours: [Int], source: Str? = none, depends_on: Str? = n
   enter("/series/{name}", body)
 }
 
-fn promise(days: [(Str, Int)]) {
+pub fn promise(days: [(Str, Int)]) {
   notices = days.map(((name, day)) => notice("{name}/2027-02", march(day)))
   expect announce(notices).status() == 201
 }
@@ -51,14 +51,31 @@ fn with_small_office(wages_on: Int = 4, scene: fn()) {
   })
 }
 
-fn tell_of(source: Str, status: Str, day: Int) {
+data Hours {
+  accounts: List<Int> = [20, 20],
+  prices: List<Int> = [28],
+  visitors: List<Int> = [20, 6],
+}
+
+fn with_office_of_two(hours: Hours = Hours {}, scene: fn()) {
+  with_office(["bo", "cy"], () => {
+    add_series("accounts", hours.accounts, source: "survey")
+    add_series("prices", hours.prices, source: "survey")
+    add_series("visitors", hours.visitors)
+    promise([("accounts", 10), ("prices", 10), ("visitors", 10)])
+    scene()
+  })
+}
+
+pub fn tell_of(source: Str, status: Str, day: Int) {
   news = json.object().put("status", status).put("date", march(day)).finish()
   enter("/sources/{source}/2027-02", news)
 }
 
-fn bo_is_away(day: Int) {
+// Returns the absence's id.
+pub fn bo_is_away(day: Int) -> Text {
   leave = json.object().put("person", "bo").put("from", march(day)).put("through", march(day))
-  expect signed_in("bo").post("/absences", leave.finish()).status() == 201
+  signed_in("bo").post("/absences", leave.finish()).text_at("id")
 }
 
 // A field of a release in the plan, as JSON.
@@ -81,7 +98,47 @@ fn is_put_off(name: Str, day: Int) -> Bool {
   field(name, "status") == "at_risk" and field(name, "date") == march(day)
 }
 
-fn drafts() -> Reply { signed_in("bo").get("/plan/notices") }
+pub fn drafts() -> Reply { signed_in("bo").get("/plan/notices") }
+
+// What someone will report if they do as the rota says.
+pub data Report { person: Text, path: Text, body: Text }
+
+pub fn todays_work() -> List<Report> {
+  plan = json.parse(signed_in("bo").get("/plan").body)
+  rota = json.parse(signed_in("bo").get("/plan/rota").body)
+  var left = Map<(Text, Text), Int>(), reports = List<Report>()
+  for release in plan.at("releases").items() {
+    for task in release.at("tasks").items() {
+      left[(release.at("series").text(), task.at("name").text())] = task.at("hours_left").int()
+    }
+  }
+
+  for workday in rota.at("days").items() {
+    if workday.at("date").text() != plan.at("today").text() { break }
+    for share in workday.at("work").items() {
+      (series, task) = (share.at("series").text(), share.at("task").text())
+      hours = share.at("hours").int()
+      reports.push(Report {
+        person: workday.at("person").text(),
+        path: "/releases/{series}/2027-02/tasks/{task}",
+        body: json.object()
+          .put("hours_left", left[(series, task)] - hours)
+          .put("hours_today", hours)
+          .finish(),
+      })
+    }
+  }
+
+  reports
+}
+
+pub fn Report.send(self) { expect signed_in(@person).put(@path, @body).status() == 200 }
+
+pub fn pass_the_night(time: Duration, restarts: Bool) {
+  if restarts { kill() }
+  move_clock(time)
+  if restarts { start([]) }
+}
 
 test "a date that's lost gives way to one that can be kept" with scenarios {
   with_small_office(() => {
@@ -114,10 +171,27 @@ test "a slip that's taken back restores every date" with scenarios {
 
 test "an absence costs only the date whose hours it takes, and no data is blamed" with scenarios {
   with_small_office(() => {
-    bo_is_away(4)
+    _ = bo_is_away(4)
     expect is_promised("prices", 3) and is_promised("wages", 4) and is_put_off("rents", 8)
     expect not signed_in("bo").get("/plan").contains("late_input")
     expect drafts().int_at("notices.size") == 1
     expect drafts().text_at("notices.0.reason") == "More time is needed to prepare it."
+  })
+}
+
+test "following the rota keeps its dates while a notice waits for review" with scenarios {
+  hours = each(Hours {}, Hours { accounts: [24], prices: [20], visitors: [20, 16] })
+  (restarts, reports_after) = (each(false, true), each(0h, 15h))
+  with_office_of_two(hours, () => {
+    tell_of("survey", "expected", 3)
+    for day in 1..=10 {
+      expect is_promised("prices", 10) and is_promised("visitors", 10)
+      work = todays_work()
+      move_clock(reports_after)
+      wait(3s)
+      for report in work { report.send() }
+      if day == 3 { tell_of("survey", "arrived", 3) }
+      pass_the_night(24h - reports_after, restarts)
+    }
   })
 }
