@@ -1,0 +1,168 @@
+// Plays out a fortnight in a drawn office, whose people do each day just what the morning's rota
+// says. All that's checked here is read from the server's replies.
+import json { Json }
+import random { Rng }
+import time { Date }
+import server/scenarios { move_clock, wait }
+import ./late_survey {
+  add_series, bo_is_away, drafts, enter, march, pass_the_night, promise, tell_of, todays_work,
+  with_office,
+}
+import ./scenes { send_approval, signed_in, write_draft }
+
+data TaskLeft is Json { name: Text, hours_left: Int }
+
+data Planned is Json {
+  series: Text,
+  status: Text,
+  is_approved: Bool,
+  announced: Date?,
+  date: Date?,
+  tasks: List<TaskLeft>,
+}
+
+fn plan() -> List<Planned> {
+  json.decode<List<Planned>>(signed_in("bo").get("/plan").json_at("releases"))
+}
+
+const sources = ["survey", "census"]
+
+// `expected` has the day of each delivery that hasn't come, and `absences` has their ids.
+data Fortnight {
+  rng: Rng,
+  today: Int = 1,
+  feeder_of: Map<Text, Text> = Map(),
+  expected: Map<Text, Int> = Map.of(sources, source => (source, 1)),
+  absences: List<Text> = [],
+}
+
+// The dates are the ones on offer, or a little later, so that a slip makes them compete.
+fn Fortnight.set_up(edit self) {
+  enter("/sources/census", `{"title":"Census","frequency":"monthly","usual_delay_days":1}`)
+  count = @rng.between(3, 6)
+  for at in 0..count {
+    hours = List.filled_by(@rng.between(1, 2), _ => 2 * @rng.between(2, 10))
+    feeder = if at > 0 and @rng.chance(0.3) { some("series-{@rng.below(at)}") } else { none }
+    add_series("series-{at}", hours, sources.get(@rng.below(3)), feeder)
+    if feeder is some(name) { @feeder_of["series-{at}"] = name }
+  }
+
+  var days = Map<Text, Int>()
+  for release in plan().sorted_by(it => it.series) {
+    offered = (release.date else panic("it all fits")).day
+    after_feeder = if @feeder_of.get(release.series) is some(name) { days[name] } else { 0 }
+    days[release.series] = min(max(offered + @rng.below(3), after_feeder), 31)
+  }
+
+  promise(days.map((name, day) => (name[..], day)))
+}
+
+fn promised() -> List<Text> {
+  plan().filter(it => it.status == "promised").map(it => it.series)
+}
+
+// A release can't open before one that it depends on. If that one is finished and just lacks a new
+// date, only the chief can keep the promise.
+fn Fortnight.expect_kept(self, kept: [Text]) {
+  releases = plan()
+  for release in releases.filter(it => kept.has(it.series) and it.status != "promised") {
+    expect releases.any(feeder => {
+      @feeder_of.get(release.series) == feeder.series
+        and feeder.status == "at_risk"
+        and feeder.tasks.is_empty()
+        and (feeder.date is some(date) and release.announced is some(due) and due < date)
+    })
+  }
+}
+
+fn Fortnight.slip(edit self, source: Str) {
+  day = @expected.get(source) else return
+  @expected[source] = max(day, @today) + @rng.between(1, 3)
+  tell_of(source, "expected", @expected[source])
+}
+
+// Gives some bad news, and later that morning takes it back.
+fn Fortnight.false_alarm(edit self) {
+  (kept, bo) = (promised(), signed_in("bo"))
+  source = sources[@rng.below(2)]
+  unfinished = plan().filter(it => not it.tasks.is_empty())
+  if @expected.get(source) is some(day) {
+    tell_of(source, "expected", max(day, @today) + @rng.between(1, 4))
+    wait(61m, jumps: 2)
+    tell_of(source, "expected", day)
+  } else if @rng.chance(0.5) and @rng.choice(unfinished) is some(release) {
+    path = "/releases/{release.series}/2027-02/tasks/{release.tasks[0].name}"
+    enter(path, `{"hours_left":60,"hours_today":0}`)
+    wait(61m, jumps: 2)
+    enter(path, "\{\"hours_left\":{release.tasks[0].hours_left},\"hours_today\":0}")
+  } else {
+    id = bo_is_away(@today + @rng.below(3))
+    wait(61m, jumps: 2)
+    expect bo.delete("/absences/{id}").status() == 204
+  }
+
+  move_clock(0m - 61m)
+  @expect_kept(kept)
+}
+
+// Marks some of the deliveries that are due by `day` as arrived.
+fn Fortnight.receive(edit self, day: Int, chance: F64) {
+  for source, due in copy @expected {
+    if due > day or not @rng.chance(chance) { continue }
+    tell_of(source, "arrived", @today)
+    _ = @expected.swap_remove(source)
+  }
+}
+
+fn approve_what_is_finished() {
+  for release in plan().filter(it => it.tasks.is_empty() and not it.is_approved) {
+    name = "{release.series}/2027-02"
+    expect send_approval(name, write_draft(name, "News")).status() == 204
+  }
+}
+
+// Bad news comes only before the rota is read. Good news, and the chief's notices, come at any
+// time.
+fn Fortnight.pass_a_day(edit self) {
+  for source in sources {
+    if @rng.chance(if @today == 1 { 0.7 } else { 0.1 }) { @slip(source) }
+  }
+
+  if @rng.chance(0.1) { @absences.push(bo_is_away(@today + @rng.below(4))) }
+  if @rng.chance(0.2) { @false_alarm() }
+  @receive(@today, 0.3)
+
+  (kept, work) = (promised(), todays_work())
+  @receive(@today + 2, 0.2)
+  if @rng.chance(0.2) and @absences.pop() is some(id) {
+    expect signed_in("bo").delete("/absences/{id}").status() == 204
+  }
+
+  if @rng.chance(0.1) {
+    expect signed_in("ann").post("/announcements", drafts().body).status() == 201
+  }
+
+  @expect_kept(kept)
+  working = 1h * @rng.between(1, 15)
+  move_clock(working)
+  wait(3s)
+  for report in work { report.send() }
+  @expect_kept(kept)
+  @receive(@today, 1.0)
+  approve_what_is_finished()
+
+  pass_the_night(24h - working, restarts: @rng.chance(0.2))
+  @today += 1
+  @expect_kept(kept)
+}
+
+test "following the rota never loses a date, and nor does a false alarm" (seed: Int)
+    with scenarios {
+  set_time_limit(5m)
+  var fortnight = Fortnight { rng: random.new(seed) }
+  people: List<Str> = if fortnight.rng.chance(0.7) { ["bo", "cy"] } else { ["bo"] }
+  with_office(people, () => {
+    fortnight.set_up()
+    for _ in 0..12 { fortnight.pass_a_day() }
+  })
+}
