@@ -15,6 +15,11 @@ None.
 6. A promise is never broken to make room for work that nobody was promised.
 7. A date that's lost anyway never takes the hours that would still keep another, unless the other
    depends on it.
+8. Following the rota, with no new bad news, never loses a date that the plan was keeping. Rule 2
+   outranks this: if a release has missed its day, and still has no new date when one that depends
+   on it is due, that one is at risk too.
+9. Bad news that's taken back, before any work or announcement has followed from it, restores every
+   date.
 
 ## Other rules
 
@@ -39,8 +44,10 @@ Planning:
   releases with no promise, the one whose next period ends first gets the first pick of the hours.
 - No series ranks above another. Of two dates that need the same hours, the one that they were set
   aside for keeps them if it can use them, and the chief can postpone it to free them.
-- Plans start from the one that was saved at the last announcement. Each hour, the current plan
-  takes its place if it keeps every promise.
+- Each plan starts from the last one. If a day has had several rotas, it starts from the last that
+  fits the hours which people reported, so they may go on with the one that they read that morning.
+- If bad news costs one date and so frees the hours for another, taking it back undoes both. Once
+  any work has been reported or a date announced, the one that gained keeps its hours.
 
 Announcing:
 - The chief may announce any day after today that a plan can meet, even a weekend.

@@ -94,8 +94,8 @@ NOTES.md has the rules for planning and opening, and the limits.
 
 **Only tested:** that bulletins do open on time, even after a crash; that the public sees nothing
 private; that an offered date can be announced; that late data or unpromised work breaks no
-unrelated promise; that a lost date gives way to one that can be kept; and the reasons in drafted
-notices.
+unrelated promise; that a lost date gives way to one that can be kept; that following the rota, or
+taking back bad news, loses no date; and the reasons in drafted notices.
 
 The planner is a heuristic, so it may report a risk, or refuse an early date, that a cleverer plan
 would have met. When several dates are at risk, it first gives up those that couldn't be met even

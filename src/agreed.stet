@@ -1,15 +1,12 @@
-// The hours that are set aside for promised releases. Each plan starts from these. A search from
-// nothing might not find them again, and would then report a risk although nothing had gone wrong.
+// The plans that the office has been shown. Each new plan starts from one of these. A search from
+// nothing might not find its hours again, and would then report a risk although nothing had gone
+// wrong.
 import time { Date }
-import server/http
-import server/jobs
-import server/saved_state { Tx }
 import ./backlog { Backlog }
-import ./office
 import ./planning/plan { Plan }
+import ./planning/problem { Booking }
 import ./planning/rota { DayHours }
-import ./planning/scheduler { schedule }
-import ./state { database, State }
+import ./series { ReleaseId }
 
 pub data AgreedDay { person: Text, date: Date, hours: DayHours }
 
@@ -17,48 +14,72 @@ pub data AgreedDay { person: Text, date: Date, hours: DayHours }
 // slipped.
 pub data AgreedTask { days: List<AgreedDay>, due_to_begin: Date? }
 
-pub data AgreedWork { tasks: Map<Text, AgreedTask> = Map() }
+// `kept` is the release's announced date, if the plan met it.
+pub data AgreedWork { tasks: Map<Text, AgreedTask> = Map(), kept: Date? = none }
 
-pub fn add_job(edit router: http.Router<Text>) {
-  router.background(() => jobs.every(database, "renew the agreed work", 1h, renew))
-}
+pub data AgreedPlan { releases: Map<ReleaseId, AgreedWork> = Map() }
 
-// People follow the latest plan, so once it has found another way to keep the promises, that's the
-// one to start from. A plan that breaks one isn't saved until the chief announces something, since
-// the bad news may be a mistake, or just work that hasn't been reported yet.
-fn renew(edit state: State, edit tx: Tx) {
-  if state.agreed.size() == 0 { return }
-  backlog = Backlog(state, office.current().local(tx.now))
-  plan = schedule(backlog.problem)
-  for at, job in backlog.problem.jobs {
-    if job.promise is not none and not job.is_kept_by(plan.outcomes[at]) { return }
-  }
-
-  save(edit state, backlog, plan)
-}
-
-pub fn save(edit state: State, backlog: Backlog, plan: Plan) {
-  for id in state.agreed.all().keys() {
-    is_promised =
-      backlog.job_of.get(id) is some(job) and backlog.problem.jobs[job].promise is not none
-    if not is_promised { state.agreed.remove(id) }
-  }
-
-  for job, release in backlog.releases {
-    if backlog.problem.jobs[job].promise is none { continue }
-    is_kept = backlog.problem.jobs[job].is_kept_by(plan.outcomes[job])
-    var work = AgreedWork {}
+// `earlier` is the plan that this one takes over from.
+pub fn AgreedPlan.new(backlog: Backlog, plan: Plan, earlier: AgreedPlan) -> AgreedPlan {
+  var agreed = AgreedPlan {}
+  for at, release in backlog.releases {
+    job = backlog.problem.jobs[at]
+    is_kept = job.is_kept_by(plan.outcomes[at])
+    var work = AgreedWork { kept: if is_kept { backlog.announced(at) } else { none } }
     for step, task in release.tasks {
-      days = plan.work[job][step].map(booking => AgreedDay {
+      days = plan.work[at][step].map(booking => AgreedDay {
         person: backlog.people[booking.worker],
         date: backlog.date_of(booking.day),
         hours: booking.hours,
       })
 
-      due_to_begin = if is_kept { days.first()?.date } else { task.due_to_begin }
+      due_to_begin = if is_kept or job.promise is none {
+        days.first()?.date
+      } else {
+        earlier.due_to_begin(release.id, task.name)
+      }
+
       work.tasks[task.name] = AgreedTask { days, due_to_begin }
     }
 
-    if state.agreed.get(release.id) != work { state.agreed.put(release.id, work) }
+    agreed.releases[release.id] = work
   }
+
+  agreed
+}
+
+pub fn AgreedPlan.due_to_begin(self, id: ReleaseId, task: Str) -> Date? {
+  @releases.get(id)?.tasks.get(task)?.due_to_begin
+}
+
+// Sets this plan's hours aside for the promised jobs.
+pub fn AgreedPlan.set_aside(self, edit backlog: Backlog) {
+  for job in 0..backlog.releases.size {
+    if backlog.problem.jobs[job].promise is none { continue }
+    work = @releases.get(backlog.releases[job].id)
+    for step in 0..backlog.releases[job].tasks.size {
+      task = work?.tasks.get(backlog.releases[job].tasks[step].name)
+      bookings = task.map(it => it.days.filter_map(day => day.booking(backlog))) else []
+      backlog.problem.jobs[job].steps[step].agreed = bookings
+    }
+  }
+}
+
+// Returns none if the day has passed, or the person has left.
+fn AgreedDay.booking(self, backlog: Backlog) -> Booking? {
+  day = backlog.day_of(@date)
+  if not (0 <= day < backlog.problem.days()) { return none }
+  Booking { worker: try backlog.people.find(@person), day, hours: @hours }
+}
+
+// The jobs whose promises this plan kept, as far as those promises still stand.
+pub fn AgreedPlan.kept_jobs(self, backlog: Backlog) -> Set<Size> {
+  var kept = Set<Size>()
+  for at, release in backlog.releases {
+    if @releases.get(release.id)?.kept is some(date) and backlog.announced(at) == date {
+      kept.add(at)
+    }
+  }
+
+  kept
 }

@@ -5,7 +5,6 @@ import json { Json }
 import time { Date }
 import server/http { Request, Response, Staff }
 import server/verbs { Verbs }
-import ./agreed
 import ./backlog { Backlog }
 import ./calendar { Announcement, announced_date, find_disorder }
 import ./office { Office }
@@ -13,6 +12,7 @@ import ./period { Period }
 import ./planning/plan { Plan }
 import ./planning/scheduler { schedule }
 import ./refusals
+import ./saved_plans { current_plan }
 import ./series { ReleaseId }
 import ./state { database, State }
 import ./words { Name, Reason }
@@ -32,17 +32,19 @@ data Announced is Json { announced: Int }
 fn publish_notices(caller: Staff<Text>, request: Request, sent: Notices) -> Response {
   here = office.current()
   database.write(request, caller, (state, tx) => {
-    var backlog = Backlog(state, here.local(tx.now))
-    offered = schedule(backlog.problem)
-    jobs = add_notices(edit state, backlog, here, tx.now, sent.notices)
+    before = copy state
+    var current = current_plan(state, here, tx.now)
+    jobs = add_notices(edit state, current.backlog, here, tx.now, sent.notices)
     if find_disorder(state) is some(message) { return refusals.conflict("out_of_order", message) }
 
-    plan = replan(state, edit backlog, offered)
+    current.plan = replan(state, edit current.backlog, current.plan)
     for job in jobs {
-      if unmet(backlog, plan, job) is some(message) { return refusals.conflict("no_plan", message) }
+      if unmet(current.backlog, current.plan, job) is some(message) {
+        return refusals.conflict("no_plan", message)
+      }
     }
 
-    agreed.save(edit state, backlog, plan)
+    saved_plans.note_announcement(before, edit state, here, tx.now, current)
     http.json_of(201, Announced { announced: jobs.size })
   })
 }

@@ -1,11 +1,10 @@
 // Turns what the office has entered into the planner's problem.
 import time { Date }
 import zone { LocalTime }
-import ./agreed { AgreedDay, AgreedWork }
 import ./calendar { announced_date }
 import ./drafts { is_approved }
 import ./period { month_of, Period }
-import ./planning/problem { Booking, Job, Problem, Step }
+import ./planning/problem { Job, Problem, Step }
 import ./planning/rota { DayHours }
 import ./progress { hours_left, hours_worked }
 import ./series { ReleaseId, Task, feeders_first, prerequisites }
@@ -19,7 +18,7 @@ const days_planned = 1096  // It looks for working time this far ahead, which is
 pub data Awaited { source: Text, period: Period, delivery: Delivery }
 
 // `last_input` is the delivery that the task has to wait longest for.
-pub data PendingTask { name: Text, last_input: Awaited?, due_to_begin: Date? }
+pub data PendingTask { name: Text, last_input: Awaited? }
 
 pub data Pending { id: ReleaseId, is_approved: Bool, tasks: List<PendingTask> }
 
@@ -64,6 +63,10 @@ pub fn Backlog.new(state: State, now: LocalTime) -> Backlog {
 pub fn Backlog.date_of(self, day: Int) -> Date { date_after(@today, day) }
 
 pub fn Backlog.day_of(self, date: Date) -> Int { time.days_between(@today, date) }
+
+pub fn Backlog.announced(self, job: Size) -> Date? {
+  @problem.jobs[job].promise.map(day => @date_of(day))
+}
 
 fn date_after(today: Date, days: Int) -> Date {
   today.plus_days(days) else panic("a plan's days are far from the year 9999")
@@ -131,17 +134,14 @@ fn Backlog.add(edit self, state: State, id: ReleaseId, skilled: Map<Text, List<S
 
   // An approved release is finished, even if its series has since gained a task.
   approved = is_approved(state, id)
-  agreed_work = state.agreed.get(id) else AgreedWork {}
   var tasks = List<PendingTask>(), steps = List<Step>()
   for task in series.tasks {
     hours = hours_left(state, id, task)
     if hours == 0 or approved { continue }
     last_input = @last_input(state, id.period, task)
     ready = if last_input is some(input) { @ready_day(input.delivery) } else { some(0) }
-    agreed_task = agreed_work.tasks.get(task.name)
-    agreed = (agreed_task?.days else []).filter_map(day => @booking(day))
-    steps.push(Step { hours, workers: skilled.get(task.skill) else [], ready, agreed })
-    tasks.push(PendingTask { name: task.name, last_input, due_to_begin: agreed_task?.due_to_begin })
+    steps.push(Step { hours, workers: skilled.get(task.skill) else [], ready })
+    tasks.push(PendingTask { name: task.name, last_input })
   }
 
   @job_of[id] = @releases.size
@@ -155,13 +155,6 @@ fn Backlog.add(edit self, state: State, id: ReleaseId, skilled: Map<Text, List<S
     // ones.
     wanted_by: id.period.next().end,
   })
-}
-
-// Returns none if the day has passed, or the person has left.
-fn Backlog.booking(self, agreed: AgreedDay) -> Booking? {
-  day = @day_of(agreed.date)
-  if not (0 <= day < days_planned) { return none }
-  Booking { worker: try @people.find(agreed.person), day, hours: agreed.hours }
 }
 
 fn Backlog.last_input(self, state: State, period: Period, task: Task) -> Awaited? {

@@ -166,3 +166,18 @@ test "following the rota never loses a date, and nor does a false alarm" (seed: 
     for _ in 0..12 { fortnight.pass_a_day() }
   })
 }
+
+test "a false alarm costs no date while the work goes on as it would have" (seed: Int)
+    with scenarios {
+  var fortnight = Fortnight { rng: random.new(seed) }
+  with_office(["bo", "cy"], () => {
+    fortnight.set_up()
+    (kept, work) = (promised(), todays_work())
+    for source in sources { fortnight.slip(source) }
+    if todays_work() != work { return }
+    for report in work { report.send() }
+    pass_the_night(24h, restarts: false)
+    for source in sources { tell_of(source, "arrived", 1) }
+    expect promised().size == kept.size
+  })
+}

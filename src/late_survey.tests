@@ -1,5 +1,6 @@
 // A survey comes late to two tiny offices, whose series each cover just February.
 import json
+import tasks
 import server/scenarios { Reply, kill, move_clock, start, wait }
 import ./scenes { announce, notice, signed_in, with_server }
 
@@ -21,7 +22,7 @@ pub fn march(day: Int) -> Text { "2027-03-{day.zero_pad(2)}" }
 // The first task waits for `source`.
 pub fn add_series(name: Str, hours: [Int], source: Str? = none, depends_on: Str? = none) {
   inputs = source.map(it => "\{\"source\":\"{it}\"}") else ""
-  tasks = List.filled_by(hours.size, at => {
+  task_list = List.filled_by(hours.size, at => {
     """
       \{"name":"task-{at}","skill":"figures","hours":{hours[at]},
       "inputs":[{if at == 0 { inputs[..] } else { "" }}]}
@@ -31,7 +32,7 @@ pub fn add_series(name: Str, hours: [Int], source: Str? = none, depends_on: Str?
   feeders = depends_on.map(it => "\{\"series\":\"{it}\"}") else ""
   body = """
     \{"title":"{name}","first_period":"2027-02","last_period":"2027-02",
-    "depends_on":[{feeders}],"tasks":[{tasks.join(",")}]}
+    "depends_on":[{feeders}],"tasks":[{task_list.join(",")}]}
     """
   enter("/series/{name}", body)
 }
@@ -192,6 +193,49 @@ test "following the rota keeps its dates while a notice waits for review" with s
       for report in work { report.send() }
       if day == 3 { tell_of("survey", "arrived", 3) }
       pass_the_night(24h - reports_after, restarts)
+    }
+  })
+}
+
+test "a date that gained by a false alarm is given back, unless work has followed" with scenarios {
+  has_worked = each(false, true)
+  with_office(["bo"], () => {
+    add_series("visitors", [8])
+    add_series("prices", [8], source: "survey")
+    add_series("rents", [8])
+    promise([("visitors", 2), ("prices", 4), ("rents", 4)])
+    _ = bo_is_away(3)
+    expect is_promised("prices", 4) and is_put_off("rents", 5)
+
+    tell_of("survey", "expected", 4)
+    expect is_put_off("prices", 8) and is_promised("rents", 4)
+    if has_worked {
+      for report in todays_work() { report.send() }
+    }
+
+    tell_of("survey", "expected", 1)
+    for day in 1..=2 {
+      expect is_promised("prices", 4) != has_worked and is_promised("rents", 4) == has_worked
+      for report in todays_work() { report.send() }
+      if day == 1 { tell_of("survey", "arrived", 1) }
+      pass_the_night(24h, restarts: true)
+    }
+  })
+}
+
+test "reports that are sent at the same time keep the rota's dates" with scenarios {
+  with_office_of_two(Hours { accounts: [24], prices: [20], visitors: [20, 16] }, () => {
+    tell_of("survey", "expected", 3)
+    for day in 1..=5 {
+      work = todays_work()
+      simulate(only: [], () => {
+        _ = tasks.map_index(work.size + 1, at => {
+          if at < work.size { work[at].send() } else if day == 3 { tell_of("survey", "arrived", 3) }
+        })
+      })
+
+      pass_the_night(24h, restarts: false)
+      expect is_promised("prices", 10) and is_promised("visitors", 10)
     }
   })
 }

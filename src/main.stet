@@ -7,7 +7,6 @@ import server/config
 import server/http
 import server/saved_state
 import ./access
-import ./agreed
 import ./announcing
 import ./drafts
 import ./office
@@ -16,18 +15,21 @@ import ./plan_routes
 import ./postponements
 import ./progress
 import ./public
+import ./saved_plans
 import ./series_routes
 import ./sources
 import ./state { database }
 import ./team
 
 fn add_routes(edit router: http.Router<Text>) {
-  team.add_routes(edit router)
-  sources.add_routes(edit router)
-  series_routes.add_routes(edit router)
-  progress.add_routes(edit router)
+  // Planning takes about a second for the largest office, and these changes may save a plan.
+  router.with(http.Options { cpu: 10s }, group => {
+    team.add_routes(edit group)
+    sources.add_routes(edit group)
+    series_routes.add_routes(edit group)
+    progress.add_routes(edit group)
+  })
 
-  // Planning takes about a second for the largest office.
   router.with(http.Options { slow: :finish }, group => {
     plan_routes.add_routes(edit group)
     postponements.add_routes(edit group)
@@ -36,7 +38,7 @@ fn add_routes(edit router: http.Router<Text>) {
   announcing.add_routes(edit router)
   drafts.add_routes(edit router)
   public.add_routes(edit router)
-  agreed.add_job(edit router)
+  saved_plans.add_job(edit router)
   opening.add_job(edit router)
   router.health("/healthz", () => true)
 }

@@ -21,6 +21,8 @@ pub fn Office.local(self, moment: Moment) -> LocalTime { @zone.to_local(moment) 
 
 pub fn Office.date_at(self, moment: Moment) -> Date { @local(moment).date }
 
+pub fn Office.end_of_day(self, moment: Moment) -> Moment { @slot(@date_at(moment)).day_ends }
+
 // If the clocks skip or repeat the release time that day, it's the later of the two readings.
 pub fn Office.slot(self, date: Date) -> Slot {
   opens_at = match @zone.to_moment(LocalTime { date, time: @release_time }) {

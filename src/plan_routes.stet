@@ -9,7 +9,7 @@ import ./office
 import ./period { Period }
 import ./planning/plan { Plan }
 import ./planning/problem { Job, Obstacle, Outcome }
-import ./planning/scheduler { schedule }
+import ./saved_plans { CurrentPlan, current_plan }
 import ./state { database }
 
 pub fn add_routes(edit router: http.Router<Text>) {
@@ -48,15 +48,14 @@ data LateInput is Json { source: Text, period: Period }
 data InputView is Json { source: Text, period: Period, expected: Date?, is_overdue: Bool }
 
 fn show_plan(_: SignedIn<Text>, request: Request) -> PlanView {
-  now = office.current().local(Clock.now())
+  (here, now) = (office.current(), Clock.now())
   database.read(request, state => {
-    backlog = Backlog(state, now)
-    plan = schedule(backlog.problem)
+    CurrentPlan { backlog, plan, earlier, .. } = current_plan(state, here, now)
     jobs = List.filled_by(backlog.releases.size, job => job)
     by_date = jobs.sorted_by(job => plan.outcomes[job].day() else Int.max_value())
-    causes = find_causes(backlog, plan)
+    causes = find_causes(backlog, plan, earlier)
     releases = by_date.map(job => release_view(backlog, plan, job, causes[job]))
-    PlanView { today: now.date, releases }
+    PlanView { today: backlog.today, releases }
   })
 }
 
@@ -70,7 +69,7 @@ fn release_view(backlog: Backlog, plan: Plan, job: Size, cause: Cause) -> Releas
     period: release.id.period,
     status,
     is_approved: release.is_approved,
-    announced: backlog.problem.jobs[job].promise.map(day => backlog.date_of(day)),
+    announced: backlog.announced(job),
     date: outcome.day().map(day => backlog.date_of(day)),
     obstacle: if outcome is :blocked(obstacle) { describe(backlog, job, obstacle) } else { none },
     late_input: late_input.map(input => LateInput { source: input.source, period: input.period }),
@@ -119,10 +118,10 @@ data WorkdayView is Json { date: Date, person: Text, hours_available: Int, work:
 data ShareView is Json { series: Text, period: Period, task: Text, hours: Int }
 
 fn show_rota(_: SignedIn<Text>, request: Request) -> RotaView {
-  now = office.current().local(Clock.now())
+  (here, now) = (office.current(), Clock.now())
   database.read(request, state => {
-    backlog = Backlog(state, now)
-    rota = schedule(backlog.problem).rota
+    CurrentPlan { backlog, plan, .. } = current_plan(state, here, now)
+    rota = plan.rota
     var days = List<WorkdayView>()
     for day in 0..backlog.problem.days() {
       for worker, person in backlog.people {

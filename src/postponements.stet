@@ -8,7 +8,7 @@ import ./backlog { Backlog }
 import ./causes { Cause, find_causes }
 import ./office
 import ./period { Period }
-import ./planning/scheduler { schedule }
+import ./saved_plans { CurrentPlan, current_plan }
 import ./state { database, State }
 
 pub fn add_routes(edit router: http.Router<Text>) {
@@ -22,11 +22,10 @@ DraftNotice is Json { writes_null = true }
 data DraftNotices is Json { notices: List<DraftNotice> }
 
 fn draft_notices(_: SignedIn<Text>, request: Request) -> DraftNotices {
-  now = office.current().local(Clock.now())
+  (here, now) = (office.current(), Clock.now())
   database.read(request, state => {
-    backlog = Backlog(state, now)
-    plan = schedule(backlog.problem)
-    causes = find_causes(backlog, plan)
+    CurrentPlan { backlog, plan, earlier, .. } = current_plan(state, here, now)
+    causes = find_causes(backlog, plan, earlier)
     var notices = List<DraftNotice>()
     for at, job in backlog.problem.jobs {
       promised = job.promise else continue

@@ -7,6 +7,7 @@ import server/verbs { Verbs }
 import ./drafts { refuse_if_approved }
 import ./office
 import ./period { Period }
+import ./saved_plans
 import ./series { ReleaseId, Task, series_of }
 import ./state { database, State }
 import ./words { Name }
@@ -27,6 +28,31 @@ pub fn hours_worked(state: State, person: Str, date: Date) -> Int {
   if sheet.date == date { sheet.hours.values().sum() } else { 0 }
 }
 
+// The hours that the whole team spends on one day, by person, release and task.
+pub data Workday { hours: Map<(Text, ReleaseId, Text), Int> = Map() }
+
+pub fn reported_on(state: State, date: Date) -> Workday {
+  var reported = Workday {}
+  for (person, sheet) in state.timesheets.all().to_list() {
+    for (id, task), hours in sheet.hours {
+      if sheet.date == date and hours > 0 { reported.hours[(person, id, task)] = hours }
+    }
+  }
+
+  reported
+}
+
+// Whether this is part of `whole`, and everyone could do the rest in `time_left` hours.
+pub fn Workday.can_become(self, whole: Workday, time_left: Int) -> Bool {
+  var to_do = Map<Text, Int>()
+  for work, hours in whole.hours {
+    to_do.get_or_insert(work.0, 0) += hours - (@hours.get(work) else 0)
+  }
+
+  @hours.all((work, hours) => hours <= (whole.hours.get(work) else 0))
+    and to_do.all((_, hours) => hours <= time_left)
+}
+
 pub fn add_routes(edit router: http.Router<Text>) {
   router.write("PUT /releases/:series/:period/tasks/:task", report)
 }
@@ -45,19 +71,21 @@ fn report(
   here = office.current()
   id = ReleaseId { series, period }
   database.write(request, caller, (state, tx) => {
-    if not error.found(series_of(state, id)).tasks.any(it => it.name == task) {
-      fail error.not_found()
-    }
-
+    tasks = error.found(series_of(state, id)).tasks
+    was_left =
+      hours_left(state, id, tasks.first_where(it => it.name == task) else fail error.not_found())
     if sent.hours_left > 0 { refuse_if_approved(state, id) }
     if sent.hours_today > 0 and not state.people.has(tx.user_id) {
       fail error.conflict("the name that you sign in with isn't on the team", code: "not_on_team")
     }
 
-    state.hours_left.put((id, task), sent.hours_left)
     today = here.date_at(tx.now)
     var sheet = state.timesheets.get(tx.user_id) else Timesheet { date: today }
     if sheet.date != today { sheet = Timesheet { date: today } }
+    worked = sent.hours_today - (sheet.hours.get((id, task)) else 0)
+    saved_plans.note_report(edit state, here, tx.now, worked, progress: was_left - sent.hours_left)
+
+    state.hours_left.put((id, task), sent.hours_left)
     sheet.hours[(id, task)] = sent.hours_today
     state.timesheets.put(tx.user_id, sheet)
     http.json_of(200, sent)

@@ -19,11 +19,9 @@ const max_months_back = 36
 
 pub fn add_routes(edit router: http.Router<Text>) {
   router.read("GET /series", list_series)
-  router.with(http.Options { cpu: 10s }, group => {  // It checks the whole calendar.
-    // allow(mass-assignment): the office sets every field.
-    group.write("PUT /series/:name", put_series)
-  })
 
+  // allow(mass-assignment): the office sets every field.
+  router.write("PUT /series/:name", put_series)
   router.write("DELETE /series/:name", delete_series)
 }
 

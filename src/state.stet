@@ -8,6 +8,7 @@ import ./drafts { Draft }
 import ./opening { AlarmIndexes, Publication, PublicationIndexes }
 import ./period { Period }
 import ./progress { HoursLeft, Timesheet }
+import ./saved_plans { SavedPlans }
 import ./series { ReleaseId, Series, prerequisites }
 import ./sources { Delivery, Source }
 import ./team { Absence, Person }
@@ -20,7 +21,8 @@ pub type State {
   pub series: store.Table<Text, Series> = store.Table(),
   pub hours_left: store.Table<(ReleaseId, Text), HoursLeft> = store.Table(),  // by release and task
   pub timesheets: store.Table<Text, Timesheet> = store.Table(),               // by person
-  pub agreed: store.Table<ReleaseId, AgreedWork> = store.Table(),
+  pub plans: SavedPlans = SavedPlans(),
+  pub agreed: store.Table<ReleaseId, AgreedWork> = store.Table(),  // from before there were `plans`
   pub calendar: store.Table<ReleaseId, Entry, store.InMemory, EntryIndexes> = store.Table(),
   pub drafts: store.Table<ReleaseId, Draft> = store.Table(),
   pub alarms: store.Table<ReleaseId, Moment, store.InMemory, AlarmIndexes> = store.Table(),
@@ -37,6 +39,7 @@ pub State is saved_state.Stored {
 
   fn add_to_change(before: State, edit after: State, edit tx: Tx) {
     opening.set_alarms(before, edit after, tx.now)
+    saved_plans.note_news(before, edit after, tx.now)
   }
 
   // This runs after every change, whichever route or job made it. If a rule is broken, nothing is

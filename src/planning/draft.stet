@@ -45,12 +45,16 @@ pub fn Draft.keeps(self, problem: Problem, job: Size) -> Bool {
   @outcomes[job] is some(outcome) and problem.jobs[job].is_kept_by(outcome)
 }
 
-// Holds the job's agreed hours for it, as far as they still exist, until it's placed.
+// Holds the job's agreed hours for it, as far as they still exist, until it's placed. A step
+// that's ahead needs only the last of them, and the rest of today may be another step's.
 pub fn Draft.reserve(edit self, problem: Problem, job: Size) {
   for at, step in problem.jobs[job].steps {
-    for booking in step.agreed {
-      _ = @book(job, at, booking.worker, booking.day, booking.hours)
+    var left = step.hours
+    for booking in reverse step.agreed {
+      left -= @book(job, at, booking.worker, booking.day, min(booking.hours, left))
     }
+
+    @work[job][at].reverse()
   }
 }
 

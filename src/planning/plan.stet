@@ -20,6 +20,16 @@ pub fn Plan.checked(problem: Problem, take rota: Rota, take outcomes: List<Outco
   Plan { rota, work, outcomes }
 }
 
+// The jobs whose promises it keeps.
+pub fn Plan.kept_jobs(self, problem: Problem) -> Set<Size> {
+  var kept = Set<Size>()
+  for at, job in problem.jobs {
+    if job.is_kept_by(@outcomes[at]) { kept.add(at) }
+  }
+
+  kept
+}
+
 // Each step's bookings come out in order of worker, and then of day.
 fn work_in(problem: Problem, rota: Rota) -> List<List<List<Booking>>> {
   var work = problem.jobs.map(job => List.filled(job.steps.size, List<Booking>()))

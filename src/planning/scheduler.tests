@@ -247,7 +247,7 @@ fn after_a_day(problem: Problem, plan: Plan) -> Problem {
   next
 }
 
-// Without `agree` this fails now and then, which is why the server saves its plan every hour.
+// Without `agree` this fails now and then, which is why the server saves each day's plan.
 test "doing what the plan says never breaks a promise" (given: SomeOffice) {
   var problem = given.problem()
   var plan = schedule(problem)

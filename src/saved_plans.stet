@@ -1,0 +1,231 @@
+// Decides when a plan is saved, and which saved plan the next one starts from.
+//
+// A read works out the plan and saves nothing. It's saved later, just before something changes it
+// or once its day is over, so what's saved is exactly what the office was shown.
+import time { Date }
+import zone { LocalTime }
+import server/http
+import server/jobs
+import server/saved_state
+import server/store
+import ./agreed { AgreedPlan, AgreedWork }
+import ./backlog { Backlog }
+import ./calendar { announced_date }
+import ./office { Office }
+import ./planning/plan { Plan }
+import ./planning/scheduler { schedule }
+import ./progress { Workday, reported_on }
+import ./state { database, State }
+
+// `rota` is all that people will have reported for `date` if they follow this plan. `fallbacks` are
+// the ids of earlier plans, which kept dates that it doesn't.
+pub data SavedPlan { date: Date, rota: Workday, fallbacks: List<Int>, agreed: Frozen<AgreedPlan> }
+
+// The ids count up. `unsaved_from` is when the plan may first differ from those that are saved, and
+// is none until a date has been announced. No work or announcement has followed from any plan that
+// came after `last_acted_on`.
+pub type SavedPlans {
+  by_id: store.Table<Int, SavedPlan> = store.Table(),
+  unsaved_from: Moment? = none,
+  last_acted_on: Int = 0,
+}
+
+pub SavedPlans is store.Tables
+
+pub fn SavedPlans.new() -> SavedPlans { SavedPlans {} }
+
+// `earlier` is the saved plan that this one takes over from. `forebears` has the ids of that plan's
+// fallbacks, and then its own.
+pub data CurrentPlan {
+  backlog: Backlog,
+  plan: Plan,
+  forebears: List<Int>,
+  earlier: Frozen<AgreedPlan>,
+}
+
+pub fn current_plan(state: State, here: Office, now: Moment) -> CurrentPlan {
+  var plans = copy state.plans
+
+  // allow(lost-edit): a read saves nothing, but has to agree with what the next change will save.
+  plans.catch_up(state, here, now)
+  plans.plan_at(state, here.local(now))
+}
+
+// Runs at the end of every change, so that no route can alter the plan without saving the old one.
+pub fn note_news(before: State, edit after: State, now: Moment) {
+  is_same = is_unchanged(before.people, after.people)
+    and is_unchanged(before.absences, after.absences)
+    and is_unchanged(before.sources, after.sources)
+    and is_unchanged(before.deliveries, after.deliveries)
+    and is_unchanged(before.series, after.series)
+  if not is_same {
+    after.plans.note_change(before, office.current(), now, is_news: true)
+  }
+}
+
+fn is_unchanged<K: store.SavedKey, V: Equal + Copy + Owned>(
+  before: store.Table<K, V>,
+  after: store.Table<K, V>,
+) -> Bool {
+  after.all_changes(before, (_, was, is_now) => was == is_now)
+}
+
+// Call this before a report is recorded. One that takes just the hours worked off a task isn't
+// news, so a day's reports cost one plan between them.
+pub fn note_report(edit state: State, here: Office, now: Moment, worked: Int, progress: Int) {
+  before = copy state
+  state.plans.note_change(before, here, now, is_news: worked <= 0 or progress != worked)
+  if worked > 0 { state.plans.last_acted_on = state.plans.last_id() }
+}
+
+// `before` is the state before the announcement, and `announced` is the plan that backs it.
+pub fn note_announcement(
+  before: State,
+  edit after: State,
+  here: Office,
+  now: Moment,
+  announced: CurrentPlan,
+) {
+  after.plans.note_change(before, here, now, is_news: true)
+  after.plans.save(before, announced)
+  after.plans.last_acted_on = after.plans.last_id()
+  after.plans.unsaved_from = now
+}
+
+// Reads don't wait for this, but until it has run they have to work out the last day's plan too.
+pub fn add_job(edit router: http.Router<Text>) {
+  router.background(() => jobs.every(database, "renew the agreed work", 1h, renew))
+}
+
+fn renew(edit state: State, edit tx: saved_state.Tx) {
+  before = copy state
+  state.plans.catch_up(before, office.current(), tx.now)
+  state.agreed.clear()  // Its plan has now been adopted.
+}
+
+// Saves the plan of `before` as it was first shown today, before the clock cut its hours short.
+fn SavedPlans.note_change(edit self, before: State, here: Office, now: Moment, is_news: Bool) {
+  @catch_up(before, here, now)
+  since = @unsaved_from else return
+  if since < here.end_of_day(now) { @save(before, @plan_at(before, here.local(min(since, now)))) }
+  @unsaved_from = if is_news { now } else { here.end_of_day(now) }
+}
+
+// Saves the plan of an earlier day, if that was left unsaved.
+fn SavedPlans.catch_up(edit self, state: State, here: Office, now: Moment) {
+  today = here.date_at(now)
+  if @unsaved_from is none and state.agreed.size() > 0 {
+    @adopt_old_plan(state, today)
+  } else if @unsaved_from is some(since) and here.date_at(since) < today {
+    @save(state, @plan_at(state, here.local(since)))
+  } else {
+    return
+  }
+
+  @unsaved_from = here.zone.start_of_day(today)
+}
+
+// An earlier version saved just one plan, and didn't record which dates it kept.
+fn SavedPlans.adopt_old_plan(edit self, state: State, today: Date) {
+  var agreed = AgreedPlan {}
+  for (id, work) in state.agreed.all().to_list() {
+    agreed.releases[id] = AgreedWork { ..work, kept: announced_date(state, id) }
+  }
+
+  @by_id.put(0, SavedPlan {
+    date: today,
+    rota: Workday {},
+    fallbacks: [],
+    agreed: Frozen.of(agreed),
+  })
+}
+
+fn SavedPlans.last_id(self) -> Int { @by_id.all().keys().last() else 0 }
+
+fn SavedPlans.plan_at(self, state: State, now: LocalTime) -> CurrentPlan {
+  var backlog = Backlog(state, now)
+  (start, followed) = @followed(state, now) else {
+    plan = schedule(backlog.problem)
+    return CurrentPlan { backlog, plan, forebears: [], earlier: Frozen.of(AgreedPlan {}) }
+  }
+
+  followed.agreed.set_aside(edit backlog)
+  var plan = schedule(backlog.problem)
+
+  // The news that cost a date may have been taken back.
+  for (id, fallback) in @by_id.get_all(followed.fallbacks) {
+    (kept, kept_then) = (plan.kept_jobs(backlog.problem), fallback.agreed.kept_jobs(backlog))
+    if kept.has_all(kept_then) { continue }
+    fallback.agreed.set_aside(edit backlog)
+    other = schedule(backlog.problem)
+    kept_by_other = other.kept_jobs(backlog.problem)
+
+    // Until someone has acted on the news, it can be undone even if another date gained by it.
+    if id >= @last_acted_on and kept_by_other.has_all(kept_then) {
+      return CurrentPlan {
+        backlog,
+        plan: other,
+        forebears: fallback.fallbacks + [id],
+        earlier: fallback.agreed,
+      }
+    }
+
+    if kept_by_other.size > kept.size and kept_by_other.has_all(kept) { plan = other }
+  }
+
+  CurrentPlan { backlog, plan, forebears: followed.fallbacks + [start], earlier: followed.agreed }
+}
+
+// A day can have several rotas, and people may have read theirs before the latest news. This finds
+// the last one that fits their reports, or else the last of all.
+fn SavedPlans.followed(self, state: State, now: LocalTime) -> (Int, SavedPlan)? {
+  plans = @by_id.all().to_list()
+  last = try plans.last()
+  date = last.1.date
+  reported = reported_on(state, date)
+  time_left = if date < now.date { 0 } else { 24 - now.time.hour }
+  plans.last_where(((_, it)) => it.date == date and reported.can_become(it.rota, time_left))
+    else last
+}
+
+fn SavedPlans.save(edit self, state: State, current: CurrentPlan) {
+  CurrentPlan { backlog, plan, .. } = current
+  var rota = reported_on(state, backlog.today)
+  for worker, person in backlog.people {
+    for share in plan.rota.shares[worker][0] {
+      release = backlog.releases[share.job]
+      task = release.tasks[share.step].name
+      rota.hours.get_or_insert((person, release.id, task), 0) += share.hours
+    }
+  }
+
+  agreed = Frozen.of(AgreedPlan(backlog, plan, current.earlier))
+  saved = SavedPlan { date: backlog.today, rota, fallbacks: @fallbacks_of(current), agreed }
+  @by_id.insert(@last_id() + 1, saved)
+  @forget_old_plans(backlog.today)
+}
+
+// Of the plans that kept a date which is now lost, two are worth trying: the latest, and the first
+// since anyone acted on the news. That bounds the work however much news comes.
+fn SavedPlans.fallbacks_of(self, current: CurrentPlan) -> List<Int> {
+  kept = current.plan.kept_jobs(current.backlog.problem)
+  var ids = @by_id.get_all(current.forebears)
+    .filter(((_, it)) => not kept.has_all(it.agreed.kept_jobs(current.backlog)))
+    .map(((id, _)) => id)
+  latest = ids.pop() else return []
+  first = ids.first_where(id => id >= @last_acted_on) else ids.first()
+  if first is some(id) { [id, latest] } else { [latest] }
+}
+
+// Keeps just the last plan for each of today's rotas, and their fallbacks.
+fn SavedPlans.forget_old_plans(edit self, today: Date) {
+  var rotas = List<Workday>(), needed = Set<Int>()
+  for (id, saved) in @by_id.all().reversed().to_list() {
+    if saved.date == today and not rotas.has(saved.rota) {
+      rotas.push(saved.rota)
+      needed.extend(saved.fallbacks)
+    } else if not needed.has(id) {
+      @by_id.remove(id)
+    }
+  }
+}

@@ -1,0 +1,89 @@
+import json
+import time { TimeOfDay }
+import zone { Zone }
+import server/scenarios { wait }
+import ./agreed { AgreedDay, AgreedTask }
+import ./calendar { Announcement }
+import ./series { Series }
+import ./sources { Source }
+import ./team { Person }
+import ./scenes { announce, notice, release, set_up_office, signed_in, with_server }
+
+// February's prices could come out on the 11th, and are promised for the 18th.
+fn promise_with_a_spare_week() {
+  set_up_office()
+  expect announce([notice("cpi/2027-02", "2027-03-18")]).status() == 201
+}
+
+fn expect_survey_on(date: Str) {
+  news = "\{\"status\":\"expected\",\"date\":\"{date}\"}"
+  expect signed_in("bo").put("/sources/prices/2027-02", news).status() == 200
+}
+
+fn drafted_reason() -> Text {
+  signed_in("bo").get("/plan/notices").text_at("notices.0.reason")
+}
+
+test "a revised plan that keeps every promise becomes the agreed one" with scenarios {
+  with_server(() => {
+    promise_with_a_spare_week()
+    expect_survey_on("2027-03-12")
+    wait(61m, jumps: 10)
+
+    // The office had made up for the survey, so it's this that breaks the promise.
+    leave = `{"person":"ann","from":"2027-03-17","through":"2027-03-17"}`
+    expect signed_in("ann").post("/absences", leave).status() == 201
+    expect drafted_reason() == "More time is needed to prepare it."
+  })
+}
+
+test "one that breaks a promise doesn't replace it" with scenarios {
+  with_server(() => {
+    promise_with_a_spare_week()
+    agreed_rota = signed_in("bo").get("/plan/rota").body
+    expect_survey_on("2028-03-12")
+    wait(61m, jumps: 10)
+    expect drafted_reason() == "The data from Price survey for 2027-02 is late."
+    expect_survey_on("2027-03-05")
+    expect signed_in("bo").get("/plan/rota").body == agreed_rota
+  })
+}
+
+fn march(day: Int) -> Date { Date.of(2027, 3, day) else panic("that's in March") }
+
+fn utc_office() -> Office {
+  Office { zone: Zone.new_utc(), release_time: TimeOfDay { hour: 9, minute: 0, second: 0, ms: 0 } }
+}
+
+// Prices and rents both need Tuesday, and the last version's plan gave it to rents.
+fn state_of_the_last_version() -> State {
+  var state = State {}
+  state.people.put("bo", Person { skills: ["figures"] })
+  state.sources.put("survey", Source { title: "Survey", frequency: :monthly, usual_delay_days: 1 })
+  series = json.decode<Series>(`
+    {"title":"T","first_period":"2027-02","last_period":"2027-02",
+    "tasks":[{"name":"all","skill":"figures","hours":8,"inputs":[{"source":"survey"}]}]}
+    `)
+  for (name, day) in [("prices", 3), ("rents", 2)] {
+    id = release("{name}/2027-02")
+    state.series.put(name, series)
+    announcement = Announcement {
+      slot: utc_office().slot(march(3)),
+      reason: none,
+      at: Moment.epoch(),
+    }
+
+    calendar.append(edit state, id, "T", announcement)
+    days: List<AgreedDay> = [AgreedDay { person: "bo", date: march(day), hours: 8 }]
+    task = AgreedTask { days, due_to_begin: march(2) }
+    state.agreed.put(id, AgreedWork { tasks: Map.of_pairs([("all", task)]) })
+  }
+
+  state
+}
+
+test "the hours that the last version set aside still count" {
+  current = current_plan(state_of_the_last_version(), utc_office(), march(1).start_of_day())
+  kept = current.plan.kept_jobs(current.backlog.problem)
+  expect kept.map(job => current.backlog.releases[job].id) == [release("rents/2027-02")]
+}
