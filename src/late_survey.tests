@@ -101,6 +101,22 @@ fn is_put_off(name: Str, day: Int) -> Bool {
 
 pub fn drafts() -> Reply { signed_in("bo").get("/plan/notices") }
 
+// Whether the plan and the drafted notice both put a date at risk down to the survey.
+fn blames_the_survey(name: Str) -> Bool {
+  field(name, "late_input") == `{"source":"survey","period":"2027-02"}`
+    and drafted_reason(name) is some(reason)
+    and reason.starts_with(survey_is_late)
+}
+
+pub fn drafted_reason(name: Str) -> Text? {
+  notices = json.parse(drafts().body)
+  for entry in notices.at("notices").items() {
+    if entry.at("series").text() == name { return entry.at("reason").text() }
+  }
+
+  none
+}
+
 // What someone will report if they do as the rota says.
 pub data Report { person: Text, path: Text, body: Text }
 
@@ -236,6 +252,29 @@ test "reports that are sent at the same time keep the rota's dates" with scenari
 
       pass_the_night(24h, restarts: false)
       expect is_promised("prices", 10) and is_promised("visitors", 10)
+    }
+  })
+}
+
+test "of two dates that need the same hours, the one that's lost names the survey" with scenarios {
+  with_small_office(wages_on: 5, () => {
+    tell_of("survey", "expected", 2)
+    (kept, lost) = if is_promised("wages", 5) { ("wages", "rents") } else { ("rents", "wages") }
+    expect is_put_off("prices", 4) and is_promised(kept, 5) and is_put_off(lost, 8)
+    expect blames_the_survey(lost)
+  })
+}
+
+test "a notice names the survey after the task that waited for it is done" with scenarios {
+  restarts = each(false, true)
+  with_office_of_two(() => {
+    tell_of("survey", "expected", 3)
+    for day in 1..=10 {
+      expect field("accounts", "status") == "at_risk" and blames_the_survey("accounts")
+      expect drafts().int_at("notices.size") == 1 and drafted_reason("accounts") == survey_is_late
+      for report in todays_work() { report.send() }
+      if day == 3 { tell_of("survey", "arrived", 3) }
+      pass_the_night(24h, restarts)
     }
   })
 }
