@@ -5,12 +5,14 @@ import random { Rng }
 import time { Date }
 import server/scenarios { move_clock, wait }
 import ./late_survey {
-  add_series, bo_is_away, drafts, enter, march, pass_the_night, promise, tell_of, todays_work,
-  with_office,
+  add_series, bo_is_away, drafted_reason, drafts, enter, march, pass_the_night, promise, tell_of,
+  todays_work, with_office,
 }
 import ./scenes { send_approval, signed_in, write_draft }
 
 data TaskLeft is Json { name: Text, hours_left: Int }
+
+data LateInput is Json { source: Text, period: Text }
 
 data Planned is Json {
   series: Text,
@@ -18,6 +20,7 @@ data Planned is Json {
   is_approved: Bool,
   announced: Date?,
   date: Date?,
+  late_input: LateInput?,
   tasks: List<TaskLeft>,
 }
 
@@ -27,13 +30,17 @@ fn plan() -> List<Planned> {
 
 const sources = ["survey", "census"]
 
-// `expected` has the day of each delivery that hasn't come, and `absences` has their ids.
+// `waits_for` has the sources that a series needs, itself or through its feeder. `expected` has the
+// day of each delivery that hasn't come, and `absences` has their ids.
 data Fortnight {
   rng: Rng,
   today: Int = 1,
   feeder_of: Map<Text, Text> = Map(),
+  waits_for: Map<Text, List<Text>> = Map(),
   expected: Map<Text, Int> = Map.of(sources, source => (source, 1)),
+  has_been_late: Set<Text> = Set(),
   absences: List<Text> = [],
+  has_other_trouble: Bool = false,
 }
 
 // The dates are the ones on offer, or a little later, so that a slip makes them compete.
@@ -43,8 +50,16 @@ fn Fortnight.set_up(edit self) {
   for at in 0..count {
     hours = List.filled_by(@rng.between(1, 2), _ => 2 * @rng.between(2, 10))
     feeder = if at > 0 and @rng.chance(0.3) { some("series-{@rng.below(at)}") } else { none }
-    add_series("series-{at}", hours, sources.get(@rng.below(3)), feeder)
-    if feeder is some(name) { @feeder_of["series-{at}"] = name }
+    source = sources.get(@rng.below(3))
+    add_series("series-{at}", hours, source, feeder)
+    var needed = List<Text>()
+    if source is some(name) { needed.push(name) }
+    if feeder is some(name) {
+      @feeder_of["series-{at}"] = name
+      needed.extend(@waits_for[name])
+    }
+
+    @waits_for["series-{at}"] = needed
   }
 
   var days = Map<Text, Int>()
@@ -75,8 +90,30 @@ fn Fortnight.expect_kept(self, kept: [Text]) {
   }
 }
 
+fn Fortnight.expect_true_reasons(self) {
+  for release in plan().filter(it => it.status == "at_risk") {
+    reason = drafted_reason(release.series) else panic("a date at risk has a notice")
+    if release.late_input is some(input) {
+      expect @waits_for[release.series].has(input.source) and @has_been_late.has(input.source)
+      title = if input.source == "survey" { "Price survey" } else { "Census" }
+      expect reason.starts_with("The data from {title} for 2027-02 is late.")
+    } else {
+      expect @has_other_trouble and not reason.contains("is late")
+    }
+  }
+}
+
+// However late the data has been, the plan had made up for it as far as these dates go.
+fn Fortnight.take_leave(edit self) {
+  kept = promised()
+  @absences.push(bo_is_away(@today + @rng.below(4)))
+  @has_other_trouble = true
+  expect plan().all(it => it.late_input is none or not kept.has(it.series))
+}
+
 fn Fortnight.slip(edit self, source: Str) {
   day = @expected.get(source) else return
+  @has_been_late.add(source)
   @expected[source] = max(day, @today) + @rng.between(1, 3)
   tell_of(source, "expected", @expected[source])
 }
@@ -121,16 +158,17 @@ fn approve_what_is_finished() {
   }
 }
 
-// Bad news comes only before the rota is read. Good news, and the chief's notices, come at any
+// Bad news is given only before the rota is read. Good news, and the chief's notices, come at any
 // time.
 fn Fortnight.pass_a_day(edit self) {
   for source in sources {
     if @rng.chance(if @today == 1 { 0.7 } else { 0.1 }) { @slip(source) }
   }
 
-  if @rng.chance(0.1) { @absences.push(bo_is_away(@today + @rng.below(4))) }
+  if @rng.chance(0.1) { @take_leave() }
   if @rng.chance(0.2) { @false_alarm() }
   @receive(@today, 0.3)
+  @expect_true_reasons()
 
   (kept, work) = (promised(), todays_work())
   @receive(@today + 2, 0.2)
@@ -148,16 +186,22 @@ fn Fortnight.pass_a_day(edit self) {
   wait(3s)
   for report in work { report.send() }
   @expect_kept(kept)
-  @receive(@today, 1.0)
+  @receive(@today, 0.8)
+  @expect_true_reasons()
   approve_what_is_finished()
 
   pass_the_night(24h - working, restarts: @rng.chance(0.2))
   @today += 1
-  @expect_kept(kept)
+
+  // Data that's overdue is bad news, but only for the releases that wait for it.
+  overdue = Set.of(@expected.keys().filter(source => @expected[source] < @today))
+  @has_been_late.add_all(overdue)
+  @expect_kept(kept.filter(series => not @waits_for[series].any(source => overdue.has(source))))
 }
 
-test "following the rota never loses a date, and nor does a false alarm" (seed: Int)
-    with scenarios {
+test "no date is lost by following the rota or by a false alarm, and each risk has its reason" (
+  seed: Int,
+) with scenarios {
   set_time_limit(5m)
   var fortnight = Fortnight { rng: random.new(seed) }
   people: List<Str> = if fortnight.rng.chance(0.7) { ["bo", "cy"] } else { ["bo"] }
