@@ -20,6 +20,7 @@ None.
    on it is due, that one is at risk too.
 9. Bad news that's taken back, before any work or announcement has followed from it, restores every
    date.
+10. Every date that late data alone puts at risk says which data it was, for as long as it's at risk.
 
 ## Other rules
 
@@ -47,7 +48,8 @@ Planning:
 - Each plan starts from the last one. If a day has had several rotas, it starts from the last that
   fits the hours which people reported, so they may go on with the one that they read that morning.
 - If bad news costs one date and so frees the hours for another, taking it back undoes both. Once
-  any work has been reported or a date announced, the one that gained keeps its hours.
+  any work has been reported or a date announced, the one that gained keeps its hours. So it does
+  if the data is only less late than was feared.
 
 Announcing:
 - The chief may announce any day after today that a plan can meet, even a weekend.

@@ -71,6 +71,13 @@ Those lists take `limit`, and `cursor` from the last page's `next`.
 | `POST /announcements` | `notices`, each with `series`, `period`, `date` (null withdraws it), `reason` (optional the first time) and `was?`, the date that it replaces. All are published, or none |
 | `POST`, `DELETE /releases/:series/:period/approval` | The draft's `revision` |
 
+**Which data is blamed.** A date at risk has a `late_input` if data that it waits for, itself or
+through the releases that it depends on, is now later than the last plan to keep that date expected,
+and later than the announcements counted on. Of several deliveries, it's the first that slipped.
+Where late data and other trouble mix, the order decides. If the data put the date at risk, it's
+named whatever goes wrong afterward, unless it turns out to be on time. If something else did, data
+is named only once it slips past the day when its task was due to begin.
+
 NOTES.md has the rules for planning and opening, and the limits.
 
 ## What's proved, and what isn't
@@ -95,7 +102,7 @@ NOTES.md has the rules for planning and opening, and the limits.
 **Only tested:** that bulletins do open on time, even after a crash; that the public sees nothing
 private; that an offered date can be announced; that late data or unpromised work breaks no
 unrelated promise; that a lost date gives way to one that can be kept; that following the rota, or
-taking back bad news, loses no date; and the reasons in drafted notices.
+taking back bad news, loses no date; and which data is blamed in the plan and its notices.
 
 The planner is a heuristic, so it may report a risk, or refuse an early date, that a cleverer plan
 would have met. When several dates are at risk, it first gives up those that couldn't be met even

@@ -3,6 +3,8 @@
 // wrong.
 import time { Date }
 import ./backlog { Backlog }
+import ./causes { Cause, Slip }
+import ./period { Period }
 import ./planning/plan { Plan }
 import ./planning/problem { Booking }
 import ./planning/rota { DayHours }
@@ -14,18 +16,43 @@ pub data AgreedDay { person: Text, date: Date, hours: DayHours }
 // slipped.
 pub data AgreedTask { days: List<AgreedDay>, due_to_begin: Date? }
 
-// `kept` is the release's announced date, if the plan met it.
-pub data AgreedWork { tasks: Map<Text, AgreedTask> = Map(), kept: Date? = none }
+// `kept` is the release's announced date, if the plan met it. If it didn't, `slips` is the late
+// data to blame.
+pub data AgreedWork {
+  tasks: Map<Text, AgreedTask> = Map(),
+  kept: Date? = none,
+  slips: List<Slip> = [],
+}
 
-pub data AgreedPlan { releases: Map<ReleaseId, AgreedWork> = Map() }
+// `deliveries` has the date that the plan assumed for each source and period that it waited for.
+// `on_time` has the earliest that any announcement counted on, so that data which was hoped for
+// early isn't late when it comes as first expected.
+pub data AgreedPlan {
+  releases: Map<ReleaseId, AgreedWork> = Map(),
+  deliveries: Map<(Text, Period), Date?> = Map(),
+  on_time: Map<(Text, Period), Date> = Map(),
+}
 
 // `earlier` is the plan that this one takes over from.
-pub fn AgreedPlan.new(backlog: Backlog, plan: Plan, earlier: AgreedPlan) -> AgreedPlan {
+pub fn AgreedPlan.new(
+  backlog: Backlog,
+  plan: Plan,
+  causes: [Cause],
+  earlier: AgreedPlan,
+) -> AgreedPlan {
   var agreed = AgreedPlan {}
+  for input in backlog.awaited {
+    key = (input.source, input.period)
+    comes = input.delivery.comes_on(backlog.today)
+    agreed.deliveries[key] = comes
+    if (earlier.on_time.get(key) else comes) is some(date) { agreed.on_time[key] = date }
+  }
+
   for at, release in backlog.releases {
     job = backlog.problem.jobs[at]
     is_kept = job.is_kept_by(plan.outcomes[at])
-    var work = AgreedWork { kept: if is_kept { backlog.announced(at) } else { none } }
+    kept = if is_kept { backlog.announced(at) } else { none }
+    var work = AgreedWork { kept, slips: causes[at].slips }
     for step, task in release.tasks {
       days = plan.work[at][step].map(booking => AgreedDay {
         person: backlog.people[booking.worker],
@@ -46,6 +73,13 @@ pub fn AgreedPlan.new(backlog: Backlog, plan: Plan, earlier: AgreedPlan) -> Agre
   }
 
   agreed
+}
+
+// Records that an announcement has counted on this plan's deliveries.
+pub fn AgreedPlan.count_on_deliveries(edit self) {
+  for key, comes in @deliveries {
+    if comes is some(date) { @on_time[key] = min(date, @on_time[key]) }
+  }
 }
 
 pub fn AgreedPlan.due_to_begin(self, id: ReleaseId, task: Str) -> Date? {

@@ -5,7 +5,7 @@ import ./calendar { announced_date }
 import ./drafts { is_approved }
 import ./period { month_of, Period }
 import ./planning/problem { Job, Problem, Step }
-import ./planning/rota { DayHours }
+import ./planning/rota { DayHours, longest_day }
 import ./progress { hours_left, hours_worked }
 import ./series { ReleaseId, Task, feeders_first, prerequisites }
 import ./sources { Delivery, delivery }
@@ -17,8 +17,9 @@ const days_planned = 1096  // It looks for working time this far ahead, which is
 
 pub data Awaited { source: Text, period: Period, delivery: Delivery }
 
-// `last_input` is the delivery that the task has to wait longest for.
-pub data PendingTask { name: Text, last_input: Awaited? }
+// `inputs` are positions in the backlog's `awaited`, and `last_input` is the one that the task has
+// to wait longest for.
+pub data PendingTask { name: Text, inputs: List<Size>, last_input: Awaited? }
 
 pub data Pending { id: ReleaseId, is_approved: Bool, tasks: List<PendingTask> }
 
@@ -28,6 +29,8 @@ pub data Backlog {
   people: List<Text>,
   releases: List<Pending>,
   job_of: Map<ReleaseId, Size> = Map(),
+  awaited: List<Awaited> = [],
+  awaited_at: Map<(Text, Period), Size> = Map(),
   problem: Problem,
 }
 
@@ -108,9 +111,12 @@ fn capacity(
   })
 
   unspent = max(hours[0] - hours_worked(state, name, now.date), 0)
-  hours[0] = min(unspent, 24 - now.time.hour)
+  hours[0] = min(unspent, hours_to_work(now))
   hours
 }
+
+// The most that anyone could still work today.
+pub fn hours_to_work(now: LocalTime) -> Int { min(longest_day, 24 - now.time.hour) }
 
 // Each release comes after those that it depends on, since they end earlier, or at the same time in
 // a series that feeds its own.
@@ -138,10 +144,12 @@ fn Backlog.add(edit self, state: State, id: ReleaseId, skilled: Map<Text, List<S
   for task in series.tasks {
     hours = hours_left(state, id, task)
     if hours == 0 or approved { continue }
-    last_input = @last_input(state, id.period, task)
+    inputs = @add_inputs(state, id.period, task)
+    last = inputs.max_by(at => @ready_day(@awaited[at].delivery) else Int.max_value())
+    last_input = last.map(at => @awaited[at])
     ready = if last_input is some(input) { @ready_day(input.delivery) } else { some(0) }
     steps.push(Step { hours, workers: skilled.get(task.skill) else [], ready })
-    tasks.push(PendingTask { name: task.name, last_input })
+    tasks.push(PendingTask { name: task.name, inputs, last_input })
   }
 
   @job_of[id] = @releases.size
@@ -157,17 +165,23 @@ fn Backlog.add(edit self, state: State, id: ReleaseId, skilled: Map<Text, List<S
   })
 }
 
-fn Backlog.last_input(self, state: State, period: Period, task: Task) -> Awaited? {
-  var inputs = List<Awaited>()
+// Returns the position in `awaited` of each delivery that the task needs.
+fn Backlog.add_inputs(edit self, state: State, period: Period, task: Task) -> List<Size> {
+  var inputs = List<Size>()
   for input in task.inputs {
     source = state.sources.get(input.source) else panic("a source that's in use can't be deleted")
     for needed in period.made_from(source.frequency.months, input.lag_months) {
-      news = delivery(state, input.source, needed)
-      inputs.push(Awaited { source: input.source, period: needed, delivery: news })
+      at = @awaited_at.get_or_insert((input.source, needed), @awaited.size)
+      if at == @awaited.size {
+        news = delivery(state, input.source, needed)
+        @awaited.push(Awaited { source: input.source, period: needed, delivery: news })
+      }
+
+      inputs.push(at)
     }
   }
 
-  inputs.max_by(input => @ready_day(input.delivery) else Int.max_value())
+  inputs
 }
 
 // Data that's expected on some day may come at the end of it. If it's overdue, the plan assumes

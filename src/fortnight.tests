@@ -40,6 +40,7 @@ data Fortnight {
   expected: Map<Text, Int> = Map.of(sources, source => (source, 1)),
   has_been_late: Set<Text> = Set(),
   absences: List<Text> = [],
+  gained_by_leave: List<Text> = [],
   has_other_trouble: Bool = false,
 }
 
@@ -107,6 +108,7 @@ fn Fortnight.expect_true_reasons(self) {
 fn Fortnight.take_leave(edit self) {
   kept = promised()
   @absences.push(bo_is_away(@today + @rng.below(4)))
+  @gained_by_leave.extend(promised().filter(series => not kept.has(series)))
   @has_other_trouble = true
   expect plan().all(it => it.late_input is none or not kept.has(it.series))
 }
@@ -170,10 +172,14 @@ fn Fortnight.pass_a_day(edit self) {
   @receive(@today, 0.3)
   @expect_true_reasons()
 
-  (kept, work) = (promised(), todays_work())
+  var kept = promised()
+  work = todays_work()
   @receive(@today + 2, 0.2)
   if @rng.chance(0.2) and @absences.pop() is some(id) {
     expect signed_in("bo").delete("/absences/{id}").status() == 204
+
+    // With no work since, that restores the dates as they were, and so undoes any gain.
+    kept.retain(series => not @gained_by_leave.has(series))
   }
 
   if @rng.chance(0.1) {
@@ -185,10 +191,12 @@ fn Fortnight.pass_a_day(edit self) {
   move_clock(working)
   wait(3s)
   for report in work { report.send() }
+  if not work.is_empty() { @gained_by_leave.clear() }
   @expect_kept(kept)
   @receive(@today, 0.8)
   @expect_true_reasons()
   approve_what_is_finished()
+  wait(3s)
 
   pass_the_night(24h - working, restarts: @rng.chance(0.2))
   @today += 1

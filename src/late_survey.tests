@@ -2,7 +2,7 @@
 import json
 import tasks
 import server/scenarios { Reply, kill, move_clock, start, wait }
-import ./scenes { announce, notice, signed_in, with_server }
+import ./scenes { announce, notice, send_approval, signed_in, with_server, write_draft }
 
 const survey_is_late = "The data from Price survey for 2027-02 is late."
 
@@ -276,5 +276,125 @@ test "a notice names the survey after the task that waited for it is done" with 
       if day == 3 { tell_of("survey", "arrived", 3) }
       pass_the_night(24h, restarts)
     }
+  })
+}
+
+test "a survey that came too late in the day to be used is still to blame" with scenarios {
+  with_small_office(() => {
+    tell_of("survey", "expected", 2)
+    pass_the_night(24h, restarts: false)
+    expect todays_work().is_empty()
+    tell_of("survey", "arrived", 2)
+    expect is_promised("prices", 3)
+    pass_the_night(24h, restarts: false)
+    expect is_promised("rents", 5) and blames_the_survey("prices") and blames_the_survey("wages")
+  })
+}
+
+test "a release that's finished too late in its day to be approved names the survey"
+    with scenarios {
+  with_small_office(() => {
+    tell_of("survey", "expected", 2)
+    pass_the_night(48h, restarts: false)
+    tell_of("survey", "arrived", 3)
+    for report in todays_work() { report.send() }
+    expect is_promised("prices", 3)
+    _ = bo_is_away(25)  // This is news, so the plan that keeps prices is saved.
+    pass_the_night(24h, restarts: false)
+    expect blames_the_survey("prices")
+  })
+}
+
+test "a notice names the survey after the release that waited for it has opened" with scenarios {
+  with_small_office(() => {
+    tell_of("survey", "expected", 2)
+    expect announce([notice("prices/2027-02", march(4), "It's late.")]).status() == 201
+    pass_the_night(48h, restarts: false)
+    tell_of("survey", "arrived", 3)
+    for report in todays_work() { report.send() }
+    expect send_approval("prices/2027-02", write_draft("prices/2027-02", "News")).status() == 204
+    pass_the_night(25h, restarts: false)
+    wait(3s)
+    expect signed_in("bo").get("/bulletins/prices/2027-02").status() == 200
+    expect drafted_reason("wages") == survey_is_late
+  })
+}
+
+test "a delay that was made up for isn't blamed for later trouble" with scenarios {
+  with_office(["bo"], () => {
+    add_series("visitors", [16])
+    add_series("prices", [8, 8], source: "survey", depends_on: "visitors")
+    promise([("visitors", 5), ("prices", 5)])
+    tell_of("survey", "expected", 2)
+    expect is_promised("prices", 5)
+    match each("absence", "work not reported by evening", "task opened again") {
+      "absence" => _ = bo_is_away(4)
+      "work not reported by evening" => move_clock(12h)
+      else => {
+        for day in 1..=3 {
+          for report in todays_work() { report.send() }
+          if day == 2 { tell_of("survey", "arrived", 2) }
+          pass_the_night(24h, restarts: false)
+        }
+
+        enter("/releases/prices/2027-02/tasks/task-0", `{"hours_left":8,"hours_today":0}`)
+      }
+    }
+
+    expect drafted_reason("prices") is some(reason) and not reason.contains("is late")
+  })
+}
+
+test "data that was hoped for early is late only if an announcement counted on that"
+    with scenarios {
+  is_announced = each(false, true)
+  with_office(["bo"], () => {
+    enter("/sources/survey", `{"title":"Price survey","frequency":"monthly","usual_delay_days":3}`)
+    add_series("prices", [8], source: "survey")
+    promise([("prices", 5)])
+    tell_of("survey", "expected", 1)
+    if is_announced {
+      expect announce([notice("prices/2027-02", march(3), "It's early.")]).status() == 201
+    }
+
+    _ = bo_is_away(4)
+    tell_of("survey", "expected", 3)
+    expect is_put_off("prices", 8) and blames_the_survey("prices") == is_announced
+  })
+}
+
+test "where trouble mixes, the survey is named only while it's late and in the way" with scenarios {
+  with_office(["bo"], () => {
+    add_series("visitors", [24])
+    add_series("prices", [8], source: "survey", depends_on: "visitors")
+    promise([("visitors", 4), ("prices", 5)])
+    _ = bo_is_away(4)
+    for (day, is_blamed) in [(2, false), (4, true), (1, false)] {
+      tell_of("survey", "expected", day)
+      expect is_put_off("prices", 8) and blames_the_survey("prices") == is_blamed
+    }
+  })
+}
+
+test "if the data that was named comes on time after all, other late data is named" with scenarios {
+  with_office(["bo"], () => {
+    enter("/sources/census", `{"title":"Census","frequency":"monthly","usual_delay_days":1}`)
+    add_series("visitors", [8], source: "census")
+    add_series("prices", [8], source: "survey", depends_on: "visitors")
+    promise([("visitors", 3), ("prices", 4)])
+    tell_of("census", "expected", 10)
+    tell_of("survey", "expected", 5)
+    expect field("prices", "late_input") == `{"source":"census","period":"2027-02"}`
+    tell_of("census", "expected", 1)
+    expect is_promised("visitors", 3) and drafted_reason("prices") == survey_is_late
+  })
+}
+
+test "a source that was blamed can be deleted once nothing waits for it" with scenarios {
+  with_small_office(() => {
+    tell_of("survey", "expected", 2)
+    add_series("prices", [40])
+    expect signed_in("bo").delete("/sources/survey").status() == 204
+    expect drafted_reason("prices") == "More time is needed to prepare it."
   })
 }

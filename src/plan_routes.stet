@@ -53,7 +53,7 @@ fn show_plan(_: SignedIn<Text>, request: Request) -> PlanView {
     CurrentPlan { backlog, plan, earlier, .. } = current_plan(state, here, now)
     jobs = List.filled_by(backlog.releases.size, job => job)
     by_date = jobs.sorted_by(job => plan.outcomes[job].day() else Int.max_value())
-    causes = find_causes(backlog, plan, earlier)
+    causes = find_causes(state, backlog, plan, earlier)
     releases = by_date.map(job => release_view(backlog, plan, job, causes[job]))
     PlanView { today: backlog.today, releases }
   })
@@ -63,7 +63,7 @@ fn release_view(backlog: Backlog, plan: Plan, job: Size, cause: Cause) -> Releas
   release = backlog.releases[job]
   outcome = plan.outcomes[job]
   status = status_of(backlog.problem.jobs[job], outcome)
-  late_input = if status is :at_risk { cause.late_input } else { none }
+  late_input = if status is :at_risk { cause.late_input() } else { none }
   ReleaseView {
     series: release.id.series,
     period: release.id.period,

@@ -25,7 +25,7 @@ fn draft_notices(_: SignedIn<Text>, request: Request) -> DraftNotices {
   (here, now) = (office.current(), Clock.now())
   database.read(request, state => {
     CurrentPlan { backlog, plan, earlier, .. } = current_plan(state, here, now)
-    causes = find_causes(backlog, plan, earlier)
+    causes = find_causes(state, backlog, plan, earlier)
     var notices = List<DraftNotice>()
     for at, job in backlog.problem.jobs {
       promised = job.promise else continue
@@ -46,7 +46,7 @@ fn draft_notices(_: SignedIn<Text>, request: Request) -> DraftNotices {
 // It never says who is away, or what anyone is working on.
 fn public_reason(state: State, backlog: Backlog, cause: Cause, was_missed: Bool) -> Text {
   var sentences = List<Text>()
-  if cause.late_input is some(input) {
+  if cause.late_input() is some(input) {
     source = state.sources.get(input.source) else panic("a source that's in use can't be deleted")
     sentences.push("The data from {source.title} for {input.period} is late.")
   }

@@ -1,7 +1,7 @@
 // Decides when a plan is saved, and which saved plan the next one starts from.
 //
 // A read works out the plan and saves nothing. It's saved later, just before something changes it
-// or once its day is over, so what's saved is exactly what the office was shown.
+// or once the clock has, so what's saved is exactly what the office was shown.
 import time { Date }
 import zone { LocalTime }
 import server/http
@@ -9,8 +9,9 @@ import server/jobs
 import server/saved_state
 import server/store
 import ./agreed { AgreedPlan, AgreedWork }
-import ./backlog { Backlog }
+import ./backlog { Backlog, hours_to_work }
 import ./calendar { announced_date }
+import ./causes { find_causes }
 import ./office { Office }
 import ./planning/plan { Plan }
 import ./planning/scheduler { schedule }
@@ -87,12 +88,12 @@ pub fn note_announcement(
   announced: CurrentPlan,
 ) {
   after.plans.note_change(before, here, now, is_news: true)
-  after.plans.save(before, announced)
+  after.plans.save(before, announced, is_announced: true)
   after.plans.last_acted_on = after.plans.last_id()
   after.plans.unsaved_from = now
 }
 
-// Reads don't wait for this, but until it has run they have to work out the last day's plan too.
+// Reads don't wait for this, but until it has run they have to work out the unsaved plan too.
 pub fn add_job(edit router: http.Router<Text>) {
   router.background(() => jobs.every(database, "renew the agreed work", 1h, renew))
 }
@@ -103,7 +104,7 @@ fn renew(edit state: State, edit tx: saved_state.Tx) {
   state.agreed.clear()  // Its plan has now been adopted.
 }
 
-// Saves the plan of `before` as it was first shown today, before the clock cut its hours short.
+// Saves the plan of `before`, unless only the expected work has been reported since it was saved.
 fn SavedPlans.note_change(edit self, before: State, here: Office, now: Moment, is_news: Bool) {
   @catch_up(before, here, now)
   since = @unsaved_from else return
@@ -111,18 +112,25 @@ fn SavedPlans.note_change(edit self, before: State, here: Office, now: Moment, i
   @unsaved_from = if is_news { now } else { here.end_of_day(now) }
 }
 
-// Saves the plan of an earlier day, if that was left unsaved.
+// Saves a plan that the clock has overtaken: an earlier day's, or one that had more of today's
+// hours than are left.
 fn SavedPlans.catch_up(edit self, state: State, here: Office, now: Moment) {
   today = here.date_at(now)
   if @unsaved_from is none and state.agreed.size() > 0 {
     @adopt_old_plan(state, today)
-  } else if @unsaved_from is some(since) and here.date_at(since) < today {
-    @save(state, @plan_at(state, here.local(since)))
-  } else {
-    return
+    @unsaved_from = here.zone.start_of_day(today)
   }
 
-  @unsaved_from = here.zone.start_of_day(today)
+  if @unsaved_from is some(since) and here.date_at(since) < today {
+    @save(state, @plan_at(state, here.local(since)))
+    @unsaved_from = here.zone.start_of_day(today)
+  }
+
+  since = @unsaved_from else return
+  if since < now and hours_to_work(here.local(now)) < hours_to_work(here.local(since)) {
+    @save(state, @plan_at(state, here.local(since)))
+    @unsaved_from = here.end_of_day(now)
+  }
 }
 
 // An earlier version saved just one plan, and didn't record which dates it kept.
@@ -160,8 +168,14 @@ fn SavedPlans.plan_at(self, state: State, now: LocalTime) -> CurrentPlan {
     other = schedule(backlog.problem)
     kept_by_other = other.kept_jobs(backlog.problem)
 
-    // Until someone has acted on the news, it can be undone even if another date gained by it.
-    if id >= @last_acted_on and kept_by_other.has_all(kept_then) {
+    // Until someone has acted on the news, it can be undone even if another date gained by it. Data
+    // that's just less late than was feared doesn't undo it.
+    is_still_late = kept_then.any(job => {
+      slips = followed.agreed.releases.get(backlog.releases[job].id)?.slips else []
+      slips.any(slip => slip.still_stands(state, now.date))
+    })
+
+    if id >= @last_acted_on and kept_by_other.has_all(kept_then) and not is_still_late {
       return CurrentPlan {
         backlog,
         plan: other,
@@ -183,13 +197,13 @@ fn SavedPlans.followed(self, state: State, now: LocalTime) -> (Int, SavedPlan)? 
   last = try plans.last()
   date = last.1.date
   reported = reported_on(state, date)
-  time_left = if date < now.date { 0 } else { 24 - now.time.hour }
+  time_left = if date < now.date { 0 } else { hours_to_work(now) }
   plans.last_where(((_, it)) => it.date == date and reported.can_become(it.rota, time_left))
     else last
 }
 
-fn SavedPlans.save(edit self, state: State, current: CurrentPlan) {
-  CurrentPlan { backlog, plan, .. } = current
+fn SavedPlans.save(edit self, state: State, current: CurrentPlan, is_announced: Bool = false) {
+  CurrentPlan { backlog, plan, earlier, .. } = current
   var rota = reported_on(state, backlog.today)
   for worker, person in backlog.people {
     for share in plan.rota.shares[worker][0] {
@@ -199,8 +213,11 @@ fn SavedPlans.save(edit self, state: State, current: CurrentPlan) {
     }
   }
 
-  agreed = Frozen.of(AgreedPlan(backlog, plan, current.earlier))
-  saved = SavedPlan { date: backlog.today, rota, fallbacks: @fallbacks_of(current), agreed }
+  causes = find_causes(state, backlog, plan, earlier)
+  var agreed = AgreedPlan(backlog, plan, causes, earlier)
+  if is_announced { agreed.count_on_deliveries() }
+  fallbacks = @fallbacks_of(current)
+  saved = SavedPlan { date: backlog.today, rota, fallbacks, agreed: Frozen.of(agreed) }
   @by_id.insert(@last_id() + 1, saved)
   @forget_old_plans(backlog.today)
 }

@@ -87,3 +87,12 @@ test "the hours that the last version set aside still count" {
   kept = current.plan.kept_jobs(current.backlog.problem)
   expect kept.map(job => current.backlog.releases[job].id) == [release("rents/2027-02")]
 }
+
+test "a date that late data put at risk under the last version still says so" {
+  var state = state_of_the_last_version()
+  state.deliveries.put(("survey", release("rents/2027-02").period), :unknown)
+  CurrentPlan { backlog, plan, earlier, .. } =
+    current_plan(state, utc_office(), march(1).start_of_day())
+  causes = find_causes(state, backlog, plan, earlier)
+  expect causes.map(cause => cause.late_input()?.source else "") == ["survey", "survey"]
+}

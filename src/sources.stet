@@ -24,12 +24,26 @@ pub Delivery is Json { tag = :member("status") }
 
 // What the office was last told about a delivery, or else its usual date.
 pub fn delivery(state: State, name: Str, period: Period) -> Delivery {
-  state.deliveries.get((name, period)) else {
-    source = state.sources.get(name) else panic("a source that's in use can't be deleted")
-    date = period.day_after().plus_days(source.usual_delay_days - 1)
-      else panic("a period is far from the year 9999")
-    :expected(On { date })
+  state.deliveries.get((name, period)) else :expected(On { date: usual_date(state, name, period) })
+}
+
+pub fn usual_date(state: State, name: Str, period: Period) -> Date {
+  source = state.sources.get(name) else panic("a source that's in use can't be deleted")
+  period.day_after().plus_days(source.usual_delay_days - 1)
+    else panic("a period is far from the year 9999")
+}
+
+// Data that's overdue is assumed to come today.
+pub fn Delivery.comes_on(self, today: Date) -> Date? {
+  match self {
+    :arrived(on) => on.date
+    :expected(on) => max(on.date, today)
+    :unknown => none
   }
+}
+
+pub fn Delivery.comes_after(self, date: Date, today: Date) -> Bool {
+  @comes_on(today).map(comes => comes > date) else true
 }
 
 pub fn add_routes(edit router: http.Router<Text>) {
