@@ -104,12 +104,31 @@ def promise_and_postpone():
     assert all(day["person"] != "person-0" for day in days)
 
 
+def change_the_plan():
+    """Each of these saves the plan that it replaces, and so has to work that out."""
+    call("DELETE", "/people/person-19", status=204)
+    timed("PUT", "/people/ann", {"skills": []})
+    absence = next(iter(call("GET", "/absences")["absences"]))
+    timed("DELETE", f"/absences/{absence}", status=204)
+    timed("POST", "/absences", {"person": "person-1", "from": str(TODAY), "through": str(TODAY)}, 201)
+    timed("PUT", "/sources/source-1", {"title": "T", "frequency": "monthly", "usual_delay_days": 6})
+    timed("PUT", f"/sources/source-1/{month(36)}", {"status": "unknown"})
+    for n in range(2):
+        report = {"hours_left": 0, "hours_today": 1}
+        timed("PUT", f"/releases/series-{n}/{month(36)}/tasks/task-19", report)
+
+    drafts = timed("GET", "/plan/notices")
+    assert sum(it["reason"].startswith("The data from T ") for it in drafts["notices"]) > 4000
+    return drafts
+
+
 def main():
     server = start()
     try:
         fill_office()
         promise_and_postpone()
         timed("PUT", "/series/series-0", series(0, []))
+        drafts = change_the_plan()
         timed("GET", "/absences")
         timed("GET", "/series")
 
@@ -124,6 +143,7 @@ def main():
         server = start()
         assert call("GET", draft_path)["bulletin"] == bulletin
         assert call("GET", "/notices?limit=500") == calendar
+        assert call("GET", "/plan/notices") == drafts
         server.terminate()
         assert server.wait(10) == 0
     finally:
