@@ -2,7 +2,9 @@
 
 ## Open questions
 
-None.
+- **Should a date stay `promised` on its own day while a release that it depends on still awaits a
+  new date?** It can't open before that one, so for now it's at risk from that morning (rule 8).
+  Sending the other's notice by the day before keeps it.
 
 ## Rules that must always hold
 
@@ -20,7 +22,7 @@ None.
    on it is due, that one is at risk too.
 9. Bad news that's taken back, before any work or announcement has followed from it, restores every
    date.
-10. Every date that late data alone puts at risk says which data it was, for as long as it's at risk.
+10. Every date that late data alone puts at risk says which data it was, while it's at risk.
 
 ## Other rules
 

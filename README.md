@@ -108,3 +108,7 @@ The planner is a heuristic, so it may report a risk, or refuse an early date, th
 would have met. When several dates are at risk, it first gives up those that couldn't be met even
 with the whole office free, and then tries to save each of the rest, earliest first. Those tries
 are limited to about a second's work, so an office with thousands of planned tasks gets only some.
+
+Once a date has been announced, a change to people, absences, sources or series first saves the plan
+that it replaces, and so does the day's first report. That takes milliseconds in a small office, and
+up to a second in the largest that the limits allow.
