@@ -88,8 +88,8 @@ NOTES.md has the rules for planning and opening, and the limits.
   of an absence or a closure, adding up today's reports and handing each person's hours to the
   planner are only tested.
 - No route or job can remove or alter a date or a reason in the history.
-- No bulletin opens before the releases that are found for it to depend on. Finding them from the
-  series is only tested.
+- No bulletin opens before the releases that it depends on, as NOTES.md defines those from the
+  series that stand when it opens.
 - A bulletin opens only with the words of an approved draft, no sooner than its announced moment,
   and never changes afterward. Working out that moment from the latest announcement is only tested.
 

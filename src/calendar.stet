@@ -1,7 +1,7 @@
 // The public record of announced dates.
 import time { Date }
 import server/store
-import ./series { ReleaseId, prerequisites }
+import ./series { ReleaseId, is_prerequisite, prerequisites }
 import ./state { State }
 import ./words { Reason, Title }
 
@@ -17,7 +17,12 @@ pub data Entry { title: Title, history: List<Announcement> }
     and history[0].slot is not none
     and every at in 1..history.size { history[at].reason is not none }
 
-pub fn Entry.slot(self) -> Slot? { @history[@history.size - 1].slot }
+// The latest announcement is the one that stands.
+pub fn Entry.slot(self) -> Slot? {
+  claim @history.last() is some(latest) and result == latest.slot
+
+  @history[@history.size - 1].slot
+}
 
 pub fn Entry.extends(self, earlier: Entry) -> Bool {
   @history.size >= earlier.history.size and @history[..earlier.history.size] == earlier.history[..]
@@ -53,9 +58,23 @@ pub fn append(edit state: State, id: ReleaseId, title: Title, announcement: Anno
   state.calendar.put(id, Entry { title, history })
 }
 
-// Describes an unopened release that has a date while one that it depends on has a later date, or
-// none.
+// An unopened release has a date only while all that it depends on have dates that are no later.
+pub spec fn is_in_order(state: State) -> Bool {
+  every id: ReleaseId {
+    every feeder: ReleaseId {
+      if state.published.row(id) is none
+          and announced_date(state, id) is some(date)
+          and is_prerequisite(state, id, feeder) {
+        announced_date(state, feeder) is some(earlier) and earlier <= date
+      }
+    }
+  }
+}
+
+// Describes a release whose date is out of order.
 pub fn find_disorder(state: State) -> Text? {
+  claim (result is none) == is_in_order(state)
+
   for row in state.calendar.all() {
     id = row.key()
     if state.published.has(id) { continue }

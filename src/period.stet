@@ -63,11 +63,22 @@ pub fn Period.day_after(self) -> Date {
   Date.of(@end / 12, @end % 12 + 1, 1) else panic("every month has a first day")
 }
 
-// The periods of an input, each `months` long, that figures for this period are made from. They're
-// the ones that end within it, once it's moved back by `lag`. If none does, it's the last one that
-// ended before.
+// Figures for this period need the periods of an input that end within it, once it's moved back by
+// `lag`. If none does, they need the last one that ended before.
+pub spec fn Period.needs(self, input: Period, lag: Int) -> Bool {
+  (start, end) = (@end - @months - lag, @end - lag)
+  start < input.end <= end or input.end <= end < input.end + input.months
+}
+
+// The periods of an input, each `months` long, that figures for this period are made from.
 pub fn Period.made_from(self, months: Int, lag: Lag) -> List<Period> {
   require months == 1 or months == 3 or months == 12
+  claim every input: Period {
+    result.has(input) == (input.months == months and @needs(input, lag))
+  }
+
+  // Figures are always made from something, and never from a period that isn't over.
+  claim not result.is_empty() and every input in result { input.end <= @end }
 
   last_end = (@end - lag) / months * months
   count = max(1, @months / months)

@@ -50,19 +50,56 @@ pub fn series_of(state: State, id: ReleaseId) -> Series? {
   if series.has_period(id.period) { series } else { none }
 }
 
-// The releases that this one depends on: the one before it in its own series, and those that it's
-// made from. A period that a series doesn't cover has no release to wait for.
+pub spec fn is_release(state: State, id: ReleaseId) -> Bool {
+  state.series.row(id.series) is some(series)
+    and id.period.months == series.first_period.months
+    and series.first_period.end <= id.period.end <= (series.last_period?.end else id.period.end)
+}
+
+// A release depends on the one before it in its own series, and on those that it's made from. A
+// period that a series doesn't cover has no release to wait for.
+pub spec fn is_prerequisite(state: State, id: ReleaseId, feeder: ReleaseId) -> Bool {
+  is_release(state, id)
+    and is_release(state, feeder)
+    and state.series.row(id.series) is some(series)
+    and comes_from(id, series.depends_on, feeder)
+}
+
+spec fn comes_from(id: ReleaseId, dependencies: [Dependency], feeder: ReleaseId) -> Bool {
+  (feeder.series == id.series and feeder.period.end + id.period.months == id.period.end)
+    or any dependency in dependencies {
+      dependency.series == feeder.series and id.period.needs(feeder.period, dependency.lag_months)
+    }
+}
+
 pub fn prerequisites(state: State, id: ReleaseId) -> List<ReleaseId> {
+  claim every feeder: ReleaseId { result.has(feeder) == is_prerequisite(state, id, feeder) }
+
   series = series_of(state, id) else return []
   var found = List<ReleaseId>()
   if series.has_period(id.period.previous()) {
     found.push(ReleaseId { series: id.series, period: id.period.previous() })
   }
 
-  for dependency in series.depends_on {
+  for at, dependency in series.depends_on {
+    invariant every other: ReleaseId {
+      found.has(other)
+        == (is_release(state, other) and comes_from(id, series.depends_on[..at], other))
+    }
+
     feeder =
       state.series.get(dependency.series) else panic("a series that's depended on can't be deleted")
-    for period in id.period.made_from(feeder.first_period.months, dependency.lag_months) {
+    periods = id.period.made_from(feeder.first_period.months, dependency.lag_months)
+    spec found_before = found
+    for done, period in periods {
+      invariant every other: ReleaseId {
+        found.has(other)
+          == (found_before.has(other)
+            or (other.series == dependency.series
+              and is_release(state, other)
+              and periods[..done].has(other.period)))
+      }
+
       if feeder.has_period(period) {
         found.push_unique(ReleaseId { series: dependency.series, period })
       }

@@ -9,7 +9,7 @@ import ./opening { AlarmIndexes, Publication, PublicationIndexes }
 import ./period { Period }
 import ./progress { HoursLeft, Timesheet }
 import ./saved_plans { SavedPlans }
-import ./series { ReleaseId, Series, prerequisites }
+import ./series { ReleaseId, Series, is_prerequisite, prerequisites }
 import ./sources { Delivery, Source }
 import ./team { Absence, Person }
 
@@ -33,6 +33,18 @@ pub type State {
 pub State is store.Tables
 
 pub const database = saved_state.Database<State>.new()
+
+spec fn opens_after_feeders(before: State, after: State) -> Bool {
+  every id: ReleaseId {
+    every feeder: ReleaseId {
+      if before.published.row(id) is none
+          and after.published.row(id) is not none
+          and is_prerequisite(before, id, feeder) {
+        before.published.row(feeder) is not none
+      }
+    }
+  }
+}
 
 pub State is saved_state.Stored {
   keeps_jobs = true
@@ -68,6 +80,11 @@ pub State is saved_state.Stored {
 
     kept_order = tx.keeps_rule("no bulletin opens before those that it depends on", opens_in_order)
     proved require kept_order
+
+    // The same, without trusting `prerequisites` to find them.
+    if not tx.skips_proof {
+      proved require opens_after_feeders(before, after)
+    }
 
     opens_as_agreed = after.published.all_changes(before.published, (id, was, is_now) => {
       was is none
