@@ -66,6 +66,7 @@ Announcing:
 
 Opening:
 - Approval needs every task finished. An approved draft can't change until the chief withdraws that.
+  But deleting a series that has never been in the calendar deletes its drafts, approved or not.
 - A bulletin that becomes ready later on its announced day opens at once.
 - One that misses its day stays closed until the chief announces another date.
 - Bulletins that were ready while the server was down open when it's back.

@@ -3,12 +3,14 @@ import error
 import json { Json }
 import time { Date }
 import server/http { Request, Response, SignedIn }
+import server/store
 import server/verbs { Verbs }
 import ./calendar { find_disorder }
+import ./drafts { Draft }
 import ./office
 import ./period { month_of }
 import ./refusals
-import ./series { Series, feeders_first }
+import ./series { ReleaseId, Series, feeders_first }
 import ./state { database, State }
 import ./words { Name }
 
@@ -107,10 +109,18 @@ fn delete_series(caller: SignedIn<Text>, request: Request, name: Name) -> Respon
       if key.0.series == name { state.hours_left.remove(key) }
     }
 
-    for id in state.drafts.all().keys() {
-      if id.series == name { state.drafts.remove(id) }
-    }
-
+    remove_drafts(edit state.drafts, name)
     http.empty(204)
   })
+}
+
+fn remove_drafts(edit drafts: store.Table<ReleaseId, Draft>, name: Str) {
+  claim every id: ReleaseId {
+    identical(drafts.row(id), (old drafts).row(id))
+      or (id.series == name and drafts.row(id) is none)
+  }
+
+  for id in drafts.all().keys() {
+    if id.series == name { drafts.remove(id) }
+  }
 }

@@ -66,13 +66,29 @@ pub State is saved_state.Stored {
 
     chief_announces =
       after.calendar.all_changes(before.calendar, (_, _, _) => tx.role >= chief_role)
-    tx.guard_rule("only the chief announces a date", chief_announces)
+    kept_announcer = tx.keeps_rule("only the chief announces a date", chief_announces)
+    proved require kept_announcer
 
     chief_approves = after.drafts.all_changes(before.drafts, (_, was, is_now) => {
       is_now?.approved_at is none or (tx.role >= chief_role and was?.bulletin == is_now?.bulletin)
     })
 
-    tx.guard_rule("only the chief approves a bulletin, and it then stays as it is", chief_approves)
+    kept_approver = tx.keeps_rule(
+      "only the chief approves a bulletin, and it then stays as it is",
+      chief_approves,
+    )
+    proved require kept_approver
+
+    // An approved draft also goes when it opens, or along with its series.
+    approval_stands = after.drafts.all_changes(before.drafts, (id, was, is_now) => {
+      was?.approved_at is none
+        or was == is_now
+        or (tx.role >= chief_role and was?.bulletin == is_now?.bulletin)
+        or (is_now is none and (after.published.has(id) or not after.series.has(id.series)))
+    })
+
+    kept_approval = tx.keeps_rule("only the chief withdraws an approval", approval_stands)
+    proved require kept_approval
 
     opens_in_order = after.published.all_changes(before.published, (id, _, _) => {
       prerequisites(before, id).all(feeder => before.published.has(feeder))

@@ -78,6 +78,21 @@ test "an approval is the chief's, and is of the words that were there" {
   )
 }
 
+test "only the chief withdraws an approval" {
+  var before = State {}
+  (name, now) = ("cpi/2027-02", Moment.epoch())
+  put_draft(edit before, name, "Rose", now)
+  role = each(0, chief_role)
+  expect is_allowed(before, role, now, state => put_draft(edit state, name, "Rose", none))
+    == (role == chief_role)
+  expect not is_allowed(before, role, now, state => put_draft(edit state, name, "Fell", none))
+
+  // The draft can go only if its series has.
+  expect is_allowed(before, role, now, state => state.drafts.remove(release(name)))
+  before.series.put("cpi", json.decode<Series>(cpi))
+  expect not is_allowed(before, role, now, state => state.drafts.remove(release(name)))
+}
+
 // February's and March's prices are both approved, and announced for the 11th.
 fn ready_to_open() -> State {
   var state = State {}
