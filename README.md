@@ -87,7 +87,8 @@ NOTES.md has the rules for planning and opening, and the limits.
   own day, less what they've reported today, and none when the office is closed. Finding the days
   of an absence or a closure, adding up today's reports and handing each person's hours to the
   planner are only tested.
-- No route or job can remove or alter a date or a reason in the history.
+- No route or job can remove or alter a date or a reason in the history, or change a date without a
+  reason.
 - Only the chief announces a date, approves a draft or withdraws an approval.
 - No bulletin opens before the releases that it depends on, as NOTES.md defines those from the
   series that stand when it opens.
@@ -98,7 +99,6 @@ NOTES.md has the rules for planning and opening, and the limits.
 - On every plan: each release that has a date has all its remaining hours booked before it, for
   someone with the skill, after its data and the work that it depends on. A date is announced only
   if such a plan meets it.
-- On every change: each change of date has a reason.
 
 **Only tested:** that bulletins do open on time, even after a crash; that the public sees nothing
 private; that an offered date can be announced; that late data or unpromised work breaks no

@@ -72,7 +72,7 @@ fn add_notices(
 
       announcement = read_notice(state, backlog, here, now, id, notice)
       title = state.series.get(id.series)?.title else panic("a planned release has a series")
-      calendar.append(edit state, id, title, announcement)
+      state.add_to_history(id, title, announcement)
     } catch e {
       fail error.with_field(e, "notices[{at}]")
     }

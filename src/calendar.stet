@@ -50,14 +50,6 @@ pub spec fn has_only_grown(before: State, after: State) -> Bool {
   }
 }
 
-pub fn append(edit state: State, id: ReleaseId, title: Title, announcement: Announcement) {
-  var history = state.calendar.get(id)?.history else []
-  history.push(announcement)
-
-  // allow(slow-guard): a history is short, and this is what refuses a change that has no reason.
-  state.calendar.put(id, Entry { title, history })
-}
-
 // An unopened release has a date only while all that it depends on have dates that are no later.
 pub spec fn is_in_order(state: State) -> Bool {
   every id: ReleaseId {

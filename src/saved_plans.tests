@@ -57,7 +57,7 @@ fn utc_office() -> Office {
 
 // Prices and rents both need Tuesday, and the last version's plan gave it to rents.
 fn state_of_the_last_version() -> State {
-  var state = State {}
+  var state = State()
   state.people.put("bo", Person { skills: ["figures"] })
   state.sources.put("survey", Source { title: "Survey", frequency: :monthly, usual_delay_days: 1 })
   series = json.decode<Series>(`
@@ -73,7 +73,7 @@ fn state_of_the_last_version() -> State {
       at: Moment.epoch(),
     }
 
-    calendar.append(edit state, id, "T", announcement)
+    state.add_to_history(id, "T", announcement)
     days: List<AgreedDay> = [AgreedDay { person: "bo", date: march(day), hours: 8 }]
     task = AgreedTask { days, due_to_begin: march(2) }
     state.agreed.put(id, AgreedWork { tasks: Map.of_pairs([("all", task)]) })

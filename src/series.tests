@@ -13,7 +13,7 @@ fn needed_by(state: State, id: Str) -> Text {
 }
 
 test "a release depends on the one before it, and on those that it's made from" {
-  var state = State {}
+  var state = State()
   with_series(edit state, "cpi", "2027-02", `[{"series":"gdp","lag_months":6}]`)
   with_series(edit state, "gdp", "2027-Q1", `[{"series":"cpi"}]`)
 
@@ -25,7 +25,7 @@ test "a release depends on the one before it, and on those that it's made from" 
 }
 
 test "a series that has ended holds up nothing later" {
-  var state = State {}
+  var state = State()
   with_series(edit state, "cpi", "2027-01", "[]")
   with_series(edit state, "gdp", "2027-Q1", `[{"series":"cpi"}]`)
   expect state.series.update("cpi", series => series.last_period = series.first_period)
@@ -33,7 +33,7 @@ test "a series that has ended holds up nothing later" {
 }
 
 test "only a circle with no lag in it is refused" {
-  var state = State {}
+  var state = State()
   with_series(edit state, "a", "2027", `[{"series":"b"}]`)
   with_series(edit state, "b", "2027", `[{"series":"a","lag_months":1}]`)
   expect feeders_first(state) == some(["b", "a"])

@@ -3,7 +3,7 @@ import server/saved_state { Tx }
 import server/store
 import ./access { chief_role }
 import ./agreed { AgreedWork }
-import ./calendar { Entry, EntryIndexes }
+import ./calendar { Announcement, Entry, EntryIndexes }
 import ./drafts { Draft }
 import ./opening { AlarmIndexes, Publication, PublicationIndexes }
 import ./period { Period }
@@ -12,6 +12,7 @@ import ./saved_plans { SavedPlans }
 import ./series { ReleaseId, Series, is_prerequisite, prerequisites }
 import ./sources { Delivery, Source }
 import ./team { Absence, Person }
+import ./words { Title }
 
 pub type State {
   pub people: store.Table<Text, Person> = store.Table(),
@@ -23,7 +24,8 @@ pub type State {
   pub timesheets: store.Table<Text, Timesheet> = store.Table(),               // by person
   pub plans: SavedPlans = SavedPlans(),
   pub agreed: store.Table<ReleaseId, AgreedWork> = store.Table(),  // from before there were `plans`
-  pub calendar: store.Table<ReleaseId, Entry, store.InMemory, EntryIndexes> = store.Table(),
+  pub readonly calendar: store.Table<ReleaseId, Entry, store.InMemory, EntryIndexes> =
+    store.Table(),
   pub drafts: store.Table<ReleaseId, Draft> = store.Table(),
   pub alarms: store.Table<ReleaseId, Moment, store.InMemory, AlarmIndexes> = store.Table(),
   pub published: store.Table<ReleaseId, Publication, store.InMemory, PublicationIndexes> =
@@ -32,7 +34,29 @@ pub type State {
 
 pub State is store.Tables
 
+pub fn State.new() -> State { State {} }
+
 pub const database = saved_state.Database<State>.new()
+
+// This is the only way to change the calendar.
+pub fn State.add_to_history(edit self, id: ReleaseId, title: Title, announcement: Announcement) {
+  // A history begins with a date, and each change has its reason.
+  proved require if @calendar.row(id) is none {
+    announcement.slot is not none
+  } else {
+    announcement.reason is not none
+  }
+
+  claim @calendar.row(id) is some(entry)
+    and entry.history == ((old @calendar).row(id)?.history else []) + [announcement]
+  claim @calendar.differs_only_at(old @calendar, id)
+
+  var history = @calendar.get(id)?.history else []
+  history.push(announcement)
+
+  // allow(slow-guard): a history is short.
+  @calendar.put(id, Entry { title, history })
+}
 
 spec fn opens_after_feeders(before: State, after: State) -> Bool {
   every id: ReleaseId {
