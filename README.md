@@ -96,7 +96,7 @@ NOTES.md has the rules for planning and opening, and the limits.
   and never changes afterward. Working out that moment from the latest announcement is only tested.
 
 **Checked at run time:**
-- On every plan: each release that has a date has all its remaining hours booked before it, for
+- On every plan, by a check that's proved to accept just this, and that no plan can skip: each release that has a date has all its remaining hours booked before it, for
   someone with the skill, after its data and the work that it depends on. A date is announced only
   if such a plan meets it.
 

@@ -34,6 +34,8 @@ pub fn Draft.unhindered(problem: Problem, jobs: [Size]) -> Draft {
 }
 
 pub fn Draft.finish(take self, problem: Problem) -> Plan {
+  claim result.backs_its_days(problem) and result.rota.capacity == old @rota.capacity
+
   outcomes = @outcomes.map(outcome => outcome else panic("every job has been placed"))
   Plan.checked(problem, take @rota, outcomes) else panic("the scheduler's plans pass the check")
 }

@@ -20,6 +20,8 @@ pub fn schedule(problem: Problem) -> Plan {
     }
   }
 
+  claim result.backs_its_days(problem)
+
   var draft = plan_promises(problem)
   rescue(edit draft, problem)
   for job in feeders_first(problem, problem.jobs.map(job => some(job.wanted_by))) {
