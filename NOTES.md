@@ -36,7 +36,8 @@ Dependencies:
 Planning:
 - The plan has each unopened release whose period ends within 12 months, and looks three years ahead
   for working time.
-- A day's work is at most eight hours. Today also has no more hours than are left before midnight.
+- A day's work is at most eight hours. Today also has no more hours than are left before midnight,
+  counting the hour that's under way, and any that a change of the clocks adds or takes away.
 - Work on a release begins once its period is over, and the work on those it depends on has ended.
 - One person does all that's left of a task, and the next task begins on a later day. So enter small
   steps as one task. The chief's review takes no time unless it's entered as a task.
@@ -67,6 +68,8 @@ Announcing:
 Opening:
 - Approval needs every task finished. An approved draft can't change until the chief withdraws that.
   But deleting a series that has never been in the calendar deletes its drafts, approved or not.
+- If the clocks repeat the release time, it's the second one. If they skip it, it's as much later as
+  they jump, or as much earlier if later would be on the next day.
 - A bulletin that becomes ready later on its announced day opens at once.
 - One that misses its day stays closed until the chief announces another date.
 - Bulletins that were ready while the server was down open when it's back.

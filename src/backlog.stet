@@ -1,11 +1,11 @@
 // Turns what the office has entered into the planner's problem.
 import time { Date }
-import zone { LocalTime }
 import ./calendar { announced_date }
 import ./drafts { is_approved }
+import ./office { Today }
 import ./period { month_of, Period }
 import ./planning/problem { Job, Problem, Step }
-import ./planning/rota { DayHours, longest_day }
+import ./planning/rota { DayHours }
 import ./progress { hours_left, hours_worked }
 import ./series { ReleaseId, Task, feeders_first, prerequisites }
 import ./sources { Delivery, delivery }
@@ -34,7 +34,7 @@ pub data Backlog {
   problem: Problem,
 }
 
-pub fn Backlog.new(state: State, now: LocalTime) -> Backlog {
+pub fn Backlog.new(state: State, now: Today) -> Backlog {
   today = now.date
 
   // A tie for a task goes to the first worker, which keeps those with more skills free.
@@ -89,13 +89,7 @@ fn days_away(state: State, today: Date, person: Text?) -> List<Bool> {
   is_away
 }
 
-fn capacity(
-  state: State,
-  now: LocalTime,
-  name: Str,
-  person: Person,
-  closed: [Bool],
-) -> List<DayHours> {
+fn capacity(state: State, now: Today, name: Str, person: Person, closed: [Bool]) -> List<DayHours> {
   // A day's work is what the person said that it is, less what they've already done today.
   claim result.size == days_planned
   claim every day, hours in result {
@@ -111,12 +105,9 @@ fn capacity(
   })
 
   unspent = max(hours[0] - hours_worked(state, name, now.date), 0)
-  hours[0] = min(unspent, hours_to_work(now))
+  hours[0] = min(unspent, now.hours_left)
   hours
 }
-
-// The most that anyone could still work today.
-pub fn hours_to_work(now: LocalTime) -> Int { min(longest_day, 24 - now.time.hour) }
 
 // Each release comes after those that it depends on, since they end earlier, or at the same time in
 // a series that feeds its own.

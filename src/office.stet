@@ -4,6 +4,7 @@ import time { Date, TimeOfDay }
 import tzdata
 import zone { LocalTime, Zone }
 import ./calendar { Slot }
+import ./planning/rota { DayHours, longest_day }
 
 pub data Office { zone: Zone, release_time: TimeOfDay }
 
@@ -17,18 +18,33 @@ pub fn from_settings() -> Office {
 // The office that `main` has set up.
 pub fn current() -> Frozen<Office> { settings.Given<Office>.get() }
 
-pub fn Office.local(self, moment: Moment) -> LocalTime { @zone.to_local(moment) }
-
-pub fn Office.date_at(self, moment: Moment) -> Date { @local(moment).date }
+pub fn Office.date_at(self, moment: Moment) -> Date { @zone.to_local(moment).date }
 
 pub fn Office.end_of_day(self, moment: Moment) -> Moment { @slot(@date_at(moment)).day_ends }
 
-// If the clocks skip or repeat the release time that day, it's the later of the two readings.
+// `hours_left` is the most that anyone could still work, counting the hour that's under way.
+pub data Today { date: Date, hours_left: DayHours }
+
+// The time on the clock doesn't say how long it is until midnight, since the clocks may change
+// first.
+pub fn Office.today(self, moment: Moment) -> Today {
+  hours = (@end_of_day(moment) - moment).round_up(1h) / 1h
+  Today { date: @date_at(moment), hours_left: hours.clamp(0, longest_day) }
+}
+
+// If the clocks skip or repeat the release time that day, it's the later of the two readings,
+// unless that's on the next day.
 pub fn Office.slot(self, date: Date) -> Slot {
+  next_day = date.plus_days(1) else panic("an announced date is within three years")
+  day_ends = @zone.start_of_day(next_day)
   opens_at = match @zone.to_moment(LocalTime { date, time: @release_time }) {
-    :unique(moment) | :ambiguous(_, moment) | :skipped(_, moment) => moment
+    :unique(moment) => moment
+    :ambiguous(earlier, later) | :skipped(earlier, later) => if later < day_ends {
+      later
+    } else {
+      earlier
+    }
   }
 
-  next_day = date.plus_days(1) else panic("an announced date is within three years")
-  Slot { date, opens_at, day_ends: @zone.start_of_day(next_day) }
+  Slot { date, opens_at, day_ends }
 }

@@ -1,18 +1,13 @@
-import time
 import server/scenarios { anonymous, becomes_true, consistently, day, kill, move_clock, start }
-import ./scenes { announce, get_ready, notice, planned, set_up_office, signed_in, with_server }
+import ./scenes {
+  announce, get_ready, go_to, notice, planned, set_up_office, signed_in, with_server,
+}
 
 fn is_public(name: Str) -> Bool { anonymous().get("/bulletins/{name}").status() == 200 }
 
 fn opens(name: Str) -> Bool { becomes_true(5s, () => is_public(name)) }
 
 fn stays_closed(name: Str) -> Bool { consistently(5s, () => not is_public(name)) }
-
-fn go_to(moment: Str) {
-  move_clock(
-    (time.parse(moment) else panic("that's a moment")) - Moment.from_ms(scenarios.checkpoint().at)
-  )
-}
 
 // February's and March's prices, and the accounts that depend on both, are all due on one morning.
 fn set_up_one_morning() {

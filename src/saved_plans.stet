@@ -3,16 +3,15 @@
 // A read works out the plan and saves nothing. It's saved later, just before something changes it
 // or once the clock has, so what's saved is exactly what the office was shown.
 import time { Date }
-import zone { LocalTime }
 import server/http
 import server/jobs
 import server/saved_state
 import server/store
 import ./agreed { AgreedPlan, AgreedWork }
-import ./backlog { Backlog, hours_to_work }
+import ./backlog { Backlog }
 import ./calendar { announced_date }
 import ./causes { find_causes }
-import ./office { Office }
+import ./office { Office, Today }
 import ./planning/plan { Plan }
 import ./planning/scheduler { schedule }
 import ./progress { Workday, reported_on }
@@ -49,7 +48,7 @@ pub fn current_plan(state: State, here: Office, now: Moment) -> CurrentPlan {
 
   // allow(lost-edit): a read saves nothing, but has to agree with what the next change will save.
   plans.catch_up(state, here, now)
-  plans.plan_at(state, here.local(now))
+  plans.plan_at(state, here.today(now))
 }
 
 // Runs at the end of every change, so that no route can alter the plan without saving the old one.
@@ -108,7 +107,7 @@ fn renew(edit state: State, edit tx: saved_state.Tx) {
 fn SavedPlans.note_change(edit self, before: State, here: Office, now: Moment, is_news: Bool) {
   @catch_up(before, here, now)
   since = @unsaved_from else return
-  if since < here.end_of_day(now) { @save(before, @plan_at(before, here.local(min(since, now)))) }
+  if since < here.end_of_day(now) { @save(before, @plan_at(before, here.today(min(since, now)))) }
   @unsaved_from = if is_news { now } else { here.end_of_day(now) }
 }
 
@@ -122,13 +121,13 @@ fn SavedPlans.catch_up(edit self, state: State, here: Office, now: Moment) {
   }
 
   if @unsaved_from is some(since) and here.date_at(since) < today {
-    @save(state, @plan_at(state, here.local(since)))
+    @save(state, @plan_at(state, here.today(since)))
     @unsaved_from = here.zone.start_of_day(today)
   }
 
   since = @unsaved_from else return
-  if since < now and hours_to_work(here.local(now)) < hours_to_work(here.local(since)) {
-    @save(state, @plan_at(state, here.local(since)))
+  if since < now and here.today(now).hours_left < here.today(since).hours_left {
+    @save(state, @plan_at(state, here.today(since)))
     @unsaved_from = here.end_of_day(now)
   }
 }
@@ -150,7 +149,7 @@ fn SavedPlans.adopt_old_plan(edit self, state: State, today: Date) {
 
 fn SavedPlans.last_id(self) -> Int { @by_id.all().keys().last() else 0 }
 
-fn SavedPlans.plan_at(self, state: State, now: LocalTime) -> CurrentPlan {
+fn SavedPlans.plan_at(self, state: State, now: Today) -> CurrentPlan {
   var backlog = Backlog(state, now)
   (start, followed) = @followed(state, now) else {
     plan = schedule(backlog.problem)
@@ -192,12 +191,12 @@ fn SavedPlans.plan_at(self, state: State, now: LocalTime) -> CurrentPlan {
 
 // A day can have several rotas, and people may have read theirs before the latest news. This finds
 // the last one that fits their reports, or else the last of all.
-fn SavedPlans.followed(self, state: State, now: LocalTime) -> (Int, SavedPlan)? {
+fn SavedPlans.followed(self, state: State, now: Today) -> (Int, SavedPlan)? {
   plans = @by_id.all().to_list()
   last = try plans.last()
   date = last.1.date
   reported = reported_on(state, date)
-  time_left = if date < now.date { 0 } else { hours_to_work(now) }
+  time_left = if date < now.date { 0 } else { now.hours_left }
   plans.last_where(((_, it)) => it.date == date and reported.can_become(it.rota, time_left))
     else last
 }

@@ -1,7 +1,8 @@
 // Helpers for the tests that run the whole server. A scene starts on Monday 2027-03-01 at 09:00
 // UTC.
 import json
-import server/scenarios { Reply, TestClient, as_user }
+import time
+import server/scenarios { Reply, TestClient, as_user, move_clock }
 import ./main
 import ./period { Period }
 import ./series { ReleaseId }
@@ -17,6 +18,12 @@ pub fn with_server(settings: List<Text> = [], scene: fn()) {
 
 pub fn signed_in(name: Str) -> TestClient {
   as_user(name).with_header("authorization", "Bearer {name}-0123456789abcdef")
+}
+
+pub fn now() -> Moment { Moment.from_ms(scenarios.checkpoint().at) }
+
+pub fn go_to(moment: Str, early_by: Duration = 0s) {
+  move_clock((time.parse(moment) else panic("that's a moment")) - early_by - now())
 }
 
 // Reads a release as it's written in a path, as in cpi/2027-02.

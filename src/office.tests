@@ -1,0 +1,84 @@
+// Days on which the clocks change. Some islands change theirs late in the evening.
+import server/scenarios { anonymous, becomes_true, consistently }
+import ./late_survey { add_series, enter }
+import ./scenes { announce, get_ready, go_to, notice, set_up_office, signed_in, with_server }
+
+test "today has the hours that are left before midnight, even if the clocks change first"
+    with scenarios {
+  (zone, moment, hours) = each(
+    ("America/Nuuk", "2027-03-26T18:00:00-02:00", 6),
+    ("America/Nuuk", "2027-03-27T18:00:00-02:00", 5),  // 23:00 becomes midnight.
+    ("America/Nuuk", "2027-03-27T22:30:00-02:00", 1),
+    ("America/Santiago", "2027-04-03T18:00:00-03:00", 7),  // Midnight becomes 23:00.
+    ("America/Santiago", "2027-04-03T23:00:00-03:00", 2),
+    ("America/Santiago", "2027-04-03T23:00:00-04:00", 1),
+    ("Pacific/Easter", "2027-09-04T18:00:00-06:00", 5),    // 22:00 becomes 23:00.
+    ("Pacific/Auckland", "2027-04-04T00:00:00+13:00", 8),  // This day has 25 hours.
+  )
+  with_server(["TIME_ZONE={zone}"], () => {
+    go_to(moment)
+    enter("/people/bo", `{"skills":["figures"],"hours":[8,8,8,8,8,8,8]}`)
+    add_series("prices", [40])
+    rota = signed_in("bo").get("/plan/rota")
+    expect moment.starts_with(rota.text_at("days.0.date"))
+    expect rota.int_at("days.0.work.0.hours") == hours
+  })
+}
+
+test "a bulletin opens on its day, even if the clocks skip or repeat its time" with scenarios {
+  (zone, release_time, opens_at) = each(
+    ("Pacific/Auckland", "09:00", "2027-04-04T09:00:00+12:00"),
+    ("Pacific/Auckland", "02:30", "2027-04-04T02:30:00+12:00"),  // It's repeated.
+    ("Atlantic/Azores", "00:00", "2027-03-28T01:00:00+00:00"),   // It's skipped.
+    ("America/Nuuk", "23:30", "2027-03-27T22:30:00-02:00"),      // So is the rest of the day.
+  )
+  with_server(["TIME_ZONE={zone}", "RELEASE_TIME={release_time}"], () => {
+    set_up_office()
+    expect announce([notice("cpi/2027-02", opens_at[..10])]).status() == 201
+    get_ready("cpi/2027-02")
+    go_to(opens_at, early_by: 10s)
+    expect consistently(5s, () => anonymous().get("/bulletins/cpi/2027-02").status() == 404)
+    expect becomes_true(7s, () => anonymous().get("/bulletins/cpi/2027-02").status() == 200)
+  })
+}
+
+// Each zone's changes in the year from March 2027.
+fn changes_of_the_clocks() -> List<(Zone, Moment)> {
+  var changes = List<(Zone, Moment)>()
+  for name in tzdata.names() {
+    local = tzdata.load(name) else panic("it's listed")
+    var after = Clock.now()
+    while local.next_change(after) is some(change) and change < Clock.now() + 24h * 366 {
+      changes.push((local, change))
+      after = change
+    }
+  }
+
+  changes
+}
+
+test "around any zone's change of the clocks, a day's moments and hours are within that day" {
+  changes = changes_of_the_clocks()
+  expect changes.size > 200
+  for (local, change) in changes {
+    for half_hours in -24..=24 {
+      moment = change + 30m * half_hours
+      time_of_day = TimeOfDay {
+        hour: (half_hours + 24) / 2 % 24,
+        minute: (half_hours + 24) % 2 * 30,
+        second: 0,
+        ms: 0,
+      }
+
+      here = Office { zone: local, release_time: time_of_day }
+      today = here.today(moment)
+      expect today.hours_left
+        == [0, 1, 2, 3, 4, 5, 6, 7].count(hours => here.date_at(moment + 1h * hours) == today.date)
+
+      slot = here.slot(here.date_at(change - 1ms))
+      expect here.date_at(slot.opens_at) == slot.date and slot.opens_at < slot.day_ends
+      expect here.date_at(slot.day_ends - 1ms) == slot.date
+        and here.date_at(slot.day_ends) > slot.date
+    }
+  }
+}
