@@ -2,13 +2,15 @@
 // says. All that's checked here is read from the server's replies.
 import json { Json }
 import random { Rng }
-import time { Date }
+import time { Date, TimeOfDay }
+import tzdata
+import zone { LocalTime }
 import server/scenarios { move_clock, wait }
 import ./late_survey {
-  add_series, bo_is_away, drafted_reason, drafts, enter, march, pass_the_night, promise, tell_of,
-  todays_work, with_office,
+  add_series, bo_is_away, drafted_reason, drafts, enter, march_date, pass_the_night, promise,
+  tell_of, todays_work, usual_zone, with_office,
 }
-import ./scenes { send_approval, signed_in, write_draft }
+import ./scenes { now, send_approval, signed_in, write_draft }
 
 data TaskLeft is Json { name: Text, hours_left: Int }
 
@@ -30,23 +32,41 @@ fn plan() -> List<Planned> {
 
 const sources = ["survey", "census"]
 
-// `waits_for` has the sources that a series needs, itself or through its feeder. `expected` has the
-// day of each delivery that hasn't come, and `absences` has their ids.
+// Days are days of March. `waits_for` has the sources that a series needs, itself or through its
+// feeder. `expected` has the day of each delivery that hasn't come, and `absences` has their ids.
 data Fortnight {
   rng: Rng,
+  zone: Text = usual_zone,
+  first_day: Int = 1,
   today: Int = 1,
   feeder_of: Map<Text, Text> = Map(),
   waits_for: Map<Text, List<Text>> = Map(),
-  expected: Map<Text, Int> = Map.of(sources, source => (source, 1)),
+  expected: Map<Text, Int> = Map(),
   has_been_late: Set<Text> = Set(),
   absences: List<Text> = [],
   gained_by_leave: List<Text> = [],
   has_other_trouble: Bool = false,
 }
 
+// How long it is until the office's clock shows that hour.
+fn Fortnight.time_until(self, day: Int, hour: Int) -> Duration {
+  local = tzdata.load(@zone) else panic("that's a zone")
+  time = TimeOfDay { hour, minute: 0, second: 0, ms: 0 }
+  match local.to_moment(LocalTime { date: march_date(day), time }) {
+    :unique(moment) | :ambiguous(moment, _) | :skipped(_, moment) => moment - now()
+  }
+}
+
 // The dates are the ones on offer, or a little later, so that a slip makes them compete.
 fn Fortnight.set_up(edit self) {
-  enter("/sources/census", `{"title":"Census","frequency":"monthly","usual_delay_days":1}`)
+  @today = @first_day
+  move_clock(@time_until(@today, 8))
+  for (source, title) in [("survey", "Price survey"), ("census", "Census")] {
+    usual = json.object().put("title", title).put("frequency", "monthly")
+    enter("/sources/{source}", usual.put("usual_delay_days", @today).finish())
+    @expected[source] = @today
+  }
+
   count = @rng.between(3, 6)
   for at in 0..count {
     hours = List.filled_by(@rng.between(1, 2), _ => 2 * @rng.between(2, 10))
@@ -65,9 +85,9 @@ fn Fortnight.set_up(edit self) {
 
   var days = Map<Text, Int>()
   for release in plan().sorted_by(it => it.series) {
-    offered = (release.date else panic("it all fits")).day
+    offered = time.days_between(march_date(0), release.date else panic("it all fits"))
     after_feeder = if @feeder_of.get(release.series) is some(name) { days[name] } else { 0 }
-    days[release.series] = min(max(offered + @rng.below(3), after_feeder), 31)
+    days[release.series] = min(max(offered + @rng.below(3), after_feeder), @today + 30)
   }
 
   promise(days.map((name, day) => (name[..], day)))
@@ -164,7 +184,7 @@ fn approve_what_is_finished() {
 // time.
 fn Fortnight.pass_a_day(edit self) {
   for source in sources {
-    if @rng.chance(if @today == 1 { 0.7 } else { 0.1 }) { @slip(source) }
+    if @rng.chance(if @today == @first_day { 0.7 } else { 0.1 }) { @slip(source) }
   }
 
   if @rng.chance(0.1) { @take_leave() }
@@ -187,8 +207,11 @@ fn Fortnight.pass_a_day(edit self) {
   }
 
   @expect_kept(kept)
-  working = 1h * @rng.between(1, 15)
-  move_clock(working)
+
+  // The reports may come in the day's last hour, and in a place whose clocks change they often do.
+  last_hour = @time_until(@today + 1, 0).round_up(1h) / 1h - 1
+  is_late = @zone != usual_zone and @rng.chance(0.5)
+  move_clock(1h * if is_late { last_hour } else { @rng.between(1, last_hour) })
   wait(3s)
   for report in work { report.send() }
   if not work.is_empty() { @gained_by_leave.clear() }
@@ -198,7 +221,7 @@ fn Fortnight.pass_a_day(edit self) {
   approve_what_is_finished()
   wait(3s)
 
-  pass_the_night(24h - working, restarts: @rng.chance(0.2))
+  pass_the_night(@time_until(@today + 1, 8), restarts: @rng.chance(0.2))
   @today += 1
 
   // Data that's overdue is bad news, but only for the releases that wait for it.
@@ -216,6 +239,32 @@ test "no date is lost by following the rota or by a false alarm, and each risk h
   with_office(people, () => {
     fortnight.set_up()
     for _ in 0..12 { fortnight.pass_a_day() }
+  })
+}
+
+// Each zone's clocks change on that day of March, or in the night after it.
+const changes_of_the_clocks = [
+  ("America/Nuuk", 27),         // 23:00 becomes midnight.
+  ("Atlantic/Azores", 27),      // Midnight becomes 01:00.
+  ("America/Santiago", 34),     // Midnight becomes 23:00.
+  ("Pacific/Easter", 34),       // 22:00 becomes 21:00.
+  ("Australia/Lord_Howe", 34),  // 02:00 becomes 01:30.
+]
+
+test "nor is a date lost, or its reason, when the clocks change" (seed: Int) with scenarios {
+  set_time_limit(5m)
+  var rng = random.new(seed)
+  (zone, changes_on) = changes_of_the_clocks[rng.below(changes_of_the_clocks.size)]
+  first_day = changes_on - rng.below(4)
+  var fortnight = Fortnight { rng, zone, first_day }
+  with_office([], zone, () => {
+    // The clocks change at weekends, so these people work then too.
+    for person in ["bo", "cy"] {
+      enter("/people/{person}", `{"skills":["figures"],"hours":[8,8,8,8,8,8,8]}`)
+    }
+
+    fortnight.set_up()
+    for _ in 0..7 { fortnight.pass_a_day() }
   })
 }
 

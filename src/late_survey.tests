@@ -1,14 +1,17 @@
 // A survey comes late to two tiny offices, whose series each cover just February.
 import json
 import tasks
+import time { Date }
 import server/scenarios { Reply, kill, move_clock, start, wait }
 import ./scenes { announce, notice, send_approval, signed_in, with_server, write_draft }
 
 const survey_is_late = "The data from Price survey for 2027-02 is late."
 
-// The scene begins on Monday the 1st at 08:00.
-pub fn with_office(people: [Str], scene: fn()) {
-  with_server(["TIME_ZONE=Etc/GMT+1"], () => {
+// In this zone, the scene begins on Monday the 1st at 08:00.
+pub const usual_zone: Str = "Etc/GMT+1"
+
+pub fn with_office(people: [Str], zone: Str = usual_zone, scene: fn()) {
+  with_server(["TIME_ZONE={zone}"], () => {
     for person in people { enter("/people/{person}", `{"skills":["figures"]}`) }
     enter("/sources/survey", `{"title":"Price survey","frequency":"monthly","usual_delay_days":1}`)
     scene()
@@ -17,7 +20,12 @@ pub fn with_office(people: [Str], scene: fn()) {
 
 pub fn enter(path: Str, body: Str) { expect signed_in("bo").put(path, body).status() == 200 }
 
-pub fn march(day: Int) -> Text { "2027-03-{day.zero_pad(2)}" }
+// The 32nd is April 1st.
+pub fn march_date(day: Int) -> Date {
+  Date.of(2027, 2, 28)?.plus_days(day) else panic("that's a date")
+}
+
+pub fn march(day: Int) -> Text { "{march_date(day)}" }
 
 // The first task waits for `source`.
 pub fn add_series(name: Str, hours: [Int], source: Str? = none, depends_on: Str? = none) {
