@@ -83,10 +83,8 @@ NOTES.md has the rules for planning and opening, and the limits.
 ## What's proved, and what isn't
 
 **Proved:**
-- No plan books anyone for more hours on a day than they have. Those hours are at most the person's
-  own day, less what they've reported today, and none when the office is closed. Finding the days
-  of an absence or a closure, adding up today's reports and handing each person's hours to the
-  planner are only tested.
+- The current plan books nobody for more hours on a day than they have. Those are the person's own
+  day, less what they've reported today, and none when they're away or the office is closed.
 - No route or job can remove or alter a date or a reason in the history, or change a date without a
   reason.
 - Only the chief announces a date, approves a draft or withdraws an approval.

@@ -6,11 +6,11 @@ import ./office { Today }
 import ./period { month_of, Period }
 import ./planning/problem { Job, Problem, Step }
 import ./planning/rota { DayHours }
-import ./progress { hours_left, hours_worked }
+import ./progress { hours_left, hours_worked, reported_hours }
 import ./series { ReleaseId, Task, feeders_first, prerequisites }
 import ./sources { Delivery, delivery }
 import ./state { State }
-import ./team { Person }
+import ./team { Absence, Person }
 
 const months_planned = 12  // The plan has each release whose period ends within this many months.
 const days_planned = 1096  // It looks for working time this far ahead, which is three years.
@@ -34,7 +34,59 @@ pub data Backlog {
   problem: Problem,
 }
 
+// Each worker is a different person, and has just the hours that the person has.
+pub spec fn Backlog.has_true_hours(self, state: State, now: Today) -> Bool {
+  @today == now.date
+    and @problem.capacity.size == @people.size
+    and (every worker, name in @people {
+      every other in 0..worker { @people[other] != name }
+    })
+    and every worker, name in @people {
+      state.people.row(name) is some(person)
+        and are_hours_of(state, now, name, person, @problem.capacity[worker])
+    }
+}
+
+// A day's work is what the person said that it is, and none if they're away or the office is
+// closed. Today has only what they haven't yet worked, and could still.
+spec fn are_hours_of(
+  state: State,
+  now: Today,
+  name: Str,
+  person: Person,
+  days: [DayHours],
+) -> Bool {
+  every day, hours in days {
+    usual = person.hours[(now.date.weekday() - 1 + day) % 7]
+    hours
+      == if is_away(state, now.date, name, day) or is_away(state, now.date, none, day) {
+        0
+      } else if day == 0 {
+        min(max(usual - reported_hours(state, name, now.date), 0), now.hours_left)
+      } else {
+        usual
+      }
+  }
+}
+
+// With no person, it says whether the office is closed.
+spec fn is_away(state: State, today: Date, person: Text?, day: Int) -> Bool {
+  any _, absence in state.absences.contents() { covers(absence, today, person, day) }
+}
+
+spec fn covers(absence: Absence, today: Date, person: Text?, day: Int) -> Bool {
+  absence.person == person
+    and absence.from.day_number() <= today.day_number() + day <= absence.through.day_number()
+}
+
+// Whether the two differ only in their promises, and in the hours that were set aside for those.
+pub spec fn Backlog.has_work_of(self, other: Backlog) -> Bool {
+  identical(self, Backlog { ..other, problem: @problem }) and @problem.has_work_of(other.problem)
+}
+
 pub fn Backlog.new(state: State, now: Today) -> Backlog {
+  claim result.has_true_hours(state, now)
+
   today = now.date
 
   // A tie for a task goes to the first worker, which keeps those with more skills free.
@@ -77,21 +129,38 @@ fn date_after(today: Date, days: Int) -> Date {
 
 // For each planned day, whether the person is away, or with none whether the office is closed.
 fn days_away(state: State, today: Date, person: Text?) -> List<Bool> {
-  var is_away = List.filled(days_planned, false)
+  claim result.size == days_planned
+  claim every day, away in result { away == is_away(state, today, person, day) }
+
+  var away = List.filled(days_planned, false)
   for row in state.absences.all() {
+    invariant away.size == days_planned
+    invariant every day in 0..days_planned {
+      is_away(state, today, person, day)
+        == (away[day] or any _, it in _rest.rows_left() { covers(it, today, person, day) })
+    }
+
     absence = row.value()
     if absence.person != person { continue }
     first = max(time.days_between(today, absence.from), 0)
     last = min(time.days_between(today, absence.through), days_planned - 1)
-    for day in first..=last { is_away[day] = true }
+    spec before = away
+    for day in first..last + 1 {
+      invariant away.size == days_planned
+      invariant every it in 0..days_planned { away[it] == (before[it] or first <= it < day) }
+
+      away[day] = true
+    }
   }
 
-  is_away
+  away
 }
 
 fn capacity(state: State, now: Today, name: Str, person: Person, closed: [Bool]) -> List<DayHours> {
-  // A day's work is what the person said that it is, less what they've already done today.
-  claim result.size == days_planned
+  proved require every day, is_closed in closed { is_closed == is_away(state, now.date, none, day) }
+  claim result.size == days_planned and are_hours_of(state, now, name, person, result)
+
+  // Nobody is asked for more than their day, with what they've already done today.
   claim every day, hours in result {
     hours <= person.hours[(now.date.weekday() - 1 + day) % 7] and (hours == 0 or not closed[day])
   }

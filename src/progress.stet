@@ -23,7 +23,18 @@ pub fn hours_left(state: State, id: ReleaseId, task: Task) -> Size {
   state.hours_left.get((id, task.name)) else task.hours
 }
 
+// All that the person has reported for that date, on any task.
+pub spec fn reported_hours(state: State, person: Str, date: Date) -> Int {
+  if state.timesheets.row(person) is some(sheet) and sheet.date == date {
+    sheet.hours.entry_list().sum(it => it.value)
+  } else {
+    0
+  }
+}
+
 pub fn hours_worked(state: State, person: Str, date: Date) -> Int {
+  claim result == reported_hours(state, person, date)
+
   sheet = state.timesheets.get(person) else return 0
   if sheet.date == date { sheet.hours.values().sum() } else { 0 }
 }

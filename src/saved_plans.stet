@@ -12,7 +12,7 @@ import ./backlog { Backlog }
 import ./calendar { announced_date }
 import ./causes { find_causes }
 import ./office { Office, Today }
-import ./planning/plan { Plan }
+import ./planning/plan { Plan, backs_the_same_work }
 import ./planning/scheduler { schedule }
 import ./progress { Workday, reported_on }
 import ./state { database, State }
@@ -43,7 +43,16 @@ pub data CurrentPlan {
   earlier: Frozen<AgreedPlan>,
 }
 
+// Whether the plan backs each of its days, and gives nobody more than the hours that they have.
+pub spec fn CurrentPlan.is_sound(self, state: State, now: Today) -> Bool {
+  @backlog.has_true_hours(state, now)
+    and @plan.rota.capacity == @backlog.problem.capacity
+    and @plan.backs_its_days(@backlog.problem)
+}
+
 pub fn current_plan(state: State, here: Office, now: Moment) -> CurrentPlan {
+  claim result.is_sound(state, here.today(now))
+
   var plans = copy state.plans
 
   // allow(lost-edit): a read saves nothing, but has to agree with what the next change will save.
@@ -150,6 +159,8 @@ fn SavedPlans.adopt_old_plan(edit self, state: State, today: Date) {
 fn SavedPlans.last_id(self) -> Int { @by_id.all().keys().last() else 0 }
 
 fn SavedPlans.plan_at(self, state: State, now: Today) -> CurrentPlan {
+  claim result.is_sound(state, now)
+
   var backlog = Backlog(state, now)
   (start, followed) = @followed(state, now) else {
     plan = schedule(backlog.problem)
@@ -161,9 +172,15 @@ fn SavedPlans.plan_at(self, state: State, now: Today) -> CurrentPlan {
 
   // The news that cost a date may have been taken back.
   for (id, fallback) in @by_id.get_all(followed.fallbacks) {
+    invariant backlog.has_true_hours(state, now)
+    invariant plan.rota.capacity == backlog.problem.capacity
+      and plan.backs_its_days(backlog.problem)
+
     (kept, kept_then) = (plan.kept_jobs(backlog.problem), fallback.agreed.kept_jobs(backlog))
     if kept.has_all(kept_then) { continue }
+    spec planned = backlog.problem
     fallback.agreed.set_aside(edit backlog)
+    proof backs_the_same_work(plan, planned, backlog.problem)
     other = schedule(backlog.problem)
     kept_by_other = other.kept_jobs(backlog.problem)
 

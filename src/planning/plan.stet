@@ -38,6 +38,11 @@ pub spec fn Plan.backs_its_days(self, problem: Problem) -> Bool {
     and every job in 0..problem.jobs.size { backs(problem, @work, @outcomes, job) }
 }
 
+pub proof fn backs_the_same_work(plan: Plan, problem: Problem, other: Problem) {
+  require plan.backs_its_days(problem) and other.has_work_of(problem)
+  claim plan.backs_its_days(other)
+}
+
 spec fn has_each_step(problem: Problem, work: [List<List<Booking>>]) -> Bool {
   work.size == problem.jobs.size
     and every at, job in problem.jobs { work[at].size == job.steps.size }

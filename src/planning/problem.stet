@@ -25,6 +25,24 @@ pub data Problem { capacity: List<List<DayHours>>, is_office_day: List<Bool>, jo
 
 pub fn Problem.days(self) -> Size { @is_office_day.size }
 
+// Whether the two differ only in their promises, and in the hours that were set aside for those.
+pub spec fn Problem.has_work_of(self, other: Problem) -> Bool {
+  @capacity == other.capacity
+    and @jobs.size == other.jobs.size
+    and every at, job in @jobs { job.has_work_of(other.jobs[at]) }
+}
+
+spec fn Job.has_work_of(self, other: Job) -> Bool {
+  @after == other.after
+    and @earliest == other.earliest
+    and @steps.size == other.steps.size
+    and every at, step in @steps {
+      step.hours == other.steps[at].hours
+        and step.workers == other.steps[at].workers
+        and step.ready == other.steps[at].ready
+    }
+}
+
 // Why a job has no release day. Each number is a step of that job, or for `held_by` another job.
 pub type Obstacle = not_ready(Size) | nobody_skilled(Size) | held_by(Size) | no_room
 
