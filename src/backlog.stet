@@ -1,4 +1,6 @@
 // Turns what the office has entered into the planner's problem.
+part backlog_rules
+
 import time { Date }
 import ./calendar { announced_date }
 import ./drafts { is_approved }
@@ -7,8 +9,8 @@ import ./period { month_of, Period }
 import ./planning/problem { Job, Problem, Step }
 import ./planning/rota { DayHours }
 import ./progress { hours_left, hours_worked, reported_hours }
-import ./series { ReleaseId, Task, feeders_first, prerequisites }
-import ./sources { Delivery, delivery }
+import ./series { ReleaseId, Input, Task, feeders_first, is_prerequisite, prerequisites }
+import ./sources { Delivery, delivery, is_news_of, usual_day_number }
 import ./state { State }
 import ./team { Absence, Person }
 
@@ -34,58 +36,8 @@ pub data Backlog {
   problem: Problem,
 }
 
-// Each worker is a different person, and has just the hours that the person has.
-pub spec fn Backlog.has_true_hours(self, state: State, now: Today) -> Bool {
-  @today == now.date
-    and @problem.capacity.size == @people.size
-    and (every worker, name in @people {
-      every other in 0..worker { @people[other] != name }
-    })
-    and every worker, name in @people {
-      state.people.row(name) is some(person)
-        and are_hours_of(state, now, name, person, @problem.capacity[worker])
-    }
-}
-
-// A day's work is what the person said that it is, and none if they're away or the office is
-// closed. Today has only what they haven't yet worked, and could still.
-spec fn are_hours_of(
-  state: State,
-  now: Today,
-  name: Str,
-  person: Person,
-  days: [DayHours],
-) -> Bool {
-  every day, hours in days {
-    usual = person.hours[(now.date.weekday() - 1 + day) % 7]
-    hours
-      == if is_away(state, now.date, name, day) or is_away(state, now.date, none, day) {
-        0
-      } else if day == 0 {
-        min(max(usual - reported_hours(state, name, now.date), 0), now.hours_left)
-      } else {
-        usual
-      }
-  }
-}
-
-// With no person, it says whether the office is closed.
-spec fn is_away(state: State, today: Date, person: Text?, day: Int) -> Bool {
-  any _, absence in state.absences.contents() { covers(absence, today, person, day) }
-}
-
-spec fn covers(absence: Absence, today: Date, person: Text?, day: Int) -> Bool {
-  absence.person == person
-    and absence.from.day_number() <= today.day_number() + day <= absence.through.day_number()
-}
-
-// Whether the two differ only in their promises, and in the hours that were set aside for those.
-pub spec fn Backlog.has_work_of(self, other: Backlog) -> Bool {
-  identical(self, Backlog { ..other, problem: @problem }) and @problem.has_work_of(other.problem)
-}
-
 pub fn Backlog.new(state: State, now: Today) -> Backlog {
-  claim result.has_true_hours(state, now)
+  claim result.has_true_hours(state, now) and result.has_true_work(state)
 
   today = now.date
 
@@ -105,14 +57,34 @@ pub fn Backlog.new(state: State, now: Today) -> Backlog {
     },
   }
 
+  skilled = workers_by_skill(team)
+  prove are_skilled(state, backlog.people, skilled)
+  spec empty = backlog
+  for id in pending_releases(state, today) {
+    invariant backlog.has_true_work(state) and backlog.has_true_news(state)
+    invariant backlog.today == today
+      and backlog.people == empty.people
+      and backlog.problem.capacity == empty.problem.capacity
+
+    backlog.add(state, id, skilled)
+  }
+
+  backlog
+}
+
+fn workers_by_skill(team: [(Text, Person)]) -> Map<Text, List<Size>> {
+  claim every skill, workers in result {
+    every worker in workers {
+      worker < team.size and any it in team[worker].1.skills { it == skill }
+    }
+  }
+
   var skilled = Map<Text, List<Size>>()
   for worker, (_, person) in team {
     for skill in person.skills { skilled.get_or_insert(skill, []).push_unique(worker) }
   }
 
-  for id in pending_releases(state, today) { backlog.add(state, id, skilled) }
-
-  backlog
+  skilled
 }
 
 pub fn Backlog.date_of(self, day: Int) -> Date { date_after(@today, day) }
@@ -196,41 +168,102 @@ fn pending_releases(state: State, today: Date) -> List<ReleaseId> {
 }
 
 fn Backlog.add(edit self, state: State, id: ReleaseId, skilled: Map<Text, List<Size>>) {
+  proved require @has_true_work(state)
+    and @has_true_news(state)
+    and are_skilled(state, @people, skilled)
+  claim @has_true_work(state) and @has_true_news(state)
+  claim @today == old @today
+    and @people == old @people
+    and @problem.capacity == old @problem.capacity
+
   series = state.series.get(id.series) else panic("a pending release has a series")
 
   // An approved release is finished, even if its series has since gained a task.
   approved = is_approved(state, id)
   var tasks = List<PendingTask>(), steps = List<Step>()
-  for task in series.tasks {
+  for done, task in series.tasks {
+    invariant @has_true_news(state)
+    invariant identical(self, Backlog { ..old self, awaited: @awaited, awaited_at: @awaited_at })
+    invariant are_steps_of(state, @today, @people, id, series.tasks[..done], steps)
+
     hours = hours_left(state, id, task)
     if hours == 0 or approved { continue }
     inputs = @add_inputs(state, id.period, task)
     last = inputs.max_by(at => @ready_day(@awaited[at].delivery) else Int.max_value())
     last_input = last.map(at => @awaited[at])
     ready = if last_input is some(input) { @ready_day(input.delivery) } else { some(0) }
-    steps.push(Step { hours, workers: skilled.get(task.skill) else [], ready })
+    prove if ready is some(day) {
+      every at in inputs { is_ready_by(@awaited[at].delivery, @today, day) }
+    }
+
+    prove if ready is some(day) { has_data_by(state, @today, id.period, task, day) }
+    step = Step { hours, workers: skilled.get(task.skill) else [], ready }
+    prove is_step_of(state, @today, @people, id, task, step)
+    steps.push(step)
     tasks.push(PendingTask { name: task.name, inputs, last_input })
   }
 
-  @job_of[id] = @releases.size
-  @releases.push(Pending { id, is_approved: approved, tasks })
-  @problem.jobs.push(Job {
+  job = Job {
     steps,
-    after: prerequisites(state, id).filter_map(feeder => @job_of.get(feeder)),
+    after: @feeders_of(state, id),
     promise: announced_date(state, id).map(date => @day_of(date)),
     earliest: @day_of(id.period.day_after()),
     // Figures are wanted before the next period's are, so a yearly report gives way to monthly
     // ones.
     wanted_by: id.period.next().end,
-  })
+  }
+
+  prove is_job_of(state, @today, @people, id, job)
+  @job_of[id] = @releases.size
+  @releases.push(Pending { id, is_approved: approved, tasks })
+  @problem.jobs.push(job)
+}
+
+// The jobs of the unopened releases that this one depends on.
+fn Backlog.feeders_of(self, state: State, id: ReleaseId) -> List<Size> {
+  proved require @has_true_work(state)
+  claim waits_for_feeders(state, @releases, id, result)
+
+  feeders = prerequisites(state, id)
+  var jobs = List<Size>()
+  for done, feeder in feeders {
+    invariant every it in feeders[..done] {
+      state.published.row(it) is not none or any job in jobs { @releases.get(job)?.id == it }
+    }
+
+    if @job_of.get(feeder) is some(job) {
+      jobs.push(job)
+    } else if not state.published.has(feeder) {
+      panic("a release is added after those that it depends on")
+    }
+  }
+
+  jobs
 }
 
 // Returns the position in `awaited` of each delivery that the task needs.
 fn Backlog.add_inputs(edit self, state: State, period: Period, task: Task) -> List<Size> {
+  proved require @has_true_news(state)
+  claim @has_true_news(state)
+  claim identical(self, Backlog { ..old self, awaited: @awaited, awaited_at: @awaited_at })
+  claim @awaits(state, period, task.inputs, result)
+
   var inputs = List<Size>()
-  for input in task.inputs {
+  for done, input in task.inputs {
+    invariant @has_true_news(state)
+    invariant identical(self, Backlog { ..old self, awaited: @awaited, awaited_at: @awaited_at })
+    invariant @awaits(state, period, task.inputs[..done], inputs)
+
     source = state.sources.get(input.source) else panic("a source that's in use can't be deleted")
-    for needed in period.made_from(source.frequency.months, input.lag_months) {
+    periods = period.made_from(source.frequency.months, input.lag_months)
+    for found, needed in periods {
+      invariant @has_true_news(state)
+      invariant identical(self, Backlog { ..old self, awaited: @awaited, awaited_at: @awaited_at })
+      invariant @awaits(state, period, task.inputs[..done], inputs)
+      invariant every it in periods[..found] {
+        @awaited_at.get((input.source, it)) is some(at) and inputs.has(at)
+      }
+
       at = @awaited_at.get_or_insert((input.source, needed), @awaited.size)
       if at == @awaited.size {
         news = delivery(state, input.source, needed)

@@ -58,8 +58,14 @@ pub fn Period.next(self) -> Period { Period { end: @end + @months, months: @mont
 
 pub fn Period.previous(self) -> Period { Period { end: @end - @months, months: @months } }
 
+pub spec fn Period.day_number_after(self) -> Int {
+  Date { year: @end / 12, month: @end % 12 + 1, day: 1 }.day_number()
+}
+
 // The first day on which the period is over.
 pub fn Period.day_after(self) -> Date {
+  claim result.day_number() == @day_number_after()
+
   Date.of(@end / 12, @end % 12 + 1, 1) else panic("every month has a first day")
 }
 

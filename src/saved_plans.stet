@@ -43,9 +43,11 @@ pub data CurrentPlan {
   earlier: Frozen<AgreedPlan>,
 }
 
-// Whether the plan backs each of its days, and gives nobody more than the hours that they have.
+// Whether the plan backs each of its days with all the work that the office has entered for it, and
+// gives nobody more than the hours that they have.
 pub spec fn CurrentPlan.is_sound(self, state: State, now: Today) -> Bool {
   @backlog.has_true_hours(state, now)
+    and @backlog.has_true_work(state)
     and @plan.rota.capacity == @backlog.problem.capacity
     and @plan.backs_its_days(@backlog.problem)
 }
@@ -172,7 +174,7 @@ fn SavedPlans.plan_at(self, state: State, now: Today) -> CurrentPlan {
 
   // The news that cost a date may have been taken back.
   for (id, fallback) in @by_id.get_all(followed.fallbacks) {
-    invariant backlog.has_true_hours(state, now)
+    invariant backlog.has_true_hours(state, now) and backlog.has_true_work(state)
     invariant plan.rota.capacity == backlog.problem.capacity
       and plan.backs_its_days(backlog.problem)
 

@@ -23,7 +23,18 @@ pub type Delivery = expected(On) | arrived(On) | unknown
 pub Delivery is Json { tag = :member("status") }
 
 // What the office was last told about a delivery, or else its usual date.
+pub spec fn is_news_of(state: State, name: Text, period: Period, news: Delivery) -> Bool {
+  if state.deliveries.row((name, period)) is some(told) { return news == told }
+  news is :expected(on) and on.date.day_number() == usual_day_number(state, name, period)
+}
+
+pub spec fn usual_day_number(state: State, name: Text, period: Period) -> Int {
+  period.day_number_after() - 1 + (state.sources.row(name)?.usual_delay_days else 0)
+}
+
 pub fn delivery(state: State, name: Str, period: Period) -> Delivery {
+  claim is_news_of(state, name, period, result)
+
   state.deliveries.get((name, period)) else :expected(On { date: usual_date(state, name, period) })
 }
 
