@@ -6,13 +6,13 @@ import time { Date }
 import server/http { Request, Response, Staff }
 import server/verbs { Verbs }
 import ./backlog { Backlog }
-import ./calendar { Announcement, announced_date, find_disorder }
+import ./calendar { Announcement, announced_date, find_disorder, is_in_order }
 import ./office { Office }
 import ./period { Period }
 import ./planning/plan { Plan }
 import ./planning/scheduler { schedule }
 import ./refusals
-import ./saved_plans { current_plan }
+import ./saved_plans { CurrentPlan, current_plan }
 import ./series { ReleaseId }
 import ./state { database, State }
 import ./words { Name, Reason }
@@ -33,20 +33,53 @@ fn publish_notices(caller: Staff<Text>, request: Request, sent: Notices) -> Resp
   here = office.current()
   database.write(request, caller, (state, tx) => {
     before = copy state
-    var current = current_plan(state, here, tx.now)
-    jobs = add_notices(edit state, current.backlog, here, tx.now, sent.notices)
-    if find_disorder(state) is some(message) { return refusals.conflict("out_of_order", message) }
-
-    current.plan = replan(state, edit current.backlog, current.plan)
-    for job in jobs {
-      if unmet(current.backlog, current.plan, job) is some(message) {
-        return refusals.conflict("no_plan", message)
-      }
+    backing = announce_with_plan(edit state, here, tx.now, sent.notices) catch Conflict(refusal) {
+      return refusals.conflict(refusal.code, refusal.message)
     }
 
-    saved_plans.note_announcement(before, edit state, here, tx.now, current)
-    http.json_of(201, Announced { announced: jobs.size })
+    saved_plans.note_announcement(before, edit state, here, tx.now, backing)
+    http.json_of(201, Announced { announced: sent.notices.size })
   })
+}
+
+data Conflict { code: Text, message: Text }
+
+// Adds the notices to the calendar, and returns the plan that meets their dates. If it fails, the
+// change has to be discarded.
+fn announce_with_plan(
+  edit state: State,
+  here: Office,
+  now: Moment,
+  notices: [Notice],
+) -> CurrentPlan {
+  claim calendar.has_only_grown(old state, state)
+  claim if succeeds {
+    result.is_sound(old state, here.today(now)) and is_in_order(state)
+  }
+
+  // The plan meets every date that's new.
+  claim if succeeds {
+    every id: ReleaseId {
+      if announced_date(state, id) is some(date) and announced_date(old state, id) != date {
+        result.releases_on(id, date)
+      }
+    }
+  }
+
+  var current = current_plan(state, here, now)
+  jobs = add_notices(edit state, current.backlog, here, now, notices)
+  if find_disorder(state) is some(message) { fail Conflict { code: "out_of_order", message } }
+
+  current.plan = replan(state, edit current.backlog, current.plan)
+  for done, job in jobs {
+    invariant every it in jobs[..done] { is_met(current.backlog, current.plan, it) }
+
+    if unmet(current.backlog, current.plan, job) is some(message) {
+      fail Conflict { code: "no_plan", message }
+    }
+  }
+
+  current
 }
 
 // Returns the job of each notice's release.
@@ -58,10 +91,12 @@ fn add_notices(
   notices: [Notice],
 ) -> List<Size> {
   claim calendar.has_only_grown(old state, state)
+  claim if succeeds { has_each_change(old state, state, backlog, result) }
 
   var jobs = List<Size>()
   for at, notice in notices {
     invariant calendar.has_only_grown(old state, state)
+    invariant has_each_change(old state, state, backlog, jobs)
 
     id = ReleaseId { series: notice.series, period: notice.period }
     {
@@ -79,6 +114,13 @@ fn add_notices(
   }
 
   jobs
+}
+
+spec fn has_each_change(before: State, after: State, backlog: Backlog, jobs: [Size]) -> Bool {
+  every id: ReleaseId {
+    identical(after.calendar.row(id), before.calendar.row(id))
+      or (backlog.job_of.get(id) is some(job) and jobs.has(job))
+  }
 }
 
 fn read_notice(
@@ -110,10 +152,17 @@ fn read_notice(
 // Plans for the calendar as it now is. Starting from the plan that was on offer means that its
 // dates are sure to be met, and that the promises which it kept are still kept.
 fn replan(state: State, edit backlog: Backlog, offered: Plan) -> Plan {
+  claim backlog.has_work_of(old backlog) and has_promises(backlog, state, backlog.releases.size)
+  claim result.rota.capacity == backlog.problem.capacity and result.backs_its_days(backlog.problem)
+
   for job, release in backlog.releases {
+    invariant backlog.has_work_of(old backlog) and has_promises(backlog, state, job)
+
     promise = announced_date(state, release.id).map(date => time.days_between(backlog.today, date))
     backlog.problem.jobs[job].promise = promise
     for step, bookings in offered.work[job] {
+      invariant backlog.has_work_of(old backlog) and has_promises(backlog, state, job + 1)
+
       backlog.problem.jobs[job].steps[step].agreed = bookings
     }
   }
@@ -121,8 +170,26 @@ fn replan(state: State, edit backlog: Backlog, offered: Plan) -> Plan {
   schedule(backlog.problem)
 }
 
+// Whether the first `count` jobs are promised for their dates in the calendar.
+spec fn has_promises(backlog: Backlog, state: State, count: Int) -> Bool {
+  count <= min(backlog.releases.size, backlog.problem.jobs.size) and every job in 0..count {
+    promise = backlog.problem.jobs[job].promise
+    match announced_date(state, backlog.releases[job].id) {
+      some(date) => promise is some(day) and backlog.today.day_number() + day == date.day_number()
+      none => promise is none
+    }
+  }
+}
+
+spec fn is_met(backlog: Backlog, plan: Plan, job: Size) -> Bool {
+  promised = backlog.problem.jobs.get(job)?.promise else return true
+  plan.outcomes.get(job) is some(:release_on(day)) and day == promised
+}
+
 // Describes a promise that the plan doesn't keep.
 fn unmet(backlog: Backlog, plan: Plan, at: Size) -> Text? {
+  claim (result is none) == is_met(backlog, plan, at)
+
   (job, id) = (backlog.problem.jobs[at], backlog.releases[at].id)
   if job.promise is none or job.is_kept_by(plan.outcomes[at]) { return none }
   match plan.outcomes[at].day() {

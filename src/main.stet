@@ -21,6 +21,9 @@ import ./sources
 import ./state { database }
 import ./team
 
+// Every announcement goes through the function that's proved to find a plan for its dates.
+claim never uses state.State.add_to_history except [announcing.announce_with_plan]
+
 fn add_routes(edit router: http.Router<Text>) {
   // Planning takes about a second for the largest office, and these changes may save a plan.
   router.with(http.Options { cpu: 10s }, group => {

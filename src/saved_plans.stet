@@ -15,6 +15,7 @@ import ./office { Office, Today }
 import ./planning/plan { Plan, backs_the_same_work }
 import ./planning/scheduler { schedule }
 import ./progress { Workday, reported_on }
+import ./series { ReleaseId }
 import ./state { database, State }
 
 // `rota` is all that people will have reported for `date` if they follow this plan. `fallbacks` are
@@ -50,6 +51,12 @@ pub spec fn CurrentPlan.is_sound(self, state: State, now: Today) -> Bool {
     and @backlog.has_true_work(state)
     and @plan.rota.capacity == @backlog.problem.capacity
     and @plan.backs_its_days(@backlog.problem)
+}
+
+pub spec fn CurrentPlan.releases_on(self, id: ReleaseId, date: Date) -> Bool {
+  @backlog.job_of.get(id) is some(job)
+    and @plan.outcomes.get(job) is some(:release_on(day))
+    and @backlog.today.day_number() + day == date.day_number()
 }
 
 pub fn current_plan(state: State, here: Office, now: Moment) -> CurrentPlan {
