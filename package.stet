@@ -8,3 +8,5 @@ limits src/main.stet
   may edit ($DATA or data) including $MORE_DATA
   // No change is let off the proofs of the rules in src/state.stet.
   nobody may use saved_state.Tx.skip_proof
+  // Every route that needs no token is in one module, which sees only the public record.
+  only src/public may use http.Anyone.admit, http.IfSignedIn.admit, http.Visitor.admit

@@ -1,17 +1,21 @@
-// All that anyone may read. Nothing here looks at the plan, the team or a draft.
+// All that anyone may read.
 import error
 import json { Json }
 import time { Date }
 import server/http { Anyone, Request }
+import server/saved_state
 import server/verbs { Verbs }
 import ./calendar { Entry }
 import ./drafts { Bulletin }
 import ./period { Period }
+import ./public_record { PublicRecord }
 import ./series { ReleaseId }
-import ./state { database, State }
 import ./words { Name }
 
 pub fn add_routes(edit router: http.Router<Text>) {
+  // No reply, count, order or refusal can depend on anything but the public record.
+  claim never uses saved_state.Store except [public_record.read]
+
   router.read("GET /calendar", list_calendar)
   router.read("GET /calendar/:series/:period", show_entry)
   router.read("GET /notices", list_notices)
@@ -36,13 +40,13 @@ data AnnouncementView { date: Date?, reason: Text?, announced_at: Moment }
 EntryView is Json { writes_null = true }
 AnnouncementView is Json { writes_null = true }
 
-fn entry_view(state: State, id: ReleaseId, entry: Entry, now: Moment) -> EntryView {
+fn entry_view(record: PublicRecord, id: ReleaseId, entry: Entry, now: Moment) -> EntryView {
   EntryView {
     series: id.series,
     period: id.period,
     title: entry.title,
     status: match entry.slot() {
-      some(_) if state.published.has(id) => :published
+      some(_) if record.published.has(id) => :published
       some(slot) => if now <= slot.opens_at { :scheduled } else { :overdue }
       none => :withdrawn
     },
@@ -66,25 +70,28 @@ EntryPage is Json { writes_null = true }
 // A release whose date is withdrawn keeps the place of the last date that it had.
 fn list_calendar(_: Anyone, request: Request, query: CalendarQuery) -> EntryPage {
   now = Clock.now()
-  database.read(request, state => {
-    var rows = state.calendar.all_by(it => it.date)
+  public_record.read(request, record => {
+    var rows = record.calendar.all_by(it => it.date)
     if query.from is some(date) { rows = rows.from(date) }
-    page = rows.page(query.cursor, query.limit, (id, entry) => entry_view(state, id, entry, now))
+    page = rows.page(query.cursor, query.limit, (id, entry) => entry_view(record, id, entry, now))
     EntryPage { releases: page.items, next: page.next }
   })
 }
 
 fn show_entry(_: Anyone, request: Request, series: Name, period: Period) -> EntryView {
   (id, now) = (ReleaseId { series, period }, Clock.now())
-  database.read(request, state => entry_view(state, id, error.found(state.calendar.get(id)), now))
+  public_record.read(
+    request,
+    record => entry_view(record, id, error.found(record.calendar.get(id)), now),
+  )
 }
 
 // The releases whose dates have changed, with the latest change first.
 fn list_notices(_: Anyone, request: Request, paging: Paging) -> EntryPage {
   now = Clock.now()
-  database.read(request, state => {
-    rows = state.calendar.all_by(it => it.changed).reversed()
-    page = rows.page(paging.cursor, paging.limit, (id, entry) => entry_view(state, id, entry, now))
+  public_record.read(request, record => {
+    rows = record.calendar.all_by(it => it.changed).reversed()
+    page = rows.page(paging.cursor, paging.limit, (id, entry) => entry_view(record, id, entry, now))
     EntryPage { releases: page.items, next: page.next }
   })
 }
@@ -96,8 +103,8 @@ SummaryPage is Json { writes_null = true }
 
 // The newest comes first.
 fn list_bulletins(_: Anyone, request: Request, paging: Paging) -> SummaryPage {
-  database.read(request, state => {
-    rows = state.published.all_by(it => it.opened).reversed()
+  public_record.read(request, record => {
+    rows = record.published.all_by(it => it.opened).reversed()
     page = rows.page(paging.cursor, paging.limit, (id, publication) => Summary {
       series: id.series,
       period: id.period,
@@ -112,8 +119,8 @@ fn list_bulletins(_: Anyone, request: Request, paging: Paging) -> SummaryPage {
 data BulletinView is Json { series: Text, period: Period, opened_at: Moment, bulletin: Bulletin }
 
 fn show_bulletin(_: Anyone, request: Request, series: Name, period: Period) -> BulletinView {
-  database.read(request, state => {
-    found = error.found(state.published.get(ReleaseId { series, period }))
+  public_record.read(request, record => {
+    found = error.found(record.published.get(ReleaseId { series, period }))
     BulletinView { series, period, opened_at: found.opened_at, bulletin: found.bulletin }
   })
 }

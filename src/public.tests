@@ -1,5 +1,8 @@
-import server/scenarios { anonymous, day, move_clock, power_loss, start }
-import ./scenes { announce, notice, set_up_office, with_server }
+import server/scenarios { anonymous, day, move_clock, power_loss, start, wait }
+import ./scenes {
+  announce, finish_tasks, get_ready, go_to, notice, send_approval, set_up_office, signed_in,
+  with_server,
+}
 
 test "every announced date stays in the history, with the reason for each change" with scenarios {
   with_server(() => {
@@ -63,5 +66,90 @@ test "the release time is the office's, and is fixed when the date is announced"
     start(["RELEASE_TIME=06:00"])
     expect anonymous().get("/calendar/cpi/2027-02").text_at("opens_at")
       == "2027-03-10T22:30:00.000Z"
+  })
+}
+
+const some_releases = ["cpi/2027-03", "gdp/2027-Q1", "cpi/2027-04"]  // The last has no date.
+
+type Which = Int where 0 <= it <= 2
+
+type OfficeWork =
+  | write(Which)
+  | approve(Which)
+  | withdraw_approval(Which)
+  | hear_of_delay
+  | take_leave
+  | lose_a_skill
+  | rename_series
+  | add_series
+  | pass_a_day
+
+type SomeWork = List<OfficeWork> where it.size <= 12
+
+// The office may be refused, as when it rewrites an approved draft.
+fn OfficeWork.carry_out(self) {
+  (ann, draft) = (signed_in("ann"), `{"headline":"Secret","text":"Secret"}`)
+  reply = match self {
+    :write(which) => ann.put("/releases/{some_releases[which]}/draft", draft)
+    :approve(which) => {
+      finish_tasks(some_releases[which])
+      _ = ann.put("/releases/{some_releases[which]}/draft", draft)
+      send_approval(
+        some_releases[which],
+        ann.get("/releases/{some_releases[which]}/draft").text_at("revision"),
+      )
+    }
+    :withdraw_approval(which) => ann.delete("/releases/{some_releases[which]}/approval")
+    :hear_of_delay => ann.put("/sources/prices/2027-03", `{"status":"unknown"}`)
+    :take_leave => ann.post("/absences", `{"from":"2027-03-15","through":"2027-05-15"}`)
+    :lose_a_skill => ann.put("/people/cy", `{"skills":[]}`)
+    :rename_series => ann.put("/series/cpi", scenes.cpi.replace("Consumer", "Secret"))
+    :add_series => ann.put("/series/wages", scenes.cpi)
+    :pass_a_day => return move_clock(day)
+  }
+
+  expect reply.status() < 300 or self is :write(_) | :withdraw_approval(_)
+}
+
+fn public_replies() -> List<Text> {
+  var paths: List<Text> = [
+    "/calendar", "/calendar?limit=1", "/calendar?from=2027-04-10", "/notices", "/bulletins",
+  ]
+  for name in ["cpi/2027-02", "cpi/2027-03", "cpi/2027-04", "gdp/2027-Q1", "wages/2027-02"] {
+    paths.extend(["/calendar/{name}", "/bulletins/{name}"])
+  }
+
+  paths.map(path => {
+    reply = anonymous().get(path)
+    "{reply.status()} {reply.body}"
+  })
+}
+
+// That the public routes read only the public record is proved. This is about what gets into it.
+test "nothing that the office does shows, until a date is announced or a bulletin is due" (
+  work: SomeWork,
+  are_overdue: Bool,
+) with scenarios {
+  set_time_limit(2m)
+  with_server(() => {
+    set_up_office()
+    dates = [
+      ("cpi/2027-02", "2027-03-11"),
+      ("cpi/2027-03", "2027-04-09"),
+      ("gdp/2027-Q1", "2027-04-16"),
+    ]
+    expect announce(dates.map(((name, date)) => notice(name, date))).status() == 201
+    expect announce([notice("gdp/2027-Q1", "2027-04-19", "More checks.")]).status() == 201
+    get_ready("cpi/2027-02")
+    go_to(if are_overdue { "2027-04-20T00:00:00Z" } else { "2027-03-12T00:00:00Z" })
+    wait(3s)
+    expect anonymous().get("/bulletins/cpi/2027-02").status() == 200
+
+    seen = public_replies()
+    for step in work {
+      step.carry_out()
+      wait(3s)
+      expect public_replies() == seen
+    }
   })
 }
