@@ -8,10 +8,26 @@ import ./rota { Rota }
 pub type Draft {
   pub readonly rota: Rota,
   work: List<List<List<Booking>>>,
-  outcomes: List<Outcome?>,
+  pub readonly outcomes: List<Outcome?>,
+}
+
+pub spec fn Draft.has_placed(self, job: Int) -> Bool { @outcomes.get(job) is some(some(_)) }
+
+// Whether the job has any part in the draft.
+pub spec fn Draft.has_job(self, job: Int) -> Bool { @has_placed(job) or @rota.has_hours_of(job) }
+
+// Whether no job but that one has come into the draft since `before`, or had its outcome changed.
+pub spec fn Draft.moved_only(self, before: Draft, job: Int) -> Bool {
+  @outcomes.size == before.outcomes.size and every other: Size {
+    other == job
+      or (@outcomes.get(other) == before.outcomes.get(other)
+        and (before.rota.has_hours_of(other) or not @rota.has_hours_of(other)))
+  }
 }
 
 pub fn Draft.new(problem: Problem) -> Draft {
+  claim every job: Size { not result.has_job(job) }
+
   Draft {
     rota: Rota(problem.capacity),
     work: problem.jobs.map(job => List.filled(job.steps.size, List<Booking>())),
@@ -35,6 +51,7 @@ pub fn Draft.unhindered(problem: Problem, jobs: [Size]) -> Draft {
 
 pub fn Draft.finish(take self, problem: Problem) -> Plan {
   claim result.backs_its_days(problem) and result.rota.capacity == old @rota.capacity
+  claim every job, outcome in result.outcomes { (old @outcomes).get(job) == some(some(outcome)) }
 
   outcomes = @outcomes.map(outcome => outcome else panic("every job has been placed"))
   Plan.checked(problem, take @rota, outcomes) else panic("the scheduler's plans pass the check")
@@ -50,6 +67,8 @@ pub fn Draft.keeps(self, problem: Problem, job: Size) -> Bool {
 // Holds the job's agreed hours for it, as far as they still exist, until it's placed. A step
 // that's ahead needs only the last of them, and the rest of today may be another step's.
 pub fn Draft.reserve(edit self, problem: Problem, job: Size) {
+  claim @moved_only(old self, job)
+
   for at, step in problem.jobs[job].steps {
     var left = step.hours
     for booking in reverse step.agreed {
@@ -64,6 +83,8 @@ pub fn Draft.reserve(edit self, problem: Problem, job: Size) {
 // Each step gives up the hours that it holds only as it's booked again, so if those would have
 // done, it ends no later than they do.
 pub fn Draft.place_early(edit self, problem: Problem, job: Size) {
+  claim @moved_only(old self, job) and @has_placed(job)
+
   day = @book_job(problem, job) catch obstacle {
     @remove(job)
     @outcomes[job] = some(:blocked(obstacle))
@@ -74,12 +95,17 @@ pub fn Draft.place_early(edit self, problem: Problem, job: Size) {
 }
 
 pub fn Draft.remove(edit self, job: Size) {
+  claim @moved_only(old self, job)
+  claim (old self).has_job(job) or not @has_job(job)
+
   for step in 0..@work[job].size { @cancel(job, step) }
   @outcomes[job] = none
 }
 
 // Returns the release day.
 fn Draft.book_job(edit self, problem: Problem, at: Size) -> Size {
+  claim @moved_only(old self, at)
+
   job = problem.jobs[at]
   var first_free = max(job.earliest, 0), feeders_released = 0
   for feeder in job.after {
@@ -151,6 +177,9 @@ fn Draft.cancel(edit self, job: Size, step: Size) {
 // Moves the work of the placed jobs as late as it can go without changing a promised job's day, to
 // leave the nearer days free. One whose promise is broken has no time to spare.
 pub fn Draft.push_late(edit self, problem: Problem) {
+  claim @outcomes == old @outcomes
+  claim every job: Size { (old self).has_job(job) or not @has_job(job) }
+
   var last_allowed = List<Int>.filled(problem.jobs.size, problem.days() - 1)
   for at in reverse 0..problem.jobs.size {
     (job, released) = (problem.jobs[at], @outcomes[at]?.day() else continue)
@@ -176,6 +205,8 @@ pub fn Draft.push_late(edit self, problem: Problem) {
 // Books a step again for the same worker, as late as it fits by `end`, and returns its first day.
 // The hours that it had are among the free ones, so it can't begin any earlier than it did.
 fn Draft.book_back_from(edit self, end: Int, job: Size, step: Size) -> Size {
+  claim @moved_only(old self, job) and @outcomes == old @outcomes
+
   worker = @work[job][step][0].worker
   var left = @work[job][step].sum(booking => booking.hours), day = end + 1
   @cancel(job, step)

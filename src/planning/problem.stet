@@ -25,6 +25,16 @@ pub data Problem { capacity: List<List<DayHours>>, is_office_day: List<Bool>, jo
 
 pub fn Problem.days(self) -> Size { @is_office_day.size }
 
+// Whether the job has a promise, or one that has a promise depends on it, however indirectly.
+pub spec fn Problem.needs_for_promise(self, job: Int) -> Bool {
+  decreases @jobs.size - job
+
+  0 <= job < @jobs.size
+    and (@jobs[job].promise is not none or any later in job + 1..@jobs.size {
+      (any feeder in @jobs[later].after { feeder == job }) and @needs_for_promise(later)
+    })
+}
+
 // Whether the two differ only in their promises, and in the hours that were set aside for those.
 pub spec fn Problem.has_work_of(self, other: Problem) -> Bool {
   @capacity == other.capacity

@@ -19,8 +19,17 @@ pub type Rota {
     every day, shares in days { shares.sum(share => share.hours) <= @capacity[worker][day] }
   }
 
+pub spec fn Rota.has_hours_of(self, job: Int) -> Bool {
+  any days in @shares {
+    any shares in days {
+      any share in shares { share.job == job }
+    }
+  }
+}
+
 pub fn Rota.new(take capacity: List<List<DayHours>>) -> Rota {
   claim result.capacity == old capacity
+  claim every job: Size { not result.has_hours_of(job) }
 
   shares = capacity.map(days => List.filled(days.size, List<Share>()))
   Rota { capacity, shares }
@@ -39,11 +48,19 @@ pub fn Rota.book(
   step: Size,
   wanted: Size,
 ) -> DayHours {
+  claim every other: Size {
+    if other != job and @has_hours_of(other) { (old self).has_hours_of(other) }
+  }
+
   hours = min(wanted, @free_hours(worker, day))
   if hours > 0 { @shares[worker][day].push(Share { job, step, hours }) }
   hours
 }
 
 pub fn Rota.cancel(edit self, worker: Size, day: Size, job: Size, step: Size) {
+  claim every other: Size {
+    if @has_hours_of(other) { (old self).has_hours_of(other) }
+  }
+
   @shares[worker][day].retain(share => share.job != job or share.step != step)
 }

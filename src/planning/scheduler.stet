@@ -22,19 +22,53 @@ pub fn schedule(problem: Problem) -> Plan {
 
   claim result.backs_its_days(problem)
 
-  var draft = plan_promises(problem)
-  rescue(edit draft, problem)
+  // The other work changes nothing about whether a promise is kept.
+  claim every at, job in problem.jobs {
+    job.promise is none
+      or settle_promises(problem).outcomes.get(at) == some(some(result.outcomes[at]))
+  }
+
+  var draft = settle_promises(problem)
+  spec settled = draft
   for job in feeders_first(problem, problem.jobs.map(job => some(job.wanted_by))) {
+    invariant draft.rota.capacity == problem.capacity
+    invariant every it: Size {
+      if settled.has_placed(it) { draft.outcomes.get(it) == settled.outcomes.get(it) }
+    }
+
     if not draft.is_placed(job) { draft.place_early(problem, job) }
   }
 
   draft.finish(problem)
 }
 
+// Gives each promised job its day, in a draft that has none of the work that nobody was promised.
+fn settle_promises(problem: Problem) -> Draft {
+  claim result.rota.capacity == problem.capacity
+  claim is_for_promises(result, problem) and has_each_promise(result, problem)
+
+  var draft = plan_promises(problem)
+  rescue(edit draft, problem)
+  draft
+}
+
+spec fn is_for_promises(draft: Draft, problem: Problem) -> Bool {
+  every job: Size {
+    if draft.has_job(job) { problem.needs_for_promise(job) }
+  }
+}
+
+spec fn has_each_promise(draft: Draft, problem: Problem) -> Bool {
+  every at, job in problem.jobs { job.promise is none or draft.has_placed(at) }
+}
+
 // Promised jobs start from the hours that were agreed for them, so trouble with one can't break
 // another. A fresh start may share out the work better, but it's used only if it keeps the same
 // promises and more.
 fn plan_promises(problem: Problem) -> Draft {
+  claim result.rota.capacity == problem.capacity
+  claim is_for_promises(result, problem) and has_each_promise(result, problem)
+
   promised = in_order_of_promise(problem)
   var agreed = Draft(problem)
   for job in promised { agreed.reserve(problem, job) }
@@ -51,6 +85,8 @@ fn plan_promises(problem: Problem) -> Draft {
 // So this tries giving up all but some of them: first those that stand a chance, and then each one.
 fn rescue(edit draft: Draft, problem: Problem) {
   claim if old draft.rota.capacity == problem.capacity { draft.rota.capacity == problem.capacity }
+  claim if is_for_promises(old draft, problem) { is_for_promises(draft, problem) }
+  claim if has_each_promise(old draft, problem) { has_each_promise(draft, problem) }
 
   broken = broken_in(draft, problem)
   if broken.size < 2 { return }
@@ -83,10 +119,22 @@ fn search_size(problem: Problem) -> Int {
 // Returns whether that saved one, at no cost to those that the draft keeps.
 fn try_to_keep(edit draft: Draft, problem: Problem, wanted: [Size]) -> Bool {
   claim if old draft.rota.capacity == problem.capacity { draft.rota.capacity == problem.capacity }
+  claim if is_for_promises(old draft, problem) { is_for_promises(draft, problem) }
+  claim if has_each_promise(old draft, problem) { has_each_promise(draft, problem) }
 
   broken = broken_in(draft, problem)
   var fewer = copy problem
-  for job in broken.difference(Set.of(wanted)) { fewer.jobs[job].promise = none }
+  for job in broken.difference(Set.of(wanted)) {
+    invariant promises_less(fewer, problem)
+
+    fewer.jobs[job].promise = none
+  }
+
+  prove every job: Size {
+    if fewer.needs_for_promise(job) { problem.needs_for_promise(job) }
+  } by {
+    needs_less(fewer, problem, job)
+  }
 
   // The hours that the others give up may be enough. If not, the kept promises have to move too.
   var trial = without_broken(draft, problem)
@@ -99,8 +147,33 @@ fn try_to_keep(edit draft: Draft, problem: Problem, wanted: [Size]) -> Bool {
   true
 }
 
+spec fn promises_less(fewer: Problem, problem: Problem) -> Bool {
+  fewer.capacity == problem.capacity
+    and fewer.jobs.size == problem.jobs.size
+    and every at, job in fewer.jobs {
+      job.after == problem.jobs[at].after
+        and (job.promise is none or problem.jobs[at].promise is not none)
+    }
+}
+
+proof fn needs_less(fewer: Problem, problem: Problem, job: Int) {
+  require promises_less(fewer, problem)
+  claim if fewer.needs_for_promise(job) { problem.needs_for_promise(job) }
+  decreases problem.jobs.size - job
+
+  if job >= 0 {
+    prove every later in job + 1..problem.jobs.size {
+      if fewer.needs_for_promise(later) { problem.needs_for_promise(later) }
+    } by {
+      needs_less(fewer, problem, later)
+    }
+  }
+}
+
 // Leaves just the work that the kept promises need.
 fn without_broken(take draft: Draft, problem: Problem) -> Draft {
+  claim every job: Size { (old draft).has_job(job) or not result.has_job(job) }
+
   kept =
     List.filled_by(problem.jobs.size, job => if draft.keeps(problem, job) { some(0) } else { none })
   needed = Set.of(feeders_first(problem, kept))
@@ -120,6 +193,9 @@ fn breaks_fewer(draft: Draft, problem: Problem, broken: Set<Size>) -> Bool {
 // After the first pass every job holds hours that would do, so the later ones never break a promise
 // or put a broken one off further.
 fn place_promised(edit draft: Draft, problem: Problem, promised: [Size]) {
+  proved require lists_promises(promised, problem)
+  claim adds_only_promises(old draft, draft, problem) and has_each_promise(draft, problem)
+
   for job in promised { draft.place_early(problem, job) }
   for _ in 0..rounds {
     if broken_in(draft, problem).is_empty() { return }
@@ -132,11 +208,26 @@ fn place_promised(edit draft: Draft, problem: Problem, promised: [Size]) {
 }
 
 fn place_broken_first(edit draft: Draft, problem: Problem) {
+  claim adds_only_promises(old draft, draft, problem)
+
   ranks = List.filled_by(problem.jobs.size, job => {
     problem.jobs[job].promise.map(day => (draft.keeps(problem, job), day))
   })
 
   for job in feeders_first(problem, ranks) { draft.place_early(problem, job) }
+}
+
+// Whether each job that was placed still is, and each that has come in is needed for a promise.
+spec fn adds_only_promises(before: Draft, after: Draft, problem: Problem) -> Bool {
+  every job: Size {
+    (after.has_placed(job) or not before.has_placed(job))
+      and (before.has_job(job) or not after.has_job(job) or problem.needs_for_promise(job))
+  }
+}
+
+spec fn lists_promises(jobs: [Size], problem: Problem) -> Bool {
+  (every job in jobs { problem.needs_for_promise(job) })
+    and every at, job in problem.jobs { job.promise is none or jobs.has(at) }
 }
 
 fn broken_in(draft: Draft, problem: Problem) -> Set<Size> {
@@ -149,16 +240,42 @@ fn broken_in(draft: Draft, problem: Problem) -> Set<Size> {
 }
 
 fn in_order_of_promise(problem: Problem) -> List<Size> {
+  claim lists_promises(result, problem)
+
   feeders_first(problem, problem.jobs.map(job => job.promise))
 }
 
 // Lists the jobs that have a rank, lowest first, with each one's feeders ahead of it.
 fn feeders_first<Rank: Ordered + Copy>(problem: Problem, take ranks: List<Rank?>) -> List<Size> {
+  claim every job, rank in old ranks { rank is none or result.has(job) }
+  claim if every job, rank in old ranks { rank is none or problem.needs_for_promise(job) } {
+    every job in result { problem.needs_for_promise(job) }
+  }
+
+  spec given = ranks
+  spec is_for_promise = every job, rank in ranks { rank is none or problem.needs_for_promise(job) }
   var listed = List<(Rank, Size)>()
   for job in reverse 0..ranks.size {
+    invariant ranks.size == given.size
+      and every it, rank in given { rank is none or ranks[it] is not none }
+    invariant every it in job..ranks.size {
+      given[it] is none or any entry in listed { entry.1 == it }
+    }
+
+    invariant if is_for_promise {
+      (every it in 0..job { ranks[it] is none or problem.needs_for_promise(it) })
+        and every entry in listed { problem.needs_for_promise(entry.1) }
+    }
+
     rank = ranks[job] else continue
     listed.push((rank, job))
     for feeder in problem.jobs[job].after {
+      invariant ranks.size == given.size
+        and every it, own in given { own is none or ranks[it] is not none }
+      invariant if is_for_promise {
+        every it in 0..job { ranks[it] is none or problem.needs_for_promise(it) }
+      }
+
       if not (ranks[feeder] is some(own) and own <= rank) { ranks[feeder] = some(rank) }
     }
   }
