@@ -53,6 +53,8 @@ Planning:
 - If bad news costs one date and so frees the hours for another, taking it back undoes both. Once
   any work has been reported or a date announced, the one that gained keeps its hours. So it does
   if the data is only less late than was feared.
+- Up to eight losses in a row can be undone like that. In a large office, or with dozens of dates at
+  risk, it's as few as the first and the latest. Beyond that, a date that gained may keep its hours.
 
 Announcing:
 - The chief may announce any day after today that a plan can meet, even a weekend.

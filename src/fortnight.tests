@@ -282,3 +282,47 @@ test "a false alarm costs no date while the work goes on as it would have" (seed
     expect promised().size == kept.size
   })
 }
+
+// A slip has its source, and the day that was expected before it. Leave has its id.
+type BadNews = slip(Text, Int) | leave(Text)
+
+fn take_back_bad_news(seed: Int) {
+  var fortnight = Fortnight { rng: random.new(seed) }
+  with_office(["bo"], () => {
+    fortnight.set_up()
+    var news = List<(BadNews, List<Text>)>()
+    for _ in 0..6 {
+      kept = promised()
+      if sources.get(fortnight.rng.below(3)) is some(source) {
+        news.push((:slip(source, fortnight.expected[source]), kept))
+        fortnight.slip(source)
+      } else {
+        news.push((:leave(bo_is_away(fortnight.rng.between(1, 10))), kept))
+      }
+    }
+
+    while news.pop() is some((latest, kept)) {
+      match latest {
+        :leave(id) => expect signed_in("bo").delete("/absences/{id}").status() == 204
+        :slip(source, day) => {
+          // Data that slipped in steps may be on time after all.
+          is_a_step = news.last() is some((:slip(earlier, _), _)) and earlier == source
+          if is_a_step and fortnight.rng.chance(0.7) { continue }
+          tell_of(source, "expected", day)
+        }
+      }
+
+      expect Set.of(promised()).has_all(Set.of(kept))
+    }
+  })
+}
+
+test "several pieces of bad news can be taken back in turn" (seed: Int) with scenarios {
+  set_time_limit(2m)
+  take_back_bad_news(seed)
+}
+
+// In this office, one piece of news gives back the date that an earlier one cost.
+test "a plan to go back to is remembered even while its dates are kept again" with scenarios {
+  take_back_bad_news(-2)
+}

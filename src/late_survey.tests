@@ -247,6 +247,27 @@ test "a date that gained by a false alarm is given back, unless work has followe
   })
 }
 
+test "news that got worse in steps is undone at once" with scenarios {
+  with_office(["bo"], () => {
+    add_series("visitors", [8])
+    add_series("prices", [8], source: "survey")
+    add_series("rents", [8])
+    add_series("trade", [8], source: "survey")
+    promise([("visitors", 2), ("prices", 4), ("rents", 4), ("trade", 10)])
+    _ = bo_is_away(3)
+    (shown, rota) = (signed_in("bo").get("/plan").body, signed_in("bo").get("/plan/rota").body)
+
+    tell_of("survey", "expected", 4)
+    expect not is_promised("prices", 4) and is_promised("rents", 4) and is_promised("trade", 10)
+    tell_of("survey", "expected", 12)
+    expect not is_promised("trade", 10)
+    tell_of("survey", "expected", 1)
+    expect is_promised("prices", 4) and is_promised("trade", 10)
+    expect signed_in("bo").get("/plan").body == shown
+      and signed_in("bo").get("/plan/rota").body == rota
+  })
+}
+
 test "reports that are sent at the same time keep the rota's dates" with scenarios {
   with_office_of_two(Hours { accounts: [24], prices: [20], visitors: [20, 16] }, () => {
     tell_of("survey", "expected", 3)

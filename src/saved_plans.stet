@@ -18,6 +18,12 @@ import ./progress { Workday, reported_on }
 import ./series { ReleaseId }
 import ./state { database, State }
 
+const max_fallbacks = 8
+
+// How many tasks may be placed in trying more than two fallbacks. A plan may place each task again
+// for each date that's at risk.
+const fallback_budget = 50_000
+
 // `rota` is all that people will have reported for `date` if they follow this plan. `fallbacks` are
 // the ids of earlier plans, which kept dates that it doesn't.
 pub data SavedPlan { date: Date, rota: Workday, fallbacks: List<Int>, agreed: Frozen<AgreedPlan> }
@@ -180,7 +186,8 @@ fn SavedPlans.plan_at(self, state: State, now: Today) -> CurrentPlan {
   var plan = schedule(backlog.problem)
 
   // The news that cost a date may have been taken back.
-  for (id, fallback) in @by_id.get_all(followed.fallbacks) {
+  worth_trying = first_and_last(followed.fallbacks, fallback_limit(backlog, plan))
+  for (id, fallback) in @by_id.get_all(worth_trying) {
     invariant backlog.has_true_hours(state, now) and backlog.has_true_work(state)
     invariant plan.rota.capacity == backlog.problem.capacity
       and plan.backs_its_days(backlog.problem)
@@ -247,16 +254,35 @@ fn SavedPlans.save(edit self, state: State, current: CurrentPlan, is_announced: 
   @forget_old_plans(backlog.today)
 }
 
-// Of the plans that kept a date which is now lost, two are worth trying: the latest, and the first
-// since anyone acted on the news. That bounds the work however much news comes.
+// News may be taken back to the latest plan that kept a date which is now lost, and then to each
+// one before it that nobody has acted on. An older one may still show how to keep that date.
 fn SavedPlans.fallbacks_of(self, current: CurrentPlan) -> List<Int> {
   kept = current.plan.kept_jobs(current.backlog.problem)
-  var ids = @by_id.get_all(current.forebears)
+  var kept_more = @by_id.get_all(current.forebears)
     .filter(((_, it)) => not kept.has_all(it.agreed.kept_jobs(current.backlog)))
     .map(((id, _)) => id)
-  latest = ids.pop() else return []
-  first = ids.first_where(id => id >= @last_acted_on) else ids.first()
-  if first is some(id) { [id, latest] } else { [latest] }
+  latest = kept_more.pop() else return []
+  limit = fallback_limit(current.backlog, current.plan)
+  var earlier = current.forebears.filter(id => @last_acted_on <= id < latest and @by_id.has(id))
+  if earlier.size >= limit { earlier.retain(id => kept_more.has(id)) }
+  if kept_more.first() is some(first) and not earlier.any(id => kept_more.has(id)) {
+    earlier.insert(0, first)
+  }
+
+  first_and_last(earlier + [latest], limit)
+}
+
+// Each fallback means planning again, so this bounds the work however much news comes.
+fn fallback_limit(backlog: Backlog, plan: Plan) -> Int {
+  jobs = backlog.problem.jobs
+  at_risk = jobs.count(job => job.promise is not none) - plan.kept_jobs(backlog.problem).size
+  cost = (1 + at_risk) * (1 + jobs.sum(job => job.steps.size))
+  (fallback_budget / cost).clamp(2, max_fallbacks)
+}
+
+// Leaves out as many as it must of those just after the first.
+fn first_and_last(ids: [Int], limit: Int) -> List<Int> {
+  if ids.size <= limit { ids } else { ids[..1] + ids.last_items(limit - 1) }
 }
 
 // Keeps just the last plan for each of today's rotas, and their fallbacks.

@@ -1,5 +1,6 @@
 import json
 import time { TimeOfDay }
+import tzdata
 import zone { Zone }
 import server/scenarios { wait }
 import ./agreed { AgreedDay, AgreedTask }
@@ -34,6 +35,31 @@ test "a revised plan that keeps every promise becomes the agreed one" with scena
     leave = `{"person":"ann","from":"2027-03-17","through":"2027-03-17"}`
     expect signed_in("ann").post("/absences", leave).status() == 201
     expect drafted_reason() == "More time is needed to prepare it."
+  })
+}
+
+test "a change to a person, a series or a source saves the plan that it replaces too"
+    with scenarios {
+  census = `{"title":"Census","frequency":"monthly","usual_delay_days":5}`
+  cpi = scenes.cpi.replace(`{"source":"prices"}`, `{"source":"prices"},{"source":"census"}`)
+  (path, body, reason): (Str, Text, Str) = each(
+    (
+      "/people/ann",
+      `{"skills":["writing"],"hours":[8,8,0,8,8,0,0]}`,
+      "More time is needed to prepare it.",
+    ),
+    ("/series/cpi", cpi.replace(`"hours":8`, `"hours":9`), "More time is needed to prepare it."),
+    ("/sources/census", census.replace("5", "15"), "The data from Census for 2027-02 is late."),
+  )
+  with_server(() => {
+    set_up_office()
+    bo = signed_in("bo")
+    expect bo.put("/sources/census", census).status() == 200
+      and bo.put("/series/cpi", cpi).status() == 200
+    expect announce([notice("cpi/2027-02", "2027-03-18")]).status() == 201
+    expect_survey_on("2027-03-12")
+    expect bo.put(path, body).status() == 200
+    expect drafted_reason() == reason
   })
 }
 
@@ -95,4 +121,51 @@ test "a date that late data put at risk under the last version still says so" {
     current_plan(state, utc_office(), march(1).start_of_day())
   causes = find_causes(state, backlog, plan, earlier)
   expect causes.map(cause => cause.late_input()?.source else "") == ["survey", "survey"]
+}
+
+// What happens every half hour.
+type Event = nothing | expected_report | news
+
+// The days are from Friday to Monday, and the clocks change at the weekend.
+test "plans are saved by the office's own days and hours, even when its clocks change" {
+  (name, friday) = each(
+    ("UTC", 26),
+    ("America/Nuuk", 26),
+    ("Atlantic/Azores", 26),
+    ("America/Santiago", 33),
+    ("Pacific/Easter", 33),
+    ("Pacific/Auckland", 33),
+    ("Australia/Lord_Howe", 33),
+  )
+  event = each(Event.all)
+  here = Office { ..utc_office(), zone: tzdata.load(name) else panic("that's a zone") }
+  first_day = march(1).plus_days(friday - 1) else panic("that's a date")
+  var now = here.zone.start_of_day(first_day), saved_on = Set<Date>()
+  var plans = SavedPlans { unsaved_from: now }
+  for _ in 0..4 * 48 {
+    today = here.zone.to_local(now).date
+    last_id = plans.last_id()
+    match event {
+      :nothing => plans.catch_up(State(), here, now)
+      else => plans.note_change(State(), here, now, is_news: event is :news)
+    }
+
+    saved = plans.last_id() - last_id
+    is_first = not saved_on.has(today)
+    match event {
+      // The morning's plan is saved as soon as a full day's work no longer fits.
+      :nothing => expect saved == Int(is_first and here.zone.to_local(now + 7h).date != today)
+      :expected_report => expect saved == Int(is_first)
+      :news => expect saved >= 1
+    }
+
+    if saved > 0 {
+      expect plans.by_id.get(plans.last_id())?.date == today
+      saved_on.add(today)
+    }
+
+    now += 30m
+  }
+
+  expect saved_on.size >= 4
 }
