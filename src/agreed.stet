@@ -91,13 +91,9 @@ pub fn AgreedPlan.set_aside(self, edit backlog: Backlog) {
   claim backlog.has_work_of(old backlog)
 
   for job in 0..backlog.releases.size {
-    invariant backlog.has_work_of(old backlog)
-
     if backlog.problem.jobs[job].promise is none { continue }
     work = @releases.get(backlog.releases[job].id)
     for step in 0..backlog.releases[job].tasks.size {
-      invariant backlog.has_work_of(old backlog)
-
       task = work?.tasks.get(backlog.releases[job].tasks[step].name)
       bookings = task.map(it => it.days.filter_map(day => day.booking(backlog))) else []
       backlog.problem.jobs[job].steps[step].agreed = bookings

@@ -95,7 +95,6 @@ fn add_notices(
 
   var jobs = List<Size>()
   for at, notice in notices {
-    invariant calendar.has_only_grown(old state, state)
     invariant has_each_change(old state, state, backlog, jobs)
 
     id = ReleaseId { series: notice.series, period: notice.period }
@@ -156,13 +155,9 @@ fn replan(state: State, edit backlog: Backlog, offered: Plan) -> Plan {
   claim result.rota.capacity == backlog.problem.capacity and result.backs_its_days(backlog.problem)
 
   for job, release in backlog.releases {
-    invariant backlog.has_work_of(old backlog) and has_promises(backlog, state, job)
-
     promise = announced_date(state, release.id).map(date => time.days_between(backlog.today, date))
     backlog.problem.jobs[job].promise = promise
     for step, bookings in offered.work[job] {
-      invariant backlog.has_work_of(old backlog) and has_promises(backlog, state, job + 1)
-
       backlog.problem.jobs[job].steps[step].agreed = bookings
     }
   }

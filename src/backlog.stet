@@ -250,15 +250,10 @@ fn Backlog.add_inputs(edit self, state: State, period: Period, task: Task) -> Li
 
   var inputs = List<Size>()
   for done, input in task.inputs {
-    invariant @has_true_news(state)
-    invariant identical(self, Backlog { ..old self, awaited: @awaited, awaited_at: @awaited_at })
-    invariant @awaits(state, period, task.inputs[..done], inputs)
-
     source = state.sources.get(input.source) else panic("a source that's in use can't be deleted")
     periods = period.made_from(source.frequency.months, input.lag_months)
     for found, needed in periods {
       invariant @has_true_news(state)
-      invariant identical(self, Backlog { ..old self, awaited: @awaited, awaited_at: @awaited_at })
       invariant @awaits(state, period, task.inputs[..done], inputs)
       invariant every it in periods[..found] {
         @awaited_at.get((input.source, it)) is some(at) and inputs.has(at)

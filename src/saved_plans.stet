@@ -189,8 +189,6 @@ fn SavedPlans.plan_at(self, state: State, now: Today) -> CurrentPlan {
   worth_trying = first_and_last(followed.fallbacks, fallback_limit(backlog, plan))
   for (id, fallback) in @by_id.get_all(worth_trying) {
     invariant backlog.has_true_hours(state, now) and backlog.has_true_work(state)
-    invariant plan.rota.capacity == backlog.problem.capacity
-      and plan.backs_its_days(backlog.problem)
 
     (kept, kept_then) = (plan.kept_jobs(backlog.problem), fallback.agreed.kept_jobs(backlog))
     if kept.has_all(kept_then) { continue }

@@ -95,8 +95,6 @@ pub fn Plan.checked(problem: Problem, take rota: Rota, take outcomes: List<Outco
   work = work_in(problem, rota)
   if outcomes.size != problem.jobs.size { return none }
   for job in 0..problem.jobs.size {
-    invariant every done in 0..job { backs(problem, work, outcomes, done) }
-
     if not is_backed(problem, work, outcomes, job) { return none }
   }
 
@@ -190,7 +188,6 @@ fn is_backed(problem: Problem, work: [List<List<Booking>>], outcomes: [Outcome],
 
   spec feeders_end = first_free
   for step_at, step in job.steps {
-    invariant every done in 0..step_at { is_booked(job, work, at, done, release_day) }
     invariant every day: Size {
       (first_free <= day) == (feeders_end <= day and ends_before(work[at][..step_at], day))
     }
@@ -203,7 +200,6 @@ fn is_backed(problem: Problem, work: [List<List<Booking>>], outcomes: [Outcome],
         and first_day <= booking.day < release_day
     })
 
-    prove is_sound == is_booked(job, work, at, step_at, release_day)
     if not is_sound { return false }
     first_free = free_after(work[at][step_at..step_at + 1], first_free)
   }

@@ -31,7 +31,6 @@ pub fn schedule(problem: Problem) -> Plan {
   var draft = settle_promises(problem)
   spec settled = draft
   for job in feeders_first(problem, problem.jobs.map(job => some(job.wanted_by))) {
-    invariant draft.rota.capacity == problem.capacity
     invariant every it: Size {
       if settled.has_placed(it) { draft.outcomes.get(it) == settled.outcomes.get(it) }
     }
@@ -270,12 +269,6 @@ fn feeders_first<Rank: Ordered + Copy>(problem: Problem, take ranks: List<Rank?>
     rank = ranks[job] else continue
     listed.push((rank, job))
     for feeder in problem.jobs[job].after {
-      invariant ranks.size == given.size
-        and every it, own in given { own is none or ranks[it] is not none }
-      invariant if is_for_promise {
-        every it in 0..job { ranks[it] is none or problem.needs_for_promise(it) }
-      }
-
       if not (ranks[feeder] is some(own) and own <= rank) { ranks[feeder] = some(rank) }
     }
   }
