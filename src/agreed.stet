@@ -89,6 +89,9 @@ pub fn AgreedPlan.due_to_begin(self, id: ReleaseId, task: Str) -> Date? {
 // Sets this plan's hours aside for the promised jobs.
 pub fn AgreedPlan.set_aside(self, edit backlog: Backlog) {
   claim backlog.has_work_of(old backlog)
+  claim every at, job in backlog.problem.jobs {
+    job.promise == (old backlog).problem.jobs[at].promise
+  }
 
   for job in 0..backlog.releases.size {
     if backlog.problem.jobs[job].promise is none { continue }

@@ -151,7 +151,7 @@ fn read_notice(
 // Plans for the calendar as it now is. Starting from the plan that was on offer means that its
 // dates are sure to be met, and that the promises which it kept are still kept.
 fn replan(state: State, edit backlog: Backlog, offered: Plan) -> Plan {
-  claim backlog.has_work_of(old backlog) and has_promises(backlog, state, backlog.releases.size)
+  claim backlog.has_work_of(old backlog) and backlog.has_true_promises(state)
   claim result.rota.capacity == backlog.problem.capacity and result.backs_its_days(backlog.problem)
 
   for job, release in backlog.releases {
@@ -163,17 +163,6 @@ fn replan(state: State, edit backlog: Backlog, offered: Plan) -> Plan {
   }
 
   schedule(backlog.problem)
-}
-
-// Whether the first `count` jobs are promised for their dates in the calendar.
-spec fn has_promises(backlog: Backlog, state: State, count: Int) -> Bool {
-  count <= min(backlog.releases.size, backlog.problem.jobs.size) and every job in 0..count {
-    promise = backlog.problem.jobs[job].promise
-    match announced_date(state, backlog.releases[job].id) {
-      some(date) => promise is some(day) and backlog.today.day_number() + day == date.day_number()
-      none => promise is none
-    }
-  }
 }
 
 spec fn is_met(backlog: Backlog, plan: Plan, job: Size) -> Bool {

@@ -38,6 +38,7 @@ pub data Backlog {
 
 pub fn Backlog.new(state: State, now: Today) -> Backlog {
   claim result.has_true_hours(state, now) and result.has_true_work(state)
+  claim result.has_true_promises(state)
 
   today = now.date
 
@@ -62,6 +63,7 @@ pub fn Backlog.new(state: State, now: Today) -> Backlog {
   spec empty = backlog
   for id in pending_releases(state, today) {
     invariant backlog.has_true_work(state) and backlog.has_true_news(state)
+    invariant backlog.has_true_promises(state)
     invariant backlog.today == today
       and backlog.people == empty.people
       and backlog.problem.capacity == empty.problem.capacity
@@ -172,6 +174,7 @@ fn Backlog.add(edit self, state: State, id: ReleaseId, skilled: Map<Text, List<S
     and @has_true_news(state)
     and are_skilled(state, @people, skilled)
   claim @has_true_work(state) and @has_true_news(state)
+  claim if (old self).has_true_promises(state) { @has_true_promises(state) }
   claim @today == old @today
     and @people == old @people
     and @problem.capacity == old @problem.capacity

@@ -143,6 +143,17 @@ spec fn waits_for_feeders(state: State, releases: [Pending], id: ReleaseId, afte
   }
 }
 
+// Each job is promised for its release's date in the calendar, if it has one.
+pub spec fn Backlog.has_true_promises(self, state: State) -> Bool {
+  every job, release in @releases {
+    promise = @problem.jobs.get(job)?.promise
+    match announced_date(state, release.id) {
+      some(date) => promise is some(day) and @today.day_number() + day == date.day_number()
+      none => promise is none
+    }
+  }
+}
+
 // Whether the two differ only in their promises, and in the hours that were set aside for those.
 pub spec fn Backlog.has_work_of(self, other: Backlog) -> Bool {
   identical(self, Backlog { ..other, problem: @problem }) and @problem.has_work_of(other.problem)

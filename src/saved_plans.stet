@@ -66,7 +66,7 @@ pub spec fn CurrentPlan.releases_on(self, id: ReleaseId, date: Date) -> Bool {
 }
 
 pub fn current_plan(state: State, here: Office, now: Moment) -> CurrentPlan {
-  claim result.is_sound(state, here.today(now))
+  claim result.is_sound(state, here.today(now)) and result.backlog.has_true_promises(state)
 
   var plans = copy state.plans
 
@@ -174,7 +174,7 @@ fn SavedPlans.adopt_old_plan(edit self, state: State, today: Date) {
 fn SavedPlans.last_id(self) -> Int { @by_id.all().keys().last() else 0 }
 
 fn SavedPlans.plan_at(self, state: State, now: Today) -> CurrentPlan {
-  claim result.is_sound(state, now)
+  claim result.is_sound(state, now) and result.backlog.has_true_promises(state)
 
   var backlog = Backlog(state, now)
   (start, followed) = @followed(state, now) else {
@@ -189,6 +189,7 @@ fn SavedPlans.plan_at(self, state: State, now: Today) -> CurrentPlan {
   worth_trying = first_and_last(followed.fallbacks, fallback_limit(backlog, plan))
   for (id, fallback) in @by_id.get_all(worth_trying) {
     invariant backlog.has_true_hours(state, now) and backlog.has_true_work(state)
+    invariant backlog.has_true_promises(state)
 
     (kept, kept_then) = (plan.kept_jobs(backlog.problem), fallback.agreed.kept_jobs(backlog))
     if kept.has_all(kept_then) { continue }

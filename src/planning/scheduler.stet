@@ -20,9 +20,10 @@ pub fn schedule(problem: Problem) -> Plan {
     }
   }
 
+  // `finish` checks this of every plan.
   claim result.backs_its_days(problem)
 
-  // The other work changes nothing about whether a promise is kept.
+  // Placing the other work changes no promised job's day.
   claim every at, job in problem.jobs {
     job.promise is none
       or settle_promises(problem).outcomes.get(at) == some(some(result.outcomes[at]))
