@@ -5,6 +5,9 @@
 - **Should a date stay `promised` on its own day while a release that it depends on still awaits a
   new date?** It can't open before that one, so for now it's at risk from that morning (rule 8).
   Sending the other's notice by the day before keeps it.
+- **Is it enough for rule 9 to undo up to eight losses in a row?** Each plan that's remembered has to
+  be tried again for every new one, so a large office remembers as few as two (Planning, below).
+  Meeting the rule there in every case would cost about half a second a plan for each further loss.
 
 ## Rules that must always hold
 
@@ -13,7 +16,7 @@
 3. Every announced date stays in the public history, with a reason for each change.
 4. The public sees a bulletin only as the chief approved it, and never before its announced time.
    It never sees the work plan.
-5. Only the chief announces a date or approves a bulletin.
+5. Only the chief announces a date, approves a bulletin or withdraws an approval.
 6. A promise is never broken to make room for work that nobody was promised.
 7. A date that's lost anyway never takes the hours that would still keep another, unless the other
    depends on it.

@@ -82,31 +82,58 @@ NOTES.md has the rules for planning and opening, and the limits.
 
 ## What's proved, and what isn't
 
+The numbers are those of the rules in NOTES.md.
+
 **Proved:**
-- The current plan books nobody for more hours on a day than they have. Those are the person's own
-  day, less what they've reported today, and none when they're away or the office is closed.
-- No route or job can remove or alter a date or a reason in the history, or change a date without a
-  reason.
-- Only the chief announces a date, approves a draft or withdraws an approval.
-- No bulletin opens before the releases that it depends on, as NOTES.md defines those from the
+- (1) The plan books nobody for more hours on a day than they have. Those are the person's own day,
+  less what they've reported today, and none when they're away or the office is closed. Working out
+  today's date, and the hours left before midnight, is only tested.
+- (1) A date is announced only if a plan has the release on that very day, and only if all that it
+  depends on have dates that are no later. No other route or job can write to the calendar. That a
+  refused announcement is discarded is left to the store, and tested.
+- (2) No bulletin opens before the releases that it depends on, as NOTES.md defines those from the
   series that stand when it opens.
-- A bulletin opens only with the words of an approved draft, no sooner than its announced moment,
-  and never changes afterward. Working out that moment from the latest announcement is only tested.
+- (3) No route or job can remove or alter a date or a reason in the history, or change a date
+  without a reason.
+- (4) A bulletin opens only with the words of an approved draft, no sooner than the moment in its
+  latest announcement, and never changes afterward. Working out that moment from the date and the
+  office's release time is only tested.
+- (4) The public routes can read nothing stored but the calendar and the opened bulletins, so no
+  reply, count, order or refusal depends on the plan, the team, the data or a draft. Apart from
+  `/healthz`, every other route needs a token. This says nothing of how long a reply takes, or of
+  what the chief chooses to put in a reason.
+- (5) Only a caller with the chief's role announces a date, approves a draft or withdraws an
+  approval. Giving each token its role is only tested.
+- (6) Each announced release gets its day in a plan that so far has only the work that promises
+  need, and adding the other work changes none of those days.
 
-**Checked at run time:**
-- On every plan, by a check that's proved to accept just this, and that no plan can skip: each release that has a date has all its remaining hours booked before it, for
-  someone with the skill, after its data and the work that it depends on. A date is announced only
-  if such a plan meets it.
+**Checked at run time:** (1) each release that has a date in the plan has all its remaining hours
+booked before that date, each task for one person with the skill, after its period, its data, its
+earlier tasks and the work that it depends on. If the planner ever broke that, the request would
+fail. It's proved that every plan passes through this check, that the check means just that, and
+that the hours, skills, data and dependencies which it checks against are those that were entered.
+It isn't proved that the planner always passes, or that every release is in the plan.
 
-**Only tested:** that bulletins do open on time, even after a crash; that the public sees nothing
-private; that an offered date can be announced; that late data or unpromised work breaks no
-unrelated promise; that a lost date gives way to one that can be kept; that following the rota, or
-taking back bad news, loses no date; and which data is blamed in the plan and its notices.
+**Only tested:**
+- (7 to 10) A lost date gives way to one that can be kept. Following the rota, or taking back bad
+  news, loses no date. The right data is blamed in the plan and its notices. These are tried on
+  drawn offices, and 8 to 10 on weeks in which the clocks change too.
+- Late data breaks no unrelated promise, and an offered date can be announced.
+- The replies of `/plan` and `/plan/rota` show the plan as it is.
+- Bulletins do open on time, even after a crash or on a day when the clocks change.
+- The office's work changes nothing in the calendar until the chief announces, and a drafted reason
+  names no person.
+- A change to a series can't put the calendar out of order. The test of that order is proved, but
+  not that this route makes it.
+
+The proofs take the server library's word for how it stores rows and signs callers in.
 
 The planner is a heuristic, so it may report a risk, or refuse an early date, that a cleverer plan
 would have met. When several dates are at risk, it first gives up those that couldn't be met even
 with the whole office free, and then tries to save each of the rest, earliest first. Those tries
-are limited to about a second's work, so an office with thousands of planned tasks gets only some.
+are limited to about a second's work, so an office with thousands of planned tasks gets only some,
+whether or not those tasks were promised. It also remembers fewer plans to go back to when bad news
+is taken back (NOTES.md).
 
 Once a date has been announced, a change to people, absences, sources or series first saves the plan
 that it replaces, and so does the day's first report. That takes milliseconds in a small office, and
