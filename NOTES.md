@@ -5,8 +5,8 @@
 - **Should a date stay `promised` on its own day while a release that it depends on still awaits a
   new date?** It can't open before that one, so for now it's at risk from that morning (rule 8).
   Sending the other's notice by the day before keeps it.
-- **Is it enough for rule 9 to undo up to eight losses in a row?** Each plan that's remembered has to
-  be tried again for every new one, so a large office remembers as few as two (Planning, below).
+- **Is it enough for rule 9 to undo up to eight losses in a row?** Each plan that's remembered has
+  to be tried again for every new one, so a large office remembers as few as two (Planning, below).
   Meeting the rule there in every case would cost about half a second a plan for each further loss.
 
 ## Rules that must always hold
@@ -81,6 +81,6 @@ Opening:
 
 Limits:
 - There can be 20 people with 50 skills each, 10,000 absences, 500 sources and 100 series.
-- A series has up to 20 dependencies, and 20 tasks of up to 2,000 hours and 10 inputs each. Its first
-  period ended at most 36 months ago. A lag is at most 60 months, and a usual delay 730 days.
+- A series has up to 20 dependencies, and 20 tasks of up to 2,000 hours and 10 inputs each. Its
+  first period ended at most 36 months ago. A lag is at most 60 months, and a usual delay 730 days.
 - A title has up to 200 characters, a reason 1,000, and a bulletin 200,000 and 5,000 figures.
