@@ -3,8 +3,8 @@ import ./problem { Booking, Job, Outcome, Step }
 import ./rota { DayHours }
 
 // Today is a Monday, and everyone works eight hours on weekdays.
-fn office(workers: Size, jobs: List<Job>) -> Problem {
-  is_office_day = List.filled_by(60, day => day % 7 < 5)
+fn office(workers: Size, jobs: List<Job>, length: Size = 60) -> Problem {
+  is_office_day = List.filled_by(length, day => day % 7 < 5)
   week = is_office_day.map(is_open => DayHours(if is_open { 8 } else { 0 }))
   Problem { capacity: List.filled(workers, week), is_office_day, jobs }
 }
@@ -332,7 +332,7 @@ fn would_be_kept(problem: Problem, plan: Plan, hopeful: Size) -> Bool {
   for at in jobs.filter(it => needed.has(it) and not fixed.has(it)) {
     var day = problem.jobs[at].after.map(feeder => done_before[feeder]).max() else 0
     for step_at, step in problem.jobs[at].steps {
-      day = max(day, step.ready else return false)
+      day = max(max(day, problem.jobs[at].earliest), step.ready else return false)
       worker = plan.work[at][step_at][0].worker
       var left = step.hours
       while left > 0 {
@@ -349,13 +349,47 @@ fn would_be_kept(problem: Problem, plan: Plan, hopeful: Size) -> Bool {
   problem.jobs[hopeful].promise is some(promised) and done_before[hopeful] <= promised
 }
 
-test "no date that's lost takes the hours that would keep another" (seed: Int) {
-  var rng = random.new(seed)
-  for _ in 0..20 {
-    problem = office_after_a_slip(edit rng)
-    plan = schedule(problem)
-    for at, each_job in problem.jobs {
-      expect each_job.is_kept_by(plan.outcomes[at]) or not would_be_kept(problem, plan, at)
-    }
+fn expect_no_needless_loss(problem: Problem) {
+  plan = schedule(problem)
+  for at, each_job in problem.jobs {
+    expect each_job.is_kept_by(plan.outcomes[at]) or not would_be_kept(problem, plan, at)
   }
 }
+
+test "no date that's lost takes the hours that would keep another" (seed: Int) {
+  var rng = random.new(seed)
+  for _ in 0..20 { expect_no_needless_loss(office_after_a_slip(edit rng)) }
+}
+
+// Three people have promised a year's dates for fifteen monthly series, just as they were offered.
+// Then two of them each take ten days off.
+fn busy_year(seed: Int) -> Problem {
+  var rng = random.new(seed), problem = office(3, [], length: 1096)
+  series = List.filled_by(15, at => {
+    steps = List.filled_by(3, _ => Step { hours: rng.between(1, 14), workers: [0, 1, 2] })
+    Job { steps, after: if at > 0 and rng.chance(0.5) { [rng.below(at)] } else { [] } }
+  })
+
+  for month in 0..13 {
+    for at, each_series in series {
+      var after = each_series.after.map(feeder => Size(month * series.size + feeder))
+      if month > 0 { after.push((month - 1) * series.size + at) }
+      problem.jobs.push(Job { ..each_series, after, earliest: month * 30, wanted_by: month })
+    }
+  }
+
+  offered = schedule(problem)
+  for at, outcome in offered.outcomes {
+    problem.jobs[at].promise = outcome.day().map(day => Int(day))
+  }
+
+  agree(edit problem, offered)
+  for day in 0..10 {
+    problem.capacity[0][day] = 0
+    problem.capacity[1][30 + day] = 0
+  }
+
+  problem
+}
+
+test "a date late in a busy year is saved too" { expect_no_needless_loss(busy_year(8)) }
