@@ -393,3 +393,9 @@ fn busy_year(seed: Int) -> Problem {
 }
 
 test "a date late in a busy year is saved too" { expect_no_needless_loss(busy_year(8)) }
+
+// These offices have so many dates at risk that the tries for saving them can run out.
+test "no lost date takes the hours that would keep another, in any busy year" (seed: Int) {
+  set_time_limit(2m)
+  expect_no_needless_loss(busy_year(seed))
+}
