@@ -130,9 +130,10 @@ The proofs take the server library's word for how it stores rows and signs calle
 
 The planner is a heuristic, so it may report a risk, or refuse an early date, that a cleverer plan
 would have met. When several dates are at risk, it first gives up those that couldn't be met even
-with the whole office free, and then tries to save each of the rest, earliest first. Those tries
-are limited to about a second's work, so an office with thousands of planned tasks gets only some,
-whether or not those tasks were promised. It also remembers fewer plans to go back to when bad news
+with the whole office free, and then tries to save each of the rest in turn, earliest first. Those
+tries are limited to about a second's work. That's enough for three people with a year's dates for
+15 monthly series, but a busier office may run out, whether or not its tasks were promised, and then
+lose a date that rule 7 would have kept. It also remembers fewer plans to go back to when bad news
 is taken back (NOTES.md).
 
 Once a date has been announced, a change to people, absences, sources or series first saves the plan

@@ -96,12 +96,18 @@ fn rescue(edit draft: Draft, problem: Problem) {
   if hopeful.is_empty() { return }
   _ = try_to_keep(edit draft, problem, hopeful)
 
-  // A promise that's saved moves the work around, which may give another a second chance.
-  var untried = hopeful.reversed()
+  // A promise that's saved moves the work around, which may give another a second chance. That
+  // comes after the others have had their turn, since the tries may run out.
+  var waiting = copy hopeful, failed = List<Size>()
   for _ in 0..rescue_budget / search_size(problem) {
-    untried.retain(job => not draft.keeps(problem, job))
-    job = untried.pop() else return
-    if try_to_keep(edit draft, problem, [job]) { untried = hopeful.reversed() }
+    waiting.retain(job => not draft.keeps(problem, job))
+    if waiting.is_empty() { return }
+    job = waiting.remove(0)
+    if try_to_keep(edit draft, problem, [job]) {
+      waiting.append(replace(edit failed, []))
+    } else {
+      failed.push(job)
+    }
   }
 }
 
