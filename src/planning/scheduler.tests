@@ -399,3 +399,11 @@ test "no lost date takes the hours that would keep another, in any busy year" (s
   set_time_limit(2m)
   expect_no_needless_loss(busy_year(seed))
 }
+
+test "nor does a busy year lose a date because other work was entered" {
+  problem = busy_year(8)
+  var busier = copy problem
+  unpromised = Job { steps: List.filled(5, Step { hours: 1, workers: [0, 1, 2] }) }
+  busier.jobs.grow_by(520, unpromised)
+  expect schedule(busier).kept_jobs(busier).size == schedule(problem).kept_jobs(problem).size
+}
