@@ -58,6 +58,10 @@ spec fn is_for_promises(draft: Draft, problem: Problem) -> Bool {
   }
 }
 
+spec fn has_only_promised_work(problem: Problem) -> Bool {
+  every at, job in problem.jobs { job.steps.is_empty() or problem.needs_for_promise(at) }
+}
+
 spec fn has_each_promise(draft: Draft, problem: Problem) -> Bool {
   every at, job in problem.jobs { job.promise is none or draft.has_placed(at) }
 }
@@ -84,6 +88,8 @@ fn plan_promises(problem: Problem) -> Draft {
 // Broken promises compete for the same hours, and the earliest gets them even if it's lost anyway.
 // So this tries giving up all but some of them: first those that stand a chance, and then each one.
 fn rescue(edit draft: Draft, problem: Problem) {
+  // So other work can't change which are saved, even by using up the tries.
+  proved require has_only_promised_work(problem)
   claim if old draft.rota.capacity == problem.capacity { draft.rota.capacity == problem.capacity }
   claim if is_for_promises(old draft, problem) { is_for_promises(draft, problem) }
   claim if has_each_promise(old draft, problem) { has_each_promise(draft, problem) }
