@@ -105,7 +105,8 @@ The numbers are those of the rules in NOTES.md.
 - (5) Only a caller with the chief's role announces a date, approves a draft or withdraws an
   approval. Giving each token its role is only tested.
 - (6) Each announced release gets its day in a plan that so far has only the work that promises
-  need, and adding the other work changes none of those days.
+  need, and adding the other work changes none of those days. Nor can its tasks use up the tries
+  for saving dates at risk.
 
 **Checked at run time:** (1) each release that has a date in the plan has all its remaining hours
 booked before that date, each task for one person with the skill, after its period, its data, its
@@ -132,9 +133,8 @@ The planner is a heuristic, so it may report a risk, or refuse an early date, th
 would have met. When several dates are at risk, it first gives up those that couldn't be met even
 with the whole office free, and then tries to save each of the rest in turn, earliest first. Those
 tries are limited to about a second's work. That's enough for three people with a year's dates for
-15 monthly series, but a busier office may run out, whether or not its tasks were promised, and then
-lose a date that rule 7 would have kept. It also remembers fewer plans to go back to when bad news
-is taken back (NOTES.md).
+15 monthly series, but an office that has promised more may run out, and then lose a date that rule 7
+would have kept. It also remembers fewer plans to go back to when bad news is taken back (NOTES.md).
 
 Once a date has been announced, a change to people, absences, sources or series first saves the plan
 that it replaces, and so does the day's first report. That takes milliseconds in a small office, and

@@ -20,8 +20,8 @@ import ./state { database, State }
 
 const max_fallbacks = 8
 
-// How many tasks may be placed in trying more than two fallbacks. A plan may place each task again
-// for each date that's at risk.
+// How many promised tasks may be placed in trying more than two fallbacks. A plan may place each of
+// those again for each date that's at risk.
 const fallback_budget = 50_000
 
 // `rota` is all that people will have reported for `date` if they follow this plan. `fallbacks` are
@@ -275,8 +275,8 @@ fn SavedPlans.fallbacks_of(self, current: CurrentPlan) -> List<Int> {
 fn fallback_limit(backlog: Backlog, plan: Plan) -> Int {
   jobs = backlog.problem.jobs
   at_risk = jobs.count(job => job.promise is not none) - plan.kept_jobs(backlog.problem).size
-  cost = (1 + at_risk) * (1 + jobs.sum(job => job.steps.size))
-  (fallback_budget / cost).clamp(2, max_fallbacks)
+  tasks = jobs.sum(job => if job.promise is none { 0 } else { job.steps.size })
+  (fallback_budget / ((1 + at_risk) * (1 + tasks))).clamp(2, max_fallbacks)
 }
 
 // Leaves out as many as it must of those just after the first.

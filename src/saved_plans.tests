@@ -123,6 +123,15 @@ test "a date that late data put at risk under the last version still says so" {
   expect causes.map(cause => cause.late_input()?.source else "") == ["survey", "survey"]
 }
 
+test "work that wasn't promised doesn't shorten the list of plans to go back to" {
+  var state = state_of_the_last_version()
+  tasks = List.filled_by(20, at => "\{\"name\":\"task-{at}\",\"skill\":\"other\",\"hours\":1}")
+  large = "\{\"title\":\"T\",\"first_period\":\"2024-03\",\"tasks\":[{tasks.join(",")}]}"
+  for at in 0..10 { state.series.put("large-{at}", json.decode<Series>(large)) }
+  current = current_plan(state, utc_office(), march(1).start_of_day())
+  expect fallback_limit(current.backlog, current.plan) == max_fallbacks
+}
+
 // What happens every half hour.
 type Event = nothing | expected_report | news
 

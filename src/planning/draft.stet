@@ -49,6 +49,11 @@ pub fn Draft.unhindered(problem: Problem, jobs: [Size]) -> Draft {
   draft
 }
 
+// Makes room for the steps that were left out of the problem which the draft began with.
+pub fn Draft.add_steps(edit self, problem: Problem) {
+  for at, job in problem.jobs { @work[at].grow_to(job.steps.size, []) }
+}
+
 pub fn Draft.finish(take self, problem: Problem) -> Plan {
   claim result.backs_its_days(problem) and result.rota.capacity == old @rota.capacity
   claim every job, outcome in result.outcomes { (old @outcomes).get(job) == some(some(outcome)) }

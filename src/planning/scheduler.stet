@@ -1,7 +1,7 @@
 // Decides in which order the jobs get their pick of the free hours.
 import ./draft { Draft }
 import ./plan { Plan }
-import ./problem { Problem }
+import ./problem { Job, Problem }
 
 // How many times to rearrange the work around broken promises. More rounds seldom gain anything.
 const rounds = 2
@@ -47,9 +47,28 @@ fn settle_promises(problem: Problem) -> Draft {
   claim result.rota.capacity == problem.capacity
   claim is_for_promises(result, problem) and has_each_promise(result, problem)
 
-  var draft = plan_promises(problem)
-  rescue(edit draft, problem)
+  promised = without_unpromised_steps(problem)
+  prove every job: Size {
+    promised.needs_for_promise(job) == problem.needs_for_promise(job)
+  } by {
+    needs_less(promised, problem, job)
+    needs_less(problem, promised, job)
+  }
+
+  var draft = plan_promises(promised)
+  rescue(edit draft, promised)
+  draft.add_steps(problem)
   draft
+}
+
+// Every job keeps its position.
+fn without_unpromised_steps(problem: Problem) -> Problem {
+  claim promises_less(result, problem) and promises_less(problem, result)
+  claim every at, job in result.jobs { job.steps.is_empty() or problem.needs_for_promise(at) }
+
+  var jobs = problem.jobs.map(job => Job { ..job, steps: [] })
+  for job in in_order_of_promise(problem) { jobs[job].steps = problem.jobs[job].steps }
+  Problem { ..problem, jobs }
 }
 
 spec fn is_for_promises(draft: Draft, problem: Problem) -> Bool {

@@ -1,5 +1,5 @@
 import random
-import ./problem { Booking, Job, Outcome, Step }
+import ./problem { Booking, Outcome, Step }
 import ./rota { DayHours }
 
 // Today is a Monday, and everyone works eight hours on weekdays.
