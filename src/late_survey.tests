@@ -6,6 +6,7 @@ import server/scenarios { Reply, kill, move_clock, start, wait }
 import ./scenes { announce, notice, send_approval, signed_in, with_server, write_draft }
 
 const survey_is_late = "The data from Price survey for 2027-02 is late."
+const survey_input = `{"source":"survey","period":"2027-02"}`
 
 // In this zone, the scene begins on Monday the 1st at 08:00.
 pub const usual_zone: Str = "Etc/GMT+1"
@@ -111,7 +112,7 @@ pub fn drafts() -> Reply { signed_in("bo").get("/plan/notices") }
 
 // Whether the plan and the drafted notice both put a date at risk down to the survey.
 fn blames_the_survey(name: Str) -> Bool {
-  field(name, "late_input") == `{"source":"survey","period":"2027-02"}`
+  field(name, "late_input") == survey_input
     and drafted_reason(name) is some(reason)
     and reason.starts_with(survey_is_late)
 }
@@ -370,6 +371,21 @@ test "a delay that was made up for isn't blamed for later trouble" with scenario
       }
     }
 
+    expect drafted_reason("prices") is some(reason) and not reason.contains("is late")
+  })
+}
+
+test "a survey that isn't needed yet isn't blamed for a day's work that was missed" with scenarios {
+  with_office(["bo"], () => {
+    add_series("visitors", [24])
+    add_series("prices", [8], source: "survey", depends_on: "visitors")
+    promise([("visitors", 5), ("prices", 5)])
+
+    // Bo does nothing on Monday. By Tuesday the survey is overdue, but it's for Thursday's work.
+    move_clock(12h)
+    expect is_put_off("prices", 8) and field("prices", "late_input") != survey_input
+    pass_the_night(12h, restarts: false)
+    expect is_put_off("prices", 8) and field("prices", "late_input") != survey_input
     expect drafted_reason("prices") is some(reason) and not reason.contains("is late")
   })
 }
