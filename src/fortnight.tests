@@ -10,7 +10,7 @@ import ./late_survey {
   add_series, bo_is_away, drafted_reason, drafts, enter, march_date, pass_the_night, promise,
   tell_of, todays_work, usual_zone, with_office,
 }
-import ./scenes { now, send_approval, signed_in, write_draft }
+import ./scenes { announce, notice, now, send_approval, signed_in, write_draft }
 
 data TaskLeft is Json { name: Text, hours_left: Int }
 
@@ -280,6 +280,38 @@ test "a false alarm costs no date while the work goes on as it would have" (seed
     pass_the_night(24h, restarts: false)
     for source in sources { tell_of(source, "arrived", 1) }
     expect promised().size == kept.size
+  })
+}
+
+// The work that needs the survey can't begin in the first week, and the survey comes by Friday.
+test "data that holds up no work is never blamed, whatever else goes wrong and when" (seed: Int)
+    with scenarios {
+  var rng = random.new(seed)
+  with_office(["bo", "cy"], () => {
+    add_series("first", [40])
+    for at in 0..rng.between(1, 3) {
+      add_series("series-{at}", [rng.between(4, 20)], source: "survey", depends_on: "first")
+    }
+
+    offered = plan().map(it => notice("{it.series}/2027-02", "{it.date else panic("it all fits")}"))
+    expect announce(offered).status() == 201
+    for today in 1..=4 {
+      var work = todays_work()
+      for _ in 0..3 {
+        match rng.below(4) {
+          0 => tell_of("survey", "expected", rng.between(today, 5))
+          1 => _ = bo_is_away(today + rng.below(8))
+          2 => for report in replace(edit work, []) { report.send() }
+          else => {}
+        }
+
+        expect plan().all(it => it.late_input is none)
+        move_clock(5h)
+      }
+
+      pass_the_night(9h, restarts: false)
+      expect plan().all(it => it.late_input is none) and not drafts().contains("is late")
+    }
   })
 }
 
