@@ -22,8 +22,8 @@ pub data Cause { slips: List<Slip> = [], held_by: Size? = none }
 
 pub fn Cause.late_input(self) -> Slip? { @slips.first() }
 
-// What has slipped since the last plan, of the data that one job waits for. `in_the_way` is the
-// part that holds up the hours which were set aside for it.
+// What has slipped since the last plan, of the data that one job waits for, far enough to hold up
+// some task. `in_the_way` is the part that holds up the hours which were set aside for this job.
 data NewSlips { all: List<Slip> = [], in_the_way: List<Slip> = [] }
 
 // Returns a cause for each job.
@@ -107,14 +107,20 @@ fn own_slips(backlog: Backlog, earlier: AgreedPlan, slips: [Slip?], job: Size) -
     agreed = work.tasks.get(task.name) else continue
     for input in task.inputs {
       slip = slips[input] else continue
-      add_slips(edit found.all, [slip])
-      begins = agreed.due_to_begin else continue
       comes = backlog.awaited[input].delivery.comes_on(backlog.today)
-      if not (comes is some(date) and date < begins) { add_slips(edit found.in_the_way, [slip]) }
+      is_late_for_it = holds_up(comes, agreed.due_to_begin)
+      if is_late_for_it { add_slips(edit found.in_the_way, [slip]) }
+      if is_late_for_it or holds_up(comes, agreed.days.first()?.date) {
+        add_slips(edit found.all, [slip])
+      }
     }
   }
 
   found
+}
+
+fn holds_up(comes: Date?, begins: Date?) -> Bool {
+  begins is some(day) and not (comes is some(date) and date < day)
 }
 
 // A job that's waiting for its own late data isn't held by another. Otherwise, a feeder that has
