@@ -1,5 +1,5 @@
 import server/scenarios { day, move_clock }
-import ./scenes { cpi, planned, set_up_office, signed_in, with_server }
+import ./scenes { announce, cpi, notice, planned, set_up_office, signed_in, with_server }
 
 const compile = "/releases/cpi/2027-02/tasks/compile"
 
@@ -36,6 +36,22 @@ test "a finished task leaves the plan, along with its wait for data" with scenar
     expect bo.delete("/series/gdp").status() == 204 and bo.delete("/series/cpi").status() == 204
     expect bo.put("/series/cpi", cpi).status() == 200
     expect planned("cpi/2027-02") == "2027-03-11"
+  })
+}
+
+test "the next task doesn't begin on the day that the last one was finished" with scenarios {
+  with_server(() => {
+    set_up_office()
+    bo = signed_in("bo")
+    _ = bo.put("/sources/prices/2027-02", `{"status":"arrived","date":"2027-03-01"}`)
+    expect bo.put(compile, `{"hours_left":8,"hours_today":0}`).status() == 200
+    expect planned("cpi/2027-02") == "2027-03-03"
+
+    // At four, Bo has done the day's work. Ann can't be counted on to write until midnight.
+    move_clock(7h)
+    expect bo.put(compile, `{"hours_left":0,"hours_today":8}`).status() == 200
+    expect planned("cpi/2027-02") == "2027-03-03"
+    expect announce([notice("cpi/2027-02", "2027-03-02")]).text_at("error") == "no_plan"
   })
 }
 
