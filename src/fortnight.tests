@@ -7,8 +7,8 @@ import tzdata
 import zone { LocalTime }
 import server/scenarios { move_clock, wait }
 import ./late_survey {
-  add_series, bo_is_away, drafted_reason, drafts, enter, march_date, pass_the_night, promise,
-  tell_of, todays_work, usual_zone, with_office,
+  Report, add_series, bo_is_away, drafted_reason, drafts, enter, march_date, pass_the_night,
+  promise, tell_of, todays_work, usual_zone, with_office,
 }
 import ./scenes { announce, notice, now, send_approval, signed_in, write_draft }
 
@@ -280,6 +280,33 @@ test "a false alarm costs no date while the work goes on as it would have" (seed
     pass_the_night(24h, restarts: false)
     for source in sources { tell_of(source, "arrived", 1) }
     expect promised().size == kept.size
+  })
+}
+
+// A task follows the earlier ones of its release, and all those of its feeder.
+fn Fortnight.follows(self, later: Report, earlier: Report) -> Bool {
+  (later.series == earlier.series and later.task > earlier.task)
+    or @feeder_of.get(later.series) == earlier.series
+}
+
+test "no task is planned for a day on which one that it follows was worked on" (seed: Int)
+    with scenarios {
+  var fortnight = Fortnight { rng: random.new(seed) }
+  with_office(["bo", "cy"], () => {
+    fortnight.set_up()
+    for day in 1..=5 {
+      fortnight.today = day
+      fortnight.receive(day, 1.0)
+      work = todays_work()
+      for at, report in work {
+        report.send()
+        for next in todays_work() {
+          expect not work[..at + 1].any(done => fortnight.follows(next, done))
+        }
+      }
+
+      pass_the_night(24h, restarts: false)
+    }
   })
 }
 

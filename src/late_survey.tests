@@ -127,7 +127,7 @@ pub fn drafted_reason(name: Str) -> Text? {
 }
 
 // What someone will report if they do as the rota says.
-pub data Report { person: Text, path: Text, body: Text }
+pub data Report { person: Text, series: Text, task: Text, body: Text }
 
 pub fn todays_work() -> List<Report> {
   plan = json.parse(signed_in("bo").get("/plan").body)
@@ -146,7 +146,8 @@ pub fn todays_work() -> List<Report> {
       hours = share.at("hours").int()
       reports.push(Report {
         person: workday.at("person").text(),
-        path: "/releases/{series}/2027-02/tasks/{task}",
+        series,
+        task,
         body: json.object()
           .put("hours_left", left[(series, task)] - hours)
           .put("hours_today", hours)
@@ -158,7 +159,10 @@ pub fn todays_work() -> List<Report> {
   reports
 }
 
-pub fn Report.send(self) { expect signed_in(@person).put(@path, @body).status() == 200 }
+pub fn Report.send(self) {
+  path = "/releases/{@series}/2027-02/tasks/{@task}"
+  expect signed_in(@person).put(path, @body).status() == 200
+}
 
 pub fn pass_the_night(time: Duration, restarts: Bool) {
   if restarts { kill() }
