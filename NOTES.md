@@ -41,9 +41,11 @@ Planning:
   for working time.
 - A day's work is at most eight hours. Today also has no more hours than are left before midnight,
   counting the hour that's under way, and any that a change of the clocks adds or takes away.
-- Work on a release begins once its period is over, and the work on those it depends on has ended.
-- One person does all that's left of a task, and the next task begins on a later day. So enter small
-  steps as one task. The chief's review takes no time unless it's entered as a task.
+- Work on a release begins once its period is over, and on a later day than any work on those that
+  it depends on.
+- One person does all that's left of a task, and the next task begins on a later day, even if this
+  one is reported finished early in the day. So enter small steps as one task. The chief's review
+  takes no time unless it's entered as a task.
 - Work counts as done only when it's reported.
 - Data can be used the day after it's expected, or on the day that it's marked as arrived. Overdue
   data is assumed to come today, so its dates slip a day at a time until someone enters a new one.

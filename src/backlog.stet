@@ -8,7 +8,7 @@ import ./office { Today }
 import ./period { month_of, Period }
 import ./planning/problem { Job, Problem, Step }
 import ./planning/rota { DayHours }
-import ./progress { hours_left, hours_worked, reported_hours }
+import ./progress { hours_left, hours_worked, reported_hours, reported_on }
 import ./series { ReleaseId, Input, Task, feeders_first, is_prerequisite, prerequisites }
 import ./sources { Delivery, delivery, is_news_of, usual_day_number }
 import ./state { State }
@@ -60,6 +60,7 @@ pub fn Backlog.new(state: State, now: Today) -> Backlog {
 
   skilled = workers_by_skill(team)
   prove are_skilled(state, backlog.people, skilled)
+  worked_today = reported_on(state, today).tasks()
   spec empty = backlog
   for id in pending_releases(state, today) {
     invariant backlog.has_true_work(state) and backlog.has_true_news(state)
@@ -68,7 +69,7 @@ pub fn Backlog.new(state: State, now: Today) -> Backlog {
       and backlog.people == empty.people
       and backlog.problem.capacity == empty.problem.capacity
 
-    backlog.add(state, id, skilled)
+    backlog.add(state, id, skilled, first_work_day(state, id, worked_today))
   }
 
   backlog
@@ -169,7 +170,28 @@ fn pending_releases(state: State, today: Date) -> List<ReleaseId> {
   pending.sorted_by(id => id.period.end)
 }
 
-fn Backlog.add(edit self, state: State, id: ReleaseId, skilled: Map<Text, List<Size>>) {
+// A task begins on a later day than the work that it follows. The planner isn't shown what's
+// finished, so this returns 1 if some of that was done today, and otherwise 0.
+fn first_work_day(state: State, id: ReleaseId, worked_today: Map<ReleaseId, Set<Text>>) -> Size {
+  if worked_today.is_empty() { return 0 }
+  if prerequisites(state, id).any(feeder => worked_today.has(feeder)) { return 1 }
+  worked = worked_today.get(id) else return 0
+  series = state.series.get(id.series) else panic("a pending release has a series")
+  for task in series.tasks {
+    if hours_left(state, id, task) > 0 { break }
+    if worked.has(task.name) { return 1 }
+  }
+
+  0
+}
+
+fn Backlog.add(
+  edit self,
+  state: State,
+  id: ReleaseId,
+  skilled: Map<Text, List<Size>>,
+  first_day: Size,
+) {
   proved require @has_true_work(state)
     and @has_true_news(state)
     and are_skilled(state, @people, skilled)
@@ -194,7 +216,8 @@ fn Backlog.add(edit self, state: State, id: ReleaseId, skilled: Map<Text, List<S
     inputs = @add_inputs(state, id.period, task)
     last = inputs.max_by(at => @ready_day(@awaited[at].delivery) else Int.max_value())
     last_input = last.map(at => @awaited[at])
-    ready = if last_input is some(input) { @ready_day(input.delivery) } else { some(0) }
+    data_ready = if last_input is some(input) { @ready_day(input.delivery) } else { some(0) }
+    ready = data_ready.map(day => max(day, first_day))
     prove if ready is some(day) {
       every at in inputs { is_ready_by(@awaited[at].delivery, @today, day) }
     }

@@ -53,6 +53,13 @@ pub fn reported_on(state: State, date: Date) -> Workday {
   reported
 }
 
+// The tasks that anyone worked on, by release.
+pub fn Workday.tasks(self) -> Map<ReleaseId, Set<Text>> {
+  var tasks = Map<ReleaseId, Set<Text>>()
+  for (_, id, task), _ in @hours { _ = tasks.get_or_insert(id, Set()).add(task) }
+  tasks
+}
+
 // Whether this is part of `whole`, and everyone could do the rest in `time_left` hours.
 pub fn Workday.can_become(self, whole: Workday, time_left: Int) -> Bool {
   var to_do = Map<Text, Int>()
