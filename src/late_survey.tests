@@ -252,6 +252,39 @@ test "a date that gained by a false alarm is given back, unless work has followe
   })
 }
 
+// This changes today's rota, but nobody else's work or dates.
+pub fn give_cy_other_work() {
+  enter("/people/cy", `{"skills":["filing"]}`)
+  enter(
+    "/series/files",
+    `
+      {"title":"Files","first_period":"2027-02","last_period":"2027-02",
+      "tasks":[{"name":"file","skill":"filing","hours":8}]}
+      `,
+  )
+}
+
+test "a false alarm is undone after a day on which people kept to the morning's rota"
+    with scenarios {
+  with_office(["bo"], () => {
+    add_series("visitors", [8])
+    add_series("prices", [8], source: "survey")
+    add_series("rents", [8])
+    promise([("visitors", 2), ("prices", 4), ("rents", 4)])
+    _ = bo_is_away(3)
+    work = todays_work()
+    give_cy_other_work()
+    move_clock(10h)
+    for report in work { report.send() }
+    expect is_promised("prices", 4) and is_put_off("rents", 5)
+
+    tell_of("survey", "expected", 4)
+    expect is_put_off("prices", 8) and is_promised("rents", 4)
+    tell_of("survey", "expected", 1)
+    expect is_promised("prices", 4)
+  })
+}
+
 test "news that got worse in steps is undone at once" with scenarios {
   with_office(["bo"], () => {
     add_series("visitors", [8])
