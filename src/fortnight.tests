@@ -7,8 +7,8 @@ import tzdata
 import zone { LocalTime }
 import server/scenarios { move_clock, wait }
 import ./late_survey {
-  Report, add_series, bo_is_away, drafted_reason, drafts, enter, march_date, pass_the_night,
-  promise, tell_of, todays_work, usual_zone, with_office,
+  Report, add_series, bo_is_away, drafted_reason, drafts, enter, give_cy_other_work, march_date,
+  pass_the_night, promise, tell_of, todays_work, usual_zone, with_office,
 }
 import ./scenes { announce, notice, now, send_approval, signed_in, write_draft }
 
@@ -345,34 +345,42 @@ test "data that holds up no work is never blamed, whatever else goes wrong and w
 // A slip has its source, and the day that was expected before it. Leave has its id.
 type BadNews = slip(Text, Int) | leave(Text)
 
+fn Fortnight.give_bad_news(edit self) -> BadNews {
+  source = sources.get(@rng.below(3)) else return :leave(bo_is_away(@rng.between(1, 10)))
+  expected = @expected[source]
+  @slip(source)
+  :slip(source, expected)
+}
+
+fn Fortnight.take_back_bad_news(edit self, pieces: Int, after: Duration = 0s) {
+  var news = List<(BadNews, List<Text>)>()
+  for _ in 0..pieces {
+    kept = promised()
+    news.push((@give_bad_news(), kept))
+  }
+
+  move_clock(after)
+  while news.pop() is some((latest, kept)) {
+    match latest {
+      :leave(id) => expect signed_in("bo").delete("/absences/{id}").status() == 204
+      :slip(source, day) => {
+        // Data that slipped in steps may be on time after all.
+        is_a_step = news.last() is some((:slip(earlier, _), _)) and earlier == source
+        if is_a_step and @rng.chance(0.7) { continue }
+        @expected[source] = day
+        tell_of(source, "expected", day)
+      }
+    }
+
+    expect Set.of(promised()).has_all(Set.of(kept))
+  }
+}
+
 fn take_back_bad_news(seed: Int) {
   var fortnight = Fortnight { rng: random.new(seed) }
   with_office(["bo"], () => {
     fortnight.set_up()
-    var news = List<(BadNews, List<Text>)>()
-    for _ in 0..6 {
-      kept = promised()
-      if sources.get(fortnight.rng.below(3)) is some(source) {
-        news.push((:slip(source, fortnight.expected[source]), kept))
-        fortnight.slip(source)
-      } else {
-        news.push((:leave(bo_is_away(fortnight.rng.between(1, 10))), kept))
-      }
-    }
-
-    while news.pop() is some((latest, kept)) {
-      match latest {
-        :leave(id) => expect signed_in("bo").delete("/absences/{id}").status() == 204
-        :slip(source, day) => {
-          // Data that slipped in steps may be on time after all.
-          is_a_step = news.last() is some((:slip(earlier, _), _)) and earlier == source
-          if is_a_step and fortnight.rng.chance(0.7) { continue }
-          tell_of(source, "expected", day)
-        }
-      }
-
-      expect Set.of(promised()).has_all(Set.of(kept))
-    }
+    fortnight.take_back_bad_news(pieces: 6)
   })
 }
 
@@ -384,4 +392,27 @@ test "several pieces of bad news can be taken back in turn" (seed: Int) with sce
 // In this office, one piece of news gives back the date that an earlier one cost.
 test "a plan to go back to is remembered even while its dates are kept again" with scenarios {
   take_back_bad_news(-2)
+}
+
+test "bad news can be taken back at any hour, whichever of the day's rotas was followed" (seed: Int)
+    with scenarios {
+  set_time_limit(2m)
+  var fortnight = Fortnight { rng: random.new(seed) }
+  with_office(["bo"], () => {
+    fortnight.set_up()
+    _ = bo_is_away(fortnight.rng.between(2, 4))
+    work = todays_work()
+    if fortnight.rng.chance(0.8) { give_cy_other_work() }
+    move_clock(1h * fortnight.rng.between(6, 12))
+    has_reported = fortnight.rng.chance(0.8)
+    if has_reported {
+      for report in work { report.send() }
+    }
+
+    // Until the day's work is reported, each hour that passes is bad news too.
+    for _ in 0..3 {
+      after = if has_reported { 1h * fortnight.rng.below(2) } else { 0h }
+      fortnight.take_back_bad_news(pieces: fortnight.rng.between(1, 2), after)
+    }
+  })
 }
