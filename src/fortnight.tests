@@ -394,9 +394,7 @@ test "a plan to go back to is remembered even while its dates are kept again" wi
   take_back_bad_news(-2)
 }
 
-test "bad news can be taken back at any hour, whichever of the day's rotas was followed" (seed: Int)
-    with scenarios {
-  set_time_limit(2m)
+fn take_back_after_a_days_work(seed: Int) {
   var fortnight = Fortnight { rng: random.new(seed) }
   with_office(["bo"], () => {
     fortnight.set_up()
@@ -415,4 +413,15 @@ test "bad news can be taken back at any hour, whichever of the day's rotas was f
       fortnight.take_back_bad_news(pieces: fortnight.rng.between(1, 2), after)
     }
   })
+}
+
+test "bad news can be taken back at any hour, whichever of the day's rotas was followed" (seed: Int)
+    with scenarios {
+  set_time_limit(2m)
+  take_back_after_a_days_work(seed)
+}
+
+// In these offices, an hour passes in which Cy does none of what the later rota had for him.
+test "going back to the morning's rota doesn't forget the plans since" with scenarios {
+  take_back_after_a_days_work(each(24, -2))
 }

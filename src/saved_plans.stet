@@ -41,8 +41,8 @@ pub SavedPlans is store.Tables
 
 pub fn SavedPlans.new() -> SavedPlans { SavedPlans {} }
 
-// `earlier` is the saved plan that this one takes over from. `forebears` has the ids of that plan's
-// fallbacks, and then its own.
+// `earlier` is the saved plan that this one takes over from. `forebears` has the ids of that plan
+// and its fallbacks, in order.
 pub data CurrentPlan {
   backlog: Backlog,
   plan: Plan,
@@ -127,11 +127,15 @@ fn renew(edit state: State, edit tx: saved_state.Tx) {
   state.agreed.clear()  // Its plan has now been adopted.
 }
 
-// Saves the plan of `before`, unless only the expected work has been reported since it was saved.
+// Saves the plan of `before`. News needs that plan to go back to, but the expected reports share
+// the one that was saved before the first of them.
 fn SavedPlans.note_change(edit self, before: State, here: Office, now: Moment, is_news: Bool) {
   @catch_up(before, here, now)
   since = @unsaved_from else return
-  if since < here.end_of_day(now) { @save(before, @plan_at(before, here.today(min(since, now)))) }
+  if is_news or since < here.end_of_day(now) {
+    @save(before, @plan_at(before, here.today(min(since, now))))
+  }
+
   @unsaved_from = if is_news { now } else { here.end_of_day(now) }
 }
 
@@ -218,7 +222,8 @@ fn SavedPlans.plan_at(self, state: State, now: Today) -> CurrentPlan {
     if kept_by_other.size > kept.size and kept_by_other.has_all(kept) { plan = other }
   }
 
-  CurrentPlan { backlog, plan, forebears: followed.fallbacks + [start], earlier: followed.agreed }
+  forebears = (followed.fallbacks + [start]).sorted()
+  CurrentPlan { backlog, plan, forebears, earlier: followed.agreed }
 }
 
 // A day can have several rotas, and people may have read theirs before the latest news. This finds
@@ -229,8 +234,12 @@ fn SavedPlans.followed(self, state: State, now: Today) -> (Int, SavedPlan)? {
   date = last.1.date
   reported = reported_on(state, date)
   time_left = if date < now.date { 0 } else { now.hours_left }
-  plans.last_where(((_, it)) => it.date == date and reported.can_become(it.rota, time_left))
-    else last
+  fits = plans.last_where(((_, it)) => it.date == date and reported.can_become(it.rota, time_left))
+  (id, plan) = fits else last
+
+  // Plans that were saved since the last report allow for all the work, so their dates still count.
+  later = (last.1.fallbacks + [last.0]).filter(it => it > max(id, @last_acted_on))
+  (id, SavedPlan { ..plan, fallbacks: plan.fallbacks + later })
 }
 
 fn SavedPlans.save(edit self, state: State, current: CurrentPlan, is_announced: Bool = false) {
