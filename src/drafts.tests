@@ -1,6 +1,7 @@
 import server/scenarios { anonymous }
 import ./scenes {
-  cpi, finish_tasks, planned, send_approval, set_up_office, signed_in, with_server, write_draft,
+  cpi, finish_tasks, get_ready, planned, send_approval, set_up_office, signed_in, with_server,
+  write_draft,
 }
 
 const draft_path = "/releases/cpi/2027-02/draft"
@@ -53,5 +54,18 @@ test "a draft belongs to a release, and is deleted with its series" with scenari
     _ = write_draft("gdp/2027-Q1", "Output grew")
     expect bo.delete("/series/gdp").status() == 204
     expect bo.get("/releases/gdp/2027-Q1/draft").status() == 404
+  })
+}
+
+test "deleting a series isn't a way around the chief's approval" with scenarios {
+  with_server(() => {
+    set_up_office()
+    bo = signed_in("bo")
+    get_ready("gdp/2027-Q1")
+    expect bo.delete("/series/gdp").status() == 409
+    expect bo.get("/releases/gdp/2027-Q1/draft").contains("approved_at")
+
+    expect signed_in("ann").delete("/releases/gdp/2027-Q1/approval").status() == 204
+    expect bo.delete("/series/gdp").status() == 204
   })
 }
