@@ -103,12 +103,12 @@ pub State is saved_state.Stored {
     )
     proved require kept_approver
 
-    // An approved draft also goes when it opens, or along with its series.
+    // An approved draft also goes when it opens.
     approval_stands = after.drafts.all_changes(before.drafts, (id, was, is_now) => {
       was?.approved_at is none
         or was == is_now
         or (tx.role >= chief_role and was?.bulletin == is_now?.bulletin)
-        or (is_now is none and (after.published.has(id) or not after.series.has(id.series)))
+        or (is_now is none and after.published.has(id))
     })
 
     kept_approval = tx.keeps_rule("only the chief withdraws an approval", approval_stands)

@@ -87,8 +87,8 @@ test "only the chief withdraws an approval" {
     == (role == chief_role)
   expect not is_allowed(before, role, now, state => put_draft(edit state, name, "Fell", none))
 
-  // The draft can go only if its series has.
-  expect is_allowed(before, role, now, state => state.drafts.remove(release(name)))
+  // The draft can't be removed, with or without its series.
+  expect not is_allowed(before, role, now, state => state.drafts.remove(release(name)))
   before.series.put("cpi", json.decode<Series>(cpi))
   expect not is_allowed(before, role, now, state => state.drafts.remove(release(name)))
 }
