@@ -74,7 +74,7 @@ Announcing:
 
 Opening:
 - Approval needs every task finished. An approved draft can't change until the chief withdraws that.
-  But deleting a series that has never been in the calendar deletes its drafts, approved or not.
+- Deleting a series deletes its drafts, and is refused while one of them is approved.
 - If the clocks repeat the release time, it's the second one. If they skip it, it's as much later as
   they jump, or as much earlier if later would be on the next day.
 - A bulletin that becomes ready later on its announced day opens at once.

@@ -62,7 +62,7 @@ test "deleting a series isn't a way around the chief's approval" with scenarios 
     set_up_office()
     bo = signed_in("bo")
     get_ready("gdp/2027-Q1")
-    expect bo.delete("/series/gdp").status() == 409
+    expect bo.delete("/series/gdp").text_at("error") == "approved"
     expect bo.get("/releases/gdp/2027-Q1/draft").contains("approved_at")
 
     expect signed_in("ann").delete("/releases/gdp/2027-Q1/approval").status() == 204

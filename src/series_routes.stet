@@ -109,18 +109,27 @@ fn delete_series(caller: SignedIn<Text>, request: Request, name: Name) -> Respon
       if key.0.series == name { state.hours_left.remove(key) }
     }
 
-    remove_drafts(edit state.drafts, name)
+    remove_drafts(edit state.drafts, name) catch Approved(found) {
+      return refusals.conflict("approved", "the chief has to withdraw approval of {found.id} first")
+    }
+
     http.empty(204)
   })
 }
 
+data Approved { id: ReleaseId }
+
 fn remove_drafts(edit drafts: store.Table<ReleaseId, Draft>, name: Str) {
   claim every id: ReleaseId {
     identical(drafts.row(id), (old drafts).row(id))
-      or (id.series == name and drafts.row(id) is none)
+      or (id.series == name
+        and drafts.row(id) is none
+        and (old drafts).row(id)?.approved_at is none)
   }
 
   for id in drafts.all().keys() {
-    if id.series == name { drafts.remove(id) }
+    if id.series != name { continue }
+    if drafts.get(id)?.approved_at is not none { fail Approved { id } }
+    drafts.remove(id)
   }
 }
