@@ -1,4 +1,6 @@
-import server/scenarios { anonymous, becomes_true, consistently, day, kill, move_clock, start }
+import server/scenarios {
+  Reply, anonymous, becomes_true, consistently, day, kill, move_clock, start,
+}
 import ./scenes {
   announce, get_ready, go_to, notice, planned, set_up_office, signed_in, with_server,
 }
@@ -107,5 +109,36 @@ test "a bulletin follows its date when that moves, and stays closed if it's held
     expect opens("cpi/2027-02") == (change == "sooner")
     go_to("2027-03-12T09:00:00Z")
     expect opens("cpi/2027-02") == (change is "sooner" | "later")
+  })
+}
+
+// February's prices and wages are finished, and prices is approved and announced for the 8th.
+fn set_up_prices_and_wages() {
+  set_up_office()
+  expect signed_in("bo").put("/series/wages", scenes.cpi).status() == 200
+  for task in ["compile", "write"] {
+    path = "/releases/wages/2027-02/tasks/{task}"
+    expect signed_in("bo").put(path, `{"hours_left":0,"hours_today":0}`).status() == 200
+  }
+
+  get_ready("cpi/2027-02")
+  dates = [notice("wages/2027-02", "2027-03-02"), notice("cpi/2027-02", "2027-03-08")]
+  expect announce(dates).status() == 201
+}
+
+fn let_prices_depend(on_wages: Bool) -> Reply {
+  fed = scenes.cpi.replace(`"tasks"`, `"depends_on":[{"series":"wages"}],"tasks"`)
+  signed_in("bo").put("/series/cpi", if on_wages { fed[..] } else { scenes.cpi })
+}
+
+test "a bulletin that misses its day doesn't open on a date that it used to have" with scenarios {
+  with_server(() => {
+    set_up_prices_and_wages()
+    expect let_prices_depend(on_wages: true).status() == 200
+    expect announce([notice("cpi/2027-02", "2027-03-02", "It's ready.")]).status() == 201
+    go_to("2027-03-03T10:00:00Z")
+    expect let_prices_depend(on_wages: false).status() == 200
+    go_to("2027-03-08T09:00:00Z")
+    expect stays_closed("cpi/2027-02")
   })
 }
