@@ -1,3 +1,4 @@
+import random
 import server/scenarios {
   Reply, anonymous, becomes_true, consistently, day, kill, move_clock, start,
 }
@@ -140,5 +141,49 @@ test "a bulletin that misses its day doesn't open on a date that it used to have
     expect let_prices_depend(on_wages: false).status() == 200
     go_to("2027-03-08T09:00:00Z")
     expect stays_closed("cpi/2027-02")
+  })
+}
+
+type Change = depend | stop_depending | move | withdraw_approval | approve_again
+
+// The server stays up, so a bulletin has just its own day on which to open.
+test "whatever changes, a bulletin opens if it's ready on its day, and on no other" (seed: Int)
+    with scenarios {
+  var rng = random.new(seed), changes = List<(Int, Change)>()
+  for change in Change.all {
+    // A move is to the next day, which has to be a weekday while it waits for wages.
+    last_day = if change is :move { 4 } else { 7 }
+    if rng.chance(0.8) { changes.push((rng.between(1, last_day), change)) }
+  }
+
+  with_server(() => {
+    set_up_prices_and_wages()
+    var due = 8, is_approved = true, depends = false
+    for today in 1..=9 {
+      for (_, change) in changes.filter(((on, _)) => on == today) {
+        match change {
+          :depend | :stop_depending => {
+            depends = change is :depend
+            expect let_prices_depend(on_wages: depends).status() == 200
+          }
+          :move => {
+            due = today + 1
+            expect announce([notice("cpi/2027-02", "2027-03-0{due}", "Why.")]).status() == 201
+          }
+          :withdraw_approval | :approve_again => {
+            expect signed_in("ann").delete("/releases/cpi/2027-02/approval").status() == 204
+            is_approved = change is :approve_again
+            if is_approved { get_ready("cpi/2027-02") }
+          }
+        }
+      }
+
+      // Wages is never approved. The next day's changes come before the release time.
+      go_to("2027-03-0{today}T10:00:00Z")
+      is_ready = due == today and is_approved and not depends
+      expect opens("cpi/2027-02") == is_ready
+      if is_ready { return }
+      move_clock(22h)
+    }
   })
 }
