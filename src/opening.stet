@@ -44,6 +44,10 @@ fn ready_slot(state: State, id: ReleaseId) -> Slot? {
 // Runs at the end of every change, since an approval, an announcement, an edit to a series or
 // another opening may each be the last thing that a release was waiting for.
 pub fn set_alarms(before: State, edit after: State, now: Moment) {
+  for (id, at) in after.alarms.all().to_list() {
+    if ready_slot(after, id)?.opens_at != at { after.alarms.remove(id) }
+  }
+
   for id in after.drafts.all().keys() {
     slot = ready_slot(after, id) else continue
 
@@ -56,7 +60,7 @@ pub fn set_alarms(before: State, edit after: State, now: Moment) {
   }
 }
 
-// An alarm isn't cleared when an approval or a date is withdrawn, so this looks again.
+// This looks again, since an earlier version left alarms set for releases that weren't ready.
 fn open_if_due(edit state: State, edit tx: Tx, id: ReleaseId) {
   tx.allow_when_full()
   if ready_slot(state, id) is some(slot) and slot.opens_at <= tx.now {
