@@ -445,6 +445,20 @@ test "data that was hoped for early is late only if an announcement counted on t
   })
 }
 
+test "sending an empty list of notices doesn't make data late" with scenarios {
+  with_office(["bo"], () => {
+    enter("/sources/survey", `{"title":"Price survey","frequency":"monthly","usual_delay_days":3}`)
+    add_series("prices", [8], source: "survey")
+    promise([("prices", 5)])
+    tell_of("survey", "expected", 1)
+    expect signed_in("ann").post("/announcements", drafts().body).int_at("announced") == 0
+
+    _ = bo_is_away(4)
+    tell_of("survey", "expected", 3)
+    expect drafted_reason("prices") == "More time is needed to prepare it."
+  })
+}
+
 test "where trouble mixes, the survey is named only while it's late and in the way" with scenarios {
   with_office(["bo"], () => {
     add_series("visitors", [24])
