@@ -352,6 +352,13 @@ fn Fortnight.give_bad_news(edit self) -> BadNews {
   :slip(source, expected)
 }
 
+// None of these is work or an announcement.
+fn change_nothing() {
+  expect announce([]).status() == 201
+  expect announce([notice("series-0/2027-02", "2027-03-01", "Too soon.")]).status() == 400
+  enter("/sources/survey/2027-02", signed_in("bo").get("/sources/survey/2027-02").body)
+}
+
 fn Fortnight.take_back_bad_news(edit self, pieces: Int, after: Duration = 0s) {
   var news = List<(BadNews, List<Text>)>()
   for _ in 0..pieces {
@@ -359,6 +366,7 @@ fn Fortnight.take_back_bad_news(edit self, pieces: Int, after: Duration = 0s) {
     news.push((@give_bad_news(), kept))
   }
 
+  change_nothing()
   move_clock(after)
   while news.pop() is some((latest, kept)) {
     match latest {
