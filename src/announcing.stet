@@ -30,6 +30,9 @@ data Notices is Json { notices: List<Notice> }
 data Announced is Json { announced: Int }
 
 fn publish_notices(caller: Staff<Text>, request: Request, sent: Notices) -> Response {
+  // With no drafts to send, the list is empty. That mustn't count as acting on the plan.
+  if sent.notices.is_empty() { return http.json_of(201, Announced { announced: 0 }) }
+
   here = office.current()
   database.write(request, caller, (state, tx) => {
     before = copy state
