@@ -2,12 +2,24 @@
 
 ## Open questions
 
+- **When does the working day end?** For now it's midnight, so at 16:00 someone who has reported
+  nothing is still given eight hours, even on a task that a colleague has just spent the day on, and
+  23:59 has one. A date can be announced on those hours, and is then soon at risk. A closing time
+  would prevent that, but dates would look at risk from then until the day's work is reported.
+- **Should a very busy office wait longer for its plan, so that rule 7 always holds?** The tries for
+  saving dates at risk are limited. Three people with a year's dates for 20 monthly series can run
+  out of them, and be told to postpone dates that could have been kept.
 - **Should a date stay `promised` on its own day while a release that it depends on still awaits a
   new date?** It can't open before that one, so for now it's at risk from that morning (rule 8).
   Sending the other's notice by the day before keeps it.
 - **Is it enough for rule 9 to undo up to eight losses in a row?** Each plan that's remembered has
   to be tried again for every new one, so a large office remembers as few as two (Planning, below).
   Meeting the rule there in every case would cost about half a second a plan for each further loss.
+- **Should a drafted reason call a release "behind schedule" while it keeps its own date?** It does
+  if that release's work has slipped into the way, which the public can't see in the calendar. The
+  other choice is "More time is needed to prepare it."
+- **Should saving a draft be refused if someone else has saved it since it was read?** For now the
+  last save wins, with no warning. Refusing would need the request to carry a `revision`.
 
 ## Rules that must always hold
 
@@ -58,13 +70,15 @@ Planning:
 - If bad news costs one date and so frees the hours for another, taking it back undoes both. Once
   any work has been reported or a date announced, the one that gained keeps its hours. So it does
   if the data is only less late than was feared.
-- Up to eight losses in a row can be undone like that. In a large office, or with dozens of dates at
-  risk, it's as few as the first and the latest. Beyond that, a date that gained may keep its hours.
+- Up to eight losses in a row can be undone like that. With thousands of promised tasks, or dozens
+  of dates at risk, it's as few as the first and the latest. Beyond that, a date that gained may
+  keep its hours.
 
 Announcing:
 - The chief may announce any day after today that a plan can meet, even a weekend.
 - A release can have a date only while all that it depends on have dates that are no later. An
   announcement or a change to a series that would break that is refused.
+- An empty list of notices is accepted, and doesn't count as an announcement.
 - A drafted reason names late data or a delayed release, and never a person.
 - The calendar shows a series' title as it was at that release's latest announcement.
 - An announced release can't be canceled. The chief can withdraw its date, with a reason.

@@ -73,10 +73,11 @@ Those lists take `limit`, and `cursor` from the last page's `next`.
 
 **Which data is blamed.** A date at risk has a `late_input` if data that it waits for, itself or
 through the releases that it depends on, is now later than the last plan to keep that date expected,
-and later than the announcements counted on. Of several deliveries, it's the first that slipped.
-Where late data and other trouble mix, the order decides. If the data put the date at risk, it's
-named whatever goes wrong afterward, unless it turns out to be on time. If something else did, data
-is named only once it slips past the day when its task was due to begin.
+and later than the announcements counted on. Data that still comes before its task was due to begin
+is never named. Of several deliveries, it's the first that slipped. Where late data and other
+trouble mix, the order decides. If the data put the date at risk, it's named whatever goes wrong
+afterward, unless it turns out to be on time. If something else did, data is named only once it
+slips past the day when its task was due to begin.
 
 NOTES.md has the rules for planning and opening, and the limits.
 
@@ -120,8 +121,10 @@ It isn't proved that the planner always passes, or that every release is in the 
   news, loses no date. The right data is blamed in the plan and its notices. These are tried on
   drawn offices, and 8 to 10 on weeks in which the clocks change too.
 - Late data breaks no unrelated promise, and an offered date can be announced.
+- No task is planned for today if it follows one that was worked on and finished today.
 - The replies of `/plan` and `/plan/rota` show the plan as it is.
-- Bulletins do open on time, even after a crash or on a day when the clocks change.
+- Bulletins do open on time, even after a crash or on a day when the clocks change. One that misses
+  its day stays closed.
 - The office's work changes nothing in the calendar until the chief announces, and a drafted reason
   names no person.
 - A change to a series can't put the calendar out of order. The test of that order is proved, but
@@ -137,5 +140,5 @@ tries are limited to about a second's work. That's enough for three people with 
 would have kept. It also remembers fewer plans to go back to when bad news is taken back (NOTES.md).
 
 Once a date has been announced, a change to people, absences, sources or series first saves the plan
-that it replaces, and so does the day's first report. That takes milliseconds in a small office, and
-up to a second in the largest that the limits allow.
+that it replaces, and so does the day's first report. In a small office that takes milliseconds, or
+up to a second with dozens of dates at risk. In the largest that the limits allow, it's up to two.
