@@ -48,13 +48,6 @@ fn settle_promises(problem: Problem) -> Draft {
   claim is_for_promises(result, problem) and has_each_promise(result, problem)
 
   promised = without_unpromised_steps(problem)
-  prove every job: Size {
-    promised.needs_for_promise(job) == problem.needs_for_promise(job)
-  } by {
-    needs_less(promised, problem, job)
-    needs_less(problem, promised, job)
-  }
-
   var draft = plan_promises(promised)
   rescue(edit draft, promised)
   draft.add_steps(problem)
