@@ -73,11 +73,11 @@ Those lists take `limit`, and `cursor` from the last page's `next`.
 
 **Which data is blamed.** A date at risk has a `late_input` if data that it waits for, itself or
 through the releases that it depends on, is now later than the last plan to keep that date expected,
-and later than the announcements counted on. Data that still comes before its task was due to begin
-is never named. Of several deliveries, it's the first that slipped. Where late data and other
-trouble mix, the order decides. If the data put the date at risk, it's named whatever goes wrong
-afterward, unless it turns out to be on time. If something else did, data is named only once it
-slips past the day when its task was due to begin.
+and later than the announcements counted on. A slip that leaves the data in time for its task
+doesn't count. Of several deliveries, it's the first that slipped. Where late data and other trouble
+mix, the order decides. If the data put the date at risk, it's named whatever goes wrong afterward,
+unless it turns out to be on time. If something else did, data is named only once it slips past the
+day when its task was due to begin.
 
 NOTES.md has the rules for planning and opening, and the limits.
 
@@ -135,9 +135,10 @@ The proofs take the server library's word for how it stores rows and signs calle
 The planner is a heuristic, so it may report a risk, or refuse an early date, that a cleverer plan
 would have met. When several dates are at risk, it first gives up those that couldn't be met even
 with the whole office free, and then tries to save each of the rest in turn, earliest first. Those
-tries are limited to about a second's work. That's enough for three people with a year's dates for
-15 monthly series, but an office that has promised more may run out, and then lose a date that rule 7
-would have kept. It also remembers fewer plans to go back to when bad news is taken back (NOTES.md).
+tries are limited to about a second's work. In tests that's enough for three people with a year's
+dates for 15 monthly series, but an office that has promised more may run out, and then lose a date
+that rule 7 would have kept. It also remembers fewer plans to go back to when bad news is taken back
+(NOTES.md).
 
 Once a date has been announced, a change to people, absences, sources or series first saves the plan
 that it replaces, and so does the day's first report. In a small office that takes milliseconds, or
