@@ -6,15 +6,6 @@
   nothing is still given eight hours, even on a task that a colleague has just spent the day on, and
   23:59 has one. A date can be announced on those hours, and is then soon at risk. A closing time
   would prevent that, but dates would look at risk from then until the day's work is reported.
-- **Should a very busy office wait longer for its plan, so that rule 7 always holds?** The tries for
-  saving dates at risk are limited. Three people with a year's dates for 20 monthly series can run
-  out of them, and be told to postpone dates that could have been kept.
-- **Should a date stay `promised` on its own day while a release that it depends on still awaits a
-  new date?** It can't open before that one, so for now it's at risk from that morning (rule 8).
-  Sending the other's notice by the day before keeps it.
-- **Is it enough for rule 9 to undo up to eight losses in a row?** Each plan that's remembered has
-  to be tried again for every new one, so a large office remembers as few as two (Planning, below).
-  Meeting the rule there in every case would cost about half a second a plan for each further loss.
 - **Should a drafted reason call a release "behind schedule" while it keeps its own date?** It does
   if that release's work has slipped into the way, which the public can't see in the calendar. The
   other choice is "More time is needed to prepare it."
@@ -31,13 +22,15 @@
 5. Only the chief announces a date, approves a bulletin or withdraws an approval.
 6. A promise is never broken to make room for work that nobody was promised.
 7. A date that's lost anyway never takes the hours that would still keep another, unless the other
-   depends on it.
+   depends on it. The tries for saving dates are limited, so a very busy office may run out of them.
 8. Following the rota, with no new bad news, never loses a date that the plan was keeping. Rule 2
    outranks this: if a release has missed its day, and still has no new date when one that depends
    on it is due, that one is at risk too.
 9. Bad news that's taken back, before any work or announcement has followed from it, restores every
-   date.
+   date. That goes for up to eight losses in a row, and for two in a very large office.
 10. Every date that late data alone puts at risk says which data it was, while it's at risk.
+11. An announcement never puts at risk another date that the plan was keeping, whether it gives a
+    first date, moves one in either direction or withdraws one.
 
 ## Other rules
 
@@ -70,9 +63,8 @@ Planning:
 - If bad news costs one date and so frees the hours for another, taking it back undoes both. Once
   any work has been reported or a date announced, the one that gained keeps its hours. So it does
   if the data is only less late than was feared.
-- Up to eight losses in a row can be undone like that. With thousands of promised tasks, or dozens
-  of dates at risk, it's as few as the first and the latest. Beyond that, a date that gained may
-  keep its hours.
+- For rule 9, a very large office has thousands of promised tasks, or dozens of dates at risk. It
+  can undo the first loss and the latest. Beyond the limit, a date that gained may keep its hours.
 
 Announcing:
 - The chief may announce any day after today that a plan can meet, even a weekend.
