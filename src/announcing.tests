@@ -1,4 +1,5 @@
-import server/scenarios
+import server/scenarios { anonymous }
+import ./late_survey { add_series, march, promise, with_office }
 import ./scenes { announce, notice, planned, set_up_office, signed_in, with_server }
 
 test "a date is announced only if a plan meets it" with scenarios {
@@ -61,5 +62,18 @@ test "the calendar never has a release before one that it depends on" with scena
     expect announce([notice("cpi/2027-03", none, "Unsure.")]).text_at("error") == "out_of_order"
     expect announce([later, notice("gdp/2027-Q1", "2027-04-19", "It follows prices.")]).status()
       == 201
+  })
+}
+
+test "a date can't change with a reason that says nothing" with scenarios {
+  with_office(["bo"], () => {
+    add_series("prices", [8])
+    promise([("prices", 3)])
+    for reason in ["\u{200b}", "\u{0}", "..."] {
+      expect announce([notice("prices/2027-02", march(4), reason)]).status() == 400
+    }
+
+    expect anonymous().get("/calendar/prices/2027-02").int_at("history.size") == 1
+    expect announce([notice("prices/2027-02", march(4), "遅延")]).status() == 201
   })
 }
