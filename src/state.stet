@@ -12,7 +12,7 @@ import ./saved_plans { SavedPlans }
 import ./series { ReleaseId, Series, is_prerequisite, prerequisites }
 import ./sources { Delivery, Source }
 import ./team { Absence, Person }
-import ./words { Title }
+import ./words { Title, says_something }
 
 pub type State {
   pub people: store.Table<Text, Person> = store.Table(),
@@ -46,6 +46,8 @@ pub fn State.add_to_history(edit self, id: ReleaseId, title: Title, announcement
   } else {
     announcement.reason is not none
   }
+
+  proved require if announcement.reason is some(reason) { says_something(reason) }
 
   claim @calendar.row(id) is some(entry)
     and entry.history == ((old @calendar).row(id)?.history else []) + [announcement]

@@ -15,3 +15,11 @@ pub type Reason = Text where is_wording(it, 1000), "must be 1 to 1,000 character
 pub fn is_wording(text: Str, max_chars: Int) -> Bool {
   not unicode.trim(text).is_empty() and text.char_count() <= max_chars
 }
+
+// Whether a reader would see a letter or a digit, of any script. Unicode counts a few invisible
+// fillers as letters.
+pub fn says_something(text: Str) -> Bool {
+  text.chars.any(it => {
+    (unicode.is_letter(it) or unicode.is_digit(it)) and not unicode.is_default_ignorable(it)
+  })
+}
