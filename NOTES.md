@@ -71,6 +71,7 @@ Announcing:
 - A release can have a date only while all that it depends on have dates that are no later. An
   announcement or a change to a series that would break that is refused.
 - An empty list of notices is accepted, and doesn't count as an announcement.
+- A letter that's invisible, such as the Hangul filler, doesn't count as one in a reason.
 - A drafted reason names late data or a delayed release, and never a person.
 - The calendar shows a series' title as it was at that release's latest announcement.
 - An announced release can't be canceled. The chief can withdraw its date, with a reason.

@@ -71,6 +71,8 @@ Those lists take `limit`, and `cursor` from the last page's `next`.
 | `POST /announcements` | `notices`, each with `series`, `period`, `date` (null withdraws it), `reason` (optional the first time) and `was?`, the date that it replaces. All are published, or none |
 | `POST`, `DELETE /releases/:series/:period/approval` | The draft's `revision` |
 
+A `reason` has up to 1,000 characters, of which at least one is a letter or a digit, of any script.
+
 **Which data is blamed.** A date at risk has a `late_input` if data that it waits for, itself or
 through the releases that it depends on, is now later than the last plan to keep that date expected,
 and later than the announcements counted on. A slip that leaves the data in time for its task
@@ -95,7 +97,7 @@ The numbers are those of the rules in NOTES.md.
 - (2) No bulletin opens before the releases that it depends on, as NOTES.md defines those from the
   series that stand when it opens.
 - (3) No route or job can remove or alter a date or a reason in the history, or change a date
-  without a reason.
+  without a reason. Each new reason has a letter or a digit.
 - (4) A bulletin opens only with the words of an approved draft, no sooner than the moment in its
   latest announcement, and never changes afterward. Working out that moment from the date and the
   office's release time is only tested.

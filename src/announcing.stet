@@ -15,7 +15,7 @@ import ./refusals
 import ./saved_plans { CurrentPlan, current_plan }
 import ./series { ReleaseId }
 import ./state { database, State }
-import ./words { Name, Reason }
+import ./words { Name, NewReason }
 
 pub fn add_routes(edit router: http.Router<Text>) {
   router.with(http.Options { max_body: 16 << 20, cpu: 10s }, group => {
@@ -25,7 +25,7 @@ pub fn add_routes(edit router: http.Router<Text>) {
 
 // `date` has to be sent, and null withdraws the date. If `was` is sent, it has to be the date that
 // stands, so that a notice which was drafted earlier can't undo a later one.
-data Notice is Json { series: Name, period: Period, was: Date?, date: Date??, reason: Reason? }
+data Notice is Json { series: Name, period: Period, was: Date?, date: Date??, reason: NewReason? }
 data Notices is Json { notices: List<Notice> }
 data Announced is Json { announced: Int }
 

@@ -77,3 +77,19 @@ test "a date can't change with a reason that says nothing" with scenarios {
     expect announce([notice("prices/2027-02", march(4), "遅延")]).status() == 201
   })
 }
+
+test "a reason needs a letter or a digit that shows, of any script, even for a first date"
+    with scenarios {
+  (reason, status) = each(
+    ("7", 201),
+    ("٣", 201),
+    ("\u{200b}я", 201),
+    ("\u{301}", 400),   // An accent by itself.
+    ("\u{3164}", 400),  // A Hangul filler, which is an invisible letter.
+    ("🙁", 400),
+  )
+  with_office(["bo"], () => {
+    add_series("prices", [8])
+    expect announce([notice("prices/2027-02", march(3), reason)]).status() == status
+  })
+}

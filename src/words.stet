@@ -10,7 +10,13 @@ pub fn is_name(text: Str) -> Bool {
 }
 
 pub type Title = Text where is_wording(it, 200), "must be 1 to 200 characters, and not blank"
+
+// The history may have reasons from before a new one needed a letter or a digit.
 pub type Reason = Text where is_wording(it, 1000), "must be 1 to 1,000 characters, and not blank"
+
+pub type NewReason = Text
+  where is_wording(it, 1000) and says_something(it),
+    "must be 1 to 1,000 characters, with a letter or a digit"
 
 pub fn is_wording(text: Str, max_chars: Int) -> Bool {
   not unicode.trim(text).is_empty() and text.char_count() <= max_chars
