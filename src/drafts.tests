@@ -1,7 +1,7 @@
 import server/scenarios { anonymous }
 import ./scenes {
-  cpi, finish_tasks, get_ready, planned, send_approval, set_up_office, signed_in, with_server,
-  write_draft,
+  cpi, finish_tasks, get_ready, planned, save_draft, send_approval, set_up_office, signed_in,
+  with_server, write_draft,
 }
 
 const draft_path = "/releases/cpi/2027-02/draft"
@@ -67,5 +67,22 @@ test "deleting a series isn't a way around the chief's approval" with scenarios 
 
     expect signed_in("ann").delete("/releases/gdp/2027-Q1/approval").status() == 204
     expect bo.delete("/series/gdp").status() == 204
+  })
+}
+
+test "a save has to carry the revision that it replaces" with scenarios {
+  with_server(() => {
+    set_up_office()
+    first = save_draft("bo", "cpi/2027-02", "By Bo", none).text_at("revision")
+    expect save_draft("cy", "cpi/2027-02", "By Cy", none).status() == 409
+    second = save_draft("cy", "cpi/2027-02", "By Cy", first).text_at("revision")
+    for seen in [some(first), none] {
+      refusal = save_draft("bo", "cpi/2027-02", "By Bo again", seen)
+      expect refusal.status() == 409 and refusal.text_at("error") == "stale"
+    }
+
+    draft = signed_in("bo").get(draft_path)
+    expect draft.text_at("bulletin.headline") == "By Cy" and draft.text_at("revision") == second
+    expect save_draft("bo", "cpi/2027-02", "By Bo again", second).status() == 200
   })
 }

@@ -90,6 +90,13 @@ pub fn finish_tasks(name: Str) {
   }
 }
 
+// `seen` is the revision that the sender last saw.
+pub fn save_draft(person: Str, name: Str, headline: Str, seen: Text?) -> Reply {
+  var body = json.object().put("headline", headline).put("text", "In detail.")
+  if seen is some(revision) { body = body.put("revision", revision) }
+  signed_in(person).put("/releases/{name}/draft", body.finish())
+}
+
 // Returns the draft's revision.
 pub fn write_draft(name: Str, headline: Str) -> Text {
   figures = `[{"label":"Change on the year","value":"2.40","unit":"%"}]`
