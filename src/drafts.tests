@@ -1,3 +1,5 @@
+import random
+import tasks
 import server/scenarios { anonymous }
 import ./scenes {
   cpi, finish_tasks, get_ready, planned, save_draft, send_approval, set_up_office, signed_in,
@@ -84,5 +86,52 @@ test "a save has to carry the revision that it replaces" with scenarios {
     draft = signed_in("bo").get(draft_path)
     expect draft.text_at("bulletin.headline") == "By Cy" and draft.text_at("revision") == second
     expect save_draft("bo", "cpi/2027-02", "By Bo again", second).status() == 200
+  })
+}
+
+// Each person remembers the last draft that they read or wrote. No two saves have the same words.
+test "a save succeeds just if its sender has seen the draft, whoever else is saving" (seed: Int)
+    with scenarios {
+  (people, name) = (["ann", "bo", "cy"], "gdp/2027-Q1")
+  var rng = random.new(seed)
+  with_server(() => {
+    set_up_office()
+    var seen = Map<Text, (Text, Text)>(), words: Text? = none
+    for round in 0..12 {
+      for person in people.filter(_ => rng.chance(0.4)) {
+        draft = signed_in(person).get("/releases/{name}/draft")
+        _ = seen.swap_remove(person)
+        if words is none { continue }
+        seen[person] = (draft.text_at("revision"), draft.text_at("bulletin.headline"))
+      }
+
+      if rng.chance(0.15) {
+        expect signed_in("bo").delete("/series/gdp").status() == 204
+        expect signed_in("bo").put("/series/gdp", scenes.gdp).status() == 200
+        words = none
+      }
+
+      savers = people.filter(_ => rng.chance(0.6))
+      up_to_date = savers.filter(person => seen.get(person)?.1 == words)
+      replies = simulate(only: [], () => {
+        tasks.map_index(savers.size, at => {
+          save_draft(savers[at], name, "{savers[at]} {round}", seen.get(savers[at])?.0)
+        })
+      })
+
+      expect replies.count(reply => reply.status() == 200) == min(up_to_date.size, 1)
+      for at, person in savers {
+        if replies[at].status() == 200 {
+          expect up_to_date.has(person)
+          words = "{person} {round}"
+          seen[person] = (replies[at].text_at("revision"), "{person} {round}")
+        } else {
+          expect replies[at].text_at("error") == "stale"
+        }
+      }
+
+      draft = signed_in("bo").get("/releases/{name}/draft")
+      expect words == if draft.status() == 404 { none } else { draft.text_at("bulletin.headline") }
+    }
   })
 }
