@@ -9,8 +9,6 @@
 - **Should a drafted reason call a release "behind schedule" while it keeps its own date?** It does
   if that release's work has slipped into the way, which the public can't see in the calendar. The
   other choice is "More time is needed to prepare it."
-- **Should saving a draft be refused if someone else has saved it since it was read?** For now the
-  last save wins, with no warning. Refusing would need the request to carry a `revision`.
 
 ## Rules that must always hold
 
@@ -31,6 +29,7 @@
 10. Every date that late data alone puts at risk says which data it was, while it's at risk.
 11. An announcement never puts at risk another date that the plan was keeping, whether it gives a
     first date, moves one in either direction or withdraws one.
+12. No save replaces a draft that its sender hasn't seen.
 
 ## Other rules
 
@@ -81,6 +80,7 @@ Announcing:
 
 Opening:
 - Approval needs every task finished. An approved draft can't change until the chief withdraws that.
+- A save is refused as `approved` or `published` before it's refused as `stale`.
 - Deleting a series deletes its drafts, and is refused while one of them is approved.
 - If the clocks repeat the release time, it's the second one. If they skip it, it's as much later as
   they jump, or as much earlier if later would be on the next day.

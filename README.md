@@ -64,7 +64,7 @@ Those lists take `limit`, and `cursor` from the last page's `next`.
 | `GET /plan/rota` | Who works on what each day |
 | `GET /plan/notices` | A drafted notice for each date at risk, as `POST /announcements` takes them |
 | `PUT /releases/:series/:period/tasks/:task` | `hours_left`, which is 0 when it's done, and the caller's `hours_today` on it |
-| `GET`, `PUT /releases/:series/:period/draft` | `headline`, `text`, `figures?` (`label`, `value` as text, `unit?`). Returns a `revision` |
+| `GET`, `PUT /releases/:series/:period/draft` | `headline`, `text`, `figures?` (`label`, `value` as text, `unit?`), and the current `revision` unless it's the first save. Returns a new `revision`, or 409 `stale` |
 
 | The chief | |
 |-|-|
@@ -110,6 +110,8 @@ The numbers are those of the rules in NOTES.md.
 - (6) Each announced release gets its day in a plan that so far has only the work that promises
   need, and adding the other work changes none of those days. Nor can its tasks use up the tries
   for saving dates at risk.
+- (12) The function that saves a draft does so just if it's given the revision that stands, or none
+  for the first. That the route calls it, with a new revision each time, is only tested.
 
 **Checked at run time:** (1) each release that has a date in the plan has all its remaining hours
 booked before that date, each task for one person with the skill, after its period, its data, its

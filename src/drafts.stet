@@ -18,7 +18,7 @@ pub type Figures = List<Figure> where it.size <= 5000
 
 pub data Bulletin is Json { headline: Title, text: Prose, figures: Figures = [] }
 
-// Each save has a new revision, so the chief can't approve words that they haven't seen.
+// Each save has a new revision, so nobody can replace or approve words that they haven't seen.
 pub data Draft { bulletin: Bulletin, revision: Text, approved_at: Moment? = none }
 
 pub fn is_approved(state: State, id: ReleaseId) -> Bool {
@@ -28,7 +28,6 @@ pub fn is_approved(state: State, id: ReleaseId) -> Bool {
 pub fn add_routes(edit router: http.Router<Text>) {
   router.read("GET /releases/:series/:period/draft", show_draft)
   router.with(http.Options { max_body: 16 << 20, cpu: 2s }, group => {
-    // allow(mass-assignment): the office writes all of a bulletin.
     group.write("PUT /releases/:series/:period/draft", put_draft)
   })
 
@@ -46,21 +45,36 @@ fn show_draft(_: SignedIn<Text>, request: Request, series: Name, period: Period)
   })
 }
 
+// `revision` is that of the draft which it replaces.
+data Save is Json { headline: Title, text: Prose, figures: Figures = [], revision: Text? }
+
 fn put_draft(
   caller: SignedIn<Text>,
   request: Request,
   series: Name,
   period: Period,
-  bulletin: Bulletin,
+  sent: Save,
 ) -> Response {
   id = ReleaseId { series, period }
   database.write(request, caller, (state, tx) => {
     _ = error.found(series_of(state, id))
     refuse_if_approved(state, id)
     revision = tx.new_id()
-    state.drafts.put(id, Draft { bulletin, revision })
+    replace_draft(edit state, id, sent, revision)
     http.json_of(200, Revision { revision })
   })
+}
+
+fn replace_draft(edit state: State, id: ReleaseId, sent: Save, revision: Text) {
+  claim succeeds == ((old state).drafts.row(id)?.revision == sent.revision)
+  claim if fails { identical(state, old state) }
+
+  if state.drafts.get(id)?.revision != sent.revision {
+    fail error.conflict("a save needs the current revision, and the first has none", code: "stale")
+  }
+
+  bulletin = Bulletin { headline: sent.headline, text: sent.text, figures: sent.figures }
+  state.drafts.put(id, Draft { bulletin, revision })
 }
 
 pub fn refuse_if_approved(state: State, id: ReleaseId) {

@@ -33,7 +33,8 @@ test "an approved bulletin is closed to changes until the chief reopens it" with
     set_up_office()
     bo = signed_in("bo")
     finish_tasks("cpi/2027-02")
-    expect send_approval("cpi/2027-02", write_draft("cpi/2027-02", "Prices rose")).status() == 204
+    revision = write_draft("cpi/2027-02", "Prices rose")
+    expect send_approval("cpi/2027-02", revision).status() == 204
 
     (rewrite, more_work) = (`{"headline":"H","text":"T"}`, `{"hours_left":8,"hours_today":0}`)
     expect bo.put(draft_path, rewrite).text_at("error") == "approved"
@@ -43,7 +44,7 @@ test "an approved bulletin is closed to changes until the chief reopens it" with
 
     expect bo.delete(approval_path).status() == 403
     expect signed_in("ann").delete(approval_path).status() == 204
-    expect bo.put(draft_path, rewrite).status() == 200
+    expect save_draft("bo", "cpi/2027-02", "H", revision).status() == 200
     expect planned("cpi/2027-02") == "2027-03-10"
   })
 }

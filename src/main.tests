@@ -5,8 +5,8 @@ import server/request_search
 import server/scenarios { anonymous, becomes_true, day, move_clock }
 import server/two_worlds
 import ./scenes {
-  announce, finish_tasks, get_ready, notice, send_approval, set_up_office, signed_in, with_server,
-  write_draft,
+  announce, finish_tasks, get_ready, notice, save_draft, send_approval, set_up_office, signed_in,
+  with_server, write_draft,
 }
 
 test "the public can use only the public routes, and only the chief the chief's" with scenarios {
@@ -74,7 +74,7 @@ test "when a rewrite races an approval, only one of them happens" with scenarios
       only: [],
       () => tasks.all(
         () => send_approval("cpi/2027-02", revision).status(),
-        () => signed_in("cy").put(path, `{"headline":"Prices fell","text":"T"}`).status(),
+        () => save_draft("cy", "cpi/2027-02", "Prices fell", revision).status(),
       ),
     )
 

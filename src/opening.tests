@@ -37,7 +37,9 @@ test "an approved bulletin opens at its announced time, and is then final" with 
     expect planned("cpi/2027-02") == "not in the plan"
 
     ann = signed_in("ann")
-    expect ann.put("/releases/cpi/2027-02/draft", `{"headline":"H","text":"T"}`).status() == 409
+    rewrite = ann.put("/releases/cpi/2027-02/draft", `{"headline":"H","text":"T","revision":"1"}`)
+    expect rewrite.status() == 409 and rewrite.text_at("error") == "published"
+    expect not bulletin.contains("revision")
     expect ann.delete("/releases/cpi/2027-02/approval").status() == 404
     expect announce([notice("cpi/2027-02", "2027-03-18", "Too late.")]).status() == 409
     move_clock(-day)

@@ -1,7 +1,7 @@
-import server/scenarios { anonymous, day, move_clock, power_loss, start, wait }
+import server/scenarios { Reply, anonymous, day, move_clock, power_loss, start, wait }
 import ./scenes {
-  announce, finish_tasks, get_ready, go_to, notice, send_approval, set_up_office, signed_in,
-  with_server,
+  announce, finish_tasks, get_ready, go_to, notice, save_draft, send_approval, set_up_office,
+  signed_in, with_server,
 }
 
 test "every announced date stays in the history, with the reason for each change" with scenarios {
@@ -86,14 +86,20 @@ type OfficeWork =
 
 type SomeWork = List<OfficeWork> where it.size <= 12
 
+fn write_in_secret(name: Str) -> Reply {
+  draft = signed_in("ann").get("/releases/{name}/draft")
+  seen = if draft.status() == 200 { some(draft.text_at("revision")) } else { none }
+  save_draft("ann", name, "Secret", seen)
+}
+
 // The office may be refused, as when it rewrites an approved draft.
 fn OfficeWork.carry_out(self) {
-  (ann, draft) = (signed_in("ann"), `{"headline":"Secret","text":"Secret"}`)
+  ann = signed_in("ann")
   reply = match self {
-    :write(which) => ann.put("/releases/{some_releases[which]}/draft", draft)
+    :write(which) => write_in_secret(some_releases[which])
     :approve(which) => {
       finish_tasks(some_releases[which])
-      _ = ann.put("/releases/{some_releases[which]}/draft", draft)
+      _ = write_in_secret(some_releases[which])
       send_approval(
         some_releases[which],
         ann.get("/releases/{some_releases[which]}/draft").text_at("revision"),

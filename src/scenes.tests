@@ -100,7 +100,11 @@ pub fn save_draft(person: Str, name: Str, headline: Str, seen: Text?) -> Reply {
 // Returns the draft's revision.
 pub fn write_draft(name: Str, headline: Str) -> Text {
   figures = `[{"label":"Change on the year","value":"2.40","unit":"%"}]`
-  body = "\{\"headline\":{json.quote(headline)},\"text\":\"In detail.\",\"figures\":{figures}}"
+  draft = signed_in("bo").get("/releases/{name}/draft")
+  seen = if draft.status() == 200 { draft.json_at("revision") } else { "null" }
+  body = """
+    \{"headline":{json.quote(headline)},"text":"In detail.","figures":{figures},"revision":{seen}}
+    """
   signed_in("bo").put("/releases/{name}/draft", body).text_at("revision")
 }
 
