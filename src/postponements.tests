@@ -1,4 +1,5 @@
 import server/scenarios { Reply, anonymous, day, move_clock }
+import ./late_survey { add_series, bo_is_away, drafted_reason, enter, march, promise, with_office }
 import ./scenes { announce, notice, planned, set_up_office, signed_in, with_server }
 
 // Announces the soonest dates for the first quarter's releases, and for April's prices.
@@ -85,5 +86,37 @@ test "a draft doesn't blame data that's on time, or say who is away" with scenar
     _ = bo.put("/sources/prices/2027-02", `{"status":"arrived","date":"2027-03-01"}`)
     move_clock(day * 11)
     expect drafts().text_at("notices.0.reason") == "It wasn't ready on the announced date."
+  })
+}
+
+// Only Bo can do prices, and only Cy can do wages, which depends on it.
+fn with_prices_and_wages(scene: fn()) {
+  with_office(["bo"], () => {
+    enter("/people/cy", `{"skills":["wages"]}`)
+    add_series("prices", [8])
+    enter(
+      "/series/wages",
+      `
+        {"title":"Wages","first_period":"2027-02","last_period":"2027-02",
+        "depends_on":[{"series":"prices"}],"tasks":[{"name":"all","skill":"wages","hours":24}]}
+        `,
+    )
+    promise([("prices", 5), ("wages", 5)])
+    scene()
+  })
+}
+
+const more_time = "More time is needed to prepare it."
+const prices_are_behind = "This release depends on prices for 2027-02, which is behind schedule."
+
+test "a release that keeps its date isn't called behind schedule" with scenarios {
+  with_prices_and_wages(() => {
+    _ = bo_is_away(1)
+    expect drafts().int_at("notices.size") == 1 and drafts().text_at("notices.0.date") == march(8)
+    expect drafted_reason("wages") == more_time
+
+    for away in 2..=4 { _ = bo_is_away(away) }
+    expect planned("prices/2027-02") == march(8) and planned("wages/2027-02") == march(11)
+    expect drafted_reason("prices") == more_time and drafted_reason("wages") == prices_are_behind
   })
 }
