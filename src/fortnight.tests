@@ -5,7 +5,7 @@ import random { Rng }
 import time { Date, TimeOfDay }
 import tzdata
 import zone { LocalTime }
-import server/scenarios { move_clock, wait }
+import server/scenarios { anonymous, move_clock, wait }
 import ./late_survey {
   Report, add_series, bo_is_away, drafted_reason, drafts, enter, give_cy_other_work, march_date,
   pass_the_night, promise, tell_of, todays_work, usual_zone, with_office,
@@ -111,9 +111,20 @@ fn Fortnight.expect_kept(self, kept: [Text]) {
   }
 }
 
+// Whether the public has been given an earlier date for it, or is about to be given a later one.
+fn Planned.is_seen_to_be_behind(self) -> Bool {
+  first_date = anonymous().get("/calendar/{@series}/2027-02").text_at("history.0.date")
+  @status == "at_risk" or @announced is some(date) and first_date < "{date}"
+}
+
 fn Fortnight.expect_true_reasons(self) {
-  for release in plan().filter(it => it.status == "at_risk") {
+  releases = plan()
+  for release in releases.filter(it => it.status == "at_risk") {
     reason = drafted_reason(release.series) else panic("a date at risk has a notice")
+    if reason.contains("behind schedule") {
+      expect releases.any(it => reason.contains("on {it.series} for") and it.is_seen_to_be_behind())
+    }
+
     if release.late_input is some(input) {
       expect @waits_for[release.series].has(input.source) and @has_been_late.has(input.source)
       title = if input.source == "survey" { "Price survey" } else { "Census" }
