@@ -6,9 +6,6 @@
   nothing is still given eight hours, even on a task that a colleague has just spent the day on, and
   23:59 has one. A date can be announced on those hours, and is then soon at risk. A closing time
   would prevent that, but dates would look at risk from then until the day's work is reported.
-- **Should a drafted reason call a release "behind schedule" while it keeps its own date?** It does
-  if that release's work has slipped into the way, which the public can't see in the calendar. The
-  other choice is "More time is needed to prepare it."
 
 ## Rules that must always hold
 
@@ -72,6 +69,8 @@ Announcing:
 - An empty list of notices is accepted, and doesn't count as an announcement.
 - A letter that's invisible, such as the Hangul filler, doesn't count as one in a reason.
 - A drafted reason names late data or a delayed release, and never a person.
+- It calls the release that's in the way "behind schedule" only if that one is at risk too, or has
+  ever had its date put off or withdrawn. Otherwise it names no release.
 - The calendar shows a series' title as it was at that release's latest announcement.
 - An announced release can't be canceled. The chief can withdraw its date, with a reason.
 - Anyone in the office may change a series, including what it depends on.

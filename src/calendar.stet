@@ -24,6 +24,16 @@ pub fn Entry.slot(self) -> Slot? {
   @history[@history.size - 1].slot
 }
 
+// Whether its date has ever been moved to a later one, or withdrawn.
+pub fn Entry.was_put_off(self) -> Bool {
+  for at in 1..@history.size {
+    slot = @history[at].slot else return true
+    if @history[at - 1].slot is some(earlier) and earlier.date < slot.date { return true }
+  }
+
+  false
+}
+
 pub fn Entry.extends(self, earlier: Entry) -> Bool {
   @history.size >= earlier.history.size and @history[..earlier.history.size] == earlier.history[..]
 }

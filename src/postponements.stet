@@ -8,6 +8,7 @@ import ./backlog { Backlog }
 import ./causes { Cause, find_causes }
 import ./office
 import ./period { Period }
+import ./planning/plan { Plan }
 import ./saved_plans { CurrentPlan, current_plan }
 import ./state { database, State }
 
@@ -35,7 +36,7 @@ fn draft_notices(_: SignedIn<Text>, request: Request) -> DraftNotices {
         period: backlog.releases[at].id.period,
         was: backlog.date_of(promised),
         date: plan.outcomes[at].day().map(day => backlog.date_of(day)),
-        reason: public_reason(state, backlog, causes[at], was_missed: promised < 0),
+        reason: public_reason(state, backlog, plan, causes[at], was_missed: promised < 0),
       })
     }
 
@@ -44,14 +45,20 @@ fn draft_notices(_: SignedIn<Text>, request: Request) -> DraftNotices {
 }
 
 // It never says who is away, or what anyone is working on.
-fn public_reason(state: State, backlog: Backlog, cause: Cause, was_missed: Bool) -> Text {
+fn public_reason(
+  state: State,
+  backlog: Backlog,
+  plan: Plan,
+  cause: Cause,
+  was_missed: Bool,
+) -> Text {
   var sentences = List<Text>()
   if cause.late_input() is some(input) {
     source = state.sources.get(input.source) else panic("a source that's in use can't be deleted")
     sentences.push("The data from {source.title} for {input.period} is late.")
   }
 
-  if cause.held_by is some(feeder) {
+  if cause.held_by is some(feeder) and is_behind_schedule(state, backlog, plan, feeder) {
     id = backlog.releases[feeder].id
     series = state.series.get(id.series) else panic("a planned release has a series")
     sentences.push(
@@ -65,4 +72,10 @@ fn public_reason(state: State, backlog: Backlog, cause: Cause, was_missed: Bool)
   } else {
     "More time is needed to prepare it."
   }
+}
+
+// Work that has slipped doesn't count, since the public can see only the calendar.
+fn is_behind_schedule(state: State, backlog: Backlog, plan: Plan, at: Size) -> Bool {
+  entry = state.calendar.get(backlog.releases[at].id) else return false
+  entry.was_put_off() or not backlog.problem.jobs[at].is_kept_by(plan.outcomes[at])
 }

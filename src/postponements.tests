@@ -120,3 +120,22 @@ test "a release that keeps its date isn't called behind schedule" with scenarios
     expect drafted_reason("prices") == more_time and drafted_reason("wages") == prices_are_behind
   })
 }
+
+test "a release that's promised is behind schedule if it was ever put off or withdrawn"
+    with scenarios {
+  (moves, reason): (List<Int?>, Str) =
+    each(([4], more_time), ([3, 4], prices_are_behind), ([none, 5], prices_are_behind))
+  with_prices_and_wages(() => {
+    for move in moves {
+      var notices: List<Text> = [notice("prices/2027-02", move.map(it => march(it)), "Why.")]
+      if moves.has(none) {
+        notices.push(notice("wages/2027-02", move.map(it => march(it)), "Why."))
+      }
+
+      expect announce(notices).status() == 201
+    }
+
+    _ = bo_is_away(1)
+    expect drafts().int_at("notices.size") == 1 and drafted_reason("wages") == reason
+  })
+}
