@@ -1,5 +1,5 @@
 import server/scenarios { anonymous }
-import ./late_survey { add_series, march, promise, with_office }
+import ./late_survey { add_series, is_promised, march, promise, with_office }
 import ./scenes { announce, notice, planned, set_up_office, signed_in, with_server }
 
 test "a date is announced only if a plan meets it" with scenarios {
@@ -91,5 +91,19 @@ test "a reason needs a letter or a digit that shows, of any script, even for a f
   with_office(["bo"], () => {
     add_series("prices", [8])
     expect announce([notice("prices/2027-02", march(3), reason)]).status() == status
+  })
+}
+
+test "a date can't be brought forward into the hours that another needs" with scenarios {
+  with_office(["bo"], () => {
+    add_series("prices", [16])
+    promise([("prices", 3)])
+    add_series("wages", [8])
+    promise([("wages", 4)])
+    refusal = announce([notice("wages/2027-02", march(2), "It's wanted sooner.")])
+    expect refusal.text_at("error") == "no_plan"
+    expect refusal.text_at("message")
+      == "the soonest date that was found for wages/2027-02 is 2027-03-04"
+    expect is_promised("prices", 3) and is_promised("wages", 4)
   })
 }

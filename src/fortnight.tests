@@ -7,8 +7,8 @@ import tzdata
 import zone { LocalTime }
 import server/scenarios { anonymous, move_clock, wait }
 import ./late_survey {
-  Report, add_series, bo_is_away, drafted_reason, drafts, enter, give_cy_other_work, march_date,
-  pass_the_night, promise, tell_of, todays_work, usual_zone, with_office,
+  Report, add_series, bo_is_away, drafted_reason, drafts, enter, give_cy_other_work, march,
+  march_date, pass_the_night, promise, tell_of, todays_work, usual_zone, with_office,
 }
 import ./scenes { announce, notice, now, send_approval, signed_in, write_draft }
 
@@ -443,4 +443,31 @@ test "bad news can be taken back at any hour, whichever of the day's rotas was f
 // In these offices, an hour passes in which Cy does none of what the later rota had for him.
 test "going back to the morning's rota doesn't forget the plans since" with scenarios {
   take_back_after_a_days_work(each(24, -2))
+}
+
+// A notice with no date withdraws one, and the next for that release then gives it a date afresh.
+test "no announcement costs another date, whatever it asks for and at any hour" (seed: Int)
+    with scenarios {
+  set_time_limit(2m)
+  var fortnight = Fortnight { rng: random.new(seed) }
+  people: List<Str> = if fortnight.rng.chance(0.5) { ["bo", "cy"] } else { ["bo"] }
+  with_office(people, () => {
+    fortnight.set_up()
+    for name in ["new-0", "new-1"] { add_series(name, [fortnight.rng.between(2, 16)]) }
+    for _ in 0..14 {
+      if fortnight.rng.chance(0.2) { _ = fortnight.give_bad_news() }
+      move_clock(1h * fortnight.rng.below(2))
+      var named = plan().map(it => it.series)
+      fortnight.rng.shuffle(edit named)
+      named.truncate(fortnight.rng.between(1, 2))
+      notices = named.map(name => {
+        date = if fortnight.rng.chance(0.2) { none } else { some(fortnight.rng.between(2, 16)) }
+        notice("{name}/2027-02", date.map(day => march(day)), "Why.")
+      })
+
+      others = promised().filter(name => not named.has(name))
+      expect announce(notices).status() is 201 | 409
+      expect Set.of(promised()).has_all(Set.of(others))
+    }
+  })
 }

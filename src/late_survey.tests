@@ -100,7 +100,7 @@ fn field(name: Str, key: Str) -> Text? {
   none
 }
 
-fn is_promised(name: Str, day: Int) -> Bool {
+pub fn is_promised(name: Str, day: Int) -> Bool {
   field(name, "status") == "promised" and field(name, "date") == march(day)
 }
 
