@@ -120,6 +120,10 @@ fail. It's proved that every plan passes through this check, that the check mean
 that the hours, skills, data and dependencies which it checks against are those that were entered.
 It isn't proved that the planner always passes, or that every release is in the plan.
 
+(11) An announcement is refused with `no_plan` unless its plan still meets each other date that was
+being kept. It's proved that every announcement passes this check. That the plans which follow keep
+those dates too is only tested.
+
 **Only tested:**
 - (7 to 10) A lost date gives way to one that can be kept. Following the rota, or taking back bad
   news, loses no date. The right data is blamed in the plan and its notices. These are tried on

@@ -69,8 +69,19 @@ fn announce_with_plan(
     }
   }
 
+  // It also meets every date that still stands, and that the plan was keeping.
+  claim if succeeds {
+    every id: ReleaseId {
+      if announced_date(state, id) is some(date)
+          and current_plan(old state, here, now).releases_on(id, date) {
+        result.releases_on(id, date)
+      }
+    }
+  }
+
   var current = current_plan(state, here, now)
-  jobs = add_notices(edit state, current.backlog, here, now, notices)
+  kept = current.plan.kept_jobs(current.backlog.problem)
+  jobs = add_notices(edit state, current.backlog, here, now, notices) + kept.keys()
   if find_disorder(state) is some(message) { fail Conflict { code: "out_of_order", message } }
 
   current.plan = replan(state, edit current.backlog, current.plan)

@@ -103,6 +103,8 @@ pub fn Plan.checked(problem: Problem, take rota: Rota, take outcomes: List<Outco
 
 // The jobs whose promises it keeps.
 pub fn Plan.kept_jobs(self, problem: Problem) -> Set<Size> {
+  claim every at, job in problem.jobs { result.has(at) == job.is_kept_by(@outcomes[at]) }
+
   var kept = Set<Size>()
   for at, job in problem.jobs {
     if job.is_kept_by(@outcomes[at]) { kept.add(at) }
