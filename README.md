@@ -16,6 +16,7 @@ is drafted for each of the rest.
 | `CHIEF_TOKENS`, `STAFF_TOKENS` | `name:token` pairs, separated by commas. Use long random tokens, and the names that are in `/people` | Required |
 | `TIME_ZONE` | The office's zone, such as `Pacific/Apia` | UTC |
 | `RELEASE_TIME` | When bulletins open on their day | 09:00 |
+| `CLOSING_TIME` | When the working day ends, in the office's zone | 17:00 |
 | `HOST`, `PORT`, `DATA` | Where it listens, and the folder for its data | 127.0.0.1, 8080, data |
 
 ## A tour

@@ -6,13 +6,15 @@ import zone { LocalTime, Zone }
 import ./calendar { Slot }
 import ./planning/rota { DayHours, longest_day }
 
-pub data Office { zone: Zone, release_time: TimeOfDay }
+pub data Office { zone: Zone, release_time: TimeOfDay, closing_time: TimeOfDay }
 
 pub fn from_settings() -> Office {
   local = settings.parsed("TIME_ZONE", tzdata.load, "a time zone such as Pacific/Apia")
   release_time = settings.parsed("RELEASE_TIME", TimeOfDay.read, "a time such as 09:00")
     else TimeOfDay { hour: 9, minute: 0, second: 0, ms: 0 }
-  Office { zone: local else Zone.new_utc(), release_time }
+  closing_time = settings.parsed("CLOSING_TIME", TimeOfDay.read, "a time such as 17:00")
+    else TimeOfDay { hour: 17, minute: 0, second: 0, ms: 0 }
+  Office { zone: local else Zone.new_utc(), release_time, closing_time }
 }
 
 // The office that `main` has set up.
@@ -20,31 +22,42 @@ pub fn current() -> Frozen<Office> { settings.Given<Office>.get() }
 
 pub fn Office.date_at(self, moment: Moment) -> Date { @zone.to_local(moment).date }
 
-pub fn Office.end_of_day(self, moment: Moment) -> Moment { @slot(@date_at(moment)).day_ends }
+pub fn Office.end_of_day(self, moment: Moment) -> Moment { @end_of(@date_at(moment)) }
 
 // `hours_left` is the most that anyone could still work, counting the hour that's under way.
-pub data Today { date: Date, hours_left: DayHours }
+// `until_closing` is how many whole hours of a day's work fit before closing time.
+pub data Today { date: Date, hours_left: DayHours, until_closing: DayHours }
 
 // The time on the clock doesn't say how long it is until midnight, since the clocks may change
 // first.
 pub fn Office.today(self, moment: Moment) -> Today {
+  date = @date_at(moment)
   hours = (@end_of_day(moment) - moment).round_up(1h) / 1h
-  Today { date: @date_at(moment), hours_left: hours.clamp(0, longest_day) }
+  until_closing = (@moment_of(date, @closing_time) - moment) / 1h
+  Today {
+    date,
+    hours_left: hours.clamp(0, longest_day),
+    until_closing: until_closing.clamp(0, longest_day),
+  }
 }
 
-// If the clocks skip or repeat the release time that day, it's the later of the two readings,
-// unless that's on the next day.
 pub fn Office.slot(self, date: Date) -> Slot {
-  next_day = date.plus_days(1) else panic("an announced date is within three years")
-  day_ends = @zone.start_of_day(next_day)
-  opens_at = match @zone.to_moment(LocalTime { date, time: @release_time }) {
+  Slot { date, opens_at: @moment_of(date, @release_time), day_ends: @end_of(date) }
+}
+
+fn Office.end_of(self, date: Date) -> Moment {
+  @zone.start_of_day(date.plus_days(1) else panic("an announced date is within three years"))
+}
+
+// If the clocks skip or repeat the time that day, it's the later of the two readings, unless that's
+// on the next day.
+fn Office.moment_of(self, date: Date, time: TimeOfDay) -> Moment {
+  match @zone.to_moment(LocalTime { date, time }) {
     :unique(moment) => moment
-    :ambiguous(earlier, later) | :skipped(earlier, later) => if later < day_ends {
+    :ambiguous(earlier, later) | :skipped(earlier, later) => if later < @end_of(date) {
       later
     } else {
       earlier
     }
   }
-
-  Slot { date, opens_at, day_ends }
 }

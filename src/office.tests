@@ -1,5 +1,5 @@
 // Days on which the clocks change. Some islands change theirs late in the evening.
-import server/scenarios { anonymous, becomes_true, consistently }
+import server/scenarios { anonymous, becomes_true, consistently, kill, run_command }
 import ./late_survey { add_series, enter }
 import ./scenes { announce, get_ready, go_to, notice, set_up_office, signed_in, with_server }
 
@@ -70,10 +70,11 @@ test "around any zone's change of the clocks, a day's moments and hours are with
         ms: 0,
       }
 
-      here = Office { zone: local, release_time: time_of_day }
+      here = Office { zone: local, release_time: time_of_day, closing_time: time_of_day }
       today = here.today(moment)
       expect today.hours_left
         == [0, 1, 2, 3, 4, 5, 6, 7].count(hours => here.date_at(moment + 1h * hours) == today.date)
+      expect today.until_closing <= today.hours_left
 
       slot = here.slot(here.date_at(change - 1ms))
       expect here.date_at(slot.opens_at) == slot.date and slot.opens_at < slot.day_ends
@@ -81,4 +82,31 @@ test "around any zone's change of the clocks, a day's moments and hours are with
         and here.date_at(slot.day_ends) > slot.date
     }
   }
+}
+
+test "the hours until closing time are whole ones, even if the clocks change first" {
+  (name, closing_time, moment, hours) = each(
+    ("UTC", "17:00", "2027-03-01T00:00:00Z", 8),
+    ("UTC", "17:00", "2027-03-01T12:10:00Z", 4),
+    ("UTC", "17:00", "2027-03-01T16:00:00Z", 1),
+    ("UTC", "17:00", "2027-03-01T16:10:00Z", 0),
+    ("UTC", "17:00", "2027-03-01T23:10:00Z", 0),
+    ("Pacific/Apia", "16:30", "2027-03-01T12:10:00+13:00", 4),
+    ("Pacific/Easter", "23:30", "2027-09-04T18:00:00-06:00", 4),    // 22:00 becomes 23:00.
+    ("America/Santiago", "23:30", "2027-04-03T18:00:00-03:00", 6),  // It's repeated.
+    ("America/Nuuk", "23:30", "2027-03-27T18:00:00-02:00", 4),      // It's skipped.
+  )
+  closes = TimeOfDay.read(closing_time) else panic("that's a time")
+  local = tzdata.load(name) else panic("that's a zone")
+  here = Office { zone: local, release_time: closes, closing_time: closes }
+  expect here.today(time.parse(moment) else panic("that's a moment")).until_closing == hours
+}
+
+test "a bad time is refused at the start" with scenarios {
+  setting = each("RELEASE_TIME", "CLOSING_TIME")
+  with_server(() => {
+    kill()
+    ended = run_command("{setting}={each("25:00", "5pm")}")
+    expect ended.exit_code == 2 and ended.stderr.contains(setting)
+  })
 }

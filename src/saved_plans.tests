@@ -78,7 +78,8 @@ test "one that breaks a promise doesn't replace it" with scenarios {
 fn march(day: Int) -> Date { Date.of(2027, 3, day) else panic("that's in March") }
 
 fn utc_office() -> Office {
-  Office { zone: Zone.new_utc(), release_time: TimeOfDay { hour: 9, minute: 0, second: 0, ms: 0 } }
+  nine = TimeOfDay { hour: 9, minute: 0, second: 0, ms: 0 }
+  Office { zone: Zone.new_utc(), release_time: nine, closing_time: TimeOfDay { ..nine, hour: 17 } }
 }
 
 // Prices and rents both need Tuesday, and the last version's plan gave it to rents.
