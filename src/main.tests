@@ -140,7 +140,7 @@ fn busy_office(_name: Str) -> Customer {
     get_ready("cpi/2027-02")
     _ = announce([notice("cpi/2027-02", "2027-03-03"), notice("cpi/2027-03", "2027-04-09")])
     _ = announce([notice("cpi/2027-02", "2027-03-02", "It's ready.")])
-    _ = write_draft("cpi/2027-03", "Prices rose")
+    _ = save_draft("cy", "cpi/2027-03", "Prices fell", write_draft("cpi/2027-03", "Prices rose"))
     _ = ann.delete("/releases/cpi/2027-03/approval")
   }
 
