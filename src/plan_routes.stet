@@ -137,7 +137,7 @@ fn show_rota(_: SignedIn<Text>, request: Request) -> RotaView {
         })
 
         if work.is_empty() { continue }
-        hours_available = rota.capacity[worker][day]
+        hours_available = rota.hours_available(worker, day)
         days.push(WorkdayView { date: backlog.date_of(day), person, hours_available, work })
       }
     }

@@ -29,7 +29,7 @@ pub fn Draft.new(problem: Problem) -> Draft {
   claim every job: Size { not result.has_job(job) }
 
   Draft {
-    rota: Rota(problem.capacity),
+    rota: Rota(problem.capacity, problem.closing),
     work: problem.jobs.map(job => List.filled(job.steps.size, List<Booking>())),
     outcomes: List<Outcome?>.filled(problem.jobs.size, none),
   }
@@ -49,8 +49,10 @@ pub fn Draft.unhindered(problem: Problem, jobs: [Size]) -> Draft {
   draft
 }
 
-// Makes room for the steps that were left out of the problem which the draft began with.
+// Makes room for the steps that were left out of the problem which the draft began with. They get
+// only the hours that are now left until closing time.
 pub fn Draft.add_steps(edit self, problem: Problem) {
+  @rota.move_on(problem.until_closing)
   for at, job in problem.jobs { @work[at].grow_to(job.steps.size, []) }
 }
 
@@ -126,7 +128,7 @@ fn Draft.book_job(edit self, problem: Problem, at: Size) -> Size {
     holder = @work[at][step_at].first()?.worker
     workers = step.workers.sorted_by(worker => holder != worker)
     @cancel(at, step_at)
-    (worker, end) = @quickest(problem, workers, step.hours, from) else fail Obstacle.no_room
+    (worker, end) = @quickest(problem, workers, at, step_at, from) else fail Obstacle.no_room
     var left = step.hours
     for day in from..=end { left -= @book(at, step_at, worker, day, left) }
     first_free = end + 1
@@ -143,19 +145,21 @@ fn Draft.book_job(edit self, problem: Problem, at: Size) -> Size {
   fail Obstacle.no_room
 }
 
-// Who could finish `hours` of work soonest, and on which day. A tie goes to whoever is listed
+// Who could finish a step soonest, and on which day. A tie goes to whoever is listed
 // first.
 fn Draft.quickest(
   self,
   problem: Problem,
   workers: [Size],
-  hours: Size,
+  job: Size,
+  step: Size,
   from: Int,
 ) -> (Size, Size)? {
+  hours = problem.jobs[job].steps[step].hours
   var found = List.filled(workers.size, 0)
   for day in from..problem.days() {
     for at, worker in workers {
-      found[at] += @rota.free_hours(worker, day)
+      found[at] += @rota.room_for(worker, day, job, step)
       if found[at] >= hours { return (worker, day) }
     }
   }

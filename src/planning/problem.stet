@@ -1,5 +1,6 @@
 // What the planner is asked, in plain numbers. Day 0 is today, and earlier days are negative.
-import ./rota { DayHours }
+import ./closing { Closing }
+import ./rota { DayHours, longest_day }
 
 pub data Booking { worker: Size, day: Size, hours: DayHours }
 
@@ -20,8 +21,16 @@ pub data Job {
   wanted_by: Int = 0,
 }
 
-// `capacity` is by worker and then by day, for as many days as `is_office_day` has.
-pub data Problem { capacity: List<List<DayHours>>, is_office_day: List<Bool>, jobs: List<Job> }
+// `capacity` is by worker and then by day, for as many days as `is_office_day` has. The promises
+// are planned with `closing`, which is as it was at the latest news, so the passing hours don't
+// move their work. The other jobs have only `until_closing`, the whole hours that are left now.
+pub data Problem {
+  capacity: List<List<DayHours>>,
+  is_office_day: List<Bool>,
+  jobs: List<Job>,
+  closing: Closing = Closing {},
+  until_closing: DayHours = longest_day,
+}
 
 pub fn Problem.days(self) -> Size { @is_office_day.size }
 

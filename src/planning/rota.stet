@@ -1,4 +1,5 @@
 // Who works on what each day. It's impossible to make a rota that overworks someone.
+import ./closing { Closing }
 
 pub const longest_day = 8
 
@@ -11,6 +12,7 @@ pub data Share { job: Size, step: Size, hours: DayHours }
 pub type Rota {
   pub readonly capacity: List<List<DayHours>>,
   pub readonly shares: List<List<List<Share>>>,
+  pub readonly closing: Closing,
 }
   claim @shares.size == @capacity.size
   claim every worker, days in @shares { days.size == @capacity[worker].size }
@@ -27,16 +29,39 @@ pub spec fn Rota.has_hours_of(self, job: Int) -> Bool {
   }
 }
 
-pub fn Rota.new(take capacity: List<List<DayHours>>) -> Rota {
+pub fn Rota.new(take capacity: List<List<DayHours>>, take closing: Closing = Closing {}) -> Rota {
   claim result.capacity == old capacity
   claim every job: Size { not result.has_hours_of(job) }
 
   shares = capacity.map(days => List.filled(days.size, List<Share>()))
-  Rota { capacity, shares }
+  Rota { capacity, shares, closing }
 }
 
 pub fn Rota.free_hours(self, worker: Size, day: Size) -> DayHours {
   @capacity[worker][day] - @shares[worker][day].sum(share => share.hours)
+}
+
+// How many of the free hours a step could have, if it has none on that day yet.
+pub fn Rota.room_for(self, worker: Size, day: Size, job: Size, step: Size) -> DayHours {
+  free = @free_hours(worker, day)
+  if day > 0 or free == 0 { return free }
+  min(free, @closing.room_for(worker, @shares[worker][0], job, step))
+}
+
+// The hours that are booked, and those that still could be.
+pub fn Rota.hours_available(self, worker: Size, day: Size) -> Int {
+  (hours, shares) = (@capacity[worker][day], @shares[worker][day])
+  if day > 0 { return hours }
+  min(hours, shares.sum(share => share.hours) + @closing.spare_hours(worker, shares))
+}
+
+// Counts all of today's hours as given, and leaves `until_closing` for any that are booked later.
+pub fn Rota.move_on(edit self, until_closing: DayHours) {
+  for worker, days in @shares {
+    for share in days[0] { @closing.give(worker, share) }
+  }
+
+  @closing.until_closing = until_closing
 }
 
 // Books as much of `wanted` as fits in the day, and returns how much that was.
@@ -52,7 +77,7 @@ pub fn Rota.book(
     if other != job and @has_hours_of(other) { (old self).has_hours_of(other) }
   }
 
-  hours = min(wanted, @free_hours(worker, day))
+  hours = min(wanted, @room_for(worker, day, job, step))
   if hours > 0 { @shares[worker][day].push(Share { job, step, hours }) }
   hours
 }

@@ -407,3 +407,27 @@ test "nor does a busy year lose a date because other work was entered" {
   busier.jobs.grow_by(520, unpromised)
   expect schedule(busier).kept_jobs(busier).size == schedule(problem).kept_jobs(problem).size
 }
+
+test "the hours that pass before closing time move no promised work" (
+  given: SomeOffice,
+  at_the_news: DayHours,
+  passed: DayHours,
+) {
+  var problem = given.problem()
+  for edit each_job in problem.jobs { each_job.steps[0].ready = 0 }
+  problem.closing.until_closing = at_the_news
+  problem.until_closing = at_the_news
+  first = schedule(problem)
+  expect first.rota.shares.all(days => days[0].sum(share => share.hours) <= at_the_news)
+
+  problem.until_closing = max(at_the_news - passed, 0)
+  later = schedule(problem)
+  for at, each_job in problem.jobs {
+    if each_job.promise is not none { expect later.work[at] == first.work[at] }
+  }
+
+  for days in later.rota.shares {
+    others = days[0].filter(share => problem.jobs[share.job].promise is none)
+    expect others.sum(share => share.hours) <= problem.until_closing
+  }
+}

@@ -1,0 +1,49 @@
+// What closing time leaves of today. Hours that were given for a promise earlier in the day may be
+// done already, so they always count. Any others have to fit before closing time.
+import ./rota { DayHours, Share, longest_day }
+
+// `until_closing` is in whole hours. `given` is by worker, job and step. For each hour that was
+// given and isn't yet reported, it has how many were left until closing at the time.
+pub data Closing {
+  until_closing: DayHours = longest_day,
+  given: Map<(Size, Size, Size), List<Int>> = Map(),
+}
+
+// How many of the step's hours were given while there were more than `left` until closing time.
+fn Closing.given_before(self, left: Int, worker: Size, job: Size, step: Size) -> Int {
+  @given.get((worker, job, step))?.count(then => then > left) else 0
+}
+
+fn Closing.hours_given(self, worker: Size, job: Size, step: Size) -> Int {
+  @given.get((worker, job, step))?.size else 0
+}
+
+// How many hours a step may have today, beside the worker's other `shares`.
+pub fn Closing.room_for(self, worker: Size, shares: [Share], job: Size, step: Size) -> Int {
+  room = @room(worker, shares, left => @given_before(left, worker, job, step))
+  is_all_given = shares.all(it => it.hours <= @hours_given(worker, it.job, it.step))
+  if is_all_given { max(room, @hours_given(worker, job, step)) } else { room }
+}
+
+// How many new hours the worker could take on, beside those `shares`.
+pub fn Closing.spare_hours(self, worker: Size, shares: [Share]) -> Int {
+  @room(worker, shares, _ => 0)
+}
+
+// No hour can be worked before it's given. So at each earlier time, as well as now, those that were
+// given since have to fit in what was then left. Otherwise each new plan could fill the afternoon
+// again. `earlier` counts the hours of the work to be added that were given before such a time.
+fn Closing.room(self, worker: Size, shares: [Share], earlier: fn(Int) -> Int) -> Int {
+  var room: Int = longest_day
+  for left in @until_closing..=longest_day {
+    since = shares.sum(it => max(it.hours - @given_before(left, worker, it.job, it.step), 0))
+    room = min(room, earlier(left) + left - since)
+  }
+
+  max(room, 0)
+}
+
+// Counts the share as given, as of `until_closing`.
+pub fn Closing.give(edit self, worker: Size, share: Share) {
+  @given.get_or_insert((worker, share.job, share.step), []).grow_to(share.hours, @until_closing)
+}
