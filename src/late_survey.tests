@@ -11,8 +11,8 @@ const survey_input = `{"source":"survey","period":"2027-02"}`
 // In this zone, the scene begins on Monday the 1st at 08:00.
 pub const usual_zone: Str = "Etc/GMT+1"
 
-pub fn with_office(people: [Str], zone: Str = usual_zone, scene: fn()) {
-  with_server(["TIME_ZONE={zone}"], () => {
+pub fn with_office(people: [Str], zone: Str = usual_zone, settings: List<Text> = [], scene: fn()) {
+  with_server(settings + ["TIME_ZONE={zone}"], () => {
     for person in people { enter("/people/{person}", `{"skills":["figures"]}`) }
     enter("/sources/survey", `{"title":"Price survey","frequency":"monthly","usual_delay_days":1}`)
     scene()
@@ -89,7 +89,7 @@ pub fn bo_is_away(day: Int) -> Text {
 }
 
 // A field of a release in the plan, as JSON.
-fn field(name: Str, key: Str) -> Text? {
+pub fn field(name: Str, key: Str) -> Text? {
   plan = json.parse(signed_in("bo").get("/plan").body)
   for entry in plan.at("releases").items() {
     if entry.at("series").text() == name {
@@ -104,14 +104,14 @@ pub fn is_promised(name: Str, day: Int) -> Bool {
   field(name, "status") == "promised" and field(name, "date") == march(day)
 }
 
-fn is_put_off(name: Str, day: Int) -> Bool {
+pub fn is_put_off(name: Str, day: Int) -> Bool {
   field(name, "status") == "at_risk" and field(name, "date") == march(day)
 }
 
 pub fn drafts() -> Reply { signed_in("bo").get("/plan/notices") }
 
 // Whether the plan and the drafted notice both put a date at risk down to the survey.
-fn blames_the_survey(name: Str) -> Bool {
+pub fn blames_the_survey(name: Str) -> Bool {
   field(name, "late_input") == survey_input
     and drafted_reason(name) is some(reason)
     and reason.starts_with(survey_is_late)
