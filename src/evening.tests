@@ -1,10 +1,11 @@
 // The office closes at 17:00, and is planned through the afternoon and the evening.
 import json { Json }
+import random { Rng }
 import time { Date }
-import server/scenarios { move_clock }
+import server/scenarios { kill, move_clock, start, wait }
 import ./late_survey {
   add_series, blames_the_survey, bo_is_away, enter, is_promised, is_put_off, march, march_date,
-  promise, tell_of, with_office,
+  promise, tell_of, todays_work, with_office,
 }
 import ./scenes { announce, go_to, notice, planned, signed_in }
 
@@ -77,5 +78,152 @@ test "hours that were given for a date still count, and come back with it" with 
     expect is_put_off("prices", 3)
     expect signed_in("bo").delete("/absences/{absence}").status() == 204
     expect is_promised("prices", 2)
+  })
+}
+
+data Planned is Json { series: Text, status: Text, announced: Date?, date: Date? }
+
+fn plan() -> List<Planned> {
+  json.decode<List<Planned>>(signed_in("bo").get("/plan").json_at("releases"))
+}
+
+fn promised() -> Set<Text> {
+  Set.of(plan().filter(it => it.status == "promised").map(it => it.series))
+}
+
+const sources = ["survey", "census"]
+
+// `given` is by person, series and task. For each unreported hour that a rota has had for an
+// announced date today, it has the hour of the day at which that was first seen.
+data Watched {
+  rng: Rng,
+  closes_at: Int,
+  day: Int = 1,
+  hour: Int = 8,
+  given: Map<(Text, Text, Text), List<Int>> = Map(),
+  absences: List<Text> = [],
+}
+
+// Both deliveries are due on the 3rd, so they're good news if they come sooner.
+fn with_drawn_office(seed: Int, scene: fn(edit Watched)) {
+  var rng = random.new(seed)
+  closes_at = [17, 17, 14, 21][rng.below(4)]
+  var office = Watched { rng, closes_at }
+  with_office(["bo", "cy"], settings: ["CLOSING_TIME={closes_at}:00"], () => {
+    go_past(1, 8)
+    for source in sources {
+      enter("/sources/{source}", `{"title":"T","frequency":"monthly","usual_delay_days":3}`)
+    }
+
+    for at in 0..office.rng.between(3, 7) {
+      hours = List.filled_by(office.rng.between(1, 2), _ => office.rng.between(2, 12))
+      add_series("series-{at}", hours, sources.get(office.rng.below(4)))
+    }
+
+    scene(edit office)
+  })
+}
+
+fn Watched.announce_some(edit self) {
+  offered = plan().filter(it => it.status != "promised" and @rng.chance(0.4))
+  notices =
+    offered.map(it => notice("{it.series}/2027-02", "{it.date else panic("it all fits")}", "Why."))
+  expect announce(notices).status() == 201
+}
+
+// Anyone who's given new hours can work them by closing time, along with those that they were given
+// too recently to have done.
+fn Watched.expect_work_to_fit(edit self) {
+  announced = plan().filter(it => it.announced is not none).map(it => it.series)
+  for workday in rota_on(@day) {
+    var given_at = List<Int>(), has_new_hours = false
+    for share in workday.work {
+      work = (workday.person, share.series, share.task)
+      var hours: List<Int> = @given.get(work) else []
+      if hours.size < share.hours { has_new_hours = true }
+      hours.grow_to(share.hours, @hour)
+      given_at.extend(hours[..share.hours])
+      if announced.has(share.series) { @given[work] = hours }
+    }
+
+    for since in 0..=@hour {
+      expect not has_new_hours
+        or given_at.count(at => at >= since) <= max(@closes_at - since - 1, 0)
+    }
+  }
+}
+
+fn Watched.hear_news(edit self) {
+  match @rng.below(7) {
+    0 => tell_of(sources[@rng.below(2)], "arrived", @day)
+    1 => tell_of(sources[@rng.below(2)], "expected", @day + @rng.below(3))
+    2 => @absences.push(bo_is_away(@day + @rng.below(2)))
+    3 => if @absences.pop() is some(id) { _ = signed_in("bo").delete("/absences/{id}") }
+    4 => @announce_some()
+    5 => add_series("series-{@rng.below(3)}", [@rng.between(2, 16)])
+    else => {
+      kill()
+      start([])
+    }
+  }
+}
+
+test "no rota has new work that would run past closing time, and the clock costs no date" (
+  seed: Int,
+) with scenarios {
+  set_time_limit(2m)
+  with_drawn_office(seed, office => {
+    office.announce_some()
+    office.expect_work_to_fit()
+    for hours in 9..24 + 21 {
+      kept = promised()
+      (office.day, office.hour) = (1 + hours / 24, hours % 24)
+      go_past(office.day, office.hour)
+      if office.hour == 0 { office.given.clear() }
+
+      // From 17:00, a whole day's work that hasn't been reported no longer fits before midnight.
+      if 0 < office.hour < 17 { expect promised().has_all(kept) }
+      office.expect_work_to_fit()
+      while office.hour >= 8 and office.rng.chance(0.4) {
+        office.hear_news()
+        office.expect_work_to_fit()
+      }
+    }
+  })
+}
+
+// Work that wasn't promised gets fewer of the day's hours as it goes on.
+test "a rota can be followed from whatever hour it was read" (seed: Int) with scenarios {
+  set_time_limit(2m)
+  with_drawn_office(seed, office => {
+    for day in 1..=4 {
+      go_past(day, 8)
+      if day == 3 {
+        for source in sources { tell_of(source, "arrived", day) }
+      }
+
+      office.announce_some()
+      go_past(day, office.rng.between(9, 13))
+      if office.rng.chance(0.5) { office.announce_some() }
+      (kept, work) = (promised(), todays_work())
+      for _ in 0..office.rng.below(3) {
+        move_clock(1h)
+        if day < 3 and office.rng.chance(0.5) {
+          tell_of(sources[office.rng.below(2)], "arrived", day)
+        } else {
+          _ = bo_is_away(100)
+        }
+      }
+
+      go_past(day, office.rng.between(16, 23))
+      wait(3s)
+      for done in work { done.send() }
+      expect promised().has_all(kept)
+
+      // A release that's finished misses its day, since nobody approves it.
+      go_past(day + 1, 8)
+      due = plan().filter(it => it.announced is some(date) and date <= march_date(day))
+      expect promised().has_all(kept.difference(Set.of(due.map(it => it.series))))
+    }
   })
 }
