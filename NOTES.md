@@ -2,10 +2,7 @@
 
 ## Open questions
 
-- **When does the working day end?** For now it's midnight, so at 16:00 someone who has reported
-  nothing is still given eight hours, even on a task that a colleague has just spent the day on, and
-  23:59 has one. A date can be announced on those hours, and is then soon at risk. A closing time
-  would prevent that, but dates would look at risk from then until the day's work is reported.
+None.
 
 ## Rules that must always hold
 
@@ -22,11 +19,14 @@
    outranks this: if a release has missed its day, and still has no new date when one that depends
    on it is due, that one is at risk too.
 9. Bad news that's taken back, before any work or announcement has followed from it, restores every
-   date. That goes for up to eight losses in a row, and for two in a very large office.
+   date. That goes for up to eight losses in a row, and for two in a very large office. It doesn't
+   restore hours that have passed and were on none of today's rotas.
 10. Every date that late data alone puts at risk says which data it was, while it's at risk.
 11. An announcement never puts at risk another date that the plan was keeping, whether it gives a
     first date, moves one in either direction or withdraws one.
 12. No save replaces a draft that its sender hasn't seen.
+13. No date counts on newly given work that would run past closing time. Closing time alone never
+    puts a date at risk.
 
 ## Other rules
 
@@ -42,6 +42,13 @@ Planning:
   for working time.
 - A day's work is at most eight hours. Today also has no more hours than are left before midnight,
   counting the hour that's under way, and any that a change of the clocks adds or takes away.
+- Hours that any of today's rotas has given someone for an announced date count until midnight,
+  since they may be done and not yet reported. They belong to that person and that task.
+- Anyone's other hours today fit, as whole hours, between now and closing time. They also leave time
+  for hours that were given too recently to be done, so four that are given at 12:10 don't become
+  eight in the next plan.
+- The rota at midnight gives announced work a whole day, even if the office closes before 08:00.
+- Work can be reported at any hour.
 - Work on a release begins once its period is over, and on a later day than any work on those that
   it depends on.
 - One person does all that's left of a task, and the next task begins on a later day, even if this
@@ -55,7 +62,7 @@ Planning:
 - No series ranks above another. Of two dates that need the same hours, the one that they were set
   aside for keeps them if it can use them, and the chief can postpone it to free them.
 - Each plan starts from the last one. If a day has had several rotas, it starts from the last that
-  fits the hours which people reported, so they may go on with the one that they read that morning.
+  fits the hours which people reported, so they may go on with the one that they read earlier.
 - If bad news costs one date and so frees the hours for another, taking it back undoes both. Once
   any work has been reported or a date announced, the one that gained keeps its hours. So it does
   if the data is only less late than was feared.
@@ -82,7 +89,7 @@ Opening:
 - A save is refused as `approved` or `published` before it's refused as `stale`.
 - Deleting a series deletes its drafts, and is refused while one of them is approved.
 - If the clocks repeat the release time, it's the second one. If they skip it, it's as much later as
-  they jump, or as much earlier if later would be on the next day.
+  they jump, or as much earlier if later would be on the next day. So it is with closing time.
 - A bulletin that becomes ready later on its announced day opens at once.
 - One that misses its day stays closed until the chief announces another date.
 - Bulletins that were ready while the server was down open when it's back.

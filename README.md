@@ -62,7 +62,7 @@ Those lists take `limit`, and `cursor` from the last page's `next`.
 | `PUT`, `DELETE /series/:name` | `title`, `first_period`, `last_period?`, `depends_on?` (`series`, `lag_months?`), and `tasks` in order (`name`, `skill`, `hours`, and `inputs?` of `source`, `lag_months?`) |
 | `GET /people`, `/absences`, `/sources`, `/series` | What has been entered |
 | `GET /plan` | Each unopened release, its date and its tasks. The status is `proposed`, `promised`, `at_risk` (with any `late_input`) or `blocked` (with an `obstacle`) |
-| `GET /plan/rota` | Who works on what each day |
+| `GET /plan/rota` | Who works on what each day, and the `hours_available` to them. Today's are cut short by closing time |
 | `GET /plan/notices` | A drafted notice for each date at risk, as `POST /announcements` takes them |
 | `PUT /releases/:series/:period/tasks/:task` | `hours_left`, which is 0 when it's done, and the caller's `hours_today` on it |
 | `GET`, `PUT /releases/:series/:period/draft` | `headline`, `text`, `figures?` (`label`, `value` as text, `unit?`), and the current `revision` unless it's the first save. Returns a new `revision`, or 409 `stale` |
@@ -129,6 +129,8 @@ those dates too is only tested.
 - (7 to 10) A lost date gives way to one that can be kept. Following the rota, or taking back bad
   news, loses no date. The right data is blamed in the plan and its notices. These are tried on
   drawn offices, and 8 to 10 on weeks in which the clocks change too.
+- (13) New work fits before closing time, and the hours that were given for a promise still count.
+  This is tried at each hour of drawn days.
 - Late data breaks no unrelated promise, and an offered date can be announced.
 - No task is planned for today if it follows one that was worked on and finished today.
 - The replies of `/plan` and `/plan/rota` show the plan as it is.
@@ -150,5 +152,6 @@ that rule 7 would have kept. It also remembers fewer plans to go back to when ba
 (NOTES.md).
 
 Once a date has been announced, a change to people, absences, sources or series first saves the plan
-that it replaces, and so does the day's first report. In a small office that takes milliseconds, or
-up to a second with dozens of dates at risk. In the largest that the limits allow, it's up to two.
+that it replaces, and so does the day's first report, or any once someone has left the rota before
+closing time. In a small office that takes milliseconds, or up to a second with dozens of dates at
+risk. In the largest that the limits allow, it's up to two.

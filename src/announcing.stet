@@ -176,6 +176,7 @@ fn replan(state: State, edit backlog: Backlog, offered: Plan) -> Plan {
     }
   }
 
+  backlog.problem.closing = copy offered.rota.closing
   schedule(backlog.problem)
 }
 

@@ -55,6 +55,7 @@ pub fn Backlog.new(state: State, now: Today) -> Backlog {
         not closed[day] and date_after(today, day).weekday() <= 5
       }),
       jobs: [],
+      until_closing: now.until_closing,
     },
   }
 

@@ -25,6 +25,10 @@ pub fn is_approved(state: State, id: ReleaseId) -> Bool {
   state.drafts.read(id, draft => draft.approved_at is not none) else false
 }
 
+pub fn is_finished(state: State, id: ReleaseId) -> Bool {
+  (series_of(state, id)?.tasks else []).all(task => hours_left(state, id, task) == 0)
+}
+
 pub fn add_routes(edit router: http.Router<Text>) {
   router.read("GET /releases/:series/:period/draft", show_draft)
   router.with(http.Options { max_body: 16 << 20, cpu: 2s }, group => {
@@ -32,7 +36,11 @@ pub fn add_routes(edit router: http.Router<Text>) {
   })
 
   router.write("POST /releases/:series/:period/approval", approve)
-  router.write("DELETE /releases/:series/:period/approval", withdraw_approval)
+
+  // This may save a plan.
+  router.with(http.Options { cpu: 10s }, group => {
+    group.write("DELETE /releases/:series/:period/approval", withdraw_approval)
+  })
 }
 
 data DraftView is Json { revision: Text, approved_at: Moment?, bulletin: Bulletin }
@@ -93,14 +101,14 @@ fn approve(
 ) -> Response {
   id = ReleaseId { series, period }
   database.write(request, caller, (state, tx) => {
-    tasks = error.found(series_of(state, id)).tasks
+    _ = error.found(series_of(state, id))
     draft = error.found(state.drafts.get(id))
     if draft.revision != seen.revision {
       fail error.conflict("the draft has changed since that revision", code: "stale")
     }
 
     if draft.approved_at is none {
-      if tasks.any(task => hours_left(state, id, task) > 0) {
+      if not is_finished(state, id) {
         fail error.conflict("some of its tasks aren't finished", code: "unfinished")
       }
 

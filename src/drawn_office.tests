@@ -5,7 +5,7 @@ import random { Rng }
 import time { Date }
 import server/scenarios
 import ./late_survey { enter, march, march_date }
-import ./scenes { announce, notice, signed_in, with_server }
+import ./scenes { announce, closes_at_six, notice, signed_in, with_server }
 
 const people = ["ann", "bo", "cy"]
 const skills = ["counting", "writing"]
@@ -139,7 +139,7 @@ test "each date that's shown has its work in the rota, and can be announced and 
 ) with scenarios {
   set_time_limit(2m)
   var rng = random.new(seed)
-  with_server(() => {
+  with_server(closes_at_six, () => {
     var office = enter_an_office(edit rng)
     offered = office.expect_sound_replies()
     for _, release in offered {

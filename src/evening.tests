@@ -5,9 +5,9 @@ import time { Date }
 import server/scenarios { kill, move_clock, start, wait }
 import ./late_survey {
   add_series, blames_the_survey, bo_is_away, enter, is_promised, is_put_off, march, march_date,
-  promise, tell_of, todays_work, with_office,
+  pass_the_night, promise, tell_of, todays_work, with_office,
 }
-import ./scenes { announce, go_to, notice, planned, signed_in }
+import ./scenes { announce, go_to, notice, planned, send_approval, signed_in, write_draft }
 
 // Moves to ten past that hour, on that day of March.
 fn go_past(day: Int, hour: Int) { go_to("{march(day)}T{hour.zero_pad(2)}:10:00-01:00") }
@@ -78,6 +78,115 @@ test "hours that were given for a date still count, and come back with it" with 
     expect is_put_off("prices", 3)
     expect signed_in("bo").delete("/absences/{absence}").status() == 204
     expect is_promised("prices", 2)
+  })
+}
+
+test "hours that were given at noon aren't given again with each plan" with scenarios {
+  with_office(["bo"], () => {
+    add_series("prices", [8], source: "survey")
+    promise([("prices", 3)])
+    go_past(1, 12)
+    tell_of("survey", "arrived", 1)
+    expect signed_in("bo").delete("/absences/{bo_is_away(1)}").status() == 204
+    expect hours_on(1) == 4
+    expect announce([notice("prices/2027-02", march(2), "Why.")]).text_at("error") == "no_plan"
+
+    for worked in 1..=4 {
+      go_past(1, 12 + worked)
+      report("bo", "prices", worked, left: 8 - worked)
+      _ = bo_is_away(25)
+      expect hours_on(1) == 4 - worked
+    }
+  })
+}
+
+test "the morning's unreported hours leave the afternoon free" with scenarios {
+  with_office(["bo"], () => {
+    add_series("wages", [4])
+    add_series("prices", [8], source: "survey")
+    promise([("wages", 2)])
+    go_past(1, 12)
+    tell_of("survey", "arrived", 1)
+    expect is_promised("wages", 2) and hours_on(1) == 8
+    go_past(1, 16)
+    expect is_promised("wages", 2) and hours_on(1) == 4
+  })
+}
+
+test "the day's first rota counts, even if nobody read it or the office closes at dawn"
+    with scenarios {
+  with_office(["bo"], settings: ["CLOSING_TIME={each("17:00", "05:00")}"], () => {
+    add_series("prices", [8], source: "survey")
+    promise([("prices", 3)])
+    go_past(1, 20)
+    tell_of("survey", "arrived", 1)
+    pass_the_night(20h, restarts: each(false, true))
+    expect is_promised("prices", 3) and hours_on(2) == 8
+  })
+}
+
+test "taking back bad news restores no hours that have passed and were on no rota" with scenarios {
+  with_office(["bo"], () => {
+    add_series("prices", [16])
+    promise([("prices", 3)])
+    report("bo", "prices", worked: 8, left: 8)
+    absence = bo_is_away(2)
+    go_past(2, 12)
+    expect signed_in("bo").delete("/absences/{absence}").status() == 204
+    expect is_put_off("prices", 4) and hours_on(2) == 4
+  })
+}
+
+test "a report that was made by mistake leaves no hours behind" with scenarios {
+  with_office(["bo", "cy"], () => {
+    add_series("prices", [16])
+    promise([("prices", 5)])
+    go_past(1, 16)
+    report("cy", "prices", worked: 8, left: 8)
+    report("cy", "prices", worked: 0, left: 16)
+    _ = bo_is_away(1)
+    expect hours_on(1, "cy") == 0
+  })
+}
+
+test "hours that are given because of a report are remembered too" with scenarios {
+  with_office(["bo", "cy"], () => {
+    add_series("prices", [4])
+    add_series("wages", [8])
+    promise([("prices", 2)])
+    go_past(1, 12)
+    report("bo", "wages", worked: 8, left: 0)
+    go_past(1, 16)
+    expect is_promised("prices", 2) and hours_on(1, "cy") == 4
+  })
+}
+
+test "an office that closes late can hand work over in the evening" with scenarios {
+  has_reported = each(false, true)
+  with_office(["bo", "cy"], settings: ["CLOSING_TIME=21:00"], () => {
+    add_series("prices", [6])
+    add_series("wages", [2])
+    promise([("prices", 2), ("wages", 2)])
+    if has_reported { report("bo", "prices", worked: 1, left: 5) }
+    expect hours_on(1, "cy") == 0
+
+    // By 18:10, Bo can no longer do both before midnight.
+    go_past(1, 18)
+    expect is_promised("prices", 2) and is_promised("wages", 2) and hours_on(1, "cy") == 2
+  })
+}
+
+test "a task that comes to light when an approval is withdrawn isn't given the evening"
+    with scenarios {
+  with_office(["bo"], () => {
+    add_series("prices", [8])
+    promise([("prices", 2)])
+    report("bo", "prices", worked: 0, left: 0)
+    expect send_approval("prices/2027-02", write_draft("prices/2027-02", "News")).status() == 204
+    add_series("prices", [8, 8])
+    go_past(1, 16)
+    expect signed_in("ann").delete("/releases/prices/2027-02/approval").status() == 204
+    expect hours_on(1) == 0 and is_put_off("prices", 3)
   })
 }
 

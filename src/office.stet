@@ -41,6 +41,13 @@ pub fn Office.today(self, moment: Moment) -> Today {
   }
 }
 
+// Just after `hours_left` next falls, if new work would still fit then. If not, it's midnight.
+pub fn Office.next_chance_for_work(self, moment: Moment) -> Moment {
+  midnight = @end_of_day(moment)
+  falls = midnight - 1h * (@today(moment).hours_left - 1) + 1ms
+  if falls < midnight and @today(falls).until_closing > 0 { falls } else { midnight }
+}
+
 pub fn Office.slot(self, date: Date) -> Slot {
   Slot { date, opens_at: @moment_of(date, @release_time), day_ends: @end_of(date) }
 }

@@ -3,7 +3,7 @@ import server/scenarios { anonymous, becomes_true, consistently, kill, run_comma
 import ./late_survey { add_series, enter }
 import ./scenes { announce, get_ready, go_to, notice, set_up_office, signed_in, with_server }
 
-test "today has the hours that are left before midnight, even if the clocks change first"
+test "promised work has the hours that are left before midnight, even if the clocks change first"
     with scenarios {
   (zone, moment, hours) = each(
     ("America/Nuuk", "2027-03-26T18:00:00-02:00", 6),
@@ -16,9 +16,10 @@ test "today has the hours that are left before midnight, even if the clocks chan
     ("Pacific/Auckland", "2027-04-04T00:00:00+13:00", 8),  // This day has 25 hours.
   )
   with_server(["TIME_ZONE={zone}"], () => {
-    go_to(moment)
     enter("/people/bo", `{"skills":["figures"],"hours":[8,8,8,8,8,8,8]}`)
     add_series("prices", [40])
+    expect announce([notice("prices/2027-02", "2027-12-01")]).status() == 201
+    go_to(moment)
     rota = signed_in("bo").get("/plan/rota")
     expect moment.starts_with(rota.text_at("days.0.date"))
     expect rota.int_at("days.0.work.0.hours") == hours

@@ -1,5 +1,5 @@
 import server/scenarios { anonymous, day, move_clock }
-import ./scenes { planned, set_up_office, signed_in, with_server }
+import ./scenes { closes_at_six, planned, set_up_office, signed_in, with_server }
 
 test "the plan follows the data, the tasks and the bulletins that feed each other" with scenarios {
   with_server(() => {
@@ -37,7 +37,7 @@ test "the plan allows for absences, holidays and short days" with scenarios {
 }
 
 test "data can be used on the day it arrives, but not while it's overdue" with scenarios {
-  with_server(() => {
+  with_server(closes_at_six, () => {
     set_up_office()
     bo = signed_in("bo")
     move_clock(day * 8)  // Tuesday the 9th

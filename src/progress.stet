@@ -60,15 +60,14 @@ pub fn Workday.tasks(self) -> Map<ReleaseId, Set<Text>> {
   tasks
 }
 
-// Whether this is part of `whole`, and everyone could do the rest in `time_left` hours.
-pub fn Workday.can_become(self, whole: Workday, time_left: Int) -> Bool {
-  var to_do = Map<Text, Int>()
-  for work, hours in whole.hours {
-    to_do.get_or_insert(work.0, 0) += hours - (@hours.get(work) else 0)
-  }
+pub fn Workday.hours_on(self, work: (Text, ReleaseId, Text)) -> Int { @hours.get(work) else 0 }
 
-  @hours.all((work, hours) => hours <= (whole.hours.get(work) else 0))
-    and to_do.all((_, hours) => hours <= time_left)
+pub fn Workday.hours_of(self, person: Str) -> Int {
+  @hours.map((work, hours) => if work.0 == person { hours } else { 0 }).sum()
+}
+
+pub fn Workday.is_part_of(self, whole: Workday) -> Bool {
+  @hours.all((work, hours) => hours <= whole.hours_on(work))
 }
 
 pub fn add_routes(edit router: http.Router<Text>) {
@@ -101,11 +100,13 @@ fn report(
     var sheet = state.timesheets.get(tx.user_id) else Timesheet { date: today }
     if sheet.date != today { sheet = Timesheet { date: today } }
     worked = sent.hours_today - (sheet.hours.get((id, task)) else 0)
-    saved_plans.note_report(edit state, here, tx.now, worked, progress: was_left - sent.hours_left)
 
+    before = copy state
     state.hours_left.put((id, task), sent.hours_left)
     sheet.hours[(id, task)] = sent.hours_today
     state.timesheets.put(tx.user_id, sheet)
+    progress = was_left - sent.hours_left
+    saved_plans.note_report(before, edit state, here, tx.now, worked, progress)
     http.json_of(200, sent)
   })
 }

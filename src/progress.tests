@@ -1,10 +1,12 @@
 import server/scenarios { day, move_clock }
-import ./scenes { announce, cpi, notice, planned, set_up_office, signed_in, with_server }
+import ./scenes {
+  announce, closes_at_six, cpi, notice, planned, set_up_office, signed_in, with_server,
+}
 
 const compile = "/releases/cpi/2027-02/tasks/compile"
 
 test "hours that were worked today aren't planned again" with scenarios {
-  with_server(() => {
+  with_server(closes_at_six, () => {
     set_up_office()
     bo = signed_in("bo")
     _ = bo.put("/sources/prices/2027-02", `{"status":"arrived","date":"2027-03-01"}`)
@@ -26,7 +28,7 @@ test "hours that were worked today aren't planned again" with scenarios {
 }
 
 test "a finished task leaves the plan, along with its wait for data" with scenarios {
-  with_server(() => {
+  with_server(closes_at_six, () => {
     set_up_office()
     bo = signed_in("bo")
     expect bo.put(compile, `{"hours_left":0,"hours_today":0}`).status() == 200
@@ -40,7 +42,7 @@ test "a finished task leaves the plan, along with its wait for data" with scenar
 }
 
 test "the next task doesn't begin on the day that the last one was finished" with scenarios {
-  with_server(() => {
+  with_server(closes_at_six, () => {
     set_up_office()
     bo = signed_in("bo")
     _ = bo.put("/sources/prices/2027-02", `{"status":"arrived","date":"2027-03-01"}`)

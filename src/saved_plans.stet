@@ -11,6 +11,8 @@ import ./agreed { AgreedPlan, AgreedWork }
 import ./backlog { Backlog }
 import ./calendar { announced_date }
 import ./causes { find_causes }
+import ./drafts { is_finished }
+import ./given_hours { GivenHours }
 import ./office { Office, Today }
 import ./planning/plan { Plan, backs_the_same_work }
 import ./planning/scheduler { schedule }
@@ -30,11 +32,12 @@ pub data SavedPlan { date: Date, rota: Workday, fallbacks: List<Int>, agreed: Fr
 
 // The ids count up. `unsaved_from` is when the plan may first differ from those that are saved, and
 // is none until a date has been announced. No work or announcement has followed from any plan that
-// came after `last_acted_on`.
+// came after `last_acted_on`. `given` is for the day of the last plan.
 pub type SavedPlans {
   by_id: store.Table<Int, SavedPlan> = store.Table(),
   unsaved_from: Moment? = none,
   last_acted_on: Int = 0,
+  given: GivenHours? = none,
 }
 
 pub SavedPlans is store.Tables
@@ -82,7 +85,15 @@ pub fn note_news(before: State, edit after: State, now: Moment) {
     and is_unchanged(before.sources, after.sources)
     and is_unchanged(before.deliveries, after.deliveries)
     and is_unchanged(before.series, after.series)
-  if not is_same {
+
+  // An approval hides any task that the series has gained since.
+  hides_the_same = after.drafts.all_changes(before.drafts, (id, was, is_now) => {
+    is_withdrawn =
+      was?.approved_at is not none and is_now is some(draft) and draft.approved_at is none
+    not is_withdrawn or is_finished(after, id)
+  })
+
+  if not (is_same and hides_the_same) {
     after.plans.note_change(before, office.current(), now, is_news: true)
   }
 }
@@ -94,12 +105,25 @@ fn is_unchanged<K: store.SavedKey, V: Equal + Copy + Owned>(
   after.all_changes(before, (_, was, is_now) => was == is_now)
 }
 
-// Call this before a report is recorded. One that takes just the hours worked off a task isn't
-// news, so a day's reports cost one plan between them.
-pub fn note_report(edit state: State, here: Office, now: Moment, worked: Int, progress: Int) {
-  before = copy state
-  state.plans.note_change(before, here, now, is_news: worked <= 0 or progress != worked)
-  if worked > 0 { state.plans.last_acted_on = state.plans.last_id() }
+// `before` is the state before the report. One that takes just the hours worked off a task isn't
+// news, so a day's reports cost one plan between them if they keep to the rota.
+pub fn note_report(
+  before: State,
+  edit after: State,
+  here: Office,
+  now: Moment,
+  worked: Int,
+  progress: Int,
+) {
+  after.plans.note_change(before, here, now, is_news: worked <= 0 or progress != worked)
+  if worked > 0 { after.plans.last_acted_on = after.plans.last_id() }
+
+  // If they don't, the promises may need new hours.
+  today = here.today(now)
+  rota = after.plans.by_id.get(after.plans.last_id())?.rota else return
+  if today.until_closing > 0 and not reported_on(after, today.date).is_part_of(rota) {
+    after.plans.set_unsaved_from(before, here, today.date, now)
+  }
 }
 
 // `before` is the state before the announcement, and `announced` is the plan that backs it.
@@ -113,7 +137,7 @@ pub fn note_announcement(
   after.plans.note_change(before, here, now, is_news: true)
   after.plans.save(before, announced, is_announced: true)
   after.plans.last_acted_on = after.plans.last_id()
-  after.plans.unsaved_from = now
+  after.plans.set_unsaved_from(before, here, here.date_at(now), now)
 }
 
 // Reads don't wait for this, but until it has run they have to work out the unsaved plan too.
@@ -132,11 +156,29 @@ fn renew(edit state: State, edit tx: saved_state.Tx) {
 fn SavedPlans.note_change(edit self, before: State, here: Office, now: Moment, is_news: Bool) {
   @catch_up(before, here, now)
   since = @unsaved_from else return
-  if is_news or since < here.end_of_day(now) {
-    @save(before, @plan_at(before, here.today(min(since, now))))
+  next_chance = here.next_chance_for_work(now)
+  if is_news or since < next_chance { @save(before, @plan_at(before, here.today(min(since, now)))) }
+
+  @set_unsaved_from(before, here, here.date_at(now), if is_news { now } else { next_chance })
+}
+
+// The promises get new hours only in the plan for that moment. It's sure to be saved, so none of
+// the hours that a rota has shown for them are forgotten.
+fn SavedPlans.set_unsaved_from(edit self, state: State, here: Office, today: Date, moment: Moment) {
+  then = here.today(moment)
+  until_closing = if then.date == today { then.until_closing } else { 0 }
+  @given = GivenHours { ..@given_on(state, today), until_closing }
+  @unsaved_from = moment
+}
+
+fn SavedPlans.given_on(self, state: State, date: Date) -> GivenHours {
+  if @given is some(given) and given.date == date { return given }
+  var given = GivenHours { date }
+  for saved in @by_id.all().values() {
+    if saved.date == date { given.adopt(state, saved.rota) }
   }
 
-  @unsaved_from = if is_news { now } else { here.end_of_day(now) }
+  given
 }
 
 // Saves a plan that the clock has overtaken: an earlier day's, or one that had more of today's
@@ -153,10 +195,10 @@ fn SavedPlans.catch_up(edit self, state: State, here: Office, now: Moment) {
     @unsaved_from = here.zone.start_of_day(today)
   }
 
-  since = @unsaved_from else return
-  if since < now and here.today(now).hours_left < here.today(since).hours_left {
+  hours_left = here.today(now).hours_left
+  while @unsaved_from is some(since) and since < now and hours_left < here.today(since).hours_left {
     @save(state, @plan_at(state, here.today(since)))
-    @unsaved_from = here.end_of_day(now)
+    @set_unsaved_from(state, here, today, here.next_chance_for_work(since))
   }
 }
 
@@ -181,6 +223,7 @@ fn SavedPlans.plan_at(self, state: State, now: Today) -> CurrentPlan {
   claim result.is_sound(state, now) and result.backlog.has_true_promises(state)
 
   var backlog = Backlog(state, now)
+  backlog.problem.closing = @given_on(state, now.date).closing(state, backlog)
   (start, followed) = @followed(state, now) else {
     plan = schedule(backlog.problem)
     return CurrentPlan { backlog, plan, forebears: [], earlier: Frozen.of(AgreedPlan {}) }
@@ -232,9 +275,9 @@ fn SavedPlans.followed(self, state: State, now: Today) -> (Int, SavedPlan)? {
   plans = @by_id.all().to_list()
   last = try plans.last()
   date = last.1.date
-  reported = reported_on(state, date)
+  given = @given_on(state, date)
   time_left = if date < now.date { 0 } else { now.hours_left }
-  fits = plans.last_where(((_, it)) => it.date == date and reported.can_become(it.rota, time_left))
+  fits = plans.last_where(((_, it)) => it.date == date and given.fit(state, it.rota, time_left))
   (id, plan) = fits else last
 
   // Plans that were saved since the last report allow for all the work, so their dates still count.
@@ -252,6 +295,10 @@ fn SavedPlans.save(edit self, state: State, current: CurrentPlan, is_announced: 
       rota.hours.get_or_insert((person, release.id, task), 0) += share.hours
     }
   }
+
+  var given = @given_on(state, backlog.today)
+  given.record(state, backlog, plan.rota.closing)
+  @given = given
 
   causes = find_causes(state, backlog, plan, earlier)
   var agreed = AgreedPlan(backlog, plan, causes, earlier)

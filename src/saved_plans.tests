@@ -6,7 +6,7 @@ import server/scenarios { wait }
 import ./agreed { AgreedDay, AgreedTask }
 import ./calendar { Announcement }
 import ./series { Series }
-import ./sources { Source }
+import ./sources { On, Source }
 import ./team { Person }
 import ./scenes { announce, notice, release, set_up_office, signed_in, with_server }
 
@@ -122,6 +122,20 @@ test "a date that late data put at risk under the last version still says so" {
     current_plan(state, utc_office(), march(1).start_of_day())
   causes = find_causes(state, backlog, plan, earlier)
   expect causes.map(cause => cause.late_input()?.source else "") == ["survey", "survey"]
+}
+
+test "hours on a rota that an earlier version saved today count as given" {
+  var state = state_of_the_last_version()
+  state.deliveries.put(("survey", release("rents/2027-02").period), :arrived(On { date: march(1) }))
+  rota = Workday { hours: Map.of_pairs([(("bo", release("rents/2027-02"), "all"), 8)]) }
+  saved = SavedPlan { date: march(2), rota, fallbacks: [], agreed: Frozen.of(AgreedPlan {}) }
+  now = march(2).start_of_day() + 16h + 10m
+  state.plans.by_id.put(1, saved)
+  state.plans.set_unsaved_from(copy state, utc_office(), march(2), now)
+
+  current = current_plan(state, utc_office(), now)
+  kept = current.plan.kept_jobs(current.backlog.problem)
+  expect kept.map(job => current.backlog.releases[job].id) == [release("rents/2027-02")]
 }
 
 test "work that wasn't promised doesn't shorten the list of plans to go back to" {

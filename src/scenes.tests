@@ -16,6 +16,9 @@ pub fn with_server(settings: List<Text> = [], scene: fn()) {
   scenarios.run(main.main, settings: tokens + settings, scene)
 }
 
+// With this, a whole day's work fits between the start of a scene and closing time.
+pub const closes_at_six: List<Text> = ["CLOSING_TIME=18:00"]
+
 pub fn signed_in(name: Str) -> TestClient {
   as_user(name).with_header("authorization", "Bearer {name}-0123456789abcdef")
 }

@@ -1,0 +1,82 @@
+// The hours that a day's rotas have given people for announced dates. They may be done and not yet
+// reported, so closing time doesn't take them away.
+import time { Date }
+import ./backlog { Backlog }
+import ./calendar { announced_date }
+import ./planning/closing { Closing }
+import ./planning/rota { DayHours, longest_day }
+import ./progress { Workday, hours_worked, reported_on }
+import ./series { ReleaseId }
+import ./state { State }
+
+// `until_closing` is how many new hours the promises could be given at the latest news. A day's
+// first rota has all of them, however early the office closes, as the plan of the day before did.
+//
+// `by_task` is by person, release and task, and has an item for each hour in turn. That's the most
+// that the person's day could come to when the hour was given, counting what they had reported.
+// It's none for an hour that was reported without having been given.
+pub data GivenHours {
+  date: Date,
+  until_closing: DayHours = longest_day,
+  by_task: Map<(Text, ReleaseId, Text), List<Int?>> = Map(),
+}
+
+// Leaves out the hours that have been reported, and the time that they took.
+pub fn GivenHours.closing(self, state: State, backlog: Backlog) -> Closing {
+  reported = reported_on(state, @date)
+  var closing = Closing { until_closing: @until_closing }
+  for (person, id, task), hours in @by_task {
+    worker = backlog.people.find(person) else continue
+    job = backlog.job_of.get(id) else continue
+    step = backlog.releases[job].tasks.find_where(it => it.name == task) else continue
+    done = reported.hours_on((person, id, task))
+    if done >= hours.size { continue }
+    worked = hours_worked(state, person, @date)
+    closing.given[(worker, job, step)] =
+      hours[done..].filter_map(it => it.map(most => most - worked))
+  }
+
+  closing
+}
+
+// `closing` is a plan's, so it has the hours that the plan began with, and those that it added.
+pub fn GivenHours.record(edit self, state: State, backlog: Backlog, closing: Closing) {
+  reported = reported_on(state, @date)
+  for (worker, job, step), given in closing.given {
+    (person, release) = (backlog.people[worker], backlog.releases[job])
+    work = (person, release.id, release.tasks[step].name)
+    (done, worked) = (reported.hours_on(work), hours_worked(state, person, @date))
+    edit hours = @by_task.get_or_insert(work, [])
+    hours.truncate(done)
+    hours.grow_to(done, none)
+    for left in given { hours.push(left + worked) }
+  }
+}
+
+// An earlier version saved only the day's rotas.
+pub fn GivenHours.adopt(edit self, state: State, rota: Workday) {
+  for work, hours in rota.hours {
+    if announced_date(state, work.1) is none { continue }
+    @by_task.get_or_insert(work, []).grow_to(hours, some(longest_day))
+  }
+}
+
+// Whether the day's reports are part of that rota, and everyone could do the rest in `time_left`
+// hours. Only the given hours are compared, since a rota has fewer of the others as the day goes
+// on.
+pub fn GivenHours.fit(self, state: State, rota: Workday, time_left: Int) -> Bool {
+  reported = reported_on(state, @date)
+  var to_do = Map<Text, Int>()
+  for work, hours in @by_task {
+    left = min(rota.hours_on(work), hours.size) - min(reported.hours_on(work), hours.size)
+    if left < 0 { return false }
+    if left > 0 { to_do.get_or_insert(work.0, 0) += left }
+  }
+
+  // Other work may have used up the day. A day that has been cut short since is just news.
+  to_do.all((person, hours) => {
+    usual = state.people.get(person).map(it => it.hours[@date.weekday() - 1]) else 0
+    hours <= time_left
+      and hours + hours_worked(state, person, @date) <= max(usual, rota.hours_of(person))
+  })
+}
