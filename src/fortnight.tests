@@ -471,3 +471,8 @@ test "no announcement costs another date, whatever it asks for and at any hour" 
     }
   })
 }
+
+// In this office, the first of two slips costs one date and saves another.
+test "taking back two slips at once doesn't stop at the plan between them" with scenarios {
+  take_back_after_a_days_work(74)
+}
