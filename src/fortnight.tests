@@ -476,3 +476,9 @@ test "no announcement costs another date, whatever it asks for and at any hour" 
 test "taking back two slips at once doesn't stop at the plan between them" with scenarios {
   take_back_after_a_days_work(74)
 }
+
+// In this office, the third piece of news gives back the dates that the second cost.
+test "of two plans that kept the same dates, news is taken back to the one it followed"
+    with scenarios {
+  take_back_bad_news(28148)
+}
