@@ -122,3 +122,22 @@ pub fn AgreedPlan.kept_jobs(self, backlog: Backlog) -> Set<Size> {
 
   kept
 }
+
+// Whether each task of the promises that this plan kept could still be done in the hours that it
+// had.
+pub fn AgreedPlan.still_holds(self, backlog: Backlog) -> Bool {
+  for job in @kept_jobs(backlog) {
+    release = backlog.releases[job]
+    for at, step in backlog.problem.jobs[job].steps {
+      task = @releases[release.id].tasks.get(release.tasks[at].name) else return false
+      ready = step.ready else return false
+      usable = task.days
+        .filter_map(day => day.booking(backlog))
+        .filter(it => ready <= it.day and step.workers.has(it.worker))
+        .sum(it => min(it.hours, backlog.problem.capacity[it.worker][it.day]))
+      if usable < step.hours { return false }
+    }
+  }
+
+  true
+}

@@ -232,14 +232,21 @@ fn SavedPlans.plan_at(self, state: State, now: Today) -> CurrentPlan {
   followed.agreed.set_aside(edit backlog)
   var plan = schedule(backlog.problem)
 
-  // The news that cost a date may have been taken back.
-  worth_trying = first_and_last(followed.fallbacks, fallback_limit(backlog, plan))
-  for (id, fallback) in @by_id.get_all(worth_trying) {
+  // The news that cost a date may have been taken back. Several plans' dates may then be possible,
+  // and one whose own hours are all there again is the one to go back to.
+  worth_trying = @by_id.get_all(first_and_last(followed.fallbacks, fallback_limit(backlog, plan)))
+  restored = worth_trying.first_where(((id, it)) => {
+    id >= @last_acted_on
+      and not followed.agreed.kept_jobs(backlog).has_all(it.agreed.kept_jobs(backlog))
+      and it.agreed.still_holds(backlog)
+  })?.0
+
+  for (id, fallback) in worth_trying.sorted_by(((id, _)) => id != restored) {
     invariant backlog.has_true_hours(state, now) and backlog.has_true_work(state)
     invariant backlog.has_true_promises(state)
 
     (kept, kept_then) = (plan.kept_jobs(backlog.problem), fallback.agreed.kept_jobs(backlog))
-    if kept.has_all(kept_then) { continue }
+    if kept.has_all(kept_then) and id != restored { continue }
     spec planned = backlog.problem
     fallback.agreed.set_aside(edit backlog)
     proof backs_the_same_work(plan, planned, backlog.problem)
@@ -256,7 +263,7 @@ fn SavedPlans.plan_at(self, state: State, now: Today) -> CurrentPlan {
     if id >= @last_acted_on and kept_by_other.has_all(kept_then) and not is_still_late {
       return CurrentPlan {
         backlog,
-        plan: other,
+        plan: if kept.has_all(kept_then) { plan } else { other },
         forebears: fallback.fallbacks + [id],
         earlier: fallback.agreed,
       }
