@@ -482,3 +482,12 @@ test "of two plans that kept the same dates, news is taken back to the one it fo
     with scenarios {
   take_back_bad_news(28148)
 }
+
+// In these offices, the planner happens to meet an older plan's dates while its bad news stands.
+test "more bad news isn't mistaken for news that's taken back" with scenarios {
+  take_back_after_a_days_work(each(408, 27729, 524301, -10076161853379036))
+}
+
+test "nor is it when several pieces are taken back in turn" with scenarios {
+  take_back_bad_news(-2136983146865549)
+}
