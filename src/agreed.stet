@@ -123,21 +123,21 @@ pub fn AgreedPlan.kept_jobs(self, backlog: Backlog) -> Set<Size> {
   kept
 }
 
-// Whether each task of the promises that this plan kept could still be done in the hours that it
+// How many hours the promises that this plan kept now need, beyond what's left of those that it
 // had.
-pub fn AgreedPlan.still_holds(self, backlog: Backlog) -> Bool {
+pub fn AgreedPlan.hours_short(self, backlog: Backlog) -> Int {
+  var short = 0
   for job in @kept_jobs(backlog) {
     release = backlog.releases[job]
     for at, step in backlog.problem.jobs[job].steps {
-      task = @releases[release.id].tasks.get(release.tasks[at].name) else return false
-      ready = step.ready else return false
-      usable = task.days
+      days = @releases[release.id].tasks.get(release.tasks[at].name)?.days else []
+      usable = days
         .filter_map(day => day.booking(backlog))
-        .filter(it => ready <= it.day and step.workers.has(it.worker))
+        .filter(it => step.workers.has(it.worker) and step.ready is some(ready) and ready <= it.day)
         .sum(it => min(it.hours, backlog.problem.capacity[it.worker][it.day]))
-      if usable < step.hours { return false }
+      short += max(step.hours - usable, 0)
     }
   }
 
-  true
+  short
 }

@@ -27,8 +27,15 @@ const max_fallbacks = 8
 const fallback_budget = 50_000
 
 // `rota` is all that people will have reported for `date` if they follow this plan. `fallbacks` are
-// the ids of earlier plans, which kept dates that it doesn't.
-pub data SavedPlan { date: Date, rota: Workday, fallbacks: List<Int>, agreed: Frozen<AgreedPlan> }
+// the ids of earlier plans, which kept dates that it doesn't. `hours_short` is how far each of them
+// then fell short.
+pub data SavedPlan {
+  date: Date,
+  rota: Workday,
+  fallbacks: List<Int>,
+  agreed: Frozen<AgreedPlan>,
+  hours_short: Map<Int, Int> = Map(),
+}
 
 // The ids count up. `unsaved_from` is when the plan may first differ from those that are saved, and
 // is none until a date has been announced. No work or announcement has followed from any plan that
@@ -238,7 +245,7 @@ fn SavedPlans.plan_at(self, state: State, now: Today) -> CurrentPlan {
   restored = worth_trying.first_where(((id, it)) => {
     id >= @last_acted_on
       and not followed.agreed.kept_jobs(backlog).has_all(it.agreed.kept_jobs(backlog))
-      and it.agreed.still_holds(backlog)
+      and it.agreed.hours_short(backlog) == 0
   })?.0
 
   for (id, fallback) in worth_trying.sorted_by(((id, _)) => id != restored) {
@@ -260,7 +267,8 @@ fn SavedPlans.plan_at(self, state: State, now: Today) -> CurrentPlan {
       slips.any(slip => slip.still_stands(state, now.date))
     })
 
-    if id >= @last_acted_on and kept_by_other.has_all(kept_then) and not is_still_late {
+    can_undo = id >= @last_acted_on and @has_hours_back(id, fallback, backlog) and not is_still_late
+    if can_undo and kept_by_other.has_all(kept_then) {
       return CurrentPlan {
         backlog,
         plan: if kept.has_all(kept_then) { plan } else { other },
@@ -274,6 +282,13 @@ fn SavedPlans.plan_at(self, state: State, now: Today) -> CurrentPlan {
 
   forebears = (followed.fallbacks + [start]).sorted()
   CurrentPlan { backlog, plan, forebears, earlier: followed.agreed }
+}
+
+// The planner may happen to meet a fallback's dates while all the news that cost them still stands.
+fn SavedPlans.has_hours_back(self, id: Int, fallback: SavedPlan, backlog: Backlog) -> Bool {
+  was_short = @by_id.get(@last_id())?.hours_short.get(id) else return true
+  short = fallback.agreed.hours_short(backlog)
+  short == 0 or short < was_short
 }
 
 // A day can have several rotas, and people may have read theirs before the latest news. This finds
@@ -311,7 +326,9 @@ fn SavedPlans.save(edit self, state: State, current: CurrentPlan, is_announced: 
   var agreed = AgreedPlan(backlog, plan, causes, earlier)
   if is_announced { agreed.count_on_deliveries() }
   fallbacks = @fallbacks_of(current)
-  saved = SavedPlan { date: backlog.today, rota, fallbacks, agreed: Frozen.of(agreed) }
+  hours_short =
+    Map.of(@by_id.get_all(fallbacks), ((id, it)) => (id, it.agreed.hours_short(backlog)))
+  saved = SavedPlan { date: backlog.today, rota, fallbacks, agreed: Frozen.of(agreed), hours_short }
   @by_id.insert(@last_id() + 1, saved)
   @forget_old_plans(backlog.today)
 }
