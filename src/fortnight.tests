@@ -87,7 +87,7 @@ fn Fortnight.set_up(edit self) {
   for release in plan().sorted_by(it => it.series) {
     offered = time.days_between(march_date(0), release.date else panic("it all fits"))
     after_feeder = if @feeder_of.get(release.series) is some(name) { days[name] } else { 0 }
-    days[release.series] = min(max(offered + @rng.below(3), after_feeder), @today + 30)
+    days[release.series] = max(offered + @rng.below(3), after_feeder)
   }
 
   promise(days.map((name, day) => (name[..], day)))
