@@ -190,6 +190,31 @@ test "a task that comes to light when an approval is withdrawn isn't given the e
   })
 }
 
+// The earlier rota had only unannounced work for Bo, and he reports none of it.
+test "an evening with no reports doesn't go back to a rota from before an announcement"
+    with scenarios {
+  with_office(["bo"], () => {
+    for source in ["survey", "census"] {
+      enter(
+        "/sources/{source}",
+        `{"title":"Price survey","frequency":"monthly","usual_delay_days":3}`,
+      )
+    }
+
+    add_series("unannounced", [40])
+    add_series("wages", [8], source: "census")
+    add_series("prices", [8], source: "survey")
+    promise([("wages", 25)])
+    tell_of("census", "arrived", 1)
+    tell_of("survey", "expected", 1)
+    promise([("prices", 3)])
+
+    go_past(1, 23)
+    tell_of("survey", "expected", 3)
+    expect blames_the_survey("prices")
+  })
+}
+
 data Planned is Json { series: Text, status: Text, announced: Date?, date: Date? }
 
 fn plan() -> List<Planned> {
