@@ -73,6 +73,11 @@ pub fn GivenHours.fit(self, state: State, rota: Workday, time_left: Int) -> Bool
     if left > 0 { to_do.get_or_insert(work.0, 0) += left }
   }
 
+  // Someone who has reported nothing still has all of their rota to do.
+  for (person, _, _), _ in rota.hours {
+    if reported.hours_of(person) == 0 { to_do[person] = rota.hours_of(person) }
+  }
+
   // Other work may have used up the day. A day that has been cut short since is just news.
   to_do.all((person, hours) => {
     usual = state.people.get(person).map(it => it.hours[@date.weekday() - 1]) else 0
