@@ -47,7 +47,8 @@ Planning:
 - Anyone's other hours today fit, as whole hours, between now and closing time. They also leave time
   for hours that were given too recently to be done, so four that are given at 12:10 don't become
   eight in the next plan.
-- The rota at midnight gives announced work a whole day, even if the office closes before 08:00.
+- The rota at midnight gives announced work a whole day, even if the office closes before 08:00. A
+  closing time of 00:00 is the start of the day, and not its end.
 - Work can be reported at any hour.
 - Work on a release begins once its period is over, and on a later day than any work on those that
   it depends on.
@@ -65,7 +66,7 @@ Planning:
   fits the hours which people reported, so they may go on with the one that they read earlier.
 - If bad news costs one date and so frees the hours for another, taking it back undoes both. Once
   any work has been reported or a date announced, the one that gained keeps its hours. So it does
-  if the data is only less late than was feared.
+  if the data is only less late than was feared, or if none of the lost hours have come back.
 - For rule 9, a very large office has thousands of promised tasks, or dozens of dates at risk. It
   can undo the first loss and the latest. Beyond the limit, a date that gained may keep its hours.
 
