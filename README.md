@@ -137,7 +137,7 @@ those dates too is only tested.
 - Bulletins do open on time, even after a crash or on a day when the clocks change. One that misses
   its day stays closed.
 - The office's work changes nothing in the calendar until the chief announces, and a drafted reason
-  names no person, and calls no release that's on time "behind schedule".
+  names no person. It calls a release "behind schedule" only if that's at risk or was put off.
 - A change to a series can't put the calendar out of order. The test of that order is proved, but
   not that this route makes it.
 
