@@ -27,6 +27,10 @@ None.
 12. No save replaces a draft that its sender hasn't seen.
 13. No date counts on newly given work that would run past closing time. Closing time alone never
     puts a date at risk.
+14. No date is proposed before its regular date, or with less than its margin in hand.
+15. No margin or regular day, whenever it's set or changed, puts an announced date at risk.
+16. The offers, or the drafted notices, sent straight back are accepted, and each date in them is
+    then promised.
 
 ## Other rules
 
@@ -58,8 +62,8 @@ Planning:
 - Work counts as done only when it's reported.
 - Data can be used the day after it's expected, or on the day that it's marked as arrived. Overdue
   data is assumed to come today, so its dates slip a day at a time until someone enters a new one.
-- A proposed date is the first open weekday after the work, and is tomorrow at the soonest. Of the
-  releases with no promise, the one whose next period ends first gets the first pick of the hours.
+- Of the releases with no promise, the one that's wanted first gets the first pick of the hours. A
+  release is wanted by its regular date, or with none by the last day of the next period.
 - No series ranks above another. Of two dates that need the same hours, the one that they were set
   aside for keeps them if it can use them, and the chief can postpone it to free them.
 - Each plan starts from the last one. If a day has had several rotas, it starts from the last that
@@ -70,10 +74,29 @@ Planning:
 - For rule 9, a very large office has thousands of promised tasks, or dozens of dates at risk. It
   can undo the first loss and the latest. Beyond the limit, a date that gained may keep its hours.
 
+Dates:
+- A release's days in hand are the open weekdays after its last planned work and before its date.
+  One person's absence doesn't reduce them. A release with no work left needs none.
+- Its regular date is the first open weekday on or after its series' regular day, even if that has
+  passed. A shorter month uses its last day. If the office never opens again, the plan shows none.
+- A proposed date is the first open weekday after the work that leaves the margin in hand. It's no
+  sooner than tomorrow, its regular date, or the plan's dates for the releases that it depends on.
+- Margins delay no work, so they don't add up along a chain.
+- A date stays promised as long as the work can meet it, even with nothing in hand.
+- A date at risk gets a new one in the same way as a proposed date, but ignores its regular date. If
+  a release that's still promised depends on it, however indirectly, the new date is cut back as
+  needed, to the last open weekday that's no later than that promise.
+- A release whose date would be beyond the plan's three years has none, and like any that's blocked
+  it takes no hours. If it's at risk, its drafted notice withdraws the old date.
+- Margins play no part in which data or release is blamed for a risk, or in the soonest date that a
+  `no_plan` refusal names.
+
 Announcing:
 - The chief may announce any day after today that a plan can meet, even a weekend.
 - A release can have a date only while all that it depends on have dates that are no later. An
   announcement or a change to a series that would break that is refused.
+- Offers are in order of date, series name and period. A first date has no reason, and one that
+  follows a withdrawal has "A new date has been set."
 - An empty list of notices is accepted, and doesn't count as an announcement.
 - A letter that's invisible, such as the Hangul filler, doesn't count as one in a reason.
 - A drafted reason names late data or a delayed release, and never a person.
