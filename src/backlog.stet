@@ -238,6 +238,7 @@ fn Backlog.add(
     // Figures are wanted before the next period's are, so a yearly report gives way to monthly
     // ones.
     wanted_by: id.period.next().end,
+    margin: series.margin_days else 0,
   }
 
   prove is_job_of(state, @today, @people, id, job)

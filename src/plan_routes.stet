@@ -29,6 +29,7 @@ data ReleaseView is Json {
   is_approved: Bool,
   announced: Date?,
   date: Date?,
+  days_in_hand: Int?,
   obstacle: Text?,
   late_input: LateInput?,
   tasks: List<TaskView>,
@@ -71,6 +72,7 @@ fn release_view(backlog: Backlog, plan: Plan, job: Size, cause: Cause) -> Releas
     is_approved: release.is_approved,
     announced: backlog.announced(job),
     date: outcome.day().map(day => backlog.date_of(day)),
+    days_in_hand: plan.days_in_hand(backlog.problem, job),
     obstacle: if outcome is :blocked(obstacle) { describe(backlog, job, obstacle) } else { none },
     late_input: late_input.map(input => LateInput { source: input.source, period: input.period }),
     tasks: List.filled_by(release.tasks.size, step => {
@@ -110,6 +112,7 @@ fn describe(backlog: Backlog, job: Size, obstacle: Obstacle) -> Text {
     :nobody_skilled(step) => "Nobody has the skill for the task {tasks[step].name}."
     :held_by(feeder) => "It depends on {backlog.releases[feeder].id}, which has no date."
     :no_room => "Its work doesn't fit in the next three years."
+    :too_far_off => "Its date would be beyond the next three years."
   }
 }
 

@@ -6,6 +6,7 @@ import ./state { State }
 import ./words { Name, Title }
 
 pub type TaskHours = Int where 1 <= it <= 2000
+pub type MarginDays = Int where 0 <= it <= 30
 
 pub data Input is Json { source: Name, lag_months: Lag = 0 }
 pub data Dependency is Json { series: Name, lag_months: Lag = 0 }
@@ -27,6 +28,7 @@ pub data Series is Json {
   last_period: Period? = none,
   depends_on: Dependencies = [],
   tasks: Tasks,
+  margin_days: MarginDays? = none,
 }
   where if last_period is some(last) {
     last.months == first_period.months and last.end >= first_period.end

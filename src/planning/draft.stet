@@ -92,13 +92,34 @@ pub fn Draft.reserve(edit self, problem: Problem, job: Size) {
 pub fn Draft.place_early(edit self, problem: Problem, job: Size) {
   claim @moved_only(old self, job) and @has_placed(job)
 
-  day = @book_job(problem, job) catch obstacle {
-    @remove(job)
-    @outcomes[job] = some(:blocked(obstacle))
-    return
+  day = @book_job(problem, job) catch obstacle { return @block(job, obstacle) }
+  @outcomes[job] = some(:release_on(day))
+}
+
+// Puts off a placed job's day until it has its margin in hand. Its work stays where it is.
+pub fn Draft.add_margin(edit self, problem: Problem, job: Size) {
+  claim @moved_only(old self, job)
+
+  soonest = @outcomes[job]?.day() else return
+  day = @day_to_offer(problem, job, soonest) catch obstacle { return @block(job, obstacle) }
+  @outcomes[job] = some(:release_on(day))
+}
+
+fn Draft.day_to_offer(self, problem: Problem, at: Size, soonest: Size) -> Size {
+  job = problem.jobs[at]
+  var short = @last_day(at).map(last => job.margin - problem.office_days(last + 1, soonest)) else 0
+  for day in soonest..problem.days() {
+    if not problem.is_office_day[day] { continue }
+    if short <= 0 { return day }
+    short -= 1
   }
 
-  @outcomes[job] = some(:release_on(day))
+  fail Obstacle.too_far_off
+}
+
+fn Draft.block(edit self, job: Size, obstacle: Obstacle) {
+  @remove(job)
+  @outcomes[job] = some(:blocked(obstacle))
 }
 
 pub fn Draft.remove(edit self, job: Size) {

@@ -113,6 +113,12 @@ pub fn Plan.kept_jobs(self, problem: Problem) -> Set<Size> {
   kept
 }
 
+// The office days between the job's work and its release. It's none if it lacks either of those.
+pub fn Plan.days_in_hand(self, problem: Problem, job: Size) -> Size? {
+  last_day = try @work[job].last()?.last()?.day
+  problem.office_days(last_day + 1, try @outcomes[job].day())
+}
+
 // Each step's bookings come out in order of worker, and then of day.
 fn work_in(problem: Problem, rota: Rota) -> List<List<List<Booking>>> {
   claim has_each_step(problem, result)

@@ -12,13 +12,14 @@ pub data Step { hours: Size, workers: List<Size>, ready: Int? = 0, agreed: List<
 // The work that's left on one release. `after` lists the earlier jobs that it depends on: their
 // work comes before its work, and they're released no later than it is. Nothing happens before
 // `earliest`. `promise` is its announced day. Of the jobs that have none, those with a lower
-// `wanted_by` get their pick of the hours first.
+// `wanted_by` get their pick of the hours first. A new day leaves `margin` days in hand.
 pub data Job {
   steps: List<Step>,
   after: List<Size> = [],
   earliest: Int = 0,
   promise: Int? = none,
   wanted_by: Int = 0,
+  margin: Size = 0,
 }
 
 // `capacity` is by worker and then by day, for as many days as `is_office_day` has. The promises
@@ -33,6 +34,12 @@ pub data Problem {
 }
 
 pub fn Problem.days(self) -> Size { @is_office_day.size }
+
+// How many office days there are from `from` on, before `end`. A promise can be later than the last
+// planned day if the clock has been set back.
+pub fn Problem.office_days(self, from: Size, end: Size) -> Size {
+  @is_office_day[from..min(end, @days())].count(is_open => is_open)
+}
 
 // Whether the job has a promise, or one that has a promise depends on it, however indirectly.
 pub spec fn Problem.needs_for_promise(self, job: Int) -> Bool {
@@ -63,7 +70,8 @@ spec fn Job.has_work_of(self, other: Job) -> Bool {
 }
 
 // Why a job has no release day. Each number is a step of that job, or for `held_by` another job.
-pub type Obstacle = not_ready(Size) | nobody_skilled(Size) | held_by(Size) | no_room
+// With `too_far_off` its work would fit, but the day to offer is after the last that's planned.
+pub type Obstacle = not_ready(Size) | nobody_skilled(Size) | held_by(Size) | no_room | too_far_off
 
 pub type Outcome = release_on(Size) | blocked(Obstacle)
 

@@ -36,7 +36,9 @@ pub fn schedule(problem: Problem) -> Plan {
       if settled.has_placed(it) { draft.outcomes.get(it) == settled.outcomes.get(it) }
     }
 
-    if not draft.is_placed(job) { draft.place_early(problem, job) }
+    if draft.is_placed(job) { continue }
+    draft.place_early(problem, job)
+    draft.add_margin(problem, job)
   }
 
   draft.finish(problem)
