@@ -148,7 +148,7 @@ fn is_in_the_way(
   feeder: Size,
   job: Size,
 ) -> Bool {
-  released = plan.outcomes[feeder].day() else return true
+  released = plan.without_margins[feeder] else return true
   if backlog.problem.jobs[job].promise is some(promised) and promised < released { return true }
   last_day = plan.work[feeder].last()?.last()?.day else return false
   first = backlog.releases[job].tasks.first() else return false

@@ -1,8 +1,11 @@
 // Margins, regular days and offers, in an office where Bo works alone.
 import json { Json }
 import time { Date }
-import server/scenarios
-import ./late_survey { bo_is_away, enter, march, march_date, todays_work, with_office }
+import server/scenarios { Reply }
+import ./late_survey {
+  blames_the_survey, bo_is_away, drafted_reason, drafts, enter, march, march_date, promise, tell_of,
+  todays_work, with_office,
+}
 import ./scenes { announce, go_to, notice, planned, signed_in }
 
 // It's Monday the 1st at 08:10.
@@ -18,15 +21,18 @@ data Monthly {
   hours: Int = 8,
   margin: Int? = none,
   depends_on: Text? = none,
+  needs_survey: Bool = false,
   last_period: Text = "2027-02",
 }
 
 fn Monthly.body(self, title: Str) -> Text {
   feeders = @depends_on.map(it => "\{\"series\":\"{it}\"}") else ""
+  inputs = if @needs_survey { `{"source":"survey"}` } else { "" }
   margin = @margin.map(it => "\"margin_days\":{it},") else ""
   """
     \{"title":"{title}","first_period":"2027-02","last_period":"{@last_period}",{margin}
-    "depends_on":[{feeders}],"tasks":[\{"name":"all","skill":"figures","hours":{@hours}}]}
+    "depends_on":[{feeders}],
+    "tasks":[\{"name":"all","skill":"figures","hours":{@hours},"inputs":[{inputs}]}]}
     """
 }
 
@@ -119,5 +125,110 @@ test "a release whose margin doesn't fit in three years is blocked, and takes no
     expect_date("rents", "proposed", 5, in_hand: 3)
     expect todays_work().map(it => it.series) == ["rents"]
     expect announce([notice("prices/2027-02", march(5))]).status() == 201
+  })
+}
+
+const surveyed = Monthly { margin: 3, needs_survey: true }
+
+fn with_prices_promised(scene: fn()) {
+  with_bo(() => {
+    put("prices", surveyed)
+    expect_date("prices", "proposed", 8, in_hand: 3)
+    promise([("prices", 8)])
+    scene()
+  })
+}
+
+data Notice is Json { series: Text, period: Text, date: Date? }
+
+// Lists each notice in a reply, as in "prices/2027-02 2027-03-08".
+fn dates_in(reply: Reply) -> List<Text> {
+  json.decode<List<Notice>>(reply.json_at("notices"))
+    .map(it => "{it.series}/{it.period} {it.date.map(date => "{date}") else "withdrawn"}")
+}
+
+fn send_back(reply: Reply) {
+  expect signed_in("ann").post("/announcements", reply.body).status() == 201
+}
+
+test "a margin is used up before a date is at risk, and the new date has it again" with scenarios {
+  with_prices_promised(() => {
+    tell_of("survey", "expected", 4)
+    expect_date("prices", "promised", 8, in_hand: 0)
+    expect dates_in(drafts()).is_empty()
+
+    tell_of("survey", "expected", 5)
+    expect_date("prices", "at_risk", 12, in_hand: 3)
+    expect blames_the_survey("prices") and dates_in(drafts()) == ["prices/2027-02 2027-03-12"]
+    expect announce([notice("prices/2027-02", march(9), "It's late.")]).status() == 201
+  })
+}
+
+test "a new date is cut back to a promise that depends on it" with scenarios {
+  with_prices_promised(() => {
+    put("wages", Monthly { depends_on: "prices" })
+    promise([("wages", 11)])
+    tell_of("survey", "expected", 5)
+    expect shown("wages").status == "promised"
+    expect_date("prices", "at_risk", 11, in_hand: 2)
+    expect dates_in(drafts()) == ["prices/2027-02 2027-03-11"]
+
+    send_back(drafts())
+    expect_date("prices", "promised", 11, in_hand: 2)
+    expect_date("wages", "promised", 11, in_hand: 1)
+  })
+}
+
+test "it's cut back to an open weekday, even through another date at risk" with scenarios {
+  with_prices_promised(() => {
+    put("wages", Monthly { margin: 9, depends_on: "prices" })
+    put("rents", Monthly { depends_on: "wages" })
+    promise([("wages", 8), ("rents", 14)])  // The 14th is a Sunday.
+    close_office(march(12), march(12))
+    tell_of("survey", "expected", 5)
+    expect dates_in(drafts()) == ["prices/2027-02 2027-03-11", "wages/2027-02 2027-03-11"]
+    send_back(drafts())
+    expect ["prices", "wages", "rents"].all(name => shown(name).status == "promised")
+  })
+}
+
+test "a date at risk or on offer follows the new date of one that it depends on" with scenarios {
+  with_prices_promised(() => {
+    put("wages", Monthly { depends_on: "prices" })
+    put("rents", Monthly { depends_on: "prices" })
+    promise([("wages", 8)])
+    tell_of("survey", "expected", 5)
+    expect_date("prices", "at_risk", 12, in_hand: 3)
+    expect_date("wages", "at_risk", 12, in_hand: 2)
+    expect_date("rents", "proposed", 12, in_hand: 1)
+  })
+}
+
+test "a date at risk is withdrawn if its margin doesn't fit in three years" with scenarios {
+  with_prices_promised(() => {
+    put("wages", Monthly { depends_on: "prices" })
+    promise([("wages", 8)])
+    close_office(march(12), "2031-01-01")
+    tell_of("survey", "expected", 5)
+    expect dates_in(drafts()) == ["prices/2027-02 withdrawn", "wages/2027-02 withdrawn"]
+    send_back(drafts())
+    expect shown("prices").status == "blocked" and shown("wages").status == "blocked"
+  })
+}
+
+// Wages can't begin until Cy is back, by when the late work on prices is long done.
+test "late data isn't blamed for a date that only a margin ties to it" with scenarios {
+  with_prices_promised(() => {
+    enter("/people/cy", `{"skills":["wages"],"hours":[0,0,8,0,0,0,0]}`)
+    enter("/series/wages", Monthly { depends_on: "prices" }.body("T").replace("figures", "wages"))
+    _ = signed_in("cy")
+      .post("/absences", `{"person":"cy","from":"2027-03-03","through":"2027-03-03"}`)
+    promise([("wages", 11)])
+    _ = signed_in("cy")
+      .post("/absences", `{"person":"cy","from":"2027-03-10","through":"2027-03-10"}`)
+    tell_of("survey", "expected", 5)
+    expect_date("prices", "at_risk", 12, in_hand: 3)
+    expect_date("wages", "at_risk", 18, in_hand: 0)
+    expect drafted_reason("wages") == "More time is needed to prepare it."
   })
 }

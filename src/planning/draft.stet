@@ -56,12 +56,13 @@ pub fn Draft.add_steps(edit self, problem: Problem) {
   for at, job in problem.jobs { @work[at].grow_to(job.steps.size, []) }
 }
 
-pub fn Draft.finish(take self, problem: Problem) -> Plan {
+pub fn Draft.finish(take self, problem: Problem, take without_margins: List<Size?>) -> Plan {
   claim result.backs_its_days(problem) and result.rota.capacity == old @rota.capacity
   claim every job, outcome in result.outcomes { (old @outcomes).get(job) == some(some(outcome)) }
 
   outcomes = @outcomes.map(outcome => outcome else panic("every job has been placed"))
-  Plan.checked(problem, take @rota, outcomes) else panic("the scheduler's plans pass the check")
+  Plan.checked(problem, take @rota, outcomes, without_margins)
+    else panic("the scheduler's plans pass the check")
 }
 
 pub fn Draft.is_placed(self, job: Size) -> Bool { @outcomes[job] is not none }
@@ -96,25 +97,35 @@ pub fn Draft.place_early(edit self, problem: Problem, job: Size) {
   @outcomes[job] = some(:release_on(day))
 }
 
-// Puts off a placed job's day until it has its margin in hand. Its work stays where it is.
-pub fn Draft.add_margin(edit self, problem: Problem, job: Size) {
+// Puts off a placed job's day until it has its margin in hand, but never past `limit`. Its work
+// stays where it is. The jobs that it depends on must have their margins first.
+pub fn Draft.add_margin(edit self, problem: Problem, job: Size, limit: Int? = none) {
   claim @moved_only(old self, job)
 
   soonest = @outcomes[job]?.day() else return
-  day = @day_to_offer(problem, job, soonest) catch obstacle { return @block(job, obstacle) }
+  day = @day_to_offer(problem, job, soonest, limit) catch obstacle { return @block(job, obstacle) }
   @outcomes[job] = some(:release_on(day))
 }
 
-fn Draft.day_to_offer(self, problem: Problem, at: Size, soonest: Size) -> Size {
+fn Draft.day_to_offer(self, problem: Problem, at: Size, soonest: Size, limit: Int?) -> Size {
   job = problem.jobs[at]
-  var short = @last_day(at).map(last => job.margin - problem.office_days(last + 1, soonest)) else 0
-  for day in soonest..problem.days() {
-    if not problem.is_office_day[day] { continue }
-    if short <= 0 { return day }
-    short -= 1
+  var from: Int = soonest
+  for feeder in job.after {
+    from = max(from, @outcomes[feeder]?.day() else fail Obstacle.held_by(feeder))
   }
 
-  fail Obstacle.too_far_off
+  var short = @last_day(at).map(last => job.margin - problem.office_days(last + 1, soonest)) else 0
+  var cut_back = soonest
+  for day in soonest..problem.days() {
+    if limit is some(last) and day > last { break }
+    if not problem.is_office_day[day] { continue }
+    if day >= from and short <= 0 { return day }
+    short -= 1
+    cut_back = day
+  }
+
+  if limit is none { fail Obstacle.too_far_off }
+  cut_back
 }
 
 fn Draft.block(edit self, job: Size, obstacle: Obstacle) {

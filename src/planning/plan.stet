@@ -3,11 +3,13 @@
 import ./problem { Booking, Job, Outcome, Problem }
 import ./rota { Rota, Share }
 
-// `work` is the rota by job and then by step, and `outcomes` is by job.
+// `work` is the rota by job and then by step, and `outcomes` is by job. For each job that has a
+// promise, `without_margins` has the day that it would get if no job had a margin.
 pub type Plan {
   pub readonly rota: Rota,
   pub readonly work: List<List<List<Booking>>>,
   pub readonly outcomes: List<Outcome>,
+  pub readonly without_margins: List<Size?>,
 }
   claim every job, steps in @work {
     every step, bookings in steps { is_rota_of(@rota, job, step, bookings) }
@@ -87,7 +89,12 @@ spec fn ends_before(steps: [List<Booking>], day: Int) -> Bool {
   }
 }
 
-pub fn Plan.checked(problem: Problem, take rota: Rota, take outcomes: List<Outcome>) -> Plan? {
+pub fn Plan.checked(
+  problem: Problem,
+  take rota: Rota,
+  take outcomes: List<Outcome>,
+  take without_margins: List<Size?>,
+) -> Plan? {
   claim if result is some(plan) {
     plan.backs_its_days(problem) and plan.rota == old rota and plan.outcomes == old outcomes
   }
@@ -98,7 +105,7 @@ pub fn Plan.checked(problem: Problem, take rota: Rota, take outcomes: List<Outco
     if not is_backed(problem, work, outcomes, job) { return none }
   }
 
-  Plan { rota, work, outcomes }
+  Plan { rota, work, outcomes, without_margins }
 }
 
 // The jobs whose promises it keeps.

@@ -21,7 +21,7 @@ type Entry = (Size, Size, Size, Size, Size)
 fn passes(problem: Problem, entries: [Entry], outcomes: List<Outcome>) -> Bool {
   var rota = Rota(problem.capacity)
   for (worker, day, job, step, hours) in entries { _ = rota.book(worker, day, job, step, hours) }
-  Plan.checked(problem, rota, outcomes) is not none
+  Plan.checked(problem, rota, outcomes, without_margins: []) is not none
 }
 
 const sound: List<Entry> = [(0, 1, 0, 0, 8), (1, 2, 0, 1, 4), (1, 3, 1, 0, 2)]

@@ -26,10 +26,13 @@ pub fn schedule(problem: Problem) -> Plan {
   // Placing the other work changes no promised job's day.
   claim every at, job in problem.jobs {
     job.promise is none
-      or settle_promises(problem).outcomes.get(at) == some(some(result.outcomes[at]))
+      or with_new_margins(settle_promises(problem), problem).outcomes.get(at)
+        == some(some(result.outcomes[at]))
   }
 
   var draft = settle_promises(problem)
+  without_margins = draft.outcomes.map(outcome => outcome?.day())
+  draft = with_new_margins(draft, problem)
   spec settled = draft
   for job in feeders_first(problem, problem.jobs.map(job => some(job.wanted_by))) {
     invariant every it: Size {
@@ -41,7 +44,7 @@ pub fn schedule(problem: Problem) -> Plan {
     draft.add_margin(problem, job)
   }
 
-  draft.finish(problem)
+  draft.finish(problem, without_margins)
 }
 
 // Gives each promised job its day, in a draft that has none of the work that nobody was promised.
@@ -53,6 +56,21 @@ fn settle_promises(problem: Problem) -> Draft {
   var draft = plan_promises(promised)
   rescue(edit draft, promised)
   draft.add_steps(problem)
+  draft
+}
+
+// Gives each broken promise its margin again, as far as the kept promises that depend on it allow.
+fn with_new_margins(take draft: Draft, problem: Problem) -> Draft {
+  var limits = List<Int?>.filled(problem.jobs.size, none)
+  for at, job in reverse problem.jobs {
+    limit = (if draft.keeps(problem, at) { job.promise } else { limits[at] }) else continue
+    for feeder in job.after { limits[feeder] = min(limits[feeder] else limit, limit) }
+  }
+
+  for job in 0..problem.jobs.size {
+    if not draft.keeps(problem, job) { draft.add_margin(problem, job, limits[job]) }
+  }
+
   draft
 }
 
