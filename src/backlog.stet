@@ -9,6 +9,7 @@ import ./period { month_of, Period }
 import ./planning/problem { Job, Problem, Step }
 import ./planning/rota { DayHours }
 import ./progress { hours_left, hours_worked, reported_hours, reported_on }
+import ./regular_day { Closures }
 import ./series { ReleaseId, Input, Task, feeders_first, is_prerequisite, prerequisites }
 import ./sources { Delivery, delivery, is_news_of, usual_day_number }
 import ./state { State }
@@ -62,6 +63,7 @@ pub fn Backlog.new(state: State, now: Today) -> Backlog {
   skilled = workers_by_skill(team)
   prove are_skilled(state, backlog.people, skilled)
   worked_today = reported_on(state, today).tasks()
+  closures = Closures(state)
   spec empty = backlog
   for id in pending_releases(state, today) {
     invariant backlog.has_true_work(state) and backlog.has_true_news(state)
@@ -70,7 +72,7 @@ pub fn Backlog.new(state: State, now: Today) -> Backlog {
       and backlog.people == empty.people
       and backlog.problem.capacity == empty.problem.capacity
 
-    backlog.add(state, id, skilled, first_work_day(state, id, worked_today))
+    backlog.add(state, id, skilled, closures, first_work_day(state, id, worked_today))
   }
 
   backlog
@@ -97,6 +99,11 @@ pub fn Backlog.day_of(self, date: Date) -> Int { time.days_between(@today, date)
 
 pub fn Backlog.announced(self, job: Size) -> Date? {
   @problem.jobs[job].promise.map(day => @date_of(day))
+}
+
+// It's also none if the office is closed from its regular day until the last date that there is.
+pub fn Backlog.regular_date(self, job: Size) -> Date? {
+  @today.plus_days(try @problem.jobs[job].regular)
 }
 
 fn date_after(today: Date, days: Int) -> Date {
@@ -191,6 +198,7 @@ fn Backlog.add(
   state: State,
   id: ReleaseId,
   skilled: Map<Text, List<Size>>,
+  closures: Closures,
   first_day: Size,
 ) {
   proved require @has_true_work(state)
@@ -230,6 +238,8 @@ fn Backlog.add(
     tasks.push(PendingTask { name: task.name, inputs, last_input })
   }
 
+  regular =
+    series.regular_day.map(it => closures.first_open(it.date_for(id.period)) - @today.day_number())
   job = Job {
     steps,
     after: @feeders_of(state, id),
@@ -237,8 +247,9 @@ fn Backlog.add(
     earliest: @day_of(id.period.day_after()),
     // Figures are wanted before the next period's are, so a yearly report gives way to monthly
     // ones.
-    wanted_by: id.period.next().end,
+    wanted_by: regular else (@day_of(id.period.next().day_after()) - 1),
     margin: series.margin_days else 0,
+    regular,
   }
 
   prove is_job_of(state, @today, @people, id, job)

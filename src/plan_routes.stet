@@ -30,6 +30,7 @@ data ReleaseView is Json {
   announced: Date?,
   date: Date?,
   days_in_hand: Int?,
+  regular_date: Date?,
   obstacle: Text?,
   late_input: LateInput?,
   tasks: List<TaskView>,
@@ -73,6 +74,7 @@ fn release_view(backlog: Backlog, plan: Plan, job: Size, cause: Cause) -> Releas
     announced: backlog.announced(job),
     date: outcome.day().map(day => backlog.date_of(day)),
     days_in_hand: plan.days_in_hand(backlog.problem, job),
+    regular_date: backlog.regular_date(job),
     obstacle: if outcome is :blocked(obstacle) { describe(backlog, job, obstacle) } else { none },
     late_input: late_input.map(input => LateInput { source: input.source, period: input.period }),
     tasks: List.filled_by(release.tasks.size, step => {

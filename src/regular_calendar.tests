@@ -1,7 +1,7 @@
 // Margins, regular days and offers, in an office where Bo works alone.
 import json { Json }
 import time { Date }
-import server/scenarios { Reply }
+import server/scenarios { Reply, anonymous }
 import ./late_survey {
   blames_the_survey, bo_is_away, drafted_reason, drafts, enter, march, march_date, promise, tell_of,
   todays_work, with_office,
@@ -20,6 +20,7 @@ fn with_bo(scene: fn()) {
 data Monthly {
   hours: Int = 8,
   margin: Int? = none,
+  regular_day: Text? = none,
   depends_on: Text? = none,
   needs_survey: Bool = false,
   last_period: Text = "2027-02",
@@ -29,8 +30,10 @@ fn Monthly.body(self, title: Str) -> Text {
   feeders = @depends_on.map(it => "\{\"series\":\"{it}\"}") else ""
   inputs = if @needs_survey { `{"source":"survey"}` } else { "" }
   margin = @margin.map(it => "\"margin_days\":{it},") else ""
+  regular_day = @regular_day.map(it => "\"regular_day\":{it},") else ""
   """
-    \{"title":"{title}","first_period":"2027-02","last_period":"{@last_period}",{margin}
+    \{"title":"{title}","first_period":"2027-02","last_period":"{@last_period}",
+    {margin}{regular_day}
     "depends_on":[{feeders}],
     "tasks":[\{"name":"all","skill":"figures","hours":{@hours},"inputs":[{inputs}]}]}
     """
@@ -43,7 +46,14 @@ fn close_office(from: Str, through: Str) {
   expect signed_in("bo").post("/absences", closure).status() == 201
 }
 
-data Planned is Json { series: Text, period: Text, status: Text, date: Date?, days_in_hand: Int? }
+data Planned is Json {
+  series: Text,
+  period: Text,
+  status: Text,
+  date: Date?,
+  days_in_hand: Int?,
+  regular_date: Date?,
+}
 
 fn shown(name: Str, period: Str = "2027-02") -> Planned {
   releases = json.decode<List<Planned>>(signed_in("bo").get("/plan").json_at("releases"))
@@ -230,5 +240,115 @@ test "late data isn't blamed for a date that only a margin ties to it" with scen
     expect_date("prices", "at_risk", 12, in_hand: 3)
     expect_date("wages", "at_risk", 18, in_hand: 0)
     expect drafted_reason("wages") == "More time is needed to prepare it."
+  })
+}
+
+fn on_day(day: Int) -> Text { "\{\"day\":{day}}" }
+
+fn three_months() -> Monthly {
+  Monthly { margin: 2, regular_day: on_day(20), last_period: "2027-04" }
+}
+
+fn dates_of_prices() -> List<Text> {
+  ["02", "03", "04"].map(month => planned("prices/2027-{month}"))
+}
+
+test "a release is proposed for its regular date, or as soon after as it can be" with scenarios {
+  with_bo(() => {
+    put("prices", three_months())
+    expect_date("prices", "proposed", 22, in_hand: 14)
+    expect dates_of_prices() == ["2027-03-22", "2027-04-20", "2027-05-20"]
+
+    leave = `{"person":"bo","from":"2027-04-01","through":"2027-04-16"}`
+    expect signed_in("bo").post("/absences", leave).status() == 201
+    expect dates_of_prices() == ["2027-03-22", "2027-04-22", "2027-05-20"]
+    expect shown("prices", "2027-03").regular_date == Date.of(2027, 4, 20)
+  })
+}
+
+test "a shorter month uses its last day" with scenarios {
+  with_bo(() => {
+    put("prices", Monthly { ..three_months(), regular_day: on_day(31) })
+    expect dates_of_prices() == ["2027-03-31", "2027-04-30", "2027-05-31"]
+    put("prices", Monthly { ..three_months(), regular_day: `{"day":31,"months_after":2}` })
+    expect dates_of_prices() == ["2027-04-30", "2027-05-31", "2027-06-30"]
+  })
+}
+
+test "a regular day is 1 to 31, and 1 to 12 months after" with scenarios {
+  with_bo(() => {
+    for (regular_day, status) in [
+      (`{"day":0}`, 400),
+      (`{"day":32}`, 400),
+      (`{"day":1,"months_after":0}`, 400),
+      (`{"day":1,"months_after":13}`, 400),
+      (`{"months_after":1}`, 400),
+      (`20`, 400),
+      (`{"day":1,"months_after":12}`, 200),
+    ] {
+      reply = signed_in("bo").put("/series/prices", Monthly { regular_day }.body("T"))
+      expect reply.status() == status
+    }
+  })
+}
+
+test "the earlier regular date gets the first pick of the hours" with scenarios {
+  with_bo(() => {
+    put("trade", Monthly { hours: 40, regular_day: on_day(25) })
+    put("wages", Monthly { regular_day: on_day(3) })
+    expect todays_work().map(it => it.series) == ["wages"]
+    expect planned("trade/2027-02") == march(25) and planned("wages/2027-02") == march(3)
+
+    put("trade", Monthly { hours: 40, regular_day: on_day(3) })
+    put("wages", Monthly { regular_day: on_day(25) })
+    expect todays_work().map(it => it.series) == ["trade"]
+    expect planned("trade/2027-02") == march(8) and planned("wages/2027-02") == march(25)
+  })
+}
+
+// A tie goes to the series whose name comes first.
+test "a release with no regular date is wanted by the last day of the next period" with scenarios {
+  (name, regular_day, first) = each(
+    ("trade", `{"day":30}`, "trade"),
+    ("trade", `{"day":31}`, "rents"),
+    ("prices", `{"day":31}`, "prices"),
+    ("prices", `{"day":1,"months_after":2}`, "rents"),
+  )
+  with_bo(() => {
+    put("rents", Monthly {})
+    put(name, Monthly { regular_day })
+    expect todays_work().map(it => it.series) == [first]
+  })
+}
+
+test "a margin or a regular day moves no announced date, and a new one ignores the regular day"
+    with scenarios {
+  with_prices_promised(() => {
+    calendar = anonymous().get("/calendar").body
+    put("prices", Monthly { ..surveyed, margin: 30, regular_day: on_day(25) })
+    expect_date("prices", "promised", 8, in_hand: 3)
+    expect dates_in(drafts()).is_empty() and anonymous().get("/calendar").body == calendar
+
+    put("prices", Monthly { ..surveyed, regular_day: on_day(25) })
+    tell_of("survey", "expected", 5)
+    expect dates_in(drafts()) == ["prices/2027-02 2027-03-12"]
+    expect shown("prices").regular_date == march_date(25)
+  })
+}
+
+test "a regular date allows for closures that have passed, or that outlast the plan"
+    with scenarios {
+  with_bo(() => {
+    put("prices", Monthly { regular_day: on_day(5) })
+    close_office(march(5), march(5))
+    go_to("2027-03-15T08:10:00Z")
+    expect shown("prices").regular_date == march_date(8) and planned("prices/2027-02") == march(16)
+
+    put("prices", Monthly { regular_day: on_day(25) })
+    close_office(march(22), "2031-01-03")
+    expect shown("prices").status == "blocked"
+    expect shown("prices").regular_date == Date.of(2031, 1, 6)
+    close_office("2031-01-06", "9999-12-31")
+    expect shown("prices").status == "blocked" and shown("prices").regular_date is none
   })
 }

@@ -2,6 +2,7 @@
 import bytes { Bytes }
 import json { Json }
 import ./period { Lag, Period }
+import ./regular_day { RegularDay }
 import ./state { State }
 import ./words { Name, Title }
 
@@ -29,6 +30,7 @@ pub data Series is Json {
   depends_on: Dependencies = [],
   tasks: Tasks,
   margin_days: MarginDays? = none,
+  regular_day: RegularDay? = none,
 }
   where if last_period is some(last) {
     last.months == first_period.months and last.end >= first_period.end

@@ -97,7 +97,7 @@ pub fn Draft.place_early(edit self, problem: Problem, job: Size) {
   @outcomes[job] = some(:release_on(day))
 }
 
-// Puts off a placed job's day until it has its margin in hand, but never past `limit`. Its work
+// Puts off a placed job's day for its margin and its regular day, but never past `limit`. Its work
 // stays where it is. The jobs that it depends on must have their margins first.
 pub fn Draft.add_margin(edit self, problem: Problem, job: Size, limit: Int? = none) {
   claim @moved_only(old self, job)
@@ -109,7 +109,7 @@ pub fn Draft.add_margin(edit self, problem: Problem, job: Size, limit: Int? = no
 
 fn Draft.day_to_offer(self, problem: Problem, at: Size, soonest: Size, limit: Int?) -> Size {
   job = problem.jobs[at]
-  var from: Int = soonest
+  var from = if job.promise is none { job.regular else 0 } else { 0 }
   for feeder in job.after {
     from = max(from, @outcomes[feeder]?.day() else fail Obstacle.held_by(feeder))
   }

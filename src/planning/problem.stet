@@ -12,7 +12,8 @@ pub data Step { hours: Size, workers: List<Size>, ready: Int? = 0, agreed: List<
 // The work that's left on one release. `after` lists the earlier jobs that it depends on: their
 // work comes before its work, and they're released no later than it is. Nothing happens before
 // `earliest`. `promise` is its announced day. Of the jobs that have none, those with a lower
-// `wanted_by` get their pick of the hours first. A new day leaves `margin` days in hand.
+// `wanted_by` get their pick of the hours first. A new day leaves `margin` days in hand, and
+// for a job with no promise it's no sooner than `regular`.
 pub data Job {
   steps: List<Step>,
   after: List<Size> = [],
@@ -20,6 +21,7 @@ pub data Job {
   promise: Int? = none,
   wanted_by: Int = 0,
   margin: Size = 0,
+  regular: Int? = none,
 }
 
 // `capacity` is by worker and then by day, for as many days as `is_office_day` has. The promises
