@@ -21,20 +21,24 @@ is drafted for each of the rest.
 
 ## A tour
 
-This uses curl and GNU date. It sets up one monthly bulletin, and looks at the plan.
+This uses curl and GNU date. It sets up one monthly bulletin, for the 20th of the next month and
+with three days in hand, and looks at the plan.
 
     ann() { path=$1; shift; curl -s -H 'Authorization: Bearer [REDACTED]' "127.0.0.1:8080$path" "$@"; echo; }
     month=$(date +%Y-%m)
     ann /people/bo -X PUT --json '{"skills": ["prices"]}'
     ann /sources/prices -X PUT --json '{"title": "Price survey", "frequency": "monthly", "usual_delay_days": 5}'
-    ann /series/cpi -X PUT --json '{"title": "Consumer prices", "first_period": "'$month'", "tasks":
+    ann /series/cpi -X PUT --json '{"title": "Consumer prices", "first_period": "'$month'",
+      "margin_days": 3, "regular_day": {"day": 20}, "tasks":
       [{"name": "compile", "skill": "prices", "hours": 16, "inputs": [{"source": "prices"}]}]}'
     ann /plan
 
-The chief announces a date. Then the survey is late, so she reviews the drafted notice and sends it.
+The chief announces the date that's on offer. Then the survey is late, so she reviews the drafted
+notice and sends it.
 
-    ann /announcements --json '{"notices": [{"series": "cpi", "period": "'$month'", "date": "'$(date -d '+50 days' +%F)'"}]}'
-    ann /sources/prices/$month -X PUT --json '{"status": "expected", "date": "'$(date -d '+55 days' +%F)'"}'
+    ann "/plan/offers?through=$(date -d "$month-01 +2 months" +%F)" | tee offers.json
+    ann /announcements --json @offers.json
+    ann /sources/prices/$month -X PUT --json '{"status": "expected", "date": "'$(date -d "$month-25 +1 month" +%F)'"}'
     ann /plan/notices | tee notices.json
     ann /announcements --json @notices.json
     curl -s 127.0.0.1:8080/calendar
@@ -59,10 +63,11 @@ Those lists take `limit`, and `cursor` from the last page's `next`.
 | `POST /absences`, `DELETE /absences/:id` | `person?`, `from`, `through`. With no person, the office is closed |
 | `PUT`, `DELETE /sources/:name` | `title`, `frequency` (`monthly`, `quarterly` or `yearly`), and `usual_delay_days` after a period's last day |
 | `GET`, `PUT /sources/:name/:period` | `status`: `expected` or `arrived` with a `date`, or `unknown` |
-| `PUT`, `DELETE /series/:name` | `title`, `first_period`, `last_period?`, `depends_on?` (`series`, `lag_months?`), and `tasks` in order (`name`, `skill`, `hours`, and `inputs?` of `source`, `lag_months?`) |
+| `PUT`, `DELETE /series/:name` | `title`, `first_period`, `last_period?`, `depends_on?` (`series`, `lag_months?`), and `tasks` in order (`name`, `skill`, `hours`, and `inputs?` of `source`, `lag_months?`). It may also have `margin_days`, 0 to 30, and a `regular_day` (`day`, 1 to 31, and `months_after?` the period's last, 1 to 12 and by default 1) |
 | `GET /people`, `/absences`, `/sources`, `/series` | What has been entered |
-| `GET /plan` | Each unopened release, its date and its tasks. The status is `proposed`, `promised`, `at_risk` (with any `late_input`) or `blocked` (with an `obstacle`) |
+| `GET /plan` | Each unopened release, its date and its tasks. The status is `proposed`, `promised`, `at_risk` (with any `late_input`) or `blocked` (with an `obstacle`). It has `days_in_hand` if it has a date and work left, and a `regular_date` if its series has a regular day |
 | `GET /plan/rota` | Who works on what each day, and the `hours_available` to them. Today's are cut short by closing time |
+| `GET /plan/offers?through=DATE` | A drafted notice for each proposed date up to that day, as `POST /announcements` takes them |
 | `GET /plan/notices` | A drafted notice for each date at risk, as `POST /announcements` takes them |
 | `PUT /releases/:series/:period/tasks/:task` | `hours_left`, which is 0 when it's done, and the caller's `hours_today` on it |
 | `GET`, `PUT /releases/:series/:period/draft` | `headline`, `text`, `figures?` (`label`, `value` as text, `unit?`), and the current `revision` unless it's the first save. Returns a new `revision`, or 409 `stale` |

@@ -9,6 +9,7 @@ import server/saved_state
 import ./access
 import ./announcing
 import ./drafts
+import ./offers
 import ./office
 import ./opening
 import ./plan_routes
@@ -35,6 +36,7 @@ fn add_routes(edit router: http.Router<Text>) {
 
   router.with(http.Options { slow: :finish }, group => {
     plan_routes.add_routes(edit group)
+    offers.add_routes(edit group)
     postponements.add_routes(edit group)
   })
 

@@ -30,6 +30,7 @@ test "the public can use only the public routes, and only the chief the chief's"
       ("DELETE", "/series/gdp", false),
       ("GET", "/plan", false),
       ("GET", "/plan/rota", false),
+      ("GET", "/plan/offers", false),
       ("GET", "/plan/notices", false),
       ("PUT", "{release}/tasks/write", false),
       ("GET", "{release}/draft", false),

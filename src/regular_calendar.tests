@@ -352,3 +352,56 @@ test "a regular date allows for closures that have passed, or that outlast the p
     expect shown("prices").status == "blocked" and shown("prices").regular_date is none
   })
 }
+
+fn offers(through: Str) -> Reply { signed_in("bo").get("/plan/offers?through={through}") }
+
+test "the offers up to a day can be sent straight back, even after a withdrawal" with scenarios {
+  with_bo(() => {
+    put("prices", three_months())
+    first = `{"series":"prices","period":"2027-02","date":"2027-03-22"}`
+    second = `{"series":"prices","period":"2027-03","date":"2027-04-20"}`
+    expect offers("2027-04-20").json_at("notices") == "[{first},{second}]"
+    expect offers("2027-04-19").json_at("notices") == "[{first}]"
+    expect anonymous().get("/plan/offers?through=2027-04-20").status() == 401
+    expect anonymous().get("/calendar").int_at("releases.size") == 0
+
+    send_back(offers("2027-04-20"))
+    expect shown("prices").status == "promised" and shown("prices", "2027-03").status == "promised"
+    expect dates_in(offers("2027-04-20")).is_empty()
+
+    expect announce([notice("prices/2027-03", none, "It's in doubt.")]).status() == 201
+    again = offers("2027-04-20")
+    expect dates_in(again) == ["prices/2027-03 2027-04-20"]
+    expect again.text_at("notices.0.reason") == "A new date has been set."
+    send_back(again)
+    expect shown("prices", "2027-03").status == "promised"
+  })
+}
+
+test "offers are in order of date, series name and period, and leave out the other releases"
+    with scenarios {
+  with_prices_promised(() => {
+    tell_of("survey", "expected", 5)
+    put("wages", Monthly { margin: 10, last_period: "2027-03" })
+    put("rents", Monthly { depends_on: "wages", last_period: "2027-03" })
+    put("trade", Monthly { depends_on: "prices" })
+    enter("/series/visitors", Monthly {}.body("T").replace("figures", "unknown"))
+    close_office(march(2), "2027-04-01")
+    enter("/releases/wages/2027-03/tasks/all", `{"hours_left":0,"hours_today":0}`)
+    expect dates_in(offers("9999-12-31")) == [
+      "trade/2027-02 2027-04-08",
+      "rents/2027-02 2027-04-16",
+      "rents/2027-03 2027-04-16",
+      "wages/2027-02 2027-04-16",
+      "wages/2027-03 2027-04-16",
+    ]
+  })
+}
+
+test "offers need a day to go through" with scenarios {
+  with_bo(() => {
+    for query in ["", "?through=", "?through=soon", "?through=2027-02-30"] {
+      expect signed_in("bo").get("/plan/offers{query}").status() == 400
+    }
+  })
+}
