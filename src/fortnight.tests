@@ -34,7 +34,7 @@ const sources = ["survey", "census"]
 
 // Days are days of March. `waits_for` has the sources that a series needs, itself or through its
 // feeder. `expected` has the day of each delivery that hasn't come, and `absences` has their ids.
-data Fortnight {
+pub data Fortnight {
   rng: Rng,
   zone: Text = usual_zone,
   first_day: Int = 1,
@@ -58,7 +58,7 @@ fn Fortnight.time_until(self, day: Int, hour: Int) -> Duration {
 }
 
 // The dates are the ones on offer, or a little later, so that a slip makes them compete.
-fn Fortnight.set_up(edit self) {
+pub fn Fortnight.set_up(edit self) {
   @today = @first_day
   move_clock(@time_until(@today, 8))
   for (source, title) in [("survey", "Price survey"), ("census", "Census")] {
@@ -93,7 +93,7 @@ fn Fortnight.set_up(edit self) {
   promise(days.map((name, day) => (name[..], day)))
 }
 
-fn promised() -> List<Text> {
+pub fn promised() -> List<Text> {
   plan().filter(it => it.status == "promised").map(it => it.series)
 }
 
@@ -193,7 +193,7 @@ fn approve_what_is_finished() {
 
 // Bad news is given only before the rota is read. Good news, and the chief's notices, come at any
 // time.
-fn Fortnight.pass_a_day(edit self) {
+pub fn Fortnight.pass_a_day(edit self) {
   for source in sources {
     if @rng.chance(if @today == @first_day { 0.7 } else { 0.1 }) { @slip(source) }
   }
@@ -354,9 +354,9 @@ test "data that holds up no work is never blamed, whatever else goes wrong and w
 }
 
 // A slip has its source, and the day that was expected before it. Leave has its id.
-type BadNews = slip(Text, Int) | leave(Text)
+pub type BadNews = slip(Text, Int) | leave(Text)
 
-fn Fortnight.give_bad_news(edit self) -> BadNews {
+pub fn Fortnight.give_bad_news(edit self) -> BadNews {
   source = sources.get(@rng.below(3)) else return :leave(bo_is_away(@rng.between(1, 10)))
   expected = @expected[source]
   @slip(source)

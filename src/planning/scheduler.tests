@@ -431,3 +431,22 @@ test "the hours that pass before closing time move no promised work" (
     expect others.sum(share => share.hours) <= problem.until_closing
   }
 }
+
+test "margins and regular days move no work, and change no promise that's kept" (
+  seed: Int,
+  settings: [(Small, Small?); 8],
+) {
+  var rng = random.new(seed)
+  var problem = office_after_a_slip(edit rng)
+  problem.jobs.push(job(8, after: [0]))
+  problem.jobs.push(job(8))
+  plain = schedule(problem)
+  for at, edit each_job in problem.jobs {
+    each_job.margin = settings[at].0
+    each_job.regular = settings[at].1.map(day => day * 3)
+  }
+
+  plan = schedule(problem)
+  expect plan.work == plain.work and plan.kept_jobs(problem) == plain.kept_jobs(problem)
+  expect plan.without_margins == plain.without_margins
+}
