@@ -100,7 +100,7 @@ pub fn Draft.place_early(edit self, problem: Problem, job: Size) {
 // Puts off a placed job's day for its margin and its regular day, but never past `limit`. Its work
 // stays where it is. The jobs that it depends on must have their margins first.
 pub fn Draft.add_margin(edit self, problem: Problem, job: Size, limit: Int? = none) {
-  claim @moved_only(old self, job)
+  claim @moved_only(old self, job) and @has_placed(job) == (old self).has_placed(job)
 
   soonest = @outcomes[job]?.day() else return
   day = @day_to_offer(problem, job, soonest, limit) catch obstacle { return @block(job, obstacle) }

@@ -30,6 +30,14 @@ pub fn schedule(problem: Problem) -> Plan {
         == some(some(result.outcomes[at]))
   }
 
+  // A promise that's kept before any margin or regular day is looked at stays kept.
+  claim every at, job in problem.jobs {
+    if settle_promises(problem).outcomes.get(at) is some(some(outcome))
+        and job.is_kept_by(outcome) {
+      job.is_kept_by(result.outcomes[at])
+    }
+  }
+
   var draft = settle_promises(problem)
   without_margins = draft.outcomes.map(outcome => outcome?.day())
   draft = with_new_margins(draft, problem)
@@ -48,11 +56,12 @@ pub fn schedule(problem: Problem) -> Plan {
 }
 
 // Gives each promised job its day, in a draft that has none of the work that nobody was promised.
+// The day of one that's broken has no margin yet.
 fn settle_promises(problem: Problem) -> Draft {
   claim result.rota.capacity == problem.capacity
   claim is_for_promises(result, problem) and has_each_promise(result, problem)
 
-  promised = without_unpromised_steps(problem)
+  promised = just_the_promises(problem)
   var draft = plan_promises(promised)
   rescue(edit draft, promised)
   draft.add_steps(problem)
@@ -61,6 +70,14 @@ fn settle_promises(problem: Problem) -> Draft {
 
 // Gives each broken promise its margin again, as far as the kept promises that depend on it allow.
 fn with_new_margins(take draft: Draft, problem: Problem) -> Draft {
+  claim result.rota.capacity == old draft.rota.capacity
+  claim if has_each_promise(old draft, problem) { has_each_promise(result, problem) }
+  claim every at, job in problem.jobs {
+    if (old draft).outcomes.get(at) is some(some(outcome)) and job.is_kept_by(outcome) {
+      result.outcomes.get(at) == some(some(outcome))
+    }
+  }
+
   var limits = List<Int?>.filled(problem.jobs.size, none)
   for at, job in reverse problem.jobs {
     limit = (if draft.keeps(problem, at) { job.promise } else { limits[at] }) else continue
@@ -74,12 +91,15 @@ fn with_new_margins(take draft: Draft, problem: Problem) -> Draft {
   draft
 }
 
-// Every job keeps its position.
-fn without_unpromised_steps(problem: Problem) -> Problem {
+// Leaves out the steps that no promise needs, and all that's only for choosing new days. Every job
+// keeps its position.
+fn just_the_promises(problem: Problem) -> Problem {
+  claim has_no_margins(result)
   claim promises_less(result, problem) and promises_less(problem, result)
   claim every at, job in result.jobs { job.steps.is_empty() or problem.needs_for_promise(at) }
 
-  var jobs = problem.jobs.map(job => Job { ..job, steps: [] })
+  var jobs =
+    problem.jobs.map(job => Job { ..job, steps: [], wanted_by: 0, margin: 0, regular: none })
   for job in in_order_of_promise(problem) { jobs[job].steps = problem.jobs[job].steps }
   Problem { ..problem, jobs }
 }
@@ -94,6 +114,13 @@ spec fn has_only_promised_work(problem: Problem) -> Bool {
   every at, job in problem.jobs { job.steps.is_empty() or problem.needs_for_promise(at) }
 }
 
+// A regular day also sets `wanted_by`.
+spec fn has_no_margins(problem: Problem) -> Bool {
+  every job in problem.jobs {
+    job.margin == 0 and job.regular is none and job.wanted_by == 0
+  }
+}
+
 spec fn has_each_promise(draft: Draft, problem: Problem) -> Bool {
   every at, job in problem.jobs { job.promise is none or draft.has_placed(at) }
 }
@@ -102,6 +129,8 @@ spec fn has_each_promise(draft: Draft, problem: Problem) -> Bool {
 // another. A fresh start may share out the work better, but it's used only if it keeps the same
 // promises and more.
 fn plan_promises(problem: Problem) -> Draft {
+  // So no margin or regular day can change which are kept.
+  proved require has_no_margins(problem)
   claim result.rota.capacity == problem.capacity
   claim is_for_promises(result, problem) and has_each_promise(result, problem)
 
@@ -121,7 +150,7 @@ fn plan_promises(problem: Problem) -> Draft {
 // So this tries giving up all but some of them: first those that stand a chance, and then each one.
 fn rescue(edit draft: Draft, problem: Problem) {
   // So other work can't change which are saved, even by using up the tries.
-  proved require has_only_promised_work(problem)
+  proved require has_only_promised_work(problem) and has_no_margins(problem)
   claim if old draft.rota.capacity == problem.capacity { draft.rota.capacity == problem.capacity }
   claim if is_for_promises(old draft, problem) { is_for_promises(draft, problem) }
   claim if has_each_promise(old draft, problem) { has_each_promise(draft, problem) }
@@ -162,6 +191,7 @@ fn search_size(problem: Problem) -> Int {
 // Plans as if the only broken promises were those in `wanted`, and fits the others in afterward.
 // Returns whether that saved one, at no cost to those that the draft keeps.
 fn try_to_keep(edit draft: Draft, problem: Problem, wanted: [Size]) -> Bool {
+  proved require has_no_margins(problem)
   claim if old draft.rota.capacity == problem.capacity { draft.rota.capacity == problem.capacity }
   claim if is_for_promises(old draft, problem) { is_for_promises(draft, problem) }
   claim if has_each_promise(old draft, problem) { has_each_promise(draft, problem) }
@@ -169,7 +199,7 @@ fn try_to_keep(edit draft: Draft, problem: Problem, wanted: [Size]) -> Bool {
   broken = broken_in(draft, problem)
   var fewer = copy problem
   for job in broken.difference(Set.of(wanted)) {
-    invariant promises_less(fewer, problem)
+    invariant promises_less(fewer, problem) and has_no_margins(fewer)
 
     fewer.jobs[job].promise = none
   }
