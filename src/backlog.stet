@@ -39,7 +39,7 @@ pub data Backlog {
 
 pub fn Backlog.new(state: State, now: Today) -> Backlog {
   claim result.has_true_hours(state, now) and result.has_true_work(state)
-  claim result.has_true_promises(state)
+  claim result.has_true_promises(state) and result.has_true_office_days(state)
 
   today = now.date
 
@@ -71,6 +71,7 @@ pub fn Backlog.new(state: State, now: Today) -> Backlog {
     invariant backlog.today == today
       and backlog.people == empty.people
       and backlog.problem.capacity == empty.problem.capacity
+      and backlog.problem.is_office_day == empty.problem.is_office_day
 
     backlog.add(state, id, skilled, closures, first_work_day(state, id, worked_today))
   }
@@ -209,6 +210,7 @@ fn Backlog.add(
   claim @today == old @today
     and @people == old @people
     and @problem.capacity == old @problem.capacity
+    and @problem.is_office_day == old @problem.is_office_day
 
   series = state.series.get(id.series) else panic("a pending release has a series")
 

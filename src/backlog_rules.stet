@@ -36,6 +36,13 @@ spec fn are_hours_of(
   }
 }
 
+// The office days are the weekdays on which the office isn't closed.
+pub spec fn Backlog.has_true_office_days(self, state: State) -> Bool {
+  every day, is_open in @problem.is_office_day {
+    is_open == ((@today.weekday() - 1 + day) % 7 < 5 and not is_away(state, @today, none, day))
+  }
+}
+
 // With no person, it says whether the office is closed.
 spec fn is_away(state: State, today: Date, person: Text?, day: Int) -> Bool {
   any _, absence in state.absences.contents() { covers(absence, today, person, day) }
@@ -57,11 +64,17 @@ pub spec fn Backlog.has_true_work(self, state: State) -> Bool {
 }
 
 // Work begins once the period is over. Each unfinished task has a step, unless the release is
-// approved.
+// approved. The job has its series' margin, and a regular day that's no sooner than the one named.
 spec fn is_job_of(state: State, today: Date, people: [Text], id: ReleaseId, job: Job) -> Bool {
   series = state.series.row(id.series) else return false
   job.earliest == id.period.day_number_after() - today.day_number()
     and are_steps_of(state, today, people, id, series.tasks, job.steps)
+    and job.margin == (series.margin_days else 0)
+    and if series.regular_day is some(named) {
+      job.regular is some(day) and named.day_number_for(id.period) <= today.day_number() + day
+    } else {
+      job.regular is none
+    }
 }
 
 spec fn are_steps_of(

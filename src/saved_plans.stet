@@ -69,6 +69,11 @@ pub spec fn CurrentPlan.is_sound(self, state: State, now: Today) -> Bool {
     and @plan.backs_its_days(@backlog.problem)
 }
 
+// Whether each date that it proposes is on an open weekday, with its margin and its regular day.
+pub spec fn CurrentPlan.leaves_margins(self, state: State) -> Bool {
+  @backlog.has_true_office_days(state) and @plan.leaves_margins(@backlog.problem)
+}
+
 pub spec fn CurrentPlan.releases_on(self, id: ReleaseId, date: Date) -> Bool {
   @backlog.job_of.get(id) is some(job)
     and @plan.outcomes.get(job) is some(:release_on(day))
@@ -77,6 +82,7 @@ pub spec fn CurrentPlan.releases_on(self, id: ReleaseId, date: Date) -> Bool {
 
 pub fn current_plan(state: State, here: Office, now: Moment) -> CurrentPlan {
   claim result.is_sound(state, here.today(now)) and result.backlog.has_true_promises(state)
+  claim result.leaves_margins(state)
 
   var plans = copy state.plans
 
@@ -228,6 +234,7 @@ fn SavedPlans.last_id(self) -> Int { @by_id.all().keys().last() else 0 }
 
 fn SavedPlans.plan_at(self, state: State, now: Today) -> CurrentPlan {
   claim result.is_sound(state, now) and result.backlog.has_true_promises(state)
+  claim result.leaves_margins(state)
 
   var backlog = Backlog(state, now)
   backlog.problem.closing = @given_on(state, now.date).closing(state, backlog)
@@ -251,6 +258,7 @@ fn SavedPlans.plan_at(self, state: State, now: Today) -> CurrentPlan {
   for (id, fallback) in worth_trying.sorted_by(((id, _)) => id != restored) {
     invariant backlog.has_true_hours(state, now) and backlog.has_true_work(state)
     invariant backlog.has_true_promises(state)
+    invariant backlog.has_true_office_days(state) and plan.leaves_margins(backlog.problem)
 
     (kept, kept_then) = (plan.kept_jobs(backlog.problem), fallback.agreed.kept_jobs(backlog))
     if kept.has_all(kept_then) and id != restored { continue }

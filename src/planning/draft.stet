@@ -57,6 +57,7 @@ pub fn Draft.add_steps(edit self, problem: Problem) {
 }
 
 pub fn Draft.finish(take self, problem: Problem, take without_margins: List<Size?>) -> Plan {
+  claim result.leaves_margins(problem)
   claim result.backs_its_days(problem) and result.rota.capacity == old @rota.capacity
   claim every job, outcome in result.outcomes { (old @outcomes).get(job) == some(some(outcome)) }
 

@@ -40,6 +40,24 @@ pub spec fn Plan.backs_its_days(self, problem: Problem) -> Bool {
     and every job in 0..problem.jobs.size { backs(problem, @work, @outcomes, job) }
 }
 
+// Whether each day that it proposes is an office day, is no sooner than the job's regular day, and
+// leaves the job's margin in hand.
+pub spec fn Plan.leaves_margins(self, problem: Problem) -> Bool {
+  every at, job in problem.jobs {
+    if job.promise is none and @outcomes.get(at) is some(:release_on(day)) {
+      can_propose(problem.is_office_day, job, @work.get(at) else [], day)
+    }
+  }
+}
+
+spec fn can_propose(is_office_day: [Bool], job: Job, steps: [List<Booking>], day: Int) -> Bool {
+  is_office_day.get(day) == true
+    and (job.regular else day) <= day
+    and (steps.is_empty() or any from in 0..=day {
+      ends_before(steps, from) and is_office_day[from..day].count(is_open => is_open) >= job.margin
+    })
+}
+
 pub proof fn backs_the_same_work(plan: Plan, problem: Problem, other: Problem) {
   require plan.backs_its_days(problem) and other.has_work_of(problem)
   claim plan.backs_its_days(other)
@@ -99,10 +117,17 @@ pub fn Plan.checked(
     plan.backs_its_days(problem) and plan.rota == old rota and plan.outcomes == old outcomes
   }
 
+  claim if result is some(plan) { plan.leaves_margins(problem) }
+
   work = work_in(problem, rota)
   if outcomes.size != problem.jobs.size { return none }
   for job in 0..problem.jobs.size {
     if not is_backed(problem, work, outcomes, job) { return none }
+  }
+
+  for at, job in problem.jobs {
+    day = outcomes[at].day() else continue
+    if job.promise is none and not is_fit_to_propose(problem, job, work[at], day) { return none }
   }
 
   Plan { rota, work, outcomes, without_margins }
@@ -220,6 +245,14 @@ fn is_backed(problem: Problem, work: [List<List<Booking>>], outcomes: [Outcome],
   }
 
   true
+}
+
+fn is_fit_to_propose(problem: Problem, job: Job, steps: [List<Booking>], day: Size) -> Bool {
+  claim if result { can_propose(problem.is_office_day, job, steps, day) }
+
+  if problem.is_office_day.get(day) != true or day < (job.regular else day) { return false }
+  from = free_after(steps, 0)
+  steps.is_empty() or (from <= day and problem.office_days(from, day) >= job.margin)
 }
 
 // The first day from `from` on that's after all of the steps' bookings.

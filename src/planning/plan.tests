@@ -57,3 +57,15 @@ test "a job can't begin before its earliest day, or without its input" {
   no_input.jobs[1].steps[0].ready = none
   expect not passes(each(too_soon, no_input), sound, [:release_on(3), :release_on(4)])
 }
+
+test "a proposed day needs its margin, its regular day and an open office, but a promise doesn't" {
+  var short = two_jobs(), early = two_jobs(), closed = two_jobs()
+  short.jobs[1].margin = 1
+  early.jobs[1].regular = 5
+  closed.is_office_day[4] = false
+  var problem = each(short, early, closed)
+  expect not passes(problem, sound, [:release_on(3), :release_on(4)])
+  expect passes(problem, sound, [:release_on(3), :release_on(5)])
+  problem.jobs[1].promise = 4
+  expect passes(problem, sound, [:release_on(3), :release_on(4)])
+}

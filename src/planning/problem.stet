@@ -56,6 +56,7 @@ pub spec fn Problem.needs_for_promise(self, job: Int) -> Bool {
 // Whether the two differ only in their promises, and in the hours that were set aside for those.
 pub spec fn Problem.has_work_of(self, other: Problem) -> Bool {
   @capacity == other.capacity
+    and @is_office_day == other.is_office_day
     and @jobs.size == other.jobs.size
     and every at, job in @jobs { job.has_work_of(other.jobs[at]) }
 }
@@ -63,6 +64,8 @@ pub spec fn Problem.has_work_of(self, other: Problem) -> Bool {
 spec fn Job.has_work_of(self, other: Job) -> Bool {
   @after == other.after
     and @earliest == other.earliest
+    and @margin == other.margin
+    and @regular == other.regular
     and @steps.size == other.steps.size
     and every at, step in @steps {
       step.hours == other.steps[at].hours

@@ -21,7 +21,7 @@ pub fn schedule(problem: Problem) -> Plan {
   }
 
   // `finish` checks this of every plan.
-  claim result.backs_its_days(problem)
+  claim result.backs_its_days(problem) and result.leaves_margins(problem)
 
   // Placing the other work changes no promised job's day.
   claim every at, job in problem.jobs {
