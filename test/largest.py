@@ -58,6 +58,10 @@ def series(number, depends_on):
     return {"title": "𝛑" * 200, "first_period": month(36), "depends_on": depends_on, "tasks": tasks}
 
 
+def feeders(number):
+    return [{"series": f"series-{(number + k) % 100}", "lag_months": 1} for k in range(1, 21)]
+
+
 def fill_office():
     person = {"skills": [f"skill-{n}" for n in range(50)], "hours": [8] * 7}
     for n in range(20):
@@ -77,15 +81,28 @@ def fill_office():
     for n in range(100):
         call("PUT", f"/series/series-{n}", series(n, []))
     for n in range(100):
-        feeders = [{"series": f"series-{(n + k) % 100}", "lag_months": 1} for k in range(1, 21)]
-        call("PUT", f"/series/series-{n}", series(n, feeders))
+        call("PUT", f"/series/series-{n}", series(n, feeders(n)))
     call("PUT", "/series/one-more", series(0, []), 409)
+
+
+def offer_a_regular_calendar():
+    for n in range(100):
+        settings = {"margin_days": 30, "regular_day": {"day": 31, "months_after": 12}}
+        call("PUT", f"/series/series-{n}", series(n, feeders(n)) | settings)
+
+    releases = timed("GET", "/plan")["releases"]
+    assert all(it["days_in_hand"] >= 30 and it["date"] >= it["regular_date"] for it in releases)
+    offers = timed("GET", "/plan/offers?through=9999-12-31")["notices"]
+    offered = [(it["date"], it["series"], it["period"]) for it in offers]
+    assert offered == sorted((it["date"], it["series"], it["period"]) for it in releases)
 
 
 def promise_and_postpone():
     releases = timed("GET", "/plan")["releases"]
     assert len(releases) == 4800 and all(it["status"] == "proposed" for it in releases)
 
+    # The chief announces the dates from before there were margins, so that a slip costs them.
+    offer_a_regular_calendar()
     notices = [{key: it[key] for key in ("series", "period", "date")} for it in releases]
     timed("POST", "/announcements", {"notices": notices}, 201)
     assert timed("GET", "/plan/notices")["notices"] == []
