@@ -138,10 +138,14 @@ fn busy_office(_name: Str) -> Customer {
     set_up_office()
     _ = bo.post("/absences", `{"person":"cy","from":"2027-03-08","through":"2027-03-12"}`)
     _ = bo.put("/sources/prices/2027-02", `{"status":"arrived","date":"2027-03-01"}`)
+    settings = `"margin_days":3,"regular_day":{"day":20,"months_after":1},"tasks"`
+    _ = bo.put("/series/cpi", scenes.cpi.replace(`"tasks"`, settings))
+    _ = bo.get("/plan/offers?through=2027-04-20")
     get_ready("cpi/2027-02")
     _ = announce([notice("cpi/2027-02", "2027-03-03"), notice("cpi/2027-03", "2027-04-09")])
     _ = announce([notice("cpi/2027-02", "2027-03-02", "It's ready.")])
     _ = save_draft("cy", "cpi/2027-03", "Prices fell", write_draft("cpi/2027-03", "Prices rose"))
+    get_ready("cpi/2027-03")
     _ = ann.delete("/releases/cpi/2027-03/approval")
   }
 
