@@ -2,9 +2,10 @@
 
 An HTTP service that publishes a tiny statistics office's release calendar and bulletins. The office
 enters its recurring tasks, skills, absences and expected data, and the service builds a private
-work plan with proposed dates. The chief announces dates and approves bulletins, which open on
-schedule. When data is late, the plan is revised to keep what promises it can, and a public notice
-is drafted for each of the rest.
+work plan with proposed dates, which can keep to a regular day of the month and leave some days in
+hand. The chief announces dates and approves bulletins, which open on schedule. When data is late,
+the plan is revised to keep what promises it can, and a public notice is drafted for each of the
+rest.
 
 ## Running it
 
@@ -87,7 +88,7 @@ mix, the order decides. If the data put the date at risk, it's named whatever go
 unless it turns out to be on time. If something else did, data is named only once it slips past the
 day when its task was due to begin.
 
-NOTES.md has the rules for planning and opening, and the limits.
+NOTES.md has the rules for planning, for choosing dates and for opening, and the limits.
 
 ## What's proved, and what isn't
 
@@ -118,6 +119,9 @@ The numbers are those of the rules in NOTES.md.
   for saving dates at risk.
 - (12) The function that saves a draft does so just if it's given the revision that stands, or none
   for the first. That the route calls it, with a new revision each time, is only tested.
+- (15) The planner decides which promises it keeps without being shown any margin or regular day,
+  and adding those afterward loses none of them. That changing one costs no date in the plans that
+  follow is only tested.
 
 **Checked at run time:** (1) each release that has a date in the plan has all its remaining hours
 booked before that date, each task for one person with the skill, after its period, its data, its
@@ -130,13 +134,22 @@ It isn't proved that the planner always passes, or that every release is in the 
 being kept. It's proved that every announcement passes this check. That the plans which follow keep
 those dates too is only tested.
 
+(14) Each proposed date is an open weekday, is no sooner than its regular date, and has its margin
+in hand if it has work left. If the planner ever broke that, the request would fail. It's proved
+that every plan passes through this check, and that the margins, regular days and closures which it
+checks against are those that were entered. That the date is the first such day is only tested.
+
 **Only tested:**
 - (7 to 10) A lost date gives way to one that can be kept. Following the rota, or taking back bad
   news, loses no date. The right data is blamed in the plan and its notices. These are tried on
   drawn offices, and 8 to 10 on weeks in which the clocks change too.
 - (13) New work fits before closing time, and the hours that were given for a promise still count.
   This is tried at each hour of drawn days.
-- Late data breaks no unrelated promise, and an offered date can be announced.
+- (16) The offers and the drafted notices can be sent straight back, and their dates are then
+  promised. This is tried through the days of drawn offices.
+- A date at risk gets its margin again, cut back for the promises that depend on it. On drawn
+  offices, each new date, `days_in_hand` and `regular_date` is compared with a slow model.
+- Late data breaks no unrelated promise, and margins delay no work.
 - No task is planned for today if it follows one that was worked on and finished today.
 - The replies of `/plan` and `/plan/rota` show the plan as it is.
 - Bulletins do open on time, even after a crash or on a day when the clocks change. One that misses

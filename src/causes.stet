@@ -141,6 +141,8 @@ fn held_by(
   in_the_way.first_where(feeder => not causes[feeder].slips.is_empty()) else in_the_way.first()
 }
 
+// This matters only for a job with a promise, whose feeders all have one too. A feeder's margin is
+// never the cause of a risk, since it's cut back for any promise that can be kept.
 fn is_in_the_way(
   backlog: Backlog,
   plan: Plan,
