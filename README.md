@@ -136,8 +136,9 @@ those dates too is only tested.
 
 (14) Each proposed date is an open weekday, is no sooner than its regular date, and has its margin
 in hand if it has work left. If the planner ever broke that, the request would fail. It's proved
-that every plan passes through this check, and that the margins, regular days and closures which it
-checks against are those that were entered. That the date is the first such day is only tested.
+that every plan passes through this check, and that one which passes keeps this rule for the
+margins, regular days and closures that were entered. That the date is the first such day, and that
+a release isn't blocked needlessly, is only tested.
 
 **Only tested:**
 - (7 to 10) A lost date gives way to one that can be kept. Following the rota, or taking back bad
