@@ -2,7 +2,10 @@
 
 ## Open questions
 
-None.
+- Should the calendar show an approved headline before its bulletin opens? The ticket "Headlines in
+  the calendar" gives a null only for a missing, unapproved or withdrawn draft. But a headline such
+  as "Prices rose 2.4%" gives the figure away, and the ticket doesn't lift rules 2 and 4. So it's
+  null until the bulletin opens. Showing it sooner would need the owner to change those rules.
 
 ## Rules that must always hold
 
@@ -31,6 +34,9 @@ None.
 15. No margin or regular day, whenever it's set or changed, puts an announced date at risk.
 16. The offers, or the drafted notices, sent straight back are accepted, and each date in them is
     then promised.
+17. A headline in the calendar is word for word the one that the chief approved for that release.
+18. Once a bulletin has opened, its headline in the calendar is the one in `GET /bulletins`, and
+    never changes.
 
 ## Other rules
 
@@ -116,6 +122,9 @@ Opening:
   they jump, or as much earlier if later would be on the next day. So it is with closing time.
 - A bulletin that becomes ready later on its announced day opens at once.
 - One that misses its day stays closed until the chief announces another date.
+- A headline is part of its bulletin, so by rules 2 and 4 the calendar has none until that opens,
+  even for a caller with a token. That includes an approved bulletin that's past its time, and is
+  waiting for one that it depends on or for a new date.
 - Bulletins that were ready while the server was down open when it's back.
 
 Limits:
