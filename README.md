@@ -58,6 +58,10 @@ and a `message`.
 
 Those lists take `limit`, and `cursor` from the last page's `next`.
 
+In the calendar and the notices, a release has its series' `title` and a `headline`. That's the
+headline of its bulletin, exactly as the chief approved it. It's null until the bulletin opens, even
+if it's already approved, and with a token or without.
+
 | The office | |
 |-|-|
 | `PUT`, `DELETE /people/:name` | `skills`, and `hours?` for Monday to Sunday, by default `[8,8,8,8,8,0,0]` |

@@ -29,6 +29,7 @@ data EntryView {
   series: Text,
   period: Period,
   title: Text,
+  headline: Text?,
   status: Status,
   date: Date?,
   opens_at: Moment?,
@@ -45,6 +46,8 @@ fn entry_view(record: PublicRecord, id: ReleaseId, entry: Entry, now: Moment) ->
     series: id.series,
     period: id.period,
     title: entry.title,
+    // A headline gives the figures away, so an approved one stays private until its bulletin opens.
+    headline: record.published.read(id, publication => publication.bulletin.headline),
     status: match entry.slot() {
       some(_) if record.published.has(id) => :published
       some(slot) => if now <= slot.opens_at { :scheduled } else { :overdue }
