@@ -42,6 +42,11 @@ EntryView is Json { writes_null = true }
 AnnouncementView is Json { writes_null = true }
 
 fn entry_view(record: PublicRecord, id: ReleaseId, entry: Entry, now: Moment) -> EntryView {
+  claim result.headline == record.published.row(id)?.bulletin.headline
+
+  // No reader gets a headline for a release that the calendar says is still to come.
+  claim if result.status is :scheduled | :overdue { result.headline is none }
+
   EntryView {
     series: id.series,
     period: id.period,
