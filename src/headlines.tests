@@ -93,6 +93,23 @@ test "the headline is the one that was approved last, character for character" w
   })
 }
 
+test "a headline isn't trimmed, tidied or cut short" with scenarios {
+  headlines: List<Text> = [
+    "  Prices  rose\n",
+    `"Rose" \ <b>fell</b> & 2%`,
+    "Sa\u{304}moa",
+    "null",
+    "𝛑".repeat(200),
+  ]
+  headline = each(headlines)
+  with_prices(() => {
+    approve(february, headline)
+    go_to_morning("2027-03-03")
+    expect_shown(february, "published", headline)
+    expect anonymous().get("/bulletins").text_at("bulletins.0.headline") == headline
+  })
+}
+
 test "the notices have the headline too" with scenarios {
   with_prices(() => {
     moved = notice(february, "2027-03-04", "The figures need another check.")
@@ -174,5 +191,32 @@ test "a headline waits for the releases that its bulletin depends on" with scena
     wait(3s)
     expect_shown(february, "published", rose)
     expect_shown(march, "published", "Prices fell 0.3%")
+  })
+}
+
+fn first_page_sizes() -> List<Int> {
+  ["/calendar", "/notices"].map(path => anonymous().get(path).int_at("releases.size"))
+}
+
+// The store ends a page early if its rows are large, as these long reasons make them.
+test "headlines don't change where a page ends" with scenarios {
+  set_time_limit(2m)
+  with_prices(() => {
+    names = List.filled_by(99, at => "series-{at}/2027-02")
+    for at, name in names {
+      enter("/series/series-{at}", prices)
+      finish(name)
+      approve(name, "𝛑".repeat(200))
+    }
+
+    for date in ["2027-03-05", "2027-03-04", "2027-03-03"] {
+      expect announce(names.map(name => notice(name, date, "𝛑".repeat(1000)))).status() == 201
+    }
+
+    sizes = first_page_sizes()
+    expect sizes.all(size => size < names.size)
+    go_to_morning("2027-03-03")
+    expect anonymous().get("/bulletins").int_at("bulletins.size") == names.size
+    expect first_page_sizes() == sizes
   })
 }

@@ -1,9 +1,11 @@
 // All that anyone may read.
 import error
+import format
 import json { Json }
 import time { Date }
 import server/http { Anyone, Request }
 import server/saved_state
+import server/store
 import server/verbs { Verbs }
 import ./calendar { Entry }
 import ./drafts { Bulletin }
@@ -29,7 +31,6 @@ data EntryView {
   series: Text,
   period: Period,
   title: Text,
-  headline: Text?,
   status: Status,
   date: Date?,
   opens_at: Moment?,
@@ -41,18 +42,18 @@ data AnnouncementView { date: Date?, reason: Text?, announced_at: Moment }
 EntryView is Json { writes_null = true }
 AnnouncementView is Json { writes_null = true }
 
+fn EntryView.id(self) -> ReleaseId { ReleaseId { series: @series, period: @period } }
+
 fn entry_view(record: PublicRecord, id: ReleaseId, entry: Entry, now: Moment) -> EntryView {
-  claim result.headline == record.published.row(id)?.bulletin.headline
+  claim result.id() == id
 
   // No reader gets a headline for a release that the calendar says is still to come.
-  claim if result.status is :scheduled | :overdue { result.headline is none }
+  claim if result.status is :scheduled | :overdue { with_headline(record, result).headline is none }
 
   EntryView {
     series: id.series,
     period: id.period,
     title: entry.title,
-    // A headline gives the figures away, so an approved one stays private until its bulletin opens.
-    headline: record.published.read(id, publication => publication.bulletin.headline),
     status: match entry.slot() {
       some(_) if record.published.has(id) => :published
       some(slot) => if now <= slot.opens_at { :scheduled } else { :overdue }
@@ -68,12 +69,28 @@ fn entry_view(record: PublicRecord, id: ReleaseId, entry: Entry, now: Moment) ->
   }
 }
 
+data ReleaseView { entry: format.Flat<EntryView>, headline: Text? }
+ReleaseView is Json { writes_null = true }
+
+// A headline gives the figures away, so an approved one stays private until its bulletin opens.
+fn with_headline(record: PublicRecord, take entry: EntryView) -> ReleaseView {
+  claim result.headline == record.published.row(entry.id())?.bulletin.headline
+
+  headline = record.published.read(entry.id(), publication => publication.bulletin.headline)
+  ReleaseView { entry: format.Flat(entry), headline }
+}
+
 type PageSize = Int where 1 <= it <= 500
 data Paging is http.Query { cursor: Text = "", limit: PageSize = 100 }
 data CalendarQuery is http.Query { from: Date? = none, cursor: Text = "", limit: PageSize = 100 }
 
-data EntryPage { releases: List<EntryView>, next: Text? }
+data EntryPage { releases: List<ReleaseView>, next: Text? }
 EntryPage is Json { writes_null = true }
+
+// A page of large rows ends early. Headlines are added afterward, so that they can't shorten it.
+fn entry_page(record: PublicRecord, page: store.Page<EntryView>) -> EntryPage {
+  EntryPage { releases: page.items.map(entry => with_headline(record, entry)), next: page.next }
+}
 
 // A release whose date is withdrawn keeps the place of the last date that it had.
 fn list_calendar(_: Anyone, request: Request, query: CalendarQuery) -> EntryPage {
@@ -82,16 +99,15 @@ fn list_calendar(_: Anyone, request: Request, query: CalendarQuery) -> EntryPage
     var rows = record.calendar.all_by(it => it.date)
     if query.from is some(date) { rows = rows.from(date) }
     page = rows.page(query.cursor, query.limit, (id, entry) => entry_view(record, id, entry, now))
-    EntryPage { releases: page.items, next: page.next }
+    entry_page(record, page)
   })
 }
 
-fn show_entry(_: Anyone, request: Request, series: Name, period: Period) -> EntryView {
+fn show_entry(_: Anyone, request: Request, series: Name, period: Period) -> ReleaseView {
   (id, now) = (ReleaseId { series, period }, Clock.now())
-  public_record.read(
-    request,
-    record => entry_view(record, id, error.found(record.calendar.get(id)), now),
-  )
+  public_record.read(request, record => {
+    with_headline(record, entry_view(record, id, error.found(record.calendar.get(id)), now))
+  })
 }
 
 // The releases whose dates have changed, with the latest change first.
@@ -100,7 +116,7 @@ fn list_notices(_: Anyone, request: Request, paging: Paging) -> EntryPage {
   public_record.read(request, record => {
     rows = record.calendar.all_by(it => it.changed).reversed()
     page = rows.page(paging.cursor, paging.limit, (id, entry) => entry_view(record, id, entry, now))
-    EntryPage { releases: page.items, next: page.next }
+    entry_page(record, page)
   })
 }
 

@@ -154,6 +154,8 @@ def main():
         draft_path = f"/releases/series-0/{month(36)}/draft"
         timed("PUT", draft_path, bulletin)
         calendar = timed("GET", "/notices?limit=500")
+        releases = timed("GET", "/calendar?limit=500")["releases"]
+        assert {it["headline"] for it in releases + calendar["releases"]} == {None}
 
         server.kill()
         server.wait()
