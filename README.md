@@ -126,6 +126,9 @@ The numbers are those of the rules in NOTES.md.
 - (15) The planner decides which promises it keeps without being shown any margin or regular day,
   and adding those afterward loses none of them. That changing one costs no date in the plans that
   follow is only tested.
+- (17, 18) The function that gives a release its `headline` gives that of its opened bulletin, and
+  none if it hasn't opened. By (4), those are the approved words, and they never change. That the
+  three routes send what it gives, and that `/bulletins` sends the same, is only tested.
 
 **Checked at run time:** (1) each release that has a date in the plan has all its remaining hours
 booked before that date, each task for one person with the skill, after its period, its data, its
