@@ -96,61 +96,59 @@ NOTES.md has the rules for planning, for choosing dates and for opening, and the
 
 ## What's proved, and what isn't
 
-The numbers are those of the rules in NOTES.md.
+The numbers are those of the rules in NOTES.md. The proofs about dates are each about one plan. None
+says that the next plan keeps the same dates, and REVIEWS.md has cases in which it doesn't, against
+rules 8, 9, 11 and 15.
 
 **Proved:**
 - (1) The plan books nobody for more hours on a day than they have. Those are the person's own day,
-  less what they've reported today, and none when they're away or the office is closed. Working out
-  today's date, and the hours left before midnight, is only tested.
+  less what they've reported today, and none when they're away or the office is closed. Recording
+  the reports, and working out today's date and the hours left before midnight, is only tested.
 - (1) A date is announced only if a plan has the release on that very day, and only if all that it
   depends on have dates that are no later. No other route or job can write to the calendar. That a
   refused announcement is discarded is left to the store, and tested.
-- (2) No bulletin opens before the releases that it depends on, as NOTES.md defines those from the
-  series that stand when it opens.
+- (2) No bulletin opens before the releases that it depends on at that moment. Anyone in the office
+  can remove a dependency on another series, and the bulletin then stops waiting for it.
 - (3) No route or job can remove or alter a date or a reason in the history, or change a date
   without a reason. Each new reason has a letter or a digit.
 - (4) A bulletin opens only with the words of an approved draft, no sooner than the moment in its
-  latest announcement, and never changes afterward. Working out that moment from the date and the
-  office's release time is only tested.
-- (4) The public routes can read nothing stored but the calendar and the opened bulletins, so no
-  reply, count, order or refusal depends on the plan, the team, the data or a draft. Apart from
-  `/healthz`, every other route needs a token. This says nothing of how long a reply takes, or of
-  what the chief chooses to put in a reason.
+  latest announcement, and never changes afterward. Two things are only tested: that an approval is
+  refused if the draft has changed since the chief read it, and that the moment is the office's
+  release time on the announced date.
+- (4) The public routes can read nothing stored but the calendar and the opened bulletins. Apart
+  from `/healthz`, every other route needs a token. This says nothing of how long a reply takes, or
+  of what people put in a reason or a title. An announcement publishes the series' title, which
+  anyone in the office can change.
 - (5) Only a caller with the chief's role announces a date, approves a draft or withdraws an
   approval. Giving each token its role is only tested.
-- (6) Each announced release gets its day in a plan that so far has only the work that promises
-  need, and adding the other work changes none of those days. Nor can its tasks use up the tries
-  for saving dates at risk.
-- (12) The function that saves a draft does so just if it's given the revision that stands, or none
-  for the first. That the route calls it, with a new revision each time, is only tested.
-- (15) The planner decides which promises it keeps without being shown any margin or regular day,
-  and adding those afterward loses none of them. That changing one costs no date in the plans that
-  follow is only tested.
+- (6) Within a plan, announced releases get their days first, and work that nobody was promised
+  changes none of those days.
+- (12) The function that saves a draft refuses just when it's given the wrong revision, and then
+  changes nothing. That a save goes through it, and stores the words under a new revision, is only
+  tested.
+- (15) Within a plan, no margin or regular day changes which promises are kept.
 - (17, 18) The function that gives a release its `headline` gives that of its opened bulletin, and
   none if it hasn't opened. By (4), those are the approved words, and they never change. That the
   three routes send what it gives, and that `/bulletins` sends the same, is only tested.
 
-**Checked at run time:** (1) each release that has a date in the plan has all its remaining hours
-booked before that date, each task for one person with the skill, after its period, its data, its
-earlier tasks and the work that it depends on. If the planner ever broke that, the request would
-fail. It's proved that every plan passes through this check, that the check means just that, and
-that the hours, skills, data and dependencies which it checks against are those that were entered.
-It isn't proved that the planner always passes, or that every release is in the plan.
+**Checked at run time.** It's proved that these checks are always made, against what the office
+entered. It isn't proved that the planner always passes them, and a request fails if it doesn't.
+- (1) Each release that has a date in the plan has all its remaining hours booked before that date.
+  Each task goes to one person with the skill. It comes after its period, its data, its earlier
+  tasks, and the work on the releases that it depends on directly. It isn't proved that every
+  release is in the plan.
+- (11) An announcement is refused with `no_plan` unless its plan still meets each other date that's
+  `promised` at that moment. A date at risk isn't protected, even if all that it lacks is a report
+  of today's work.
+- (14) Each proposed date is an open weekday, is no sooner than its regular date, and has its margin
+  in hand if it has work left. That it's the first such day, and that a release isn't blocked
+  needlessly, is only tested.
 
-(11) An announcement is refused with `no_plan` unless its plan still meets each other date that was
-being kept. It's proved that every announcement passes this check. That the plans which follow keep
-those dates too is only tested.
-
-(14) Each proposed date is an open weekday, is no sooner than its regular date, and has its margin
-in hand if it has work left. If the planner ever broke that, the request would fail. It's proved
-that every plan passes through this check, and that one which passes keeps this rule for the
-margins, regular days and closures that were entered. That the date is the first such day, and that
-a release isn't blocked needlessly, is only tested.
-
-**Only tested:**
+**Only tested,** and those tests miss the cases in REVIEWS.md:
 - (7 to 10) A lost date gives way to one that can be kept. Following the rota, or taking back bad
   news, loses no date. The right data is blamed in the plan and its notices. These are tried on
   drawn offices, and 8 to 10 on weeks in which the clocks change too.
+- (11, 15) An announcement, a margin or a regular day costs no date in the plans that follow.
 - (13) New work fits before closing time, and the hours that were given for a promise still count.
   This is tried at each hour of drawn days.
 - (16) The offers and the drafted notices can be sent straight back, and their dates are then
