@@ -99,3 +99,90 @@ README.md or NOTES.md allows each of these, but it could hurt someone. I saw the
 - **Should a survey be named if it comes sooner than was feared?** One was put back to 6 March, then
   to the 17th, and came on the 6th. The rota had moved on meanwhile, so a date stayed at risk, but
   its notice said only "More time is needed to prepare it."
+
+## 9 January 2027, second review, at 4c55a3a
+
+The code is the same as above, so I looked elsewhere, in the built server with its clock shifted.
+
+- About 15,000 drawn offices went from offer to opening, with corrected reports, edits to series,
+  and restarts. Some 1,900 of them had quarters, years, lags and part-timers, in seven time zones,
+  and twelve ran for 800 days. Each morning's plan and openings were checked against a model.
+- 400 of those began under one of four earlier versions, and were upgraded partway.
+- In 12,000 more, good news was entered and then taken back.
+- By hand I tried store files that were cut short, damaged, missing, linked or already in use, a
+  clock that was ten years out, a change of zone, 100 bulletins of 5,000 figures that open at once,
+  odd cursors and bodies, and README.md's tour.
+
+Nothing panicked, no data was lost, nobody was overbooked, and no bulletin opened before its
+`opens_at` or out of order. There are three more bugs, which are numbered on from those above, and
+whose cases start and are written in the same way.
+
+### 5. A mistake that's corrected at once costs a date
+
+- Bo and Cy both work. Enter A (24), B (8) and C (8), and send the offers back. That announces B for
+  2 March, C for the 3rd and A for the 4th, and all are `promised`.
+- Bo reports 0/8 on A by mistake, and corrects it to 24/0 straight away.
+
+**Right:** all three are `promised`. The work, the hours and the dates are just what they were a
+moment ago, and the service's own rota met them. Rule 9 speaks only of bad news, and README.md says
+that the planner may miss a cleverer plan. But this plan is one that it had, and no date gains by
+the loss, so I don't think that an owner could want it.
+
+**Got:** A is `at_risk`, with a notice that puts it off to 5 March: "More time is needed to prepare
+it." Today's rota now has Bo on C. If he follows it, A is lost for real.
+
+This happened in 96 of the 12,000 offices, each with all its dates promised. Besides a report, these
+do it too:
+- **Renaming a task.** In that office, just give A's task another name.
+- **Marking data as arrived, and setting it back.** Bo and Cy have A (8), B (24) and C (8), which
+  all need a source with a usual delay of 3 days. Send the offers back. Mark 2027-02 as arrived
+  today, and then as expected on 3 March again. B goes from 9 March to the 10th.
+- **Deleting an absence, and entering it again.** Bo and Cy have A (24), B (24, 24) and C (4), and
+  Bo is away on 2 and 3 March. Send the offers back, delete the absence, and enter the same one. B
+  goes from 11 March to the 12th.
+
+### 6. A late survey isn't named if eight other deliveries were marked a day late
+
+- Enter the monthly sources X, Y and Z, each with a usual delay of 3 days. Enter A (8) with just the
+  period 2026-Q4, and a task that needs all three. Announce it for 3 March.
+- On 2 March at 08:10, enter Z's 2026-12 as expected on 19 March.
+- Mark the other eight deliveries as having arrived on 1 March, the day that the plan counted on.
+
+**Right:** A's `late_input` is Z for 2026-12, and its notice says "The data from Z for 2026-12 is
+late", by rule 10. Nothing else has gone wrong. That's the answer if the task needs only Y and Z.
+
+**Got:** A is `at_risk` until 23 March with no `late_input`, and its public notice says "More time
+is needed to prepare it." On 5 March that's "It wasn't ready on the announced date." So the office
+takes the blame for a late survey. A yearly series with one monthly source does the same, if eight
+of its months were still unmarked when December slipped.
+
+### 7. A finished bulletin is put at risk days early, if its date is on a weekend or a holiday
+
+- Enter A (8), and B (8), which depends on A. Bo reports 0/0 on both. Announce A for 3 March, and B
+  for Monday the 8th. Approve B's draft, and then close the office on the 8th.
+- A isn't approved, and misses its day. On Thursday 4 March, it's `at_risk`, and B is `promised`.
+- Enter nothing more, and look again on Friday the 5th at 08:10.
+
+**Right:** B is still `promised`, by rule 8, whose exception begins only when B is due. No work is
+left, and the date can be kept: that Friday, announcing A for the 8th is accepted, B is `promised`
+again, and both open on the 8th once A is approved.
+
+**Got:** B is `at_risk`, and the drafted notices put off both to 9 March. The same happens with no
+closure if B is announced for Sunday the 7th. It showed in only two drawn offices.
+
+### For the owner to decide
+
+I saw each of these. They look deliberate, but could hurt someone.
+
+- **Should announced dates follow a corrected `TIME_ZONE`?** Two were announced for 3 March under
+  the default, UTC, and the zone was then set to Pacific/Pago_Pago. The approved one was open by
+  22:10 on 2 March, local time. The other was approved at 14:00 on the 3rd and stayed closed, while
+  the plan said `promised` and drafted no notice. Neither README.md nor NOTES.md warns of this.
+- **Should a renamed task keep its reports?** A finished release went back to its full 16 hours. Its
+  date was then at risk, and approval was refused as `unfinished`.
+- **Should a notice name the data that sets the new date?** In bug 6, until the eight are marked,
+  it says that X for 2026-10 is late. That had come, and nobody had marked it. The three weeks'
+  delay was all Z's. README.md says that the first to slip is named.
+- **Should `last_period` be able to leave out a withdrawn release?** NOTES.md says that an announced
+  release can't be canceled. But once its date is withdrawn, ending the series before it takes it
+  out of the plan, and anyone in the office may do that. The calendar goes on saying `withdrawn`.
