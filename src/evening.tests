@@ -4,8 +4,8 @@ import random { Rng }
 import time { Date }
 import server/scenarios { kill, move_clock, start, wait }
 import ./late_survey {
-  add_series, blames_the_survey, bo_is_away, enter, is_promised, is_put_off, march, march_date,
-  pass_the_night, promise, tell_of, todays_work, with_office,
+  add_series, blames_the_survey, bo_is_away, drafts, enter, is_promised, is_put_off, march,
+  march_date, pass_the_night, promise, tell_of, todays_work, with_office,
 }
 import ./scenes { announce, go_to, notice, planned, send_approval, signed_in, write_draft }
 
@@ -212,6 +212,29 @@ test "an evening with no reports doesn't go back to a rota from before an announ
     go_past(1, 23)
     tell_of("survey", "expected", 3)
     expect blames_the_survey("prices")
+  })
+}
+
+test "the day's hours for a date count all evening, and only until midnight" with scenarios {
+  reports_that_day = each(true, false)
+  with_office(["bo"], () => {
+    add_series("a", [24])
+    add_series("b", [8])
+    promise([("a", 4)])
+    for time_of_day in ["16:50", "17:05", "23:50"] {
+      go_to("{march(1)}T{time_of_day}:00-01:00")
+      expect is_promised("a", 4) and hours_on(1) == 8 and drafts().int_at("notices.size") == 0
+      expect planned("b/2027-02") == march(5)
+      expect announce([notice("b/2027-02", march(3))]).text_at("error") == "no_plan"
+    }
+
+    if not reports_that_day {
+      go_past(2, 8)
+      expect is_put_off("a", 5)
+    }
+
+    report("bo", "a", worked: if reports_that_day { 8 } else { 0 }, left: 16)
+    expect is_promised("a", 4)
   })
 }
 
