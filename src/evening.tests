@@ -336,10 +336,7 @@ test "no rota has new work that would run past closing time, and the clock costs
       kept = promised()
       (office.day, office.hour) = (1 + hours / 24, hours % 24)
       go_past(office.day, office.hour)
-      if office.hour == 0 { office.given.clear() }
-
-      // From 17:00, a whole day's work that hasn't been reported no longer fits before midnight.
-      if 0 < office.hour < 17 { expect promised().has_all(kept) }
+      if office.hour == 0 { office.given.clear() } else { expect promised() == kept }
       office.expect_work_to_fit()
       while office.hour >= 8 and office.rng.chance(0.4) {
         office.hear_news()
@@ -382,5 +379,34 @@ test "a rota can be followed from whatever hour it was read" (seed: Int) with sc
       due = plan().filter(it => it.announced is some(date) and date <= march_date(day))
       expect promised().has_all(kept.difference(Set.of(due.map(it => it.series))))
     }
+  })
+}
+
+// The chief asks for the soonest date that she can get for each release.
+test "until midnight, a rota that isn't yet reported costs no date and frees no hours" (seed: Int)
+    with scenarios {
+  set_time_limit(2m)
+  with_drawn_office(seed, office => {
+    office.announce_some()
+    var kept = promised(), work = todays_work()
+    for hour in 9..24 {
+      go_past(1, hour)
+      if office.rng.chance(0.1) and work.pop() is some(done) { done.send() }
+      if office.rng.chance(0.2) { _ = bo_is_away(100) }
+      if hour >= office.closes_at and office.rng.choice(plan()) is some(release) {
+        for day in 2..16 {
+          if release.status != "proposed" { break }
+          if announce([notice("{release.series}/2027-02", march(day))]).status() == 201 {
+            kept.add(release.series)
+            break
+          }
+        }
+      }
+
+      expect promised() == kept
+    }
+
+    for done in work { done.send() }
+    expect promised() == kept
   })
 }
