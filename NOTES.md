@@ -28,8 +28,8 @@
 11. An announcement never puts at risk another date that the plan was keeping, whether it gives a
     first date, moves one in either direction or withdraws one.
 12. No save replaces a draft that its sender hasn't seen.
-13. No date counts on newly given work that would run past closing time. Closing time alone never
-    puts a date at risk.
+13. No date counts on newly given work that would run past closing time. Until midnight, a date
+    never becomes at risk just because the office has closed or today's rota isn't yet reported.
 14. No date is proposed before its regular date, or with less than its margin in hand.
 15. No margin or regular day, whenever it's set or changed, puts an announced date at risk.
 16. The offers, or the drafted notices, sent straight back are accepted, and each date in them is
@@ -50,10 +50,10 @@ Dependencies:
 Planning:
 - The plan has each unopened release whose period ends within 12 months, and looks three years ahead
   for working time.
-- A day's work is at most eight hours. Today also has no more hours than are left before midnight,
-  counting the hour that's under way, and any that a change of the clocks adds or takes away.
-- Hours that any of today's rotas has given someone for an announced date count until midnight,
-  since they may be done and not yet reported. They belong to that person and that task.
+- A day's work is at most eight hours.
+- Hours that any of today's rotas has given someone for an announced date count in full until
+  midnight, however little of the day is left, since they may be done and not yet reported. They
+  belong to that person and that task.
 - Anyone's other hours today fit, as whole hours, between now and closing time. They also leave time
   for hours that were given too recently to be done, so four that are given at 12:10 don't become
   eight in the next plan.

@@ -103,7 +103,7 @@ rules 8, 9, 11 and 15.
 **Proved:**
 - (1) The plan books nobody for more hours on a day than they have. Those are the person's own day,
   less what they've reported today, and none when they're away or the office is closed. Recording
-  the reports, and working out today's date and the hours left before midnight, is only tested.
+  the reports, and working out today's date, is only tested.
 - (1) A date is announced only if a plan has the release on that very day, and only if all that it
   depends on have dates that are no later. No other route or job can write to the calendar. That a
   refused announcement is discarded is left to the store, and tested.
@@ -139,7 +139,7 @@ entered. It isn't proved that the planner always passes them, and a request fail
   release is in the plan.
 - (11) An announcement is refused with `no_plan` unless its plan still meets each other date that's
   `promised` at that moment. A date at risk isn't protected, even if all that it lacks is a report
-  of today's work.
+  of an earlier day's work.
 - (14) Each proposed date is an open weekday, is no sooner than its regular date, and has its margin
   in hand if it has work left. That it's the first such day, and that a release isn't blocked
   needlessly, is only tested.
@@ -149,8 +149,8 @@ entered. It isn't proved that the planner always passes them, and a request fail
   news, loses no date. The right data is blamed in the plan and its notices. These are tried on
   drawn offices, and 8 to 10 on weeks in which the clocks change too.
 - (11, 15) An announcement, a margin or a regular day costs no date in the plans that follow.
-- (13) New work fits before closing time, and the hours that were given for a promise still count.
-  This is tried at each hour of drawn days.
+- (13) New work fits before closing time, and the hours that were given for a promise count until
+  midnight. This is tried at each hour of drawn days.
 - (16) The offers and the drafted notices can be sent straight back, and their dates are then
   promised. This is tried through the days of drawn offices.
 - A date at risk gets its margin again, cut back for the promises that depend on it. On drawn

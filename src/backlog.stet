@@ -157,8 +157,7 @@ fn capacity(state: State, now: Today, name: Str, person: Person, closed: [Bool])
     if closed[day] or away[day] { 0 } else { person.hours[(now.date.weekday() - 1 + day) % 7] }
   })
 
-  unspent = max(hours[0] - hours_worked(state, name, now.date), 0)
-  hours[0] = min(unspent, now.hours_left)
+  hours[0] = max(hours[0] - hours_worked(state, name, now.date), 0)
   hours
 }
 

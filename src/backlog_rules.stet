@@ -15,7 +15,7 @@ pub spec fn Backlog.has_true_hours(self, state: State, now: Today) -> Bool {
 }
 
 // A day's work is what the person said that it is, and none if they're away or the office is
-// closed. Today has only what they haven't yet worked, and could still.
+// closed. Today has only what they haven't yet reported.
 spec fn are_hours_of(
   state: State,
   now: Today,
@@ -29,7 +29,7 @@ spec fn are_hours_of(
       == if is_away(state, now.date, name, day) or is_away(state, now.date, none, day) {
         0
       } else if day == 0 {
-        min(max(usual - reported_hours(state, name, now.date), 0), now.hours_left)
+        max(usual - reported_hours(state, name, now.date), 0)
       } else {
         usual
       }

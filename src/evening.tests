@@ -161,7 +161,7 @@ test "hours that are given because of a report are remembered too" with scenario
   })
 }
 
-test "an office that closes late can hand work over in the evening" with scenarios {
+test "an office that closes late hands work over in the evening only if it has to" with scenarios {
   has_reported = each(false, true)
   with_office(["bo", "cy"], settings: ["CLOSING_TIME=21:00"], () => {
     add_series("prices", [6])
@@ -170,8 +170,10 @@ test "an office that closes late can hand work over in the evening" with scenari
     if has_reported { report("bo", "prices", worked: 1, left: 5) }
     expect hours_on(1, "cy") == 0
 
-    // By 18:10, Bo can no longer do both before midnight.
+    // Bo couldn't now do both before midnight, but he may have done them already.
     go_past(1, 18)
+    expect is_promised("prices", 2) and is_promised("wages", 2) and hours_on(1, "cy") == 0
+    report("bo", "prices", worked: 8, left: 0)
     expect is_promised("prices", 2) and is_promised("wages", 2) and hours_on(1, "cy") == 2
   })
 }

@@ -426,9 +426,8 @@ fn take_back_after_a_days_work(seed: Int) {
       for report in work { report.send() }
     }
 
-    // Until the day's work is reported, each hour that passes is bad news too.
     for _ in 0..3 {
-      after = if has_reported { 1h * fortnight.rng.below(2) } else { 0h }
+      after = if has_reported { 1h * fortnight.rng.below(2) } else { 1h }
       fortnight.take_back_bad_news(pieces: fortnight.rng.between(1, 2), after)
     }
   })

@@ -61,10 +61,9 @@ pub fn GivenHours.adopt(edit self, state: State, rota: Workday) {
   }
 }
 
-// Whether the day's reports are part of that rota, and everyone could do the rest in `time_left`
-// hours. Only the given hours are compared, since a rota has fewer of the others as the day goes
-// on.
-pub fn GivenHours.fit(self, state: State, rota: Workday, time_left: Int) -> Bool {
+// Whether the day's reports are part of that rota, or all of it once the day is over. Only the
+// given hours are compared, since a rota has fewer of the others as the day goes on.
+pub fn GivenHours.fit(self, state: State, rota: Workday, is_over: Bool) -> Bool {
   reported = reported_on(state, @date)
   var to_do = Map<Text, Int>()
   for work, hours in @by_task {
@@ -81,7 +80,7 @@ pub fn GivenHours.fit(self, state: State, rota: Workday, time_left: Int) -> Bool
   // Other work may have used up the day. A day that has been cut short since is just news.
   to_do.all((person, hours) => {
     usual = state.people.get(person).map(it => it.hours[@date.weekday() - 1]) else 0
-    hours <= time_left
+    (hours == 0 or not is_over)
       and hours + hours_worked(state, person, @date) <= max(usual, rota.hours_of(person))
   })
 }

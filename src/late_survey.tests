@@ -394,9 +394,9 @@ test "a delay that was made up for isn't blamed for later trouble" with scenario
     promise([("visitors", 5), ("prices", 5)])
     tell_of("survey", "expected", 2)
     expect is_promised("prices", 5)
-    match each("absence", "work not reported by evening", "task opened again") {
+    match each("absence", "work not reported by midnight", "task opened again") {
       "absence" => _ = bo_is_away(4)
-      "work not reported by evening" => move_clock(12h)
+      "work not reported by midnight" => move_clock(16h)
       else => {
         for day in 1..=3 {
           for report in todays_work() { report.send() }
@@ -420,7 +420,7 @@ test "a survey that isn't needed yet isn't blamed for a day's work that was miss
 
     // Bo does nothing on Monday. By Tuesday the survey is overdue, but it's for Thursday's work.
     move_clock(12h)
-    expect is_put_off("prices", 8) and field("prices", "late_input") != survey_input
+    expect is_promised("prices", 5)
     pass_the_night(12h, restarts: false)
     expect is_put_off("prices", 8) and field("prices", "late_input") != survey_input
     expect drafted_reason("prices") is some(reason) and not reason.contains("is late")

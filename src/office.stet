@@ -24,28 +24,14 @@ pub fn Office.date_at(self, moment: Moment) -> Date { @zone.to_local(moment).dat
 
 pub fn Office.end_of_day(self, moment: Moment) -> Moment { @end_of(@date_at(moment)) }
 
-// `hours_left` is the most that anyone could still work, counting the hour that's under way.
 // `until_closing` is how many whole hours of a day's work fit before closing time.
-pub data Today { date: Date, hours_left: DayHours, until_closing: DayHours }
+pub data Today { date: Date, until_closing: DayHours }
 
-// The time on the clock doesn't say how long it is until midnight, since the clocks may change
-// first.
+// The time on the clock doesn't say how long it is until then, since the clocks may change first.
 pub fn Office.today(self, moment: Moment) -> Today {
   date = @date_at(moment)
-  hours = (@end_of_day(moment) - moment).round_up(1h) / 1h
   until_closing = (@moment_of(date, @closing_time) - moment) / 1h
-  Today {
-    date,
-    hours_left: hours.clamp(0, longest_day),
-    until_closing: until_closing.clamp(0, longest_day),
-  }
-}
-
-// Just after `hours_left` next falls, if new work would still fit then. If not, it's midnight.
-pub fn Office.next_chance_for_work(self, moment: Moment) -> Moment {
-  midnight = @end_of_day(moment)
-  falls = midnight - 1h * (@today(moment).hours_left - 1) + 1ms
-  if falls < midnight and @today(falls).until_closing > 0 { falls } else { midnight }
+  Today { date, until_closing: until_closing.clamp(0, longest_day) }
 }
 
 pub fn Office.slot(self, date: Date) -> Slot {

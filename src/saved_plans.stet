@@ -1,7 +1,7 @@
 // Decides when a plan is saved, and which saved plan the next one starts from.
 //
 // A read works out the plan and saves nothing. It's saved later, just before something changes it
-// or once the clock has, so what's saved is exactly what the office was shown.
+// or once its day is over, so what's saved is exactly what the office was shown.
 import time { Date }
 import server/http
 import server/jobs
@@ -169,10 +169,10 @@ fn renew(edit state: State, edit tx: saved_state.Tx) {
 fn SavedPlans.note_change(edit self, before: State, here: Office, now: Moment, is_news: Bool) {
   @catch_up(before, here, now)
   since = @unsaved_from else return
-  next_chance = here.next_chance_for_work(now)
-  if is_news or since < next_chance { @save(before, @plan_at(before, here.today(min(since, now)))) }
+  midnight = here.end_of_day(now)
+  if is_news or since < midnight { @save(before, @plan_at(before, here.today(min(since, now)))) }
 
-  @set_unsaved_from(before, here, here.date_at(now), if is_news { now } else { next_chance })
+  @set_unsaved_from(before, here, here.date_at(now), if is_news { now } else { midnight })
 }
 
 // The promises get new hours only in the plan for that moment. It's sure to be saved, so none of
@@ -194,8 +194,7 @@ fn SavedPlans.given_on(self, state: State, date: Date) -> GivenHours {
   given
 }
 
-// Saves a plan that the clock has overtaken: an earlier day's, or one that had more of today's
-// hours than are left.
+// Saves the last plan of a day that's over.
 fn SavedPlans.catch_up(edit self, state: State, here: Office, now: Moment) {
   today = here.date_at(now)
   if @unsaved_from is none and state.agreed.size() > 0 {
@@ -206,12 +205,6 @@ fn SavedPlans.catch_up(edit self, state: State, here: Office, now: Moment) {
   if @unsaved_from is some(since) and here.date_at(since) < today {
     @save(state, @plan_at(state, here.today(since)))
     @unsaved_from = here.zone.start_of_day(today)
-  }
-
-  hours_left = here.today(now).hours_left
-  while @unsaved_from is some(since) and since < now and hours_left < here.today(since).hours_left {
-    @save(state, @plan_at(state, here.today(since)))
-    @set_unsaved_from(state, here, today, here.next_chance_for_work(since))
   }
 }
 
@@ -306,8 +299,8 @@ fn SavedPlans.followed(self, state: State, now: Today) -> (Int, SavedPlan)? {
   last = try plans.last()
   date = last.1.date
   given = @given_on(state, date)
-  time_left = if date < now.date { 0 } else { now.hours_left }
-  fits = plans.last_where(((_, it)) => it.date == date and given.fit(state, it.rota, time_left))
+  is_over = date < now.date
+  fits = plans.last_where(((_, it)) => it.date == date and given.fit(state, it.rota, is_over))
   (id, plan) = fits else last
 
   // Plans that were saved since the last report allow for all the work, so their dates still count.

@@ -177,19 +177,20 @@ test "plans are saved by the office's own days and hours, even when its clocks c
     saved = plans.last_id() - last_id
     is_first = not saved_on.has(today)
     match event {
-      // The morning's plan is saved as soon as a full day's work no longer fits.
-      :nothing => expect saved == Int(is_first and here.zone.to_local(now + 7h).date != today)
+      // A day's plan is saved as soon as the day is over.
+      :nothing => expect saved == Int(is_first and today != first_day)
       :expected_report => expect saved == Int(is_first)
       :news => expect saved >= 1
     }
 
     if saved > 0 {
-      expect plans.by_id.get(plans.last_id())?.date == today
+      expect plans.by_id.get(plans.last_id())?.date
+        == if event is :nothing { today.plus_days(-1) } else { today }
       saved_on.add(today)
     }
 
     now += 30m
   }
 
-  expect saved_on.size >= 4
+  expect saved_on.size >= if event is :nothing { 3 } else { 4 }
 }
