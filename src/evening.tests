@@ -10,7 +10,7 @@ import ./late_survey {
 import ./scenes { announce, go_to, notice, planned, send_approval, signed_in, write_draft }
 
 // Moves to ten past that hour, on that day of March.
-fn go_past(day: Int, hour: Int) { go_to("{march(day)}T{hour.zero_pad(2)}:10:00-01:00") }
+pub fn go_past(day: Int, hour: Int) { go_to("{march(day)}T{hour.zero_pad(2)}:10:00-01:00") }
 
 data Share is Json { series: Text, task: Text, hours: Int }
 data Workday is Json { date: Date, person: Text, hours_available: Int, work: List<Share> }
@@ -20,11 +20,11 @@ fn rota_on(day: Int) -> List<Workday> {
   days.filter(it => it.date == march_date(day))
 }
 
-fn hours_on(day: Int, person: Str = "bo") -> Int {
+pub fn hours_on(day: Int, person: Str = "bo") -> Int {
   rota_on(day).filter(it => it.person == person).sum(it => it.work.sum(share => share.hours))
 }
 
-fn report(person: Str, series: Str, worked: Int, left: Int) {
+pub fn report(person: Str, series: Str, worked: Int, left: Int) {
   body = json.object().put("hours_left", left).put("hours_today", worked).finish()
   expect signed_in(person).put("/releases/{series}/2027-02/tasks/task-0", body).status() == 200
 }
