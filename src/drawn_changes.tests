@@ -1,0 +1,229 @@
+// Plays out drawn offices that fall behind, and whose people change anything at any hour. All
+// that's checked here is read from the server's replies.
+import json { Json }
+import random { Rng }
+import time { Date }
+import server/scenarios
+import ./changes { add_to_series, begin_the_day }
+import ./evening { go_past }
+import ./late_survey {
+  add_series, bo_is_away, enter, march, march_date, promise, todays_work, with_office,
+}
+import ./scenes { signed_in }
+
+const sources = ["survey", "census"]
+
+data Planned is Json { series: Text, status: Text, announced: Date?, date: Date? }
+
+fn plan() -> List<Planned> {
+  json.decode<List<Planned>>(signed_in("bo").get("/plan").json_at("releases"))
+}
+
+fn promised() -> Set<Text> {
+  Set.of(plan().filter(it => it.status == "promised").map(it => it.series))
+}
+
+// `worked` and `left` are a report's `hours_today` and `hours_left`.
+data Progress { person: Text, series: Text, task: Text, worked: Int, left: Int }
+
+// An absence is given as its JSON.
+type Change = put(path: Text, body: Text) | report(Progress) | leave(Text) | end_leave(Text)
+
+// `worked` has today's reports, by person, series and task, and `left` is by series and task.
+data Office {
+  rng: Rng,
+  people: List<Text>,
+  day: Int = 1,
+  hour: Int = 8,
+  worked: Map<(Text, Text, Text), Int> = Map(),
+  left: Map<(Text, Text), Int> = Map(),
+}
+
+fn with_drawn_office(seed: Int, scene: fn(edit Office)) {
+  var office = Office { rng: random.new(seed), people: ["bo"] }
+  if office.rng.chance(0.5) { office.people.push("cy") }
+  with_office([], () => {
+    office.set_up()
+    scene(edit office)
+  })
+}
+
+// The dates are those on offer, or have up to a week to spare.
+fn Office.set_up(edit self) {
+  go_past(1, 8)
+  for person in @people { enter("/people/{person}", `{"skills":["figures"]}`) }
+  for source in sources {
+    enter("/sources/{source}", `{"title":"T","frequency":"monthly","usual_delay_days":2}`)
+  }
+
+  var feeders = Map<Text, Text>()
+  for at in 0..@rng.between(4, 7) {
+    name = "series-{at}"
+    hours = List.filled_by(@rng.between(1, 3), _ => @rng.between(2, 20))
+    for step, left in hours { @left[(name, "task-{step}")] = left }
+    if at > 0 and @rng.chance(0.4) { feeders[name] = "series-{@rng.below(at)}" }
+    add_series(name, hours, sources.get(@rng.below(6)), feeders.get(name).map(it => it[..]))
+  }
+
+  spare = @rng.between(0, 7)
+  var days = Map<Text, Int>()
+  for release in plan().sorted_by(it => it.series) {
+    offered = time.days_between(march_date(0), release.date else panic("it all fits"))
+    after_feeder = feeders.get(release.series).map(name => days[name]) else 0
+    days[release.series] = max(offered + @rng.between(0, spare), after_feeder)
+  }
+
+  promise(days.map((name, day) => (name[..], day)))
+}
+
+fn Office.below(edit self, limit: Int) -> Int { @rng.between(0, limit - 1) }
+
+fn Office.any_of(edit self, choices: [Text]) -> Text { choices[@below(choices.size)] }
+
+fn Office.pass_hours(edit self, most: Int) {
+  hours = min(@below(most + 1), 23 - @hour)
+  @hour += hours
+  scenarios.move_clock(1h * hours)
+}
+
+fn Office.pass_the_night(edit self) {
+  (@day, @hour) = (@day + 1, 8)
+  @worked.clear()
+  begin_the_day(@day)
+}
+
+fn absences() -> Map<Text, json.RawJson> {
+  json.decode<Map<Text, json.RawJson>>(signed_in("bo").get("/absences").json_at("absences"))
+}
+
+// Returns the change that takes it back.
+fn Office.make(edit self, change: Change) -> Change {
+  bo = signed_in("bo")
+  match change {
+    :put(path, body) => {
+      (list, name) = path[1..].cut('/')
+      was = if list == "sources" {
+        bo.get(path).body
+      } else {
+        bo.get("/{list}").json_at("{list}.{name else ""}")
+      }
+
+      enter(path, body)
+      :put(path, was)
+    }
+    :report(it) => {
+      work = (it.person, it.series, it.task)
+      task = (it.series, it.task)
+      was = Progress { ..it, worked: @worked.get(work) else 0, left: @left[task] }
+      body = json.object().put("hours_left", it.left).put("hours_today", it.worked).finish()
+      path = "/releases/{it.series}/2027-02/tasks/{it.task}"
+      expect signed_in(it.person).put(path, body).status() == 200
+      @worked[work] = it.worked
+      @left[task] = it.left
+      :report(was)
+    }
+    :leave(body) => {
+      expect bo.post("/absences", body).status() == 201
+      :end_leave(body)
+    }
+    :end_leave(body) => {
+      ids = absences().filter((_, it) => it.text() == body).keys()
+      expect bo.delete("/absences/{ids[0]}").status() == 204
+      :leave(body)
+    }
+  }
+}
+
+// It may be good news or bad.
+fn Office.draw_news(edit self) -> Change {
+  person = @any_of(copy @people)
+  match @below(7) {
+    0 | 1 => {
+      news = if @below(3) == 0 {
+        json.object().put("status", "arrived").put("date", march(@day))
+      } else {
+        json.object().put("status", "expected").put("date", march(@day + @below(5)))
+      }
+
+      :put("/sources/{sources[@below(2)]}/2027-02", news.finish())
+    }
+    2 => {
+      hours = List.filled_by(7, day => if day < 5 or @below(3) == 0 { 8 - @below(3) } else { 0 })
+      skills: List<Text> = if @below(5) == 0 { [] } else { ["figures"] }
+      :put("/people/{person}", json.object().put("skills", skills).put("hours", hours).finish())
+    }
+    3 => {
+      (series, task) = @left.keys()[@below(@left.size)]
+      worked = @worked.get((person, series, task)) else 0
+      :report(Progress { person, series, task, worked, left: @below(3) * @below(12) })
+    }
+    else => {
+      entered: List<Text> = absences().values().map(it => "{it.text()}")
+      if not entered.is_empty() and @below(2) == 0 { return :end_leave(@any_of(entered)) }
+      from = @day + @below(7)
+      leave = json.object().put("person", person).put("from", march(from))
+      :leave(leave.put("through", march(from + @below(2))).finish())
+    }
+  }
+}
+
+// The reports that people would send if they did as today's rota says.
+fn Office.rota(self) -> List<Progress> {
+  todays_work().map(it => {
+    hours = json.parse(it.body).at("hours_today").int()
+    worked = hours + (@worked.get((it.person, it.series, it.task)) else 0)
+    left = @left[(it.series, it.task)] - hours
+    Progress { person: it.person, series: it.series, task: it.task, worked, left }
+  })
+}
+
+// Each day has some news, and only some of its work is done. `check` runs several times a day.
+fn Office.fall_behind(edit self, days: Int, check: fn(edit Office)) {
+  for _ in 0..days {
+    var work = @rota()
+    for _ in 0..3 {
+      match @below(4) {
+        0 | 1 => _ = @make(@draw_news())
+        2 => if work.pop() is some(done) { _ = @make(:report(done)) }
+        else => {}
+      }
+
+      @pass_hours(4)
+      check(edit self)
+    }
+
+    @pass_the_night()
+  }
+}
+
+fn Office.change_nobodys_work(edit self) {
+  series = @left.keys()[@below(@left.size)].0
+  entered = signed_in("bo").get("/series").json_at("series.{series}")
+  match @below(5) {
+    0 => if not entered.contains("margin") { add_to_series(series, `"margin_days":2`) }
+    1 => enter("/series/{series}", entered.replace(`"title":"`, `"title":"New `))
+    2 => enter("/people/ann", "\{\"skills\":[],\"hours\":[{@below(9)},8,8,8,8,0,0]}")
+    3 => enter("/series/autumn", entered.replace("2027-02", "2027-09"))
+    else => _ = bo_is_away(200 + @below(100))
+  }
+}
+
+fn change_nobodys_work(seed: Int) {
+  with_drawn_office(seed, office => office.fall_behind(days: 10, check: it => {
+    for _ in 0..2 {
+      kept = promised()
+      it.change_nobodys_work()
+      expect promised().has_all(kept)
+    }
+  }))
+}
+
+test "a change that affects nobody's work costs no date" (seed: Int) with scenarios {
+  set_time_limit(5m)
+  change_nobodys_work(seed)
+}
+
+// Only about one office in a thousand has an earlier plan that seems to have its hours back.
+test "nor does it go back to a plan whose hours were there all along" with scenarios {
+  change_nobodys_work(1787)
+}
