@@ -31,7 +31,8 @@
 13. No date counts on newly given work that would run past closing time. Until midnight, a date
     never becomes at risk just because the office has closed or today's rota isn't yet reported.
 14. No date is proposed before its regular date, or with less than its margin in hand.
-15. No margin or regular day, whenever it's set or changed, puts an announced date at risk.
+15. No margin or regular day, whenever it's set or changed, puts an announced date at risk. Nor does
+    any other change that affects nobody's work.
 16. The offers, or the drafted notices, sent straight back are accepted, and each date in them is
     then promised.
 17. A headline in the calendar is word for word the one that the chief approved for that release.

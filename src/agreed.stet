@@ -123,19 +123,27 @@ pub fn AgreedPlan.kept_jobs(self, backlog: Backlog) -> Set<Size> {
   kept
 }
 
-// How many hours the promises that this plan kept now need, beyond what's left of those that it
-// had.
+// How many hours the promises that this plan kept now need, with those that they depend on, beyond
+// what's left of the hours that it had.
 pub fn AgreedPlan.hours_short(self, backlog: Backlog) -> Int {
-  var short = 0
-  for job in @kept_jobs(backlog) {
-    release = backlog.releases[job]
+  var short = 0, needed = @kept_jobs(backlog), free = copy backlog.problem.capacity
+  for job, release in reverse backlog.releases {
+    if not needed.has(job) { continue }
+    needed.extend(backlog.problem.jobs[job].after)
     for at, step in backlog.problem.jobs[job].steps {
-      days = @releases[release.id].tasks.get(release.tasks[at].name)?.days else []
-      usable = days
-        .filter_map(day => day.booking(backlog))
-        .filter(it => step.workers.has(it.worker) and step.ready is some(ready) and ready <= it.day)
-        .sum(it => min(it.hours, backlog.problem.capacity[it.worker][it.day]))
-      short += max(step.hours - usable, 0)
+      var left = step.hours
+      for day in @releases.get(release.id)?.tasks.get(release.tasks[at].name)?.days else [] {
+        it = day.booking(backlog) else continue
+        if not (step.workers.has(it.worker) and step.ready is some(ready) and ready <= it.day) {
+          continue
+        }
+
+        usable = min(left, min(it.hours, free[it.worker][it.day]))
+        free[it.worker][it.day] -= usable
+        left -= usable
+      }
+
+      short += left
     }
   }
 

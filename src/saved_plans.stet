@@ -263,12 +263,13 @@ fn SavedPlans.plan_at(self, state: State, now: Today) -> CurrentPlan {
 
     // Until someone has acted on the news, it can be undone even if another date gained by it. Data
     // that's just less late than was feared doesn't undo it.
-    is_still_late = kept_then.any(job => {
-      slips = followed.agreed.releases.get(backlog.releases[job].id)?.slips else []
-      slips.any(slip => slip.still_stands(state, now.date))
+    slips = kept_then.keys().flat_map(job => {
+      followed.agreed.releases.get(backlog.releases[job].id)?.slips else []
     })
 
-    can_undo = id >= @last_acted_on and @has_hours_back(id, fallback, backlog) and not is_still_late
+    can_undo = id >= @last_acted_on
+      and @has_hours_back(id, fallback, backlog, was_late: not slips.is_empty())
+      and not slips.any(slip => slip.still_stands(state, now.date))
     if can_undo and kept_by_other.has_all(kept_then) {
       return CurrentPlan {
         backlog,
@@ -285,11 +286,19 @@ fn SavedPlans.plan_at(self, state: State, now: Today) -> CurrentPlan {
   CurrentPlan { backlog, plan, forebears, earlier: followed.agreed }
 }
 
-// The planner may happen to meet a fallback's dates while all the news that cost them still stands.
-fn SavedPlans.has_hours_back(self, id: Int, fallback: SavedPlan, backlog: Backlog) -> Bool {
+// The planner may happen to meet a fallback's dates while all the news that cost them still stands,
+// so some hours have to have come back since the last plan. If its data `was_late`, they may all
+// have come back before it was on time.
+fn SavedPlans.has_hours_back(
+  self,
+  id: Int,
+  fallback: SavedPlan,
+  backlog: Backlog,
+  was_late: Bool,
+) -> Bool {
   was_short = @by_id.get(@last_id())?.hours_short.get(id) else return true
   short = fallback.agreed.hours_short(backlog)
-  short == 0 or short < was_short
+  short < was_short or (short == 0 and was_late)
 }
 
 // A day can have several rotas, and people may have read theirs before the latest news. This finds
