@@ -1,8 +1,12 @@
 // Changes that should cost no date: those that affect nobody's work, and those that are taken back.
+import json
 import server/scenarios { wait }
 import ./evening { go_past, report }
 import ./fortnight { promised }
-import ./late_survey { add_series, enter, promise, with_office }
+import ./late_survey {
+  add_series, bo_is_away, drafts, enter, is_promised, is_put_off, march, promise, tell_of,
+  with_office,
+}
 import ./scenes { signed_in }
 
 // Moves to ten past eight, with the server's jobs having run that day.
@@ -47,5 +51,98 @@ test "a margin, or a person with no skills, costs no date" with scenarios {
     }
 
     expect promised() == kept
+  })
+}
+
+fn send_the_offers_back() {
+  offers = signed_in("ann").get("/plan/offers?through=2027-12-31")
+  expect signed_in("ann").post("/announcements", offers.body).status() == 201
+}
+
+// Returns the absence's id.
+fn bo_is_away_for(from: Int, through: Int) -> Text {
+  leave = json.object().put("person", "bo").put("from", march(from)).put("through", march(through))
+  signed_in("bo").post("/absences", leave.finish()).text_at("id")
+}
+
+fn delete_absence(id: Str) {
+  expect signed_in("bo").delete("/absences/{id}").status() == 204
+}
+
+test "a report that's corrected at once costs no date" with scenarios {
+  with_office(["bo", "cy"], () => {
+    go_past(1, 8)
+    for (name, hours) in [("a", 24), ("b", 8), ("c", 8)] { add_series(name, [hours]) }
+    send_the_offers_back()
+    report("bo", "a", worked: 8, left: 0)
+    report("bo", "a", worked: 0, left: 24)
+    expect is_promised("b", 2) and is_promised("c", 3) and is_promised("a", 4)
+    expect drafts().int_at("notices.size") == 0
+  })
+}
+
+test "nor does data that's marked as arrived, and set back" with scenarios {
+  with_office(["bo", "cy"], () => {
+    go_past(1, 8)
+    enter("/sources/survey", `{"title":"Price survey","frequency":"monthly","usual_delay_days":3}`)
+    for (name, hours) in [("a", 8), ("b", 24), ("c", 8)] { add_series(name, [hours], "survey") }
+    send_the_offers_back()
+    tell_of("survey", "arrived", 1)
+    tell_of("survey", "expected", 3)
+    expect is_promised("a", 5) and is_promised("c", 8) and is_promised("b", 9)
+  })
+}
+
+test "nor does an absence that's deleted, and entered again" with scenarios {
+  with_office(["bo", "cy"], () => {
+    go_past(1, 8)
+    add_series("a", [24])
+    add_series("b", [24, 24])
+    add_series("c", [4])
+    absence = bo_is_away_for(2, 3)
+    send_the_offers_back()
+    delete_absence(absence)
+    _ = bo_is_away_for(2, 3)
+    expect is_promised("a", 4) and is_promised("c", 5) and is_promised("b", 11)
+  })
+}
+
+test "nor does an absence that's entered and deleted in the evening, with dates at risk"
+    with scenarios {
+  with_office(["bo"], () => {
+    go_past(1, 8)
+    add_series("a", [12])
+    add_series("b", [24, 8])
+    add_series("c", [24, 4])
+    promise([("a", 8), ("b", 15), ("c", 20)])
+    _ = bo_is_away_for(3, 4)
+    report("bo", "b", worked: 4, left: 20)
+    begin_the_day(2)
+    _ = bo_is_away_for(6, 9)
+    for (hour, through) in [(17, 5), (19, 6)] {
+      go_past(2, hour)
+      kept = promised()
+      delete_absence(bo_is_away_for(4, through))
+      expect promised() == kept
+    }
+  })
+}
+
+test "a report that's corrected back isn't work that has followed from a false alarm"
+    with scenarios {
+  corrected_to = each(0, 2)
+  with_office(["bo"], () => {
+    add_series("visitors", [8])
+    add_series("prices", [8], source: "survey")
+    add_series("rents", [8])
+    promise([("visitors", 2), ("prices", 4), ("rents", 4)])
+    _ = bo_is_away(3)
+    tell_of("survey", "expected", 4)
+    expect is_put_off("prices", 8) and is_promised("rents", 4)
+
+    report("bo", "visitors", worked: 8, left: 0)
+    report("bo", "visitors", worked: corrected_to, left: 8 - corrected_to)
+    tell_of("survey", "expected", 1)
+    expect is_promised(if corrected_to == 0 { "prices" } else { "rents" }, 4)
   })
 }
