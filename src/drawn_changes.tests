@@ -9,7 +9,7 @@ import ./evening { go_past }
 import ./late_survey {
   add_series, bo_is_away, enter, march, march_date, promise, todays_work, with_office,
 }
-import ./scenes { signed_in }
+import ./scenes { announce, notice, signed_in }
 
 const sources = ["survey", "census"]
 
@@ -226,4 +226,77 @@ test "a change that affects nobody's work costs no date" (seed: Int) with scenar
 // Only about one office in a thousand has an earlier plan that seems to have its hours back.
 test "nor does it go back to a plan whose hours were there all along" with scenarios {
   change_nobodys_work(1787)
+}
+
+// Any news, or a report of work that wasn't done, or a slip in a series.
+fn Office.draw_mistake(edit self) -> Change {
+  (series, task) = @left.keys()[@below(@left.size)]
+  entered = signed_in("bo").get("/series").json_at("series.{series}")
+  match @below(8) {
+    0 | 1 => {
+      (person, worked) = (@any_of(copy @people), 4 * @below(3))
+      had_worked = @worked.get((person, series, task)) else 0
+      left = if @below(2) == 0 { 0 } else { max(@left[(series, task)] + had_worked - worked, 0) }
+      :report(Progress { person, series, task, worked, left })
+    }
+    2 => {
+      feeders = json.parse(entered).at("depends_on").json()
+      (old_text, new_text) = [
+        (feeders[..], "[]"),
+        (`"task-0"`, `"renamed"`),
+        (`"hours":1`, `"hours":3`),
+        (`"figures"`, `"drawing"`),
+      ][@below(4)]
+      :put("/series/{series}", entered.replace(old_text, new_text))
+    }
+    else => @draw_news()
+  }
+}
+
+// Di has her own skill and her own date, so her absences matter to nobody else.
+fn give_di_a_date() {
+  enter("/people/di", `{"skills":["filing"]}`)
+  enter(
+    "/series/files",
+    `
+      {"title":"Files","first_period":"2027-03","last_period":"2027-03",
+      "tasks":[{"name":"file","skill":"filing","hours":16}]}
+      `,
+  )
+  expect announce([notice("files/2027-03", march(60))]).status() == 201
+}
+
+fn Office.change_something_else(edit self) {
+  (person, day) = if @below(2) == 0 { ("di", march(32 + @below(10))) } else { ("bo", march(200)) }
+  _ = @make(
+    :leave(json.object().put("person", person).put("from", day).put("through", day).finish())
+  )
+}
+
+fn Office.take_back_mistakes(edit self, count: Int) {
+  var mistakes = List<(Set<Text>, Change)>()
+  for _ in 0..count {
+    (kept, mistake) = (promised(), @draw_mistake())
+    if mistake is :report(_) and signed_in("bo").get("/series").contains("renamed") { continue }
+    mistakes.push((kept, @make(mistake)))
+    if @below(4) == 0 { @change_something_else() }
+  }
+
+  @pass_hours(1)
+  while mistakes.pop() is some((kept, correction)) {
+    _ = @make(correction)
+    expect promised().has_all(kept)
+  }
+}
+
+fn take_back_mistakes(seed: Int) {
+  with_drawn_office(seed, office => {
+    give_di_a_date()
+    office.fall_behind(days: 4, check: it => it.take_back_mistakes([1, 1, 2, 3, 8][it.below(5)]))
+  })
+}
+
+test "any changes that are taken back in turn cost no date" (seed: Int) with scenarios {
+  set_time_limit(5m)
+  take_back_mistakes(seed)
 }
