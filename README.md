@@ -175,7 +175,6 @@ dates for 15 monthly series, but an office that has promised more may run out, a
 that rule 7 would have kept. It also remembers fewer plans to go back to when bad news is taken back
 (NOTES.md).
 
-Once a date has been announced, a change to people, absences, sources or series first saves the plan
-that it replaces, and so does the day's first report, or any once someone has left the rota before
-closing time. In a small office that takes milliseconds, or up to a second with dozens of dates at
-risk. In the largest that the limits allow, it's up to two.
+Once a date has been announced, a report or a change to people, absences, sources or series first
+saves the plan that it replaces. In a small office that takes milliseconds, or up to a second with
+dozens of dates at risk. In the largest that the limits allow, it's up to two.

@@ -15,6 +15,7 @@ import ./drafts { is_finished }
 import ./given_hours { GivenHours }
 import ./office { Office, Today }
 import ./planning/plan { Plan, backs_the_same_work }
+import ./planning/rota { DayHours }
 import ./planning/scheduler { schedule }
 import ./progress { Workday, reported_on }
 import ./series { ReleaseId }
@@ -37,6 +38,9 @@ pub data SavedPlan {
   hours_short: Map<Int, Int> = Map(),
 }
 
+// What a day's reports have been since the last announcement, and what `last_acted_on` then was.
+data EarlierReports { date: Date, reported: Workday, last_acted_on: Int }
+
 // The ids count up. `unsaved_from` is when the plan may first differ from those that are saved, and
 // is none until a date has been announced. No work or announcement has followed from any plan that
 // came after `last_acted_on`. `given` is for the day of the last plan.
@@ -45,6 +49,7 @@ pub type SavedPlans {
   unsaved_from: Moment? = none,
   last_acted_on: Int = 0,
   given: GivenHours? = none,
+  earlier_reports: List<EarlierReports> = [],
 }
 
 pub SavedPlans is store.Tables
@@ -106,9 +111,7 @@ pub fn note_news(before: State, edit after: State, now: Moment) {
     not is_withdrawn or is_finished(after, id)
   })
 
-  if not (is_same and hides_the_same) {
-    after.plans.note_change(before, office.current(), now, is_news: true)
-  }
+  if not (is_same and hides_the_same) { after.plans.note_change(before, office.current(), now) }
 }
 
 fn is_unchanged<K: store.SavedKey, V: Equal + Copy + Owned>(
@@ -118,8 +121,7 @@ fn is_unchanged<K: store.SavedKey, V: Equal + Copy + Owned>(
   after.all_changes(before, (_, was, is_now) => was == is_now)
 }
 
-// `before` is the state before the report. One that takes just the hours worked off a task isn't
-// news, so a day's reports cost one plan between them if they keep to the rota.
+// `before` is the state before the report, which took `progress` hours off its task.
 pub fn note_report(
   before: State,
   edit after: State,
@@ -128,15 +130,32 @@ pub fn note_report(
   worked: Int,
   progress: Int,
 ) {
-  after.plans.note_change(before, here, now, is_news: worked <= 0 or progress != worked)
-  if worked > 0 { after.plans.last_acted_on = after.plans.last_id() }
-
-  // If they don't, the promises may need new hours.
-  today = here.today(now)
-  rota = after.plans.by_id.get(after.plans.last_id())?.rota else return
-  if today.until_closing > 0 and not reported_on(after, today.date).is_part_of(rota) {
-    after.plans.set_unsaved_from(before, here, today.date, now)
+  today = here.date_at(now)
+  reported = reported_on(after, today)
+  after.plans.note_change(before, here, now)
+  if worked != 0 {
+    after.plans.note_work(today, reported_on(before, today), reported)
   }
+
+  // If it's just what the rota expected, the promises get no new hours.
+  rota = after.plans.by_id.get(after.plans.last_id())?.rota else return
+  if worked > 0 and progress == worked and reported.is_part_of(rota) {
+    after.plans.set_until_closing(before, today, 0)
+  }
+}
+
+// Work has followed from the last plan, unless the reports are just going back to what they were.
+fn SavedPlans.note_work(edit self, today: Date, was: Workday, is_now: Workday) {
+  others = @earlier_reports.filter(it => it.date == today and it.reported != was)
+  var earlier = copy others.last_items(max_fallbacks)
+  earlier.push(EarlierReports { date: today, reported: was, last_acted_on: @last_acted_on })
+  if earlier.first_where(it => it.reported == is_now) is some(found) {
+    @last_acted_on = found.last_acted_on
+  } else if not is_now.is_part_of(was) {
+    @last_acted_on = @last_id()
+  }
+
+  @earlier_reports = earlier
 }
 
 // `before` is the state before the announcement, and `announced` is the plan that backs it.
@@ -147,10 +166,11 @@ pub fn note_announcement(
   now: Moment,
   announced: CurrentPlan,
 ) {
-  after.plans.note_change(before, here, now, is_news: true)
+  after.plans.note_change(before, here, now)
   after.plans.save(before, announced, is_announced: true)
   after.plans.last_acted_on = after.plans.last_id()
-  after.plans.set_unsaved_from(before, here, here.date_at(now), now)
+  after.plans.earlier_reports.clear()
+  after.plans.set_unsaved_from(before, here, now)
 }
 
 // Reads don't wait for this, but until it has run they have to work out the unsaved plan too.
@@ -164,24 +184,24 @@ fn renew(edit state: State, edit tx: saved_state.Tx) {
   state.agreed.clear()  // Its plan has now been adopted.
 }
 
-// Saves the plan of `before`. News needs that plan to go back to, but the expected reports share
-// the one that was saved before the first of them.
-fn SavedPlans.note_change(edit self, before: State, here: Office, now: Moment, is_news: Bool) {
+// Saves the plan of `before`, to go back to if the change is taken back.
+fn SavedPlans.note_change(edit self, before: State, here: Office, now: Moment) {
   @catch_up(before, here, now)
   since = @unsaved_from else return
-  midnight = here.end_of_day(now)
-  if is_news or since < midnight { @save(before, @plan_at(before, here.today(min(since, now)))) }
-
-  @set_unsaved_from(before, here, here.date_at(now), if is_news { now } else { midnight })
+  @save(before, @plan_at(before, here.today(min(since, now))))
+  @set_unsaved_from(before, here, now)
 }
 
 // The promises get new hours only in the plan for that moment. It's sure to be saved, so none of
 // the hours that a rota has shown for them are forgotten.
-fn SavedPlans.set_unsaved_from(edit self, state: State, here: Office, today: Date, moment: Moment) {
+fn SavedPlans.set_unsaved_from(edit self, state: State, here: Office, moment: Moment) {
   then = here.today(moment)
-  until_closing = if then.date == today { then.until_closing } else { 0 }
-  @given = GivenHours { ..@given_on(state, today), until_closing }
+  @set_until_closing(state, then.date, then.until_closing)
   @unsaved_from = moment
+}
+
+fn SavedPlans.set_until_closing(edit self, state: State, today: Date, until_closing: DayHours) {
+  @given = GivenHours { ..@given_on(state, today), until_closing }
 }
 
 fn SavedPlans.given_on(self, state: State, date: Date) -> GivenHours {

@@ -131,7 +131,7 @@ test "hours on a rota that an earlier version saved today count as given" {
   saved = SavedPlan { date: march(2), rota, fallbacks: [], agreed: Frozen.of(AgreedPlan {}) }
   now = march(2).start_of_day() + 16h + 10m
   state.plans.by_id.put(1, saved)
-  state.plans.set_unsaved_from(copy state, utc_office(), march(2), now)
+  state.plans.set_unsaved_from(copy state, utc_office(), now)
 
   current = current_plan(state, utc_office(), now)
   kept = current.plan.kept_jobs(current.backlog.problem)
@@ -147,9 +147,6 @@ test "work that wasn't promised doesn't shorten the list of plans to go back to"
   expect fallback_limit(current.backlog, current.plan) == max_fallbacks
 }
 
-// What happens every half hour.
-type Event = nothing | expected_report | news
-
 // The days are from Friday to Monday, and the clocks change at the weekend.
 test "plans are saved by the office's own days and hours, even when its clocks change" {
   (name, friday) = each(
@@ -161,7 +158,7 @@ test "plans are saved by the office's own days and hours, even when its clocks c
     ("Pacific/Auckland", 33),
     ("Australia/Lord_Howe", 33),
   )
-  event = each(Event.all)
+  has_news = each(false, true)  // It comes every half hour.
   here = Office { ..utc_office(), zone: tzdata.load(name) else panic("that's a zone") }
   first_day = march(1).plus_days(friday - 1) else panic("that's a date")
   var now = here.zone.start_of_day(first_day), saved_on = Set<Date>()
@@ -169,28 +166,25 @@ test "plans are saved by the office's own days and hours, even when its clocks c
   for _ in 0..4 * 48 {
     today = here.zone.to_local(now).date
     last_id = plans.last_id()
-    match event {
-      :nothing => plans.catch_up(State(), here, now)
-      else => plans.note_change(State(), here, now, is_news: event is :news)
+    if has_news {
+      plans.note_change(State(), here, now)
+    } else {
+      plans.catch_up(State(), here, now)
     }
 
     saved = plans.last_id() - last_id
-    is_first = not saved_on.has(today)
-    match event {
-      // A day's plan is saved as soon as the day is over.
-      :nothing => expect saved == Int(is_first and today != first_day)
-      :expected_report => expect saved == Int(is_first)
-      :news => expect saved >= 1
-    }
+
+    // A day's last plan is saved as soon as the day is over.
+    expect saved == Int(has_news) + Int(not saved_on.has(today) and today != first_day)
 
     if saved > 0 {
       expect plans.by_id.get(plans.last_id())?.date
-        == if event is :nothing { today.plus_days(-1) } else { today }
+        == if has_news { some(today) } else { today.plus_days(-1) }
       saved_on.add(today)
     }
 
     now += 30m
   }
 
-  expect saved_on.size >= if event is :nothing { 3 } else { 4 }
+  expect saved_on.size >= if has_news { 4 } else { 3 }
 }
