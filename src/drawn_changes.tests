@@ -244,7 +244,10 @@ fn Office.draw_mistake(edit self) -> Change {
       (old_text, new_text) = [
         (feeders[..], "[]"),
         (`"task-0"`, `"renamed"`),
-        (`"hours":1`, `"hours":3`),
+        (
+          `"tasks":[{"name":"task`,
+          `"tasks":[{"name":"new","skill":"figures","hours":6},{"name":"task`,
+        ),
         (`"figures"`, `"drawing"`),
       ][@below(4)]
       :put("/series/{series}", entered.replace(old_text, new_text))
