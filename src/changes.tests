@@ -1,13 +1,14 @@
 // Changes that should cost no date: those that affect nobody's work, and those that are taken back.
+// A late report takes back the news that it was missing.
 import json
 import server/scenarios { wait }
-import ./evening { go_past, report }
+import ./evening { go_past, hours_on, report }
 import ./fortnight { promised }
 import ./late_survey {
   add_series, bo_is_away, drafts, enter, is_promised, is_put_off, march, promise, tell_of,
-  with_office,
+  todays_work, with_office,
 }
-import ./scenes { signed_in }
+import ./scenes { go_to, signed_in }
 
 // Moves to ten past eight, with the server's jobs having run that day.
 pub fn begin_the_day(day: Int) {
@@ -144,5 +145,31 @@ test "a report that's corrected back isn't work that has followed from a false a
     report("bo", "visitors", worked: corrected_to, left: 8 - corrected_to)
     tell_of("survey", "expected", 1)
     expect is_promised(if corrected_to == 0 { "prices" } else { "rents" }, 4)
+  })
+}
+
+test "a report that comes the next morning keeps the date that the rota was keeping"
+    with scenarios {
+  with_office(["bo", "cy"], () => {
+    go_past(1, 8)
+    add_series("a", [4])
+    add_series("b", [8])
+    add_series("c", [16, 8])
+    add_series("d", [16])
+    promise([("a", 2), ("b", 3), ("c", 7), ("d", 4)])
+    _ = bo_is_away_for(3, 5)
+    go_to("{march(1)}T16:30:00-01:00")
+    report("bo", "a", worked: 4, left: 0)
+    report("cy", "b", worked: 8, left: 0)
+    begin_the_day(2)
+    expect is_promised("d", 4) and is_put_off("c", 9)
+    expect hours_on(2, "cy") == 8 and hours_on(2, "bo") == 0
+
+    begin_the_day(3)
+    expect is_promised("c", 7)
+    report("cy", "d", worked: 0, left: 8)
+    expect is_promised("d", 4) and is_put_off("c", 9)
+    expect todays_work().map(it => (it.person, it.series)) == [("cy", "d")]
+    expect hours_on(3, "cy") == 8
   })
 }
