@@ -7,13 +7,21 @@ import server/scenarios
 import ./changes { add_to_series, begin_the_day }
 import ./evening { go_past }
 import ./late_survey {
-  add_series, bo_is_away, enter, march, march_date, promise, todays_work, with_office,
+  add_series, bo_is_away, enter, march, march_date, promise, tell_of, todays_work, with_office,
 }
 import ./scenes { announce, notice, signed_in }
 
 const sources = ["survey", "census"]
 
-data Planned is Json { series: Text, status: Text, announced: Date?, date: Date? }
+data TaskLeft is Json { name: Text }
+
+data Planned is Json {
+  series: Text,
+  status: Text,
+  announced: Date?,
+  date: Date?,
+  tasks: List<TaskLeft>,
+}
 
 fn plan() -> List<Planned> {
   json.decode<List<Planned>>(signed_in("bo").get("/plan").json_at("releases"))
@@ -33,6 +41,7 @@ type Change = put(path: Text, body: Text) | report(Progress) | leave(Text) | end
 data Office {
   rng: Rng,
   people: List<Text>,
+  feeders: Map<Text, Text> = Map(),
   day: Int = 1,
   hour: Int = 8,
   worked: Map<(Text, Text, Text), Int> = Map(),
@@ -56,20 +65,19 @@ fn Office.set_up(edit self) {
     enter("/sources/{source}", `{"title":"T","frequency":"monthly","usual_delay_days":2}`)
   }
 
-  var feeders = Map<Text, Text>()
   for at in 0..@rng.between(4, 7) {
     name = "series-{at}"
     hours = List.filled_by(@rng.between(1, 3), _ => @rng.between(2, 20))
     for step, left in hours { @left[(name, "task-{step}")] = left }
-    if at > 0 and @rng.chance(0.4) { feeders[name] = "series-{@rng.below(at)}" }
-    add_series(name, hours, sources.get(@rng.below(6)), feeders.get(name).map(it => it[..]))
+    if at > 0 and @rng.chance(0.4) { @feeders[name] = "series-{@rng.below(at)}" }
+    add_series(name, hours, sources.get(@rng.below(6)), @feeders.get(name).map(it => it[..]))
   }
 
   spare = @rng.between(0, 7)
   var days = Map<Text, Int>()
   for release in plan().sorted_by(it => it.series) {
     offered = time.days_between(march_date(0), release.date else panic("it all fits"))
-    after_feeder = feeders.get(release.series).map(name => days[name]) else 0
+    after_feeder = @feeders.get(release.series).map(name => days[name]) else 0
     days[release.series] = max(offered + @rng.between(0, spare), after_feeder)
   }
 
@@ -302,4 +310,65 @@ fn take_back_mistakes(seed: Int) {
 test "any changes that are taken back in turn cost no date" (seed: Int) with scenarios {
   set_time_limit(5m)
   take_back_mistakes(seed)
+}
+
+// Nothing is approved here, so a release misses its day, and then holds up those that depend on it.
+fn Office.is_held_up(self, releases: [Planned], series: Text) -> Bool {
+  release = releases.first_where(it => it.series == series) else panic("nothing opens")
+  has_missed = release.announced is some(date) and date < march_date(@day)
+  (has_missed and release.tasks.is_empty())
+    or @feeders.get(series) is some(feeder) and @is_held_up(releases, feeder)
+}
+
+// Marks the deliveries that would be overdue tomorrow as arrived.
+fn Office.receive_data(self) {
+  for source in sources {
+    news = signed_in("bo").get("/sources/{source}/2027-02")
+    if news.text_at("status") == "expected" and news.text_at("date") <= march(@day) {
+      tell_of(source, "arrived", @day)
+    }
+  }
+}
+
+// Everyone follows the rota. A mistake may be made last thing at night, and corrected in the
+// morning.
+fn Office.report_the_next_morning(edit self) {
+  for _ in 0..@below(3) { _ = @make(@draw_news()) }
+  var late = List<Change>()
+  work = @rota()
+  go_past(@day, 17 + @below(7))
+  for done in work {
+    if @below(4) == 0 {
+      _ = @make(:report(done))
+    } else {
+      late.push(:report(Progress { ..done, worked: 0 }))
+    }
+  }
+
+  @receive_data()
+  kept = promised()
+  mistake = @draw_news()
+  if mistake is not :report(_) and @below(3) == 0 { late.push(@make(mistake)) }
+  @pass_the_night()
+  if @below(3) == 0 { @change_something_else() }
+  @rng.shuffle(edit late)
+  for change in late { _ = @make(change) }
+
+  releases = plan()
+  for release in releases.filter(it => kept.has(it.series)) {
+    expect release.status == "promised" or @is_held_up(releases, release.series)
+  }
+}
+
+fn report_late(seed: Int) {
+  with_drawn_office(seed, office => {
+    give_di_a_date()
+    for _ in 0..10 { office.report_the_next_morning() }
+  })
+}
+
+test "once the late reports are in, each date that yesterday's plan kept is kept" (seed: Int)
+    with scenarios {
+  set_time_limit(5m)
+  report_late(seed)
 }
