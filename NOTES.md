@@ -21,9 +21,10 @@
 8. Following the rota, with no new bad news, never loses a date that the plan was keeping. Rule 2
    outranks this: if a release has missed its day, and still has no new date when one that depends
    on it is due, that one is at risk too.
-9. Bad news that's taken back, before any work or announcement has followed from it, restores every
-   date. That goes for up to eight losses in a row, and for two in a very large office. It doesn't
-   restore hours that have passed and were on none of today's rotas.
+9. Any change that's taken back, good news or bad, before any work or announcement has followed from
+   it, restores every date. That goes for up to eight losses in a row, and for two in a very large
+   office. It doesn't restore hours that have passed and were on none of today's rotas. A missing
+   report is bad news, which the late report takes back.
 10. Every date that late data alone puts at risk says which data it was, while it's at risk.
 11. An announcement never puts at risk another date that the plan was keeping, whether it gives a
     first date, moves one in either direction or withdraws one.
@@ -75,11 +76,16 @@ Planning:
   aside for keeps them if it can use them, and the chief can postpone it to free them.
 - Each plan starts from the last one. If a day has had several rotas, it starts from the last that
   fits the hours which people reported, so they may go on with the one that they read earlier.
-- If bad news costs one date and so frees the hours for another, taking it back undoes both. Once
+- If a change costs one date and so frees the hours for another, taking it back undoes both. Once
   any work has been reported or a date announced, the one that gained keeps its hours. So it does
   if the data is only less late than was feared, or if none of the lost hours have come back.
+- If other bad news still stands, a date that has all its own hours back is restored even so.
+- Work has followed once someone reports more `hours_today`, unless that's corrected back the same
+  day. A late report has only `hours_left` for the earlier day, so it doesn't count.
 - For rule 9, a very large office has thousands of promised tasks, or dozens of dates at risk. It
   can undo the first loss and the latest. Beyond the limit, a date that gained may keep its hours.
+- A change that has cost no date is remembered through the next 15 changes to the promised work or
+  to today's rota, or the next 3 in a very large office.
 
 Dates:
 - A release's days in hand are the open weekdays after its last planned work and before its date.

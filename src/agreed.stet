@@ -8,6 +8,7 @@ import ./period { Period }
 import ./planning/plan { Plan }
 import ./planning/problem { Booking }
 import ./planning/rota { DayHours }
+import ./premises { Premise, Premises }
 import ./series { ReleaseId }
 
 pub data AgreedDay { person: Text, date: Date, hours: DayHours }
@@ -26,11 +27,12 @@ pub data AgreedWork {
 
 // `deliveries` has the date that the plan assumed for each source and period that it waited for.
 // `on_time` has the earliest that any announcement counted on, so that data which was hoped for
-// early isn't late when it comes as first expected.
+// early isn't late when it comes as first expected. An earlier version saved no `premises`.
 pub data AgreedPlan {
   releases: Map<ReleaseId, AgreedWork> = Map(),
   deliveries: Map<(Text, Period), Date?> = Map(),
   on_time: Map<(Text, Period), Date> = Map(),
+  premises: Premises? = none,
 }
 
 // `earlier` is the plan that this one takes over from.
@@ -123,27 +125,63 @@ pub fn AgreedPlan.kept_jobs(self, backlog: Backlog) -> Set<Size> {
   kept
 }
 
+// How things differ from what this plan expected them to be by now.
+pub fn AgreedPlan.changes_in(self, now: Premises) -> Set<Premise>? {
+  premises = try @premises
+  premises.changes_in(now, (id, task) => {
+    if premises.date == now.date { return 0 }
+    days = @releases.get(id)?.tasks.get(task)?.days else []
+    days.sum(day => if day.date < now.date { day.hours } else { 0 })
+  })
+}
+
 // How many hours the promises that this plan kept now need, with those that they depend on, beyond
 // what's left of the hours that it had.
-pub fn AgreedPlan.hours_short(self, backlog: Backlog) -> Int {
-  var short = 0, needed = @kept_jobs(backlog), free = copy backlog.problem.capacity
-  for job, release in reverse backlog.releases {
-    if not needed.has(job) { continue }
-    needed.extend(backlog.problem.jobs[job].after)
-    for at, step in backlog.problem.jobs[job].steps {
-      var left = step.hours
-      for day in @releases.get(release.id)?.tasks.get(release.tasks[at].name)?.days else [] {
-        it = day.booking(backlog) else continue
-        if not (step.workers.has(it.worker) and step.ready is some(ready) and ready <= it.day) {
-          continue
-        }
+pub fn AgreedPlan.hours_short(self, backlog: Backlog) -> Int { @shortfalls(backlog).sum() }
 
-        usable = min(left, min(it.hours, free[it.worker][it.day]))
-        free[it.worker][it.day] -= usable
-        left -= usable
+// The jobs whose promises this plan kept, and which lack none of those hours.
+pub fn AgreedPlan.intact_jobs(self, backlog: Backlog) -> Set<Size> {
+  var intact = Set<Size>()
+  for job, short in @shortfalls(backlog) {
+    if short == 0 and backlog.problem.jobs[job].after.all(it => intact.has(it)) { intact.add(job) }
+  }
+
+  intact.intersection(@kept_jobs(backlog))
+}
+
+// Each job's part of `hours_short`. Hours count only if they still come after the work that they
+// have to follow.
+fn AgreedPlan.shortfalls(self, backlog: Backlog) -> List<Int> {
+  jobs = backlog.problem.jobs
+  var needed = @kept_jobs(backlog)
+  for at, job in reverse jobs {
+    if needed.has(at) { needed.extend(job.after) }
+  }
+
+  var free = copy backlog.problem.capacity
+  var short = List<Int>.filled(jobs.size, 0), first_free = List<Int>.filled(jobs.size, 0)
+  for job, release in backlog.releases {
+    if not needed.has(job) { continue }
+    var from = jobs[job].after.map(it => first_free[it]).max() else 0
+    for at, step in jobs[job].steps {
+      days = @releases.get(release.id)?.tasks.get(release.tasks[at].name)?.days else []
+      usable = days
+        .filter_map(day => day.booking(backlog))
+        .filter(
+          it => step.workers.has(it.worker)
+            and step.ready is some(ready)
+            and max(ready, from) <= it.day
+        )
+      var left = step.hours
+      for it in usable {
+        hours = min(left, min(it.hours, free[it.worker][it.day]))
+        free[it.worker][it.day] -= hours
+        left -= hours
+        if hours > 0 { first_free[job] = it.day + 1 }
       }
 
-      short += left
+      from = max(from, first_free[job])
+      short[job] += left
     }
   }
 

@@ -334,8 +334,9 @@ fn Office.receive_data(self) {
 // morning.
 fn Office.report_the_next_morning(edit self) {
   for _ in 0..@below(3) { _ = @make(@draw_news()) }
+  @receive_data()
   var late = List<Change>()
-  work = @rota()
+  (kept, work) = (promised(), @rota())
   go_past(@day, 17 + @below(7))
   for done in work {
     if @below(4) == 0 {
@@ -345,8 +346,6 @@ fn Office.report_the_next_morning(edit self) {
     }
   }
 
-  @receive_data()
-  kept = promised()
   mistake = @draw_news()
   if mistake is not :report(_) and @below(3) == 0 { late.push(@make(mistake)) }
   @pass_the_night()

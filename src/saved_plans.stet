@@ -2,6 +2,8 @@
 //
 // A read works out the plan and saves nothing. It's saved later, just before something changes it
 // or once its day is over, so what's saved is exactly what the office was shown.
+part going_back
+
 import time { Date }
 import server/http
 import server/jobs
@@ -17,6 +19,7 @@ import ./office { Office, Today }
 import ./planning/plan { Plan, backs_the_same_work }
 import ./planning/rota { DayHours }
 import ./planning/scheduler { schedule }
+import ./premises { Premises }
 import ./progress { Workday, reported_on }
 import ./series { ReleaseId }
 import ./state { database, State }
@@ -28,8 +31,8 @@ const max_fallbacks = 8
 const fallback_budget = 50_000
 
 // `rota` is all that people will have reported for `date` if they follow this plan. `fallbacks` are
-// the ids of earlier plans, which kept dates that it doesn't. `hours_short` is how far each of them
-// then fell short.
+// the ids of earlier plans, which kept dates that it doesn't. `hours_short` is how far each of
+// them, and each recent plan, then fell short.
 pub data SavedPlan {
   date: Date,
   rota: Workday,
@@ -43,12 +46,14 @@ data EarlierReports { date: Date, reported: Workday, last_acted_on: Int }
 
 // The ids count up. `unsaved_from` is when the plan may first differ from those that are saved, and
 // is none until a date has been announced. No work or announcement has followed from any plan that
-// came after `last_acted_on`. `given` is for the day of the last plan.
+// came after `last_acted_on`. `given` is for the day of the last plan. `recent` has the ids of the
+// latest plans that differ, in case a change that has cost no date is taken back.
 pub type SavedPlans {
   by_id: store.Table<Int, SavedPlan> = store.Table(),
   unsaved_from: Moment? = none,
   last_acted_on: Int = 0,
   given: GivenHours? = none,
+  recent: List<Int> = [],
   earlier_reports: List<EarlierReports> = [],
 }
 
@@ -167,6 +172,7 @@ pub fn note_announcement(
   announced: CurrentPlan,
 ) {
   after.plans.note_change(before, here, now)
+  after.plans.recent.clear()
   after.plans.save(before, announced, is_announced: true)
   after.plans.last_acted_on = after.plans.last_id()
   after.plans.earlier_reports.clear()
@@ -251,51 +257,34 @@ fn SavedPlans.plan_at(self, state: State, now: Today) -> CurrentPlan {
 
   var backlog = Backlog(state, now)
   backlog.problem.closing = @given_on(state, now.date).closing(state, backlog)
-  (start, followed) = @followed(state, now) else {
+  undone = @undone_to(state, backlog)
+  (start, followed) = @followed(state, now, undone) else {
     plan = schedule(backlog.problem)
     return CurrentPlan { backlog, plan, forebears: [], earlier: Frozen.of(AgreedPlan {}) }
   }
 
   followed.agreed.set_aside(edit backlog)
   var plan = schedule(backlog.problem)
-
-  // The news that cost a date may have been taken back. Several plans' dates may then be possible,
-  // and one whose own hours are all there again is the one to go back to.
-  worth_trying = @by_id.get_all(first_and_last(followed.fallbacks, fallback_limit(backlog, plan)))
-  restored = worth_trying.first_where(((id, it)) => {
-    id >= @last_acted_on
-      and not followed.agreed.kept_jobs(backlog).has_all(it.agreed.kept_jobs(backlog))
-      and it.agreed.hours_short(backlog) == 0
-  })?.0
-
-  for (id, fallback) in worth_trying.sorted_by(((id, _)) => id != restored) {
+  for way in @ways_back(state, backlog, followed, plan, undone) {
     invariant backlog.has_true_hours(state, now) and backlog.has_true_work(state)
     invariant backlog.has_true_promises(state)
     invariant backlog.has_true_office_days(state) and plan.leaves_margins(backlog.problem)
 
-    (kept, kept_then) = (plan.kept_jobs(backlog.problem), fallback.agreed.kept_jobs(backlog))
-    if kept.has_all(kept_then) and id != restored { continue }
+    kept = plan.kept_jobs(backlog.problem)
+    if not way.is_worth_trying(kept) { continue }
     spec planned = backlog.problem
-    fallback.agreed.set_aside(edit backlog)
+    way.saved.agreed.set_aside(edit backlog)
     proof backs_the_same_work(plan, planned, backlog.problem)
     other = schedule(backlog.problem)
     kept_by_other = other.kept_jobs(backlog.problem)
-
-    // Until someone has acted on the news, it can be undone even if another date gained by it. Data
-    // that's just less late than was feared doesn't undo it.
-    slips = kept_then.keys().flat_map(job => {
-      followed.agreed.releases.get(backlog.releases[job].id)?.slips else []
-    })
-
-    can_undo = id >= @last_acted_on
-      and @has_hours_back(id, fallback, backlog, was_late: not slips.is_empty())
-      and not slips.any(slip => slip.still_stands(state, now.date))
-    if can_undo and kept_by_other.has_all(kept_then) {
+    if way.is_taken(backlog, kept, kept_by_other) {
+      // A mistake leaves no mark on the rota, unless it showed how to keep more.
+      has_its_old_rota = way.reason is :as_it_was and kept_by_other.has_all(kept)
       return CurrentPlan {
         backlog,
-        plan: if kept.has_all(kept_then) { plan } else { other },
-        forebears: fallback.fallbacks + [id],
-        earlier: fallback.agreed,
+        plan: if kept.has_all(way.kept) and not has_its_old_rota { plan } else { other },
+        forebears: way.saved.fallbacks + [way.id],
+        earlier: way.saved.agreed,
       }
     }
 
@@ -306,24 +295,9 @@ fn SavedPlans.plan_at(self, state: State, now: Today) -> CurrentPlan {
   CurrentPlan { backlog, plan, forebears, earlier: followed.agreed }
 }
 
-// The planner may happen to meet a fallback's dates while all the news that cost them still stands,
-// so some hours have to have come back since the last plan. If its data `was_late`, they may all
-// have come back before it was on time.
-fn SavedPlans.has_hours_back(
-  self,
-  id: Int,
-  fallback: SavedPlan,
-  backlog: Backlog,
-  was_late: Bool,
-) -> Bool {
-  was_short = @by_id.get(@last_id())?.hours_short.get(id) else return true
-  short = fallback.agreed.hours_short(backlog)
-  short < was_short or (short == 0 and was_late)
-}
-
 // A day can have several rotas, and people may have read theirs before the latest news. This finds
 // the last one that fits their reports, or else the last of all.
-fn SavedPlans.followed(self, state: State, now: Today) -> (Int, SavedPlan)? {
+fn SavedPlans.followed(self, state: State, now: Today, undone: Undone?) -> (Int, SavedPlan)? {
   plans = @by_id.all().to_list()
   last = try plans.last()
   date = last.1.date
@@ -332,7 +306,9 @@ fn SavedPlans.followed(self, state: State, now: Today) -> (Int, SavedPlan)? {
   fits = plans.last_where(((_, it)) => it.date == date and given.fit(state, it.rota, is_over))
   (id, plan) = fits else last
 
-  // Plans that were saved since the last report allow for all the work, so their dates still count.
+  // Plans that were saved since the last report allow for all the work, so their dates still count,
+  // unless they were made for a mistake.
+  if undone is not none { return (id, plan) }
   later = (last.1.fallbacks + [last.0]).filter(it => it > max(id, @last_acted_on))
   (id, SavedPlan { ..plan, fallbacks: plan.fallbacks + later })
 }
@@ -353,14 +329,23 @@ fn SavedPlans.save(edit self, state: State, current: CurrentPlan, is_announced: 
   @given = given
 
   causes = find_causes(state, backlog, plan, earlier)
-  var agreed = AgreedPlan(backlog, plan, causes, earlier)
+  premises = Premises(state, backlog)
+  @recent.retain(id => @by_id.get(id) is some(it) and not it.is_replaced_by(premises, rota))
+  @recent = copy @recent.last_items(2 * fallback_limit(backlog, plan))
+  var agreed = AgreedPlan { ..AgreedPlan(backlog, plan, causes, earlier), premises }
   if is_announced { agreed.count_on_deliveries() }
   fallbacks = @fallbacks_of(current)
-  hours_short =
-    Map.of(@by_id.get_all(fallbacks), ((id, it)) => (id, it.agreed.hours_short(backlog)))
+  remembered = @by_id.get_all(Set.of(fallbacks + @recent).keys())
+  hours_short = Map.of(remembered, ((id, it)) => (id, it.agreed.hours_short(backlog)))
   saved = SavedPlan { date: backlog.today, rota, fallbacks, agreed: Frozen.of(agreed), hours_short }
   @by_id.insert(@last_id() + 1, saved)
+  @recent.push(@last_id())
   @forget_old_plans(backlog.today)
+}
+
+// A late report may be of any of a day's rotas, so another rota doesn't replace one.
+fn SavedPlan.is_replaced_by(self, premises: Premises, rota: Workday) -> Bool {
+  (@date < premises.date or @rota == rota) and @agreed.changes_in(premises)?.size == 0
 }
 
 // News may be taken back to the latest plan that kept a date which is now lost, and then to each
@@ -394,12 +379,13 @@ fn first_and_last(ids: [Int], limit: Int) -> List<Int> {
   if ids.size <= limit { ids } else { ids[..1] + ids.last_items(limit - 1) }
 }
 
-// Keeps just the last plan for each of today's rotas, and their fallbacks.
+// Keeps just the recent plans, the last one for each of today's rotas, and their fallbacks.
 fn SavedPlans.forget_old_plans(edit self, today: Date) {
   var rotas = List<Workday>(), needed = Set<Int>()
   for (id, saved) in @by_id.all().reversed().to_list() {
-    if saved.date == today and not rotas.has(saved.rota) {
-      rotas.push(saved.rota)
+    is_last_of_rota = saved.date == today and not rotas.has(saved.rota)
+    if is_last_of_rota { rotas.push(saved.rota) }
+    if is_last_of_rota or @recent.has(id) {
       needed.extend(saved.fallbacks)
     } else if not needed.has(id) {
       @by_id.remove(id)

@@ -1,0 +1,123 @@
+// Which earlier plans a new one may go back to, when a change is taken back.
+part of saved_plans
+
+// A plan from before a change that has just been taken back. It's exact if nothing else has changed
+// since. `cost_a_date` is whether the plan after it lost one.
+data Undone { id: Int, is_exact: Bool, cost_a_date: Bool }
+
+// Of the plans that agree with all that the latest change did, this finds the one that differs
+// least in other ways, and then the latest.
+fn SavedPlans.undone_to(self, state: State, backlog: Backlog) -> Undone? {
+  plans = @by_id.all().to_list().filter(((id, _)) => id >= @last_acted_on)
+  if plans.size < 2 or plans.last()?.1.date != backlog.today { return none }
+  premises = Premises(state, backlog)
+  latest = try plans.last()?.1.agreed.changes_in(premises)
+  if latest.is_empty() { return none }
+
+  var agreeing = List<(Size, Size)>()
+  for at in reverse 0..plans.size - 1 {
+    changes = plans[at].1.agreed.changes_in(premises) else continue
+    if not changes.has_any(latest) { agreeing.push((at, changes.size)) }
+  }
+
+  (at, other_changes) = try agreeing.min_by(it => it.1)
+  kept_next = plans[at + 1].1.agreed.kept_jobs(backlog)
+  Undone {
+    id: plans[at].0,
+    is_exact: other_changes == 0,
+    cost_a_date: not kept_next.has_all(plans[at].1.agreed.kept_jobs(backlog)),
+  }
+}
+
+// Until someone has acted on a change, it can be undone even if another date gained by it. This is
+// why an earlier plan may do that:
+// - `as_it_was`: everything is just as it expected.
+// - `all_hours_back`, `some_hours_back`: the latest change gave it hours that it had lost.
+// - `change_undone`: a change that mattered has been taken back, but others stand.
+// - `no_reason`: it's only of use if it shows how to keep more dates.
+type Reason = as_it_was | all_hours_back | some_hours_back | change_undone | no_reason
+
+data WayBack { id: Int, saved: SavedPlan, kept: Set<Size>, reason: Reason }
+
+// Lists the plans that are worth trying, in turn. `plan` started from `followed`. Several plans'
+// dates may be possible, and the first whose own hours are all there again is the one to go back
+// to.
+fn SavedPlans.ways_back(
+  self,
+  state: State,
+  backlog: Backlog,
+  followed: SavedPlan,
+  plan: Plan,
+  undone: Undone?,
+) -> List<WayBack> {
+  var ids = first_and_last(followed.fallbacks, fallback_limit(backlog, plan))
+  if undone is some(it) { ids.push_unique(it.id) }
+  kept_before = followed.agreed.kept_jobs(backlog)
+  costs_a_date = not plan.kept_jobs(backlog.problem).has_all(kept_before)
+  ways = @by_id.get_all(ids).map(((id, saved)) => {
+    kept = saved.agreed.kept_jobs(backlog)
+    reason: Reason = if undone?.id == id and undone?.is_exact == true {
+      :as_it_was
+    } else if @has_hours_back(id, saved, followed, undone, state, backlog) {
+      is_whole = saved.agreed.hours_short(backlog) == 0 and not kept_before.has_all(kept)
+      if is_whole { :all_hours_back } else { :some_hours_back }
+    } else if undone?.id == id and (costs_a_date or undone?.cost_a_date == true) {
+      :change_undone
+    } else {
+      :no_reason
+    }
+
+    WayBack { id, saved, kept, reason }
+  })
+
+  ways.sorted_by(it => (Int(it.reason), it.id != undone?.id))
+}
+
+// Whether there's a point in planning from it, given the jobs that are `kept` already. Going back
+// to where things are also goes back to what was blamed then, and to the fallbacks that there were.
+fn WayBack.is_worth_trying(self, kept: Set<Size>) -> Bool {
+  @reason is :as_it_was | :all_hours_back or not kept.has_all(@kept)
+}
+
+// `kept_by_it` are the jobs that planning from it keeps. If other news stands, so that some of its
+// dates are still lost, one that has its own hours back may take those of the dates that gained.
+fn WayBack.is_taken(self, backlog: Backlog, kept: Set<Size>, kept_by_it: Set<Size>) -> Bool {
+  if @reason is :no_reason { return false }
+  if @reason is not :change_undone and kept_by_it.has_all(@kept) { return true }
+  kept_by_it.has_all(kept.intersection(@kept))
+    and kept_by_it.difference(kept).has_any(@saved.agreed.intact_jobs(backlog))
+}
+
+// Whether the latest change gave a fallback some of its hours back, before anyone had acted on
+// their loss. The planner may happen to meet its dates without that.
+fn SavedPlans.has_hours_back(
+  self,
+  id: Int,
+  fallback: SavedPlan,
+  followed: SavedPlan,
+  undone: Undone?,
+  state: State,
+  backlog: Backlog,
+) -> Bool {
+  if id < @last_acted_on { return false }
+  short = fallback.agreed.hours_short(backlog)
+  slips = fallback.agreed.kept_jobs(backlog).keys().flat_map(job => {
+    followed.agreed.releases.get(backlog.releases[job].id)?.slips else []
+  })
+
+  if undone?.id != id {
+    // Data that's just less late than was feared doesn't count, even if it gives all the hours
+    // back. They count once it's on time.
+    if slips.any(it => it.still_stands(state, backlog.today)) { return false }
+
+    // Nor do hours count that it already had before a mistake.
+    if undone is some(it) and (@was_short(id, as_of: it.id) else 0) <= short { return false }
+  }
+
+  was_short = @was_short(id, as_of: @last_id()) else return undone is none
+  short < was_short or (short == 0 and not slips.is_empty())
+}
+
+fn SavedPlans.was_short(self, id: Int, as_of: Int) -> Int? {
+  @by_id.get(as_of)?.hours_short.get(id)
+}
