@@ -1,10 +1,11 @@
 // A release waits for many deliveries, which slip and then turn out to be on time.
 import json
+import random { Rng }
 import server/scenarios
 import ./changes { begin_the_day }
 import ./evening { go_past }
-import ./late_survey { drafted_reason, enter, field, is_put_off, march, with_office }
-import ./scenes { announce, notice }
+import ./late_survey { drafted_reason, drafts, enter, field, is_put_off, march, with_office }
+import ./scenes { announce, notice, planned }
 
 fn add_source(name: Str) {
   source = json.object().put("title", name.upper_ascii()).put("frequency", "monthly")
@@ -56,5 +57,69 @@ test "a late delivery is named though eight others were marked a day late" with 
       expect is_put_off("a", 23) and is_blamed("z/2026-12", by: "a")
       expect drafted_reason("a") == "The data from Z for 2026-12 is late."
     }
+  })
+}
+
+// Each release depends on the one before it, and has its own sources. Returns the deliveries that
+// each waits for, itself or through the others.
+fn add_a_chain(edit rng: Rng) -> Map<Text, List<Text>> {
+  (period, first_month) = if rng.chance(0.5) { ("2026", 1) } else { ("2026-Q4", 10) }
+  var waits_for = Map<Text, List<Text>>(), deliveries = List<Text>()
+  for at in 0..rng.between(1, 3) {
+    sources = List.filled_by(rng.between(1, 2), it => "source-{at}-{it}")
+    for source in sources {
+      add_source(source)
+      for month in first_month..=12 { deliveries.push("{source}/2026-{month.zero_pad(2)}") }
+    }
+
+    add_series("series-{at}", period, sources, waits_for.keys().last_items(1))
+    waits_for["series-{at}"] = deliveries
+  }
+
+  expect announce(waits_for.keys().map(it => notice("{it}/{period}", planned("{it}/{period}"))))
+      .status()
+    == 201
+  waits_for
+}
+
+// `late` is in the order in which they slipped.
+fn expect_blame(waits_for: Map<Text, List<Text>>, late: [Text], is_in_order: Bool) {
+  for series, deliveries in waits_for {
+    candidates = late.filter(it => deliveries.has(it))
+    if candidates.is_empty() { continue }
+    named = json.parse(field(series, "late_input") else "")
+    delivery = "{named.at("source").opt_text() else ""}/{named.at("period").opt_text() else ""}"
+    expect if is_in_order { delivery == candidates[0] } else { candidates.has(delivery) }
+    expect is_blamed(delivery, by: series)
+  }
+}
+
+test "however many deliveries slip and turn out to be on time, one that's late is named" (seed: Int)
+    with scenarios {
+  set_time_limit(5m)
+  var rng = random.new(seed)
+  with_office(["bo"], () => {
+    go_past(1, 8)
+    waits_for = add_a_chain(edit rng)
+    var late = copy (waits_for.values().last() else panic("there's a release"))
+    rng.shuffle(edit late)
+
+    // If nobody says anything until they're overdue, they all slip at once.
+    is_overdue = rng.chance(0.3)
+    if is_overdue {
+      begin_the_day(8)
+    } else {
+      for it in late { tell_of(it, "expected", rng.between(8, 19)) }
+    }
+
+    while not late.is_empty() {
+      // Going back to the plan that kept a date finds the slips since then all at once, too.
+      is_in_order = not is_overdue and field("series-0", "status") == "at_risk"
+      expect_blame(waits_for, late, is_in_order)
+      at = if rng.chance(0.7) { 0 } else { rng.between(0, late.size - 1) }
+      tell_of(late.remove(at), "arrived", 1)
+    }
+
+    expect not drafts().contains("is late")
   })
 }
