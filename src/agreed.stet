@@ -84,6 +84,12 @@ pub fn AgreedPlan.count_on_deliveries(edit self) {
   }
 }
 
+pub fn AgreedPlan.has_deliveries_of(self, backlog: Backlog) -> Bool {
+  backlog.awaited.all(it => {
+    @deliveries.get((it.source, it.period)) == some(it.delivery.comes_on(backlog.today))
+  })
+}
+
 pub fn AgreedPlan.due_to_begin(self, id: ReleaseId, task: Str) -> Date? {
   @releases.get(id)?.tasks.get(task)?.due_to_begin
 }

@@ -32,10 +32,11 @@ fn SavedPlans.undone_to(self, state: State, backlog: Backlog) -> Undone? {
 // Until someone has acted on a change, it can be undone even if another date gained by it. This is
 // why an earlier plan may do that:
 // - `as_it_was`: everything is just as it expected.
+// - `same_work`: so is all the work, but there's news of data that makes no difference to it.
 // - `all_hours_back`, `some_hours_back`: the latest change gave it hours that it had lost.
 // - `change_undone`: a change that mattered has been taken back, but others stand.
 // - `no_reason`: it's only of use if it shows how to keep more dates.
-type Reason = as_it_was | all_hours_back | some_hours_back | change_undone | no_reason
+type Reason = as_it_was | same_work | all_hours_back | some_hours_back | change_undone | no_reason
 
 data WayBack { id: Int, saved: SavedPlan, kept: Set<Size>, reason: Reason }
 
@@ -57,7 +58,7 @@ fn SavedPlans.ways_back(
   ways = @by_id.get_all(ids).map(((id, saved)) => {
     kept = saved.agreed.kept_jobs(backlog)
     reason: Reason = if undone?.id == id and undone?.is_exact == true {
-      :as_it_was
+      if saved.agreed.has_deliveries_of(backlog) { :as_it_was } else { :same_work }
     } else if @has_hours_back(id, saved, followed, undone, state, backlog) {
       is_whole = saved.agreed.hours_short(backlog) == 0 and not kept_before.has_all(kept)
       if is_whole { :all_hours_back } else { :some_hours_back }
