@@ -87,7 +87,7 @@ A `reason` has up to 1,000 characters, of which at least one is a letter or a di
 **Which data is blamed.** A date at risk has a `late_input` if data that it waits for, itself or
 through the releases that it depends on, is now later than the last plan to keep that date expected,
 and later than the announcements counted on. A slip that leaves the data in time for its task
-doesn't count. Of several deliveries, it's the first that slipped. Where late data and other trouble
+doesn't count. Of several deliveries, it's the first that slipped and is still late. Where late data and other trouble
 mix, the order decides. If the data put the date at risk, it's named whatever goes wrong afterward,
 unless it turns out to be on time. If something else did, data is named only once it slips past the
 day when its task was due to begin.

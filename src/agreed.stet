@@ -1,15 +1,17 @@
 // The plans that the office has been shown. Each new plan starts from one of these. A search from
 // nothing might not find its hours again, and would then report a risk although nothing had gone
 // wrong.
+import bitset { BitSet }
 import time { Date }
 import ./backlog { Backlog }
-import ./causes { Cause, Slip }
+import ./causes { Causes }
 import ./period { Period }
 import ./planning/plan { Plan }
 import ./planning/problem { Booking }
 import ./planning/rota { DayHours }
 import ./premises { Premise, Premises }
 import ./series { ReleaseId }
+import ./slips { Slip }
 
 pub data AgreedDay { person: Text, date: Date, hours: DayHours }
 
@@ -17,12 +19,13 @@ pub data AgreedDay { person: Text, date: Date, hours: DayHours }
 // slipped.
 pub data AgreedTask { days: List<AgreedDay>, due_to_begin: Date? }
 
-// `kept` is the release's announced date, if the plan met it. If it didn't, `slips` is the late
-// data to blame.
+// `kept` is the release's announced date, if the plan met it. If it didn't, `slips` and
+// `more_slips` are the two parts of the `Slips` to blame.
 pub data AgreedWork {
   tasks: Map<Text, AgreedTask> = Map(),
   kept: Date? = none,
   slips: List<Slip> = [],
+  more_slips: BitSet = BitSet(),
 }
 
 // `deliveries` has the date that the plan assumed for each source and period that it waited for.
@@ -33,16 +36,17 @@ pub data AgreedPlan {
   deliveries: Map<(Text, Period), Date?> = Map(),
   on_time: Map<(Text, Period), Date> = Map(),
   premises: Premises? = none,
+  shared_slips: List<Slip> = [],
 }
 
 // `earlier` is the plan that this one takes over from.
 pub fn AgreedPlan.new(
   backlog: Backlog,
   plan: Plan,
-  causes: [Cause],
+  causes: Causes,
   earlier: AgreedPlan,
 ) -> AgreedPlan {
-  var agreed = AgreedPlan {}
+  var agreed = AgreedPlan { shared_slips: causes.shared_slips }
   for input in backlog.awaited {
     key = (input.source, input.period)
     comes = input.delivery.comes_on(backlog.today)
@@ -54,7 +58,8 @@ pub fn AgreedPlan.new(
     job = backlog.problem.jobs[at]
     is_kept = job.is_kept_by(plan.outcomes[at])
     kept = if is_kept { backlog.announced(at) } else { none }
-    var work = AgreedWork { kept, slips: causes[at].slips }
+    blamed = causes.by_job[at].slips
+    var work = AgreedWork { kept, slips: blamed.listed, more_slips: blamed.more }
     for step, task in release.tasks {
       days = plan.work[at][step].map(booking => AgreedDay {
         person: backlog.people[booking.worker],
@@ -88,6 +93,13 @@ pub fn AgreedPlan.has_deliveries_of(self, backlog: Backlog) -> Bool {
   backlog.awaited.all(it => {
     @deliveries.get((it.source, it.period)) == some(it.delivery.comes_on(backlog.today))
   })
+}
+
+// The positions in `shared_slips` of those that are to blame for some release.
+pub fn AgreedPlan.shared_in_use(self) -> BitSet {
+  var in_use = BitSet()
+  for _, work in @releases { in_use.add_all(work.more_slips) }
+  in_use
 }
 
 pub fn AgreedPlan.due_to_begin(self, id: ReleaseId, task: Str) -> Date? {

@@ -1,7 +1,7 @@
 // A release waits for many deliveries, which slip and then turn out to be on time.
 import json
 import random { Rng }
-import server/scenarios
+import server/scenarios { kill, start }
 import ./changes { begin_the_day }
 import ./evening { go_past }
 import ./late_survey { drafted_reason, drafts, enter, field, is_put_off, march, with_office }
@@ -46,6 +46,11 @@ test "a late delivery is named though eight others were marked a day late" with 
     expect announce([notice("a/2026-Q4", march(3))]).status() == 201
     begin_the_day(2)
     tell_of("z/2026-12", "expected", 19)
+    if each(false, true) {
+      kill()
+      start([])
+    }
+
     for source in sources {
       for month in 10..=12 {
         if (source[..], month) != ("z", 12) { tell_of("{source}/2026-{month}", "arrived", 1) }

@@ -55,7 +55,7 @@ fn show_plan(_: SignedIn<Text>, request: Request) -> PlanView {
     CurrentPlan { backlog, plan, earlier, .. } = current_plan(state, here, now)
     jobs = List.filled_by(backlog.releases.size, job => job)
     by_date = jobs.sorted_by(job => plan.outcomes[job].day() else Int.max_value())
-    causes = find_causes(state, backlog, plan, earlier)
+    causes = find_causes(state, backlog, plan, earlier).by_job
     releases = by_date.map(job => release_view(backlog, plan, job, causes[job]))
     PlanView { today: backlog.today, releases }
   })

@@ -26,7 +26,7 @@ fn draft_notices(_: SignedIn<Text>, request: Request) -> DraftNotices {
   (here, now) = (office.current(), Clock.now())
   database.read(request, state => {
     CurrentPlan { backlog, plan, earlier, .. } = current_plan(state, here, now)
-    causes = find_causes(state, backlog, plan, earlier)
+    causes = find_causes(state, backlog, plan, earlier).by_job
     var notices = List<DraftNotice>()
     for at, job in backlog.problem.jobs {
       promised = job.promise else continue

@@ -120,7 +120,7 @@ test "a date that late data put at risk under the last version still says so" {
   state.deliveries.put(("survey", release("rents/2027-02").period), :unknown)
   CurrentPlan { backlog, plan, earlier, .. } =
     current_plan(state, utc_office(), march(1).start_of_day())
-  causes = find_causes(state, backlog, plan, earlier)
+  causes = find_causes(state, backlog, plan, earlier).by_job
   expect causes.map(cause => cause.late_input()?.source else "") == ["survey", "survey"]
 }
 
