@@ -385,9 +385,7 @@ test "a rota can be followed from whatever hour it was read" (seed: Int) with sc
 }
 
 // The chief asks for the soonest date that she can get for each release.
-test "until midnight, a rota that isn't yet reported costs no date and frees no hours" (seed: Int)
-    with scenarios {
-  set_time_limit(2m)
+fn announce_all_evening(seed: Int) {
   with_drawn_office(seed, office => {
     office.announce_some()
     var kept = promised(), work = todays_work()
@@ -411,4 +409,15 @@ test "until midnight, a rota that isn't yet reported costs no date and frees no 
     for done in work { done.send() }
     expect promised() == kept
   })
+}
+
+test "until midnight, a rota that isn't yet reported costs no date and frees no hours" (seed: Int)
+    with scenarios {
+  set_time_limit(2m)
+  announce_all_evening(seed)
+}
+
+// In this office, an announcement after closing time leaves Bo's hours out of today's rota.
+test "reporting the morning's rota doesn't cost a date that was announced since" with scenarios {
+  announce_all_evening(14)
 }
