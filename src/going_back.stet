@@ -47,12 +47,16 @@ fn SavedPlans.ways_back(
   self,
   state: State,
   backlog: Backlog,
+  start: Int,
   followed: SavedPlan,
   plan: Plan,
   undone: Undone?,
 ) -> List<WayBack> {
   var ids = first_and_last(followed.fallbacks, fallback_limit(backlog, plan))
   if undone is some(it) { ids.push_unique(it.id) }
+
+  // People may have followed an earlier rota, and the last plan's dates may be possible even so.
+  if start != @last_id() { ids.push_unique(@last_id()) }
   kept_before = followed.agreed.kept_jobs(backlog)
   costs_a_date = not plan.kept_jobs(backlog.problem).has_all(kept_before)
   ways = @by_id.get_all(ids).map(((id, saved)) => {
@@ -115,7 +119,8 @@ fn SavedPlans.has_hours_back(
     if undone is some(it) and (@was_short(id, as_of: it.id) else 0) <= short { return false }
   }
 
-  was_short = @was_short(id, as_of: @last_id()) else return undone is none
+  was_short =
+    @was_short(id, as_of: @last_id()) else return undone is none and followed.fallbacks.has(id)
   short < was_short or (short == 0 and not slips.is_empty())
 }
 

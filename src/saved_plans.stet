@@ -265,7 +265,7 @@ fn SavedPlans.plan_at(self, state: State, now: Today) -> CurrentPlan {
 
   followed.agreed.set_aside(edit backlog)
   var plan = schedule(backlog.problem)
-  for way in @ways_back(state, backlog, followed, plan, undone) {
+  for way in @ways_back(state, backlog, start, followed, plan, undone) {
     invariant backlog.has_true_hours(state, now) and backlog.has_true_work(state)
     invariant backlog.has_true_promises(state)
     invariant backlog.has_true_office_days(state) and plan.leaves_margins(backlog.problem)
