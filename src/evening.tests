@@ -327,10 +327,7 @@ fn Watched.hear_news(edit self) {
   }
 }
 
-test "no rota has new work that would run past closing time, and the clock costs no date" (
-  seed: Int,
-) with scenarios {
-  set_time_limit(2m)
+fn watch_two_days(seed: Int) {
   with_drawn_office(seed, office => {
     office.announce_some()
     office.expect_work_to_fit()
@@ -346,6 +343,18 @@ test "no rota has new work that would run past closing time, and the clock costs
       }
     }
   })
+}
+
+test "no rota has new work that would run past closing time, and the clock costs no date" (
+  seed: Int,
+) with scenarios {
+  set_time_limit(2m)
+  watch_two_days(seed)
+}
+
+// In this office, two rotas each fill Cy's afternoon with a different task.
+test "hours from different rotas don't add up to more than there was time for" with scenarios {
+  watch_two_days(64)
 }
 
 // Work that wasn't promised gets fewer of the day's hours as it goes on.
