@@ -55,7 +55,8 @@ Planning:
 - A day's work is at most eight hours.
 - Hours that any of today's rotas has given someone for an announced date count in full until
   midnight, however little of the day is left, since they may be done and not yet reported. They
-  belong to that person and that task.
+  belong to that person and that task. Those of different rotas don't add up to more than there was
+  time for.
 - Anyone's other hours today fit, as whole hours, between now and closing time. They also leave time
   for hours that were given too recently to be done, so four that are given at 12:10 don't become
   eight in the next plan.

@@ -32,6 +32,7 @@ pub fn GivenHours.closing(self, state: State, backlog: Backlog) -> Closing {
     done = reported.hours_on((person, id, task))
     if done >= hours.size { continue }
     worked = hours_worked(state, person, @date)
+    closing.worked[worker] = worked
     closing.given[(worker, job, step)] =
       hours[done..].filter_map(it => it.map(most => most - worked))
   }

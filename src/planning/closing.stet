@@ -3,10 +3,12 @@
 import ./rota { DayHours, Share, longest_day }
 
 // `until_closing` is in whole hours. `given` is by worker, job and step. For each hour that was
-// given and isn't yet reported, it has how many were left until closing at the time.
+// given and isn't yet reported, it has how many were left until closing at the time, less any that
+// have been reported since. `worked` is all that each worker has reported.
 pub data Closing {
   until_closing: DayHours = longest_day,
   given: Map<(Size, Size, Size), List<Int>> = Map(),
+  worked: Map<Size, Int> = Map(),
 }
 
 // How many of the step's hours were given while there were more than `left` until closing time.
@@ -22,7 +24,10 @@ fn Closing.hours_given(self, worker: Size, job: Size, step: Size) -> Int {
 pub fn Closing.room_for(self, worker: Size, shares: [Share], job: Size, step: Size) -> Int {
   room = @room(worker, shares, left => @given_before(left, worker, job, step))
   is_all_given = shares.all(it => it.hours <= @hours_given(worker, it.job, it.step))
-  if is_all_given { max(room, @hours_given(worker, job, step)) } else { room }
+  if not is_all_given { return room }
+
+  // Work that's been reported doesn't crowd out given hours, but another rota's can.
+  max(room, min(@hours_given(worker, job, step), room + (@worked.get(worker) else 0)))
 }
 
 // How many new hours the worker could take on, beside those `shares`.
