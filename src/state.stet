@@ -72,6 +72,12 @@ spec fn opens_after_feeders(before: State, after: State) -> Bool {
   }
 }
 
+// A title from before there was this rule may stay as it is.
+fn stays_legible(was: Title?, is_now: Title?) -> Bool {
+  title = is_now else return true
+  was == title or says_something(title)
+}
+
 pub State is saved_state.Stored {
   keeps_jobs = true
 
@@ -141,5 +147,23 @@ pub State is saved_state.Stored {
     kept_embargo =
       tx.keeps_rule("a bulletin opens once, as approved, and not early", opens_as_agreed)
     proved require kept_embargo
+
+    series_are_named = after.series.all_changes(
+      before.series,
+      (_, was, is_now) => stays_legible(was?.title, is_now?.title),
+    )
+    sources_are_named = after.sources.all_changes(
+      before.sources,
+      (_, was, is_now) => stays_legible(was?.title, is_now?.title),
+    )
+    drafts_are_named = after.drafts.all_changes(before.drafts, (_, was, is_now) => {
+      stays_legible(was?.bulletin.headline, is_now?.bulletin.headline)
+    })
+
+    kept_names = tx.keeps_rule(
+      "a new title or headline has a letter or a digit",
+      series_are_named and sources_are_named and drafts_are_named,
+    )
+    proved require kept_names
   }
 }

@@ -1,9 +1,12 @@
 // These tests break each rule in `State.rules` on purpose. The routes never do, so nothing else
 // would notice if a rule were weakened or removed.
 import json
-import time { Date }
+import settings
+import time { Date, TimeOfDay }
+import zone { Zone }
 import ./calendar { Announcement, Slot }
 import ./drafts { Bulletin }
+import ./office { Office }
 import ./scenes { cpi, release }
 import ./words { Title }
 
@@ -132,4 +135,28 @@ test "a bulletin opens once, as it was approved, and not early" {
   publish(edit before, name, "Rose")
   expect not is_allowed(before, 0, now, state => publish(edit state, name, "Fell"))
   expect not is_allowed(before, 0, now, state => state.published.remove(release(name)))
+}
+
+fn any_office() -> Office {
+  nine = TimeOfDay { hour: 9, minute: 0, second: 0, ms: 0 }
+  Office { zone: Zone.new_utc(), release_time: nine, closing_time: nine }
+}
+
+test "a new title or headline has a letter or a digit, and an older one may stay"
+    with settings.Given = settings.give(any_office()) {
+  var before = State {}
+  (name, now, words) = ("cpi/2027-02", Moment.epoch(), each("...", "2.4%"))
+  series = json.decode<Series>(cpi.replace("Consumer prices", words))
+  source = Source { title: words, frequency: :monthly, usual_delay_days: 5 }
+  is_legible = words != "..."
+  expect is_allowed(before, 0, now, state => state.series.put("cpi", series)) == is_legible
+  expect is_allowed(before, 0, now, state => state.sources.put("prices", source)) == is_legible
+  expect is_allowed(before, 0, now, state => put_draft(edit state, name, words, none)) == is_legible
+
+  before.series.put("cpi", series)
+  put_dates(edit before, name, [11])
+  put_draft(edit before, name, words, none)
+  expect is_allowed(before, chief_role, now, state => put_draft(edit state, name, words, now))
+  put_draft(edit before, name, words, now)
+  expect is_allowed(before, 0, slot_on(11).opens_at, state => publish(edit state, name, words))
 }
