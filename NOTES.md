@@ -112,7 +112,10 @@ Announcing:
 - Offers are in order of date, series name and period. A first date has no reason, and one that
   follows a withdrawal has "A new date has been set."
 - An empty list of notices is accepted, and doesn't count as an announcement.
-- A letter that's invisible, such as the Hangul filler, doesn't count as one in a reason.
+- A letter that's invisible, such as the Hangul filler, doesn't count as one in a reason, a title
+  or a headline.
+- A title or a headline that was stored with no letter or digit can still be announced, approved and
+  opened. The next save of its series, source or draft has to mend it.
 - A drafted reason names late data or a delayed release, and never a person.
 - It calls the release that's in the way "behind schedule" only if that one is at risk too, or has
   ever had its date put off or withdrawn. Otherwise it names no release.

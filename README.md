@@ -82,7 +82,8 @@ if it's already approved, and with a token or without.
 | `POST /announcements` | `notices`, each with `series`, `period`, `date` (null withdraws it), `reason` (optional the first time) and `was?`, the date that it replaces. All are published, or none |
 | `POST`, `DELETE /releases/:series/:period/approval` | The draft's `revision` |
 
-A `reason` has up to 1,000 characters, of which at least one is a letter or a digit, of any script.
+A `reason` has up to 1,000 characters, and a `title` or a `headline` up to 200. At least one of them
+has to be a letter or a digit, of any script.
 
 **Which data is blamed.** A date at risk has a `late_input` if data that it waits for, itself or
 through the releases that it depends on, is now later than the last plan to keep that date expected,

@@ -7,7 +7,7 @@ import ./period { Period }
 import ./progress { hours_left }
 import ./series { ReleaseId, series_of }
 import ./state { database, State }
-import ./words { Name, Title, is_wording }
+import ./words { Name, NewTitle, Title, is_wording }
 
 pub type Prose = Text
   where is_wording(it, 200_000), "must be 1 to 200,000 characters, and not blank"
@@ -54,7 +54,7 @@ fn show_draft(_: SignedIn<Text>, request: Request, series: Name, period: Period)
 }
 
 // `revision` is that of the draft which it replaces.
-data Save is Json { headline: Title, text: Prose, figures: Figures = [], revision: Text? }
+data Save is Json { headline: NewTitle, text: Prose, figures: Figures = [], revision: Text? }
 
 fn put_draft(
   caller: SignedIn<Text>,
@@ -76,6 +76,7 @@ fn put_draft(
 fn replace_draft(edit state: State, id: ReleaseId, sent: Save, revision: Text) {
   claim succeeds == ((old state).drafts.row(id)?.revision == sent.revision)
   claim if fails { identical(state, old state) }
+  claim if succeeds { state.drafts.row(id)?.bulletin.headline == sent.headline }
 
   if state.drafts.get(id)?.revision != sent.revision {
     fail error.conflict("a save needs the current revision, and the first has none", code: "stale")

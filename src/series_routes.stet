@@ -12,7 +12,7 @@ import ./period { month_of }
 import ./refusals
 import ./series { ReleaseId, Series, feeders_first }
 import ./state { database, State }
-import ./words { Name }
+import ./words { Name, check_new_title }
 
 const max_series = 100
 
@@ -36,6 +36,7 @@ fn list_series(_: SignedIn<Text>, request: Request) -> AllSeries {
 fn put_series(caller: SignedIn<Text>, request: Request, name: Name, series: Series) -> Response {
   here = office.current()
   database.write(request, caller, (state, tx) => {
+    check_new_title(series.title)
     if state.series.get(name)?.first_period != series.first_period {
       if is_announced(state, name) {
         fail error.conflict("first_period is fixed once a date is announced", code: "announced")

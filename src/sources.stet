@@ -7,7 +7,7 @@ import server/verbs { Verbs }
 import ./office
 import ./period { Frequency, Period }
 import ./state { database, State }
-import ./words { Name, Title }
+import ./words { Name, Title, check_new_title }
 
 const max_sources = 500
 
@@ -77,6 +77,7 @@ fn list_sources(_: SignedIn<Text>, request: Request) -> Sources {
 
 fn put_source(caller: SignedIn<Text>, request: Request, name: Name, source: Source) -> Response {
   database.write(request, caller, (state, _) => {
+    check_new_title(source.title)
     state.sources.put(name, source)
     if state.sources.size() > max_sources {
       fail error.conflict("there can be at most {max_sources} sources", code: "too_many")

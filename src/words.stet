@@ -1,4 +1,5 @@
 // The kinds of text that people enter.
+import error
 import unicode
 
 // Identifies a person, a skill, a source, a series or a task, and is safe to put in a path.
@@ -9,7 +10,22 @@ pub fn is_name(text: Str) -> Bool {
   1 <= text.size <= 64 and text.bytes.all(byte => byte is 'a'..='z' | '0'..='9' | '-' | '_')
 }
 
+// This is also a figure's label or unit, such as %. A series' or a source's title or a headline may
+// be from before a new one needed a letter or a digit.
 pub type Title = Text where is_wording(it, 200), "must be 1 to 200 characters, and not blank"
+
+pub type NewTitle = Text
+  where is_wording(it, 200) and says_something(it),
+    "must be 1 to 200 characters, with a letter or a digit"
+
+// For a record that's stored just as it's sent, and so can't have a `NewTitle`.
+pub fn check_new_title(title: Title) {
+  claim succeeds == says_something(title)
+
+  if not says_something(title) {
+    fail error.with_field(error.bad_request("must have a letter or a digit"), "title")
+  }
+}
 
 // The history may have reasons from before a new one needed a letter or a digit.
 pub type Reason = Text where is_wording(it, 1000), "must be 1 to 1,000 characters, and not blank"
