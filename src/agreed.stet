@@ -12,6 +12,7 @@ import ./planning/rota { DayHours }
 import ./premises { Premise, Premises }
 import ./series { ReleaseId }
 import ./slips { Slip }
+import ./state { State }
 
 pub data AgreedDay { person: Text, date: Date, hours: DayHours }
 
@@ -93,6 +94,17 @@ pub fn AgreedPlan.has_deliveries_of(self, backlog: Backlog) -> Bool {
   backlog.awaited.all(it => {
     @deliveries.get((it.source, it.period)) == some(it.delivery.comes_on(backlog.today))
   })
+}
+
+// The first few slips that this plan blamed for the job.
+pub fn AgreedPlan.slips_of(self, backlog: Backlog, job: Size) -> List<Slip> {
+  @releases.get(backlog.releases[job].id)?.slips else []
+}
+
+// Whether this plan expected that delivery sooner than it now comes.
+pub fn AgreedPlan.expected_sooner(self, state: State, today: Date, slip: Slip) -> Bool {
+  expected = @deliveries.get((slip.source, slip.period)) else return true
+  expected is some(was_due) and Slip { ..slip, was_due }.still_stands(state, today)
 }
 
 // The positions in `shared_slips` of those that are to blame for some release.

@@ -241,16 +241,25 @@ pub fn Fortnight.pass_a_day(edit self) {
   @expect_kept(kept.filter(series => not @waits_for[series].any(source => overdue.has(source))))
 }
 
-test "no date is lost by following the rota or by a false alarm, and each risk has its reason" (
-  seed: Int,
-) with scenarios {
-  set_time_limit(5m)
+fn play_a_fortnight(seed: Int) {
   var fortnight = Fortnight { rng: random.new(seed) }
   people: List<Str> = if fortnight.rng.chance(0.7) { ["bo", "cy"] } else { ["bo"] }
   with_office(people, () => {
     fortnight.set_up()
     for _ in 0..12 { fortnight.pass_a_day() }
   })
+}
+
+test "no date is lost by following the rota or by a false alarm, and each risk has its reason" (
+  seed: Int,
+) with scenarios {
+  set_time_limit(5m)
+  play_a_fortnight(seed)
+}
+
+// In this office, a date gains while a survey is overdue, and the survey comes in the morning.
+test "data that's late but in time for its task isn't taken for a false alarm" with scenarios {
+  play_a_fortnight(50)
 }
 
 // Each zone's clocks change on that day of March, or in the night after it.

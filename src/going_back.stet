@@ -38,7 +38,9 @@ fn SavedPlans.undone_to(self, state: State, backlog: Backlog) -> Undone? {
 // - `no_reason`: it's only of use if it shows how to keep more dates.
 type Reason = as_it_was | same_work | all_hours_back | some_hours_back | change_undone | no_reason
 
-data WayBack { id: Int, saved: SavedPlan, kept: Set<Size>, reason: Reason }
+// `still_late` are the jobs in `kept` that are at risk for data which is still later than it
+// expected.
+data WayBack { id: Int, saved: SavedPlan, kept: Set<Size>, still_late: Set<Size>, reason: Reason }
 
 // Lists the plans that are worth trying, in turn. `plan` started from `followed`. Several plans'
 // dates may be possible, and the first whose own hours are all there again is the one to go back
@@ -72,7 +74,14 @@ fn SavedPlans.ways_back(
       :no_reason
     }
 
-    WayBack { id, saved, kept, reason }
+    still_late = kept.filter(job => {
+      followed.agreed.slips_of(backlog, job).any(
+        it => it.still_stands(state, backlog.today)
+          and saved.agreed.expected_sooner(state, backlog.today, it)
+      )
+    })
+
+    WayBack { id, saved, kept, still_late, reason }
   })
 
   ways.sorted_by(it => (Int(it.reason), it.id != undone?.id))
@@ -88,9 +97,15 @@ fn WayBack.is_worth_trying(self, kept: Set<Size>) -> Bool {
 // dates are still lost, one that has its own hours back may take those of the dates that gained.
 fn WayBack.is_taken(self, backlog: Backlog, kept: Set<Size>, kept_by_it: Set<Size>) -> Bool {
   if @reason is :no_reason { return false }
-  if @reason is not :change_undone and kept_by_it.has_all(@kept) { return true }
+  if @reason is not :change_undone and @still_late.is_empty() and kept_by_it.has_all(@kept) {
+    return true
+  }
+
   kept_by_it.has_all(kept.intersection(@kept))
-    and kept_by_it.difference(kept).has_any(@saved.agreed.intact_jobs(backlog))
+    and kept_by_it
+      .difference(kept)
+      .difference(@still_late)
+      .has_any(@saved.agreed.intact_jobs(backlog))
 }
 
 // Whether the latest change gave a fallback some of its hours back, before anyone had acted on
@@ -106,9 +121,9 @@ fn SavedPlans.has_hours_back(
 ) -> Bool {
   if id < @last_acted_on { return false }
   short = fallback.agreed.hours_short(backlog)
-  slips = fallback.agreed.kept_jobs(backlog).keys().flat_map(job => {
-    followed.agreed.releases.get(backlog.releases[job].id)?.slips else []
-  })
+  slips = fallback.agreed.kept_jobs(backlog)
+    .keys()
+    .flat_map(job => followed.agreed.slips_of(backlog, job))
 
   if undone?.id != id {
     // Data that's just less late than was feared doesn't count, even if it gives all the hours
