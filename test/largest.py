@@ -121,6 +121,17 @@ def promise_and_postpone():
     assert all(day["person"] != "person-0" for day in days)
 
 
+def take_back_two_mistakes():
+    first_data = f"/sources/source-0/{month(36)}"
+    first_task = f"/releases/series-0/{month(36)}/tasks/task-0"
+    expected = call("GET", first_data)
+    timed("PUT", first_data, {"status": "arrived", "date": str(TODAY)})
+    timed("PUT", first_task, {"hours_left": 2000, "hours_today": 0})
+    timed("PUT", first_task, {"hours_left": 1, "hours_today": 0})
+    timed("PUT", first_data, expected)
+    assert timed("GET", "/plan/notices")["notices"] == []
+
+
 def change_the_plan():
     """Each of these saves the plan that it replaces, and so has to work that out."""
     call("DELETE", "/people/person-19", status=204)
@@ -144,6 +155,7 @@ def main():
     try:
         fill_office()
         promise_and_postpone()
+        take_back_two_mistakes()
         timed("PUT", "/series/series-0", series(0, []))
         drafts = change_the_plan()
         timed("GET", "/absences")
