@@ -2,10 +2,10 @@
 
 ## Open questions
 
-- Should the calendar show an approved headline before its bulletin opens? The ticket "Headlines in
-  the calendar" gives a null only for a missing, unapproved or withdrawn draft. But a headline such
-  as "Prices rose 2.4%" gives the figure away, and the ticket doesn't lift rules 2 and 4. So it's
-  null until the bulletin opens. Showing it sooner would need the owner to change those rules.
+- May a drafted notice put a finished release on a weekend or a holiday, if that keeps the date of
+  one that depends on it? Today it's given the next open weekday, so that date is at risk days
+  early, against rule 8. This is bug 7 in REVIEWS.md, which no ticket has taken up. The chief can
+  keep the date by announcing both for that day by hand.
 
 ## Rules that must always hold
 
@@ -76,17 +76,18 @@ Planning:
 - No series ranks above another. Of two dates that need the same hours, the one that they were set
   aside for keeps them if it can use them, and the chief can postpone it to free them.
 - Each plan starts from the last one. If a day has had several rotas, it starts from the last that
-  fits the hours which people reported, so they may go on with the one that they read earlier.
+  fits the hours which people reported, so they may go on with the one that they read earlier. The
+  latest rota is used if it keeps the same dates and more.
 - If a change costs one date and so frees the hours for another, taking it back undoes both. Once
   any work has been reported or a date announced, the one that gained keeps its hours. So it does
   if the data is only less late than was feared, or if none of the lost hours have come back.
 - If other bad news still stands, a date that has all its own hours back is restored even so.
 - Work has followed once someone reports more `hours_today`, unless that's corrected back the same
-  day. A late report has only `hours_left` for the earlier day, so it doesn't count.
+  day. A late report, which changes only `hours_left`, doesn't count.
 - For rule 9, a very large office has thousands of promised tasks, or dozens of dates at risk. It
   can undo the first loss and the latest. Beyond the limit, a date that gained may keep its hours.
-- A change that has cost no date is remembered through the next 15 changes to the promised work or
-  to today's rota, or the next 3 in a very large office.
+- A change that has cost no date can be undone after up to 15 others to the promised work or to
+  today's rota, or 3 in a very large office.
 
 Dates:
 - A release's days in hand are the open weekdays after its last planned work and before its date.

@@ -20,6 +20,9 @@ rest.
 | `CLOSING_TIME` | When the working day ends, in the office's zone | 17:00 |
 | `HOST`, `PORT`, `DATA` | Where it listens, and the folder for its data | 127.0.0.1, 8080, data |
 
+Changing `TIME_ZONE` or `RELEASE_TIME` doesn't move a moment that's already announced. That bulletin
+still opens at its old `opens_at`, which in the new zone may even be on another day.
+
 ## A tour
 
 This uses curl and GNU date. It sets up one monthly bulletin, for the 20th of the next month and
@@ -74,7 +77,7 @@ if it's already approved, and with a token or without.
 | `GET /plan/rota` | Who works on what each day, and the `hours_available` to them. Today's are cut short by closing time |
 | `GET /plan/offers?through=DATE` | A drafted notice for each proposed date up to that day, as `POST /announcements` takes them |
 | `GET /plan/notices` | A drafted notice for each date at risk, as `POST /announcements` takes them |
-| `PUT /releases/:series/:period/tasks/:task` | `hours_left`, which is 0 when it's done, and the caller's `hours_today` on it |
+| `PUT /releases/:series/:period/tasks/:task` | `hours_left`, which is 0 when it's done, and the caller's `hours_today` on it. An earlier day's work comes off `hours_left` alone |
 | `GET`, `PUT /releases/:series/:period/draft` | `headline`, `text`, `figures?` (`label`, `value` as text, `unit?`), and the current `revision` unless it's the first save. Returns a new `revision`, or 409 `stale` |
 
 | The chief | |
@@ -84,6 +87,9 @@ if it's already approved, and with a token or without.
 
 A `reason` has up to 1,000 characters, and a `title` or a `headline` up to 200. At least one of them
 has to be a letter or a digit, of any script.
+
+A task is known by its name. So a renamed task is a new one, with no reports, and has all its hours
+still to do.
 
 **Which data is blamed.** A date at risk has a `late_input` if data that it waits for, itself or
 through the releases that it depends on, is now later than the last plan to keep that date expected,
@@ -98,8 +104,8 @@ NOTES.md has the rules for planning, for choosing dates and for opening, and the
 ## What's proved, and what isn't
 
 The numbers are those of the rules in NOTES.md. The proofs about dates are each about one plan. None
-says that the next plan keeps the same dates, and REVIEWS.md has cases in which it doesn't, against
-rules 8, 9, 11 and 15.
+says that the next plan keeps the same dates, and bug 7 in REVIEWS.md is a case in which it doesn't,
+against rule 8.
 
 **Proved:**
 - (1) The plan books nobody for more hours on a day than they have. Those are the person's own day,
@@ -112,6 +118,8 @@ rules 8, 9, 11 and 15.
   can remove a dependency on another series, and the bulletin then stops waiting for it.
 - (3) No route or job can remove or alter a date or a reason in the history, or change a date
   without a reason. Each new reason has a letter or a digit.
+- No route or job can give a series or a source a new title, or a draft a new headline, that has no
+  letter or digit. Which characters count as those, here and in a reason, is only tested.
 - (4) A bulletin opens only with the words of an approved draft, no sooner than the moment in its
   latest announcement, and never changes afterward. Two things are only tested: that an approval is
   refused if the draft has changed since the chief read it, and that the moment is the office's
@@ -145,11 +153,13 @@ entered. It isn't proved that the planner always passes them, and a request fail
   in hand if it has work left. That it's the first such day, and that a release isn't blocked
   needlessly, is only tested.
 
-**Only tested,** and those tests miss the cases in REVIEWS.md:
-- (7 to 10) A lost date gives way to one that can be kept. Following the rota, or taking back bad
-  news, loses no date. The right data is blamed in the plan and its notices. These are tried on
-  drawn offices, and 8 to 10 on weeks in which the clocks change too.
-- (11, 15) An announcement, a margin or a regular day costs no date in the plans that follow.
+**Only tested,** and those tests miss that bug:
+- (7 to 10) A lost date gives way to one that can be kept. Following the rota, or taking back a
+  change, loses no date, even if the reports come the next morning. The right data is blamed in the
+  plan and its notices, however many deliveries have slipped. These are tried on drawn offices, and
+  some on weeks in which the clocks change too.
+- (11, 15) An announcement, a margin, a regular day or another change to nobody's work costs no date
+  in the plans that follow.
 - (13) New work fits before closing time, and the hours that were given for a promise count until
   midnight. This is tried at each hour of drawn days.
 - (16) The offers and the drafted notices can be sent straight back, and their dates are then
@@ -173,7 +183,7 @@ would have met. When several dates are at risk, it first gives up those that cou
 with the whole office free, and then tries to save each of the rest in turn, earliest first. Those
 tries are limited to about a second's work. In tests that's enough for three people with a year's
 dates for 15 monthly series, but an office that has promised more may run out, and then lose a date
-that rule 7 would have kept. It also remembers fewer plans to go back to when bad news is taken back
+that rule 7 would have kept. It also remembers fewer plans to go back to when a change is taken back
 (NOTES.md).
 
 Once a date has been announced, a report or a change to people, absences, sources or series first

@@ -1,5 +1,8 @@
 # Reviews
 
+Bugs 1 to 6 have since been fixed, and 7 is open. The owner has decided that each behavior under
+"For the owner to decide" stays.
+
 ## 9 January 2027, at 136257e
 
 I ran the built server with its clock shifted, through about 18,000 drawn offices. They had late
