@@ -5,7 +5,7 @@
 - May a drafted notice put a finished release on a weekend or a holiday, if that keeps the date of
   one that depends on it? Today it's given the next open weekday, so that date is at risk days
   early, against rule 8. This is bug 7 in REVIEWS.md, which no ticket has taken up. The chief can
-  keep the date by announcing both for that day by hand.
+  keep the date by announcing the first for that day by hand.
 
 ## Rules that must always hold
 
