@@ -65,6 +65,24 @@ test "a late delivery is named though eight others were marked a day late" with 
   })
 }
 
+// While X is late, Y is in time for the work on A, which has days to spare.
+test "a late delivery is named though another, which came on time after all, had hidden it"
+    with scenarios {
+  with_office(["bo"], () => {
+    go_past(1, 8)
+    for source in ["x", "y"] { add_source(source) }
+    add_series("a", "2027-02", ["x", "y"])
+    add_series("b", "2027-02", [], depends_on: ["a"])
+    expect announce([notice("a/2027-02", march(11)), notice("b/2027-02", march(11))]).status()
+      == 201
+    tell_of("x/2027-02", "expected", 9)
+    tell_of("y/2027-02", "expected", 9)
+    expect field("a", "status") == "promised" and is_blamed("x/2027-02", by: "b")
+    tell_of("x/2027-02", "expected", 3)
+    expect is_put_off("b", 12) and is_blamed("y/2027-02", by: "b")
+  })
+}
+
 // Each release depends on the one before it, and has its own sources. Returns the deliveries that
 // each waits for, itself or through the others.
 fn add_a_chain(edit rng: Rng) -> Map<Text, List<Text>> {
