@@ -105,13 +105,17 @@ fn add_a_chain(edit rng: Rng) -> Map<Text, List<Text>> {
   waits_for
 }
 
+fn named_by(series: Str) -> Text {
+  named = json.parse(field(series, "late_input") else "")
+  "{named.at("source").opt_text() else ""}/{named.at("period").opt_text() else ""}"
+}
+
 // `late` is in the order in which they slipped.
 fn expect_blame(waits_for: Map<Text, List<Text>>, late: [Text], is_in_order: Bool) {
   for series, deliveries in waits_for {
     candidates = late.filter(it => deliveries.has(it))
     if candidates.is_empty() { continue }
-    named = json.parse(field(series, "late_input") else "")
-    delivery = "{named.at("source").opt_text() else ""}/{named.at("period").opt_text() else ""}"
+    delivery = named_by(series)
     expect if is_in_order { delivery == candidates[0] } else { candidates.has(delivery) }
     expect is_blamed(delivery, by: series)
   }
@@ -144,5 +148,36 @@ test "however many deliveries slip and turn out to be on time, one that's late i
     }
 
     expect not drafts().contains("is late")
+  })
+}
+
+// Only the last release is short of time, and nothing goes wrong but the data.
+test "a date that only data has put at risk names it, whatever slipped and came back before" (
+  seed: Int,
+) with scenarios {
+  set_time_limit(5m)
+  var rng = random.new(seed)
+  with_office(["bo"], () => {
+    go_past(1, 8)
+    var names = List<Text>(), deliveries = List<Text>(), late = Set<Text>()
+    for at in 0..rng.between(2, 4) {
+      sources = List.filled_by(rng.between(1, 3), it => "source-{at}-{it}")
+      for source in sources { add_source(source) }
+      add_series("series-{at}", "2027-02", sources, names.last_items(1))
+      names.push("series-{at}")
+      deliveries.extend(sources.map(it => "{it}/2027-02"))
+    }
+
+    day = rng.between(10, 18)
+    expect announce(names.map(it => notice("{it}/2027-02", march(day)))).status() == 201
+    for _ in 0..30 {
+      delivery = deliveries[rng.between(0, deliveries.size - 1)]
+      is_late = not late.has(delivery)
+      if is_late { late.add(delivery) } else { late.swap_remove(delivery) }
+      tell_of(delivery, "expected", if is_late { rng.between(4, day) } else { 3 })
+      for name in names.filter(it => field(it, "status") == "at_risk") {
+        expect late.has(named_by(name))
+      }
+    }
   })
 }
