@@ -103,6 +103,8 @@ Dates:
   needed, to the last open weekday that's no later than that promise.
 - A release whose date would be beyond the plan's three years has none, and like any that's blocked
   it takes no hours. If it's at risk, its drafted notice withdraws the old date.
+- While a date is at risk for late data, a slip in the releases that it depends on is judged by when
+  their tasks were due to begin before that. So one late delivery can't hide another.
 - Margins play no part in which data or release is blamed for a risk, or in the soonest date that a
   `no_plan` refusal names.
 

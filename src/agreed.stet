@@ -16,8 +16,9 @@ import ./state { State }
 
 pub data AgreedDay { person: Text, date: Date, hours: DayHours }
 
-// `due_to_begin` is from the last plan that kept the release's promise, so it shows what has
-// slipped.
+// `due_to_begin` is from the last plan that kept the release's promise, and had no
+// date that depends on it at risk for late data. So it shows what has slipped, even behind other
+// late data.
 pub data AgreedTask { days: List<AgreedDay>, due_to_begin: Date? }
 
 // `kept` is the release's announced date, if the plan met it. If it didn't, `slips` and
@@ -55,6 +56,13 @@ pub fn AgreedPlan.new(
     if (earlier.on_time.get(key) else comes) is some(date) { agreed.on_time[key] = date }
   }
 
+  var feeds_a_late_one = Set<Size>()
+  for at, job in reverse backlog.problem.jobs {
+    if causes.by_job[at].late_input() is not none or feeds_a_late_one.has(at) {
+      feeds_a_late_one.extend(job.after)
+    }
+  }
+
   for at, release in backlog.releases {
     job = backlog.problem.jobs[at]
     is_kept = job.is_kept_by(plan.outcomes[at])
@@ -68,7 +76,7 @@ pub fn AgreedPlan.new(
         hours: booking.hours,
       })
 
-      due_to_begin = if is_kept or job.promise is none {
+      due_to_begin = if (is_kept and not feeds_a_late_one.has(at)) or job.promise is none {
         days.first()?.date
       } else {
         earlier.due_to_begin(release.id, task.name)
