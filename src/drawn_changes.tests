@@ -371,3 +371,11 @@ test "once the late reports are in, each date that yesterday's plan kept is kept
   set_time_limit(5m)
   report_late(seed)
 }
+
+// In this office, data is hoped for a day early, and midnight puts it back to where it was.
+test "a change that midnight takes back costs no date" with scenarios { report_late(4104) }
+
+// In this office, two absences overlap, and the plan that had the other one differs less.
+test "a change that could be taking back either of two costs no date" with scenarios {
+  take_back_mistakes(5811)
+}
