@@ -9,7 +9,7 @@ data Undone { id: Int, is_exact: Bool, cost_a_date: Bool }
 // least in other ways, and then the latest.
 fn SavedPlans.undone_to(self, state: State, backlog: Backlog) -> Undone? {
   plans = @by_id.all().to_list().filter(((id, _)) => id >= @last_acted_on)
-  if plans.size < 2 or plans.last()?.1.date != backlog.today { return none }
+  if plans.size < 2 { return none }
   premises = Premises(state, backlog)
   latest = try plans.last()?.1.agreed.changes_in(premises)
   if latest.is_empty() { return none }
@@ -21,6 +21,9 @@ fn SavedPlans.undone_to(self, state: State, backlog: Backlog) -> Undone? {
   }
 
   (at, other_changes) = try agreeing.min_by(it => it.1)
+
+  // If nothing has been entered today, the latest change is just the night, which has to match.
+  if other_changes > 0 and plans.last()?.1.date != backlog.today { return none }
   kept_next = plans[at + 1].1.agreed.kept_jobs(backlog)
   Undone {
     id: plans[at].0,
@@ -59,8 +62,19 @@ fn SavedPlans.ways_back(
 
   // People may have followed an earlier rota, and the last plan's dates may be possible even so.
   if start != @last_id() { ids.push_unique(@last_id()) }
-  kept_before = followed.agreed.kept_jobs(backlog)
-  costs_a_date = not plan.kept_jobs(backlog.problem).has_all(kept_before)
+
+  // Whatever has been taken back, a recent plan may have the hours for one more date.
+  (kept_before, kept_now) = (followed.agreed.kept_jobs(backlog), plan.kept_jobs(backlog.problem))
+  better = @by_id.get_all(@recent)
+    .last_where(((_, it)) => {
+      kept = it.agreed.kept_jobs(backlog)
+      kept.size > kept_now.size
+        and kept.has_all(kept_now)
+        and not kept_now.has_all(it.agreed.intact_jobs(backlog))
+    })?.0
+
+  if better is some(id) and id != start { ids.push_unique(id) }
+  costs_a_date = not kept_now.has_all(kept_before)
   ways = @by_id.get_all(ids).map(((id, saved)) => {
     kept = saved.agreed.kept_jobs(backlog)
     reason: Reason = if undone?.id == id and undone?.is_exact == true {
