@@ -82,6 +82,8 @@ Planning:
   any work has been reported or a date announced, the one that gained keeps its hours. So it does
   if the data is only less late than was feared, or if none of the lost hours have come back.
 - If other bad news still stands, a date that has all its own hours back is restored even so.
+- If other changes stand, and one could be taking back either of two, it takes back the one whose
+  plan differs least from the office as it now is. The other's dates may then stay at risk.
 - Work has followed once someone reports more `hours_today`, unless that's corrected back the same
   day. A late report, which changes only `hours_left`, doesn't count.
 - For rule 9, a very large office has thousands of promised tasks, or dozens of dates at risk. It

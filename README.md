@@ -94,10 +94,10 @@ still to do.
 **Which data is blamed.** A date at risk has a `late_input` if data that it waits for, itself or
 through the releases that it depends on, is now later than the last plan to keep that date expected,
 and later than the announcements counted on. A slip that leaves the data in time for its task
-doesn't count. Of several deliveries, it's the first that slipped and is still late. Where late data and other trouble
-mix, the order decides. If the data put the date at risk, it's named whatever goes wrong afterward,
-unless it turns out to be on time. If something else did, data is named only once it slips past the
-day when its task was due to begin.
+doesn't count. Of several deliveries, it's the first that slipped and is still late. Where late data
+and other trouble mix, the order decides. If the data put the date at risk, it's named whatever goes
+wrong afterward, unless it turns out to be on time. If something else did, data is named only once
+it slips past the day when its task was due to begin.
 
 NOTES.md has the rules for planning, for choosing dates and for opening, and the limits.
 
@@ -175,6 +175,10 @@ entered. It isn't proved that the planner always passes them, and a request fail
   names no person. It calls a release "behind schedule" only if that's at risk or was put off.
 - A change to a series can't put the calendar out of order. The test of that order is proved, but
   not that this route makes it.
+
+Long runs of the drawn tests fail for about one office in a thousand. In those that were looked at,
+a date that had gained gave its hours back, data came sooner than was feared after the rota had
+moved on, or a change could have been taking back either of two.
 
 The proofs take the server library's word for how it stores rows and signs callers in.
 
