@@ -1,12 +1,5 @@
 # Notes
 
-## Open questions
-
-- May a drafted notice put a finished release on a weekend or a holiday, if that keeps the date of
-  one that depends on it? Today it's given the next open weekday, so that date is at risk days
-  early, against rule 8. This is bug 7 in REVIEWS.md, which no ticket has taken up. The chief can
-  keep the date by announcing the first for that day by hand.
-
 ## Rules that must always hold
 
 1. A date is offered or announced only with a plan that gives nobody more than a day's work per day.
@@ -18,9 +11,10 @@
 6. A promise is never broken to make room for work that nobody was promised.
 7. A date that's lost anyway never takes the hours that would still keep another, unless the other
    depends on it. The tries for saving dates are limited, so a very busy office may run out of them.
-8. Following the rota, with no new bad news, never loses a date that the plan was keeping. Rule 2
-   outranks this: if a release has missed its day, and still has no new date when one that depends
-   on it is due, that one is at risk too.
+8. Following the rota, with no new bad news, never loses a date that the plan was keeping. Its limit
+   is that a drafted notice never gives a weekend or a holiday, even to keep another date. So if a
+   release has missed its day, and its next open weekday is after the date of one that depends on
+   it, that one is at risk too, by rule 2.
 9. Any change that's taken back, good news or bad, before any work or announcement has followed from
    it, restores every date. That goes for up to eight losses in a row, and for two in a very large
    office. It doesn't restore hours that have passed and were on none of today's rotas. A missing
