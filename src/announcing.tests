@@ -1,6 +1,7 @@
 import server/scenarios { anonymous }
-import ./late_survey { add_series, is_promised, march, promise, with_office }
-import ./scenes { announce, notice, planned, set_up_office, signed_in, with_server }
+import ./helpers/replies { is_promised, planned }
+import ./helpers/requests { add_series, announce, notice, promise }
+import ./helpers/scenes { cpi, march, set_up_office, signed_in, with_office, with_server }
 
 test "a date is announced only if a plan meets it" with scenarios {
   with_server(() => {
@@ -52,9 +53,9 @@ test "a notice that makes no sense is refused" with scenarios {
 test "the calendar never has a release before one that it depends on" with scenarios {
   with_server(() => {
     set_up_office()
-    (gdp, march) = (notice("gdp/2027-Q1", "2027-04-16"), notice("cpi/2027-03", "2027-04-09"))
-    expect announce([gdp, march]).text_at("error") == "out_of_order"
-    expect announce([gdp, march, notice("cpi/2027-02", "2027-03-11")]).status() == 201
+    (accounts, prices) = (notice("gdp/2027-Q1", "2027-04-16"), notice("cpi/2027-03", "2027-04-09"))
+    expect announce([accounts, prices]).text_at("error") == "out_of_order"
+    expect announce([accounts, prices, notice("cpi/2027-02", "2027-03-11")]).status() == 201
 
     later = notice("cpi/2027-03", "2027-04-19", "The basket is being reviewed.")
     expect announce([later]).text_at("message")

@@ -2,27 +2,10 @@
 // A late report takes back the news that it was missing.
 import json
 import server/scenarios { wait }
-import ./evening { go_past, hours_on, report }
 import ./fortnight { promised }
-import ./late_survey {
-  add_series, bo_is_away, drafts, enter, is_promised, is_put_off, march, promise, tell_of,
-  todays_work, with_office,
-}
-import ./scenes { go_to, signed_in }
-
-// Moves to ten past eight, with the server's jobs having run that day.
-pub fn begin_the_day(day: Int) {
-  go_past(day, 7)
-  wait(1h, jumps: 2)
-}
-
-// `fields` is JSON, such as `"margin_days":1`.
-pub fn add_to_series(name: Str, fields: Str) {
-  enter(
-    "/series/{name}",
-    "\{{fields},{signed_in("bo").get("/series").json_at("series.{name}")[1..]}",
-  )
-}
+import ./helpers/replies { drafts, hours_on, is_promised, is_put_off, todays_work }
+import ./helpers/requests { add_series, add_to_series, bo_is_away, enter, promise, report, tell_of }
+import ./helpers/scenes { begin_the_day, go_past, go_to, march, signed_in, with_office }
 
 test "a margin, or a person with no skills, costs no date" with scenarios {
   sets_a_margin = each(true, false)

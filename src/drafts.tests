@@ -1,10 +1,9 @@
 import random
 import tasks
 import server/scenarios { anonymous }
-import ./scenes {
-  cpi, finish_tasks, get_ready, planned, save_draft, send_approval, set_up_office, signed_in,
-  with_server, write_draft,
-}
+import ./helpers/replies { planned }
+import ./helpers/requests { finish_tasks, get_ready, save_draft, send_approval, write_draft }
+import ./helpers/scenes { cpi, gdp, set_up_office, signed_in, with_server }
 
 const draft_path = "/releases/cpi/2027-02/draft"
 const approval_path = "/releases/cpi/2027-02/approval"
@@ -108,7 +107,7 @@ test "a save succeeds just if its sender has seen the draft, whoever else is sav
 
       if rng.chance(0.15) {
         expect signed_in("bo").delete("/series/gdp").status() == 204
-        expect signed_in("bo").put("/series/gdp", scenes.gdp).status() == 200
+        expect signed_in("bo").put("/series/gdp", gdp).status() == 200
         words = none
       }
 

@@ -5,10 +5,9 @@ import random
 import time { Date }
 import server/scenarios { Reply, move_clock }
 import ./fortnight { Fortnight, promised }
-import ./late_survey {
-  add_series, drafts, enter, march, march_date, pass_the_night, todays_work, with_office,
-}
-import ./scenes { announce, notice, signed_in }
+import ./helpers/replies { drafts, todays_work }
+import ./helpers/requests { add_series, announce, enter, notice }
+import ./helpers/scenes { march, march_date, pass_the_night, signed_in, with_office }
 
 data PlannedTask is Json { through: Date }
 

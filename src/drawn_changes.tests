@@ -4,12 +4,11 @@ import json { Json }
 import random { Rng }
 import time { Date }
 import server/scenarios
-import ./changes { add_to_series, begin_the_day }
-import ./evening { go_past }
-import ./late_survey {
-  add_series, bo_is_away, enter, march, march_date, promise, tell_of, todays_work, with_office,
+import ./helpers/replies { todays_work }
+import ./helpers/requests {
+  add_series, add_to_series, announce, bo_is_away, enter, notice, promise, report, tell_of,
 }
-import ./scenes { announce, notice, signed_in }
+import ./helpers/scenes { begin_the_day, go_past, march, march_date, signed_in, with_office }
 
 const sources = ["survey", "census"]
 

@@ -4,8 +4,8 @@ import json { Json }
 import random { Rng }
 import time { Date }
 import server/scenarios
-import ./late_survey { enter, march, march_date }
-import ./scenes { announce, closes_at_six, notice, signed_in, with_server }
+import ./helpers/requests { announce, enter, notice }
+import ./helpers/scenes { closes_at_six, march_date, signed_in, with_server }
 
 const people = ["ann", "bo", "cy"]
 const skills = ["counting", "writing"]

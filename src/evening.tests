@@ -3,30 +3,15 @@ import json { Json }
 import random { Rng }
 import time { Date }
 import server/scenarios { kill, move_clock, start, wait }
-import ./late_survey {
-  add_series, blames_the_survey, bo_is_away, drafts, enter, is_promised, is_put_off, march,
-  march_date, pass_the_night, promise, tell_of, todays_work, with_office,
+import ./helpers/replies {
+  blames_the_survey, drafts, hours_on, is_promised, is_put_off, planned, rota_on, todays_work,
 }
-import ./scenes { announce, go_to, notice, planned, send_approval, signed_in, write_draft }
-
-// Moves to ten past that hour, on that day of March.
-pub fn go_past(day: Int, hour: Int) { go_to("{march(day)}T{hour.zero_pad(2)}:10:00-01:00") }
-
-data Share is Json { series: Text, task: Text, hours: Int }
-data Workday is Json { date: Date, person: Text, hours_available: Int, work: List<Share> }
-
-fn rota_on(day: Int) -> List<Workday> {
-  days = json.decode<List<Workday>>(signed_in("bo").get("/plan/rota").json_at("days"))
-  days.filter(it => it.date == march_date(day))
+import ./helpers/requests {
+  add_series, announce, bo_is_away, enter, notice, promise, report, send_approval, tell_of,
+  write_draft,
 }
-
-pub fn hours_on(day: Int, person: Str = "bo") -> Int {
-  rota_on(day).filter(it => it.person == person).sum(it => it.work.sum(share => share.hours))
-}
-
-pub fn report(person: Str, series: Str, worked: Int, left: Int) {
-  body = json.object().put("hours_left", left).put("hours_today", worked).finish()
-  expect signed_in(person).put("/releases/{series}/2027-02/tasks/task-0", body).status() == 200
+import ./helpers/scenes {
+  go_past, go_to, march, march_date, pass_the_night, signed_in, with_office,
 }
 
 test "data that comes at noon gets the hours that are left until closing time" with scenarios {

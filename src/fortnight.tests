@@ -6,11 +6,14 @@ import time { Date, TimeOfDay }
 import tzdata
 import zone { LocalTime }
 import server/scenarios { anonymous, move_clock, wait }
-import ./late_survey {
-  Report, add_series, bo_is_away, drafted_reason, drafts, enter, give_cy_other_work, march,
-  march_date, pass_the_night, promise, tell_of, todays_work, usual_zone, with_office,
+import ./helpers/replies { drafted_reason, drafts, todays_work }
+import ./helpers/requests {
+  Report, add_series, announce, bo_is_away, enter, give_cy_other_work, notice, promise,
+  send_approval, tell_of, write_draft,
 }
-import ./scenes { announce, notice, now, send_approval, signed_in, write_draft }
+import ./helpers/scenes {
+  march, march_date, now, pass_the_night, signed_in, usual_zone, with_office,
+}
 
 data TaskLeft is Json { name: Text, hours_left: Int }
 

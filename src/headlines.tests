@@ -1,8 +1,8 @@
 // Headlines in the calendar, in an office where Bo works alone.
 import json
 import server/scenarios { anonymous, kill, start, wait }
-import ./late_survey { enter }
-import ./scenes { announce, go_to, notice, send_approval, signed_in, with_server, write_draft }
+import ./helpers/requests { announce, enter, notice, send_approval, write_draft }
+import ./helpers/scenes { go_to, signed_in, with_server }
 
 const february = "prices/2027-02"
 const rose = "Prices rose 2.4%"

@@ -1,55 +1,15 @@
 // A survey comes late to two tiny offices, whose series each cover just February.
-import json
 import tasks
-import time { Date }
 import server/scenarios { Reply, kill, move_clock, start, wait }
-import ./scenes { announce, notice, send_approval, signed_in, with_server, write_draft }
-
-const survey_is_late = "The data from Price survey for 2027-02 is late."
-const survey_input = `{"source":"survey","period":"2027-02"}`
-
-// In this zone, the scene begins on Monday the 1st at 08:00.
-pub const usual_zone: Str = "Etc/GMT+1"
-
-pub fn with_office(people: [Str], zone: Str = usual_zone, settings: List<Text> = [], scene: fn()) {
-  with_server(settings + ["TIME_ZONE={zone}"], () => {
-    for person in people { enter("/people/{person}", `{"skills":["figures"]}`) }
-    enter("/sources/survey", `{"title":"Price survey","frequency":"monthly","usual_delay_days":1}`)
-    scene()
-  })
+import ./helpers/replies {
+  blames_the_survey, drafted_reason, drafts, field, is_promised, is_put_off, survey_input,
+  survey_is_late, todays_work,
 }
-
-pub fn enter(path: Str, body: Str) { expect signed_in("bo").put(path, body).status() == 200 }
-
-// The 32nd is April 1st.
-pub fn march_date(day: Int) -> Date {
-  Date.of(2027, 2, 28)?.plus_days(day) else panic("that's a date")
+import ./helpers/requests {
+  add_series, announce, bo_is_away, enter, give_cy_other_work, notice, promise, send_approval,
+  tell_of, write_draft,
 }
-
-pub fn march(day: Int) -> Text { "{march_date(day)}" }
-
-// The first task waits for `source`.
-pub fn add_series(name: Str, hours: [Int], source: Str? = none, depends_on: Str? = none) {
-  inputs = source.map(it => "\{\"source\":\"{it}\"}") else ""
-  task_list = List.filled_by(hours.size, at => {
-    """
-      \{"name":"task-{at}","skill":"figures","hours":{hours[at]},
-      "inputs":[{if at == 0 { inputs[..] } else { "" }}]}
-      """
-  })
-
-  feeders = depends_on.map(it => "\{\"series\":\"{it}\"}") else ""
-  body = """
-    \{"title":"{name}","first_period":"2027-02","last_period":"2027-02",
-    "depends_on":[{feeders}],"tasks":[{task_list.join(",")}]}
-    """
-  enter("/series/{name}", body)
-}
-
-pub fn promise(days: [(Str, Int)]) {
-  notices = days.map(((name, day)) => notice("{name}/2027-02", march(day)))
-  expect announce(notices).status() == 201
-}
+import ./helpers/scenes { march, pass_the_night, signed_in, with_office }
 
 fn with_small_office(wages_on: Int = 4, scene: fn()) {
   with_office(["bo"], () => {
@@ -75,99 +35,6 @@ fn with_office_of_two(hours: Hours = Hours {}, scene: fn()) {
     promise([("accounts", 10), ("prices", 10), ("visitors", 10)])
     scene()
   })
-}
-
-pub fn tell_of(source: Str, status: Str, day: Int) {
-  news = json.object().put("status", status).put("date", march(day)).finish()
-  enter("/sources/{source}/2027-02", news)
-}
-
-// Returns the absence's id.
-pub fn bo_is_away(day: Int) -> Text {
-  leave = json.object().put("person", "bo").put("from", march(day)).put("through", march(day))
-  signed_in("bo").post("/absences", leave.finish()).text_at("id")
-}
-
-// A field of a release in the plan, as JSON.
-pub fn field(name: Str, key: Str) -> Text? {
-  plan = json.parse(signed_in("bo").get("/plan").body)
-  for entry in plan.at("releases").items() {
-    if entry.at("series").text() == name {
-      return entry.at(key).as_text() else entry.at(key).json()
-    }
-  }
-
-  none
-}
-
-pub fn is_promised(name: Str, day: Int) -> Bool {
-  field(name, "status") == "promised" and field(name, "date") == march(day)
-}
-
-pub fn is_put_off(name: Str, day: Int) -> Bool {
-  field(name, "status") == "at_risk" and field(name, "date") == march(day)
-}
-
-pub fn drafts() -> Reply { signed_in("bo").get("/plan/notices") }
-
-// Whether the plan and the drafted notice both put a date at risk down to the survey.
-pub fn blames_the_survey(name: Str) -> Bool {
-  field(name, "late_input") == survey_input
-    and drafted_reason(name) is some(reason)
-    and reason.starts_with(survey_is_late)
-}
-
-pub fn drafted_reason(name: Str) -> Text? {
-  notices = json.parse(drafts().body)
-  for entry in notices.at("notices").items() {
-    if entry.at("series").text() == name { return entry.at("reason").text() }
-  }
-
-  none
-}
-
-// What someone will report if they do as the rota says.
-pub data Report { person: Text, series: Text, task: Text, body: Text }
-
-pub fn todays_work() -> List<Report> {
-  plan = json.parse(signed_in("bo").get("/plan").body)
-  rota = json.parse(signed_in("bo").get("/plan/rota").body)
-  var left = Map<(Text, Text), Int>(), reports = List<Report>()
-  for release in plan.at("releases").items() {
-    for task in release.at("tasks").items() {
-      left[(release.at("series").text(), task.at("name").text())] = task.at("hours_left").int()
-    }
-  }
-
-  for workday in rota.at("days").items() {
-    if workday.at("date").text() != plan.at("today").text() { break }
-    for share in workday.at("work").items() {
-      (series, task) = (share.at("series").text(), share.at("task").text())
-      hours = share.at("hours").int()
-      reports.push(Report {
-        person: workday.at("person").text(),
-        series,
-        task,
-        body: json.object()
-          .put("hours_left", left[(series, task)] - hours)
-          .put("hours_today", hours)
-          .finish(),
-      })
-    }
-  }
-
-  reports
-}
-
-pub fn Report.send(self) {
-  path = "/releases/{@series}/2027-02/tasks/{@task}"
-  expect signed_in(@person).put(path, @body).status() == 200
-}
-
-pub fn pass_the_night(time: Duration, restarts: Bool) {
-  if restarts { kill() }
-  move_clock(time)
-  if restarts { start([]) }
 }
 
 test "a date that's lost gives way to one that can be kept" with scenarios {
@@ -250,18 +117,6 @@ test "a date that gained by a false alarm is given back, unless work has followe
       pass_the_night(24h, restarts: true)
     }
   })
-}
-
-// This changes today's rota, but nobody else's work or dates.
-pub fn give_cy_other_work() {
-  enter("/people/cy", `{"skills":["filing"]}`)
-  enter(
-    "/series/files",
-    `
-      {"title":"Files","first_period":"2027-02","last_period":"2027-02",
-      "tasks":[{"name":"file","skill":"filing","hours":8}]}
-      `,
-  )
 }
 
 test "a false alarm is undone after a day on which people kept to the morning's rota"

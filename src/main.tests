@@ -4,10 +4,10 @@ import server/access_test { Customer }
 import server/request_search
 import server/scenarios { anonymous, becomes_true, day, move_clock }
 import server/two_worlds
-import ./scenes {
-  announce, finish_tasks, get_ready, notice, save_draft, send_approval, set_up_office, signed_in,
-  with_server, write_draft,
+import ./helpers/requests {
+  announce, finish_tasks, get_ready, notice, save_draft, send_approval, write_draft,
 }
+import ./helpers/scenes { cpi, set_up_office, signed_in, with_server }
 
 test "the public can use only the public routes, and only the chief the chief's" with scenarios {
   with_server(() => {
@@ -91,7 +91,7 @@ test "when a rewrite races an approval, only one of them happens" with scenarios
 test "two announcements at once can't promise the same hours" with scenarios {
   with_server(() => {
     set_up_office()
-    expect signed_in("bo").put("/series/wages", scenes.cpi).status() == 200
+    expect signed_in("bo").put("/series/wages", cpi).status() == 200
     names = ["cpi/2027-02", "wages/2027-02"]
     statuses = simulate(only: [], () => {
       tasks.map_index(2, at => announce([notice(names[at], "2027-03-11")]).status())
@@ -139,7 +139,7 @@ fn busy_office(_name: Str) -> Customer {
     _ = bo.post("/absences", `{"person":"cy","from":"2027-03-08","through":"2027-03-12"}`)
     _ = bo.put("/sources/prices/2027-02", `{"status":"arrived","date":"2027-03-01"}`)
     settings = `"margin_days":3,"regular_day":{"day":20,"months_after":1},"tasks"`
-    _ = bo.put("/series/cpi", scenes.cpi.replace(`"tasks"`, settings))
+    _ = bo.put("/series/cpi", cpi.replace(`"tasks"`, settings))
     _ = bo.get("/plan/offers?through=2027-04-20")
     get_ready("cpi/2027-02")
     _ = announce([notice("cpi/2027-02", "2027-03-03"), notice("cpi/2027-03", "2027-04-09")])

@@ -2,10 +2,9 @@
 import json
 import random { Rng }
 import server/scenarios { kill, start }
-import ./changes { begin_the_day }
-import ./evening { go_past }
-import ./late_survey { drafted_reason, drafts, enter, field, is_put_off, march, with_office }
-import ./scenes { announce, notice, planned }
+import ./helpers/replies { drafted_reason, drafts, field, is_put_off, planned }
+import ./helpers/requests { announce, enter, notice }
+import ./helpers/scenes { begin_the_day, go_past, march, with_office }
 
 fn add_source(name: Str) {
   source = json.object().put("title", name.upper_ascii()).put("frequency", "monthly")

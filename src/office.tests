@@ -1,7 +1,7 @@
 // Days on which the clocks change. Some islands change theirs late in the evening.
 import server/scenarios { anonymous, becomes_true, consistently, kill, run_command }
-import ./late_survey { add_series, enter }
-import ./scenes { announce, get_ready, go_to, notice, set_up_office, signed_in, with_server }
+import ./helpers/requests { add_series, announce, enter, get_ready, notice }
+import ./helpers/scenes { go_to, set_up_office, signed_in, with_server }
 
 test "promised work has its whole day until midnight, even if the clocks change first"
     with scenarios {

@@ -2,9 +2,9 @@ import random
 import server/scenarios {
   Reply, anonymous, becomes_true, consistently, day, kill, move_clock, start,
 }
-import ./scenes {
-  announce, get_ready, go_to, notice, planned, set_up_office, signed_in, with_server,
-}
+import ./helpers/replies { planned }
+import ./helpers/requests { announce, get_ready, notice }
+import ./helpers/scenes { cpi, gdp, go_to, set_up_office, signed_in, with_server }
 
 fn is_public(name: Str) -> Bool { anonymous().get("/bulletins/{name}").status() == 200 }
 
@@ -68,7 +68,7 @@ test "a bulletin that misses its day stays closed until it has a new date" with 
     expect stays_closed("cpi/2027-02")
 
     // Nor does it slip out if it stops depending on what held it up.
-    alone = scenes.gdp.replace(`{"series":"cpi"}`, "")
+    alone = gdp.replace(`{"series":"cpi"}`, "")
     expect signed_in("bo").put("/series/gdp", alone).status() == 200
     expect stays_closed("gdp/2027-Q1")
 
@@ -118,7 +118,7 @@ test "a bulletin follows its date when that moves, and stays closed if it's held
 // February's prices and wages are finished, and prices is approved and announced for the 8th.
 fn set_up_prices_and_wages() {
   set_up_office()
-  expect signed_in("bo").put("/series/wages", scenes.cpi).status() == 200
+  expect signed_in("bo").put("/series/wages", cpi).status() == 200
   for task in ["compile", "write"] {
     path = "/releases/wages/2027-02/tasks/{task}"
     expect signed_in("bo").put(path, `{"hours_left":0,"hours_today":0}`).status() == 200
@@ -130,8 +130,8 @@ fn set_up_prices_and_wages() {
 }
 
 fn let_prices_depend(on_wages: Bool) -> Reply {
-  fed = scenes.cpi.replace(`"tasks"`, `"depends_on":[{"series":"wages"}],"tasks"`)
-  signed_in("bo").put("/series/cpi", if on_wages { fed[..] } else { scenes.cpi })
+  fed = cpi.replace(`"tasks"`, `"depends_on":[{"series":"wages"}],"tasks"`)
+  signed_in("bo").put("/series/cpi", if on_wages { fed[..] } else { cpi })
 }
 
 test "a bulletin that misses its day doesn't open on a date that it used to have" with scenarios {

@@ -1,5 +1,6 @@
 import server/scenarios { anonymous, day, move_clock }
-import ./scenes { closes_at_six, planned, set_up_office, signed_in, with_server }
+import ./helpers/replies { planned }
+import ./helpers/scenes { closes_at_six, set_up_office, signed_in, with_server }
 
 test "the plan follows the data, the tasks and the bulletins that feed each other" with scenarios {
   with_server(() => {

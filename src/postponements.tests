@@ -1,6 +1,7 @@
 import server/scenarios { Reply, anonymous, day, move_clock }
-import ./late_survey { add_series, bo_is_away, drafted_reason, enter, march, promise, with_office }
-import ./scenes { announce, notice, planned, set_up_office, signed_in, with_server }
+import ./helpers/replies { drafted_reason, planned }
+import ./helpers/requests { add_series, announce, bo_is_away, enter, notice, promise }
+import ./helpers/scenes { march, set_up_office, signed_in, with_office, with_server }
 
 // Announces the soonest dates for the first quarter's releases, and for April's prices.
 fn set_up_promises() {

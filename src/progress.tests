@@ -1,7 +1,7 @@
 import server/scenarios { day, move_clock }
-import ./scenes {
-  announce, closes_at_six, cpi, notice, planned, set_up_office, signed_in, with_server,
-}
+import ./helpers/replies { planned }
+import ./helpers/requests { announce, notice }
+import ./helpers/scenes { closes_at_six, cpi, set_up_office, signed_in, with_server }
 
 const compile = "/releases/cpi/2027-02/tasks/compile"
 

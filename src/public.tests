@@ -1,8 +1,6 @@
 import server/scenarios { Reply, anonymous, day, move_clock, power_loss, start, wait }
-import ./scenes {
-  announce, finish_tasks, get_ready, go_to, notice, save_draft, send_approval, set_up_office,
-  signed_in, with_server,
-}
+import ./helpers/requests { announce, finish_tasks, get_ready, notice, save_draft, send_approval }
+import ./helpers/scenes { cpi, go_to, set_up_office, signed_in, with_server }
 
 test "every announced date stays in the history, with the reason for each change" with scenarios {
   with_server(() => {
@@ -109,8 +107,8 @@ fn OfficeWork.carry_out(self) {
     :hear_of_delay => ann.put("/sources/prices/2027-03", `{"status":"unknown"}`)
     :take_leave => ann.post("/absences", `{"from":"2027-03-15","through":"2027-05-15"}`)
     :lose_a_skill => ann.put("/people/cy", `{"skills":[]}`)
-    :rename_series => ann.put("/series/cpi", scenes.cpi.replace("Consumer", "Secret"))
-    :add_series => ann.put("/series/wages", scenes.cpi)
+    :rename_series => ann.put("/series/cpi", cpi.replace("Consumer", "Secret"))
+    :add_series => ann.put("/series/wages", cpi)
     :pass_a_day => return move_clock(day)
   }
 

@@ -2,11 +2,9 @@
 import json { Json }
 import time { Date }
 import server/scenarios { Reply, anonymous }
-import ./late_survey {
-  blames_the_survey, bo_is_away, drafted_reason, drafts, enter, march, march_date, promise, tell_of,
-  todays_work, with_office,
-}
-import ./scenes { announce, go_to, notice, planned, signed_in }
+import ./helpers/replies { blames_the_survey, drafted_reason, drafts, planned, todays_work }
+import ./helpers/requests { announce, bo_is_away, enter, notice, promise, tell_of }
+import ./helpers/scenes { go_to, march, march_date, signed_in, with_office }
 
 // It's Monday the 1st at 08:10.
 fn with_bo(scene: fn()) {

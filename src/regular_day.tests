@@ -1,5 +1,5 @@
-import ./late_survey { march_date }
 import ./team { Absence }
+import ./helpers/scenes { march_date }
 
 fn named(day: DayOfMonth, months_after: MonthsAfter, period: Str) -> Text {
   "{RegularDay { day, months_after }.date_for(Period.read(period) else panic("that's a period"))}"

@@ -8,7 +8,8 @@ import ./calendar { Announcement }
 import ./series { Series }
 import ./sources { On, Source }
 import ./team { Person }
-import ./scenes { announce, notice, release, set_up_office, signed_in, with_server }
+import ./helpers/requests { announce, notice }
+import ./helpers/scenes { cpi, release, set_up_office, signed_in, with_server }
 
 // February's prices could come out on the 11th, and are promised for the 18th.
 fn promise_with_a_spare_week() {
@@ -41,21 +42,25 @@ test "a revised plan that keeps every promise becomes the agreed one" with scena
 test "a change to a person, a series or a source saves the plan that it replaces too"
     with scenarios {
   census = `{"title":"Census","frequency":"monthly","usual_delay_days":5}`
-  cpi = scenes.cpi.replace(`{"source":"prices"}`, `{"source":"prices"},{"source":"census"}`)
+  with_census = cpi.replace(`{"source":"prices"}`, `{"source":"prices"},{"source":"census"}`)
   (path, body, reason): (Str, Text, Str) = each(
     (
       "/people/ann",
       `{"skills":["writing"],"hours":[8,8,0,8,8,0,0]}`,
       "More time is needed to prepare it.",
     ),
-    ("/series/cpi", cpi.replace(`"hours":8`, `"hours":9`), "More time is needed to prepare it."),
+    (
+      "/series/cpi",
+      with_census.replace(`"hours":8`, `"hours":9`),
+      "More time is needed to prepare it.",
+    ),
     ("/sources/census", census.replace("5", "15"), "The data from Census for 2027-02 is late."),
   )
   with_server(() => {
     set_up_office()
     bo = signed_in("bo")
     expect bo.put("/sources/census", census).status() == 200
-      and bo.put("/series/cpi", cpi).status() == 200
+      and bo.put("/series/cpi", with_census).status() == 200
     expect announce([notice("cpi/2027-02", "2027-03-18")]).status() == 201
     expect_survey_on("2027-03-12")
     expect bo.put(path, body).status() == 200

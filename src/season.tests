@@ -3,9 +3,9 @@
 import json
 import time { Date }
 import server/scenarios { anonymous, day, move_clock, wait }
-import ./scenes {
-  announce, notice, planned, send_approval, set_up_office, signed_in, with_server, write_draft,
-}
+import ./helpers/replies { planned }
+import ./helpers/requests { announce, notice, send_approval, write_draft }
+import ./helpers/scenes { gdp, set_up_office, signed_in, with_server }
 
 const trade = `
   {"title":"Trade","first_period":"2027-02","depends_on":[{"series":"cpi"}],"tasks":[
@@ -30,10 +30,7 @@ fn set_up_busy_office() {
     ("/people/cy", `{"skills":["accounts","writing"]}`),
     ("/series/trade", trade),
     ("/series/tourism", tourism),
-    (
-      "/series/gdp",
-      scenes.gdp.replace(`{"series":"cpi"}`, `{"series":"trade"},{"series":"tourism"}`),
-    ),
+    ("/series/gdp", gdp.replace(`{"series":"cpi"}`, `{"series":"trade"},{"series":"tourism"}`)),
   ] {
     expect bo.put(path, body).status() == 200
   }

@@ -1,4 +1,4 @@
-import ./scenes { release }
+import ./helpers/scenes { release }
 
 fn with_series(edit state: State, name: Str, first: Str, depends_on: Str) {
   text = """

@@ -1,5 +1,6 @@
 import server/scenarios
-import ./scenes { announce, cpi, gdp, notice, set_up_office, signed_in, with_server }
+import ./helpers/requests { announce, notice }
+import ./helpers/scenes { cpi, gdp, set_up_office, signed_in, with_server }
 
 test "a series can only name sources and series that exist" with scenarios {
   with_server(() => {

@@ -1,5 +1,5 @@
 import server/scenarios
-import ./scenes { signed_in, with_server }
+import ./helpers/scenes { signed_in, with_server }
 
 const survey = `{"title":"Price survey","frequency":"monthly","usual_delay_days":5}`
 

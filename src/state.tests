@@ -7,8 +7,8 @@ import zone { Zone }
 import ./calendar { Announcement, Slot }
 import ./drafts { Bulletin }
 import ./office { Office }
-import ./scenes { cpi, release }
 import ./words { Title }
+import ./helpers/scenes { cpi, release }
 
 fn slot_on(day: Int) -> Slot {
   date = Date.of(2027, 3, day) else panic("that's in March")

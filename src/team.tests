@@ -1,5 +1,5 @@
 import server/scenarios { anonymous }
-import ./scenes { signed_in, with_server }
+import ./helpers/scenes { signed_in, with_server }
 
 test "a person works eight hours on weekdays unless they say otherwise" with scenarios {
   with_server(() => {

@@ -1,6 +1,7 @@
 import json
 import server/scenarios { Reply }
-import ./scenes { cpi, save_draft, set_up_office, signed_in, with_server }
+import ./helpers/requests { save_draft }
+import ./helpers/scenes { cpi, set_up_office, signed_in, with_server }
 
 type Place = series_title | source_title | headline
 

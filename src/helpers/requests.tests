@@ -1,0 +1,124 @@
+// What the people in a scene send to the server. Unless it says otherwise, a helper is for an
+// office from `with_office`, and a day is a day of March.
+import json
+import server/scenarios { Reply }
+import ./scenes { march, release, signed_in }
+
+pub fn enter(path: Str, body: Str) { expect signed_in("bo").put(path, body).status() == 200 }
+
+// The first task waits for `source`.
+pub fn add_series(name: Str, hours: [Int], source: Str? = none, depends_on: Str? = none) {
+  inputs = source.map(it => "\{\"source\":\"{it}\"}") else ""
+  task_list = List.filled_by(hours.size, at => {
+    """
+      \{"name":"task-{at}","skill":"figures","hours":{hours[at]},
+      "inputs":[{if at == 0 { inputs[..] } else { "" }}]}
+      """
+  })
+
+  feeders = depends_on.map(it => "\{\"series\":\"{it}\"}") else ""
+  body = """
+    \{"title":"{name}","first_period":"2027-02","last_period":"2027-02",
+    "depends_on":[{feeders}],"tasks":[{task_list.join(",")}]}
+    """
+  enter("/series/{name}", body)
+}
+
+// `fields` is JSON, such as `"margin_days":1`.
+pub fn add_to_series(name: Str, fields: Str) {
+  enter(
+    "/series/{name}",
+    "\{{fields},{signed_in("bo").get("/series").json_at("series.{name}")[1..]}",
+  )
+}
+
+// This changes today's rota, but nobody else's work or dates.
+pub fn give_cy_other_work() {
+  enter("/people/cy", `{"skills":["filing"]}`)
+  enter(
+    "/series/files",
+    `
+      {"title":"Files","first_period":"2027-02","last_period":"2027-02",
+      "tasks":[{"name":"file","skill":"filing","hours":8}]}
+      `,
+  )
+}
+
+pub fn tell_of(source: Str, status: Str, day: Int) {
+  news = json.object().put("status", status).put("date", march(day)).finish()
+  enter("/sources/{source}/2027-02", news)
+}
+
+// Returns the absence's id.
+pub fn bo_is_away(day: Int) -> Text {
+  leave = json.object().put("person", "bo").put("from", march(day)).put("through", march(day))
+  signed_in("bo").post("/absences", leave.finish()).text_at("id")
+}
+
+// What someone will report if they do as the rota says.
+pub data Report { person: Text, series: Text, task: Text, body: Text }
+
+pub fn Report.send(self) {
+  path = "/releases/{@series}/2027-02/tasks/{@task}"
+  expect signed_in(@person).put(path, @body).status() == 200
+}
+
+pub fn report(person: Str, series: Str, worked: Int, left: Int) {
+  body = json.object().put("hours_left", left).put("hours_today", worked).finish()
+  expect signed_in(person).put("/releases/{series}/2027-02/tasks/task-0", body).status() == 200
+}
+
+// One item for `announce`. With no date, it withdraws the one that stands.
+pub fn notice(name: Str, date: Str?, reason: Str? = none) -> Text {
+  id = release(name)
+  quoted_date = date.map(text => json.quote(text)) else "null"
+  quoted_reason = reason.map(text => json.quote(text)) else "null"
+  """
+    \{"series":"{id.series}","period":"{id.period}","date":{quoted_date},"reason":{quoted_reason}}
+    """
+}
+
+pub fn announce(notices: List<Text>) -> Reply {
+  signed_in("ann").post("/announcements", "\{\"notices\":[{notices.join(",")}]}")
+}
+
+pub fn promise(days: [(Str, Int)]) {
+  notices = days.map(((name, day)) => notice("{name}/2027-02", march(day)))
+  expect announce(notices).status() == 201
+}
+
+pub fn finish_tasks(name: Str) {
+  for task in if name.starts_with("cpi/") { ["compile", "write"][..] } else { ["balance"][..] } {
+    done = signed_in("bo").put("/releases/{name}/tasks/{task}", `{"hours_left":0,"hours_today":0}`)
+    expect done.status() == 200
+  }
+}
+
+// `seen` is the revision that the sender last saw.
+pub fn save_draft(person: Str, name: Str, headline: Str, seen: Text?) -> Reply {
+  var body = json.object().put("headline", headline).put("text", "In detail.")
+  if seen is some(revision) { body = body.put("revision", revision) }
+  signed_in(person).put("/releases/{name}/draft", body.finish())
+}
+
+// Returns the draft's revision.
+pub fn write_draft(name: Str, headline: Str) -> Text {
+  figures = `[{"label":"Change on the year","value":"2.40","unit":"%"}]`
+  draft = signed_in("bo").get("/releases/{name}/draft")
+  seen = if draft.status() == 200 { draft.json_at("revision") } else { "null" }
+  body = """
+    \{"headline":{json.quote(headline)},"text":"In detail.","figures":{figures},"revision":{seen}}
+    """
+  signed_in("bo").put("/releases/{name}/draft", body).text_at("revision")
+}
+
+pub fn send_approval(name: Str, revision: Str) -> Reply {
+  body = json.object().put("revision", revision).finish()
+  signed_in("ann").post("/releases/{name}/approval", body)
+}
+
+// Finishes a release's work, writes its bulletin and has the chief approve it.
+pub fn get_ready(name: Str) {
+  finish_tasks(name)
+  expect send_approval(name, write_draft(name, "News of {name}")).status() == 204
+}
