@@ -2,8 +2,7 @@
 // A late report takes back the news that it was missing.
 import json
 import server/scenarios { wait }
-import ./fortnight { promised }
-import ./helpers/replies { drafts, hours_on, is_promised, is_put_off, todays_work }
+import ./helpers/replies { drafts, hours_on, is_promised, is_put_off, promised, todays_work }
 import ./helpers/requests { add_series, add_to_series, bo_is_away, enter, promise, report, tell_of }
 import ./helpers/scenes { begin_the_day, go_past, go_to, march, signed_in, with_office }
 

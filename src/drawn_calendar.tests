@@ -4,28 +4,12 @@ import json { Json }
 import random
 import time { Date }
 import server/scenarios { Reply, move_clock }
-import ./fortnight { Fortnight, promised }
-import ./helpers/replies { drafts, todays_work }
+import ./fortnight { Fortnight }
+import ./helpers/replies { Planned, drafts, plan_by_series, promised, todays_work }
 import ./helpers/requests { add_series, announce, enter, notice }
 import ./helpers/scenes { march, march_date, pass_the_night, signed_in, with_office }
 
-data PlannedTask is Json { through: Date }
-
-data Planned is Json {
-  series: Text,
-  status: Text,
-  date: Date,
-  days_in_hand: Int?,
-  regular_date: Date?,
-  tasks: List<PlannedTask>,
-}
-
 data Notice is Json { series: Text, date: Date }
-
-fn plan() -> Map<Text, Planned> {
-  releases = json.decode<List<Planned>>(signed_in("bo").get("/plan").json_at("releases"))
-  Map.of(releases, it => (it.series, it))
-}
 
 // Days are days of March. `bodies` has each series as it was before it had either setting.
 data Calendar {
@@ -65,7 +49,7 @@ fn Calendar.draw_settings(edit self, name: Str) {
     "/series/{name}",
     "\{\"margin_days\":{margin},\"regular_day\":{regular},{@bodies[name][1..]}",
   )
-  expect Set.of(promised()).has_all(Set.of(kept))
+  expect promised().has_all(kept)
 }
 
 fn Calendar.change_a_series(edit self) {
@@ -87,7 +71,7 @@ fn Calendar.is_open(self, day: Int) -> Bool {
 
 fn Calendar.in_hand(self, release: Planned, day: Int) -> Int? {
   var count = 0
-  for between in day_of(try release.tasks.last()?.through) + 1..day {
+  for between in day_of(try release.tasks.last()?.last_day()) + 1..day {
     if @is_open(between) { count += 1 }
   }
 
@@ -107,16 +91,16 @@ fn Calendar.depends_on(self, name: Str, other: Str) -> Bool {
 fn Calendar.would_do(self, releases: Map<Text, Planned>, release: Planned, day: Int) -> Bool {
   name = release.series
   @is_open(day)
-    and release.tasks.all(task => day_of(task.through) < day)
+    and release.tasks.all(task => day_of(task.last_day()) < day)
     and not (@in_hand(release, day) is some(days) and days < @margins[name])
     and (release.status == "at_risk" or (@regular_day(name) else 0) <= day)
-    and releases.all((other, it) => not @depends_on(name, other) or day_of(it.date) <= day)
+    and releases.all((other, it) => not @depends_on(name, other) or day_of(it.release_day()) <= day)
 }
 
 fn Calendar.expect_right_dates(self) {
-  releases = plan()
+  releases = plan_by_series()
   for name, release in releases {
-    expect release.days_in_hand == @in_hand(release, day_of(release.date))
+    expect release.days_in_hand == @in_hand(release, day_of(release.release_day()))
     expect release.regular_date == @regular_day(name).map(day => march_date(day))
     if release.status == "promised" { continue }
 
@@ -127,7 +111,7 @@ fn Calendar.expect_right_dates(self) {
         continue
       }
 
-      while day > day_of(it.date) or not @is_open(day) { day -= 1 }
+      while day > day_of(it.release_day()) or not @is_open(day) { day -= 1 }
     }
 
     expect release.date == march_date(day)
@@ -136,12 +120,12 @@ fn Calendar.expect_right_dates(self) {
 
 // The reply has to have just the plan's dates that are `wanted`.
 fn send_back(reply: Reply, wanted: fn(Planned) -> Bool) {
-  (before, notices) = (plan(), json.decode<List<Notice>>(reply.json_at("notices")))
+  (before, notices) = (plan_by_series(), json.decode<List<Notice>>(reply.json_at("notices")))
   expect notices.size == before.count((_, it) => wanted(it))
   expect notices.all(it => wanted(before[it.series]) and before[it.series].date == it.date)
   expect signed_in("ann").post("/announcements", reply.body).status() == 201
 
-  for name, release in plan() {
+  for name, release in plan_by_series() {
     if wanted(before[name]) or before[name].status == "promised" {
       expect release.status == "promised" and release.date == before[name].date
     }
@@ -151,7 +135,7 @@ fn send_back(reply: Reply, wanted: fn(Planned) -> Bool) {
 fn Calendar.send_offers(edit self) {
   through = march_date(@office.today + @office.rng.below(25))
   offers = signed_in("bo").get("/plan/offers?through={through}")
-  send_back(offers, it => it.status == "proposed" and it.date <= through)
+  send_back(offers, it => it.status == "proposed" and it.release_day() <= through)
 }
 
 fn send_drafts() { send_back(drafts(), it => it.status == "at_risk") }

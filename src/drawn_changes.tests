@@ -4,37 +4,16 @@ import json { Json }
 import random { Rng }
 import time { Date }
 import server/scenarios
-import ./helpers/replies { todays_work }
+import ./helpers/replies { Planned, plan, promised, todays_work }
 import ./helpers/requests {
-  add_series, add_to_series, announce, bo_is_away, enter, notice, promise, report, tell_of,
+  Report, add_series, add_to_series, announce, bo_is_away, enter, notice, promise, report, tell_of,
 }
 import ./helpers/scenes { begin_the_day, go_past, march, march_date, signed_in, with_office }
 
 const sources = ["survey", "census"]
 
-data TaskLeft is Json { name: Text }
-
-data Planned is Json {
-  series: Text,
-  status: Text,
-  announced: Date?,
-  date: Date?,
-  tasks: List<TaskLeft>,
-}
-
-fn plan() -> List<Planned> {
-  json.decode<List<Planned>>(signed_in("bo").get("/plan").json_at("releases"))
-}
-
-fn promised() -> Set<Text> {
-  Set.of(plan().filter(it => it.status == "promised").map(it => it.series))
-}
-
-// `worked` and `left` are a report's `hours_today` and `hours_left`.
-data Progress { person: Text, series: Text, task: Text, worked: Int, left: Int }
-
 // An absence is given as its JSON.
-type Change = put(path: Text, body: Text) | report(Progress) | leave(Text) | end_leave(Text)
+type Change = put(path: Text, body: Text) | report(Report) | leave(Text) | end_leave(Text)
 
 // `worked` has today's reports, by person, series and task, and `left` is by series and task.
 data Office {
@@ -75,7 +54,7 @@ fn Office.set_up(edit self) {
   spare = @rng.between(0, 7)
   var days = Map<Text, Int>()
   for release in plan().sorted_by(it => it.series) {
-    offered = time.days_between(march_date(0), release.date else panic("it all fits"))
+    offered = time.days_between(march_date(0), release.release_day())
     after_feeder = @feeders.get(release.series).map(name => days[name]) else 0
     days[release.series] = max(offered + @rng.between(0, spare), after_feeder)
   }
@@ -121,10 +100,8 @@ fn Office.make(edit self, change: Change) -> Change {
     :report(it) => {
       work = (it.person, it.series, it.task)
       task = (it.series, it.task)
-      was = Progress { ..it, worked: @worked.get(work) else 0, left: @left[task] }
-      body = json.object().put("hours_left", it.left).put("hours_today", it.worked).finish()
-      path = "/releases/{it.series}/2027-02/tasks/{it.task}"
-      expect signed_in(it.person).put(path, body).status() == 200
+      was = Report { ..it, worked: @worked.get(work) else 0, left: @left[task] }
+      it.send()
       @worked[work] = it.worked
       @left[task] = it.left
       :report(was)
@@ -162,7 +139,7 @@ fn Office.draw_news(edit self) -> Change {
     3 => {
       (series, task) = @left.keys()[@below(@left.size)]
       worked = @worked.get((person, series, task)) else 0
-      :report(Progress { person, series, task, worked, left: @below(3) * @below(12) })
+      :report(Report { person, series, task, worked, left: @below(3) * @below(12) })
     }
     else => {
       entered: List<Text> = absences().values().map(it => "{it.text()}")
@@ -174,13 +151,12 @@ fn Office.draw_news(edit self) -> Change {
   }
 }
 
-// The reports that people would send if they did as today's rota says.
-fn Office.rota(self) -> List<Progress> {
-  todays_work().map(it => {
-    hours = json.parse(it.body).at("hours_today").int()
-    worked = hours + (@worked.get((it.person, it.series, it.task)) else 0)
-    left = @left[(it.series, it.task)] - hours
-    Progress { person: it.person, series: it.series, task: it.task, worked, left }
+// The reports that people would send if they did as today's rota says, on top of what they've done.
+fn Office.rota(self) -> List<Report> {
+  todays_work().map(it => Report {
+    ..it,
+    worked: it.worked + (@worked.get((it.person, it.series, it.task)) else 0),
+    left: @left[(it.series, it.task)] - it.worked,
   })
 }
 
@@ -244,7 +220,7 @@ fn Office.draw_mistake(edit self) -> Change {
       (person, worked) = (@any_of(copy @people), 4 * @below(3))
       had_worked = @worked.get((person, series, task)) else 0
       left = if @below(2) == 0 { 0 } else { max(@left[(series, task)] + had_worked - worked, 0) }
-      :report(Progress { person, series, task, worked, left })
+      :report(Report { person, series, task, worked, left })
     }
     2 => {
       feeders = json.parse(entered).at("depends_on").json()
@@ -341,7 +317,7 @@ fn Office.report_the_next_morning(edit self) {
     if @below(4) == 0 {
       _ = @make(:report(done))
     } else {
-      late.push(:report(Progress { ..done, worked: 0 }))
+      late.push(:report(Report { ..done, worked: 0 }))
     }
   }
 

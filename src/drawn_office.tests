@@ -4,6 +4,7 @@ import json { Json }
 import random { Rng }
 import time { Date }
 import server/scenarios
+import ./helpers/replies { Planned, plan_by_series, rota }
 import ./helpers/requests { announce, enter, notice }
 import ./helpers/scenes { closes_at_six, march_date, signed_in, with_server }
 
@@ -92,46 +93,41 @@ fn Entered.hours_of(self, person: Text, date: Date) -> Int {
   if person == "bo" and date == march_date(1) { max(usual - @worked, 0) } else { usual }
 }
 
-data Share is Json { series: Text, task: Text, hours: Int }
-data Workday is Json { date: Date, person: Text, hours_available: Int, work: List<Share> }
-data PlannedTask is Json { name: Text, hours_left: Int, person: Text, from: Date, through: Date }
-data Planned is Json { series: Text, status: Text, date: Date, tasks: List<PlannedTask> }
-
 // Returns each series' release.
 fn Entered.expect_sound_replies(self) -> Map<Text, Planned> {
-  rota = json.decode<List<Workday>>(signed_in("bo").get("/plan/rota").json_at("days"))
-  expect Set.of(rota.map(it => (it.person, it.date))).size == rota.size
-  for workday in rota {
+  workdays = rota()
+  expect Set.of(workdays.map(it => (it.person, it.date))).size == workdays.size
+  for workday in workdays {
     expect workday.hours_available == @hours_of(workday.person, workday.date)
     expect workday.work.sum(share => share.hours) <= workday.hours_available
   }
 
-  releases = json.decode<List<Planned>>(signed_in("bo").get("/plan").json_at("releases"))
-  plan = Map.of(releases, it => (it.series, it))
+  releases = plan_by_series()
   for name, series in @series {
     var last_busy = march_date(0)
     for feeder in series.depends_on {
-      expect plan[feeder.series].date <= plan[name].date
-      for task in plan[feeder.series].tasks { last_busy = max(last_busy, task.through) }
+      expect releases[feeder.series].release_day() <= releases[name].release_day()
+      for task in releases[feeder.series].tasks { last_busy = max(last_busy, task.last_day()) }
     }
 
     for at, task in series.tasks {
-      shown = plan[name].tasks[at]
-      days = rota.filter(day => day.work.any(it => it.series == name and it.task == task.name))
+      shown = releases[name].tasks[at]
+      days = workdays.filter(day => day.work.any(it => it.series == name and it.task == task.name))
       booked = days.sum(
         day => day.work.filter(it => it.series == name and it.task == task.name).sum(it => it.hours)
       )
       expect shown.name == task.name and shown.hours_left == task.hours and booked == task.hours
       expect days.all(day => day.person == shown.person)
-        and @team[shown.person].skills.has(task.skill)
+        and shown.person is some(person)
+        and @team[person].skills.has(task.skill)
       expect days.first()?.date == shown.from and days.last()?.date == shown.through
-      expect last_busy < shown.from and shown.through < plan[name].date
-      expect task.inputs.is_empty() or march_date(@survey_on) < shown.from
-      last_busy = shown.through
+      expect last_busy < shown.first_day() and shown.last_day() < releases[name].release_day()
+      expect task.inputs.is_empty() or march_date(@survey_on) < shown.first_day()
+      last_busy = shown.last_day()
     }
   }
 
-  plan
+  releases
 }
 
 test "each date that's shown has its work in the rota, and can be announced and then kept" (
@@ -143,11 +139,14 @@ test "each date that's shown has its work in the rota, and can be announced and 
     var office = enter_an_office(edit rng)
     offered = office.expect_sound_replies()
     for _, release in offered {
-      expect release.status == "proposed" and release.date.weekday() <= 5
-      expect not office.leave.any(it => it.person is none and it.from <= release.date <= it.through)
+      expect release.status == "proposed" and release.release_day().weekday() <= 5
+      expect not office.leave.any(
+        it => it.person is none and it.from <= release.release_day() <= it.through
+      )
     }
 
-    expect announce(offered.map((name, it) => notice("{name}/2027-02", "{it.date}"))).status()
+    expect announce(offered.map((name, it) => notice("{name}/2027-02", "{it.release_day()}")))
+        .status()
       == 201
 
     // This wants its hours sooner than any of them, but nobody was promised it.
@@ -163,9 +162,9 @@ test "each date that's shown has its work in the rota, and can be announced and 
 
     enter("/series/urgent", json.encode(urgent))
     office.series["urgent"] = urgent
-    promised = office.expect_sound_replies()
+    later = office.expect_sound_replies()
     expect offered.all(
-      (name, it) => promised[name].status == "promised" and promised[name].date == it.date
+      (name, it) => later[name].status == "promised" and later[name].date == it.date
     )
   })
 }

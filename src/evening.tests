@@ -1,10 +1,9 @@
 // The office closes at 17:00, and is planned through the afternoon and the evening.
-import json { Json }
 import random { Rng }
-import time { Date }
 import server/scenarios { kill, move_clock, start, wait }
 import ./helpers/replies {
-  blames_the_survey, drafts, hours_on, is_promised, is_put_off, planned, rota_on, todays_work,
+  blames_the_survey, drafts, hours_on, is_promised, is_put_off, plan, planned, promised, rota_on,
+  todays_work,
 }
 import ./helpers/requests {
   add_series, announce, bo_is_away, enter, notice, promise, report, send_approval, tell_of,
@@ -225,16 +224,6 @@ test "the day's hours for a date count all evening, and only until midnight" wit
   })
 }
 
-data Planned is Json { series: Text, status: Text, announced: Date?, date: Date? }
-
-fn plan() -> List<Planned> {
-  json.decode<List<Planned>>(signed_in("bo").get("/plan").json_at("releases"))
-}
-
-fn promised() -> Set<Text> {
-  Set.of(plan().filter(it => it.status == "promised").map(it => it.series))
-}
-
 const sources = ["survey", "census"]
 
 // `given` is by person, series and task. For each unreported hour that a rota has had for an
@@ -270,8 +259,7 @@ fn with_drawn_office(seed: Int, scene: fn(edit Watched)) {
 
 fn Watched.announce_some(edit self) {
   offered = plan().filter(it => it.status != "promised" and @rng.chance(0.4))
-  notices =
-    offered.map(it => notice("{it.series}/2027-02", "{it.date else panic("it all fits")}", "Why."))
+  notices = offered.map(it => notice("{it.series}/2027-02", "{it.release_day()}", "Why."))
   expect announce(notices).status() == 201
 }
 

@@ -6,31 +6,13 @@ import time { Date, TimeOfDay }
 import tzdata
 import zone { LocalTime }
 import server/scenarios { anonymous, move_clock, wait }
-import ./helpers/replies { drafted_reason, drafts, todays_work }
+import ./helpers/replies { Planned, drafted_reason, drafts, plan, promised, todays_work }
 import ./helpers/requests {
   Report, add_series, announce, bo_is_away, enter, give_cy_other_work, notice, promise,
   send_approval, tell_of, write_draft,
 }
 import ./helpers/scenes {
   march, march_date, now, pass_the_night, signed_in, usual_zone, with_office,
-}
-
-data TaskLeft is Json { name: Text, hours_left: Int }
-
-data LateInput is Json { source: Text, period: Text }
-
-data Planned is Json {
-  series: Text,
-  status: Text,
-  is_approved: Bool,
-  announced: Date?,
-  date: Date?,
-  late_input: LateInput?,
-  tasks: List<TaskLeft>,
-}
-
-fn plan() -> List<Planned> {
-  json.decode<List<Planned>>(signed_in("bo").get("/plan").json_at("releases"))
 }
 
 const sources = ["survey", "census"]
@@ -47,7 +29,7 @@ pub data Fortnight {
   expected: Map<Text, Int> = Map(),
   has_been_late: Set<Text> = Set(),
   absences: List<Text> = [],
-  gained_by_leave: List<Text> = [],
+  gained_by_leave: Set<Text> = Set(),
   has_other_trouble: Bool = false,
 }
 
@@ -88,7 +70,7 @@ pub fn Fortnight.set_up(edit self) {
 
   var days = Map<Text, Int>()
   for release in plan().sorted_by(it => it.series) {
-    offered = time.days_between(march_date(0), release.date else panic("it all fits"))
+    offered = time.days_between(march_date(0), release.release_day())
     after_feeder = if @feeder_of.get(release.series) is some(name) { days[name] } else { 0 }
     days[release.series] = max(offered + @rng.below(3), after_feeder)
   }
@@ -96,13 +78,9 @@ pub fn Fortnight.set_up(edit self) {
   promise(days.map((name, day) => (name[..], day)))
 }
 
-pub fn promised() -> List<Text> {
-  plan().filter(it => it.status == "promised").map(it => it.series)
-}
-
 // A release can't open before one that it depends on. If that one is finished and just lacks a new
 // date, only the chief can keep the promise.
-fn Fortnight.expect_kept(self, kept: [Text]) {
+fn Fortnight.expect_kept(self, kept: Set<Text>) {
   releases = plan()
   for release in releases.filter(it => kept.has(it.series) and it.status != "promised") {
     expect releases.any(feeder => {
@@ -142,7 +120,7 @@ fn Fortnight.expect_true_reasons(self) {
 fn Fortnight.take_leave(edit self) {
   kept = promised()
   @absences.push(bo_is_away(@today + @rng.below(4)))
-  @gained_by_leave.extend(promised().filter(series => not kept.has(series)))
+  @gained_by_leave.add_all(promised().difference(kept))
   @has_other_trouble = true
   expect plan().all(it => it.late_input is none or not kept.has(it.series))
 }
@@ -343,7 +321,7 @@ test "data that holds up no work is never blamed, whatever else goes wrong and w
       add_series("series-{at}", [rng.between(4, 20)], source: "survey", depends_on: "first")
     }
 
-    offered = plan().map(it => notice("{it.series}/2027-02", "{it.date else panic("it all fits")}"))
+    offered = plan().map(it => notice("{it.series}/2027-02", "{it.release_day()}"))
     expect announce(offered).status() == 201
     for today in 1..=4 {
       var work = todays_work()
@@ -383,7 +361,7 @@ fn change_nothing() {
 }
 
 fn Fortnight.take_back_bad_news(edit self, pieces: Int, after: Duration = 0s) {
-  var news = List<(BadNews, List<Text>)>()
+  var news = List<(BadNews, Set<Text>)>()
   for _ in 0..pieces {
     kept = promised()
     news.push((@give_bad_news(), kept))
@@ -403,7 +381,7 @@ fn Fortnight.take_back_bad_news(edit self, pieces: Int, after: Duration = 0s) {
       }
     }
 
-    expect Set.of(promised()).has_all(Set.of(kept))
+    expect promised().has_all(kept)
   }
 }
 
@@ -478,7 +456,7 @@ test "no announcement costs another date, whatever it asks for and at any hour" 
 
       others = promised().filter(name => not named.has(name))
       expect announce(notices).status() is 201 | 409
-      expect Set.of(promised()).has_all(Set.of(others))
+      expect promised().has_all(others)
     }
   })
 }

@@ -2,7 +2,7 @@
 import tasks
 import server/scenarios { Reply, kill, move_clock, start, wait }
 import ./helpers/replies {
-  blames_the_survey, drafted_reason, drafts, field, is_promised, is_put_off, survey_input,
+  LateInput, blames_the_survey, drafted_reason, drafts, in_plan, is_promised, is_put_off,
   survey_is_late, todays_work,
 }
 import ./helpers/requests {
@@ -192,7 +192,7 @@ test "a notice names the survey after the task that waited for it is done" with 
   with_office_of_two(() => {
     tell_of("survey", "expected", 3)
     for day in 1..=10 {
-      expect field("accounts", "status") == "at_risk" and blames_the_survey("accounts")
+      expect in_plan("accounts").status == "at_risk" and blames_the_survey("accounts")
       expect drafts().int_at("notices.size") == 1 and drafted_reason("accounts") == survey_is_late
       for report in todays_work() { report.send() }
       if day == 3 { tell_of("survey", "arrived", 3) }
@@ -277,7 +277,7 @@ test "a survey that isn't needed yet isn't blamed for a day's work that was miss
     move_clock(12h)
     expect is_promised("prices", 5)
     pass_the_night(12h, restarts: false)
-    expect is_put_off("prices", 8) and field("prices", "late_input") != survey_input
+    expect is_put_off("prices", 8) and in_plan("prices").late_input is none
     expect drafted_reason("prices") is some(reason) and not reason.contains("is late")
   })
 }
@@ -335,7 +335,7 @@ test "if the data that was named comes on time after all, other late data is nam
     promise([("visitors", 3), ("prices", 4)])
     tell_of("census", "expected", 10)
     tell_of("survey", "expected", 5)
-    expect field("prices", "late_input") == `{"source":"census","period":"2027-02"}`
+    expect in_plan("prices").late_input == LateInput { source: "census", period: "2027-02" }
     tell_of("census", "expected", 1)
     expect is_promised("visitors", 3) and drafted_reason("prices") == survey_is_late
   })

@@ -2,7 +2,7 @@
 import json
 import random { Rng }
 import server/scenarios { kill, start }
-import ./helpers/replies { drafted_reason, drafts, field, is_put_off, planned }
+import ./helpers/replies { LateInput, drafted_reason, drafts, in_plan, is_put_off, planned }
 import ./helpers/requests { announce, enter, notice }
 import ./helpers/scenes { begin_the_day, go_past, march, with_office }
 
@@ -31,7 +31,7 @@ fn tell_of(delivery: Str, status: Str, day: Int) {
 fn is_blamed(delivery: Str, by: Str) -> Bool {
   (source, rest) = delivery.cut('/')
   period = rest else panic("that's a delivery")
-  field(by, "late_input") == json.object().put("source", source).put("period", period).finish()
+  in_plan(by).late_input == LateInput { source, period }
     and drafted_reason(by) is some(reason)
     and reason.starts_with("The data from {source.upper_ascii()} for {period} is late.")
 }
@@ -76,7 +76,7 @@ test "a late delivery is named though another, which came on time after all, had
       == 201
     tell_of("x/2027-02", "expected", 9)
     tell_of("y/2027-02", "expected", 9)
-    expect field("a", "status") == "promised" and is_blamed("x/2027-02", by: "b")
+    expect in_plan("a").status == "promised" and is_blamed("x/2027-02", by: "b")
     tell_of("x/2027-02", "expected", 3)
     expect is_put_off("b", 12) and is_blamed("y/2027-02", by: "b")
   })
@@ -105,8 +105,8 @@ fn add_a_chain(edit rng: Rng) -> Map<Text, List<Text>> {
 }
 
 fn named_by(series: Str) -> Text {
-  named = json.parse(field(series, "late_input") else "")
-  "{named.at("source").opt_text() else ""}/{named.at("period").opt_text() else ""}"
+  named = in_plan(series).late_input else panic("a delivery is named")
+  "{named.source}/{named.period}"
 }
 
 // `late` is in the order in which they slipped.
@@ -140,7 +140,7 @@ test "however many deliveries slip and turn out to be on time, one that's late i
 
     while not late.is_empty() {
       // Going back to the plan that kept a date finds the slips since then all at once, too.
-      is_in_order = not is_overdue and field("series-0", "status") == "at_risk"
+      is_in_order = not is_overdue and in_plan("series-0").status == "at_risk"
       expect_blame(waits_for, late, is_in_order)
       at = if rng.chance(0.7) { 0 } else { rng.between(0, late.size - 1) }
       tell_of(late.remove(at), "arrived", 1)
@@ -174,7 +174,7 @@ test "a date that only data has put at risk names it, whatever slipped and came 
       is_late = not late.has(delivery)
       if is_late { late.add(delivery) } else { late.swap_remove(delivery) }
       tell_of(delivery, "expected", if is_late { rng.between(4, day) } else { 3 })
-      for name in names.filter(it => field(it, "status") == "at_risk") {
+      for name in names.filter(it => in_plan(it).status == "at_risk") {
         expect late.has(named_by(name))
       }
     }

@@ -2,7 +2,9 @@
 import json { Json }
 import time { Date }
 import server/scenarios { Reply, anonymous }
-import ./helpers/replies { blames_the_survey, drafted_reason, drafts, planned, todays_work }
+import ./helpers/replies {
+  blames_the_survey, drafted_reason, drafts, in_plan, planned, todays_work,
+}
 import ./helpers/requests { announce, bo_is_away, enter, notice, promise, tell_of }
 import ./helpers/scenes { go_to, march, march_date, signed_in, with_office }
 
@@ -44,23 +46,9 @@ fn close_office(from: Str, through: Str) {
   expect signed_in("bo").post("/absences", closure).status() == 201
 }
 
-data Planned is Json {
-  series: Text,
-  period: Text,
-  status: Text,
-  date: Date?,
-  days_in_hand: Int?,
-  regular_date: Date?,
-}
-
-fn shown(name: Str, period: Str = "2027-02") -> Planned {
-  releases = json.decode<List<Planned>>(signed_in("bo").get("/plan").json_at("releases"))
-  releases.first_where(it => it.series == name and it.period == period) else panic("it's planned")
-}
-
 // `day` is a day of March.
 fn expect_date(name: Str, status: Str, day: Int, in_hand: Int?) {
-  release = shown(name)
+  release = in_plan(name)
   expect release.status == status and release.date == march_date(day)
   expect release.days_in_hand == in_hand
 }
@@ -127,7 +115,7 @@ test "a release whose margin doesn't fit in three years is blocked, and takes no
     put("prices", Monthly { margin: 4 })
     put("rents", Monthly { margin: 3 })
     put("wages", Monthly { depends_on: "prices" })
-    expect shown("prices").status == "blocked" and shown("prices").days_in_hand is none
+    expect in_plan("prices").status == "blocked" and in_plan("prices").days_in_hand is none
     expect planned("prices/2027-02") == "Its date would be beyond the next three years."
     expect planned("wages/2027-02") == "It depends on prices/2027-02, which has no date."
     expect_date("rents", "proposed", 5, in_hand: 3)
@@ -177,7 +165,7 @@ test "a new date is cut back to a promise that depends on it" with scenarios {
     put("wages", Monthly { depends_on: "prices" })
     promise([("wages", 11)])
     tell_of("survey", "expected", 5)
-    expect shown("wages").status == "promised"
+    expect in_plan("wages").status == "promised"
     expect_date("prices", "at_risk", 11, in_hand: 2)
     expect dates_in(drafts()) == ["prices/2027-02 2027-03-11"]
 
@@ -196,7 +184,7 @@ test "it's cut back to an open weekday, even through another date at risk" with 
     tell_of("survey", "expected", 5)
     expect dates_in(drafts()) == ["prices/2027-02 2027-03-11", "wages/2027-02 2027-03-11"]
     send_back(drafts())
-    expect ["prices", "wages", "rents"].all(name => shown(name).status == "promised")
+    expect ["prices", "wages", "rents"].all(name => in_plan(name).status == "promised")
   })
 }
 
@@ -220,7 +208,7 @@ test "a date at risk is withdrawn if its margin doesn't fit in three years" with
     tell_of("survey", "expected", 5)
     expect dates_in(drafts()) == ["prices/2027-02 withdrawn", "wages/2027-02 withdrawn"]
     send_back(drafts())
-    expect shown("prices").status == "blocked" and shown("wages").status == "blocked"
+    expect in_plan("prices").status == "blocked" and in_plan("wages").status == "blocked"
   })
 }
 
@@ -260,7 +248,7 @@ test "a release is proposed for its regular date, or as soon after as it can be"
     leave = `{"person":"bo","from":"2027-04-01","through":"2027-04-16"}`
     expect signed_in("bo").post("/absences", leave).status() == 201
     expect dates_of_prices() == ["2027-03-22", "2027-04-22", "2027-05-20"]
-    expect shown("prices", "2027-03").regular_date == Date.of(2027, 4, 20)
+    expect in_plan("prices/2027-03").regular_date == Date.of(2027, 4, 20)
   })
 }
 
@@ -330,7 +318,7 @@ test "a margin or a regular day moves no announced date, and a new one ignores t
     put("prices", Monthly { ..surveyed, regular_day: on_day(25) })
     tell_of("survey", "expected", 5)
     expect dates_in(drafts()) == ["prices/2027-02 2027-03-12"]
-    expect shown("prices").regular_date == march_date(25)
+    expect in_plan("prices").regular_date == march_date(25)
   })
 }
 
@@ -340,14 +328,15 @@ test "a regular date allows for closures that have passed, or that outlast the p
     put("prices", Monthly { regular_day: on_day(5) })
     close_office(march(5), march(5))
     go_to("2027-03-15T08:10:00Z")
-    expect shown("prices").regular_date == march_date(8) and planned("prices/2027-02") == march(16)
+    expect in_plan("prices").regular_date == march_date(8)
+      and planned("prices/2027-02") == march(16)
 
     put("prices", Monthly { regular_day: on_day(25) })
     close_office(march(22), "2031-01-03")
-    expect shown("prices").status == "blocked"
-    expect shown("prices").regular_date == Date.of(2031, 1, 6)
+    expect in_plan("prices").status == "blocked"
+    expect in_plan("prices").regular_date == Date.of(2031, 1, 6)
     close_office("2031-01-06", "9999-12-31")
-    expect shown("prices").status == "blocked" and shown("prices").regular_date is none
+    expect in_plan("prices").status == "blocked" and in_plan("prices").regular_date is none
   })
 }
 
@@ -364,7 +353,7 @@ test "the offers up to a day can be sent straight back, even after a withdrawal"
     expect anonymous().get("/calendar").int_at("releases.size") == 0
 
     send_back(offers("2027-04-20"))
-    expect shown("prices").status == "promised" and shown("prices", "2027-03").status == "promised"
+    expect in_plan("prices").status == "promised" and in_plan("prices/2027-03").status == "promised"
     expect dates_in(offers("2027-04-20")).is_empty()
 
     expect announce([notice("prices/2027-03", none, "It's in doubt.")]).status() == 201
@@ -372,7 +361,7 @@ test "the offers up to a day can be sent straight back, even after a withdrawal"
     expect dates_in(again) == ["prices/2027-03 2027-04-20"]
     expect again.text_at("notices.0.reason") == "A new date has been set."
     send_back(again)
-    expect shown("prices", "2027-03").status == "promised"
+    expect in_plan("prices/2027-03").status == "promised"
   })
 }
 

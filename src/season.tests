@@ -17,7 +17,7 @@ const tourism = `
   {"name":"price","skill":"prices","hours":21},{"name":"write","skill":"writing","hours":30}]}
   `
 
-const promised = [
+const announced = [
   "cpi/2027-02", "trade/2027-02", "tourism/2027-02", "cpi/2027-03", "trade/2027-03",
   "tourism/2027-03", "gdp/2027-Q1",
 ]
@@ -37,7 +37,7 @@ fn set_up_busy_office() {
 
   expect bo.post("/absences", `{"person":"bo","from":"2027-04-12","through":"2027-04-14"}`).status()
     == 201
-  expect announce(promised.map(name => notice(name, planned(name)))).status() == 201
+  expect announce(announced.map(name => notice(name, planned(name)))).status() == 201
 }
 
 fn hours_of(person: Str, today: Date) -> Int {
@@ -111,7 +111,7 @@ test "a season's bulletins all open on their last announced dates" with scenario
       wait(3s)
     }
 
-    for name in promised {
+    for name in announced {
       entry = anonymous().get("/calendar/{name}")
       expect anonymous()
         .get("/bulletins/{name}")

@@ -55,17 +55,18 @@ pub fn bo_is_away(day: Int) -> Text {
   signed_in("bo").post("/absences", leave.finish()).text_at("id")
 }
 
-// What someone will report if they do as the rota says.
-pub data Report { person: Text, series: Text, task: Text, body: Text }
+// `worked` and `left` are a report's `hours_today` and `hours_left`.
+pub data Report { person: Text, series: Text, task: Text, worked: Int, left: Int }
 
 pub fn Report.send(self) {
   path = "/releases/{@series}/2027-02/tasks/{@task}"
-  expect signed_in(@person).put(path, @body).status() == 200
+  body = json.object().put("hours_left", @left).put("hours_today", @worked).finish()
+  expect signed_in(@person).put(path, body).status() == 200
 }
 
+// Reports on the series' first task.
 pub fn report(person: Str, series: Str, worked: Int, left: Int) {
-  body = json.object().put("hours_left", left).put("hours_today", worked).finish()
-  expect signed_in(person).put("/releases/{series}/2027-02/tasks/task-0", body).status() == 200
+  Report { person, series, task: "task-0", worked, left }.send()
 }
 
 // One item for `announce`. With no date, it withdraws the one that stands.
