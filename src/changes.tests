@@ -1,10 +1,14 @@
 // Changes that should cost no date: those that affect nobody's work, and those that are taken back.
 // A late report takes back the news that it was missing.
-import json
 import server/scenarios { wait }
-import ./helpers/replies { drafts, hours_on, is_promised, is_put_off, promised, todays_work }
-import ./helpers/requests { add_series, add_to_series, bo_is_away, enter, promise, report, tell_of }
-import ./helpers/scenes { begin_the_day, go_past, go_to, march, signed_in, with_office }
+import ./helpers/replies {
+  drafted_notices, hours_on, is_promised, is_put_off, offers, promised, todays_work,
+}
+import ./helpers/requests {
+  add_series, add_source, add_to_series, bo_is_away, delete_absence, enter, promise, report,
+  send_back, tell_of,
+}
+import ./helpers/scenes { begin_the_day, go_past, go_to, march, with_office }
 
 test "a margin, or a person with no skills, costs no date" with scenarios {
   sets_a_margin = each(true, false)
@@ -15,7 +19,7 @@ test "a margin, or a person with no skills, costs no date" with scenarios {
     add_series("c", [16, 8])
     add_series("d", [25, 4, 12])
     add_series("e", [16])
-    add_series("f", [16, 4, 12], depends_on: "e")
+    add_series("f", [16, 4, 12], depends_on: ["e"])
     promise([("a", 15), ("b", 17), ("c", 24), ("d", 25), ("e", 8), ("f", 33)])
     for day in 2..=9 { begin_the_day(day) }
     go_past(9, 12)
@@ -37,39 +41,24 @@ test "a margin, or a person with no skills, costs no date" with scenarios {
   })
 }
 
-fn send_the_offers_back() {
-  offers = signed_in("ann").get("/plan/offers?through=2027-12-31")
-  expect signed_in("ann").post("/announcements", offers.body).status() == 201
-}
-
-// Returns the absence's id.
-fn bo_is_away_for(from: Int, through: Int) -> Text {
-  leave = json.object().put("person", "bo").put("from", march(from)).put("through", march(through))
-  signed_in("bo").post("/absences", leave.finish()).text_at("id")
-}
-
-fn delete_absence(id: Str) {
-  expect signed_in("bo").delete("/absences/{id}").status() == 204
-}
-
 test "a report that's corrected at once costs no date" with scenarios {
   with_office(["bo", "cy"], () => {
     go_past(1, 8)
     for (name, hours) in [("a", 24), ("b", 8), ("c", 8)] { add_series(name, [hours]) }
-    send_the_offers_back()
+    send_back(offers("2027-12-31"))
     report("bo", "a", worked: 8, left: 0)
     report("bo", "a", worked: 0, left: 24)
     expect is_promised("b", 2) and is_promised("c", 3) and is_promised("a", 4)
-    expect drafts().int_at("notices.size") == 0
+    expect drafted_notices().int_at("notices.size") == 0
   })
 }
 
 test "nor does data that's marked as arrived, and set back" with scenarios {
   with_office(["bo", "cy"], () => {
     go_past(1, 8)
-    enter("/sources/survey", `{"title":"Price survey","frequency":"monthly","usual_delay_days":3}`)
-    for (name, hours) in [("a", 8), ("b", 24), ("c", 8)] { add_series(name, [hours], "survey") }
-    send_the_offers_back()
+    add_source("survey", "Price survey", usual_delay_days: 3)
+    for (name, hours) in [("a", 8), ("b", 24), ("c", 8)] { add_series(name, [hours], ["survey"]) }
+    send_back(offers("2027-12-31"))
     tell_of("survey", "arrived", 1)
     tell_of("survey", "expected", 3)
     expect is_promised("a", 5) and is_promised("c", 8) and is_promised("b", 9)
@@ -82,10 +71,10 @@ test "nor does an absence that's deleted, and entered again" with scenarios {
     add_series("a", [24])
     add_series("b", [24, 24])
     add_series("c", [4])
-    absence = bo_is_away_for(2, 3)
-    send_the_offers_back()
+    absence = bo_is_away(2, through: 3)
+    send_back(offers("2027-12-31"))
     delete_absence(absence)
-    _ = bo_is_away_for(2, 3)
+    _ = bo_is_away(2, through: 3)
     expect is_promised("a", 4) and is_promised("c", 5) and is_promised("b", 11)
   })
 }
@@ -98,14 +87,14 @@ test "nor does an absence that's entered and deleted in the evening, with dates 
     add_series("b", [24, 8])
     add_series("c", [24, 4])
     promise([("a", 8), ("b", 15), ("c", 20)])
-    _ = bo_is_away_for(3, 4)
+    _ = bo_is_away(3, through: 4)
     report("bo", "b", worked: 4, left: 20)
     begin_the_day(2)
-    _ = bo_is_away_for(6, 9)
+    _ = bo_is_away(6, through: 9)
     for (hour, through) in [(17, 5), (19, 6)] {
       go_past(2, hour)
       kept = promised()
-      delete_absence(bo_is_away_for(4, through))
+      delete_absence(bo_is_away(4, through))
       expect promised() == kept
     }
   })
@@ -116,7 +105,7 @@ test "a report that's corrected back isn't work that has followed from a false a
   corrected_to = each(0, 2)
   with_office(["bo"], () => {
     add_series("visitors", [8])
-    add_series("prices", [8], source: "survey")
+    add_series("prices", [8], sources: ["survey"])
     add_series("rents", [8])
     promise([("visitors", 2), ("prices", 4), ("rents", 4)])
     _ = bo_is_away(3)
@@ -139,7 +128,7 @@ test "a report that comes the next morning keeps the date that the rota was keep
     add_series("c", [16, 8])
     add_series("d", [16])
     promise([("a", 2), ("b", 3), ("c", 7), ("d", 4)])
-    _ = bo_is_away_for(3, 5)
+    _ = bo_is_away(3, through: 5)
     go_to("{march(1)}T16:30:00-01:00")
     report("bo", "a", worked: 4, left: 0)
     report("cy", "b", worked: 8, left: 0)

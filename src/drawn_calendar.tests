@@ -1,15 +1,14 @@
 // Gives drawn offices margins and regular days, and checks the plan's dates against a slow model
 // that reads nothing but what was entered and the planned work.
-import json { Json }
 import random
 import time { Date }
 import server/scenarios { Reply, move_clock }
 import ./fortnight { Fortnight }
-import ./helpers/replies { Planned, drafts, plan_by_series, promised, todays_work }
-import ./helpers/requests { add_series, announce, enter, notice }
+import ./helpers/replies {
+  Planned, drafted_notices, notices_in, offers, plan_by_series, promised, todays_work,
+}
+import ./helpers/requests { add_series, announce, close_office, enter, notice, send_back }
 import ./helpers/scenes { march, march_date, pass_the_night, signed_in, with_office }
-
-data Notice is Json { series: Text, date: Date }
 
 // Days are days of March. `bodies` has each series as it was before it had either setting.
 data Calendar {
@@ -27,7 +26,7 @@ fn Calendar.set_up(edit self) {
     feeder = @office.rng.choice(@office.waits_for.keys()) else panic("there are some")
     @office.feeder_of[name] = feeder
     @office.waits_for[name] = @office.waits_for[feeder]
-    add_series(name, [@office.rng.between(2, 16)], depends_on: feeder)
+    add_series(name, [@office.rng.between(2, 16)], depends_on: [feeder])
   }
 
   add_series("alone", [@office.rng.between(2, 16)])
@@ -58,8 +57,7 @@ fn Calendar.change_a_series(edit self) {
 
 fn Calendar.close_for_a_day(edit self) {
   day = @office.today + @office.rng.between(1, 20)
-  closure = json.object().put("from", march(day)).put("through", march(day)).finish()
-  expect signed_in("bo").post("/absences", closure).status() == 201
+  close_office(march(day), march(day))
   @closed.add(day)
 }
 
@@ -119,11 +117,11 @@ fn Calendar.expect_right_dates(self) {
 }
 
 // The reply has to have just the plan's dates that are `wanted`.
-fn send_back(reply: Reply, wanted: fn(Planned) -> Bool) {
-  (before, notices) = (plan_by_series(), json.decode<List<Notice>>(reply.json_at("notices")))
+fn expect_promised_once_sent(reply: Reply, wanted: fn(Planned) -> Bool) {
+  (before, notices) = (plan_by_series(), notices_in(reply))
   expect notices.size == before.count((_, it) => wanted(it))
   expect notices.all(it => wanted(before[it.series]) and before[it.series].date == it.date)
-  expect signed_in("ann").post("/announcements", reply.body).status() == 201
+  send_back(reply)
 
   for name, release in plan_by_series() {
     if wanted(before[name]) or before[name].status == "promised" {
@@ -134,11 +132,15 @@ fn send_back(reply: Reply, wanted: fn(Planned) -> Bool) {
 
 fn Calendar.send_offers(edit self) {
   through = march_date(@office.today + @office.rng.below(25))
-  offers = signed_in("bo").get("/plan/offers?through={through}")
-  send_back(offers, it => it.status == "proposed" and it.release_day() <= through)
+  expect_promised_once_sent(
+    offers("{through}"),
+    it => it.status == "proposed" and it.release_day() <= through,
+  )
 }
 
-fn send_drafts() { send_back(drafts(), it => it.status == "at_risk") }
+fn send_drafts() {
+  expect_promised_once_sent(drafted_notices(), it => it.status == "at_risk")
+}
 
 fn with_calendar(seed: Int, scene: fn(edit Calendar)) {
   var calendar = Calendar { office: Fortnight { rng: random.new(seed) } }

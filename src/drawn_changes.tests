@@ -6,7 +6,8 @@ import time { Date }
 import server/scenarios
 import ./helpers/replies { Planned, plan, promised, todays_work }
 import ./helpers/requests {
-  Report, add_series, add_to_series, announce, bo_is_away, enter, notice, promise, report, tell_of,
+  Report, add_absence, add_series, add_source, add_to_series, announce, bo_is_away, delete_absence,
+  enter, notice, promise, report, tell_of,
 }
 import ./helpers/scenes { begin_the_day, go_past, march, march_date, signed_in, with_office }
 
@@ -39,16 +40,17 @@ fn with_drawn_office(seed: Int, scene: fn(edit Office)) {
 fn Office.set_up(edit self) {
   go_past(1, 8)
   for person in @people { enter("/people/{person}", `{"skills":["figures"]}`) }
-  for source in sources {
-    enter("/sources/{source}", `{"title":"T","frequency":"monthly","usual_delay_days":2}`)
-  }
+  for source in sources { add_source(source, "T", usual_delay_days: 2) }
 
   for at in 0..@rng.between(4, 7) {
     name = "series-{at}"
     hours = List.filled_by(@rng.between(1, 3), _ => @rng.between(2, 20))
     for step, left in hours { @left[(name, "task-{step}")] = left }
-    if at > 0 and @rng.chance(0.4) { @feeders[name] = "series-{@rng.below(at)}" }
-    add_series(name, hours, sources.get(@rng.below(6)), @feeders.get(name).map(it => it[..]))
+    var feeders = List<Text>(), needed = List<Text>()
+    if at > 0 and @rng.chance(0.4) { feeders.push("series-{@rng.below(at)}") }
+    if sources.get(@rng.below(6)) is some(source) { needed.push(source) }
+    for feeder in feeders { @feeders[name] = feeder }
+    add_series(name, hours, needed, feeders)
   }
 
   spare = @rng.between(0, 7)
@@ -107,12 +109,12 @@ fn Office.make(edit self, change: Change) -> Change {
       :report(was)
     }
     :leave(body) => {
-      expect bo.post("/absences", body).status() == 201
+      _ = add_absence(body)
       :end_leave(body)
     }
     :end_leave(body) => {
       ids = absences().filter((_, it) => it.text() == body).keys()
-      expect bo.delete("/absences/{ids[0]}").status() == 204
+      delete_absence(ids[0])
       :leave(body)
     }
   }

@@ -5,7 +5,7 @@ import random { Rng }
 import time { Date }
 import server/scenarios
 import ./helpers/replies { Planned, plan_by_series, rota }
-import ./helpers/requests { announce, enter, notice }
+import ./helpers/requests { add_source, announce, enter, notice }
 import ./helpers/scenes { closes_at_six, march_date, signed_in, with_server }
 
 const people = ["ann", "bo", "cy"]
@@ -54,8 +54,7 @@ fn enter_an_office(edit rng: Rng) -> Entered {
     office.leave.push(leave)
   }
 
-  survey = json.object().put("title", "Survey").put("frequency", "monthly")
-  enter("/sources/survey", survey.put("usual_delay_days", office.survey_on).finish())
+  add_source("survey", "Survey", usual_delay_days: office.survey_on)
   for at in 0..rng.between(2, 5) {
     tasks = List.filled_by(rng.between(1, 3), step => Task {
       name: "task-{step}",

@@ -2,12 +2,12 @@
 import random { Rng }
 import server/scenarios { kill, move_clock, start, wait }
 import ./helpers/replies {
-  blames_the_survey, drafts, hours_on, is_promised, is_put_off, plan, planned, promised, rota_on,
-  todays_work,
+  blames_the_survey, drafted_notices, hours_on, is_promised, is_put_off, plan, planned, promised,
+  rota_on, todays_work,
 }
 import ./helpers/requests {
-  add_series, announce, bo_is_away, enter, notice, promise, report, send_approval, tell_of,
-  write_draft,
+  add_series, add_source, announce, bo_is_away, delete_absence, notice, promise, report,
+  send_approval, tell_of, write_draft,
 }
 import ./helpers/scenes {
   go_past, go_to, march, march_date, pass_the_night, signed_in, with_office,
@@ -17,7 +17,7 @@ test "data that comes at noon gets the hours that are left until closing time" w
   (settings, hours, offered): (List<Text>, Int, Int) =
     each(([], 4, 3), (["CLOSING_TIME=21:00"], 8, 2))
   with_office(["bo"], settings: settings, () => {
-    add_series("prices", [8], source: "survey")
+    add_series("prices", [8], sources: ["survey"])
     go_past(1, 12)
     tell_of("survey", "arrived", 1)
     expect hours_on(1) == hours and hours_on(2) == 8 - hours
@@ -31,7 +31,7 @@ test "data that comes at noon gets the hours that are left until closing time" w
 test "data that comes in the last hour saves no date" with scenarios {
   hour = each(8, 16)
   with_office(["bo"], () => {
-    add_series("prices", [8], source: "survey")
+    add_series("prices", [8], sources: ["survey"])
     promise([("prices", 3)])
     go_past(2, hour)
     tell_of("survey", "arrived", 2)
@@ -60,18 +60,18 @@ test "hours that were given for a date still count, and come back with it" with 
     expect is_promised("prices", 2) and hours_on(1) == 8
     absence = bo_is_away(1)
     expect is_put_off("prices", 3)
-    expect signed_in("bo").delete("/absences/{absence}").status() == 204
+    delete_absence(absence)
     expect is_promised("prices", 2)
   })
 }
 
 test "hours that were given at noon aren't given again with each plan" with scenarios {
   with_office(["bo"], () => {
-    add_series("prices", [8], source: "survey")
+    add_series("prices", [8], sources: ["survey"])
     promise([("prices", 3)])
     go_past(1, 12)
     tell_of("survey", "arrived", 1)
-    expect signed_in("bo").delete("/absences/{bo_is_away(1)}").status() == 204
+    delete_absence(bo_is_away(1))
     expect hours_on(1) == 4
     expect announce([notice("prices/2027-02", march(2), "Why.")]).text_at("error") == "no_plan"
 
@@ -87,7 +87,7 @@ test "hours that were given at noon aren't given again with each plan" with scen
 test "the morning's unreported hours leave the afternoon free" with scenarios {
   with_office(["bo"], () => {
     add_series("wages", [4])
-    add_series("prices", [8], source: "survey")
+    add_series("prices", [8], sources: ["survey"])
     promise([("wages", 2)])
     go_past(1, 12)
     tell_of("survey", "arrived", 1)
@@ -100,7 +100,7 @@ test "the morning's unreported hours leave the afternoon free" with scenarios {
 test "the day's first rota counts, even if nobody read it or the office closes at dawn"
     with scenarios {
   with_office(["bo"], settings: ["CLOSING_TIME={each("17:00", "05:00")}"], () => {
-    add_series("prices", [8], source: "survey")
+    add_series("prices", [8], sources: ["survey"])
     promise([("prices", 3)])
     go_past(1, 20)
     tell_of("survey", "arrived", 1)
@@ -116,7 +116,7 @@ test "taking back bad news restores no hours that have passed and were on no rot
     report("bo", "prices", worked: 8, left: 8)
     absence = bo_is_away(2)
     go_past(2, 12)
-    expect signed_in("bo").delete("/absences/{absence}").status() == 204
+    delete_absence(absence)
     expect is_put_off("prices", 4) and hours_on(2) == 4
   })
 }
@@ -180,16 +180,11 @@ test "a task that comes to light when an approval is withdrawn isn't given the e
 test "an evening with no reports doesn't go back to a rota from before an announcement"
     with scenarios {
   with_office(["bo"], () => {
-    for source in ["survey", "census"] {
-      enter(
-        "/sources/{source}",
-        `{"title":"Price survey","frequency":"monthly","usual_delay_days":3}`,
-      )
-    }
+    for source in ["survey", "census"] { add_source(source, "Price survey", usual_delay_days: 3) }
 
     add_series("unannounced", [40])
-    add_series("wages", [8], source: "census")
-    add_series("prices", [8], source: "survey")
+    add_series("wages", [8], sources: ["census"])
+    add_series("prices", [8], sources: ["survey"])
     promise([("wages", 25)])
     tell_of("census", "arrived", 1)
     tell_of("survey", "expected", 1)
@@ -209,7 +204,9 @@ test "the day's hours for a date count all evening, and only until midnight" wit
     promise([("a", 4)])
     for time_of_day in ["16:50", "17:05", "23:50"] {
       go_to("{march(1)}T{time_of_day}:00-01:00")
-      expect is_promised("a", 4) and hours_on(1) == 8 and drafts().int_at("notices.size") == 0
+      expect is_promised("a", 4)
+        and hours_on(1) == 8
+        and drafted_notices().int_at("notices.size") == 0
       expect planned("b/2027-02") == march(5)
       expect announce([notice("b/2027-02", march(3))]).text_at("error") == "no_plan"
     }
@@ -244,13 +241,13 @@ fn with_drawn_office(seed: Int, scene: fn(edit Watched)) {
   var office = Watched { rng, closes_at }
   with_office(["bo", "cy"], settings: ["CLOSING_TIME={closes_at}:00"], () => {
     go_past(1, 8)
-    for source in sources {
-      enter("/sources/{source}", `{"title":"T","frequency":"monthly","usual_delay_days":3}`)
-    }
+    for source in sources { add_source(source, "T", usual_delay_days: 3) }
 
     for at in 0..office.rng.between(3, 7) {
       hours = List.filled_by(office.rng.between(1, 2), _ => office.rng.between(2, 12))
-      add_series("series-{at}", hours, sources.get(office.rng.below(4)))
+      var needed = List<Text>()
+      if sources.get(office.rng.below(4)) is some(source) { needed.push(source) }
+      add_series("series-{at}", hours, needed)
     }
 
     scene(edit office)
@@ -290,7 +287,7 @@ fn Watched.hear_news(edit self) {
     0 => tell_of(sources[@rng.below(2)], "arrived", @day)
     1 => tell_of(sources[@rng.below(2)], "expected", @day + @rng.below(3))
     2 => @absences.push(bo_is_away(@day + @rng.below(2)))
-    3 => if @absences.pop() is some(id) { _ = signed_in("bo").delete("/absences/{id}") }
+    3 => if @absences.pop() is some(id) { delete_absence(id) }
     4 => @announce_some()
     5 => add_series("series-{@rng.below(3)}", [@rng.between(2, 16)])
     else => {

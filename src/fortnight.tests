@@ -1,15 +1,14 @@
 // Plays out a fortnight in a drawn office, whose people do each day just what the morning's rota
 // says. All that's checked here is read from the server's replies.
-import json { Json }
 import random { Rng }
 import time { Date, TimeOfDay }
 import tzdata
 import zone { LocalTime }
 import server/scenarios { anonymous, move_clock, wait }
-import ./helpers/replies { Planned, drafted_reason, drafts, plan, promised, todays_work }
+import ./helpers/replies { Planned, drafted_notices, drafted_reason, plan, promised, todays_work }
 import ./helpers/requests {
-  Report, add_series, announce, bo_is_away, enter, give_cy_other_work, notice, promise,
-  send_approval, tell_of, write_draft,
+  Report, add_series, add_source, announce, bo_is_away, delete_absence, enter, give_cy_other_work,
+  notice, promise, send_approval, send_back, tell_of, write_draft,
 }
 import ./helpers/scenes {
   march, march_date, now, pass_the_night, signed_in, usual_zone, with_office,
@@ -47,20 +46,18 @@ pub fn Fortnight.set_up(edit self) {
   @today = @first_day
   move_clock(@time_until(@today, 8))
   for (source, title) in [("survey", "Price survey"), ("census", "Census")] {
-    usual = json.object().put("title", title).put("frequency", "monthly")
-    enter("/sources/{source}", usual.put("usual_delay_days", @today).finish())
+    add_source(source, title, usual_delay_days: @today)
     @expected[source] = @today
   }
 
   count = @rng.between(3, 6)
   for at in 0..count {
     hours = List.filled_by(@rng.between(1, 2), _ => 2 * @rng.between(2, 10))
-    feeder = if at > 0 and @rng.chance(0.3) { some("series-{@rng.below(at)}") } else { none }
-    source = sources.get(@rng.below(3))
-    add_series("series-{at}", hours, source, feeder)
-    var needed = List<Text>()
-    if source is some(name) { needed.push(name) }
-    if feeder is some(name) {
+    var feeders = List<Text>(), needed = List<Text>()
+    if at > 0 and @rng.chance(0.3) { feeders.push("series-{@rng.below(at)}") }
+    if sources.get(@rng.below(3)) is some(name) { needed.push(name) }
+    add_series("series-{at}", hours, needed, feeders)
+    for name in feeders {
       @feeder_of["series-{at}"] = name
       needed.extend(@waits_for[name])
     }
@@ -134,7 +131,7 @@ fn Fortnight.slip(edit self, source: Str) {
 
 // Gives some bad news, and later that morning takes it back.
 fn Fortnight.false_alarm(edit self) {
-  (kept, bo) = (promised(), signed_in("bo"))
+  kept = promised()
   source = sources[@rng.below(2)]
   unfinished = plan().filter(it => not it.tasks.is_empty())
   if @expected.get(source) is some(day) {
@@ -149,7 +146,7 @@ fn Fortnight.false_alarm(edit self) {
   } else {
     id = bo_is_away(@today + @rng.below(3))
     wait(61m, jumps: 2)
-    expect bo.delete("/absences/{id}").status() == 204
+    delete_absence(id)
   }
 
   move_clock(0m - 61m)
@@ -188,15 +185,13 @@ pub fn Fortnight.pass_a_day(edit self) {
   work = todays_work()
   @receive(@today + 2, 0.2)
   if @rng.chance(0.2) and @absences.pop() is some(id) {
-    expect signed_in("bo").delete("/absences/{id}").status() == 204
+    delete_absence(id)
 
     // With no work since, that restores the dates as they were, and so undoes any gain.
     kept.retain(series => not @gained_by_leave.has(series))
   }
 
-  if @rng.chance(0.1) {
-    expect signed_in("ann").post("/announcements", drafts().body).status() == 201
-  }
+  if @rng.chance(0.1) { send_back(drafted_notices()) }
 
   @expect_kept(kept)
 
@@ -318,7 +313,7 @@ test "data that holds up no work is never blamed, whatever else goes wrong and w
   with_office(["bo", "cy"], () => {
     add_series("first", [40])
     for at in 0..rng.between(1, 3) {
-      add_series("series-{at}", [rng.between(4, 20)], source: "survey", depends_on: "first")
+      add_series("series-{at}", [rng.between(4, 20)], sources: ["survey"], depends_on: ["first"])
     }
 
     offered = plan().map(it => notice("{it.series}/2027-02", "{it.release_day()}"))
@@ -338,7 +333,7 @@ test "data that holds up no work is never blamed, whatever else goes wrong and w
       }
 
       pass_the_night(9h, restarts: false)
-      expect plan().all(it => it.late_input is none) and not drafts().contains("is late")
+      expect plan().all(it => it.late_input is none) and not drafted_notices().contains("is late")
     }
   })
 }
@@ -371,7 +366,7 @@ fn Fortnight.take_back_bad_news(edit self, pieces: Int, after: Duration = 0s) {
   move_clock(after)
   while news.pop() is some((latest, kept)) {
     match latest {
-      :leave(id) => expect signed_in("bo").delete("/absences/{id}").status() == 204
+      :leave(id) => delete_absence(id)
       :slip(source, day) => {
         // Data that slipped in steps may be on time after all.
         is_a_step = news.last() is some((:slip(earlier, _), _)) and earlier == source

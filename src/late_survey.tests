@@ -2,20 +2,20 @@
 import tasks
 import server/scenarios { Reply, kill, move_clock, start, wait }
 import ./helpers/replies {
-  LateInput, blames_the_survey, drafted_reason, drafts, in_plan, is_promised, is_put_off,
+  LateInput, blames_the_survey, drafted_notices, drafted_reason, in_plan, is_promised, is_put_off,
   survey_is_late, todays_work,
 }
 import ./helpers/requests {
-  add_series, announce, bo_is_away, enter, give_cy_other_work, notice, promise, send_approval,
-  tell_of, write_draft,
+  add_series, add_source, announce, bo_is_away, enter, give_cy_other_work, notice, promise,
+  send_approval, send_back, tell_of, write_draft,
 }
 import ./helpers/scenes { march, pass_the_night, signed_in, with_office }
 
 fn with_small_office(wages_on: Int = 4, scene: fn()) {
   with_office(["bo"], () => {
-    add_series("prices", [8], source: "survey")
-    add_series("wages", [8], depends_on: "prices")
-    add_series("rents", [8], depends_on: "prices")
+    add_series("prices", [8], sources: ["survey"])
+    add_series("wages", [8], depends_on: ["prices"])
+    add_series("rents", [8], depends_on: ["prices"])
     promise([("prices", 3), ("wages", wages_on), ("rents", 5)])
     scene()
   })
@@ -29,8 +29,8 @@ data Hours {
 
 fn with_office_of_two(hours: Hours = Hours {}, scene: fn()) {
   with_office(["bo", "cy"], () => {
-    add_series("accounts", hours.accounts, source: "survey")
-    add_series("prices", hours.prices, source: "survey")
+    add_series("accounts", hours.accounts, sources: ["survey"])
+    add_series("prices", hours.prices, sources: ["survey"])
     add_series("visitors", hours.visitors)
     promise([("accounts", 10), ("prices", 10), ("visitors", 10)])
     scene()
@@ -45,12 +45,12 @@ test "a date that's lost gives way to one that can be kept" with scenarios {
     expect rota.text_at("days.1.date") == march(4)
     expect rota.text_at("days.1.work.0.series") == "rents"
 
-    expect drafts().int_at("notices.size") == 2
+    expect drafted_notices().int_at("notices.size") == 2
     for at in 0..2 {
-      expect drafts().text_at("notices.{at}.reason").starts_with(survey_is_late)
+      expect drafted_notices().text_at("notices.{at}.reason").starts_with(survey_is_late)
     }
 
-    expect signed_in("ann").post("/announcements", drafts().body).status() == 201
+    send_back(drafted_notices())
     expect is_promised("prices", 4) and is_promised("wages", 8) and is_promised("rents", 5)
     expect signed_in("bo").get("/calendar/rents/2027-02").int_at("history.size") == 1
   })
@@ -62,7 +62,7 @@ test "a slip that's taken back restores every date" with scenarios {
     wait(3h)
     tell_of("survey", "expected", 1)
     expect is_promised("prices", 3) and is_promised("wages", 4) and is_promised("rents", 5)
-    expect drafts().int_at("notices.size") == 0
+    expect drafted_notices().int_at("notices.size") == 0
   })
 }
 
@@ -71,8 +71,8 @@ test "an absence costs only the date whose hours it takes, and no data is blamed
     _ = bo_is_away(4)
     expect is_promised("prices", 3) and is_promised("wages", 4) and is_put_off("rents", 8)
     expect not signed_in("bo").get("/plan").contains("late_input")
-    expect drafts().int_at("notices.size") == 1
-    expect drafts().text_at("notices.0.reason") == "More time is needed to prepare it."
+    expect drafted_notices().int_at("notices.size") == 1
+    expect drafted_notices().text_at("notices.0.reason") == "More time is needed to prepare it."
   })
 }
 
@@ -97,7 +97,7 @@ test "a date that gained by a false alarm is given back, unless work has followe
   has_worked = each(false, true)
   with_office(["bo"], () => {
     add_series("visitors", [8])
-    add_series("prices", [8], source: "survey")
+    add_series("prices", [8], sources: ["survey"])
     add_series("rents", [8])
     promise([("visitors", 2), ("prices", 4), ("rents", 4)])
     _ = bo_is_away(3)
@@ -123,7 +123,7 @@ test "a false alarm is undone after a day on which people kept to the morning's 
     with scenarios {
   with_office(["bo"], () => {
     add_series("visitors", [8])
-    add_series("prices", [8], source: "survey")
+    add_series("prices", [8], sources: ["survey"])
     add_series("rents", [8])
     promise([("visitors", 2), ("prices", 4), ("rents", 4)])
     _ = bo_is_away(3)
@@ -143,9 +143,9 @@ test "a false alarm is undone after a day on which people kept to the morning's 
 test "news that got worse in steps is undone at once" with scenarios {
   with_office(["bo"], () => {
     add_series("visitors", [8])
-    add_series("prices", [8], source: "survey")
+    add_series("prices", [8], sources: ["survey"])
     add_series("rents", [8])
-    add_series("trade", [8], source: "survey")
+    add_series("trade", [8], sources: ["survey"])
     promise([("visitors", 2), ("prices", 4), ("rents", 4), ("trade", 10)])
     _ = bo_is_away(3)
     (shown, rota) = (signed_in("bo").get("/plan").body, signed_in("bo").get("/plan/rota").body)
@@ -193,7 +193,8 @@ test "a notice names the survey after the task that waited for it is done" with 
     tell_of("survey", "expected", 3)
     for day in 1..=10 {
       expect in_plan("accounts").status == "at_risk" and blames_the_survey("accounts")
-      expect drafts().int_at("notices.size") == 1 and drafted_reason("accounts") == survey_is_late
+      expect drafted_notices().int_at("notices.size") == 1
+        and drafted_reason("accounts") == survey_is_late
       for report in todays_work() { report.send() }
       if day == 3 { tell_of("survey", "arrived", 3) }
       pass_the_night(24h, restarts)
@@ -245,7 +246,7 @@ test "a notice names the survey after the release that waited for it has opened"
 test "a delay that was made up for isn't blamed for later trouble" with scenarios {
   with_office(["bo"], () => {
     add_series("visitors", [16])
-    add_series("prices", [8, 8], source: "survey", depends_on: "visitors")
+    add_series("prices", [8, 8], sources: ["survey"], depends_on: ["visitors"])
     promise([("visitors", 5), ("prices", 5)])
     tell_of("survey", "expected", 2)
     expect is_promised("prices", 5)
@@ -270,7 +271,7 @@ test "a delay that was made up for isn't blamed for later trouble" with scenario
 test "a survey that isn't needed yet isn't blamed for a day's work that was missed" with scenarios {
   with_office(["bo"], () => {
     add_series("visitors", [24])
-    add_series("prices", [8], source: "survey", depends_on: "visitors")
+    add_series("prices", [8], sources: ["survey"], depends_on: ["visitors"])
     promise([("visitors", 5), ("prices", 5)])
 
     // Bo does nothing on Monday. By Tuesday the survey is overdue, but it's for Thursday's work.
@@ -286,8 +287,8 @@ test "data that was hoped for early is late only if an announcement counted on t
     with scenarios {
   is_announced = each(false, true)
   with_office(["bo"], () => {
-    enter("/sources/survey", `{"title":"Price survey","frequency":"monthly","usual_delay_days":3}`)
-    add_series("prices", [8], source: "survey")
+    add_source("survey", "Price survey", usual_delay_days: 3)
+    add_series("prices", [8], sources: ["survey"])
     promise([("prices", 5)])
     tell_of("survey", "expected", 1)
     if is_announced {
@@ -302,11 +303,11 @@ test "data that was hoped for early is late only if an announcement counted on t
 
 test "sending an empty list of notices doesn't make data late" with scenarios {
   with_office(["bo"], () => {
-    enter("/sources/survey", `{"title":"Price survey","frequency":"monthly","usual_delay_days":3}`)
-    add_series("prices", [8], source: "survey")
+    add_source("survey", "Price survey", usual_delay_days: 3)
+    add_series("prices", [8], sources: ["survey"])
     promise([("prices", 5)])
     tell_of("survey", "expected", 1)
-    expect signed_in("ann").post("/announcements", drafts().body).int_at("announced") == 0
+    expect signed_in("ann").post("/announcements", drafted_notices().body).int_at("announced") == 0
 
     _ = bo_is_away(4)
     tell_of("survey", "expected", 3)
@@ -317,7 +318,7 @@ test "sending an empty list of notices doesn't make data late" with scenarios {
 test "where trouble mixes, the survey is named only while it's late and in the way" with scenarios {
   with_office(["bo"], () => {
     add_series("visitors", [24])
-    add_series("prices", [8], source: "survey", depends_on: "visitors")
+    add_series("prices", [8], sources: ["survey"], depends_on: ["visitors"])
     promise([("visitors", 4), ("prices", 5)])
     _ = bo_is_away(4)
     for (day, is_blamed) in [(2, false), (4, true), (1, false)] {
@@ -329,9 +330,9 @@ test "where trouble mixes, the survey is named only while it's late and in the w
 
 test "if the data that was named comes on time after all, other late data is named" with scenarios {
   with_office(["bo"], () => {
-    enter("/sources/census", `{"title":"Census","frequency":"monthly","usual_delay_days":1}`)
-    add_series("visitors", [8], source: "census")
-    add_series("prices", [8], source: "survey", depends_on: "visitors")
+    add_source("census", "Census", usual_delay_days: 1)
+    add_series("visitors", [8], sources: ["census"])
+    add_series("prices", [8], sources: ["survey"], depends_on: ["visitors"])
     promise([("visitors", 3), ("prices", 4)])
     tell_of("census", "expected", 10)
     tell_of("survey", "expected", 5)

@@ -1,30 +1,15 @@
 // A release waits for many deliveries, which slip and then turn out to be on time.
-import json
 import random { Rng }
 import server/scenarios { kill, start }
-import ./helpers/replies { LateInput, drafted_reason, drafts, in_plan, is_put_off, planned }
-import ./helpers/requests { announce, enter, notice }
+import ./helpers/replies {
+  LateInput, drafted_notices, drafted_reason, in_plan, is_put_off, planned,
+}
+import ./helpers/requests { add_series, add_source, announce, notice, tell_of }
 import ./helpers/scenes { begin_the_day, go_past, march, with_office }
 
-fn add_source(name: Str) {
-  source = json.object().put("title", name.upper_ascii()).put("frequency", "monthly")
-  enter("/sources/{name}", source.put("usual_delay_days", 3).finish())
-}
-
-// It has one release, whose one task needs those sources.
-fn add_series(name: Str, period: Str, sources: [Text], depends_on: [Text] = []) {
-  inputs = sources.map(it => "\{\"source\":\"{it}\"}").join(",")
-  feeders = depends_on.map(it => "\{\"series\":\"{it}\"}").join(",")
-  body = """
-    \{"title":"{name}","first_period":"{period}","last_period":"{period}","depends_on":[{feeders}],
-    "tasks":[\{"name":"task-0","skill":"figures","hours":8,"inputs":[{inputs}]}]}
-    """
-  enter("/series/{name}", body)
-}
-
-// A delivery is written as in a path, as in z/2026-12.
-fn tell_of(delivery: Str, status: Str, day: Int) {
-  enter("/sources/{delivery}", json.object().put("status", status).put("date", march(day)).finish())
+// Each has its name in capitals as its title, and is due on the 3rd.
+fn add_sources(names: [Text]) {
+  for name in names { add_source(name, name.upper_ascii(), usual_delay_days: 3) }
 }
 
 // Whether the plan and the drafted notice both name it.
@@ -40,8 +25,8 @@ test "a late delivery is named though eight others were marked a day late" with 
   with_office(["bo"], () => {
     go_past(1, 8)
     sources: List<Text> = ["x", "y", "z"]
-    for source in sources { add_source(source) }
-    add_series("a", "2026-Q4", sources)
+    add_sources(sources)
+    add_series("a", [8], sources, period: "2026-Q4")
     expect announce([notice("a/2026-Q4", march(3))]).status() == 201
     begin_the_day(2)
     tell_of("z/2026-12", "expected", 19)
@@ -69,9 +54,9 @@ test "a late delivery is named though another, which came on time after all, had
     with scenarios {
   with_office(["bo"], () => {
     go_past(1, 8)
-    for source in ["x", "y"] { add_source(source) }
-    add_series("a", "2027-02", ["x", "y"])
-    add_series("b", "2027-02", [], depends_on: ["a"])
+    add_sources(["x", "y"])
+    add_series("a", [8], sources: ["x", "y"])
+    add_series("b", [8], depends_on: ["a"])
     expect announce([notice("a/2027-02", march(11)), notice("b/2027-02", march(11))]).status()
       == 201
     tell_of("x/2027-02", "expected", 9)
@@ -89,12 +74,12 @@ fn add_a_chain(edit rng: Rng) -> Map<Text, List<Text>> {
   var waits_for = Map<Text, List<Text>>(), deliveries = List<Text>()
   for at in 0..rng.between(1, 3) {
     sources = List.filled_by(rng.between(1, 2), it => "source-{at}-{it}")
+    add_sources(sources)
     for source in sources {
-      add_source(source)
       for month in first_month..=12 { deliveries.push("{source}/2026-{month.zero_pad(2)}") }
     }
 
-    add_series("series-{at}", period, sources, waits_for.keys().last_items(1))
+    add_series("series-{at}", [8], sources, waits_for.keys().last_items(1), period)
     waits_for["series-{at}"] = deliveries
   }
 
@@ -146,7 +131,7 @@ test "however many deliveries slip and turn out to be on time, one that's late i
       tell_of(late.remove(at), "arrived", 1)
     }
 
-    expect not drafts().contains("is late")
+    expect not drafted_notices().contains("is late")
   })
 }
 
@@ -161,8 +146,8 @@ test "a date that only data has put at risk names it, whatever slipped and came 
     var names = List<Text>(), deliveries = List<Text>(), late = Set<Text>()
     for at in 0..rng.between(2, 4) {
       sources = List.filled_by(rng.between(1, 3), it => "source-{at}-{it}")
-      for source in sources { add_source(source) }
-      add_series("series-{at}", "2027-02", sources, names.last_items(1))
+      add_sources(sources)
+      add_series("series-{at}", [8], sources, names.last_items(1))
       names.push("series-{at}")
       deliveries.extend(sources.map(it => "{it}/2027-02"))
     }

@@ -2,8 +2,8 @@ import random
 import server/scenarios {
   Reply, anonymous, becomes_true, consistently, day, kill, move_clock, start,
 }
-import ./helpers/replies { planned }
-import ./helpers/requests { announce, get_ready, notice }
+import ./helpers/replies { drafted_notices, planned }
+import ./helpers/requests { announce, get_ready, notice, send_back }
 import ./helpers/scenes { cpi, gdp, go_to, set_up_office, signed_in, with_server }
 
 fn is_public(name: Str) -> Bool { anonymous().get("/bulletins/{name}").status() == 200 }
@@ -72,8 +72,7 @@ test "a bulletin that misses its day stays closed until it has a new date" with 
     expect signed_in("bo").put("/series/gdp", alone).status() == 200
     expect stays_closed("gdp/2027-Q1")
 
-    drafts = signed_in("ann").get("/plan/notices")
-    expect signed_in("ann").post("/announcements", drafts.body).status() == 201
+    send_back(drafted_notices())
     go_to("2027-04-22T09:00:00Z")
     expect opens("gdp/2027-Q1") and opens("cpi/2027-03")
   })

@@ -1,6 +1,6 @@
 import server/scenarios { Reply, anonymous, day, move_clock }
-import ./helpers/replies { drafted_reason, planned }
-import ./helpers/requests { add_series, announce, bo_is_away, enter, notice, promise }
+import ./helpers/replies { drafted_notices, drafted_reason, planned }
+import ./helpers/requests { add_series, announce, bo_is_away, enter, notice, promise, send_back }
 import ./helpers/scenes { march, set_up_office, signed_in, with_office, with_server }
 
 // Announces the soonest dates for the first quarter's releases, and for April's prices.
@@ -8,10 +8,8 @@ fn set_up_promises() {
   set_up_office()
   names = ["cpi/2027-02", "cpi/2027-03", "gdp/2027-Q1", "cpi/2027-04"]
   expect announce(names.map(name => notice(name, planned(name)))).status() == 201
-  expect drafts().int_at("notices.size") == 0
+  expect drafted_notices().int_at("notices.size") == 0
 }
-
-fn drafts() -> Reply { signed_in("bo").get("/plan/notices") }
 
 fn report_march(news: Str) {
   expect signed_in("bo").put("/sources/prices/2027-03", news).status() == 200
@@ -24,7 +22,7 @@ test "a late survey puts the dates that depend on it at risk, and no others" wit
 
     late = "The data from Price survey for 2027-03 is late."
     follows = "This release depends on Consumer prices for 2027-03, which is behind schedule."
-    expect drafts().json_at("notices")
+    expect drafted_notices().json_at("notices")
       == """
         [\{"series":"cpi","period":"2027-03","was":"2027-04-09","date":"2027-04-16","reason":"{late}"},
         \{"series":"gdp","period":"2027-Q1","was":"2027-04-16","date":"2027-04-23","reason":"{late} {follows}"}]
@@ -40,9 +38,9 @@ test "a late survey puts the dates that depend on it at risk, and no others" wit
 
     // Nothing is public until the chief sends it.
     expect anonymous().get("/calendar/cpi/2027-03").text_at("date") == "2027-04-09"
-    expect signed_in("ann").post("/announcements", drafts().body).status() == 201
+    send_back(drafted_notices())
     expect anonymous().get("/calendar/cpi/2027-03").text_at("history.1.reason") == late
-    expect drafts().int_at("notices.size") == 0
+    expect drafted_notices().int_at("notices.size") == 0
   })
 }
 
@@ -51,7 +49,7 @@ test "a draft goes away if the survey comes in time after all" with scenarios {
     set_up_promises()
     report_march(`{"status":"expected","date":"2027-04-12"}`)
     report_march(`{"status":"expected","date":"2027-04-02"}`)
-    expect drafts().int_at("notices.size") == 0
+    expect drafted_notices().int_at("notices.size") == 0
   })
 }
 
@@ -59,9 +57,12 @@ test "data with no date withdraws every date that depends on it" with scenarios 
   with_server(() => {
     set_up_promises()
     report_march(`{"status":"unknown"}`)
-    expect drafts().int_at("notices.size") == 3
-    for at in 0..3 { expect drafts().json_at("notices.{at}.date") == "null" }
-    expect signed_in("ann").post("/announcements", drafts().body).status() == 201
+    expect drafted_notices().int_at("notices.size") == 3
+    for at in 0..3 {
+      expect drafted_notices().json_at("notices.{at}.date") == "null"
+    }
+
+    send_back(drafted_notices())
     expect anonymous().get("/calendar/gdp/2027-Q1").text_at("status") == "withdrawn"
   })
 }
@@ -70,9 +71,9 @@ test "a draft keeps its reason while other dates are announced" with scenarios {
   with_server(() => {
     set_up_promises()
     report_march(`{"status":"expected","date":"2027-04-12"}`)
-    before = drafts().body
+    before = drafted_notices().body
     expect announce([notice("cpi/2027-05", planned("cpi/2027-05"))]).status() == 201
-    expect drafts().body == before
+    expect drafted_notices().body == before
   })
 }
 
@@ -81,12 +82,12 @@ test "a draft doesn't blame data that's on time, or say who is away" with scenar
     set_up_promises()
     bo = signed_in("bo")
     _ = bo.post("/absences", `{"person":"bo","from":"2027-03-08","through":"2027-03-12"}`)
-    expect drafts().int_at("notices.size") == 1
-    expect drafts().text_at("notices.0.reason") == "More time is needed to prepare it."
+    expect drafted_notices().int_at("notices.size") == 1
+    expect drafted_notices().text_at("notices.0.reason") == "More time is needed to prepare it."
 
     _ = bo.put("/sources/prices/2027-02", `{"status":"arrived","date":"2027-03-01"}`)
     move_clock(day * 11)
-    expect drafts().text_at("notices.0.reason") == "It wasn't ready on the announced date."
+    expect drafted_notices().text_at("notices.0.reason") == "It wasn't ready on the announced date."
   })
 }
 
@@ -113,7 +114,8 @@ const prices_are_behind = "This release depends on prices for 2027-02, which is 
 test "a release that keeps its date isn't called behind schedule" with scenarios {
   with_prices_and_wages(() => {
     _ = bo_is_away(1)
-    expect drafts().int_at("notices.size") == 1 and drafts().text_at("notices.0.date") == march(8)
+    expect drafted_notices().int_at("notices.size") == 1
+      and drafted_notices().text_at("notices.0.date") == march(8)
     expect drafted_reason("wages") == more_time
 
     for away in 2..=4 { _ = bo_is_away(away) }
@@ -137,6 +139,6 @@ test "a release that's promised is behind schedule if it was ever put off or wit
     }
 
     _ = bo_is_away(1)
-    expect drafts().int_at("notices.size") == 1 and drafted_reason("wages") == reason
+    expect drafted_notices().int_at("notices.size") == 1 and drafted_reason("wages") == reason
   })
 }

@@ -1,11 +1,13 @@
 // Margins, regular days and offers, in an office where Bo works alone.
-import json { Json }
 import time { Date }
 import server/scenarios { Reply, anonymous }
 import ./helpers/replies {
-  blames_the_survey, drafted_reason, drafts, in_plan, planned, todays_work,
+  blames_the_survey, drafted_notices, drafted_reason, in_plan, notices_in, offers, planned,
+  todays_work,
 }
-import ./helpers/requests { announce, bo_is_away, enter, notice, promise, tell_of }
+import ./helpers/requests {
+  announce, bo_is_away, close_office, enter, notice, promise, send_back, tell_of,
+}
 import ./helpers/scenes { go_to, march, march_date, signed_in, with_office }
 
 // It's Monday the 1st at 08:10.
@@ -40,11 +42,6 @@ fn Monthly.body(self, title: Str) -> Text {
 }
 
 fn put(name: Str, series: Monthly) { enter("/series/{name}", series.body(name)) }
-
-fn close_office(from: Str, through: Str) {
-  closure = json.object().put("from", from).put("through", through).finish()
-  expect signed_in("bo").post("/absences", closure).status() == 201
-}
 
 // `day` is a day of March.
 fn expect_date(name: Str, status: Str, day: Int, in_hand: Int?) {
@@ -135,27 +132,22 @@ fn with_prices_promised(scene: fn()) {
   })
 }
 
-data Notice is Json { series: Text, period: Text, date: Date? }
-
 // Lists each notice in a reply, as in "prices/2027-02 2027-03-08".
 fn dates_in(reply: Reply) -> List<Text> {
-  json.decode<List<Notice>>(reply.json_at("notices"))
+  notices_in(reply)
     .map(it => "{it.series}/{it.period} {it.date.map(date => "{date}") else "withdrawn"}")
-}
-
-fn send_back(reply: Reply) {
-  expect signed_in("ann").post("/announcements", reply.body).status() == 201
 }
 
 test "a margin is used up before a date is at risk, and the new date has it again" with scenarios {
   with_prices_promised(() => {
     tell_of("survey", "expected", 4)
     expect_date("prices", "promised", 8, in_hand: 0)
-    expect dates_in(drafts()).is_empty()
+    expect dates_in(drafted_notices()).is_empty()
 
     tell_of("survey", "expected", 5)
     expect_date("prices", "at_risk", 12, in_hand: 3)
-    expect blames_the_survey("prices") and dates_in(drafts()) == ["prices/2027-02 2027-03-12"]
+    expect blames_the_survey("prices")
+      and dates_in(drafted_notices()) == ["prices/2027-02 2027-03-12"]
     expect announce([notice("prices/2027-02", march(9), "It's late.")]).status() == 201
   })
 }
@@ -167,9 +159,9 @@ test "a new date is cut back to a promise that depends on it" with scenarios {
     tell_of("survey", "expected", 5)
     expect in_plan("wages").status == "promised"
     expect_date("prices", "at_risk", 11, in_hand: 2)
-    expect dates_in(drafts()) == ["prices/2027-02 2027-03-11"]
+    expect dates_in(drafted_notices()) == ["prices/2027-02 2027-03-11"]
 
-    send_back(drafts())
+    send_back(drafted_notices())
     expect_date("prices", "promised", 11, in_hand: 2)
     expect_date("wages", "promised", 11, in_hand: 1)
   })
@@ -182,8 +174,8 @@ test "it's cut back to an open weekday, even through another date at risk" with 
     promise([("wages", 8), ("rents", 14)])  // The 14th is a Sunday.
     close_office(march(12), march(12))
     tell_of("survey", "expected", 5)
-    expect dates_in(drafts()) == ["prices/2027-02 2027-03-11", "wages/2027-02 2027-03-11"]
-    send_back(drafts())
+    expect dates_in(drafted_notices()) == ["prices/2027-02 2027-03-11", "wages/2027-02 2027-03-11"]
+    send_back(drafted_notices())
     expect ["prices", "wages", "rents"].all(name => in_plan(name).status == "promised")
   })
 }
@@ -206,8 +198,8 @@ test "a date at risk is withdrawn if its margin doesn't fit in three years" with
     promise([("wages", 8)])
     close_office(march(12), "2031-01-01")
     tell_of("survey", "expected", 5)
-    expect dates_in(drafts()) == ["prices/2027-02 withdrawn", "wages/2027-02 withdrawn"]
-    send_back(drafts())
+    expect dates_in(drafted_notices()) == ["prices/2027-02 withdrawn", "wages/2027-02 withdrawn"]
+    send_back(drafted_notices())
     expect in_plan("prices").status == "blocked" and in_plan("wages").status == "blocked"
   })
 }
@@ -313,11 +305,11 @@ test "a margin or a regular day moves no announced date, and a new one ignores t
     calendar = anonymous().get("/calendar").body
     put("prices", Monthly { ..surveyed, margin: 30, regular_day: on_day(25) })
     expect_date("prices", "promised", 8, in_hand: 3)
-    expect dates_in(drafts()).is_empty() and anonymous().get("/calendar").body == calendar
+    expect dates_in(drafted_notices()).is_empty() and anonymous().get("/calendar").body == calendar
 
     put("prices", Monthly { ..surveyed, regular_day: on_day(25) })
     tell_of("survey", "expected", 5)
-    expect dates_in(drafts()) == ["prices/2027-02 2027-03-12"]
+    expect dates_in(drafted_notices()) == ["prices/2027-02 2027-03-12"]
     expect in_plan("prices").regular_date == march_date(25)
   })
 }
@@ -339,8 +331,6 @@ test "a regular date allows for closures that have passed, or that outlast the p
     expect in_plan("prices").status == "blocked" and in_plan("prices").regular_date is none
   })
 }
-
-fn offers(through: Str) -> Reply { signed_in("bo").get("/plan/offers?through={through}") }
 
 test "the offers up to a day can be sent straight back, even after a withdrawal" with scenarios {
   with_bo(() => {

@@ -1,15 +1,17 @@
 import json
 import time { TimeOfDay }
 import tzdata
-import zone { Zone }
 import server/scenarios { wait }
 import ./agreed { AgreedDay, AgreedTask }
 import ./calendar { Announcement }
 import ./series { Series }
 import ./sources { On, Source }
 import ./team { Person }
-import ./helpers/requests { announce, notice }
-import ./helpers/scenes { cpi, release, set_up_office, signed_in, with_server }
+import ./helpers/replies { drafted_reason }
+import ./helpers/requests { announce, notice, tell_of }
+import ./helpers/scenes {
+  cpi, march_date, release, set_up_office, signed_in, utc_office, with_server,
+}
 
 // February's prices could come out on the 11th, and are promised for the 18th.
 fn promise_with_a_spare_week() {
@@ -17,25 +19,16 @@ fn promise_with_a_spare_week() {
   expect announce([notice("cpi/2027-02", "2027-03-18")]).status() == 201
 }
 
-fn expect_survey_on(date: Str) {
-  news = "\{\"status\":\"expected\",\"date\":\"{date}\"}"
-  expect signed_in("bo").put("/sources/prices/2027-02", news).status() == 200
-}
-
-fn drafted_reason() -> Text {
-  signed_in("bo").get("/plan/notices").text_at("notices.0.reason")
-}
-
 test "a revised plan that keeps every promise becomes the agreed one" with scenarios {
   with_server(() => {
     promise_with_a_spare_week()
-    expect_survey_on("2027-03-12")
+    tell_of("prices", "expected", 12)
     wait(61m, jumps: 10)
 
     // The office had made up for the survey, so it's this that breaks the promise.
     leave = `{"person":"ann","from":"2027-03-17","through":"2027-03-17"}`
     expect signed_in("ann").post("/absences", leave).status() == 201
-    expect drafted_reason() == "More time is needed to prepare it."
+    expect drafted_reason("cpi") == "More time is needed to prepare it."
   })
 }
 
@@ -62,9 +55,9 @@ test "a change to a person, a series or a source saves the plan that it replaces
     expect bo.put("/sources/census", census).status() == 200
       and bo.put("/series/cpi", with_census).status() == 200
     expect announce([notice("cpi/2027-02", "2027-03-18")]).status() == 201
-    expect_survey_on("2027-03-12")
+    tell_of("prices", "expected", 12)
     expect bo.put(path, body).status() == 200
-    expect drafted_reason() == reason
+    expect drafted_reason("cpi") == reason
   })
 }
 
@@ -72,19 +65,12 @@ test "one that breaks a promise doesn't replace it" with scenarios {
   with_server(() => {
     promise_with_a_spare_week()
     agreed_rota = signed_in("bo").get("/plan/rota").body
-    expect_survey_on("2028-03-12")
+    tell_of("prices", "expected", 12 + 366)
     wait(61m, jumps: 10)
-    expect drafted_reason() == "The data from Price survey for 2027-02 is late."
-    expect_survey_on("2027-03-05")
+    expect drafted_reason("cpi") == "The data from Price survey for 2027-02 is late."
+    tell_of("prices", "expected", 5)
     expect signed_in("bo").get("/plan/rota").body == agreed_rota
   })
-}
-
-fn march(day: Int) -> Date { Date.of(2027, 3, day) else panic("that's in March") }
-
-fn utc_office() -> Office {
-  nine = TimeOfDay { hour: 9, minute: 0, second: 0, ms: 0 }
-  Office { zone: Zone.new_utc(), release_time: nine, closing_time: TimeOfDay { ..nine, hour: 17 } }
 }
 
 // Prices and rents both need Tuesday, and the last version's plan gave it to rents.
@@ -100,14 +86,14 @@ fn state_of_the_last_version() -> State {
     id = release("{name}/2027-02")
     state.series.put(name, series)
     announcement = Announcement {
-      slot: utc_office().slot(march(3)),
+      slot: utc_office().slot(march_date(3)),
       reason: none,
       at: Moment.epoch(),
     }
 
     state.add_to_history(id, "T", announcement)
-    days: List<AgreedDay> = [AgreedDay { person: "bo", date: march(day), hours: 8 }]
-    task = AgreedTask { days, due_to_begin: march(2) }
+    days: List<AgreedDay> = [AgreedDay { person: "bo", date: march_date(day), hours: 8 }]
+    task = AgreedTask { days, due_to_begin: march_date(2) }
     state.agreed.put(id, AgreedWork { tasks: Map.of_pairs([("all", task)]) })
   }
 
@@ -115,7 +101,7 @@ fn state_of_the_last_version() -> State {
 }
 
 test "the hours that the last version set aside still count" {
-  current = current_plan(state_of_the_last_version(), utc_office(), march(1).start_of_day())
+  current = current_plan(state_of_the_last_version(), utc_office(), march_date(1).start_of_day())
   kept = current.plan.kept_jobs(current.backlog.problem)
   expect kept.map(job => current.backlog.releases[job].id) == [release("rents/2027-02")]
 }
@@ -124,17 +110,20 @@ test "a date that late data put at risk under the last version still says so" {
   var state = state_of_the_last_version()
   state.deliveries.put(("survey", release("rents/2027-02").period), :unknown)
   CurrentPlan { backlog, plan, earlier, .. } =
-    current_plan(state, utc_office(), march(1).start_of_day())
+    current_plan(state, utc_office(), march_date(1).start_of_day())
   causes = find_causes(state, backlog, plan, earlier).by_job
   expect causes.map(cause => cause.late_input()?.source else "") == ["survey", "survey"]
 }
 
 test "hours on a rota that an earlier version saved today count as given" {
   var state = state_of_the_last_version()
-  state.deliveries.put(("survey", release("rents/2027-02").period), :arrived(On { date: march(1) }))
+  state.deliveries.put(("survey", release("rents/2027-02").period), :arrived(On {
+    date: march_date(1),
+  }))
+
   rota = Workday { hours: Map.of_pairs([(("bo", release("rents/2027-02"), "all"), 8)]) }
-  saved = SavedPlan { date: march(2), rota, fallbacks: [], agreed: Frozen.of(AgreedPlan {}) }
-  now = march(2).start_of_day() + 16h + 10m
+  saved = SavedPlan { date: march_date(2), rota, fallbacks: [], agreed: Frozen.of(AgreedPlan {}) }
+  now = march_date(2).start_of_day() + 16h + 10m
   state.plans.by_id.put(1, saved)
   state.plans.set_unsaved_from(copy state, utc_office(), now)
 
@@ -148,7 +137,7 @@ test "work that wasn't promised doesn't shorten the list of plans to go back to"
   tasks = List.filled_by(20, at => "\{\"name\":\"task-{at}\",\"skill\":\"other\",\"hours\":1}")
   large = "\{\"title\":\"T\",\"first_period\":\"2024-03\",\"tasks\":[{tasks.join(",")}]}"
   for at in 0..10 { state.series.put("large-{at}", json.decode<Series>(large)) }
-  current = current_plan(state, utc_office(), march(1).start_of_day())
+  current = current_plan(state, utc_office(), march_date(1).start_of_day())
   expect fallback_limit(current.backlog, current.plan) == max_fallbacks
 }
 
@@ -165,7 +154,7 @@ test "plans are saved by the office's own days and hours, even when its clocks c
   )
   has_news = each(false, true)  // It comes every half hour.
   here = Office { ..utc_office(), zone: tzdata.load(name) else panic("that's a zone") }
-  first_day = march(1).plus_days(friday - 1) else panic("that's a date")
+  first_day = march_date(1).plus_days(friday - 1) else panic("that's a date")
   var now = here.zone.start_of_day(first_day), saved_on = Set<Date>()
   var plans = SavedPlans { unsaved_from: now }
   for _ in 0..4 * 48 {

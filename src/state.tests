@@ -2,16 +2,13 @@
 // would notice if a rule were weakened or removed.
 import json
 import settings
-import time { Date, TimeOfDay }
-import zone { Zone }
 import ./calendar { Announcement, Slot }
 import ./drafts { Bulletin }
-import ./office { Office }
 import ./words { Title }
-import ./helpers/scenes { cpi, release }
+import ./helpers/scenes { cpi, march_date, release, utc_office }
 
 fn slot_on(day: Int) -> Slot {
-  date = Date.of(2027, 3, day) else panic("that's in March")
+  date = march_date(day)
   Slot { date, opens_at: date.start_of_day() + 9h, day_ends: date.start_of_day() + 24h }
 }
 
@@ -137,13 +134,8 @@ test "a bulletin opens once, as it was approved, and not early" {
   expect not is_allowed(before, 0, now, state => state.published.remove(release(name)))
 }
 
-fn any_office() -> Office {
-  nine = TimeOfDay { hour: 9, minute: 0, second: 0, ms: 0 }
-  Office { zone: Zone.new_utc(), release_time: nine, closing_time: nine }
-}
-
 test "a new title or headline has a letter or a digit, and an older one may stay"
-    with settings.Given = settings.give(any_office()) {
+    with settings.Given = settings.give(utc_office()) {
   var before = State {}
   (name, now, words) = ("cpi/2027-02", Moment.epoch(), each("...", "2.4%"))
   series = json.decode<Series>(cpi.replace("Consumer prices", words))

@@ -117,15 +117,21 @@ pub fn todays_work() -> List<Report> {
   reports
 }
 
-pub fn drafts() -> Reply { signed_in("bo").get("/plan/notices") }
+pub fn offers(through: Str) -> Reply { signed_in("bo").get("/plan/offers?through={through}") }
 
-pub fn drafted_reason(name: Str) -> Text? {
-  notices = json.parse(drafts().body)
-  for entry in notices.at("notices").items() {
-    if entry.at("series").text() == name { return entry.at("reason").text() }
-  }
+pub fn drafted_notices() -> Reply { signed_in("bo").get("/plan/notices") }
 
-  none
+// One of the offers, or of the drafted notices.
+pub data Notice is Json { series: Text, period: Text, date: Date?, reason: Text? }
+
+pub fn notices_in(drafted: Reply) -> List<Notice> {
+  json.decode<List<Notice>>(drafted.json_at("notices"))
+}
+
+// It's none if the series has no drafted notice.
+pub fn drafted_reason(series: Str) -> Text? {
+  drafted = try notices_in(drafted_notices()).first_where(it => it.series == series)
+  drafted.reason else panic("a drafted notice has a reason")
 }
 
 pub const survey_is_late = "The data from Price survey for 2027-02 is late."

@@ -6,20 +6,32 @@ import ./scenes { march, release, signed_in }
 
 pub fn enter(path: Str, body: Str) { expect signed_in("bo").put(path, body).status() == 200 }
 
-// The first task waits for `source`.
-pub fn add_series(name: Str, hours: [Int], source: Str? = none, depends_on: Str? = none) {
-  inputs = source.map(it => "\{\"source\":\"{it}\"}") else ""
-  task_list = List.filled_by(hours.size, at => {
+// It's monthly, and each delivery is due that many days after its month.
+pub fn add_source(name: Str, title: Str, usual_delay_days: Int) {
+  source = json.object().put("title", title).put("frequency", "monthly")
+  enter("/sources/{name}", source.put("usual_delay_days", usual_delay_days).finish())
+}
+
+// It has one release, and a task for each of `hours`. The first task waits for `sources`.
+pub fn add_series(
+  name: Str,
+  hours: [Int],
+  sources: List<Text> = [],
+  depends_on: List<Text> = [],
+  period: Str = "2027-02",
+) {
+  inputs = sources.map(it => "\{\"source\":\"{it}\"}").join(",")
+  tasks = List.filled_by(hours.size, at => {
     """
       \{"name":"task-{at}","skill":"figures","hours":{hours[at]},
       "inputs":[{if at == 0 { inputs[..] } else { "" }}]}
       """
   })
 
-  feeders = depends_on.map(it => "\{\"series\":\"{it}\"}") else ""
+  feeders = depends_on.map(it => "\{\"series\":\"{it}\"}").join(",")
   body = """
-    \{"title":"{name}","first_period":"2027-02","last_period":"2027-02",
-    "depends_on":[{feeders}],"tasks":[{task_list.join(",")}]}
+    \{"title":"{name}","first_period":"{period}","last_period":"{period}",
+    "depends_on":[{feeders}],"tasks":[{tasks.join(",")}]}
     """
   enter("/series/{name}", body)
 }
@@ -44,15 +56,32 @@ pub fn give_cy_other_work() {
   )
 }
 
-pub fn tell_of(source: Str, status: Str, day: Int) {
+// `delivery` is written as in a path, such as census/2026-12, or is just a source for February's.
+pub fn tell_of(delivery: Str, status: Str, day: Int) {
   news = json.object().put("status", status).put("date", march(day)).finish()
-  enter("/sources/{source}/2027-02", news)
+  enter("/sources/{delivery}{if delivery.has('/') { "" } else { "/2027-02" }}", news)
+}
+
+// `absence` is JSON. Returns its id.
+pub fn add_absence(absence: Str) -> Text {
+  reply = signed_in("bo").post("/absences", absence)
+  expect reply.status() == 201
+  reply.text_at("id")
+}
+
+pub fn delete_absence(id: Str) {
+  expect signed_in("bo").delete("/absences/{id}").status() == 204
 }
 
 // Returns the absence's id.
-pub fn bo_is_away(day: Int) -> Text {
-  leave = json.object().put("person", "bo").put("from", march(day)).put("through", march(day))
-  signed_in("bo").post("/absences", leave.finish()).text_at("id")
+pub fn bo_is_away(day: Int, through: Int? = none) -> Text {
+  leave = json.object().put("person", "bo").put("from", march(day))
+  add_absence(leave.put("through", march(through else day)).finish())
+}
+
+// These two are dates in full.
+pub fn close_office(from: Str, through: Str) {
+  _ = add_absence(json.object().put("from", from).put("through", through).finish())
 }
 
 // `worked` and `left` are a report's `hours_today` and `hours_left`.
@@ -86,6 +115,11 @@ pub fn announce(notices: List<Text>) -> Reply {
 pub fn promise(days: [(Str, Int)]) {
   notices = days.map(((name, day)) => notice("{name}/2027-02", march(day)))
   expect announce(notices).status() == 201
+}
+
+// The chief announces the offers or the drafted notices, just as they came.
+pub fn send_back(drafted: Reply) {
+  expect signed_in("ann").post("/announcements", drafted.body).status() == 201
 }
 
 pub fn finish_tasks(name: Str) {

@@ -2,12 +2,14 @@
 // 2027-03-01 at 09:00 UTC.
 //
 // This folder has every helper that test files share, and no tests.
-import time { Date }
+import time { Date, TimeOfDay }
+import zone { Zone }
 import server/scenarios { TestClient, as_user, kill, move_clock, start, wait }
 import ../main
+import ../office { Office }
 import ../period { Period }
 import ../series { ReleaseId }
-import ./requests { enter }
+import ./requests { add_source, enter }
 
 // Ann is the chief, and Bo and Cy are the other statisticians.
 pub fn with_server(settings: List<Text> = [], scene: fn()) {
@@ -92,7 +94,13 @@ pub const usual_zone: Str = "Etc/GMT+1"
 pub fn with_office(people: [Str], zone: Str = usual_zone, settings: List<Text> = [], scene: fn()) {
   with_server(settings + ["TIME_ZONE={zone}"], () => {
     for person in people { enter("/people/{person}", `{"skills":["figures"]}`) }
-    enter("/sources/survey", `{"title":"Price survey","frequency":"monthly","usual_delay_days":1}`)
+    add_source("survey", "Price survey", usual_delay_days: 1)
     scene()
   })
+}
+
+// The default settings, for a test that runs no server.
+pub fn utc_office() -> Office {
+  nine = TimeOfDay { hour: 9, minute: 0, second: 0, ms: 0 }
+  Office { zone: Zone.new_utc(), release_time: nine, closing_time: TimeOfDay { ..nine, hour: 17 } }
 }
