@@ -4,6 +4,7 @@ import json { Json }
 import random { Rng }
 import time { Date }
 import server/scenarios
+import ./helpers/draws { expect_same_office }
 import ./helpers/replies { Planned, plan, promised, todays_work }
 import ./helpers/requests {
   Report, add_absence, add_series, add_source, add_to_series, announce, bo_is_away, delete_absence,
@@ -211,6 +212,7 @@ test "a change that affects nobody's work costs no date" (seed: Int) with scenar
 // Only about one office in a thousand has an earlier plan that seems to have its hours back.
 test "nor does it go back to a plan whose hours were there all along" with scenarios {
   change_nobodys_work(1787)
+  expect_same_office("0b950afb")
 }
 
 // Any news, or a report of work that wasn't done, or a slip in a series.
@@ -350,9 +352,13 @@ test "once the late reports are in, each date that yesterday's plan kept is kept
 }
 
 // In this office, data is hoped for a day early, and midnight puts it back to where it was.
-test "a change that midnight takes back costs no date" with scenarios { report_late(4104) }
+test "a change that midnight takes back costs no date" with scenarios {
+  report_late(4104)
+  expect_same_office("6de87785")
+}
 
 // In this office, two absences overlap, and the plan that had the other one differs less.
 test "a change that could be taking back either of two costs no date" with scenarios {
   take_back_mistakes(5811)
+  expect_same_office("33dc518d")
 }

@@ -1,6 +1,7 @@
 // The office closes at 17:00, and is planned through the afternoon and the evening.
 import random { Rng }
 import server/scenarios { kill, move_clock, start, wait }
+import ./helpers/draws { expect_same_office }
 import ./helpers/replies {
   blames_the_survey, drafted_notices, hours_on, is_promised, is_put_off, plan, planned, promised,
   rota_on, todays_work,
@@ -325,6 +326,7 @@ test "no rota has new work that would run past closing time, and the clock costs
 // In this office, two rotas each fill Cy's afternoon with a different task.
 test "hours from different rotas don't add up to more than there was time for" with scenarios {
   watch_two_days(64)
+  expect_same_office("2c934d89")
 }
 
 // Work that wasn't promised gets fewer of the day's hours as it goes on.
@@ -399,4 +401,5 @@ test "until midnight, a rota that isn't yet reported costs no date and frees no 
 // In this office, an announcement after closing time leaves Bo's hours out of today's rota.
 test "reporting the morning's rota doesn't cost a date that was announced since" with scenarios {
   announce_all_evening(14)
+  expect_same_office("ed4c8ab6")
 }

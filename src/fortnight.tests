@@ -5,6 +5,7 @@ import time { Date, TimeOfDay }
 import tzdata
 import zone { LocalTime }
 import server/scenarios { anonymous, move_clock, wait }
+import ./helpers/draws { expect_same_office }
 import ./helpers/replies { Planned, drafted_notices, drafted_reason, plan, promised, todays_work }
 import ./helpers/requests {
   Report, add_series, add_source, announce, bo_is_away, delete_absence, enter, give_cy_other_work,
@@ -236,6 +237,7 @@ test "no date is lost by following the rota or by a false alarm, and each risk h
 // In this office, a date gains while a survey is overdue, and the survey comes in the morning.
 test "data that's late but in time for its task isn't taken for a false alarm" with scenarios {
   play_a_fortnight(50)
+  expect_same_office("7bdabf42")
 }
 
 // Each zone's clocks change on that day of March, or in the night after it.
@@ -396,6 +398,7 @@ test "several pieces of bad news can be taken back in turn" (seed: Int) with sce
 // In this office, one piece of news gives back the date that an earlier one cost.
 test "a plan to go back to is remembered even while its dates are kept again" with scenarios {
   take_back_bad_news(-2)
+  expect_same_office("cc0176b0")
 }
 
 fn take_back_after_a_days_work(seed: Int) {
@@ -426,7 +429,9 @@ test "bad news can be taken back at any hour, whichever of the day's rotas was f
 
 // In these offices, an hour passes in which Cy does none of what the later rota had for him.
 test "going back to the morning's rota doesn't forget the plans since" with scenarios {
-  take_back_after_a_days_work(each(24, -2))
+  (seed, fingerprint) = each((24, "37b78b47"), (-2, "6fb82217"))
+  take_back_after_a_days_work(seed)
+  expect_same_office(fingerprint)
 }
 
 // A notice with no date withdraws one, and the next for that release then gives it a date afresh.
@@ -459,19 +464,29 @@ test "no announcement costs another date, whatever it asks for and at any hour" 
 // In this office, the first of two slips costs one date and saves another.
 test "taking back two slips at once doesn't stop at the plan between them" with scenarios {
   take_back_after_a_days_work(74)
+  expect_same_office("ec30df11")
 }
 
 // In this office, the third piece of news gives back the dates that the second cost.
 test "of two plans that kept the same dates, news is taken back to the one it followed"
     with scenarios {
   take_back_bad_news(28148)
+  expect_same_office("5cb470cf")
 }
 
 // In these offices, the planner happens to meet an older plan's dates while its bad news stands.
 test "more bad news isn't mistaken for news that's taken back" with scenarios {
-  take_back_after_a_days_work(each(408, 27729, 524301, -10076161853379036))
+  (seed, fingerprint) = each(
+    (408, "3982221a"),
+    (27729, "683f7fbb"),
+    (524301, "4fa54eb7"),
+    (-10076161853379036, "60fcca39"),
+  )
+  take_back_after_a_days_work(seed)
+  expect_same_office(fingerprint)
 }
 
 test "nor is it when several pieces are taken back in turn" with scenarios {
   take_back_bad_news(-2136983146865549)
+  expect_same_office("4d9df356")
 }

@@ -2,9 +2,19 @@
 // office from `with_office`, and a day is a day of March.
 import json
 import server/scenarios { Reply }
-import ./scenes { march, release, signed_in }
+import ./scenes { march, now, release, signed_in }
 
-pub fn enter(path: Str, body: Str) { expect signed_in("bo").put(path, body).status() == 200 }
+// It does nothing, but its `calls` are a record of what was sent, and in which hour.
+pub port Sent {
+  note(hour: Int, change: Text)
+}
+
+fn note_sent(change: Str) { Sent.note(now().seconds() / 3600, change) }
+
+pub fn enter(path: Str, body: Str, by: Str = "bo") {
+  note_sent("{by} {path} {body}")
+  expect signed_in(by).put(path, body).status() == 200
+}
 
 // It's monthly, and each delivery is due that many days after its month.
 pub fn add_source(name: Str, title: Str, usual_delay_days: Int) {
@@ -64,12 +74,14 @@ pub fn tell_of(delivery: Str, status: Str, day: Int) {
 
 // `absence` is JSON. Returns its id.
 pub fn add_absence(absence: Str) -> Text {
+  note_sent(absence)
   reply = signed_in("bo").post("/absences", absence)
   expect reply.status() == 201
   reply.text_at("id")
 }
 
 pub fn delete_absence(id: Str) {
+  note_sent("an absence is deleted")
   expect signed_in("bo").delete("/absences/{id}").status() == 204
 }
 
@@ -90,7 +102,7 @@ pub data Report { person: Text, series: Text, task: Text, worked: Int, left: Int
 pub fn Report.send(self) {
   path = "/releases/{@series}/2027-02/tasks/{@task}"
   body = json.object().put("hours_left", @left).put("hours_today", @worked).finish()
-  expect signed_in(@person).put(path, body).status() == 200
+  enter(path, body, by: @person)
 }
 
 // Reports on the series' first task.
@@ -109,6 +121,7 @@ pub fn notice(name: Str, date: Str?, reason: Str? = none) -> Text {
 }
 
 pub fn announce(notices: List<Text>) -> Reply {
+  note_sent(notices.join(","))
   signed_in("ann").post("/announcements", "\{\"notices\":[{notices.join(",")}]}")
 }
 
@@ -119,6 +132,7 @@ pub fn promise(days: [(Str, Int)]) {
 
 // The chief announces the offers or the drafted notices, just as they came.
 pub fn send_back(drafted: Reply) {
+  note_sent("notices are sent back")
   expect signed_in("ann").post("/announcements", drafted.body).status() == 201
 }
 

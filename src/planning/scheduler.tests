@@ -1,6 +1,7 @@
 import random
 import ./problem { Booking, Outcome, Step }
 import ./rota { DayHours }
+import ../helpers/draws { expect_fingerprint }
 
 // Today is a Monday, and everyone works eight hours on weekdays.
 fn office(workers: Size, jobs: List<Job>, length: Size = 60) -> Problem {
@@ -392,7 +393,17 @@ fn busy_year(seed: Int) -> Problem {
   problem
 }
 
-test "a date late in a busy year is saved too" { expect_no_needless_loss(busy_year(8)) }
+// This office has a date to save late in the year, which a poor use of the tries never reaches.
+fn busy_year_with_a_late_rescue() -> Problem {
+  problem = busy_year(8)
+  jobs = problem.jobs.map(it => (it.steps.map(step => step.hours), it.after, it.promise else 0))
+  expect_fingerprint("{jobs} {problem.capacity}", "5128e077")
+  problem
+}
+
+test "a date late in a busy year is saved too" {
+  expect_no_needless_loss(busy_year_with_a_late_rescue())
+}
 
 // These offices have so many dates at risk that the tries for saving them can run out.
 test "no lost date takes the hours that would keep another, in any busy year" (seed: Int) {
@@ -401,7 +412,7 @@ test "no lost date takes the hours that would keep another, in any busy year" (s
 }
 
 test "nor does a busy year lose a date because other work was entered" {
-  problem = busy_year(8)
+  problem = busy_year_with_a_late_rescue()
   var busier = copy problem
   unpromised = Job { steps: List.filled(5, Step { hours: 1, workers: [0, 1, 2] }) }
   busier.jobs.grow_by(520, unpromised)
