@@ -1,14 +1,13 @@
 // Gives drawn offices margins and regular days, and checks the plan's dates against a slow model
 // that reads nothing but what was entered and the planned work.
 import random
-import time { Date }
 import server/scenarios { Reply, move_clock }
 import ./fortnight { Fortnight }
 import ./helpers/replies {
   Planned, drafted_notices, notices_in, offers, plan_by_series, promised, todays_work,
 }
 import ./helpers/requests { add_series, announce, close_office, enter, notice, send_back }
-import ./helpers/scenes { march, march_date, pass_the_night, signed_in, with_office }
+import ./helpers/scenes { day_of_march, march, march_date, pass_the_night, signed_in, with_office }
 
 // Days are days of March. `bodies` has each series as it was before it had either setting.
 data Calendar {
@@ -61,15 +60,13 @@ fn Calendar.close_for_a_day(edit self) {
   @closed.add(day)
 }
 
-fn day_of(date: Date) -> Int { time.days_between(march_date(0), date) }
-
 fn Calendar.is_open(self, day: Int) -> Bool {
   march_date(day).weekday() <= 5 and not @closed.has(day)
 }
 
 fn Calendar.in_hand(self, release: Planned, day: Int) -> Int? {
   var count = 0
-  for between in day_of(try release.tasks.last()?.last_day()) + 1..day {
+  for between in day_of_march(try release.tasks.last()?.last_day()) + 1..day {
     if @is_open(between) { count += 1 }
   }
 
@@ -89,16 +86,18 @@ fn Calendar.depends_on(self, name: Str, other: Str) -> Bool {
 fn Calendar.would_do(self, releases: Map<Text, Planned>, release: Planned, day: Int) -> Bool {
   name = release.series
   @is_open(day)
-    and release.tasks.all(task => day_of(task.last_day()) < day)
+    and release.tasks.all(task => day_of_march(task.last_day()) < day)
     and not (@in_hand(release, day) is some(days) and days < @margins[name])
     and (release.status == "at_risk" or (@regular_day(name) else 0) <= day)
-    and releases.all((other, it) => not @depends_on(name, other) or day_of(it.release_day()) <= day)
+    and releases.all(
+      (other, it) => not @depends_on(name, other) or day_of_march(it.release_day()) <= day
+    )
 }
 
 fn Calendar.expect_right_dates(self) {
   releases = plan_by_series()
   for name, release in releases {
-    expect release.days_in_hand == @in_hand(release, day_of(release.release_day()))
+    expect release.days_in_hand == @in_hand(release, day_of_march(release.release_day()))
     expect release.regular_date == @regular_day(name).map(day => march_date(day))
     if release.status == "promised" { continue }
 
@@ -109,7 +108,7 @@ fn Calendar.expect_right_dates(self) {
         continue
       }
 
-      while day > day_of(it.release_day()) or not @is_open(day) { day -= 1 }
+      while day > day_of_march(it.release_day()) or not @is_open(day) { day -= 1 }
     }
 
     expect release.date == march_date(day)

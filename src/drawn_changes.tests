@@ -2,17 +2,16 @@
 // that's checked here is read from the server's replies.
 import json { Json }
 import random { Rng }
-import time { Date }
 import server/scenarios
-import ./helpers/draws { expect_same_office }
+import ./helpers/draws {
+  Shape, add_drawn_series, both_sources, expect_same_office, promise_drawn_days,
+}
 import ./helpers/replies { Planned, plan, promised, todays_work }
 import ./helpers/requests {
-  Report, add_absence, add_series, add_source, add_to_series, announce, bo_is_away, delete_absence,
-  enter, notice, promise, report, tell_of,
+  Report, add_absence, add_source, add_to_series, announce, bo_is_away, delete_absence, enter,
+  notice, report, tell_of,
 }
 import ./helpers/scenes { begin_the_day, go_past, march, march_date, signed_in, with_office }
-
-const sources = ["survey", "census"]
 
 // An absence is given as its JSON.
 type Change = put(path: Text, body: Text) | report(Report) | leave(Text) | end_leave(Text)
@@ -41,28 +40,23 @@ fn with_drawn_office(seed: Int, scene: fn(edit Office)) {
 fn Office.set_up(edit self) {
   go_past(1, 8)
   for person in @people { enter("/people/{person}", `{"skills":["figures"]}`) }
-  for source in sources { add_source(source, "T", usual_delay_days: 2) }
+  for source in both_sources { add_source(source, "T", usual_delay_days: 2) }
 
-  for at in 0..@rng.between(4, 7) {
-    name = "series-{at}"
-    hours = List.filled_by(@rng.between(1, 3), _ => @rng.between(2, 20))
-    for step, left in hours { @left[(name, "task-{step}")] = left }
-    var feeders = List<Text>(), needed = List<Text>()
-    if at > 0 and @rng.chance(0.4) { feeders.push("series-{@rng.below(at)}") }
-    if sources.get(@rng.below(6)) is some(source) { needed.push(source) }
-    for feeder in feeders { @feeders[name] = feeder }
-    add_series(name, hours, needed, feeders)
+  drawn = add_drawn_series(edit @rng, Shape {
+    series: (4, 7),
+    tasks: (1, 3),
+    task_units: (2, 20),
+    feeder_chance: 0.4,
+    source_odds: 6,
+  })
+
+  for name, series in drawn {
+    for feeder in series.depends_on { @feeders[name] = feeder }
+    for step, left in series.hours { @left[(name, "task-{step}")] = left }
   }
 
-  spare = @rng.between(0, 7)
-  var days = Map<Text, Int>()
-  for release in plan().sorted_by(it => it.series) {
-    offered = time.days_between(march_date(0), release.release_day())
-    after_feeder = @feeders.get(release.series).map(name => days[name]) else 0
-    days[release.series] = max(offered + @rng.between(0, spare), after_feeder)
-  }
-
-  promise(days.map((name, day) => (name[..], day)))
+  max_spare = @rng.between(0, 7)
+  promise_drawn_days(edit @rng, drawn, max_spare)
 }
 
 fn Office.below(edit self, limit: Int) -> Int { @rng.between(0, limit - 1) }
@@ -132,7 +126,7 @@ fn Office.draw_news(edit self) -> Change {
         json.object().put("status", "expected").put("date", march(@day + @below(5)))
       }
 
-      :put("/sources/{sources[@below(2)]}/2027-02", news.finish())
+      :put("/sources/{both_sources[@below(2)]}/2027-02", news.finish())
     }
     2 => {
       hours = List.filled_by(7, day => if day < 5 or @below(3) == 0 { 8 - @below(3) } else { 0 })
@@ -301,7 +295,7 @@ fn Office.is_held_up(self, releases: [Planned], series: Text) -> Bool {
 
 // Marks the deliveries that would be overdue tomorrow as arrived.
 fn Office.receive_data(self) {
-  for source in sources {
+  for source in both_sources {
     news = signed_in("bo").get("/sources/{source}/2027-02")
     if news.text_at("status") == "expected" and news.text_at("date") <= march(@day) {
       tell_of(source, "arrived", @day)

@@ -1,7 +1,7 @@
 // The office closes at 17:00, and is planned through the afternoon and the evening.
 import random { Rng }
 import server/scenarios { kill, move_clock, start, wait }
-import ./helpers/draws { expect_same_office }
+import ./helpers/draws { Shape, add_drawn_series, both_sources, expect_same_office }
 import ./helpers/replies {
   blames_the_survey, drafted_notices, hours_on, is_promised, is_put_off, plan, planned, promised,
   rota_on, todays_work,
@@ -222,8 +222,6 @@ test "the day's hours for a date count all evening, and only until midnight" wit
   })
 }
 
-const sources = ["survey", "census"]
-
 // `given` is by person, series and task. For each unreported hour that a rota has had for an
 // announced date today, it has the hour of the day at which that was first seen.
 data Watched {
@@ -236,21 +234,16 @@ data Watched {
 }
 
 // Both deliveries are due on the 3rd, so they're good news if they come sooner.
-fn with_drawn_office(seed: Int, scene: fn(edit Watched)) {
+fn with_watched_office(seed: Int, scene: fn(edit Watched)) {
   var rng = random.new(seed)
   closes_at = [17, 17, 14, 21][rng.below(4)]
   var office = Watched { rng, closes_at }
   with_office(["bo", "cy"], settings: ["CLOSING_TIME={closes_at}:00"], () => {
     go_past(1, 8)
-    for source in sources { add_source(source, "T", usual_delay_days: 3) }
+    for source in both_sources { add_source(source, "T", usual_delay_days: 3) }
 
-    for at in 0..office.rng.between(3, 7) {
-      hours = List.filled_by(office.rng.between(1, 2), _ => office.rng.between(2, 12))
-      var needed = List<Text>()
-      if sources.get(office.rng.below(4)) is some(source) { needed.push(source) }
-      add_series("series-{at}", hours, needed)
-    }
-
+    shape = Shape { series: (3, 7), tasks: (1, 2), task_units: (2, 12), source_odds: 4 }
+    _ = add_drawn_series(edit office.rng, shape)
     scene(edit office)
   })
 }
@@ -285,8 +278,8 @@ fn Watched.expect_work_to_fit(edit self) {
 
 fn Watched.hear_news(edit self) {
   match @rng.below(7) {
-    0 => tell_of(sources[@rng.below(2)], "arrived", @day)
-    1 => tell_of(sources[@rng.below(2)], "expected", @day + @rng.below(3))
+    0 => tell_of(both_sources[@rng.below(2)], "arrived", @day)
+    1 => tell_of(both_sources[@rng.below(2)], "expected", @day + @rng.below(3))
     2 => @absences.push(bo_is_away(@day + @rng.below(2)))
     3 => if @absences.pop() is some(id) { delete_absence(id) }
     4 => @announce_some()
@@ -299,7 +292,7 @@ fn Watched.hear_news(edit self) {
 }
 
 fn watch_two_days(seed: Int) {
-  with_drawn_office(seed, office => {
+  with_watched_office(seed, office => {
     office.announce_some()
     office.expect_work_to_fit()
     for hours in 9..24 + 21 {
@@ -332,11 +325,11 @@ test "hours from different rotas don't add up to more than there was time for" w
 // Work that wasn't promised gets fewer of the day's hours as it goes on.
 test "a rota can be followed from whatever hour it was read" (seed: Int) with scenarios {
   set_time_limit(2m)
-  with_drawn_office(seed, office => {
+  with_watched_office(seed, office => {
     for day in 1..=4 {
       go_past(day, 8)
       if day == 3 {
-        for source in sources { tell_of(source, "arrived", day) }
+        for source in both_sources { tell_of(source, "arrived", day) }
       }
 
       office.announce_some()
@@ -346,7 +339,7 @@ test "a rota can be followed from whatever hour it was read" (seed: Int) with sc
       for _ in 0..office.rng.below(3) {
         move_clock(1h)
         if day < 3 and office.rng.chance(0.5) {
-          tell_of(sources[office.rng.below(2)], "arrived", day)
+          tell_of(both_sources[office.rng.below(2)], "arrived", day)
         } else {
           _ = bo_is_away(100)
         }
@@ -367,7 +360,7 @@ test "a rota can be followed from whatever hour it was read" (seed: Int) with sc
 
 // The chief asks for the soonest date that she can get for each release.
 fn announce_all_evening(seed: Int) {
-  with_drawn_office(seed, office => {
+  with_watched_office(seed, office => {
     office.announce_some()
     var kept = promised(), work = todays_work()
     for hour in 9..24 {

@@ -5,17 +5,17 @@ import time { Date, TimeOfDay }
 import tzdata
 import zone { LocalTime }
 import server/scenarios { anonymous, move_clock, wait }
-import ./helpers/draws { expect_same_office }
+import ./helpers/draws {
+  Shape, add_drawn_series, both_sources, expect_same_office, promise_drawn_days,
+}
 import ./helpers/replies { Planned, drafted_notices, drafted_reason, plan, promised, todays_work }
 import ./helpers/requests {
   Report, add_series, add_source, announce, bo_is_away, delete_absence, enter, give_cy_other_work,
-  notice, promise, send_approval, send_back, tell_of, write_draft,
+  notice, send_approval, send_back, tell_of, write_draft,
 }
 import ./helpers/scenes {
   march, march_date, now, pass_the_night, signed_in, usual_zone, with_office,
 }
-
-const sources = ["survey", "census"]
 
 // Days are days of March. `waits_for` has the sources that a series needs, itself or through its
 // feeder. `expected` has the day of each delivery that hasn't come, and `absences` has their ids.
@@ -51,29 +51,21 @@ pub fn Fortnight.set_up(edit self) {
     @expected[source] = @today
   }
 
-  count = @rng.between(3, 6)
-  for at in 0..count {
-    hours = List.filled_by(@rng.between(1, 2), _ => 2 * @rng.between(2, 10))
-    var feeders = List<Text>(), needed = List<Text>()
-    if at > 0 and @rng.chance(0.3) { feeders.push("series-{@rng.below(at)}") }
-    if sources.get(@rng.below(3)) is some(name) { needed.push(name) }
-    add_series("series-{at}", hours, needed, feeders)
-    for name in feeders {
-      @feeder_of["series-{at}"] = name
-      needed.extend(@waits_for[name])
-    }
+  drawn = add_drawn_series(edit @rng, Shape {
+    series: (3, 6),
+    tasks: (1, 2),
+    task_units: (2, 10),
+    unit_hours: 2,
+    feeder_chance: 0.3,
+    source_odds: 3,
+  })
 
-    @waits_for["series-{at}"] = needed
+  for name, series in drawn {
+    for feeder in series.depends_on { @feeder_of[name] = feeder }
+    @waits_for[name] = series.sources + series.depends_on.flat_map(feeder => @waits_for[feeder])
   }
 
-  var days = Map<Text, Int>()
-  for release in plan().sorted_by(it => it.series) {
-    offered = time.days_between(march_date(0), release.release_day())
-    after_feeder = if @feeder_of.get(release.series) is some(name) { days[name] } else { 0 }
-    days[release.series] = max(offered + @rng.below(3), after_feeder)
-  }
-
-  promise(days.map((name, day) => (name[..], day)))
+  promise_drawn_days(edit @rng, drawn, max_spare: 2)
 }
 
 // A release can't open before one that it depends on. If that one is finished and just lacks a new
@@ -133,7 +125,7 @@ fn Fortnight.slip(edit self, source: Str) {
 // Gives some bad news, and later that morning takes it back.
 fn Fortnight.false_alarm(edit self) {
   kept = promised()
-  source = sources[@rng.below(2)]
+  source = both_sources[@rng.below(2)]
   unfinished = plan().filter(it => not it.tasks.is_empty())
   if @expected.get(source) is some(day) {
     tell_of(source, "expected", max(day, @today) + @rng.between(1, 4))
@@ -173,7 +165,7 @@ fn approve_what_is_finished() {
 // Bad news is given only before the rota is read. Good news, and the chief's notices, come at any
 // time.
 pub fn Fortnight.pass_a_day(edit self) {
-  for source in sources {
+  for source in both_sources {
     if @rng.chance(if @today == @first_day { 0.7 } else { 0.1 }) { @slip(source) }
   }
 
@@ -272,11 +264,11 @@ test "a false alarm costs no date while the work goes on as it would have" (seed
   with_office(["bo", "cy"], () => {
     fortnight.set_up()
     (kept, work) = (promised(), todays_work())
-    for source in sources { fortnight.slip(source) }
+    for source in both_sources { fortnight.slip(source) }
     if todays_work() != work { return }
     for report in work { report.send() }
     pass_the_night(24h, restarts: false)
-    for source in sources { tell_of(source, "arrived", 1) }
+    for source in both_sources { tell_of(source, "arrived", 1) }
     expect promised().size == kept.size
   })
 }
@@ -344,7 +336,7 @@ test "data that holds up no work is never blamed, whatever else goes wrong and w
 pub type BadNews = slip(Text, Int) | leave(Text)
 
 pub fn Fortnight.give_bad_news(edit self) -> BadNews {
-  source = sources.get(@rng.below(3)) else return :leave(bo_is_away(@rng.between(1, 10)))
+  source = both_sources.get(@rng.below(3)) else return :leave(bo_is_away(@rng.between(1, 10)))
   expected = @expected[source]
   @slip(source)
   :slip(source, expected)

@@ -36,6 +36,8 @@ pub fn march_date(day: Int) -> Date {
 
 pub fn march(day: Int) -> Text { "{march_date(day)}" }
 
+pub fn day_of_march(date: Date) -> Int { time.days_between(march_date(0), date) }
+
 pub fn go_to(moment: Str, early_by: Duration = 0s) {
   move_clock((time.parse(moment) else panic("that's a moment")) - early_by - now())
 }
