@@ -2,7 +2,7 @@
 // that reads nothing but what was entered and the planned work.
 import random
 import server/scenarios { Reply, move_clock }
-import ./fortnight { Fortnight }
+import ./helpers/fortnight { Fortnight }
 import ./helpers/replies {
   Planned, drafted_notices, notices_in, offers, plan_by_series, promised, todays_work,
 }
