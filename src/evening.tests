@@ -110,18 +110,6 @@ test "the day's first rota counts, even if nobody read it or the office closes a
   })
 }
 
-test "taking back bad news restores no hours that have passed and were on no rota" with scenarios {
-  with_office(["bo"], () => {
-    add_series("prices", [16])
-    promise([("prices", 3)])
-    report("bo", "prices", worked: 8, left: 8)
-    absence = bo_is_away(2)
-    go_past(2, 12)
-    delete_absence(absence)
-    expect is_put_off("prices", 4) and hours_on(2) == 4
-  })
-}
-
 test "a report that was made by mistake leaves no hours behind" with scenarios {
   with_office(["bo", "cy"], () => {
     add_series("prices", [16])

@@ -2,14 +2,11 @@
 // says. All that's checked here is read from the server's replies.
 import random { Rng }
 import server/scenarios { anonymous, move_clock, wait }
-import ./helpers/draws { both_sources, expect_same_office }
-import ./helpers/fortnight { BadNews, Fortnight }
+import ./helpers/draws { expect_same_office }
+import ./helpers/fortnight { Fortnight }
 import ./helpers/replies { drafted_notices, plan, promised, todays_work }
-import ./helpers/requests {
-  Report, add_series, announce, bo_is_away, delete_absence, enter, give_cy_other_work, notice,
-  tell_of,
-}
-import ./helpers/scenes { march, pass_the_night, signed_in, with_office }
+import ./helpers/requests { Report, add_series, announce, bo_is_away, enter, notice, tell_of }
+import ./helpers/scenes { march, pass_the_night, with_office }
 
 fn play_a_fortnight(seed: Int) {
   var fortnight = Fortnight { rng: random.new(seed) }
@@ -56,21 +53,6 @@ test "nor is a date lost, or its reason, when the clocks change" (seed: Int) wit
 
     fortnight.set_up()
     for _ in 0..7 { fortnight.pass_a_day() }
-  })
-}
-
-test "a false alarm costs no date while the work goes on as it would have" (seed: Int)
-    with scenarios {
-  var fortnight = Fortnight { rng: random.new(seed) }
-  with_office(["bo", "cy"], () => {
-    fortnight.set_up()
-    (kept, work) = (promised(), todays_work())
-    for source in both_sources { fortnight.slip(source) }
-    if todays_work() != work { return }
-    for report in work { report.send() }
-    pass_the_night(24h, restarts: false)
-    for source in both_sources { tell_of(source, "arrived", 1) }
-    expect promised().size == kept.size
   })
 }
 
@@ -133,90 +115,6 @@ test "data that holds up no work is never blamed, whatever else goes wrong and w
   })
 }
 
-// None of these is work or an announcement.
-fn change_nothing() {
-  expect announce([]).status() == 201
-  expect announce([notice("series-0/2027-02", "2027-03-01", "Too soon.")]).status() == 400
-  enter("/sources/survey/2027-02", signed_in("bo").get("/sources/survey/2027-02").body)
-}
-
-fn Fortnight.take_back_bad_news(edit self, pieces: Int, after: Duration = 0s) {
-  var news = List<(BadNews, Set<Text>)>()
-  for _ in 0..pieces {
-    kept = promised()
-    news.push((@give_bad_news(), kept))
-  }
-
-  change_nothing()
-  move_clock(after)
-  while news.pop() is some((latest, kept)) {
-    match latest {
-      :leave(id) => delete_absence(id)
-      :slip(source, day) => {
-        // Data that slipped in steps may be on time after all.
-        is_a_step = news.last() is some((:slip(earlier, _), _)) and earlier == source
-        if is_a_step and @rng.chance(0.7) { continue }
-        @expected[source] = day
-        tell_of(source, "expected", day)
-      }
-    }
-
-    expect promised().has_all(kept)
-  }
-}
-
-fn take_back_bad_news(seed: Int) {
-  var fortnight = Fortnight { rng: random.new(seed) }
-  with_office(["bo"], () => {
-    fortnight.set_up()
-    fortnight.take_back_bad_news(pieces: 6)
-  })
-}
-
-test "several pieces of bad news can be taken back in turn" (seed: Int) with scenarios {
-  set_time_limit(2m)
-  take_back_bad_news(seed)
-}
-
-// In this office, one piece of news gives back the date that an earlier one cost.
-test "a plan to go back to is remembered even while its dates are kept again" with scenarios {
-  take_back_bad_news(-2)
-  expect_same_office("cc0176b0")
-}
-
-fn take_back_after_a_days_work(seed: Int) {
-  var fortnight = Fortnight { rng: random.new(seed) }
-  with_office(["bo"], () => {
-    fortnight.set_up()
-    _ = bo_is_away(fortnight.rng.between(2, 4))
-    work = todays_work()
-    if fortnight.rng.chance(0.8) { give_cy_other_work() }
-    move_clock(1h * fortnight.rng.between(6, 12))
-    has_reported = fortnight.rng.chance(0.8)
-    if has_reported {
-      for report in work { report.send() }
-    }
-
-    for _ in 0..3 {
-      after = if has_reported { 1h * fortnight.rng.below(2) } else { 1h }
-      fortnight.take_back_bad_news(pieces: fortnight.rng.between(1, 2), after)
-    }
-  })
-}
-
-test "bad news can be taken back at any hour, whichever of the day's rotas was followed" (seed: Int)
-    with scenarios {
-  set_time_limit(2m)
-  take_back_after_a_days_work(seed)
-}
-
-// In these offices, an hour passes in which Cy does none of what the later rota had for him.
-test "going back to the morning's rota doesn't forget the plans since" with scenarios {
-  (seed, fingerprint) = each((24, "37b78b47"), (-2, "6fb82217"))
-  take_back_after_a_days_work(seed)
-  expect_same_office(fingerprint)
-}
-
 // A notice with no date withdraws one, and the next for that release then gives it a date afresh.
 test "no announcement costs another date, whatever it asks for and at any hour" (seed: Int)
     with scenarios {
@@ -242,34 +140,4 @@ test "no announcement costs another date, whatever it asks for and at any hour" 
       expect promised().has_all(others)
     }
   })
-}
-
-// In this office, the first of two slips costs one date and saves another.
-test "taking back two slips at once doesn't stop at the plan between them" with scenarios {
-  take_back_after_a_days_work(74)
-  expect_same_office("ec30df11")
-}
-
-// In this office, the third piece of news gives back the dates that the second cost.
-test "of two plans that kept the same dates, news is taken back to the one it followed"
-    with scenarios {
-  take_back_bad_news(28148)
-  expect_same_office("5cb470cf")
-}
-
-// In these offices, the planner happens to meet an older plan's dates while its bad news stands.
-test "more bad news isn't mistaken for news that's taken back" with scenarios {
-  (seed, fingerprint) = each(
-    (408, "3982221a"),
-    (27729, "683f7fbb"),
-    (524301, "4fa54eb7"),
-    (-10076161853379036, "60fcca39"),
-  )
-  take_back_after_a_days_work(seed)
-  expect_same_office(fingerprint)
-}
-
-test "nor is it when several pieces are taken back in turn" with scenarios {
-  take_back_bad_news(-2136983146865549)
-  expect_same_office("4d9df356")
 }

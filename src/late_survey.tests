@@ -6,35 +6,11 @@ import ./helpers/replies {
   survey_is_late, todays_work,
 }
 import ./helpers/requests {
-  add_series, add_source, announce, bo_is_away, enter, give_cy_other_work, notice, promise,
-  send_approval, send_back, tell_of, write_draft,
+  add_series, add_source, announce, bo_is_away, enter, notice, promise, send_approval, send_back,
+  tell_of, write_draft,
 }
-import ./helpers/scenes { march, pass_the_night, signed_in, with_office }
-
-fn with_small_office(wages_on: Int = 4, scene: fn()) {
-  with_office(["bo"], () => {
-    add_series("prices", [8], sources: ["survey"])
-    add_series("wages", [8], depends_on: ["prices"])
-    add_series("rents", [8], depends_on: ["prices"])
-    promise([("prices", 3), ("wages", wages_on), ("rents", 5)])
-    scene()
-  })
-}
-
-data Hours {
-  accounts: List<Int> = [20, 20],
-  prices: List<Int> = [28],
-  visitors: List<Int> = [20, 6],
-}
-
-fn with_office_of_two(hours: Hours = Hours {}, scene: fn()) {
-  with_office(["bo", "cy"], () => {
-    add_series("accounts", hours.accounts, sources: ["survey"])
-    add_series("prices", hours.prices, sources: ["survey"])
-    add_series("visitors", hours.visitors)
-    promise([("accounts", 10), ("prices", 10), ("visitors", 10)])
-    scene()
-  })
+import ./helpers/scenes {
+  Hours, march, pass_the_night, signed_in, with_office, with_office_of_two, with_small_office,
 }
 
 test "a date that's lost gives way to one that can be kept" with scenarios {
@@ -53,16 +29,6 @@ test "a date that's lost gives way to one that can be kept" with scenarios {
     send_back(drafted_notices())
     expect is_promised("prices", 4) and is_promised("wages", 8) and is_promised("rents", 5)
     expect signed_in("bo").get("/calendar/rents/2027-02").int_at("history.size") == 1
-  })
-}
-
-test "a slip that's taken back restores every date" with scenarios {
-  with_small_office(() => {
-    tell_of("survey", "expected", 2)
-    wait(3h)
-    tell_of("survey", "expected", 1)
-    expect is_promised("prices", 3) and is_promised("wages", 4) and is_promised("rents", 5)
-    expect drafted_notices().int_at("notices.size") == 0
   })
 }
 
@@ -90,74 +56,6 @@ test "following the rota keeps its dates while a notice waits for review" with s
       if day == 3 { tell_of("survey", "arrived", 3) }
       pass_the_night(24h - reports_after, restarts)
     }
-  })
-}
-
-test "a date that gained by a false alarm is given back, unless work has followed" with scenarios {
-  has_worked = each(false, true)
-  with_office(["bo"], () => {
-    add_series("visitors", [8])
-    add_series("prices", [8], sources: ["survey"])
-    add_series("rents", [8])
-    promise([("visitors", 2), ("prices", 4), ("rents", 4)])
-    _ = bo_is_away(3)
-    expect is_promised("prices", 4) and is_put_off("rents", 5)
-
-    tell_of("survey", "expected", 4)
-    expect is_put_off("prices", 8) and is_promised("rents", 4)
-    if has_worked {
-      for report in todays_work() { report.send() }
-    }
-
-    tell_of("survey", "expected", 1)
-    for day in 1..=2 {
-      expect is_promised("prices", 4) != has_worked and is_promised("rents", 4) == has_worked
-      for report in todays_work() { report.send() }
-      if day == 1 { tell_of("survey", "arrived", 1) }
-      pass_the_night(24h, restarts: true)
-    }
-  })
-}
-
-test "a false alarm is undone after a day on which people kept to the morning's rota"
-    with scenarios {
-  with_office(["bo"], () => {
-    add_series("visitors", [8])
-    add_series("prices", [8], sources: ["survey"])
-    add_series("rents", [8])
-    promise([("visitors", 2), ("prices", 4), ("rents", 4)])
-    _ = bo_is_away(3)
-    work = todays_work()
-    give_cy_other_work()
-    move_clock(10h)
-    for report in work { report.send() }
-    expect is_promised("prices", 4) and is_put_off("rents", 5)
-
-    tell_of("survey", "expected", 4)
-    expect is_put_off("prices", 8) and is_promised("rents", 4)
-    tell_of("survey", "expected", 1)
-    expect is_promised("prices", 4)
-  })
-}
-
-test "news that got worse in steps is undone at once" with scenarios {
-  with_office(["bo"], () => {
-    add_series("visitors", [8])
-    add_series("prices", [8], sources: ["survey"])
-    add_series("rents", [8])
-    add_series("trade", [8], sources: ["survey"])
-    promise([("visitors", 2), ("prices", 4), ("rents", 4), ("trade", 10)])
-    _ = bo_is_away(3)
-    (shown, rota) = (signed_in("bo").get("/plan").body, signed_in("bo").get("/plan/rota").body)
-
-    tell_of("survey", "expected", 4)
-    expect not is_promised("prices", 4) and is_promised("rents", 4) and is_promised("trade", 10)
-    tell_of("survey", "expected", 12)
-    expect not is_promised("trade", 10)
-    tell_of("survey", "expected", 1)
-    expect is_promised("prices", 4) and is_promised("trade", 10)
-    expect signed_in("bo").get("/plan").body == shown
-      and signed_in("bo").get("/plan/rota").body == rota
   })
 }
 

@@ -54,18 +54,6 @@ pub fn add_to_series(name: Str, fields: Str) {
   )
 }
 
-// This changes today's rota, but nobody else's work or dates.
-pub fn give_cy_other_work() {
-  enter("/people/cy", `{"skills":["filing"]}`)
-  enter(
-    "/series/files",
-    `
-      {"title":"Files","first_period":"2027-02","last_period":"2027-02",
-      "tasks":[{"name":"file","skill":"filing","hours":8}]}
-      `,
-  )
-}
-
 // `delivery` is written as in a path, such as census/2026-12, or is just a source for February's.
 pub fn tell_of(delivery: Str, status: Str, day: Int) {
   news = json.object().put("status", status).put("date", march(day)).finish()

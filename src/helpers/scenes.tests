@@ -1,4 +1,4 @@
-// The server, the clock and the two offices that scenes begin with. A scene starts on Monday
+// The server, the clock and the offices that scenes begin with. A scene starts on Monday
 // 2027-03-01 at 09:00 UTC.
 //
 // This folder has every helper that test files share, and no tests.
@@ -9,7 +9,7 @@ import ../main
 import ../office { Office }
 import ../period { Period }
 import ../series { ReleaseId }
-import ./requests { add_source, enter }
+import ./requests { add_series, add_source, enter, promise }
 
 // Ann is the chief, and Bo and Cy are the other statisticians.
 pub fn with_server(settings: List<Text> = [], scene: fn()) {
@@ -105,4 +105,32 @@ pub fn with_office(people: [Str], zone: Str = usual_zone, settings: List<Text> =
 pub fn utc_office() -> Office {
   nine = TimeOfDay { hour: 9, minute: 0, second: 0, ms: 0 }
   Office { zone: Zone.new_utc(), release_time: nine, closing_time: TimeOfDay { ..nine, hour: 17 } }
+}
+
+// Wages and rents both depend on prices, which waits for the survey. Bo has no day to spare.
+pub fn with_small_office(wages_on: Int = 4, scene: fn()) {
+  with_office(["bo"], () => {
+    add_series("prices", [8], sources: ["survey"])
+    add_series("wages", [8], depends_on: ["prices"])
+    add_series("rents", [8], depends_on: ["prices"])
+    promise([("prices", 3), ("wages", wages_on), ("rents", 5)])
+    scene()
+  })
+}
+
+pub data Hours {
+  accounts: List<Int> = [20, 20],
+  prices: List<Int> = [28],
+  visitors: List<Int> = [20, 6],
+}
+
+// All three are promised for the 10th, and two of them wait for the survey.
+pub fn with_office_of_two(hours: Hours = Hours {}, scene: fn()) {
+  with_office(["bo", "cy"], () => {
+    add_series("accounts", hours.accounts, sources: ["survey"])
+    add_series("prices", hours.prices, sources: ["survey"])
+    add_series("visitors", hours.visitors)
+    promise([("accounts", 10), ("prices", 10), ("visitors", 10)])
+    scene()
+  })
 }
