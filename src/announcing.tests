@@ -1,5 +1,7 @@
-import server/scenarios { anonymous }
-import ./helpers/replies { is_promised, planned }
+import random
+import server/scenarios { anonymous, move_clock }
+import ./helpers/fortnight { Fortnight }
+import ./helpers/replies { is_promised, plan, planned, promised }
 import ./helpers/requests { add_series, announce, notice, promise }
 import ./helpers/scenes { cpi, march, set_up_office, signed_in, with_office, with_server }
 
@@ -106,5 +108,32 @@ test "a date can't be brought forward into the hours that another needs" with sc
     expect refusal.text_at("message")
       == "the soonest date that was found for wages/2027-02 is 2027-03-04"
     expect is_promised("prices", 3) and is_promised("wages", 4)
+  })
+}
+
+// A notice with no date withdraws one, and the next for that release then gives it a date afresh.
+test "no announcement costs another date, whatever it asks for and at any hour" (seed: Int)
+    with scenarios {
+  set_time_limit(2m)
+  var fortnight = Fortnight { rng: random.new(seed) }
+  people: List<Str> = if fortnight.rng.chance(0.5) { ["bo", "cy"] } else { ["bo"] }
+  with_office(people, () => {
+    fortnight.set_up()
+    for name in ["new-0", "new-1"] { add_series(name, [fortnight.rng.between(2, 16)]) }
+    for _ in 0..14 {
+      if fortnight.rng.chance(0.2) { _ = fortnight.give_bad_news() }
+      move_clock(1h * fortnight.rng.below(2))
+      var named = plan().map(it => it.series)
+      fortnight.rng.shuffle(edit named)
+      named.truncate(fortnight.rng.between(1, 2))
+      notices = named.map(name => {
+        date = if fortnight.rng.chance(0.2) { none } else { some(fortnight.rng.between(2, 16)) }
+        notice("{name}/2027-02", date.map(day => march(day)), "Why.")
+      })
+
+      others = promised().filter(name => not named.has(name))
+      expect announce(notices).status() is 201 | 409
+      expect promised().has_all(others)
+    }
   })
 }

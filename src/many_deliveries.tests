@@ -1,4 +1,5 @@
-// A release waits for many deliveries, which slip and then turn out to be on time.
+// Rule 10, for a release that waits for many deliveries, which slip and then turn out to be on
+// time.
 import random { Rng }
 import server/scenarios { kill, start }
 import ./helpers/replies {

@@ -1,7 +1,11 @@
+import random
 import server/scenarios { day, move_clock }
-import ./helpers/replies { planned }
+import ./helpers/fortnight { Fortnight }
+import ./helpers/replies { planned, todays_work }
 import ./helpers/requests { announce, notice }
-import ./helpers/scenes { closes_at_six, cpi, set_up_office, signed_in, with_server }
+import ./helpers/scenes {
+  closes_at_six, cpi, pass_the_night, set_up_office, signed_in, with_office, with_server,
+}
 
 const compile = "/releases/cpi/2027-02/tasks/compile"
 
@@ -65,5 +69,32 @@ test "a report has to be of a real task, by someone on the team" with scenarios 
     expect bo.put("/releases/cpi/2027-01/tasks/compile", done).status() == 404
     expect bo.delete("/people/bo").status() == 204
     expect bo.put(compile, done).text_at("error") == "not_on_team"
+  })
+}
+
+// A task follows the earlier ones of its release, and all those of its feeder.
+fn Fortnight.follows(self, later: requests.Report, earlier: requests.Report) -> Bool {
+  (later.series == earlier.series and later.task > earlier.task)
+    or @feeder_of.get(later.series) == earlier.series
+}
+
+test "no task is planned for a day on which one that it follows was worked on" (seed: Int)
+    with scenarios {
+  var fortnight = Fortnight { rng: random.new(seed) }
+  with_office(["bo", "cy"], () => {
+    fortnight.set_up()
+    for today in 1..=5 {
+      fortnight.today = today
+      fortnight.receive(today, 1.0)
+      work = todays_work()
+      for at, report in work {
+        report.send()
+        for next in todays_work() {
+          expect not work[..at + 1].any(done => fortnight.follows(next, done))
+        }
+      }
+
+      pass_the_night(24h, restarts: false)
+    }
   })
 }

@@ -1,4 +1,4 @@
-// The office closes at 17:00, and is planned through the afternoon and the evening.
+// Rule 13: new work fits before closing time, and hours that were given count until midnight.
 import random { Rng }
 import server/scenarios { kill, move_clock, start, wait }
 import ./helpers/draws { Shape, add_drawn_series, both_sources, expect_same_office }

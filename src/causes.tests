@@ -1,79 +1,16 @@
-// A survey comes late to two tiny offices, whose series each cover just February.
-import tasks
+// Rule 10: a date that late data puts at risk says which data it was, and no other data is blamed.
+import random
 import server/scenarios { Reply, kill, move_clock, start, wait }
 import ./helpers/replies {
   LateInput, blames_the_survey, drafted_notices, drafted_reason, in_plan, is_promised, is_put_off,
-  survey_is_late, todays_work,
+  plan, survey_is_late, todays_work,
 }
 import ./helpers/requests {
-  add_series, add_source, announce, bo_is_away, enter, notice, promise, send_approval, send_back,
-  tell_of, write_draft,
+  add_series, add_source, announce, bo_is_away, enter, notice, promise, send_approval, tell_of,
+  write_draft,
 }
 import ./helpers/scenes {
-  Hours, march, pass_the_night, signed_in, with_office, with_office_of_two, with_small_office,
-}
-
-test "a date that's lost gives way to one that can be kept" with scenarios {
-  with_small_office(() => {
-    tell_of("survey", "expected", 2)
-    expect is_promised("rents", 5) and is_put_off("prices", 4) and is_put_off("wages", 8)
-    rota = signed_in("bo").get("/plan/rota")
-    expect rota.text_at("days.1.date") == march(4)
-    expect rota.text_at("days.1.work.0.series") == "rents"
-
-    expect drafted_notices().int_at("notices.size") == 2
-    for at in 0..2 {
-      expect drafted_notices().text_at("notices.{at}.reason").starts_with(survey_is_late)
-    }
-
-    send_back(drafted_notices())
-    expect is_promised("prices", 4) and is_promised("wages", 8) and is_promised("rents", 5)
-    expect signed_in("bo").get("/calendar/rents/2027-02").int_at("history.size") == 1
-  })
-}
-
-test "an absence costs only the date whose hours it takes, and no data is blamed" with scenarios {
-  with_small_office(() => {
-    _ = bo_is_away(4)
-    expect is_promised("prices", 3) and is_promised("wages", 4) and is_put_off("rents", 8)
-    expect not signed_in("bo").get("/plan").contains("late_input")
-    expect drafted_notices().int_at("notices.size") == 1
-    expect drafted_notices().text_at("notices.0.reason") == "More time is needed to prepare it."
-  })
-}
-
-test "following the rota keeps its dates while a notice waits for review" with scenarios {
-  hours = each(Hours {}, Hours { accounts: [24], prices: [20], visitors: [20, 16] })
-  (restarts, reports_after) = (each(false, true), each(0h, 15h))
-  with_office_of_two(hours, () => {
-    tell_of("survey", "expected", 3)
-    for day in 1..=10 {
-      expect is_promised("prices", 10) and is_promised("visitors", 10)
-      work = todays_work()
-      move_clock(reports_after)
-      wait(3s)
-      for report in work { report.send() }
-      if day == 3 { tell_of("survey", "arrived", 3) }
-      pass_the_night(24h - reports_after, restarts)
-    }
-  })
-}
-
-test "reports that are sent at the same time keep the rota's dates" with scenarios {
-  with_office_of_two(Hours { accounts: [24], prices: [20], visitors: [20, 16] }, () => {
-    tell_of("survey", "expected", 3)
-    for day in 1..=5 {
-      work = todays_work()
-      simulate(only: [], () => {
-        _ = tasks.map_index(work.size + 1, at => {
-          if at < work.size { work[at].send() } else if day == 3 { tell_of("survey", "arrived", 3) }
-        })
-      })
-
-      pass_the_night(24h, restarts: false)
-      expect is_promised("prices", 10) and is_promised("visitors", 10)
-    }
-  })
+  march, pass_the_night, signed_in, with_office, with_office_of_two, with_small_office,
 }
 
 test "of two dates that need the same hours, the one that's lost names the survey" with scenarios {
@@ -246,5 +183,37 @@ test "a source that was blamed can be deleted once nothing waits for it" with sc
     add_series("prices", [40])
     expect signed_in("bo").delete("/sources/survey").status() == 204
     expect drafted_reason("prices") == "More time is needed to prepare it."
+  })
+}
+
+// The work that needs the survey can't begin in the first week, and the survey comes by Friday.
+test "data that holds up no work is never blamed, whatever else goes wrong and when" (seed: Int)
+    with scenarios {
+  var rng = random.new(seed)
+  with_office(["bo", "cy"], () => {
+    add_series("first", [40])
+    for at in 0..rng.between(1, 3) {
+      add_series("series-{at}", [rng.between(4, 20)], sources: ["survey"], depends_on: ["first"])
+    }
+
+    offered = plan().map(it => notice("{it.series}/2027-02", "{it.release_day()}"))
+    expect announce(offered).status() == 201
+    for today in 1..=4 {
+      var work = todays_work()
+      for _ in 0..3 {
+        match rng.below(4) {
+          0 => tell_of("survey", "expected", rng.between(today, 5))
+          1 => _ = bo_is_away(today + rng.below(8))
+          2 => for report in replace(edit work, []) { report.send() }
+          else => {}
+        }
+
+        expect plan().all(it => it.late_input is none)
+        move_clock(5h)
+      }
+
+      pass_the_night(9h, restarts: false)
+      expect plan().all(it => it.late_input is none) and not drafted_notices().contains("is late")
+    }
   })
 }

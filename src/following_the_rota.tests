@@ -1,0 +1,91 @@
+// Rule 8: following the rota, with no new bad news, loses no date.
+import random
+import tasks
+import server/scenarios { anonymous, move_clock, wait }
+import ./helpers/draws { expect_same_office }
+import ./helpers/fortnight { Fortnight }
+import ./helpers/replies { is_promised, todays_work }
+import ./helpers/requests { enter, tell_of }
+import ./helpers/scenes { Hours, pass_the_night, with_office, with_office_of_two }
+
+test "following the rota keeps its dates while a notice waits for review" with scenarios {
+  hours = each(Hours {}, Hours { accounts: [24], prices: [20], visitors: [20, 16] })
+  (restarts, reports_after) = (each(false, true), each(0h, 15h))
+  with_office_of_two(hours, () => {
+    tell_of("survey", "expected", 3)
+    for day in 1..=10 {
+      expect is_promised("prices", 10) and is_promised("visitors", 10)
+      work = todays_work()
+      move_clock(reports_after)
+      wait(3s)
+      for report in work { report.send() }
+      if day == 3 { tell_of("survey", "arrived", 3) }
+      pass_the_night(24h - reports_after, restarts)
+    }
+  })
+}
+
+test "reports that are sent at the same time keep the rota's dates" with scenarios {
+  with_office_of_two(Hours { accounts: [24], prices: [20], visitors: [20, 16] }, () => {
+    tell_of("survey", "expected", 3)
+    for day in 1..=5 {
+      work = todays_work()
+      simulate(only: [], () => {
+        _ = tasks.map_index(work.size + 1, at => {
+          if at < work.size { work[at].send() } else if day == 3 { tell_of("survey", "arrived", 3) }
+        })
+      })
+
+      pass_the_night(24h, restarts: false)
+      expect is_promised("prices", 10) and is_promised("visitors", 10)
+    }
+  })
+}
+
+fn play_a_fortnight(seed: Int) {
+  var fortnight = Fortnight { rng: random.new(seed) }
+  people: List<Str> = if fortnight.rng.chance(0.7) { ["bo", "cy"] } else { ["bo"] }
+  with_office(people, () => {
+    fortnight.set_up()
+    for _ in 0..12 { fortnight.pass_a_day() }
+  })
+}
+
+test "no date is lost by following the rota or by a false alarm, and each risk has its reason" (
+  seed: Int,
+) with scenarios {
+  set_time_limit(5m)
+  play_a_fortnight(seed)
+}
+
+// In this office, a date gains while a survey is overdue, and the survey comes in the morning.
+test "data that's late but in time for its task isn't taken for a false alarm" with scenarios {
+  play_a_fortnight(50)
+  expect_same_office("7bdabf42")
+}
+
+// Each zone's clocks change on that day of March, or in the night after it.
+const changes_of_the_clocks = [
+  ("America/Nuuk", 27),         // 23:00 becomes midnight.
+  ("Atlantic/Azores", 27),      // Midnight becomes 01:00.
+  ("America/Santiago", 34),     // Midnight becomes 23:00.
+  ("Pacific/Easter", 34),       // 22:00 becomes 21:00.
+  ("Australia/Lord_Howe", 34),  // 02:00 becomes 01:30.
+]
+
+test "nor is a date lost, or its reason, when the clocks change" (seed: Int) with scenarios {
+  set_time_limit(5m)
+  var rng = random.new(seed)
+  (zone, changes_on) = changes_of_the_clocks[rng.below(changes_of_the_clocks.size)]
+  first_day = changes_on - rng.below(4)
+  var fortnight = Fortnight { rng, zone, first_day }
+  with_office([], zone, () => {
+    // The clocks change at weekends, so these people work then too.
+    for person in ["bo", "cy"] {
+      enter("/people/{person}", `{"skills":["figures"],"hours":[8,8,8,8,8,8,8]}`)
+    }
+
+    fortnight.set_up()
+    for _ in 0..7 { fortnight.pass_a_day() }
+  })
+}
