@@ -73,7 +73,8 @@ const changes_of_the_clocks = [
   ("Australia/Lord_Howe", 34),  // 02:00 becomes 01:30.
 ]
 
-test "nor is a date lost, or its reason, when the clocks change" (seed: Int) with scenarios {
+test "no date is lost, and each risk has its reason, when the clocks change" (seed: Int)
+    with scenarios {
   set_time_limit(5m)
   var rng = random.new(seed)
   (zone, changes_on) = changes_of_the_clocks[rng.below(changes_of_the_clocks.size)]

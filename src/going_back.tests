@@ -139,7 +139,7 @@ test "a report that's corrected at once costs no date" with scenarios {
   })
 }
 
-test "nor does data that's marked as arrived, and set back" with scenarios {
+test "data that's marked as arrived, and set back, costs no date" with scenarios {
   with_office(["bo", "cy"], () => {
     go_past(1, 8)
     add_source("survey", "Price survey", usual_delay_days: 3)
@@ -151,7 +151,7 @@ test "nor does data that's marked as arrived, and set back" with scenarios {
   })
 }
 
-test "nor does an absence that's deleted, and entered again" with scenarios {
+test "an absence that's deleted, and entered again, costs no date" with scenarios {
   with_office(["bo", "cy"], () => {
     go_past(1, 8)
     add_series("a", [24])
@@ -165,7 +165,7 @@ test "nor does an absence that's deleted, and entered again" with scenarios {
   })
 }
 
-test "nor does an absence that's entered and deleted in the evening, with dates at risk"
+test "an absence that's entered and deleted in the evening costs no date, with others at risk"
     with scenarios {
   with_office(["bo"], () => {
     go_past(1, 8)
@@ -297,7 +297,8 @@ test "of two plans that kept the same dates, news is taken back to the one it fo
   expect_same_office("5cb470cf")
 }
 
-test "nor is it when several pieces are taken back in turn" with scenarios {
+// In this office, the planner happens to meet an older plan's dates while its bad news stands.
+test "bad news that stands isn't taken back with the pieces that came after it" with scenarios {
   take_back_bad_news(-2136983146865549)
   expect_same_office("4d9df356")
 }

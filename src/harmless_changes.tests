@@ -65,7 +65,7 @@ test "a change that affects nobody's work costs no date" (seed: Int) with scenar
 }
 
 // Only about one office in a thousand has an earlier plan that seems to have its hours back.
-test "nor does it go back to a plan whose hours were there all along" with scenarios {
+test "a harmless change doesn't go back to a plan whose hours were there all along" with scenarios {
   change_nobodys_work(1787)
   expect_same_office("0b950afb")
 }

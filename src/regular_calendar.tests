@@ -167,7 +167,7 @@ test "a new date is cut back to a promise that depends on it" with scenarios {
   })
 }
 
-test "it's cut back to an open weekday, even through another date at risk" with scenarios {
+test "a new date is cut back to an open weekday, even through another date at risk" with scenarios {
   with_prices_promised(() => {
     put("wages", Monthly { margin: 9, depends_on: "prices" })
     put("rents", Monthly { depends_on: "wages" })

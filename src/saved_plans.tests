@@ -61,7 +61,7 @@ test "a change to a person, a series or a source saves the plan that it replaces
   })
 }
 
-test "one that breaks a promise doesn't replace it" with scenarios {
+test "a revised plan that breaks a promise doesn't replace the agreed one" with scenarios {
   with_server(() => {
     promise_with_a_spare_week()
     agreed_rota = signed_in("bo").get("/plan/rota").body

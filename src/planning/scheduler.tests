@@ -94,7 +94,7 @@ test "a promise with time to spare makes room for one that's in trouble" {
   expect days(problem) == [4, 30]
 }
 
-test "a promise with no time to spare doesn't" {
+test "a promise with no time to spare makes no room for one that's in trouble" {
   var problem = office(1, [promised(1, job(8)), promised(7, job(32))])
   agree(edit problem, schedule(problem))
   problem.jobs[0].steps[0].hours = 16
@@ -411,7 +411,7 @@ test "no lost date takes the hours that would keep another, in any busy year" (s
   expect_no_needless_loss(busy_year(seed))
 }
 
-test "nor does a busy year lose a date because other work was entered" {
+test "a busy year loses no date because other work was entered" {
   problem = busy_year_with_a_late_rescue()
   var busier = copy problem
   unpromised = Job { steps: List.filled(5, Step { hours: 1, workers: [0, 1, 2] }) }
