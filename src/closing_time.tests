@@ -134,6 +134,20 @@ test "hours that are given because of a report are remembered too" with scenario
   })
 }
 
+// Only the latest day's given hours are stored, so an earlier day's are read from its saved rotas.
+test "hours that were given still count if the clock is set back to their day" with scenarios {
+  with_office(["bo"], () => {
+    add_series("prices", [16])
+    promise([("prices", 3)])
+    go_past(2, 0)
+    _ = bo_is_away(25)
+    go_past(1, 20)
+    expect is_promised("prices", 3) and hours_on(1) == 8
+    _ = bo_is_away(26)
+    expect is_promised("prices", 3) and hours_on(1) == 8
+  })
+}
+
 test "an office that closes late hands work over in the evening only if it has to" with scenarios {
   has_reported = each(false, true)
   with_office(["bo", "cy"], settings: ["CLOSING_TIME=21:00"], () => {

@@ -4,9 +4,13 @@ import tasks
 import server/scenarios { anonymous, move_clock, wait }
 import ./helpers/draws { expect_same_office }
 import ./helpers/fortnight { Fortnight }
-import ./helpers/replies { is_promised, todays_work }
-import ./helpers/requests { enter, tell_of }
-import ./helpers/scenes { Hours, pass_the_night, with_office, with_office_of_two }
+import ./helpers/replies { is_promised, is_put_off, todays_work }
+import ./helpers/requests {
+  add_series, announce, close_office, enter, notice, promise, report, tell_of,
+}
+import ./helpers/scenes {
+  Hours, go_to, march, pass_the_night, with_office, with_office_of_two, with_utc_office,
+}
 
 test "following the rota keeps its dates while a notice waits for review" with scenarios {
   hours = each(Hours {}, Hours { accounts: [24], prices: [20], visitors: [20, 16] })
@@ -39,6 +43,25 @@ test "reports that are sent at the same time keep the rota's dates" with scenari
       pass_the_night(24h, restarts: false)
       expect is_promised("prices", 10) and is_promised("visitors", 10)
     }
+  })
+}
+
+// This is the rule's limit.
+test "a drafted notice gives no holiday even to keep another date, but the chief can"
+    with scenarios {
+  with_utc_office(["bo"], () => {
+    add_series("a", [8])
+    add_series("b", [8], depends_on: ["a"])
+    for name in ["a", "b"] { report("bo", name, worked: 0, left: 0) }
+    promise([("a", 3), ("b", 8)])
+    close_office(march(8), march(8))
+
+    go_to("{march(4)}T08:10:00Z")
+    expect is_put_off("a", 5) and is_promised("b", 8)
+    go_to("{march(5)}T08:10:00Z")
+    expect is_put_off("a", 9) and is_put_off("b", 9)
+    expect announce([notice("a/2027-02", march(8), "It wasn't approved.")]).status() == 201
+    expect is_promised("a", 8) and is_promised("b", 8)
   })
 }
 

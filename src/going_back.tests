@@ -2,20 +2,21 @@
 // was missing. The written cases come first, and then the drawn offices.
 import json
 import random
-import server/scenarios { move_clock, wait }
+import server/scenarios { move_clock, send_sigterm, start, wait }
 import ./helpers/draws { both_sources, expect_same_office }
 import ./helpers/fortnight { BadNews, Fortnight }
 import ./helpers/replies {
-  Planned, drafted_notices, hours_on, is_promised, is_put_off, offers, plan, promised, todays_work,
+  Planned, drafted_notices, hours_on, in_plan, is_promised, is_put_off, offers, plan, promised,
+  todays_work, work_on,
 }
 import ./helpers/requests {
   Report, add_series, add_source, announce, bo_is_away, delete_absence, enter, notice, promise,
-  report, send_back, tell_of,
+  report, rewrite_series, send_approval, send_back, tell_of, write_draft,
 }
 import ./helpers/restless_office { Change, RestlessOffice, with_restless_office }
 import ./helpers/scenes {
   begin_the_day, go_past, go_to, march, march_date, pass_the_night, signed_in, with_office,
-  with_small_office,
+  with_small_office, with_utc_office,
 }
 
 test "a slip that's taken back restores every date" with scenarios {
@@ -136,6 +137,38 @@ test "a report that's corrected at once costs no date" with scenarios {
     report("bo", "a", worked: 0, left: 24)
     expect is_promised("b", 2) and is_promised("c", 3) and is_promised("a", 4)
     expect drafted_notices().int_at("notices.size") == 0
+  })
+}
+
+test "a report that's corrected after a restart costs no date" with scenarios {
+  with_utc_office(["bo", "cy"], () => {
+    for (name, hours) in [("a", 24), ("b", 8), ("c", 8)] { add_series(name, [hours]) }
+    send_back(offers("2027-12-31"))
+    report("bo", "a", worked: 8, left: 0)
+    send_sigterm()
+    go_to("2027-03-01T08:20:00Z")
+    start([])
+
+    report("bo", "a", worked: 0, left: 24)
+    expect is_promised("b", 2) and is_promised("c", 3) and is_promised("a", 4)
+    expect work_on(1) == ["bo a 8", "cy b 8"]
+  })
+}
+
+test "a renamed task has all its hours to do, until it has its old name again" with scenarios {
+  with_utc_office(["bo"], () => {
+    add_series("a", [16])
+    report("bo", "a", worked: 0, left: 0)
+    promise([("a", 2)])
+    revision = write_draft("a/2027-02", "News")
+
+    rewrite_series("a", "task-0", "renamed")
+    expect in_plan("a").tasks.map(it => it.hours_left) == [16] and is_put_off("a", 3)
+    refusal = send_approval("a/2027-02", revision)
+    expect refusal.status() == 409 and refusal.text_at("error") == "unfinished"
+
+    rewrite_series("a", "renamed", "task-0")
+    expect is_promised("a", 2) and send_approval("a/2027-02", revision).status() == 204
   })
 }
 

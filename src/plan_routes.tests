@@ -1,6 +1,9 @@
 import server/scenarios { anonymous, day, move_clock }
-import ./helpers/replies { planned }
-import ./helpers/scenes { closes_at_six, set_up_office, signed_in, with_server }
+import ./helpers/replies { plan, planned, work_on }
+import ./helpers/requests { add_series, report }
+import ./helpers/scenes {
+  closes_at_six, march_date, set_up_office, signed_in, with_server, with_utc_office,
+}
 
 test "the plan follows the data, the tasks and the bulletins that feed each other" with scenarios {
   with_server(() => {
@@ -62,5 +65,18 @@ test "no date is offered without the data or the skill" with scenarios {
     expect planned("gdp/2027-Q1") == "It depends on cpi/2027-03, which has no date."
     _ = bo.delete("/people/ann")
     expect planned("cpi/2027-02") == "Nobody has the skill for the task write."
+  })
+}
+
+test "work doesn't wait for a release that it depends on only through a finished one"
+    with scenarios {
+  with_utc_office(["bo", "cy"], () => {
+    add_series("a", [40])
+    add_series("b", [8], depends_on: ["a"])
+    add_series("c", [8], depends_on: ["b"])
+    report("bo", "b", worked: 0, left: 0)
+    expect work_on(1) == ["bo a 8", "cy c 8"]
+    expect plan().map(it => (it.status, it.release_day()))
+      == List.filled(3, ("proposed", march_date(8)))
   })
 }

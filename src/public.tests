@@ -1,6 +1,11 @@
 import server/scenarios { Reply, anonymous, day, move_clock, power_loss, start, wait }
-import ./helpers/requests { announce, finish_tasks, get_ready, notice, save_draft, send_approval }
-import ./helpers/scenes { cpi, go_to, set_up_office, signed_in, with_server }
+import ./helpers/requests {
+  add_series, announce, finish_tasks, get_ready, notice, promise, rewrite_series, save_draft,
+  send_approval,
+}
+import ./helpers/scenes {
+  cpi, go_to, march, set_up_office, signed_in, with_server, with_utc_office,
+}
 
 test "every announced date stays in the history, with the reason for each change" with scenarios {
   with_server(() => {
@@ -64,6 +69,30 @@ test "the release time is the office's, and is fixed when the date is announced"
     start(["RELEASE_TIME=06:00"])
     expect anonymous().get("/calendar/cpi/2027-02").text_at("opens_at")
       == "2027-03-10T22:30:00.000Z"
+  })
+}
+
+test "a change of time zone moves no moment that's already announced" with scenarios {
+  with_utc_office(["bo"], () => {
+    for name in ["a", "b"] { add_series(name, [8]) }
+    promise([("a", 5)])
+    go_to("2027-03-01T20:10:00Z")
+    start(["TIME_ZONE=Pacific/Pago_Pago"])
+    promise([("b", 5)])
+    expect anonymous().get("/calendar/a/2027-02").text_at("opens_at") == "2027-03-05T09:00:00.000Z"
+    expect anonymous().get("/calendar/b/2027-02").text_at("opens_at") == "2027-03-05T20:00:00.000Z"
+  })
+}
+
+test "the calendar has a series' title as it was at the latest announcement" with scenarios {
+  with_utc_office(["bo"], () => {
+    add_series("a", [8])
+    rewrite_series("a", `"title":"a"`, `"title":"A"`)
+    promise([("a", 5)])
+    rewrite_series("a", `"title":"A"`, `"title":"Prices"`)
+    expect anonymous().get("/calendar/a/2027-02").text_at("title") == "A"
+    expect announce([notice("a/2027-02", march(8), "More checks.")]).status() == 201
+    expect anonymous().get("/calendar/a/2027-02").text_at("title") == "Prices"
   })
 }
 

@@ -8,15 +8,9 @@ import ./helpers/replies {
 import ./helpers/requests {
   announce, bo_is_away, close_office, enter, notice, promise, send_back, tell_of,
 }
-import ./helpers/scenes { go_to, march, march_date, signed_in, with_office }
+import ./helpers/scenes { go_to, march, march_date, signed_in, with_utc_office }
 
-// It's Monday the 1st at 08:10.
-fn with_bo(scene: fn()) {
-  with_office(["bo"], "UTC", () => {
-    go_to("2027-03-01T08:10:00Z")
-    scene()
-  })
-}
+fn with_bo(scene: fn()) { with_utc_office(["bo"], scene) }
 
 // A series of one task, which covers February unless it's given a later `last_period`.
 data Monthly {

@@ -93,6 +93,11 @@ pub fn hours_on(day: Int, person: Str = "bo") -> Int {
   rota_on(day).filter(it => it.person == person).sum(it => it.work.sum(share => share.hours))
 }
 
+// Lists each share of the day's work, as in "bo prices 8".
+pub fn work_on(day: Int) -> List<Text> {
+  rota_on(day).flat_map(it => it.work.map(share => "{it.person} {share.series} {share.hours}"))
+}
+
 // What people will report if they do as today's rota says.
 pub fn todays_work() -> List<Report> {
   shown = signed_in("bo").get("/plan")

@@ -54,6 +54,13 @@ pub fn add_to_series(name: Str, fields: Str) {
   )
 }
 
+// Replaces some of the series' JSON.
+pub fn rewrite_series(name: Str, was: Str, is_now: Str) {
+  entered = signed_in("bo").get("/series").json_at("series.{name}")
+  expect entered.contains(was)
+  enter("/series/{name}", entered.replace(was, is_now))
+}
+
 // `delivery` is written as in a path, such as census/2026-12, or is just a source for February's.
 pub fn tell_of(delivery: Str, status: Str, day: Int) {
   news = json.object().put("status", status).put("date", march(day)).finish()

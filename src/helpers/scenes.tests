@@ -101,6 +101,14 @@ pub fn with_office(people: [Str], zone: Str = usual_zone, settings: List<Text> =
   })
 }
 
+// That office, with the default settings, on Monday the 1st at 08:10.
+pub fn with_utc_office(people: [Str], scene: fn()) {
+  with_office(people, "UTC", () => {
+    go_to("2027-03-01T08:10:00Z")
+    scene()
+  })
+}
+
 // The default settings, for a test that runs no server.
 pub fn utc_office() -> Office {
   nine = TimeOfDay { hour: 9, minute: 0, second: 0, ms: 0 }
