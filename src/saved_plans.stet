@@ -61,12 +61,13 @@ pub SavedPlans is store.Tables
 
 pub fn SavedPlans.new() -> SavedPlans { SavedPlans {} }
 
-// `earlier` is the saved plan that this one takes over from. `forebears` has the ids of that plan
-// and its fallbacks, in order.
+// `earlier` is the saved plan that this one takes over from. `fallback_candidates` has the ids of
+// that plan and its fallbacks, in order. If this one is saved, its own fallbacks are chosen from
+// them.
 pub data CurrentPlan {
   backlog: Backlog,
   plan: Plan,
-  forebears: List<Int>,
+  fallback_candidates: List<Int>,
   earlier: Frozen<AgreedPlan>,
 }
 
@@ -257,15 +258,14 @@ fn SavedPlans.plan_at(self, state: State, now: Today) -> CurrentPlan {
 
   var backlog = Backlog(state, now)
   backlog.problem.closing = @given_on(state, now.date).closing(state, backlog)
-  undone = @undone_to(state, backlog)
-  (start, followed) = @followed(state, now, undone) else {
+  start = @start_for(state, backlog) else {
     plan = schedule(backlog.problem)
-    return CurrentPlan { backlog, plan, forebears: [], earlier: Frozen.of(AgreedPlan {}) }
+    return CurrentPlan { backlog, plan, fallback_candidates: [], earlier: Frozen.of(AgreedPlan {}) }
   }
 
-  followed.agreed.set_aside(edit backlog)
+  start.agreed.set_aside(edit backlog)
   var plan = schedule(backlog.problem)
-  for way in @ways_back(state, backlog, start, followed, plan, undone) {
+  for way in @ways_back(state, backlog, start, plan) {
     invariant backlog.has_true_hours(state, now) and backlog.has_true_work(state)
     invariant backlog.has_true_promises(state)
     invariant backlog.has_true_office_days(state) and plan.leaves_margins(backlog.problem)
@@ -283,7 +283,7 @@ fn SavedPlans.plan_at(self, state: State, now: Today) -> CurrentPlan {
       return CurrentPlan {
         backlog,
         plan: if kept.has_all(way.kept) and not has_its_old_rota { plan } else { other },
-        forebears: way.saved.fallbacks + [way.id],
+        fallback_candidates: way.saved.fallbacks + [way.id],
         earlier: way.saved.agreed,
       }
     }
@@ -291,26 +291,39 @@ fn SavedPlans.plan_at(self, state: State, now: Today) -> CurrentPlan {
     if kept_by_other.size > kept.size and kept_by_other.has_all(kept) { plan = other }
   }
 
-  forebears = (followed.fallbacks + [start]).sorted()
-  CurrentPlan { backlog, plan, forebears, earlier: followed.agreed }
+  fallback_candidates = (start.fallbacks + [start.id]).sorted()
+  CurrentPlan { backlog, plan, fallback_candidates, earlier: start.agreed }
+}
+
+// Where a new plan starts. `id` and `agreed` are those of the plan that people followed, and
+// `fallbacks` are the ones that the new plan may try.
+data Start { id: Int, agreed: Frozen<AgreedPlan>, fallbacks: List<Int>, undone: Undone? }
+
+// Returns none if no plan has been saved.
+fn SavedPlans.start_for(self, state: State, backlog: Backlog) -> Start? {
+  (id, followed) = try @followed(state, backlog.today)
+  undone = @undone_to(state, backlog)
+
+  // Plans that were saved since the last report allow for all the work, so their dates still count,
+  // unless they were made for a mistake.
+  later = if undone is none { @last_and_its_fallbacks(after: max(id, @last_acted_on)) } else { [] }
+  Start { id, agreed: followed.agreed, fallbacks: followed.fallbacks + later, undone }
+}
+
+fn SavedPlans.last_and_its_fallbacks(self, after: Int) -> List<Int> {
+  last = @last_id()
+  ((@by_id.get(last)?.fallbacks else []) + [last]).filter(id => id > after)
 }
 
 // A day can have several rotas, and people may have read theirs before the latest news. This finds
 // the last one that fits their reports, or else the last of all.
-fn SavedPlans.followed(self, state: State, now: Today, undone: Undone?) -> (Int, SavedPlan)? {
+fn SavedPlans.followed(self, state: State, today: Date) -> (Int, SavedPlan)? {
   plans = @by_id.all().to_list()
   last = try plans.last()
   date = last.1.date
   given = @given_on(state, date)
-  is_over = date < now.date
-  fits = plans.last_where(((_, it)) => it.date == date and given.fit(state, it.rota, is_over))
-  (id, plan) = fits else last
-
-  // Plans that were saved since the last report allow for all the work, so their dates still count,
-  // unless they were made for a mistake.
-  if undone is not none { return (id, plan) }
-  later = (last.1.fallbacks + [last.0]).filter(it => it > max(id, @last_acted_on))
-  (id, SavedPlan { ..plan, fallbacks: plan.fallbacks + later })
+  is_over = date < today
+  plans.last_where(((_, it)) => it.date == date and given.fit(state, it.rota, is_over)) else last
 }
 
 fn SavedPlans.save(edit self, state: State, current: CurrentPlan, is_announced: Bool = false) {
@@ -352,12 +365,13 @@ fn SavedPlan.is_replaced_by(self, premises: Premises, rota: Workday) -> Bool {
 // one before it that nobody has acted on. An older one may still show how to keep that date.
 fn SavedPlans.fallbacks_of(self, current: CurrentPlan) -> List<Int> {
   kept = current.plan.kept_jobs(current.backlog.problem)
-  var kept_more = @by_id.get_all(current.forebears)
+  var kept_more = @by_id.get_all(current.fallback_candidates)
     .filter(((_, it)) => not kept.has_all(it.agreed.kept_jobs(current.backlog)))
     .map(((id, _)) => id)
   latest = kept_more.pop() else return []
   limit = fallback_limit(current.backlog, current.plan)
-  var earlier = current.forebears.filter(id => @last_acted_on <= id < latest and @by_id.has(id))
+  var earlier =
+    current.fallback_candidates.filter(id => @last_acted_on <= id < latest and @by_id.has(id))
   if earlier.size >= limit { earlier.retain(id => kept_more.has(id)) }
   if kept_more.first() is some(first) and not earlier.any(id => kept_more.has(id)) {
     earlier.insert(0, first)
