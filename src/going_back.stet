@@ -32,14 +32,29 @@ fn SavedPlans.undone_to(self, state: State, backlog: Backlog) -> Undone? {
   }
 }
 
-// Until someone has acted on a change, it can be undone even if another date gained by it. This is
-// why an earlier plan may do that:
+// On what terms an earlier plan may take back the hours of a date that has gained since.
+type Terms =
+  | never_takes      // It's only of use if it shows how to keep more dates, and lose none.
+  | for_intact_date  // It keeps a date that has all its own hours, and loses none that it kept.
+  | for_all_dates    // That, or it keeps all of its dates, and none is waiting for late data.
+
+// Why an earlier plan may be gone back to, and what that permits. The reasons are:
 // - `as_it_was`: everything is just as it expected.
 // - `same_work`: so is all the work, but there's news of data that makes no difference to it.
 // - `all_hours_back`, `some_hours_back`: the latest change gave it hours that it had lost.
 // - `change_undone`: a change that mattered has been taken back, but others stand.
-// - `no_reason`: it's only of use if it shows how to keep more dates.
-type Reason = as_it_was | same_work | all_hours_back | some_hours_back | change_undone | no_reason
+//
+// Plans are tried in order of `rank`, lowest first. One that `is_always_tried` is gone back to even
+// if its dates are all kept already, since that also goes back to what was blamed then, and to the
+// fallbacks that there were. With `restores_rota`, a mistake leaves no mark on the rota either.
+table Reason      | rank: Int | terms: Terms     | is_always_tried: Bool | restores_rota: Bool {
+  as_it_was       | 1         | :for_all_dates   | true                  | true
+  same_work       | 2         | :for_all_dates   | false                 | false
+  all_hours_back  | 3         | :for_all_dates   | true                  | false
+  some_hours_back | 4         | :for_all_dates   | false                 | false
+  change_undone   | 5         | :for_intact_date | false                 | false
+  no_reason       | 6         | :never_takes     | false                 | false
+}
 
 // An earlier plan to try. `kept` are the jobs whose promises it kept, and `still_late` are those of
 // them that are now at risk for data which is still later than it expected.
@@ -67,7 +82,7 @@ fn SavedPlans.ways_back(
     }
   })
 
-  ways.sorted_by(it => (Int(it.reason), it.id != start.undone?.id))
+  ways.sorted_by(it => (it.reason.rank, it.id != start.undone?.id))
 }
 
 // The jobs whose promises are kept by the plan that people followed, and by the one made from it.
@@ -173,23 +188,43 @@ fn SavedPlans.was_short(self, id: Int, as_of: Int) -> Int? {
   @by_id.get(as_of)?.hours_short.get(id)
 }
 
-// Whether there's a point in planning from it, given the jobs that are `kept` already. Going back
-// to where things are also goes back to what was blamed then, and to the fallbacks that there were.
+// Whether there's a point in planning from it, given the jobs that are `kept` already.
 fn WayBack.is_worth_trying(self, kept: Set<Size>) -> Bool {
-  @reason is :as_it_was | :all_hours_back or not kept.has_all(@kept)
+  @reason.is_always_tried or not kept.has_all(@kept)
 }
 
-// `kept_by_it` are the jobs that planning from it keeps. If other news stands, so that some of its
-// dates are still lost, one that has its own hours back may take those of the dates that gained.
-fn WayBack.is_taken(self, backlog: Backlog, kept: Set<Size>, kept_by_it: Set<Size>) -> Bool {
-  if @reason is :no_reason { return false }
-  if @reason is not :change_undone and @still_late.is_empty() and kept_by_it.has_all(@kept) {
-    return true
+// What came of trying an earlier plan. If it `goes_back`, the new plan takes over from that one,
+// and no more are tried. If it `uses_trial`, the plan that was made from it replaces the best so
+// far.
+data Verdict { goes_back: Bool, uses_trial: Bool }
+
+// `kept` are the jobs that the best plan so far keeps, and `kept_by_trial` those that planning from
+// this one keeps.
+fn WayBack.verdict(self, backlog: Backlog, kept: Set<Size>, kept_by_trial: Set<Size>) -> Verdict {
+  loses_none = kept_by_trial.has_all(kept)
+  if not @meets_its_terms(backlog, kept, kept_by_trial) {
+    return Verdict { goes_back: false, uses_trial: loses_none and kept_by_trial.size > kept.size }
   }
 
-  kept_by_it.has_all(kept.intersection(@kept))
-    and kept_by_it
-      .difference(kept)
-      .difference(@still_late)
-      .has_any(@saved.agreed.intact_jobs(backlog))
+  // The old rota isn't restored if the mistake showed how to keep more.
+  restores_rota = @reason.restores_rota and loses_none
+  Verdict { goes_back: true, uses_trial: restores_rota or not kept.has_all(@kept) }
+}
+
+fn WayBack.meets_its_terms(
+  self,
+  backlog: Backlog,
+  kept: Set<Size>,
+  kept_by_trial: Set<Size>,
+) -> Bool {
+  match @reason.terms {
+    :never_takes => return false
+    :for_all_dates => if @still_late.is_empty() and kept_by_trial.has_all(@kept) { return true }
+    :for_intact_date => {}
+  }
+
+  // Other news stands, so some of its dates are still lost.
+  restored = kept_by_trial.difference(kept).difference(@still_late)
+  kept_by_trial.has_all(kept.intersection(@kept))
+    and restored.has_any(@saved.agreed.intact_jobs(backlog))
 }

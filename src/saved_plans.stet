@@ -275,20 +275,13 @@ fn SavedPlans.plan_at(self, state: State, now: Today) -> CurrentPlan {
     spec planned = backlog.problem
     way.saved.agreed.set_aside(edit backlog)
     proof backs_the_same_work(plan, planned, backlog.problem)
-    other = schedule(backlog.problem)
-    kept_by_other = other.kept_jobs(backlog.problem)
-    if way.is_taken(backlog, kept, kept_by_other) {
-      // A mistake leaves no mark on the rota, unless it showed how to keep more.
-      has_its_old_rota = way.reason is :as_it_was and kept_by_other.has_all(kept)
-      return CurrentPlan {
-        backlog,
-        plan: if kept.has_all(way.kept) and not has_its_old_rota { plan } else { other },
-        fallback_candidates: way.saved.fallbacks + [way.id],
-        earlier: way.saved.agreed,
-      }
+    trial = schedule(backlog.problem)
+    verdict = way.verdict(backlog, kept, trial.kept_jobs(backlog.problem))
+    if verdict.uses_trial { plan = trial }
+    if verdict.goes_back {
+      fallback_candidates = way.saved.fallbacks + [way.id]
+      return CurrentPlan { backlog, plan, fallback_candidates, earlier: way.saved.agreed }
     }
-
-    if kept_by_other.size > kept.size and kept_by_other.has_all(kept) { plan = other }
   }
 
   fallback_candidates = (start.fallbacks + [start.id]).sorted()
