@@ -2,7 +2,7 @@
 //
 // A read works out the plan and saves nothing. It's saved later, just before something changes it
 // or once its day is over, so what's saved is exactly what the office was shown.
-part going_back
+part going_back, remembering
 
 import time { Date }
 import server/http
@@ -24,11 +24,9 @@ import ./progress { Workday, reported_on }
 import ./series { ReleaseId }
 import ./state { database, State }
 
-const max_fallbacks = 8
-
-// How many promised tasks may be placed in trying more than two fallbacks. A plan may place each of
-// those again for each date that's at risk.
-const fallback_budget = 50_000
+// How many of the day's earlier states of the reports are kept, besides the one just before the
+// latest report. A correction that returns to one of them doesn't count as work.
+const max_earlier_reports = 8
 
 // `rota` is all that people will have reported for `date` if they follow this plan. `fallbacks` are
 // the ids of earlier plans, which kept dates that it doesn't. `hours_short` is how far each of
@@ -153,7 +151,7 @@ pub fn note_report(
 // Work has followed from the last plan, unless the reports are just going back to what they were.
 fn SavedPlans.note_work(edit self, today: Date, was: Workday, is_now: Workday) {
   others = @earlier_reports.filter(it => it.date == today and it.reported != was)
-  var earlier = copy others.last_items(max_fallbacks)
+  var earlier = copy others.last_items(max_earlier_reports)
   earlier.push(EarlierReports { date: today, reported: was, last_acted_on: @last_acted_on })
   if earlier.first_where(it => it.reported == is_now) is some(found) {
     @last_acted_on = found.last_acted_on
@@ -321,81 +319,38 @@ fn SavedPlans.followed(self, state: State, today: Date) -> (Int, SavedPlan)? {
 
 fn SavedPlans.save(edit self, state: State, current: CurrentPlan, is_announced: Bool = false) {
   CurrentPlan { backlog, plan, earlier, .. } = current
-  var rota = reported_on(state, backlog.today)
-  for worker, person in backlog.people {
-    for share in plan.rota.shares[worker][0] {
-      release = backlog.releases[share.job]
-      task = release.tasks[share.step].name
-      rota.hours.get_or_insert((person, release.id, task), 0) += share.hours
-    }
-  }
+  @record_given_hours(state, current)
 
-  var given = @given_on(state, backlog.today)
-  given.record(state, backlog, plan.rota.closing)
-  @given = given
+  (rota, premises) = (current.whole_day(state), Premises(state, backlog))
+  @prune_recent(current, premises, rota)
+  fallbacks = @fallbacks_of(current)
+  hours_short = @shortfalls(backlog, fallbacks)
 
   causes = find_causes(state, backlog, plan, earlier)
-  premises = Premises(state, backlog)
-  @recent.retain(id => @by_id.get(id) is some(it) and not it.is_replaced_by(premises, rota))
-  @recent = copy @recent.last_items(2 * fallback_limit(backlog, plan))
   var agreed = AgreedPlan { ..AgreedPlan(backlog, plan, causes, earlier), premises }
   if is_announced { agreed.count_on_deliveries() }
-  fallbacks = @fallbacks_of(current)
-  remembered = @by_id.get_all(Set.of(fallbacks + @recent).keys())
-  hours_short = Map.of(remembered, ((id, it)) => (id, it.agreed.hours_short(backlog)))
   saved = SavedPlan { date: backlog.today, rota, fallbacks, agreed: Frozen.of(agreed), hours_short }
   @by_id.insert(@last_id() + 1, saved)
   @recent.push(@last_id())
   @forget_old_plans(backlog.today)
 }
 
-// A late report may be of any of a day's rotas, so another rota doesn't replace one.
-fn SavedPlan.is_replaced_by(self, premises: Premises, rota: Workday) -> Bool {
-  (@date < premises.date or @rota == rota) and @agreed.changes_in(premises)?.size == 0
+fn SavedPlans.record_given_hours(edit self, state: State, current: CurrentPlan) {
+  var given = @given_on(state, current.backlog.today)
+  given.record(state, current.backlog, current.plan.rota.closing)
+  @given = given
 }
 
-// News may be taken back to the latest plan that kept a date which is now lost, and then to each
-// one before it that nobody has acted on. An older one may still show how to keep that date.
-fn SavedPlans.fallbacks_of(self, current: CurrentPlan) -> List<Int> {
-  kept = current.plan.kept_jobs(current.backlog.problem)
-  var kept_more = @by_id.get_all(current.fallback_candidates)
-    .filter(((_, it)) => not kept.has_all(it.agreed.kept_jobs(current.backlog)))
-    .map(((id, _)) => id)
-  latest = kept_more.pop() else return []
-  limit = fallback_limit(current.backlog, current.plan)
-  var earlier =
-    current.fallback_candidates.filter(id => @last_acted_on <= id < latest and @by_id.has(id))
-  if earlier.size >= limit { earlier.retain(id => kept_more.has(id)) }
-  if kept_more.first() is some(first) and not earlier.any(id => kept_more.has(id)) {
-    earlier.insert(0, first)
-  }
-
-  first_and_last(earlier + [latest], limit)
-}
-
-// Each fallback means planning again, so this bounds the work however much news comes.
-fn fallback_limit(backlog: Backlog, plan: Plan) -> Int {
-  jobs = backlog.problem.jobs
-  at_risk = jobs.count(job => job.promise is not none) - plan.kept_jobs(backlog.problem).size
-  tasks = jobs.sum(job => if job.promise is none { 0 } else { job.steps.size })
-  (fallback_budget / ((1 + at_risk) * (1 + tasks))).clamp(2, max_fallbacks)
-}
-
-// Leaves out as many as it must of those just after the first.
-fn first_and_last(ids: [Int], limit: Int) -> List<Int> {
-  if ids.size <= limit { ids } else { ids[..1] + ids.last_items(limit - 1) }
-}
-
-// Keeps just the recent plans, the last one for each of today's rotas, and their fallbacks.
-fn SavedPlans.forget_old_plans(edit self, today: Date) {
-  var rotas = List<Workday>(), needed = Set<Int>()
-  for (id, saved) in @by_id.all().reversed().to_list() {
-    is_last_of_rota = saved.date == today and not rotas.has(saved.rota)
-    if is_last_of_rota { rotas.push(saved.rota) }
-    if is_last_of_rota or @recent.has(id) {
-      needed.extend(saved.fallbacks)
-    } else if not needed.has(id) {
-      @by_id.remove(id)
+// What has been reported today, and what today's rota still has to come.
+fn CurrentPlan.whole_day(self, state: State) -> Workday {
+  var day = reported_on(state, @backlog.today)
+  for worker, person in @backlog.people {
+    for share in @plan.rota.shares[worker][0] {
+      release = @backlog.releases[share.job]
+      task = release.tasks[share.step].name
+      day.hours.get_or_insert((person, release.id, task), 0) += share.hours
     }
   }
+
+  day
 }
