@@ -1,5 +1,41 @@
-// Which earlier plans a new one may go back to, when a change is taken back.
+// Which saved plan a new one starts from, and which earlier ones it may go back to. The top of
+// saved_plans.stet explains why. `plan_at` takes these steps, which are in the same order here:
+//
+// 1. `start_for` finds the plan that people followed, and any change that has just been taken back.
+// 2. `ways_back` gathers the plans to try, gives each its `Reason`, and ranks them by that.
+// 3. Each is planned from in turn, and its `verdict` says whether to go back to it.
 part of saved_plans
+
+// Where a new plan starts. `id` and `agreed` are those of the plan that people followed, and
+// `fallbacks` are the ones that the new plan may try.
+data Start { id: Int, agreed: Frozen<AgreedPlan>, fallbacks: List<Int>, undone: Undone? }
+
+// Returns none if no plan has been saved.
+fn SavedPlans.start_for(self, state: State, backlog: Backlog) -> Start? {
+  (id, followed) = try @followed(state, backlog.today)
+  undone = @undone_to(state, backlog)
+
+  // Plans that were saved since the last report allow for all the work, so their dates still count,
+  // unless they were made for a mistake.
+  later = if undone is none { @last_and_its_fallbacks(after: max(id, @last_acted_on)) } else { [] }
+  Start { id, agreed: followed.agreed, fallbacks: followed.fallbacks + later, undone }
+}
+
+// A day can have several rotas, and people may have read theirs before the latest news. This finds
+// the last one that fits their reports, or else the last of all.
+fn SavedPlans.followed(self, state: State, today: Date) -> (Int, SavedPlan)? {
+  plans = @by_id.all().to_list()
+  last = try plans.last()
+  date = last.1.date
+  given = @given_on(state, date)
+  is_over = date < today
+  plans.last_where(((_, it)) => it.date == date and given.fit(state, it.rota, is_over)) else last
+}
+
+fn SavedPlans.last_and_its_fallbacks(self, after: Int) -> List<Int> {
+  last = @last_id()
+  ((@by_id.get(last)?.fallbacks else []) + [last]).filter(id => id > after)
+}
 
 // A plan from before a change that has just been taken back. It's exact if nothing else has changed
 // since. `cost_a_date` is whether the plan after it lost one.

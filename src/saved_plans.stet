@@ -1,7 +1,24 @@
 // Decides when a plan is saved, and which saved plan the next one starts from.
 //
-// A read works out the plan and saves nothing. It's saved later, just before something changes it
-// or once its day is over, so what's saved is exactly what the office was shown.
+// Saving. A read works out the plan and saves nothing. It's saved later, just before something
+// changes it or once its day is over, so what's saved is exactly what the office was shown.
+//
+// Starting. The planner is a heuristic, and keeps dates steady by starting from the hours that an
+// earlier plan set aside. That's the saved plan whose rota people followed, usually the last.
+//
+// Going back. That alone would make a mistake permanent. Say that a survey is marked late, so A
+// loses its date and B gets A's hours. Once the survey is marked on time again, the last plan still
+// has those hours for B. So the new plan is also made from a few earlier ones, and may take over
+// from one of them. It can take hours from B only if nobody has acted on the plan since, by working
+// or by announcing a date. going_back.stet chooses those plans, ranks them and judges each try.
+//
+// Remembering. Earlier plans are kept in two lists, which remembering.stet looks after:
+// - A plan's `fallbacks` kept dates that it has lost. They pass from plan to plan for as long as
+//   the loss lasts, and each is worth a try, since any good news might bring its hours back.
+// - `recent` has the latest plans, whether or not a date was lost. A change can move the work
+//   around at no cost, and taking it back may then lose a date, because the planner doesn't find
+//   the old plan again. One of these is tried only if the office is again as it expected, or if it
+//   has the hours for one more date.
 part going_back, remembering
 
 import time { Date }
@@ -28,30 +45,31 @@ import ./state { database, State }
 // latest report. A correction that returns to one of them doesn't count as work.
 const max_earlier_reports = 8
 
-// `rota` is all that people will have reported for `date` if they follow this plan. `fallbacks` are
-// the ids of earlier plans, which kept dates that it doesn't. `hours_short` is how far each of
-// them, and each recent plan, then fell short.
 pub data SavedPlan {
   date: Date,
-  rota: Workday,
-  fallbacks: List<Int>,
+  rota: Workday,         // All that people will have reported for `date`, if they follow this plan.
+  fallbacks: List<Int>,  // These are ids, oldest first.
   agreed: Frozen<AgreedPlan>,
+
+  // By id, how many hours each fallback and recent plan lacked when this one was saved. If one
+  // lacks fewer later on, some of its hours have come back.
   hours_short: Map<Int, Int> = Map(),
 }
 
 // What a day's reports have been since the last announcement, and what `last_acted_on` then was.
 data EarlierReports { date: Date, reported: Workday, last_acted_on: Int }
 
-// The ids count up. `unsaved_from` is when the plan may first differ from those that are saved, and
-// is none until a date has been announced. No work or announcement has followed from any plan that
-// came after `last_acted_on`. `given` is for the day of the last plan. `recent` has the ids of the
-// latest plans that differ, in case a change that has cost no date is taken back.
 pub type SavedPlans {
-  by_id: store.Table<Int, SavedPlan> = store.Table(),
+  by_id: store.Table<Int, SavedPlan> = store.Table(),  // The ids count up.
+
+  // When the plan may first differ from those that are saved. It's none until a date is announced.
   unsaved_from: Moment? = none,
+
+  // No work or announcement has followed from any plan that came after this one.
   last_acted_on: Int = 0,
-  given: GivenHours? = none,
-  recent: List<Int> = [],
+
+  given: GivenHours? = none,  // These are for the day of the last plan.
+  recent: List<Int> = [],     // The ids of the latest plans that differ, oldest first.
   earlier_reports: List<EarlierReports> = [],
 }
 
@@ -250,6 +268,7 @@ fn SavedPlans.adopt_old_plan(edit self, state: State, today: Date) {
 
 fn SavedPlans.last_id(self) -> Int { @by_id.all().keys().last() else 0 }
 
+// Plans from the one that people followed, and then tries each way back.
 fn SavedPlans.plan_at(self, state: State, now: Today) -> CurrentPlan {
   claim result.is_sound(state, now) and result.backlog.has_true_promises(state)
   claim result.leaves_margins(state)
@@ -284,37 +303,6 @@ fn SavedPlans.plan_at(self, state: State, now: Today) -> CurrentPlan {
 
   fallback_candidates = (start.fallbacks + [start.id]).sorted()
   CurrentPlan { backlog, plan, fallback_candidates, earlier: start.agreed }
-}
-
-// Where a new plan starts. `id` and `agreed` are those of the plan that people followed, and
-// `fallbacks` are the ones that the new plan may try.
-data Start { id: Int, agreed: Frozen<AgreedPlan>, fallbacks: List<Int>, undone: Undone? }
-
-// Returns none if no plan has been saved.
-fn SavedPlans.start_for(self, state: State, backlog: Backlog) -> Start? {
-  (id, followed) = try @followed(state, backlog.today)
-  undone = @undone_to(state, backlog)
-
-  // Plans that were saved since the last report allow for all the work, so their dates still count,
-  // unless they were made for a mistake.
-  later = if undone is none { @last_and_its_fallbacks(after: max(id, @last_acted_on)) } else { [] }
-  Start { id, agreed: followed.agreed, fallbacks: followed.fallbacks + later, undone }
-}
-
-fn SavedPlans.last_and_its_fallbacks(self, after: Int) -> List<Int> {
-  last = @last_id()
-  ((@by_id.get(last)?.fallbacks else []) + [last]).filter(id => id > after)
-}
-
-// A day can have several rotas, and people may have read theirs before the latest news. This finds
-// the last one that fits their reports, or else the last of all.
-fn SavedPlans.followed(self, state: State, today: Date) -> (Int, SavedPlan)? {
-  plans = @by_id.all().to_list()
-  last = try plans.last()
-  date = last.1.date
-  given = @given_on(state, date)
-  is_over = date < today
-  plans.last_where(((_, it)) => it.date == date and given.fit(state, it.rota, is_over)) else last
 }
 
 fn SavedPlans.save(edit self, state: State, current: CurrentPlan, is_announced: Bool = false) {
