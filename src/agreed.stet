@@ -32,12 +32,12 @@ pub data AgreedWork {
 
 // `deliveries` has the date that the plan assumed for each source and period that it waited for.
 // `on_time` has the earliest that any announcement counted on, so that data which was hoped for
-// early isn't late when it comes as first expected. An earlier version saved no `premises`.
+// early isn't late when it comes as first expected.
 pub data AgreedPlan {
   releases: Map<ReleaseId, AgreedWork> = Map(),
   deliveries: Map<(Text, Period), Date?> = Map(),
   on_time: Map<(Text, Period), Date> = Map(),
-  premises: Premises? = none,
+  premises: Premises? = none,  // Old data (layouts 1 to 6): a saved plan may have none.
   shared_slips: List<Slip> = [],
 }
 

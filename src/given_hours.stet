@@ -54,8 +54,8 @@ pub fn GivenHours.record(edit self, state: State, backlog: Backlog, closing: Clo
   }
 }
 
-// An earlier version saved only the day's rotas.
-pub fn GivenHours.adopt(edit self, state: State, rota: Workday) {
+// Counts all of a rota's hours for announced dates as given at the start of the day.
+pub fn GivenHours.add_rota(edit self, state: State, rota: Workday) {
   for work, hours in rota.hours {
     if announced_date(state, work.1) is none { continue }
     @by_task.get_or_insert(work, []).grow_to(hours, some(longest_day))

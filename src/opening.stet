@@ -60,7 +60,7 @@ pub fn set_alarms(before: State, edit after: State, now: Moment) {
   }
 }
 
-// This looks again, since an earlier version left alarms set for releases that weren't ready.
+// Old data (layouts 1 and 2): an alarm may be for a release that isn't ready, so this looks again.
 fn open_if_due(edit state: State, edit tx: Tx, id: ReleaseId) {
   tx.allow_when_full()
   if ready_slot(state, id) is some(slot) and slot.opens_at <= tx.now {

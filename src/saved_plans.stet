@@ -19,7 +19,7 @@
 //   around at no cost, and taking it back may then lose a date, because the planner doesn't find
 //   the old plan again. One of these is tried only if the office is again as it expected, or if it
 //   has the hours for one more date.
-part going_back, remembering
+part going_back, old_data, remembering
 
 import time { Date }
 import server/http
@@ -204,7 +204,7 @@ pub fn add_job(edit router: http.Router<Text>) {
 fn renew(edit state: State, edit tx: saved_state.Tx) {
   before = copy state
   state.plans.catch_up(before, office.current(), tx.now)
-  state.agreed.clear()  // Its plan has now been adopted.
+  forget_layout_1_plan(edit state)
 }
 
 // Saves the plan of `before`, to go back to if the change is taken back.
@@ -227,11 +227,13 @@ fn SavedPlans.set_until_closing(edit self, state: State, today: Date, until_clos
   @given = GivenHours { ..@given_on(state, today), until_closing }
 }
 
+// Only one day's are stored. Another day has just what its saved rotas show, which is nothing
+// unless the date has gone back, with the clock or the time zone.
 fn SavedPlans.given_on(self, state: State, date: Date) -> GivenHours {
   if @given is some(given) and given.date == date { return given }
   var given = GivenHours { date }
   for saved in @by_id.all().values() {
-    if saved.date == date { given.adopt(state, saved.rota) }
+    if saved.date == date { given.add_rota(state, saved.rota) }
   }
 
   given
@@ -240,30 +242,11 @@ fn SavedPlans.given_on(self, state: State, date: Date) -> GivenHours {
 // Saves the last plan of a day that's over.
 fn SavedPlans.catch_up(edit self, state: State, here: Office, now: Moment) {
   today = here.date_at(now)
-  if @unsaved_from is none and state.agreed.size() > 0 {
-    @adopt_old_plan(state, today)
-    @unsaved_from = here.zone.start_of_day(today)
-  }
-
+  @adopt_layout_1_plan(state, here, today)
   if @unsaved_from is some(since) and here.date_at(since) < today {
     @save(state, @plan_at(state, here.today(since)))
     @unsaved_from = here.zone.start_of_day(today)
   }
-}
-
-// An earlier version saved just one plan, and didn't record which dates it kept.
-fn SavedPlans.adopt_old_plan(edit self, state: State, today: Date) {
-  var agreed = AgreedPlan {}
-  for (id, work) in state.agreed.all().to_list() {
-    agreed.releases[id] = AgreedWork { ..work, kept: announced_date(state, id) }
-  }
-
-  @by_id.put(0, SavedPlan {
-    date: today,
-    rota: Workday {},
-    fallbacks: [],
-    agreed: Frozen.of(agreed),
-  })
 }
 
 fn SavedPlans.last_id(self) -> Int { @by_id.all().keys().last() else 0 }

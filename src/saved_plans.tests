@@ -2,10 +2,8 @@ import json
 import time { TimeOfDay }
 import tzdata
 import server/scenarios { wait }
-import ./agreed { AgreedDay, AgreedTask }
 import ./calendar { Announcement }
 import ./series { Series }
-import ./sources { On, Source }
 import ./team { Person }
 import ./helpers/replies { drafted_reason }
 import ./helpers/requests { announce, notice, tell_of }
@@ -73,70 +71,17 @@ test "a revised plan that breaks a promise doesn't replace the agreed one" with 
   })
 }
 
-// Prices and rents both need Tuesday, and the last version's plan gave it to rents.
-fn state_of_the_last_version() -> State {
+test "work that wasn't promised doesn't shorten the list of plans to go back to" {
   var state = State()
   state.people.put("bo", Person { skills: ["figures"] })
-  state.sources.put("survey", Source { title: "Survey", frequency: :monthly, usual_delay_days: 1 })
-  series = json.decode<Series>(`
-    {"title":"T","first_period":"2027-02","last_period":"2027-02",
-    "tasks":[{"name":"all","skill":"figures","hours":8,"inputs":[{"source":"survey"}]}]}
-    `)
-  for (name, day) in [("prices", 3), ("rents", 2)] {
-    id = release("{name}/2027-02")
-    state.series.put(name, series)
-    announcement = Announcement {
-      slot: utc_office().slot(march_date(3)),
-      reason: none,
-      at: Moment.epoch(),
-    }
-
-    state.add_to_history(id, "T", announcement)
-    days: List<AgreedDay> = [AgreedDay { person: "bo", date: march_date(day), hours: 8 }]
-    task = AgreedTask { days, due_to_begin: march_date(2) }
-    state.agreed.put(id, AgreedWork { tasks: Map.of_pairs([("all", task)]) })
-  }
-
-  state
-}
-
-test "the hours that the last version set aside still count" {
-  current = current_plan(state_of_the_last_version(), utc_office(), march_date(1).start_of_day())
-  kept = current.plan.kept_jobs(current.backlog.problem)
-  expect kept.map(job => current.backlog.releases[job].id) == [release("rents/2027-02")]
-}
-
-test "a date that late data put at risk under the last version still says so" {
-  var state = state_of_the_last_version()
-  state.deliveries.put(("survey", release("rents/2027-02").period), :unknown)
-  CurrentPlan { backlog, plan, earlier, .. } =
-    current_plan(state, utc_office(), march_date(1).start_of_day())
-  causes = find_causes(state, backlog, plan, earlier).by_job
-  expect causes.map(cause => cause.late_input()?.source else "") == ["survey", "survey"]
-}
-
-test "hours on a rota that an earlier version saved today count as given" {
-  var state = state_of_the_last_version()
-  state.deliveries.put(("survey", release("rents/2027-02").period), :arrived(On {
-    date: march_date(1),
-  }))
-
-  rota = Workday { hours: Map.of_pairs([(("bo", release("rents/2027-02"), "all"), 8)]) }
-  saved = SavedPlan { date: march_date(2), rota, fallbacks: [], agreed: Frozen.of(AgreedPlan {}) }
-  now = march_date(2).start_of_day() + 16h + 10m
-  state.plans.by_id.put(1, saved)
-  state.plans.set_unsaved_from(copy state, utc_office(), now)
-
-  current = current_plan(state, utc_office(), now)
-  kept = current.plan.kept_jobs(current.backlog.problem)
-  expect kept.map(job => current.backlog.releases[job].id) == [release("rents/2027-02")]
-}
-
-test "work that wasn't promised doesn't shorten the list of plans to go back to" {
-  var state = state_of_the_last_version()
   tasks = List.filled_by(20, at => "\{\"name\":\"task-{at}\",\"skill\":\"other\",\"hours\":1}")
   large = "\{\"title\":\"T\",\"first_period\":\"2024-03\",\"tasks\":[{tasks.join(",")}]}"
   for at in 0..10 { state.series.put("large-{at}", json.decode<Series>(large)) }
+
+  // This is promised, and at risk, since nobody has the skill.
+  slot = utc_office().slot(march_date(3))
+  announcement = Announcement { slot, reason: none, at: Moment.epoch() }
+  state.add_to_history(release("large-0/2024-03"), "T", announcement)
   current = current_plan(state, utc_office(), march_date(1).start_of_day())
   expect fallback_limit(current.backlog, current.plan) == max_fallbacks
 }

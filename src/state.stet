@@ -23,7 +23,7 @@ pub type State {
   pub hours_left: store.Table<(ReleaseId, Text), HoursLeft> = store.Table(),  // by release and task
   pub timesheets: store.Table<Text, Timesheet> = store.Table(),               // by person
   pub plans: SavedPlans = SavedPlans(),
-  pub agreed: store.Table<ReleaseId, AgreedWork> = store.Table(),  // from before there were `plans`
+  pub layout_1_plan: store.Table<ReleaseId, AgreedWork> = store.Table(),  // See old_data.stet.
   pub readonly calendar: store.Table<ReleaseId, Entry, store.InMemory, EntryIndexes> =
     store.Table(),
   pub drafts: store.Table<ReleaseId, Draft> = store.Table(),
@@ -32,7 +32,7 @@ pub type State {
     store.Table(),
 }
 
-pub State is store.Tables
+pub State is store.Tables { layout_1_plan as "agreed" }
 
 pub fn State.new() -> State { State {} }
 
@@ -72,7 +72,7 @@ spec fn opens_after_feeders(before: State, after: State) -> Bool {
   }
 }
 
-// A title from before there was this rule may stay as it is.
+// Old data (layouts 1 to 7): a title from before there was this rule may stay as it is.
 fn stays_legible(was: Title?, is_now: Title?) -> Bool {
   title = is_now else return true
   was == title or says_something(title)

@@ -10,8 +10,8 @@ pub fn is_name(text: Str) -> Bool {
   1 <= text.size <= 64 and text.bytes.all(byte => byte is 'a'..='z' | '0'..='9' | '-' | '_')
 }
 
-// This is also a figure's label or unit, such as %. A series' or a source's title or a headline may
-// be from before a new one needed a letter or a digit.
+// This is also a figure's label or unit, such as %.
+// Old data (layouts 1 to 7): a stored title or headline may have no letter or digit.
 pub type Title = Text where is_wording(it, 200), "must be 1 to 200 characters, and not blank"
 
 pub type NewTitle = Text
@@ -27,7 +27,7 @@ pub fn check_new_title(title: Title) {
   }
 }
 
-// The history may have reasons from before a new one needed a letter or a digit.
+// Old data (layouts 1 and 2): a reason in the history may have no letter or digit.
 pub type Reason = Text where is_wording(it, 1000), "must be 1 to 1,000 characters, and not blank"
 
 pub type NewReason = Text

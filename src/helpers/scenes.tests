@@ -12,12 +12,12 @@ import ../series { ReleaseId }
 import ./requests { add_series, add_source, enter, promise }
 
 // Ann is the chief, and Bo and Cy are the other statisticians.
-pub fn with_server(settings: List<Text> = [], scene: fn()) {
+pub fn with_server(settings: List<Text> = [], autostart: Bool = true, scene: fn()) {
   tokens: List<Text> = [
     "CHIEF_TOKENS=ann:ann-0123456789abcdef",
     "STAFF_TOKENS=bo:bo-0123456789abcdef,cy:cy-0123456789abcdef",
   ]
-  scenarios.run(main.main, settings: tokens + settings, scene)
+  scenarios.run(main.main, autostart, tokens + settings, scene)
 }
 
 // With this, a whole day's work fits between the start of a scene and closing time.

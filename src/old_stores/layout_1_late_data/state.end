@@ -1,0 +1,2 @@
+
+366345571 4575 14 2 3839

@@ -1,0 +1,2 @@
+
+1729256012 6951 14 2 4443
