@@ -190,7 +190,7 @@ fn unmet(backlog: Backlog, plan: Plan, at: Size) -> Text? {
   claim (result is none) == is_met(backlog, plan, at)
 
   (job, id) = (backlog.problem.jobs[at], backlog.releases[at].id)
-  if job.promise is none or job.is_kept_by(plan.outcomes[at]) { return none }
+  if not job.is_at_risk(plan.outcomes[at]) { return none }
   match plan.without_margins[at] {
     some(day) => "the soonest date that was found for {id} is {backlog.date_of(day)}"
     none => "the plan has no date for {id}"

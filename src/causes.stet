@@ -33,7 +33,7 @@ pub fn find_causes(state: State, backlog: Backlog, plan: Plan, earlier: AgreedPl
 
     var cause = Cause {}
     work = earlier.releases.get(backlog.releases[at].id)
-    is_at_risk = job.promise is not none and not job.is_kept_by(plan.outcomes[at])
+    is_at_risk = job.is_at_risk(plan.outcomes[at])
 
     // A release that the delay leaves to be finished on its own day may yet miss it.
     if (is_at_risk or job.promise == 0) and work is some(it) {

@@ -93,7 +93,7 @@ fn release_view(backlog: Backlog, plan: Plan, job: Size, cause: Cause) -> Releas
 
 fn status_of(job: Job, outcome: Outcome) -> Status {
   if job.is_kept_by(outcome) { return :promised }
-  if job.promise is not none { return :at_risk }
+  if job.is_at_risk(outcome) { return :at_risk }
   if outcome is :blocked(_) { :blocked } else { :proposed }
 }
 

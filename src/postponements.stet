@@ -29,8 +29,8 @@ fn draft_notices(_: SignedIn<Text>, request: Request) -> DraftNotices {
     causes = find_causes(state, backlog, plan, earlier).by_job
     var notices = List<DraftNotice>()
     for at, job in backlog.problem.jobs {
-      promised = job.promise else continue
-      if job.is_kept_by(plan.outcomes[at]) { continue }
+      if not job.is_at_risk(plan.outcomes[at]) { continue }
+      promised = job.promise else panic("a job that's at risk has a promise")
       notices.push(DraftNotice {
         series: backlog.releases[at].id.series,
         period: backlog.releases[at].id.period,
@@ -77,5 +77,5 @@ fn public_reason(
 // Work that has slipped doesn't count, since the public can see only the calendar.
 fn is_behind_schedule(state: State, backlog: Backlog, plan: Plan, at: Size) -> Bool {
   entry = state.calendar.get(backlog.releases[at].id) else return false
-  entry.was_put_off() or not backlog.problem.jobs[at].is_kept_by(plan.outcomes[at])
+  entry.was_put_off() or backlog.problem.jobs[at].is_at_risk(plan.outcomes[at])
 }

@@ -90,3 +90,8 @@ pub fn Outcome.day(self) -> Size? {
 pub fn Job.is_kept_by(self, outcome: Outcome) -> Bool {
   @promise is some(promised) and outcome is :release_on(day) and day == promised
 }
+
+// Whether the job has a promise that the outcome doesn't keep.
+pub fn Job.is_at_risk(self, outcome: Outcome) -> Bool {
+  @promise is not none and not @is_kept_by(outcome)
+}
