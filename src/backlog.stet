@@ -10,7 +10,7 @@ import ./planning/problem { Job, Problem, Step }
 import ./planning/rota { DayHours }
 import ./progress { hours_left, hours_worked, reported_hours, reported_on }
 import ./regular_day { Closures }
-import ./series { ReleaseId, Input, Task, feeders_first, is_prerequisite, prerequisites }
+import ./series { ReleaseId, Input, Task, in_order_of_dependency, is_prerequisite, prerequisites }
 import ./sources { Delivery, delivery, is_news_of, usual_day_number }
 import ./state { State }
 import ./team { Absence, Person }
@@ -165,7 +165,7 @@ fn capacity(state: State, now: Today, name: Str, person: Person, closed: [Bool])
 // a series that feeds its own.
 fn pending_releases(state: State, today: Date) -> List<ReleaseId> {
   var pending = List<ReleaseId>()
-  for name in feeders_first(state) else panic("a circle of series is never saved") {
+  for name in in_order_of_dependency(state) else panic("a circle of series is never saved") {
     series = state.series.get(name) else panic("it was just listed")
     var period = series.first_period
     while series.has_period(period) and period.end <= month_of(today) + months_planned {

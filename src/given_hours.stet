@@ -1,6 +1,7 @@
 // The hours that a day's rotas have given people for announced dates. They may be done and not yet
 // reported, so closing time doesn't take them away.
 import time { Date }
+import server/store
 import ./backlog { Backlog }
 import ./calendar { announced_date }
 import ./planning/closing { Closing }
@@ -9,22 +10,25 @@ import ./progress { Workday, hours_worked, reported_on }
 import ./series { ReleaseId }
 import ./state { State }
 
-// `until_closing` is how many new hours the promises could be given at the latest news. A day's
-// first rota has all of them, however early the office closes, as the plan of the day before did.
+// `max_new_hours` is how many more hours the promises may be given. News sets it to those that are
+// then left until closing time, and a report that keeps to the rota sets it to 0. A day's first
+// rota has a whole day, however early the office closes, as the plan of the day before did.
 //
 // `by_task` is by person, release and task, and has an item for each hour in turn. That's the most
 // that the person's day could come to when the hour was given, counting what they had reported.
 // It's none for an hour that was reported without having been given.
 pub data GivenHours {
   date: Date,
-  until_closing: DayHours = longest_day,
+  max_new_hours: DayHours = longest_day,
   by_task: Map<(Text, ReleaseId, Text), List<Int?>> = Map(),
 }
+
+pub GivenHours is store.Row { max_new_hours as "until_closing" }
 
 // Leaves out the hours that have been reported, and the time that they took.
 pub fn GivenHours.closing(self, state: State, backlog: Backlog) -> Closing {
   reported = reported_on(state, @date)
-  var closing = Closing { until_closing: @until_closing }
+  var closing = Closing { max_new_hours: @max_new_hours }
   for (person, id, task), hours in @by_task {
     worker = backlog.people.find(person) else continue
     job = backlog.job_of.get(id) else continue

@@ -22,8 +22,6 @@ pub fn current() -> Frozen<Office> { settings.Given<Office>.get() }
 
 pub fn Office.date_at(self, moment: Moment) -> Date { @zone.to_local(moment).date }
 
-pub fn Office.end_of_day(self, moment: Moment) -> Moment { @end_of(@date_at(moment)) }
-
 // `until_closing` is how many whole hours of a day's work fit before closing time.
 pub data Today { date: Date, until_closing: DayHours }
 

@@ -162,7 +162,7 @@ pub fn note_report(
   // If it's just what the rota expected, the promises get no new hours.
   rota = after.plans.by_id.get(after.plans.last_id())?.rota else return
   if worked > 0 and progress == worked and reported.is_part_of(rota) {
-    after.plans.set_until_closing(before, today, 0)
+    after.plans.limit_new_hours(before, today, max_new_hours: 0)
   }
 }
 
@@ -219,12 +219,12 @@ fn SavedPlans.note_change(edit self, before: State, here: Office, now: Moment) {
 // the hours that a rota has shown for them are forgotten.
 fn SavedPlans.set_unsaved_from(edit self, state: State, here: Office, moment: Moment) {
   then = here.today(moment)
-  @set_until_closing(state, then.date, then.until_closing)
+  @limit_new_hours(state, then.date, then.until_closing)
   @unsaved_from = moment
 }
 
-fn SavedPlans.set_until_closing(edit self, state: State, today: Date, until_closing: DayHours) {
-  @given = GivenHours { ..@given_on(state, today), until_closing }
+fn SavedPlans.limit_new_hours(edit self, state: State, today: Date, max_new_hours: DayHours) {
+  @given = GivenHours { ..@given_on(state, today), max_new_hours }
 }
 
 // Only one day's are stored. Another day has just what its saved rotas show, which is nothing

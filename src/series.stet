@@ -115,7 +115,7 @@ pub fn prerequisites(state: State, id: ReleaseId) -> List<ReleaseId> {
 
 // Lists the series so that each comes after those that it depends on with no lag, or returns none
 // if those form a circle. A lag always leads to an earlier period, so it can't close one.
-pub fn feeders_first(state: State) -> List<Text>? {
+pub fn in_order_of_dependency(state: State) -> List<Text>? {
   var listed = Set<Text>(), waiting = state.series.all().to_list()
   while not waiting.is_empty() {
     at = try waiting.find_where(((_, series)) => {

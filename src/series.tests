@@ -36,7 +36,7 @@ test "only a circle with no lag in it is refused" {
   var state = State()
   with_series(edit state, "a", "2027", `[{"series":"b"}]`)
   with_series(edit state, "b", "2027", `[{"series":"a","lag_months":1}]`)
-  expect feeders_first(state) == some(["b", "a"])
+  expect in_order_of_dependency(state) == some(["b", "a"])
   with_series(edit state, "b", "2027", `[{"series":"a"}]`)
-  expect feeders_first(state) is none
+  expect in_order_of_dependency(state) is none
 }

@@ -10,7 +10,7 @@ import ./drafts { Draft }
 import ./office
 import ./period { month_of }
 import ./refusals
-import ./series { ReleaseId, Series, feeders_first }
+import ./series { ReleaseId, Series, in_order_of_dependency }
 import ./state { database, State }
 import ./words { Name, check_new_title }
 
@@ -51,7 +51,7 @@ fn put_series(caller: SignedIn<Text>, request: Request, name: Name, series: Seri
     }
 
     check_references(state, series)
-    if feeders_first(state) is none {
+    if in_order_of_dependency(state) is none {
       fail error.conflict("a release would depend on itself", code: "circular")
     }
 

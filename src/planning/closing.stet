@@ -2,11 +2,15 @@
 // done already, so they always count. Any others have to fit before closing time.
 import ./rota { DayHours, Share, longest_day }
 
-// `until_closing` is in whole hours. `given` is by worker, job and step. For each hour that was
-// given and isn't yet reported, it has how many were left until closing at the time, less any that
-// have been reported since. `worked` is all that each worker has reported.
+// `max_new_hours` is how many more hours anyone may be given today. For the promises that's as it
+// was at the latest news, and for other work it's the whole hours that are now left until closing
+// time.
+//
+// `given` is by worker, job and step. For each hour that was given and isn't yet reported, it has
+// how many were left until closing at the time, less any that have been reported since. `worked` is
+// all that each worker has reported.
 pub data Closing {
-  until_closing: DayHours = longest_day,
+  max_new_hours: DayHours = longest_day,
   given: Map<(Size, Size, Size), List<Int>> = Map(),
   worked: Map<Size, Int> = Map(),
 }
@@ -40,7 +44,7 @@ pub fn Closing.spare_hours(self, worker: Size, shares: [Share]) -> Int {
 // again. `earlier` counts the hours of the work to be added that were given before such a time.
 fn Closing.room(self, worker: Size, shares: [Share], earlier: fn(Int) -> Int) -> Int {
   var room: Int = longest_day
-  for left in @until_closing..=longest_day {
+  for left in @max_new_hours..=longest_day {
     since = shares.sum(it => max(it.hours - @given_before(left, worker, it.job, it.step), 0))
     room = min(room, earlier(left) + left - since)
   }
@@ -48,7 +52,7 @@ fn Closing.room(self, worker: Size, shares: [Share], earlier: fn(Int) -> Int) ->
   max(room, 0)
 }
 
-// Counts the share as given, as of `until_closing`.
+// Counts the share as given while `max_new_hours` were left.
 pub fn Closing.give(edit self, worker: Size, share: Share) {
-  @given.get_or_insert((worker, share.job, share.step), []).grow_to(share.hours, @until_closing)
+  @given.get_or_insert((worker, share.job, share.step), []).grow_to(share.hours, @max_new_hours)
 }

@@ -61,7 +61,7 @@ pub fn Rota.move_on(edit self, until_closing: DayHours) {
     for share in days[0] { @closing.give(worker, share) }
   }
 
-  @closing.until_closing = until_closing
+  @closing.max_new_hours = until_closing
 }
 
 // Books as much of `wanted` as fits in the day, and returns how much that was.

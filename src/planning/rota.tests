@@ -25,7 +25,7 @@ test "new hours fit before closing time, and those that were given earlier count
 }
 
 test "an afternoon that's been filled has no room for more, however often it's planned" {
-  var rota = Rota([[8]], Closing { until_closing: 4 })
+  var rota = Rota([[8]], Closing { max_new_hours: 4 })
   expect rota.book(0, 0, job: 0, step: 0, wanted: 8) == 4
   rota.move_on(until_closing: each(0..5))
   expect rota.room_for(0, 0, job: 1, step: 0) == 0

@@ -42,7 +42,7 @@ pub fn schedule(problem: Problem) -> Plan {
   without_margins = draft.outcomes.map(outcome => outcome?.day())
   draft = with_new_margins(draft, problem)
   spec settled = draft
-  for job in feeders_first(problem, problem.jobs.map(job => some(job.wanted_by))) {
+  for job in in_order_of_rank(problem, problem.jobs.map(job => some(job.wanted_by))) {
     invariant every it: Size {
       if settled.has_placed(it) { draft.outcomes.get(it) == settled.outcomes.get(it) }
     }
@@ -250,7 +250,7 @@ fn without_broken(take draft: Draft, problem: Problem) -> Draft {
 
   kept =
     List.filled_by(problem.jobs.size, job => if draft.keeps(problem, job) { some(0) } else { none })
-  needed = Set.of(feeders_first(problem, kept))
+  needed = Set.of(in_order_of_rank(problem, kept))
   for job in 0..problem.jobs.size {
     if not needed.has(job) { draft.remove(job) }
   }
@@ -288,7 +288,7 @@ fn place_broken_first(edit draft: Draft, problem: Problem) {
     problem.jobs[job].promise.map(day => (draft.keeps(problem, job), day))
   })
 
-  for job in feeders_first(problem, ranks) { draft.place_early(problem, job) }
+  for job in in_order_of_rank(problem, ranks) { draft.place_early(problem, job) }
 }
 
 // Whether each job that was placed still is, and each that has come in is needed for a promise.
@@ -316,11 +316,11 @@ fn broken_in(draft: Draft, problem: Problem) -> Set<Size> {
 fn in_order_of_promise(problem: Problem) -> List<Size> {
   claim lists_promises(result, problem)
 
-  feeders_first(problem, problem.jobs.map(job => job.promise))
+  in_order_of_rank(problem, problem.jobs.map(job => job.promise))
 }
 
 // Lists the jobs that have a rank, lowest first, with each one's feeders ahead of it.
-fn feeders_first<Rank: Ordered + Copy>(problem: Problem, take ranks: List<Rank?>) -> List<Size> {
+fn in_order_of_rank<Rank: Ordered + Copy>(problem: Problem, take ranks: List<Rank?>) -> List<Size> {
   claim every job, rank in old ranks { rank is none or result.has(job) }
   claim if every job, rank in old ranks { rank is none or problem.needs_for_promise(job) } {
     every job in result { problem.needs_for_promise(job) }

@@ -426,7 +426,7 @@ test "the hours that pass before closing time move no promised work" (
 ) {
   var problem = given.problem()
   for edit each_job in problem.jobs { each_job.steps[0].ready = 0 }
-  problem.closing.until_closing = at_the_news
+  problem.closing.max_new_hours = at_the_news
   problem.until_closing = at_the_news
   first = schedule(problem)
   expect first.rota.shares.all(days => days[0].sum(share => share.hours) <= at_the_news)
