@@ -140,10 +140,10 @@ test "hours that were given still count if the clock is set back to their day" w
     add_series("prices", [16])
     promise([("prices", 3)])
     go_past(2, 0)
-    _ = bo_is_away(25)
+    absence = bo_is_away(1)
     go_past(1, 20)
-    expect is_promised("prices", 3) and hours_on(1) == 8
-    _ = bo_is_away(26)
+    expect is_put_off("prices", 4) and hours_on(1) == 0
+    delete_absence(absence)
     expect is_promised("prices", 3) and hours_on(1) == 8
   })
 }
