@@ -6,7 +6,7 @@ import ./backlog { Backlog }
 import ./calendar { announced_date }
 import ./planning/closing { Closing }
 import ./planning/rota { DayHours, longest_day }
-import ./progress { Workday, hours_worked, reported_on }
+import ./progress { Assignment, Workday, hours_worked, reported_on }
 import ./series { ReleaseId }
 import ./state { State }
 
@@ -14,13 +14,13 @@ import ./state { State }
 // then left until closing time, and a report that keeps to the rota sets it to 0. A day's first
 // rota has a whole day, however early the office closes, as the plan of the day before did.
 //
-// `by_task` is by person, release and task, and has an item for each hour in turn. That's the most
+// `by_task` has an item for each of an assignment's hours in turn. That's the most
 // that the person's day could come to when the hour was given, counting what they had reported.
 // It's none for an hour that was reported without having been given.
 pub data GivenHours {
   date: Date,
   max_new_hours: DayHours = longest_day,
-  by_task: Map<(Text, ReleaseId, Text), List<Int?>> = Map(),
+  by_task: Map<Assignment, List<Int?>> = Map(),
 }
 
 pub GivenHours is store.Row { max_new_hours as "until_closing" }
@@ -29,11 +29,12 @@ pub GivenHours is store.Row { max_new_hours as "until_closing" }
 pub fn GivenHours.closing(self, state: State, backlog: Backlog) -> Closing {
   reported = reported_on(state, @date)
   var closing = Closing { max_new_hours: @max_new_hours }
-  for (person, id, task), hours in @by_task {
+  for work, hours in @by_task {
+    Assignment { person, release, task } = work
     worker = backlog.people.find(person) else continue
-    job = backlog.job_of.get(id) else continue
+    job = backlog.job_of.get(release) else continue
     step = backlog.releases[job].tasks.find_where(it => it.name == task) else continue
-    done = reported.hours_on((person, id, task))
+    done = reported.hours_on(work)
     if done >= hours.size { continue }
     worked = hours_worked(state, person, @date)
     closing.worked[worker] = worked
@@ -49,7 +50,7 @@ pub fn GivenHours.record(edit self, state: State, backlog: Backlog, closing: Clo
   reported = reported_on(state, @date)
   for (worker, job, step), given in closing.given {
     (person, release) = (backlog.people[worker], backlog.releases[job])
-    work = (person, release.id, release.tasks[step].name)
+    work = Assignment { person, release: release.id, task: release.tasks[step].name }
     (done, worked) = (reported.hours_on(work), hours_worked(state, person, @date))
     edit hours = @by_task.get_or_insert(work, [])
     hours.truncate(done)
@@ -61,7 +62,7 @@ pub fn GivenHours.record(edit self, state: State, backlog: Backlog, closing: Clo
 // Counts all of a rota's hours for announced dates as given at the start of the day.
 pub fn GivenHours.add_rota(edit self, state: State, rota: Workday) {
   for work, hours in rota.hours {
-    if announced_date(state, work.1) is none { continue }
+    if announced_date(state, work.release) is none { continue }
     @by_task.get_or_insert(work, []).grow_to(hours, some(longest_day))
   }
 }
@@ -74,11 +75,12 @@ pub fn GivenHours.fit(self, state: State, rota: Workday, is_over: Bool) -> Bool 
   for work, hours in @by_task {
     left = min(rota.hours_on(work), hours.size) - min(reported.hours_on(work), hours.size)
     if left < 0 { return false }
-    if left > 0 { to_do.get_or_insert(work.0, 0) += left }
+    if left > 0 { to_do.get_or_insert(work.person, 0) += left }
   }
 
   // Someone who has reported nothing still has all of their rota to do.
-  for (person, _, _), _ in rota.hours {
+  for work, _ in rota.hours {
+    person = work.person
     if reported.hours_of(person) == 0 { to_do[person] = rota.hours_of(person) }
   }
 

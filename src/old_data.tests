@@ -58,7 +58,8 @@ test "hours on a rota that layout 2 saved today count as given" {
     date: march_date(1),
   }))
 
-  rota = Workday { hours: Map.of_pairs([(("bo", release("rents/2027-02"), "all"), 8)]) }
+  work = Assignment { person: "bo", release: release("rents/2027-02"), task: "all" }
+  rota = Workday { hours: Map.of_pairs([(work, 8)]) }
   saved = SavedPlan { date: march_date(2), rota, fallbacks: [], agreed: Frozen.of(AgreedPlan {}) }
   now = march_date(2).start_of_day() + 16h + 10m
   state.plans.by_id.put(1, saved)

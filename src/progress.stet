@@ -3,6 +3,7 @@ import error
 import json { Json }
 import time { Date }
 import server/http { Request, Response, SignedIn }
+import server/store
 import server/verbs { Verbs }
 import ./drafts { refuse_if_approved }
 import ./office
@@ -39,14 +40,28 @@ pub fn hours_worked(state: State, person: Str, date: Date) -> Int {
   if sheet.date == date { sheet.hours.values().sum() } else { 0 }
 }
 
-// The hours that the whole team spends on one day, by person, release and task.
-pub data Workday { hours: Map<(Text, ReleaseId, Text), Int> = Map() }
+// One person's work on one task.
+pub data Assignment { person: Text, release: ReleaseId, task: Text }
+
+// Old data (layouts 2 to 8): it's a tuple of the same three.
+pub Assignment is store.Row {
+  version = 2
+
+  fn upgrade(take old: (Text, ReleaseId, Text)) -> Assignment {
+    Assignment { person: old.0, release: old.1, task: old.2 }
+  }
+}
+
+// The hours that the whole team spends on one day.
+pub data Workday { hours: Map<Assignment, Int> = Map() }
 
 pub fn reported_on(state: State, date: Date) -> Workday {
   var reported = Workday {}
   for (person, sheet) in state.timesheets.all().to_list() {
-    for (id, task), hours in sheet.hours {
-      if sheet.date == date and hours > 0 { reported.hours[(person, id, task)] = hours }
+    for (release, task), hours in sheet.hours {
+      if sheet.date == date and hours > 0 {
+        reported.hours[Assignment { person, release, task }] = hours
+      }
     }
   }
 
@@ -56,14 +71,14 @@ pub fn reported_on(state: State, date: Date) -> Workday {
 // The tasks that anyone worked on, by release.
 pub fn Workday.tasks(self) -> Map<ReleaseId, Set<Text>> {
   var tasks = Map<ReleaseId, Set<Text>>()
-  for (_, id, task), _ in @hours { _ = tasks.get_or_insert(id, Set()).add(task) }
+  for work, _ in @hours { _ = tasks.get_or_insert(work.release, Set()).add(work.task) }
   tasks
 }
 
-pub fn Workday.hours_on(self, work: (Text, ReleaseId, Text)) -> Int { @hours.get(work) else 0 }
+pub fn Workday.hours_on(self, work: Assignment) -> Int { @hours.get(work) else 0 }
 
 pub fn Workday.hours_of(self, person: Str) -> Int {
-  @hours.map((work, hours) => if work.0 == person { hours } else { 0 }).sum()
+  @hours.map((work, hours) => if work.person == person { hours } else { 0 }).sum()
 }
 
 pub fn Workday.is_part_of(self, whole: Workday) -> Bool {

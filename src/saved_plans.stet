@@ -37,7 +37,7 @@ import ./planning/plan { Plan, backs_the_same_work }
 import ./planning/rota { DayHours }
 import ./planning/scheduler { schedule }
 import ./premises { Premises }
-import ./progress { Workday, reported_on }
+import ./progress { Assignment, Workday, reported_on }
 import ./series { ReleaseId }
 import ./state { database, State }
 
@@ -318,8 +318,8 @@ fn CurrentPlan.whole_day(self, state: State) -> Workday {
   for worker, person in @backlog.people {
     for share in @plan.rota.shares[worker][0] {
       release = @backlog.releases[share.job]
-      task = release.tasks[share.step].name
-      day.hours.get_or_insert((person, release.id, task), 0) += share.hours
+      work = Assignment { person, release: release.id, task: release.tasks[share.step].name }
+      day.hours.get_or_insert(work, 0) += share.hours
     }
   }
 
