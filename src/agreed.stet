@@ -3,6 +3,7 @@
 // wrong.
 import bitset { BitSet }
 import time { Date }
+import server/store
 import ./backlog { Backlog }
 import ./causes { Causes }
 import ./period { Period }
@@ -11,7 +12,7 @@ import ./planning/problem { Booking }
 import ./planning/rota { DayHours }
 import ./premises { Premise, Premises }
 import ./series { ReleaseId }
-import ./slips { Slip }
+import ./slips { Slip, Slips }
 import ./state { State }
 
 pub data AgreedDay { person: Text, date: Date, hours: DayHours }
@@ -21,13 +22,30 @@ pub data AgreedDay { person: Text, date: Date, hours: DayHours }
 // late data.
 pub data AgreedTask { days: List<AgreedDay>, due_to_begin: Date? }
 
-// `kept` is the release's announced date, if the plan met it. If it didn't, `slips` and
-// `more_slips` are the two parts of the `Slips` to blame.
+// `kept` is the release's announced date, if the plan met it. If it didn't, `slips` are to blame.
 pub data AgreedWork {
+  tasks: Map<Text, AgreedTask> = Map(),
+  kept: Date? = none,
+  slips: Slips = Slips {},
+}
+
+// Old data (layouts 1 to 8): the two parts of `slips` are separate fields.
+data AgreedWorkV1 {
   tasks: Map<Text, AgreedTask> = Map(),
   kept: Date? = none,
   slips: List<Slip> = [],
   more_slips: BitSet = BitSet(),
+}
+
+pub AgreedWorkV1 is store.Row
+
+pub AgreedWork is store.Row {
+  version = 2
+
+  fn upgrade(take old: AgreedWorkV1) -> AgreedWork {
+    slips = Slips { listed: old.slips, more: old.more_slips }
+    AgreedWork { tasks: old.tasks, kept: old.kept, slips }
+  }
 }
 
 // `deliveries` has the date that the plan assumed for each source and period that it waited for.
@@ -67,8 +85,7 @@ pub fn AgreedPlan.new(
     job = backlog.problem.jobs[at]
     is_kept = job.is_kept_by(plan.outcomes[at])
     kept = if is_kept { backlog.announced(at) } else { none }
-    blamed = causes.by_job[at].slips
-    var work = AgreedWork { kept, slips: blamed.listed, more_slips: blamed.more }
+    var work = AgreedWork { kept, slips: causes.by_job[at].slips }
     for step, task in release.tasks {
       days = plan.work[at][step].map(booking => AgreedDay {
         person: backlog.people[booking.worker],
@@ -106,7 +123,7 @@ pub fn AgreedPlan.has_deliveries_of(self, backlog: Backlog) -> Bool {
 
 // The first few slips that this plan blamed for the job.
 pub fn AgreedPlan.slips_of(self, backlog: Backlog, job: Size) -> List<Slip> {
-  @releases.get(backlog.releases[job].id)?.slips else []
+  @releases.get(backlog.releases[job].id)?.slips.listed else []
 }
 
 // Whether this plan expected that delivery sooner than it now comes.
@@ -118,7 +135,7 @@ pub fn AgreedPlan.expected_sooner(self, state: State, today: Date, slip: Slip) -
 // The positions in `shared_slips` of those that are to blame for some release.
 pub fn AgreedPlan.shared_in_use(self) -> BitSet {
   var in_use = BitSet()
-  for _, work in @releases { in_use.add_all(work.more_slips) }
+  for _, work in @releases { in_use.add_all(work.slips.more) }
   in_use
 }
 

@@ -37,8 +37,7 @@ pub fn find_causes(state: State, backlog: Backlog, plan: Plan, earlier: AgreedPl
 
     // A release that the delay leaves to be finished on its own day may yet miss it.
     if (is_at_risk or job.promise == 0) and work is some(it) {
-      blamed = Slips { listed: it.slips, more: it.more_slips }
-      cause.slips = blamed.standing(state, backlog.today, edit shared)
+      cause.slips = it.slips.standing(state, backlog.today, edit shared)
     }
 
     if is_at_risk {

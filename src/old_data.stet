@@ -7,6 +7,7 @@
 // - Layouts 1 and 2 may have a reason with no letter or digit (words.stet).
 // - Layouts 1 to 6 have plans with no premises (agreed.stet).
 // - Layouts 1 to 7 may have a title or a headline with no letter or digit (words.stet, state.stet).
+// - Layouts 1 to 8 have an `AgreedWorkV1` (agreed.stet).
 // - Layouts 2 to 8 have a tuple for an `Assignment` (progress.stet).
 //
 // Two more differences need no code of their own. Layout 2 has no given hours, so they're read from
