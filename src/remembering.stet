@@ -56,7 +56,7 @@ fn SavedPlan.is_replaced_by(self, premises: Premises, rota: Workday) -> Bool {
 }
 
 // How many hours each of the `fallbacks`, and each recent plan, now lacks.
-fn SavedPlans.shortfalls(self, backlog: Backlog, fallbacks: List<Int>) -> Map<Int, Int> {
+fn SavedPlans.hours_short_by_id(self, backlog: Backlog, fallbacks: List<Int>) -> Map<Int, Int> {
   remembered = @by_id.get_all(Set.of(fallbacks + @recent).keys())
   Map.of(remembered, ((id, it)) => (id, it.agreed.hours_short(backlog)))
 }

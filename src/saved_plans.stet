@@ -295,7 +295,7 @@ fn SavedPlans.save(edit self, state: State, current: CurrentPlan, is_announced: 
   (rota, premises) = (current.whole_day(state), Premises(state, backlog))
   @prune_recent(current, premises, rota)
   fallbacks = @fallbacks_of(current)
-  hours_short = @shortfalls(backlog, fallbacks)
+  hours_short = @hours_short_by_id(backlog, fallbacks)
 
   causes = find_causes(state, backlog, plan, earlier)
   var agreed = AgreedPlan { ..AgreedPlan(backlog, plan, causes, earlier), premises }

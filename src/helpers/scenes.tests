@@ -42,7 +42,7 @@ pub fn go_to(moment: Str, early_by: Duration = 0s) {
   move_clock((time.parse(moment) else panic("that's a moment")) - early_by - now())
 }
 
-// Moves to ten past that hour, on that day of March.
+// Moves to ten past that hour, on that day of March, in the `usual_zone`.
 pub fn go_past(day: Int, hour: Int) { go_to("{march(day)}T{hour.zero_pad(2)}:10:00-01:00") }
 
 // Moves to ten past eight, with the server's jobs having run that day.
